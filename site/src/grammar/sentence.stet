@@ -1,0 +1,175 @@
+// A sentence is a row of tagged phrases. It knows its gaps, and the decisions that they add up to.
+import json { Json }
+import ./phrase { Phrase, role_between }
+import ./role { ListStyle, Role }
+
+// The space before a word. A gap whose `word` is 0 lies between two phrases.
+pub data Gap { phrase: Int, word: Int }
+pub Gap is Json
+
+// One thing for the writer to decide. A pair of commas is one decision, with a `closing` gap.
+pub data Decision { role: Role, gap: Gap, closing: Gap? = none }
+
+pub fn Decision.covers(self, gap: Gap) -> Bool { @gap == gap or @closing == gap }
+
+spec fn Decision.is_apart_from(self, other: Decision) -> Bool {
+  every gap: Gap { not (@covers(gap) and other.covers(gap)) }
+}
+
+pub type Meaning = Text where it.size >= 1
+
+pub type Sentence { pub readonly phrases: List<Phrase>, pub readonly meaning: Meaning? = none }
+  claim is_well_formed(@phrases)
+  // Whenever the punctuation depends on the intended meaning, the sentence has that meaning.
+  claim every phrase in @phrases { @meaning is not none or not phrase.tag.depends_on_meaning() }
+
+pub Sentence is Json
+
+// Each inset follows a phrase that isn't one, so no gap belongs to two pairs.
+fn is_well_formed(phrases: [Phrase]) -> Bool {
+  if phrases.is_empty() or phrases[0].tag.is_inset() { return false }
+  every at in 1..phrases.size {
+    not (phrases[at - 1].tag.is_inset() and phrases[at].tag.is_inset())
+  }
+}
+
+pub fn Sentence.new(take phrases: List<Phrase>, take meaning: Meaning? = none) -> Sentence {
+  proved require is_well_formed(phrases)
+  proved require every phrase in phrases {
+    meaning is not none or not phrase.tag.depends_on_meaning()
+  }
+
+  claim result.phrases == phrases and result.meaning == meaning
+
+  Sentence { phrases, meaning }
+}
+
+pub fn Sentence.has_gap(self, gap: Gap) -> Bool {
+  0 <= gap.phrase < @phrases.size
+    and 0 <= gap.word < @phrases[gap.phrase].words.size
+    and (gap.phrase > 0 or gap.word > 0)
+}
+
+// Every gap, in reading order.
+pub fn Sentence.gaps(self) -> List<Gap> {
+  claim every gap: Gap { result.has(gap) == @has_gap(gap) }
+  claim every later in 0..result.size {
+    every earlier in 0..later { result[earlier] != result[later] }
+  }
+
+  var gaps = List<Gap>()
+  for at, phrase in @phrases {
+    invariant every gap: Gap { gaps.has(gap) == (@has_gap(gap) and gap.phrase < at) }
+    invariant every later in 0..gaps.size {
+      every earlier in 0..later { gaps[earlier] != gaps[later] }
+    }
+
+    for word in 0..phrase.words.size {
+      invariant every gap: Gap {
+        gaps.has(gap)
+          == (@has_gap(gap) and (gap.phrase < at or (gap.phrase == at and gap.word < word)))
+      }
+
+      invariant every later in 0..gaps.size {
+        every earlier in 0..later { gaps[earlier] != gaps[later] }
+      }
+
+      if at > 0 or word > 0 { gaps.push(Gap { phrase: at, word }) }
+    }
+  }
+
+  gaps
+}
+
+pub fn Sentence.role_at(self, gap: Gap) -> Role {
+  require @has_gap(gap)
+  claim if result.depends_on_meaning() { @meaning is not none }
+
+  phrase = @phrases[gap.phrase]
+  if gap.word > 0 { return phrase.role_before(gap.word) }
+  role_between(@phrases[gap.phrase - 1].tag, phrase.tag)
+}
+
+// Both gaps of a pair give the same decision. An inset that ends the sentence has only one gap.
+pub fn Sentence.decision_at(self, gap: Gap) -> Decision {
+  require @has_gap(gap)
+  claim result.covers(gap) and result.role == @role_at(gap)
+
+  role = @role_at(gap)
+  if gap.word > 0 { return Decision { role, gap } }
+
+  if @phrases[gap.phrase - 1].tag.is_inset() {
+    return Decision { role, gap: Gap { phrase: gap.phrase - 1, word: 0 }, closing: gap }
+  }
+
+  if @phrases[gap.phrase].tag.is_inset() and gap.phrase + 1 < @phrases.size {
+    return Decision { role, gap, closing: Gap { phrase: gap.phrase + 1, word: 0 } }
+  }
+
+  Decision { role, gap }
+}
+
+pub proof fn paired_commas_are_one_decision(sentence: Sentence, inset: Int) {
+  require 0 <= inset < sentence.phrases.size - 1 and sentence.phrases[inset].tag.is_inset()
+  claim sentence.decision_at(Gap { phrase: inset, word: 0 }).closing
+    == Gap { phrase: inset + 1, word: 0 }
+  claim sentence.decision_at(Gap { phrase: inset, word: 0 })
+    == sentence.decision_at(Gap { phrase: inset + 1, word: 0 })
+}
+
+// Every decision, in reading order.
+pub fn Sentence.decisions(self) -> List<Decision> {
+  claim every gap in @gaps() { result.has(@decision_at(gap)) }
+  claim every decision in result {
+    @has_gap(decision.gap) and decision == @decision_at(decision.gap)
+  }
+
+  // No gap is judged twice, so a pair is listed once.
+  claim every later in 0..result.size {
+    every earlier in 0..later { result[earlier].is_apart_from(result[later]) }
+  }
+
+  @gaps().filter(gap => @decision_at(gap).gap == gap).map(gap => @decision_at(gap))
+}
+
+// A word as it's printed, and the gap after it. The last word has a period in place of a gap.
+pub data Word { text: Text, phrase: Int, gap: Gap? }
+
+pub fn Sentence.words(self) -> List<Word> {
+  gaps = @gaps()
+  var words = List<Word>()
+  for at, phrase in @phrases {
+    for plain in phrase.words {
+      text = if words.is_empty() { capitalized(plain) } else { plain }
+      gap = gaps.get(words.size)
+      words.push(Word { text: if gap is none { "{text}." } else { text }, phrase: at, gap })
+    }
+  }
+
+  words
+}
+
+pub fn Sentence.word_after(self, gap: Gap) -> Str {
+  require @has_gap(gap)
+
+  @phrases[gap.phrase].words[gap.word]
+}
+
+// The sentence with a comma in each of these gaps.
+pub fn Sentence.written_with(self, commas: [Gap]) -> Text {
+  @words()
+    .map(word => if word.gap is some(gap) and commas.has(gap) { "{word.text}," } else { word.text })
+    .join(" ")
+}
+
+pub fn Sentence.required_commas(self, style: ListStyle) -> List<Gap> {
+  @gaps().filter(gap => @role_at(gap).need(style) == :required)
+}
+
+// The sentence with just the commas that it needs.
+pub fn Sentence.text(self, style: ListStyle) -> Text { @written_with(@required_commas(style)) }
+
+pub fn capitalized(text: Str) -> Text {
+  first = text.first_bytes(1)
+  "{first.upper_ascii()}{text.strip_prefix(first) else ""}"
+}
