@@ -12,7 +12,7 @@ pub data Decision { role: Role, gap: Gap, closing: Gap? = none }
 
 pub fn Decision.covers(self, gap: Gap) -> Bool { @gap == gap or @closing == gap }
 
-spec fn Decision.is_apart_from(self, other: Decision) -> Bool {
+pub spec fn Decision.is_apart_from(self, other: Decision) -> Bool {
   every gap: Gap { not (@covers(gap) and other.covers(gap)) }
 }
 
