@@ -132,6 +132,13 @@ pub fn Sentence.decisions(self) -> List<Decision> {
   @gaps().filter(gap => @decision_at(gap).gap == gap).map(gap => @decision_at(gap))
 }
 
+// The same sentence, after a phrase or a clause that sets the scene.
+pub fn Sentence.opened_by(self, opening: Phrase) -> Sentence {
+  require opening.tag is :opening_phrase | :opening_clause
+
+  Sentence([opening] + @phrases, meaning: @meaning)
+}
+
 // A word as it's printed, and the gap after it. The last word has a period in place of a gap.
 pub data Word { text: Text, phrase: Int, gap: Gap? }
 
@@ -164,6 +171,23 @@ pub fn Sentence.written_with(self, commas: [Gap]) -> Text {
 
 pub fn Sentence.required_commas(self, style: ListStyle) -> List<Gap> {
   @gaps().filter(gap => @role_at(gap).need(style) == :required)
+}
+
+pub fn Sentence.needs_comma(self, style: ListStyle) -> Bool {
+  any at in 1..@phrases.size {
+    role_between(@phrases[at - 1].tag, @phrases[at].tag).need(style) == :required
+  }
+}
+
+pub proof fn needs_comma_at_some_gap(sentence: Sentence, style: ListStyle) {
+  claim sentence.needs_comma(style)
+    == any gap in sentence.gaps() { sentence.role_at(gap).need(style) == :required }
+
+  prove every gap in sentence.gaps() {
+    sentence.has_gap(gap) and (gap.word == 0 or sentence.role_at(gap).need(style) != :required)
+  }
+
+  prove every at in 1..sentence.phrases.size { sentence.gaps().has(Gap { phrase: at, word: 0 }) }
 }
 
 // The sentence with just the commas that it needs.

@@ -1,0 +1,36 @@
+// Two nearly identical sentences, of which only one needs a comma.
+import json { Json }
+import ./role { ListStyle }
+import ./sentence { Sentence }
+
+// What differs between the two sentences of a pair.
+pub table Contrast | title: Str           | question: Str {
+  subjects         | "Before “and”"       | "Does a new subject follow “and”?"
+  clause_order     | "“If” and “when”"    | "Does the dependent clause come first or last?"
+  reports          | "Before “that”"      | "Is it an opening clause, or does “that” tie the halves together?"
+  long_openings    | "Long beginnings"    | "Is the beginning a clause of its own, or is it the subject?"
+  people           | "Clauses with “who”" | "Does the clause pick some people out, or just describe them?"
+  things           | "“Which” and “that”" | "Does the clause say which one, or just add a fact?"
+  names            | "Names"              | "Would the reader know who is meant without the name?"
+  lists            | "Lists"              | "Are there two items or three?"
+  dates            | "Dates"              | "Is there more to the date than the month and day?"
+}
+
+pub Contrast is Json
+
+pub type Pair {
+  pub readonly contrast: Contrast,
+  pub readonly with_comma: Sentence,
+  pub readonly without: Sentence,
+}
+  claim every style: ListStyle {
+    @with_comma.needs_comma(style) and not @without.needs_comma(style)
+  }
+
+pub fn Pair.new(contrast: Contrast, take with_comma: Sentence, take without: Sentence) -> Pair {
+  proved require every style: ListStyle {
+    with_comma.needs_comma(style) and not without.needs_comma(style)
+  }
+
+  Pair { contrast, with_comma, without }
+}
