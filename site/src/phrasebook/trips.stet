@@ -1,0 +1,178 @@
+// A letter about a field trip.
+import random { Rng }
+import time { Date }
+import ../grammar/phrase { clause, phrase }
+import ./draft { Draft, one_or_several, pick, school_day, shuffled_staff }
+import ./patterns {
+  Day, Line, Readings, because, briefly, condition, favor, however, in_year, joined, list, named,
+  on_weekday, report, scene, thanks, too, two_actions, which, who,
+}
+
+data Outing { place: Text, unit: Text, morning: Text, afternoon: Text, sights: [Text; 3] }
+
+const outings: List<Outing> = [
+  Outing {
+    place: "the Harbor Aquarium",
+    unit: "ocean life",
+    morning: "watch the penguins at feeding time",
+    afternoon: "explore the tide pools",
+    sights: ["sharks", "sea otters", "jellyfish"],
+  },
+  Outing {
+    place: "Willow Creek Farm",
+    unit: "plants",
+    morning: "meet the animals in the barn",
+    afternoon: "sow seeds in the greenhouse",
+    sights: ["goats", "beehives", "apple trees"],
+  },
+  Outing {
+    place: "the Natural History Museum",
+    unit: "fossils",
+    morning: "tour the dinosaur hall with a guide",
+    afternoon: "dig for bones in the sandpit",
+    sights: ["mammoths", "meteorites", "giant crystals"],
+  },
+  Outing {
+    place: "Pine Ridge Nature Center",
+    unit: "habitats",
+    morning: "follow the pond trail with a ranger",
+    afternoon: "build shelters in the woods",
+    sights: ["owls", "turtles", "beaver dams"],
+  },
+]
+
+pub fn trip_letter(edit rng: Rng, today: Date) -> Draft {
+  outing = pick(edit rng, outings)
+  pupils = "our {pick(edit rng, ["second", "third", "fourth", "fifth"])} graders"
+  leader = shuffled_staff(edit rng)[0].name
+  Draft {
+    heading: "Field trip to {outing.place}",
+    greeting: "Dear Families",
+    points: [
+      announcement(outing, pupils, leader, school_day(edit rng, today, 3)),
+      program(outing),
+      travel(pick(edit rng, ["8:30", "8:45", "9:15"])),
+      packing(pick(edit rng, ["a raincoat", "a sweater", "a hat"])),
+      conditions(),
+      farewell(),
+    ],
+  }
+}
+
+fn announcement(outing: Outing, pupils: Str, leader: Str, day: Day) -> List<Line> {
+  visit = "will visit {outing.place} on {day.date}"
+  [
+    on_weekday(clause(pupils, "will visit {outing.place} on"), day),
+    in_year(clause("we", "have set aside"), day, "for a trip to {outing.place}"),
+    report(clause("you", "may have heard"), clause(pupils, visit)),
+    two_actions(clause(pupils, "have been studying {outing.unit}"), clause("they", visit)),
+    named(
+      clause("our science teacher", "will lead a trip to {outing.place} on {day.date}"),
+      leader,
+      one_or_several("science teacher"),
+    ),
+  ]
+}
+
+fn program(outing: Outing) -> List<Line> {
+  morning = clause("the children", "will {outing.morning}")
+  afternoon = clause("the children", "will {outing.afternoon}")
+  [
+    two_actions(morning, clause("they", afternoon.predicate)),
+    list(clause("the children", "can expect to see"), outing.sights),
+    condition(morning, "as soon as", clause("everyone", "has checked in")),
+    scene("after lunch", afternoon),
+    who(afternoon, "have signed up for the workshop", Readings {
+      extra: "Every child has signed up, so all of them will take part.",
+      essential: "Only some of the children have signed up, and only they will take part.",
+    }),
+  ]
+}
+
+fn travel(time: Str) -> List<Line> {
+  [
+    two_actions(
+      clause("the bus", "will leave the school at {time}"),
+      clause("it", "will return before the final bell"),
+    ),
+    which(clause("the bus", "will leave at {time}"), "has a wheelchair lift", Readings {
+      extra: "There is only one bus. You mention the lift in passing.",
+      essential: "There are two buses, and you mean the one with the lift.",
+    }),
+    joined(
+      clause("the bus", "will leave at exactly {time}"),
+      "so",
+      clause("your child", "must be at school on time"),
+    ),
+    briefly(clause("we", "leave at {time}"), clause("we", "return at 2:30")),
+    favor("arrive", "arriving", "ten minutes before the first bell", "will help us leave on time"),
+    condition(
+      clause("the bus", "will leave"),
+      "when",
+      clause("the teachers", "have taken attendance"),
+    ),
+  ]
+}
+
+fn packing(clothing: Str) -> List<Line> {
+  kit: [Text; 3] = ["a lunch", "a water bottle", clothing]
+  [
+    list(clause("", "please pack"), kit).opened_by(phrase(:opening_phrase, "that morning")),
+    list(clause("your child", "will need"), kit)
+      .opened_by(clause("we", "will be out all day").tagged(:opening_clause, link: "since")),
+    favor("pack", "packing", "a simple lunch in a paper bag", "will give your child less to carry"),
+    two_actions(
+      clause("students", "should wear comfortable walking shoes"),
+      clause("they", "may bring a small backpack"),
+    ),
+    because(clause("", "please send a bottle of water"), clause("we", "will be walking all day")),
+  ]
+}
+
+fn conditions() -> List<Line> {
+  [
+    however(clause("electronic games", "must stay at home")),
+    which(clause("the permission slip", "is due next week"), "came home on yellow paper", Readings {
+      extra: "There is only one permission slip. Its color is just a reminder.",
+      essential: "Families have two permission slips, and only the yellow one is due.",
+    }),
+    report(
+      clause("the handbook", "explains"),
+      clause("every child", "needs a signed permission slip"),
+    ),
+    condition(
+      clause("we", "cannot save your child a seat"),
+      "until",
+      clause("we", "have a signed permission slip"),
+    ),
+    joined(
+      clause("the trip", "is free for every student"),
+      "but",
+      clause("we", "do need a signed permission slip"),
+    ),
+  ]
+}
+
+fn farewell() -> List<Line> {
+  [
+    who(
+      clause("the chaperones", "should meet in the library"),
+      "are joining us for the first time",
+      Readings {
+        extra: "All of the chaperones are new, and all of them should come to the library.",
+        essential: "Some of the chaperones are new, and only they should come to the library.",
+      },
+    ),
+    condition(
+      clause("", "please call the office"),
+      "if",
+      clause("you", "would like to be a chaperone"),
+    ),
+    too(clause("grandparents", "are welcome to come along")),
+    thanks("families", "for making these trips possible"),
+    two_actions(
+      clause("we", "are grateful for your support"),
+      clause("we", "look forward to a wonderful day"),
+    ),
+  ]
+}
