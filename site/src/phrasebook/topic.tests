@@ -70,7 +70,7 @@ test "every topic has a pair for every contrast" {
   for contrast in Contrast.all { expect pairs.any(pair => pair.contrast == contrast) }
 }
 
-test "dates are real school days" {
+test "an event falls on a real weekday" {
   expect spelled_out(friday()) == Day { weekday: "Friday", date: "January 8", year: "2027" }
   var rng = random.new(each(0..20))
   day = school_day(edit rng, friday(), 3)

@@ -117,7 +117,7 @@ fn travel(time: Str) -> List<Line> {
 fn packing(clothing: Str) -> List<Line> {
   kit: [Text; 3] = ["a lunch", "a water bottle", clothing]
   [
-    list(clause("", "please pack"), kit).opened_by(phrase(:opening_phrase, "that morning")),
+    list(clause("", "please pack"), kit).opened_by(phrase(:opening_phrase, "for the trip")),
     list(clause("your child", "will need"), kit)
       .opened_by(clause("we", "will be out all day").tagged(:opening_clause, link: "since")),
     favor("pack", "packing", "a simple lunch in a paper bag", "will give your child less to carry"),

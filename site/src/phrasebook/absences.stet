@@ -1,0 +1,173 @@
+// A letter to one family about an absence.
+import random { Rng }
+import time { Date }
+import ../grammar/phrase { clause }
+import ./draft { Draft, Person, one_or_several, pick, school_day, shuffled_staff }
+import ./patterns {
+  Day, Line, Readings, because, briefly, condition, favor, however, in_year, joined, list, named,
+  on_weekday, report, scene, thanks, too, two_actions, which, who,
+}
+
+data Family { parent: Text, child: Text, relation: Text, pronoun: Text }
+
+const families: List<Family> = [
+  Family { parent: "Ms. Rivera", child: "Maya", relation: "daughter", pronoun: "she" },
+  Family { parent: "Mr. Chen", child: "Theo", relation: "son", pronoun: "he" },
+  Family { parent: "Mrs. Adeyemi", child: "Grace", relation: "daughter", pronoun: "she" },
+  Family { parent: "Dr. Haddad", child: "Omar", relation: "son", pronoun: "he" },
+  Family { parent: "Mr. Kowalski", child: "Nina", relation: "daughter", pronoun: "she" },
+]
+
+pub fn absence_letter(edit rng: Rng, today: Date) -> Draft {
+  family = pick(edit rng, families)
+  staff = shuffled_staff(edit rng)
+  Draft {
+    heading: "A recent absence",
+    greeting: "Dear {family.parent}",
+    points: [
+      record(family, school_day(edit rng, today, -1)),
+      request(),
+      missed_work(family.child, staff[0], staff[1].name),
+      illness(),
+      next_time(family.child),
+      farewell(family, staff[2].name),
+    ],
+  }
+}
+
+fn record(family: Family, day: Day) -> List<Line> {
+  (child, absent) = (family.child, "was absent on {day.date}")
+  [
+    on_weekday(clause(child, "was marked absent on"), day),
+    in_year(clause("our records", "list"), day, "as a day of absence for {child}"),
+    report(clause("our records", "show"), clause(child, absent)),
+    two_actions(
+      clause(child, "was not in class on {day.date}"),
+      clause(family.pronoun, "has been marked absent for the day"),
+    ),
+    named(clause("your {family.relation}", absent), child, Readings {
+      extra: "{family.parent} has only one {family.relation}.",
+      essential: "{family.parent} has two {family.relation}s, and you mean this one.",
+    }),
+  ]
+}
+
+fn request() -> List<Line> {
+  [
+    condition(
+      clause("we", "will excuse the absence"),
+      "as soon as",
+      clause("we", "receive a signed note"),
+    ),
+    list(clause("we", "need a note with"), [
+      "your child’s name",
+      "the date",
+      "the reason for the absence",
+    ]),
+    favor(
+      "send",
+      "sending",
+      "us a short note by the end of the week",
+      "will help us correct our records",
+    ),
+    which(
+      clause("the absence form", "must be signed by a parent"),
+      "is stapled to this letter",
+      Readings {
+        extra: "There is only one absence form. You mention the staple in passing.",
+        essential: "The family has two absence forms, and only the stapled one needs signing.",
+      },
+    ),
+    joined(
+      clause("we", "have not received a note from home"),
+      "so",
+      clause("the absence", "is still listed as unexcused"),
+    ),
+  ]
+}
+
+fn missed_work(child: Str, teacher: Person, tutor: Str) -> List<Line> {
+  help = "can help {child} catch up"
+  [
+    two_actions(
+      clause(teacher.name, "has put the missed work in a folder"),
+      clause(teacher.pronoun, "will send it home this week"),
+    ),
+    list(clause("the missed work", "includes"), [
+      "a spelling quiz",
+      "a map",
+      "a page of fractions",
+    ]),
+    named(clause("our reading tutor", help), tutor, one_or_several("reading tutor")),
+    scene("next week", clause(child, "can make up the missed spelling quiz")),
+    who(clause("our tutors", help), "stay after school", Readings {
+      extra: "All of the tutors stay after school, and any of them can help.",
+      essential: "Only some of the tutors stay after school, and they are the ones who can help.",
+    }),
+  ]
+}
+
+fn illness() -> List<Line> {
+  stay_home = clause("a child with a fever", "should stay at home")
+  [
+    condition(
+      clause("sick children", "should stay at home"),
+      "until",
+      clause("any fever", "has been gone for a full day"),
+    ),
+    report(clause("the handbook", "explains"), stay_home),
+    list(clause("good reasons to stay home", "include"), ["a fever", "a rash", "a bad cough"]),
+    because(
+      clause("", "please keep a sick child at home"),
+      clause("germs", "spread quickly in a classroom"),
+    ),
+    favor(
+      "keep",
+      "keeping",
+      "a feverish child at home for a full day",
+      "will protect the whole class",
+    ),
+    joined(clause("a mild cold", "is no reason to miss school"), "but", stay_home),
+  ]
+}
+
+fn next_time(child: Str) -> List<Line> {
+  [
+    however(clause("every absence", "must be reported to the office")),
+    two_actions(
+      clause("the office", "opens at seven each morning"),
+      clause("it", "takes absence reports by phone"),
+    ),
+    condition(
+      clause("", "please call the office by nine"),
+      "if",
+      clause(child, "is going to be absent again"),
+    ),
+    which(
+      clause("the phone line", "is the best way to report an absence"),
+      "takes messages overnight",
+      Readings {
+        extra: "The school has only one phone line. It happens to take messages overnight.",
+        essential: "The school has two phone lines, and you mean the overnight one.",
+      },
+    ),
+    list(clause("we", "will ask for"), ["a name", "a grade", "a reason"])
+      .opened_by(clause("you", "report an absence").tagged(:opening_clause, link: "when")),
+    briefly(clause("our phones", "open at seven"), clause("class", "starts at eight")),
+  ]
+}
+
+fn farewell(family: Family, nurse: Str) -> List<Line> {
+  glad = "glad to have {family.child} back"
+  [
+    thanks(family.parent, "for helping us keep our records straight"),
+    two_actions(clause("we", "are {glad}"), clause("we", "look forward to a healthy year")),
+    report(clause("you", "can imagine"), clause("the whole class", "is {glad}")),
+    named(
+      clause("our nurse", "will be happy to answer any questions"),
+      nurse,
+      one_or_several("nurse"),
+    ),
+    too(clause("you", "are welcome to call with questions")),
+  ]
+}

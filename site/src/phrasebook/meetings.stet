@@ -1,0 +1,169 @@
+// A letter about an evening meeting.
+import random { Rng }
+import time { Date }
+import ../grammar/phrase { clause, phrase }
+import ./draft { Draft, one_or_several, pick, school_day, shuffled_staff }
+import ./patterns {
+  Day, Line, Readings, because, briefly, condition, favor, however, in_year, joined, list, named,
+  on_weekday, report, scene, thanks, too, two_actions, which, who,
+}
+
+data Meeting { name: Text, agenda: [Text; 3] }
+
+const meetings: List<Meeting> = [
+  Meeting { name: "Curriculum Night", agenda: ["homework", "class projects", "report cards"] },
+  Meeting { name: "Family Reading Night", agenda: ["phonics", "library books", "bedtime stories"] },
+  Meeting { name: "the Playground Forum", agenda: ["new swings", "shade trees", "recess rules"] },
+  Meeting { name: "Family Math Night", agenda: ["fractions", "times tables", "number games"] },
+]
+
+pub fn meeting_letter(edit rng: Rng, today: Date) -> Draft {
+  meeting = pick(edit rng, meetings)
+  staff = shuffled_staff(edit rng)
+  Draft {
+    heading: "An invitation to {meeting.name}",
+    greeting: "Dear Families",
+    points: [
+      invitation(meeting.name, staff[0].name, school_day(edit rng, today, 3)),
+      arrival(pick(edit rng, ["the library", "the cafeteria", "the main hall"])),
+      agenda(meeting.agenda),
+      child_care(staff[1].name),
+      reply(),
+      farewell(),
+    ],
+  }
+}
+
+fn invitation(meeting: Str, host: Str, day: Day) -> List<Line> {
+  held = clause(meeting, "will be held on {day.date}")
+  [
+    on_weekday(clause(meeting, "will be held on"), day),
+    in_year(clause("", "please reserve the evening of"), day, "for {meeting}"),
+    report(clause("you", "may have read in the newsletter"), held),
+    two_actions(held, clause("it", "is open to every family")),
+    named(
+      clause("our counselor", "will host {meeting} on {day.date}"),
+      host,
+      one_or_several("counselor"),
+    ),
+  ]
+}
+
+fn arrival(room: Str) -> List<Line> {
+  [
+    two_actions(
+      clause("the meeting", "will begin in {room} at 6:30"),
+      clause("it", "will be over by eight"),
+    ),
+    briefly(clause("doors", "open at six"), clause("talks", "begin at 6:30")),
+    which(clause("the side door", "will be unlocked at six"), "faces the parking lot", Readings {
+      extra: "The school has only one side door. You mention where it is in passing.",
+      essential: "The school has two side doors, and only this one will be unlocked.",
+    }),
+    because(clause("", "please come a little before six"), clause("parking", "is limited")),
+    favor(
+      "park",
+      "parking",
+      "in the large lot behind the gym",
+      "will leave the street clear for our neighbors",
+    ),
+    condition(
+      clause("", "please sign in outside {room}"),
+      "when",
+      clause("you", "arrive at the school"),
+    ),
+  ]
+}
+
+fn agenda(topics: [Text; 3]) -> List<Line> {
+  talk = list(clause("we", "will talk about"), topics)
+  tour = clause("you", "can visit the classrooms")
+  [
+    talk.opened_by(phrase(:opening_phrase, "this year")),
+    talk.opened_by(clause("everyone", "has found a seat").tagged(:opening_clause, link: "once")),
+    who(clause("the speakers", "will introduce themselves"), "are new to the school", Readings {
+      extra: "All of the speakers are new, and all of them will say who they are.",
+      essential: "Some of the speakers are new, and only they will say who they are.",
+    }),
+    condition(tour, "after", clause("the principal", "has spoken")),
+    scene("after the talks", tour),
+  ]
+}
+
+fn child_care(librarian: Str) -> List<Line> {
+  [
+    named(
+      clause("our librarian", "will read to any younger children"),
+      librarian,
+      one_or_several("librarian"),
+    ),
+    condition(
+      clause("we", "can provide child care"),
+      "if",
+      clause("you", "let us know a week ahead"),
+    ),
+    who(
+      clause("our volunteers", "will look after younger children"),
+      "have first aid training",
+      Readings {
+        extra: "Every volunteer has the training, and all of them will help.",
+        essential: "Only some volunteers have the training, and only they will help.",
+      },
+    ),
+    two_actions(
+      clause("younger children", "can play in the art room"),
+      clause("they", "will be supervised at all times"),
+    ),
+    too(clause("younger children", "are welcome")),
+  ]
+}
+
+fn reply() -> List<Line> {
+  [
+    however(clause("places", "must be reserved in advance")),
+    which(
+      clause("the reply slip", "should be returned next week"),
+      "is printed on blue paper",
+      Readings {
+        extra: "There is only one reply slip. Its color is just a reminder.",
+        essential: "Families have two reply slips, and only the blue one should come back.",
+      },
+    ),
+    favor(
+      "return",
+      "returning",
+      "the reply slip by the end of next week",
+      "will help us set out enough chairs",
+    ),
+    list(clause("the reply slip", "asks for"), [
+      "your name",
+      "your phone number",
+      "the size of your group",
+    ]),
+    report(
+      clause("the reply slip", "explains"),
+      clause("interpreters", "are available on request"),
+    ),
+  ]
+}
+
+fn farewell() -> List<Line> {
+  [
+    thanks("families", "for making time for us"),
+    joined(
+      clause("evenings", "are a busy time for everyone"),
+      "but",
+      clause("we", "hope to see you there"),
+    ),
+    condition(
+      clause("we", "will send the notes home"),
+      "if",
+      clause("you", "are unable to attend"),
+    ),
+    two_actions(
+      clause("we", "value your ideas about the school"),
+      clause("we", "hope to see you there"),
+    ),
+    report(clause("you", "know"), clause("your ideas", "make a real difference to our plans")),
+  ]
+}
