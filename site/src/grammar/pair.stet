@@ -5,7 +5,7 @@ import ./sentence { Sentence }
 
 // What differs between the two sentences of a pair.
 pub table Contrast | title: Str           | question: Str {
-  subjects         | "Before “and”"       | "Does a new subject follow “and”?"
+  subjects         | "Before “and”"       | "Does what follows “and” have a subject of its own?"
   clause_order     | "“If” and “when”"    | "Does the dependent clause come first or last?"
   reports          | "Before “that”"      | "Is it an opening clause, or does “that” tie the halves together?"
   long_openings    | "Long beginnings"    | "Is the beginning a clause of its own, or is it the subject?"

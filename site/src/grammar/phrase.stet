@@ -93,7 +93,7 @@ pub fn clause(subject: Str, predicate: Str) -> Clause { Clause { subject, predic
 // The words begin with a link of `link_size` words, such as "and" or "as soon as", and then a
 // subject of `subject_size` words. Either may be missing.
 pub data Phrase { tag: Tag, words: List<Text>, link_size: Size = 0, subject_size: Size = 0 }
-  where words.size >= 1
+  where words.size >= 1 and link_size + subject_size <= words.size
 
 pub Phrase is Json
 
@@ -122,6 +122,10 @@ fn words_of(text: Str) -> List<Text> {
 }
 
 pub fn Phrase.text(self) -> Text { @words.join(" ") }
+
+pub fn Phrase.link(self) -> Text { @words[..@link_size].join(" ") }
+
+pub fn Phrase.subject(self) -> Text { @words[@link_size..@link_size + @subject_size].join(" ") }
 
 // The role of the gap before one of the phrase's later words.
 pub fn Phrase.role_before(self, word: Int) -> Role {
