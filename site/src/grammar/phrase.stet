@@ -71,6 +71,8 @@ table joint_role(left: Tag, right: Tag) -> Role {
   :opening_however | _               => :opening_however
   :long_subject    | _               => :long_subject
   :weekday         | _               => :weekday
+  :date            | _               => :bare_date
+  _                | :date           => :bare_date
   _                | :second_clause  => :joined_clauses
   _                | :short_clause   => :short_clauses
   _                | :second_action  => :shared_subject

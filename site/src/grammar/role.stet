@@ -29,6 +29,7 @@ pub table Role     | label: Str {
   before_that      | "Before “that”"
   long_subject     | "After a long subject"
   before_list      | "Before the first item"
+  bare_date        | "A month and a day alone"
   essential_detail | "A detail that says which"
   essential_name   | "A name that says which"
   subject_and_verb | "Between subject and verb"
@@ -45,7 +46,7 @@ pub fn Role.need(self, style: ListStyle) -> Need {
     :last_item => if style == :serial_comma { :required } else { :forbidden }
     :opening_phrase | :short_clauses | :added_reason | :closing_too => :optional
     :shared_subject | :two_things | :closing_clause | :before_that | :long_subject => :forbidden
-    :before_list | :essential_detail | :essential_name => :forbidden
+    :before_list | :bare_date | :essential_detail | :essential_name => :forbidden
     :subject_and_verb | :after_link | :inside_phrase => :forbidden
   }
 }

@@ -31,6 +31,12 @@ test "no phrase hides a comma, or a place where one might go" {
   }
 }
 
+test "every sentence has something to decide" {
+  for sentence in sentences(Topic.all[each(0..Topic.all.size)], 0) {
+    expect sentence.decisions().any(decision => not decision.role.is_routine())
+  }
+}
+
 test "a comma between clauses is required only if both are long" {
   for sentence in sentences(Topic.all[each(0..Topic.all.size)], each(0..12)) {
     sizes = sentence.phrases.map(phrase => phrase.words.size - phrase.link_size)

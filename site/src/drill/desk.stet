@@ -1,0 +1,43 @@
+// Everything that the page remembers, and each thing that the writer can do to it.
+import json { Json }
+import time { Date }
+import ../grammar/role { ListStyle }
+import ../grammar/sentence { Gap }
+import ../phrasebook/topic { Topic }
+import ./letter { Letter }
+
+pub type Desk {
+  pub readonly style: ListStyle,
+  pub readonly letter: Letter,
+  pub readonly letters_sent: Int = 0,
+}
+
+pub Desk is Json
+
+pub fn Desk.new(style: ListStyle, seed: Int, today: Date) -> Desk {
+  Desk { style, letter: Letter(:trip, seed, today) }
+}
+
+// Work that was checked in the old style is put away first. So no answer is marked again under a
+// style that it wasn't written for, and no mark in the old style stays on the screen.
+pub fn Desk.set_style(edit self, style: ListStyle) {
+  claim @style == style
+  claim if style != old @style { not @letter.is_checked }
+
+  if style == @style { return }
+  @next_sentence()
+  @style = style
+}
+
+pub fn Desk.toggle_in_letter(edit self, gap: Gap) { @letter.toggle(gap) }
+
+pub fn Desk.check_sentence(edit self) { _ = @letter.check() }
+
+pub fn Desk.next_sentence(edit self) { @letter.advance(@style) }
+
+// Does nothing until the letter on the desk is complete.
+pub fn Desk.next_letter(edit self, topic: Topic, seed: Int, today: Date) {
+  if @letter.current is not none { return }
+  @letters_sent += 1
+  @letter = Letter(topic, seed, today)
+}

@@ -1,0 +1,80 @@
+// A letter that's punctuated one sentence at a time.
+import json { Json }
+import random
+import time { Date }
+import ../grammar/marking { Attempt, Score }
+import ../grammar/role { ListStyle }
+import ../grammar/sentence { Gap }
+import ../phrasebook/draft { Draft }
+import ../phrasebook/topic { Topic }
+import ./chooser { choose_sentence }
+
+pub type Letter {
+  pub readonly topic: Topic,
+  seed: Int,
+  pub readonly date: Date,
+  finished: List<Attempt> = [],
+  // The score of the finished sentences.
+  pub readonly score: Score = Score {},
+  // This is none once the letter is complete.
+  pub readonly current: Attempt? = none,
+  pub readonly is_checked: Bool = false,
+}
+
+pub Letter is Json
+
+pub fn Letter.new(topic: Topic, seed: Int, date: Date) -> Letter {
+  var letter = Letter { topic, seed, date }
+  letter.current = letter.next_attempt()
+  letter
+}
+
+pub fn Letter.draft(self) -> Draft { @topic.draft(@seed, @date) }
+
+pub fn Letter.finished_count(self) -> Int { @finished.size }
+
+fn Letter.next_attempt(self) -> Attempt? {
+  draft = @draft()
+  lines = try draft.points.get(@finished.size)
+  var rng = random.stream(@seed, @finished.size + 1)
+  Attempt { sentence: choose_sentence(lines, @finished, edit rng) }
+}
+
+pub fn Letter.toggle(edit self, gap: Gap) {
+  claim if old @is_checked { identical(self, old self) }
+
+  if not @is_checked and edit @current is some(attempt) { attempt.toggle(gap) }
+}
+
+// Returns the attempt that was handed in. A sentence can be handed in only once.
+pub fn Letter.check(edit self) -> Attempt? {
+  claim result == if old @is_checked { none } else { old @current }
+  claim if result is not none { @is_checked }
+
+  if @is_checked { return none }
+  attempt = try @current
+  @is_checked = true
+  attempt
+}
+
+// Moves on from a sentence that has been checked.
+pub fn Letter.advance(edit self, style: ListStyle) {
+  claim not @is_checked
+  claim if not old @is_checked { identical(self, old self) }
+
+  if not @is_checked { return }
+  @is_checked = false
+  attempt = @current.take() else return
+  @score = @score.plus(attempt.score(style))
+  @finished.push(attempt)
+  @current = @next_attempt()
+}
+
+// The checked sentences as they'll be sent. That's in today's style, whenever they were written.
+pub fn Letter.fair_copy(self, style: ListStyle) -> List<Attempt> {
+  claim every attempt in result { attempt.is_punctuated_well(style) }
+
+  var attempts = @finished.map(attempt => attempt.corrected(style))
+  if @is_checked and @current is some(attempt) { attempts.push(attempt.corrected(style)) }
+  attempts
+}
