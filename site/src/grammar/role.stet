@@ -2,8 +2,18 @@
 import json { Json }
 
 // Whether the office writes "hats, coats, and boots" or "hats, coats and boots".
-pub type ListStyle = serial_comma | no_serial_comma
+pub table ListStyle | label: Str {
+  serial_comma      | "With the serial comma"
+  no_serial_comma   | "Without the serial comma"
+}
+
 pub ListStyle is Json
+
+// For lists in the page's own words, which follow the office's style too.
+pub fn ListStyle.listing(self, first: Str, second: Str, third: Str) -> Text {
+  comma = if Role.last_item.need(self) == :required { "," } else { "" }
+  "{first}, {second}{comma} and {third}"
+}
 
 pub type Need = required | optional | forbidden
 
@@ -29,7 +39,7 @@ pub table Role     | label: Str {
   before_that      | "Before “that”"
   long_subject     | "After a long subject"
   before_list      | "Before the first item"
-  bare_date        | "A month and a day alone"
+  bare_date        | "Beside a month and day"
   essential_detail | "A detail that says which"
   essential_name   | "A name that says which"
   subject_and_verb | "Between subject and verb"

@@ -6,7 +6,12 @@ import ./draft { Draft }
 import ./meetings { meeting_letter }
 import ./trips { trip_letter }
 
-pub type Topic = trip | absence | meeting
+pub table Topic | label: Str {
+  trip          | "A trip"
+  absence       | "An absence"
+  meeting       | "A meeting"
+}
+
 pub Topic is Json
 
 // The same seed always gives the same people, places and dates.

@@ -1,0 +1,47 @@
+// Helpers for the page tests.
+import json { Json }
+import test_tabs { BrowserTab, css, open_blank_tab }
+import ./drill/desk { Desk }
+import ./grammar/role { ListStyle }
+import ./grammar/sentence { Sentence }
+
+pub const storage_key = "commas-in-letters-home"
+
+// Opens the page at a letter that begins with this sentence.
+pub fn open_at(sentence: Sentence, style: ListStyle = :serial_comma) -> BrowserTab {
+  tab = open_blank_tab()
+  letter = json.fill(
+    `{"topic": "trip", "seed": 1, "date": "2027-03-01", "current": {"sentence": ?}}`,
+    sentence,
+  )
+  tab.store(
+    :local,
+    storage_key,
+    "\{\"desk\": \{\"style\": \"{style.name}\", \"letter\": {letter}}}",
+  )
+  tab.visit("/")
+  tab
+}
+
+data Stored { desk: Desk }
+Stored is Json
+
+pub fn stored_desk(tab: BrowserTab) -> Desk {
+  text = tab.stored(:local, storage_key) else panic("nothing is saved")
+  (json.try_decode<Stored>(text) else panic("the desk can't be read")).desk
+}
+
+pub fn gap(before: Str, after: Str) -> Text { "Comma between “{before}” and “{after}”" }
+
+// Taps the gaps of the sentence with this id, until it reads as `text` does.
+pub fn write(tab: BrowserTab, id: Str, text: Str) {
+  for at, word in text.split(' ').list() {
+    if word.ends_with(",") { tab.click(css("#{id}-{at}")) }
+  }
+}
+
+pub fn current_sentence(tab: BrowserTab) -> Sentence {
+  (stored_desk(tab).letter.current else panic("the letter is complete")).sentence
+}
+
+pub fn move_on(tab: BrowserTab) { tab.click(css("#next")) }

@@ -1,0 +1,42 @@
+// The desk, as it's kept in this browser. The views change it only through these functions.
+import json { Json }
+import locale
+import storage
+import time { Date }
+import ./drill/desk { Desk }
+import ./grammar/role { ListStyle }
+import ./grammar/sentence { Gap }
+import ./phrasebook/topic { Topic }
+
+// There's no desk until the office's list style has been chosen.
+data Saved { desk: Desk? = none }
+Saved is Json
+
+live saved = storage.slot("commas-in-letters-home", Saved {})
+
+pub live desk = @saved.value.desk
+
+fn change_desk(change: pure fn(edit Desk)) {
+  @saved.change(it => if edit it.desk is some(open_desk) { change(edit open_desk) })
+}
+
+fn new_seed() -> Int { Random.below(1_000_000_000) }
+
+fn today() -> Date { locale.local_date(Clock.now()) else time.date(Clock.now()) }
+
+pub fn choose_style(style: ListStyle) {
+  (seed, date) = (new_seed(), today())
+  @saved.change(it => if it.desk is none { it.desk = Desk(style, seed, date) })
+  change_desk(it => it.set_style(style))
+}
+
+pub fn toggle_in_letter(gap: Gap) { change_desk(it => it.toggle_in_letter(gap)) }
+
+pub fn check_sentence() { change_desk(it => it.check_sentence()) }
+
+pub fn next_sentence() { change_desk(it => it.next_sentence()) }
+
+pub fn next_letter(topic: Topic) {
+  (seed, date) = (new_seed(), today())
+  change_desk(it => it.next_letter(topic, seed, date))
+}

@@ -1,0 +1,78 @@
+// The main screen, where a letter is punctuated one sentence at a time.
+import icons { Icon }
+import ../drill/desk { Desk }
+import ../grammar/marking { Attempt }
+import ../phrasebook/topic { Topic }
+import ../state
+import ./notes { Anatomy, Notes }
+import ./sentences { MarkedSentence, OpenSentence }
+import ./controls { CheckBar, ResultBar }
+
+pub view LetterScreen(desk: Desk) {
+  <div class="letter-screen">
+    if desk.letter.current is some(attempt) {
+      <SentenceCard desk={desk} attempt={attempt}/>
+    } else {
+      <LetterDone desk={desk}/>
+    }
+  </div>
+}
+
+view SentenceCard(desk: Desk, attempt: Attempt) {
+  live number = desk.letter.finished_count() + 1
+  live total = desk.letter.draft().points.size
+
+  <section class="sheet">
+    <h2 class="eyebrow" id="task" tabindex="-1">
+      "Letter {desk.letters_sent + 1} · Sentence {@number} of {@total}"
+    </h2>
+    if desk.letter.is_checked {
+      <MarkedSentence attempt={attempt} style={desk.style}/>
+      <ResultBar
+        score={attempt.score(desk.style)}
+        next={if @number == @total { "Finish the letter" } else { "Next sentence" }}
+        on.next={state.next_sentence()}
+      />
+      <Notes attempt={attempt} style={desk.style}/>
+      <Anatomy sentence={attempt.sentence}/>
+    } else {
+      <OpenSentence id="gap" attempt={attempt} on.toggle={state.toggle_in_letter(value)}/>
+      <CheckBar on.check={state.check_sentence()}>
+        "Tap each gap that needs a comma. Some sentences need none."
+      </CheckBar>
+    }
+  </section>
+}
+
+view LetterDone(desk: Desk) {
+  score = desk.letter.score
+
+  <section class="sheet">
+    <p class="eyebrow">"Letter {desk.letters_sent + 1}"</p>
+    <h2 class="title" id="task" tabindex="-1">"Ready to send"</h2>
+    <p class="summary">"You got {score.right} of {score.total} decisions right."</p>
+    <h3 class="eyebrow">"Write the next letter about"</h3>
+    <div class="topics">
+      for topic in Topic.all {
+        <button
+          class="plain choice"
+          on.click={
+            state.next_letter(topic)
+            Window.focus("task")
+          }
+        >
+          <Icon name={icon_for(topic)}/>
+          {topic.label}
+        </button>
+      }
+    </div>
+  </section>
+}
+
+fn icon_for(topic: Topic) -> icons.Drawing {
+  match topic {
+    :trip => icons.bus
+    :absence => icons.thermometer
+    :meeting => icons.users
+  }
+}
