@@ -1,4 +1,5 @@
 import site
+import widgets/tooltips
 import ./state
 import ./views/letter_screen { LetterScreen }
 import ./views/welcome { Welcome }
@@ -7,7 +8,8 @@ const config = site.Config { base: "./" }
 
 view Page() {
   if state.desk is some(desk) {
-    <main><LetterScreen desk={desk}/></main>
+    <main class="frame"><LetterScreen desk={desk}/></main>
+    <tooltips.Tooltips delay={100ms}/>
   } else {
     <Welcome/>
   }

@@ -1,4 +1,4 @@
-import test_tabs { css, open_tab }
+import test_tabs { css, open_tab, role, wait }
 import ./driver { current_sentence, gap, move_on, open_at, storage_key, write }
 import ./grammar/phrase { clause, phrase }
 import ./grammar/sentence { Sentence }
@@ -110,6 +110,25 @@ test "a finished letter adds up its decisions, and leads to the next" {
   expect tab.is_visible("You got {decisions - 2} of {decisions} decisions right.")
   tab.click("A meeting")
   expect tab.texts(css("#task")) == ["Letter 2 · Sentence 1 of 6"]
+}
+
+test "the letter gets each sentence once it's checked, with its mistakes mended" {
+  tab = open_at(packing())
+  expect tab.texts(css(".date")) == ["March 1, 2027"]
+  write(tab, "gap", "On Monday, please, pack hats coats and boots.")
+  expect tab.count(css(".written")) == 0 and tab.count(css(".unwritten")) == 6
+  tab.click("Check")
+  expect tab.texts(css(".written")) == ["On Monday, please pack hats, coats, and boots."]
+}
+
+test "a comma in the letter says why it's there, and a footnote gives the meaning" {
+  tab = open_at(coach(0))
+  tab.click("Check")
+  expect tab.texts(css(".body sup")) == ["1"]
+  expect tab.texts(css(".footnote")) == ["1. We have one coach."]
+  tab.hover(css(".written .comma:last-of-type"))
+  wait(1s)
+  expect tab.has_text(role(:tooltip), "“Our coach” can be only one person")
 }
 
 test "a reload keeps half-done work, and doesn't offer a second try" {

@@ -1,4 +1,8 @@
-.letter-screen { display: grid; gap: 1.5rem; }
+.letter-screen { display: grid; align-items: start; gap: 1.75rem; }
+
+@media (min-width: 60rem) {
+  .letter-screen { grid-template-columns: minmax(0, 7fr) minmax(0, 4.4fr); }
+}
 
 .summary { margin: 0; font-size: 1.1rem; }
 

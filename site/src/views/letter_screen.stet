@@ -5,6 +5,7 @@ import ../grammar/marking { Attempt }
 import ../phrasebook/topic { Topic }
 import ../state
 import ./notes { Anatomy, Notes }
+import ./paper { Paper }
 import ./sentences { MarkedSentence, OpenSentence }
 import ./controls { CheckBar, ResultBar }
 
@@ -15,6 +16,7 @@ pub view LetterScreen(desk: Desk) {
     } else {
       <LetterDone desk={desk}/>
     }
+    <Paper letter={desk.letter} style={desk.style}/>
   </div>
 }
 
