@@ -1,0 +1,129 @@
+// The private rules that a writer might be following. Each one predicts what she'll do at certain
+// gaps, so her answers can be held against it.
+import json { Json }
+import ../grammar/marking { Answer, Attempt, Ruling, verdict_for }
+import ../grammar/pair { Contrast }
+import ../grammar/role { ListStyle }
+import ../grammar/sentence { Decision, Sentence }
+
+// `contrast` is the kind of pair that shows where the habit goes wrong.
+pub table Habit       | contrast: Contrast | rule: Str {
+  comma_before_and    | :subjects          | "Put a comma before every “and.”"
+  no_comma_before_and | :subjects          | "Never put a comma before “and.”"
+  comma_before_if     | :clause_order      | "Put a comma before words like “if” and “when.”"
+  bare_opening        | :clause_order      | "Run straight on after an opening clause."
+  comma_before_that   | :reports           | "Put a comma before “that.”"
+  comma_for_breath    | :long_openings     | "Put a comma wherever I’d take a breath."
+  comma_before_who    | :people            | "Put a comma before every “who.”"
+  nothing_set_off     | :people            | "Never set off a detail or a name."
+  unclosed_pair       | :things            | "Open a pair of commas and leave it open."
+  comma_before_name   | :names             | "Put a comma before every name."
+  other_list_style    | :lists             | "End a list my way, and not the office’s."
+  comma_before_list   | :lists             | "Put a comma before a list begins."
+  bare_dates          | :dates             | "Write dates without commas."
+}
+
+pub Habit is Json
+
+pub fn Habit.better_rule(self, style: ListStyle) -> Text {
+  match self {
+    :comma_before_and | :no_comma_before_and =>
+      "Outside a list, “and” takes a comma when what follows has a subject of its own."
+    :comma_before_if | :bare_opening =>
+      "A clause with “if” or “when” takes a comma when it comes first, and none when it comes last."
+    :comma_before_that => "“That” ties two parts together, so no comma goes before it."
+    :comma_for_breath => "However long the subject is, no comma comes between it and its verb."
+    :comma_before_who | :nothing_set_off =>
+      "Set off what’s extra. If the reader needs it to know who is meant, leave the commas out."
+    :unclosed_pair =>
+      "Commas around an extra detail work like parentheses. If you open one, close it."
+    :comma_before_name => "Set off a name only if the words before it could mean nobody else."
+    :other_list_style => "Your office writes “{style.listing("hats", "coats", "boots")}.”"
+    :comma_before_list => "Commas go between the items of a list and never before the first."
+    :bare_dates => "A comma follows the weekday, and a pair goes around the year."
+  }
+}
+
+// What someone with this habit would do, or none if the habit has nothing to say here.
+pub fn Habit.predicts(self, sentence: Sentence, decision: Decision, style: ListStyle) -> Answer? {
+  if not sentence.has_gap(decision.gap) { return none }
+  (role, word) = (decision.role, sentence.word_after(decision.gap))
+
+  // The end of a list is left to its own habit. Otherwise, someone who only prefers the other list
+  // style would be told that she puts a comma before every "and".
+  is_before_and = word == "and" and role != :last_item
+  match self {
+    :comma_before_and if is_before_and => :comma
+    :no_comma_before_and if is_before_and => :no_comma
+    :comma_before_if if role == :closing_clause => :comma
+    :bare_opening if role == :opening_clause => :no_comma
+    :comma_before_that if word == "that" => :comma
+    :comma_for_breath if role is :long_subject | :opening_clause => :comma
+    :comma_before_who if word == "who" => :comma
+    :nothing_set_off if role.depends_on_meaning() => :no_comma
+    :unclosed_pair if decision.closing is not none and role.need(style) == :required =>
+      :opening_only
+    :comma_before_name if role is :extra_name | :essential_name => :comma
+    :other_list_style if role == :last_item => if style == :serial_comma {
+      :no_comma
+    } else {
+      :comma
+    }
+    :comma_before_list if role == :before_list => :comma
+    :bare_dates if role is :weekday | :year => :no_comma
+    else => none
+  }
+}
+
+// A trap is a decision that this habit gets wrong.
+pub fn Habit.is_trap(self, sentence: Sentence, decision: Decision, style: ListStyle) -> Bool {
+  @predicts(sentence, decision, style) is some(answer)
+    and verdict_for(decision.role.need(style), answer).is_mistake
+}
+
+pub fn Habit.has_trap_in(self, sentence: Sentence, style: ListStyle) -> Bool {
+  sentence.decisions().any(decision => @is_trap(sentence, decision, style))
+}
+
+// What one sentence says about one habit. The writer followed it into a mistake, or got a trap
+// right, or made a mistake that the habit wouldn't have made.
+pub type Sign = slipped(Decision) | resisted | contradicted
+
+pub fn Habit.sign_in(self, attempt: Attempt, style: ListStyle) -> Sign? {
+  // Only a real mistake is evidence of a habit. An optional comma never is.
+  claim if result is some(:slipped(decision)) {
+    not attempt.is_punctuated_well(style) and decision.role.need(style) != :optional
+  }
+
+  rulings = attempt.rulings(style)
+  for ruling in rulings {
+    if ruling.verdict.is_mistake and @explains(attempt.sentence, ruling, style) {
+      return :slipped(ruling.decision)
+    }
+  }
+
+  for ruling in rulings {
+    if ruling.verdict == :right and @is_trap(attempt.sentence, ruling.decision, style) {
+      return :resisted
+    }
+
+    if ruling.verdict.is_mistake and @is_against(attempt.sentence, ruling, style) {
+      return :contradicted
+    }
+  }
+
+  none
+}
+
+fn Habit.explains(self, sentence: Sentence, ruling: Ruling, style: ListStyle) -> Bool {
+  @is_trap(sentence, ruling.decision, style) and not @is_against(sentence, ruling, style)
+}
+
+// A habit of putting a comma before some word is followed whether or not the pair is then closed.
+fn Habit.is_against(self, sentence: Sentence, ruling: Ruling, style: ListStyle) -> Bool {
+  match @predicts(sentence, ruling.decision, style) {
+    none => false
+    some(:comma) => ruling.answer is :no_comma | :closing_only
+    some(answer) => ruling.answer != answer
+  }
+}
