@@ -1,0 +1,54 @@
+import ../grammar/phrase { clause }
+import ../grammar/samples { written_as }
+import ../phrasebook/patterns { two_actions }
+
+// s follows "a comma before every and" into a mistake, r resists it, and x makes the opposite
+// mistake.
+fn notebook_after(answers: Str) -> Notebook {
+  line = two_actions(clause("the bus", "leaves"), clause("it", "returns"))
+  var notebook = Notebook()
+  for answer in answers.chars {
+    attempt = match answer {
+      's' => written_as(line.wordings[1], "The bus leaves, and returns.")
+      'r' => written_as(line.wordings[1], "The bus leaves and returns.")
+      else => written_as(line.wordings[0], "The bus leaves and it returns.")
+    }
+
+    notebook.record(attempt, :serial_comma)
+  }
+
+  notebook
+}
+
+fn standing_after(answers: Str) -> Standing {
+  notebook_after(answers).trail(:comma_before_and).standing()
+}
+
+test "three slips find a habit, and three right answers break it" {
+  expect standing_after("") == :untested
+  expect standing_after("r") == :clear
+  expect standing_after("ss") == :suspected
+  expect standing_after("sss") == :found
+  expect standing_after("ssssssrr") == :found
+  expect standing_after("ssssssrrr") == :broken
+  expect standing_after("sssrrrs") == :suspected
+}
+
+test "a long good record doesn't hide a new habit" {
+  expect standing_after("rrrrrrrrsss") == :found
+}
+
+test "scattered slips aren't a habit" {
+  expect standing_after("srsrsrsr") == :clear
+  expect standing_after("sxsxsxsx") == :clear
+}
+
+test "the opposite mistake doesn't break a habit" { expect standing_after("sssxxx") == :found }
+
+test "the notebook counts slips and scores, and quotes only the latest three" {
+  notebook = notebook_after("srsssx")
+  trail = notebook.trail(:comma_before_and)
+  expect (trail.slip_count, trail.resisted_count, trail.latest_slips.size) == (4, 1, 3)
+  expect notebook.score(:shared_subject) == Score { right: 1, total: 5 }
+  expect notebook.score(:joined_clauses) == Score { right: 0, total: 1 }
+}

@@ -1,0 +1,81 @@
+// The evidence that has gathered for one habit.
+import json { Json }
+import ../grammar/marking { Attempt }
+import ../grammar/sentence { Decision }
+import ./habit { Sign }
+
+// One slip is an accident and two may be chance, but three are a habit.
+pub const full_strength = 3
+
+pub type Standing = untested | clear | suspected | found | broken
+
+// A sentence as the writer punctuated it, and the decision in it that the habit got wrong.
+pub data Slip { attempt: Attempt, decision: Decision }
+
+// A slip adds to the strength, and going against the habit takes from it. The habit is found when
+// the strength is full, and stays found until it's back at zero.
+pub type Trail {
+  pub readonly strength: Int = 0,
+  pub readonly is_found: Bool = false,
+  was_found: Bool = false,
+  pub readonly slip_count: Int = 0,
+  pub readonly resisted_count: Int = 0,
+  pub readonly latest_slips: List<Slip> = [],
+}
+  claim 0 <= @strength <= full_strength and @strength <= @slip_count
+  // Nobody is told that she has a habit on fewer than three slips.
+  claim if @is_found { @slip_count >= 3 }
+
+pub Trail is Json
+
+pub fn Trail.new() -> Trail { Trail {} }
+
+pub fn Trail.add(edit self, sign: Sign, attempt: Attempt) {
+  claim if sign is :slipped(_) {
+    @slip_count == old @slip_count + 1
+      and @strength == min(old @strength + 1, 3)
+      and @is_found == (old @is_found or @strength == 3)
+  } else {
+    @is_no_worse_than(old self)
+  }
+
+  claim if sign is :resisted {
+    @strength == max(old @strength - 1, 0) and @is_found == (old @is_found and @strength > 0)
+  }
+
+  match sign {
+    :slipped(decision) => {
+      @slip_count += 1
+      @strength = min(@strength + 1, full_strength)
+      if @strength == full_strength {
+        @is_found = true
+        @was_found = true
+      }
+
+      @latest_slips.push(Slip { attempt, decision })
+      if @latest_slips.size > full_strength { _ = @latest_slips.remove(0) }
+    }
+    :resisted => {
+      @resisted_count += 1
+      @strength = max(@strength - 1, 0)
+      if @strength == 0 { @is_found = false }
+    }
+    // A different mistake casts doubt on a suspicion, but only right answers break a habit.
+    :contradicted => if not @is_found { @strength = max(@strength - 1, 0) }
+  }
+}
+
+pub spec fn Trail.is_no_worse_than(self, before: Trail) -> Bool {
+  @slip_count == before.slip_count
+    and @strength <= before.strength
+    and (before.is_found or not @is_found)
+}
+
+pub fn Trail.standing(self) -> Standing {
+  claim (result == :found) == @is_found
+
+  if @is_found { return :found }
+  if @strength > 0 { return :suspected }
+  if @was_found { return :broken }
+  if @slip_count == 0 and @resisted_count == 0 { :untested } else { :clear }
+}
