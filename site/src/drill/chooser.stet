@@ -1,18 +1,44 @@
-// Chooses which sentence to set next.
+// Chooses which sentence to set next. Like a detective with a hunch, it prefers one that will show
+// whether a suspected habit is real.
 import random { Rng }
 import ../grammar/marking { Attempt }
+import ../grammar/role { ListStyle }
 import ../grammar/sentence { Sentence }
+import ../habits/habit { Habit }
+import ../habits/notebook { Notebook }
+import ../habits/trail { Trail }
 import ../phrasebook/patterns { Line }
 
-pub fn choose_sentence(lines: [Line], earlier: [Attempt], edit rng: Rng) -> Sentence {
+pub fn choose_sentence(
+  lines: [Line],
+  earlier: [Attempt],
+  notebook: Notebook,
+  style: ListStyle,
+  edit rng: Rng,
+) -> Sentence {
   candidates = lines.flat_map(line => line.wordings)
-  weights = candidates.map(sentence => weight(sentence, earlier))
+  weights =
+    candidates.map(sentence => interest(sentence, notebook, style) * freshness(sentence, earlier))
   candidates[rng.weighted(weights) else panic("the phrasebook has a point with no lines")]
 }
 
-// A letter would be dull if it used the same pattern twice.
-fn weight(sentence: Sentence, earlier: [Attempt]) -> F64 {
-  if earlier.any(attempt => is_built_alike(attempt.sentence, sentence)) { 0.05 } else { 1.0 }
+fn interest(sentence: Sentence, notebook: Notebook, style: ListStyle) -> F64 {
+  tested = Habit.all.filter(habit => habit.has_trap_in(sentence, style))
+  F64(tested.map(habit => curiosity(notebook.trail(habit))).max() else 1)
+}
+
+fn curiosity(trail: Trail) -> Int {
+  match trail.standing() {
+    :suspected => 80
+    :found => 4
+    :untested => 6
+    :clear | :broken => 1
+  }
+}
+
+// A letter would be dull if it kept using the same pattern.
+fn freshness(sentence: Sentence, earlier: [Attempt]) -> F64 {
+  if earlier.any(attempt => is_built_alike(attempt.sentence, sentence)) { 0.15 } else { 1.0 }
 }
 
 fn is_built_alike(a: Sentence, b: Sentence) -> Bool {

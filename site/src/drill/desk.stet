@@ -3,19 +3,21 @@ import json { Json }
 import time { Date }
 import ../grammar/role { ListStyle }
 import ../grammar/sentence { Gap }
+import ../habits/notebook { Notebook }
 import ../phrasebook/topic { Topic }
 import ./letter { Letter }
 
 pub type Desk {
   pub readonly style: ListStyle,
   pub readonly letter: Letter,
+  pub readonly notebook: Notebook = Notebook(),
   pub readonly letters_sent: Int = 0,
 }
 
 pub Desk is Json
 
 pub fn Desk.new(style: ListStyle, seed: Int, today: Date) -> Desk {
-  Desk { style, letter: Letter(:trip, seed, today) }
+  Desk { style, letter: Letter(:trip, seed, today, Notebook(), style) }
 }
 
 // Work that was checked in the old style is put away first. So no answer is marked again under a
@@ -26,18 +28,21 @@ pub fn Desk.set_style(edit self, style: ListStyle) {
 
   if style == @style { return }
   @next_sentence()
+  @notebook.forget_list_endings()
   @style = style
 }
 
 pub fn Desk.toggle_in_letter(edit self, gap: Gap) { @letter.toggle(gap) }
 
-pub fn Desk.check_sentence(edit self) { _ = @letter.check() }
+pub fn Desk.check_sentence(edit self) {
+  if @letter.check() is some(attempt) { @notebook.record(attempt, @style) }
+}
 
-pub fn Desk.next_sentence(edit self) { @letter.advance(@style) }
+pub fn Desk.next_sentence(edit self) { @letter.advance(@notebook, @style) }
 
 // Does nothing until the letter on the desk is complete.
 pub fn Desk.next_letter(edit self, topic: Topic, seed: Int, today: Date) {
   if @letter.current is not none { return }
   @letters_sent += 1
-  @letter = Letter(topic, seed, today)
+  @letter = Letter(topic, seed, today, @notebook, @style)
 }

@@ -1,4 +1,8 @@
 import ../grammar/marking { Attempt }
+import ../grammar/role { Need }
+import ../grammar/sentence { Sentence }
+import ../habits/habit { Habit }
+import ./writers { commas_by }
 
 fn today() -> Date { Date.of(2027, 1, 8) else panic("not a date") }
 
@@ -52,4 +56,63 @@ test "a change of style restyles the letter, and leaves a right answer right" {
   expect desk.letter.fair_copy(desk.style).last().map(attempt => attempt.text())
     == before.replace(", and ", " and ")
   expect desk.letter.score.right == desk.letter.score.total
+}
+
+fn write_letter(edit desk: Desk, seed: Int, commas: fn(Sentence) -> List<Gap>) {
+  while desk.letter.current is some(attempt) {
+    for gap in commas(copy attempt.sentence) { desk.toggle_in_letter(gap) }
+    desk.check_sentence()
+    desk.next_sentence()
+  }
+
+  desk.next_letter(Topic.all[(desk.letters_sent + 1) % 3], seed, today())
+}
+
+test "a writer's private rule is found within ten letters, and no rule that isn't hers" {
+  habit = Habit.all[each(0..Habit.all.size)]
+  style = each(ListStyle.serial_comma, ListStyle.no_serial_comma)
+  seed = each(100, 200, 300)
+  var desk = Desk(style, seed, today())
+  for letter in 1..=10 {
+    write_letter(edit desk, seed + letter, sentence => commas_by(habit, sentence, style))
+  }
+
+  // A rule about every "and" does clash with one of the list styles.
+  clashes =
+    (habit, style) is (:comma_before_and, :no_serial_comma) | (:no_comma_before_and, :serial_comma)
+  expected: List<Habit> = if clashes { [habit, :other_list_style] } else { [habit] }
+  expect desk.notebook.habits_that_are(:found) == expected
+  expect desk.notebook.habits_that_are(:suspected).is_empty()
+}
+
+test "a writer who uses every optional comma, or none, is suspected of nothing" {
+  unwanted = each(Need.forbidden, Need.optional)
+  var desk = Desk(:serial_comma, 0, today())
+  for seed in 1..=12 {
+    write_letter(edit desk, seed, sentence => sentence.gaps().filter(gap => {
+      need = sentence.role_at(gap).need(:serial_comma)
+      need != :forbidden and need != unwanted
+    }))
+
+    expect desk.notebook.habits_that_are(:suspected).is_empty()
+  }
+
+  expect desk.notebook.habits_that_are(:clear) == Habit.all
+}
+
+test "a change of style forgets only how the writer ends her lists" {
+  var desk = Desk(:no_serial_comma, 0, today())
+  for seed in 1..=10 {
+    write_letter(
+      edit desk,
+      seed,
+      sentence => commas_by(:comma_before_and, sentence, :no_serial_comma),
+    )
+  }
+
+  desk.set_style(:no_serial_comma)
+  expect desk.notebook.habits_that_are(:found) == [:comma_before_and, :other_list_style]
+  desk.set_style(:serial_comma)
+  expect desk.notebook.habits_that_are(:found) == [:comma_before_and]
+  expect desk.notebook.score(:last_item).total == 0
 }

@@ -5,6 +5,7 @@ import time { Date }
 import ../grammar/marking { Attempt, Score }
 import ../grammar/role { ListStyle }
 import ../grammar/sentence { Gap }
+import ../habits/notebook { Notebook }
 import ../phrasebook/draft { Draft }
 import ../phrasebook/topic { Topic }
 import ./chooser { choose_sentence }
@@ -23,9 +24,15 @@ pub type Letter {
 
 pub Letter is Json
 
-pub fn Letter.new(topic: Topic, seed: Int, date: Date) -> Letter {
+pub fn Letter.new(
+  topic: Topic,
+  seed: Int,
+  date: Date,
+  notebook: Notebook,
+  style: ListStyle,
+) -> Letter {
   var letter = Letter { topic, seed, date }
-  letter.current = letter.next_attempt()
+  letter.current = letter.next_attempt(notebook, style)
   letter
 }
 
@@ -33,11 +40,11 @@ pub fn Letter.draft(self) -> Draft { @topic.draft(@seed, @date) }
 
 pub fn Letter.finished_count(self) -> Int { @finished.size }
 
-fn Letter.next_attempt(self) -> Attempt? {
+fn Letter.next_attempt(self, notebook: Notebook, style: ListStyle) -> Attempt? {
   draft = @draft()
   lines = try draft.points.get(@finished.size)
   var rng = random.stream(@seed, @finished.size + 1)
-  Attempt { sentence: choose_sentence(lines, @finished, edit rng) }
+  Attempt { sentence: choose_sentence(lines, @finished, notebook, style, edit rng) }
 }
 
 pub fn Letter.toggle(edit self, gap: Gap) {
@@ -58,7 +65,7 @@ pub fn Letter.check(edit self) -> Attempt? {
 }
 
 // Moves on from a sentence that has been checked.
-pub fn Letter.advance(edit self, style: ListStyle) {
+pub fn Letter.advance(edit self, notebook: Notebook, style: ListStyle) {
   claim not @is_checked
   claim if not old @is_checked { identical(self, old self) }
 
@@ -67,7 +74,7 @@ pub fn Letter.advance(edit self, style: ListStyle) {
   attempt = @current.take() else return
   @score = @score.plus(attempt.score(style))
   @finished.push(attempt)
-  @current = @next_attempt()
+  @current = @next_attempt(notebook, style)
 }
 
 // The checked sentences as they'll be sent. That's in today's style, whenever they were written.

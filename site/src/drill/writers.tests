@@ -1,0 +1,36 @@
+// Imaginary writers, each with one private rule. They go by the words and the tags, and don't ask
+// the habits what they predict.
+import ../grammar/role { ListStyle }
+import ../grammar/sentence { Gap, Sentence }
+import ../habits/habit { Habit }
+
+pub fn commas_by(habit: Habit, sentence: Sentence, style: ListStyle) -> List<Gap> {
+  required = sentence.required_commas(style)
+  sentence.gaps().filter(gap => quirk(habit, sentence, gap, style) else required.has(gap))
+}
+
+// Whether she puts a comma here, or none if she just does what's required.
+fn quirk(habit: Habit, sentence: Sentence, gap: Gap, style: ListStyle) -> Bool? {
+  if gap.word > 0 { return none }
+  word = sentence.word_after(gap)
+  (left, right) = (sentence.phrases[gap.phrase - 1].tag, sentence.phrases[gap.phrase].tag)
+  beside = [left, right]
+  match habit {
+    :comma_before_and if word == "and" => true
+    :no_comma_before_and if word == "and" => false
+    :comma_before_if
+      if word is "if" | "when" | "until" | "after" | "as" and right == :closing_clause => true
+    :bare_opening if left == :opening_clause => false
+    :comma_before_that if word == "that" => true
+    :comma_for_breath if left == :long_subject => true
+    :comma_before_who if word == "who" => true
+    :nothing_set_off if beside.has(:extra_detail) or beside.has(:extra_name) => false
+    :unclosed_pair if left is :extra_detail | :extra_name | :year | :interruption | :addressee =>
+      false
+    :comma_before_name if beside.has(:essential_name) => true
+    :other_list_style if right == :last_item => style == :no_serial_comma
+    :comma_before_list if right == :first_item => true
+    :bare_dates if left == :weekday or beside.has(:year) => false
+    else => none
+  }
+}
