@@ -85,6 +85,28 @@ test "a writer's private rule is found within ten letters, and no rule that isn'
   expect desk.notebook.habits_that_are(:suspected).is_empty()
 }
 
+fn play_round(edit desk: Desk, contrast: Contrast, commas: fn(Sentence) -> List<Gap>) {
+  desk.start_round(contrast, 1, today())
+  while desk.round?.current() is some(twins) {
+    for place in Place.all {
+      for gap in commas(twins.at(place).sentence) { desk.toggle_in_pair(place, gap) }
+    }
+
+    desk.check_pair()
+    desk.next_pair()
+  }
+}
+
+test "every habit survives a round that follows it, and is broken by one that's right" {
+  habit = Habit.all[each(0..Habit.all.size)]
+  style = each(ListStyle.serial_comma, ListStyle.no_serial_comma)
+  var desk = Desk(style, 0, today())
+  play_round(edit desk, habit.contrast, sentence => commas_by(habit, sentence, style))
+  expect desk.notebook.trail(habit).standing() == :found
+  play_round(edit desk, habit.contrast, sentence => sentence.required_commas(style))
+  expect desk.notebook.trail(habit).standing() == :broken
+}
+
 test "a writer who uses every optional comma, or none, is suspected of nothing" {
   unwanted = each(Need.forbidden, Need.optional)
   var desk = Desk(:serial_comma, 0, today())

@@ -1,10 +1,15 @@
 // What the topics share: the plan of a letter, the staff and the calendar.
 import random { Rng }
 import time { Date }
+import ../grammar/pair { Pair }
 import ./patterns { Day, Line, Readings }
 
 // A letter has one sentence for each of its points, and any of a point's lines can make it.
 pub data Draft { heading: Text, greeting: Text, points: List<List<Line>> }
+
+pub fn Draft.pairs(self) -> List<Pair> {
+  @points.flat_map(lines => lines.filter_map(line => line.pair))
+}
 
 pub fn pick<T: Copy>(edit rng: Rng, choices: [T]) -> T {
   rng.choice(choices) else panic("the phrasebook has an empty list of choices")

@@ -1,0 +1,92 @@
+// A round of pairs that all turn on the same contrast.
+import json { Json }
+import random
+import time { Date }
+import ../grammar/marking { Attempt }
+import ../grammar/pair { Contrast, Pair }
+import ../grammar/role { ListStyle }
+import ../grammar/sentence { Gap }
+import ../phrasebook/draft { pick }
+import ../phrasebook/topic { Topic }
+
+pub type Place = top | bottom
+
+// A pair as the writer sees it, in either order.
+pub type Twins { pub readonly top: Attempt, pub readonly bottom: Attempt }
+  // Exactly one of the two needs a comma, whatever the office's style.
+  claim every style in ListStyle.all {
+    @top.sentence.needs_comma(style) != @bottom.sentence.needs_comma(style)
+  }
+
+pub Twins is Json
+
+fn Twins.new(pair: Pair, needs_comma: Place) -> Twins {
+  (with_comma, without) =
+    (Attempt { sentence: pair.with_comma }, Attempt { sentence: pair.without })
+  match needs_comma {
+    :top => Twins { top: with_comma, bottom: without }
+    :bottom => Twins { top: without, bottom: with_comma }
+  }
+}
+
+pub fn Twins.at(self, place: Place) -> Attempt {
+  if place == :top { @top } else { @bottom }
+}
+
+pub fn Twins.is_right(self, style: ListStyle) -> Bool {
+  @top.is_right(style) and @bottom.is_right(style)
+}
+
+fn Twins.toggle(edit self, place: Place, gap: Gap) {
+  if place == :top { @top.toggle(gap) } else { @bottom.toggle(gap) }
+}
+
+pub type Round {
+  pub readonly contrast: Contrast,
+  pub readonly pairs: List<Twins>,
+  // Whether each finished pair was right.
+  pub readonly results: List<Bool> = [],
+  pub readonly is_checked: Bool = false,
+}
+
+pub Round is Json
+
+// Takes one pair from each topic, so that no two are alike.
+pub fn Round.new(contrast: Contrast, seed: Int, today: Date) -> Round {
+  var rng = random.new(seed), pairs = List<Twins>()
+  for topic in rng.sample(Topic.all, Topic.all.size) {
+    choices = topic.draft(seed, today).pairs().filter(pair => pair.contrast == contrast)
+    pair = pick(edit rng, choices)
+    pairs.push(Twins(pair, pick(edit rng, Place.all)))
+  }
+
+  Round { contrast, pairs }
+}
+
+// Returns none once the round is over.
+pub fn Round.current(self) -> Twins? { @pairs.get(@results.size) }
+
+pub fn Round.toggle(edit self, place: Place, gap: Gap) {
+  claim if old @is_checked { identical(self, old self) }
+
+  if not @is_checked and edit @pairs.get(@results.size) is some(twins) { twins.toggle(place, gap) }
+}
+
+// Returns the pair that was handed in. A pair can be handed in only once.
+pub fn Round.check(edit self) -> Twins? {
+  claim result == if old @is_checked { none } else { (old self).current() }
+  claim if result is not none { @is_checked }
+
+  if @is_checked { return none }
+  twins = try @current()
+  @is_checked = true
+  twins
+}
+
+// Moves on from a pair that has been checked.
+pub fn Round.advance(edit self, style: ListStyle) {
+  claim not @is_checked
+
+  if @is_checked and @current() is some(twins) { @results.push(twins.is_right(style)) }
+  @is_checked = false
+}
