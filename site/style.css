@@ -59,3 +59,6 @@ button.choice {
 
 button.choice:hover { border-color: var(--pen); }
 button.choice[aria-pressed="true"] { border-color: var(--pen); box-shadow: inset 0 0 0 1.5px var(--pen); }
+
+.intro { max-inline-size: 52rem; margin-block: 2rem 1.5rem; }
+.intro p { margin: 0.4rem 0 0; font-size: 1.05rem; }

@@ -1,16 +1,41 @@
 import site
+import widgets/tabs
 import widgets/tooltips
+import ./drill/desk { Desk }
+import ./navigation { Screen }
 import ./state
 import ./views/letter_screen { LetterScreen }
+import ./views/pairs_screen { PairsScreen }
 import ./views/welcome { Welcome }
 
 const config = site.Config { base: "./" }
 
 view Page() {
-  if state.desk is some(desk) {
-    <main class="frame"><LetterScreen desk={desk}/></main>
+  if state.desk is some(desk) { <Office desk={desk}/> } else { <Welcome/> }
+}
+
+view Office(desk: Desk) {
+  <div class="frame">
+    <header>
+      <h1><span class="logo" aria-hidden="true">","</span>"Commas in Letters Home"</h1>
+      <tabs.Tabs
+        id="screens"
+        aria-label="Screens"
+        items={Screen.all}
+        selected={navigation.screen}
+        on.select={navigation.select(value)}
+      >
+        view label(screen) { {screen.label} }
+      </tabs.Tabs>
+    </header>
+    <main>
+      <tabs.Panel id="screens">
+        match navigation.screen {
+          :letter => <LetterScreen desk={desk}/>
+          :pairs => <PairsScreen desk={desk}/>
+        }
+      </tabs.Panel>
+    </main>
     <tooltips.Tooltips delay={100ms}/>
-  } else {
-    <Welcome/>
-  }
+  </div>
 }

@@ -2,6 +2,7 @@
 import json { Json }
 import test_tabs { BrowserTab, css, open_blank_tab }
 import ./drill/desk { Desk }
+import ./drill/round { Twins }
 import ./grammar/role { ListStyle }
 import ./grammar/sentence { Sentence }
 
@@ -45,3 +46,14 @@ pub fn current_sentence(tab: BrowserTab) -> Sentence {
 }
 
 pub fn move_on(tab: BrowserTab) { tab.click(css("#next")) }
+
+pub fn current_pair(tab: BrowserTab) -> Twins {
+  stored_desk(tab).round?.current() else panic("there's no pair")
+}
+
+pub fn answer_pair_well(tab: BrowserTab) {
+  (twins, style) = (current_pair(tab), stored_desk(tab).style)
+  write(tab, "top", twins.top.sentence.text(style))
+  write(tab, "bottom", twins.bottom.sentence.text(style))
+  tab.click("Check")
+}

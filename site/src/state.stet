@@ -4,6 +4,8 @@ import locale
 import storage
 import time { Date }
 import ./drill/desk { Desk }
+import ./drill/round { Place }
+import ./grammar/pair { Contrast }
 import ./grammar/role { ListStyle }
 import ./grammar/sentence { Gap }
 import ./phrasebook/topic { Topic }
@@ -40,3 +42,16 @@ pub fn next_letter(topic: Topic) {
   (seed, date) = (new_seed(), today())
   change_desk(it => it.next_letter(topic, seed, date))
 }
+
+pub fn start_round(contrast: Contrast) {
+  (seed, date) = (new_seed(), today())
+  change_desk(it => it.start_round(contrast, seed, date))
+}
+
+pub fn toggle_in_pair(place: Place, gap: Gap) { change_desk(it => it.toggle_in_pair(place, gap)) }
+
+pub fn check_pair() { change_desk(it => it.check_pair()) }
+
+pub fn next_pair() { change_desk(it => it.next_pair()) }
+
+pub fn end_round() { change_desk(it => it.end_round()) }

@@ -1,5 +1,5 @@
 .sentence {
-  margin: 0;
+  margin: 0 0 0.5rem;
   font: var(--sentence-size, clamp(1.4rem, 1.05rem + 1.3vw, 2rem)) / 2.05 var(--font-letter);
   color: var(--ink);
 }

@@ -1,0 +1,61 @@
+import test_tabs { BrowserTab, css, open_tab }
+import ../driver { answer_pair_well, current_pair, move_on }
+
+with test_tabs
+
+fn open_round(title: Str) -> BrowserTab {
+  tab = open_tab("/")
+  tab.click("With the serial comma")
+  tab.click("Pairs")
+  tab.click(title)
+  tab
+}
+
+test "a pair with the same words comes with two meanings, and only one takes commas" {
+  tab = open_round("Clauses with “who”")
+  sentences = tab.texts(css(".sentence"))
+  expect sentences.size == 2 and sentences[0] == sentences[1]
+  twins = current_pair(tab)
+  expect tab.texts(css(".meaning span"))
+    == [twins.top.sentence.meaning else "", twins.bottom.sentence.meaning else ""]
+  answer_pair_well(tab)
+  expect tab.texts(css("#result")) == ["All correct"]
+  expect tab.texts(css(".notes b")).sorted() == ["Right: a pair of commas", "Right: no comma"]
+}
+
+test "a tap changes only its own sentence, and a mistake in either one counts" {
+  tab = open_round("Before “that”")
+  place = each("top", "bottom")
+  tab.click(css("#{place}-0"))
+  expect tab.texts(css(".sentence")).map(text => text.contains(","))
+    == [place == "top", place == "bottom"]
+  tab.click("Check")
+  expect tab.texts(css("#result")) == ["2 things to fix"]
+}
+
+test "a round counts its right pairs, and can be played again" {
+  tab = open_round("Dates")
+  answer_pair_well(tab)
+  move_on(tab)
+  tab.click("Check")
+  move_on(tab)
+  expect tab.texts(css("#task")) == ["Dates · Pair 3 of 3"]
+  answer_pair_well(tab)
+  tab.click("Finish the round")
+  expect tab.texts(css("#task")) == ["You got 2 of 3 pairs right."]
+  tab.click("Three more")
+  expect tab.texts(css("#task")) == ["Dates · Pair 1 of 3"]
+}
+
+test "a round waits while the writer goes back to her letter" {
+  tab = open_round("Lists")
+  tab.click(css("#top-1"))
+  half_done = tab.texts(css(".sentence"))
+  tab.click("Letter")
+  expect not tab.texts(css(".sentence"))[0].contains(",")
+  tab.reload()
+  tab.click("Pairs")
+  expect tab.texts(css(".sentence")) == half_done
+  tab.click("Other pairs")
+  expect tab.is_visible("Spot the difference")
+}
