@@ -16,6 +16,8 @@
   --tray-edge: light-dark(#b3a88e, #737a8c);
   --red-pencil: light-dark(#b92f26, #ff968c);
   --green-pencil: light-dark(#21703f, #7fd3a0);
+  --plum: light-dark(#7a3589, #dcaaf0);
+  --ochre: light-dark(#8a5a00, #e8c070);
   --sticky: light-dark(#fdf0b0, #4a4221);
 }
 

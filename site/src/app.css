@@ -17,6 +17,8 @@ h1 { display: flex; align-items: center; gap: 0.6rem; margin: 0; font: 700 1.35r
 
 header :global([role="tab"]) { font-size: 1rem; }
 
+.count { padding: 0.05rem 0.45rem; border-radius: 1rem; font-size: 0.8rem; font-weight: 700; color: var(--paper); background: var(--plum); }
+
 @media (max-width: 44rem) {
   header :global([role="tablist"]) { flex: 1 1 100%; justify-content: space-between; gap: 0; }
 }

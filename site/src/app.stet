@@ -4,6 +4,7 @@ import widgets/tooltips
 import ./drill/desk { Desk }
 import ./navigation { Screen }
 import ./state
+import ./views/habits_screen { HabitsScreen }
 import ./views/letter_screen { LetterScreen }
 import ./views/pairs_screen { PairsScreen }
 import ./views/welcome { Welcome }
@@ -25,13 +26,18 @@ view Office(desk: Desk) {
         selected={navigation.screen}
         on.select={navigation.select(value)}
       >
-        view label(screen) { {screen.label} }
+        view label(screen) {
+          {screen.label}
+          found = desk.notebook.habits_that_are(:found).size
+          if screen == :habits and found > 0 { " " <span class="count">{found}</span> }
+        }
       </tabs.Tabs>
     </header>
     <main>
       <tabs.Panel id="screens">
         match navigation.screen {
           :letter => <LetterScreen desk={desk}/>
+          :habits => <HabitsScreen desk={desk}/>
           :pairs => <PairsScreen desk={desk}/>
         }
       </tabs.Panel>

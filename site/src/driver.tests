@@ -3,8 +3,10 @@ import json { Json }
 import test_tabs { BrowserTab, css, open_blank_tab }
 import ./drill/desk { Desk }
 import ./drill/round { Twins }
+import ./drill/writers { commas_by }
 import ./grammar/role { ListStyle }
 import ./grammar/sentence { Sentence }
+import ./habits/habit { Habit }
 
 pub const storage_key = "commas-in-letters-home"
 
@@ -46,6 +48,20 @@ pub fn current_sentence(tab: BrowserTab) -> Sentence {
 }
 
 pub fn move_on(tab: BrowserTab) { tab.click(css("#next")) }
+
+// Writes letters as someone with this habit would, and stops at the check that exposes it.
+pub fn write_until_found(tab: BrowserTab, habit: Habit) {
+  for _ in 0..60 {
+    if tab.is_visible("Ready to send") { tab.click("An absence") }
+    sentence = current_sentence(tab)
+    write(tab, "gap", sentence.written_with(commas_by(habit, sentence, stored_desk(tab).style)))
+    tab.click("Check")
+    if tab.is_visible("Your private rule") { return }
+    move_on(tab)
+  }
+
+  panic("the habit was never found")
+}
 
 pub fn current_pair(tab: BrowserTab) -> Twins {
   stored_desk(tab).round?.current() else panic("there's no pair")

@@ -5,6 +5,7 @@ import ./state
 pub table Screen | label: Str {
   letter         | "Letter"
   pairs          | "Pairs"
+  habits         | "My habits"
 }
 
 pub var screen = Screen.letter

@@ -8,19 +8,19 @@ import ../grammar/sentence { Decision, Sentence }
 
 // `contrast` is the kind of pair that shows where the habit goes wrong.
 pub table Habit       | contrast: Contrast | rule: Str {
-  comma_before_and    | :subjects          | "Put a comma before every “and.”"
-  no_comma_before_and | :subjects          | "Never put a comma before “and.”"
-  comma_before_if     | :clause_order      | "Put a comma before words like “if” and “when.”"
-  bare_opening        | :clause_order      | "Run straight on after an opening clause."
-  comma_before_that   | :reports           | "Put a comma before “that.”"
-  comma_for_breath    | :long_openings     | "Put a comma wherever I’d take a breath."
-  comma_before_who    | :people            | "Put a comma before every “who.”"
-  nothing_set_off     | :people            | "Never set off a detail or a name."
-  unclosed_pair       | :things            | "Open a pair of commas and leave it open."
-  comma_before_name   | :names             | "Put a comma before every name."
-  other_list_style    | :lists             | "End a list my way, and not the office’s."
-  comma_before_list   | :lists             | "Put a comma before a list begins."
-  bare_dates          | :dates             | "Write dates without commas."
+  comma_before_and    | :subjects          | "I put a comma before every “and.”"
+  no_comma_before_and | :subjects          | "I never put a comma before “and.”"
+  comma_before_if     | :clause_order      | "I put a comma before words like “if” and “when.”"
+  bare_opening        | :clause_order      | "I run straight on after an opening clause."
+  comma_before_that   | :reports           | "I put a comma before “that.”"
+  comma_for_breath    | :long_openings     | "I put a comma wherever I’d take a breath."
+  comma_before_who    | :people            | "I put a comma before every “who.”"
+  nothing_set_off     | :people            | "I never set off a detail or a name."
+  unclosed_pair       | :things            | "I open a pair of commas and leave it open."
+  comma_before_name   | :names             | "I put a comma before every name."
+  other_list_style    | :lists             | "I don’t end lists the way the office does."
+  comma_before_list   | :lists             | "I put a comma before a list begins."
+  bare_dates          | :dates             | "I write dates without commas."
 }
 
 pub Habit is Json
@@ -28,9 +28,8 @@ pub Habit is Json
 pub fn Habit.better_rule(self, style: ListStyle) -> Text {
   match self {
     :comma_before_and | :no_comma_before_and =>
-      "Outside a list, “and” takes a comma when what follows has a subject of its own."
-    :comma_before_if | :bare_opening =>
-      "A clause with “if” or “when” takes a comma when it comes first, and none when it comes last."
+      "Lists aside, “and” needs a comma only when what follows has a subject of its own."
+    :comma_before_if | :bare_opening => "A clause with “if” or “when” takes a comma when it comes first, and seldom when it comes last."
     :comma_before_that => "“That” ties two parts together, so no comma goes before it."
     :comma_for_breath => "However long the subject is, no comma comes between it and its verb."
     :comma_before_who | :nothing_set_off =>

@@ -18,6 +18,11 @@ pub fn Notebook.habits_that_are(self, standing: Standing) -> List<Habit> {
   Habit.all.filter(habit => @trail(habit).standing() == standing)
 }
 
+// The known habits that this attempt is one more example of.
+pub fn Notebook.habits_shown_by(self, attempt: Attempt, style: ListStyle) -> List<Habit> {
+  @habits_that_are(:found).filter(habit => habit.sign_in(attempt, style) is some(:slipped(_)))
+}
+
 pub fn Notebook.record(edit self, attempt: Attempt, style: ListStyle) {
   // A sentence that's punctuated well is never held against the writer.
   claim every habit: Habit {

@@ -4,6 +4,7 @@
   .letter-screen { grid-template-columns: minmax(0, 7fr) minmax(0, 4.4fr); }
 }
 
+.more { margin: -0.4rem 0 0; }
 .summary { margin: 0; font-size: 1.1rem; }
 
 .topics { display: grid; grid-template-columns: repeat(3, 1fr); gap: 0.75rem; }

@@ -2,8 +2,10 @@
 import icons { Icon }
 import ../drill/desk { Desk }
 import ../grammar/marking { Attempt }
+import ../navigation
 import ../phrasebook/topic { Topic }
 import ../state
+import ./habit_card { HabitCard }
 import ./notes { Anatomy, Notes }
 import ./paper { Paper }
 import ./sentences { MarkedSentence, OpenSentence }
@@ -35,6 +37,9 @@ view SentenceCard(desk: Desk, attempt: Attempt) {
         next={if @number == @total { "Finish the letter" } else { "Next sentence" }}
         on.next={state.next_sentence()}
       />
+      for habit in desk.notebook.habits_shown_by(attempt, desk.style) {
+        <HabitCard habit={habit} trail={desk.notebook.trail(habit)} style={desk.style}/>
+      }
       <Notes attempt={attempt} style={desk.style}/>
       <Anatomy sentence={attempt.sentence}/>
     } else {
@@ -53,6 +58,7 @@ view LetterDone(desk: Desk) {
     <p class="eyebrow">"Letter {desk.letters_sent + 1}"</p>
     <h2 class="title" id="task" tabindex="-1">"Ready to send"</h2>
     <p class="summary">"You got {score.right} of {score.total} decisions right."</p>
+    <Findings desk={desk}/>
     <h3 class="eyebrow">"Write the next letter about"</h3>
     <div class="topics">
       for topic in Topic.all {
@@ -69,6 +75,27 @@ view LetterDone(desk: Desk) {
       }
     </div>
   </section>
+}
+
+// One card is enough here. The rest are on the screen of habits.
+view Findings(desk: Desk) {
+  live habits = desk.notebook.habits_that_are(:found) + desk.notebook.habits_that_are(:suspected)
+
+  if @habits.first() is some(habit) {
+    <HabitCard
+      habit={habit}
+      trail={desk.notebook.trail(habit)}
+      style={desk.style}
+      shows_evidence={false}
+    />
+  }
+  if @habits.size > 1 {
+    <p class="more">
+      <button class="link" on.click={navigation.go_to(:habits)}>
+        "See {@habits.size - 1} more"
+      </button>
+    </p>
+  }
 }
 
 fn icon_for(topic: Topic) -> icons.Drawing {

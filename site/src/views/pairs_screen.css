@@ -2,6 +2,7 @@
 .menu button { display: grid; grid-template-columns: 1fr; align-content: start; gap: 0.3rem; padding: 1.1rem 1.25rem; text-align: start; white-space: normal; }
 .menu b { font: 700 1.3rem / 1.3 var(--font-letter); }
 .menu span { color: var(--muted-foreground); }
+.suggested { font-size: 0.85rem; font-weight: 700; color: var(--plum); }
 
 .round { --sentence-size: clamp(1.3rem, 1.05rem + 0.8vw, 1.65rem); max-inline-size: 58rem; margin-inline: auto; }
 .round header { display: flex; align-items: baseline; justify-content: space-between; gap: 1rem; }

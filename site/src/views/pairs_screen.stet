@@ -3,9 +3,12 @@ import ../drill/desk { Desk }
 import ../drill/round { Place, Round, Twins }
 import ../grammar/pair { Contrast }
 import ../grammar/role { ListStyle }
+import ../habits/habit { Habit }
+import ../habits/notebook { Notebook }
 import ../navigation
 import ../state
 import ./controls { CheckBar, ResultBar }
+import ./habit_card { HabitCard }
 import ./notes { Notes }
 import ./sentences { MarkedSentence, OpenSentence }
 
@@ -14,14 +17,14 @@ pub view PairsScreen(desk: Desk) {
     if round.current() is some(twins) {
       <PairCard round={round} twins={twins} style={desk.style}/>
     } else {
-      <RoundDone round={round}/>
+      <RoundDone round={round} notebook={desk.notebook} style={desk.style}/>
     }
   } else {
-    <Menu/>
+    <Menu found={desk.notebook.habits_that_are(:found)}/>
   }
 }
 
-view Menu() {
+view Menu(found: [Habit]) {
   <div class="intro">
     <h2 class="title" id="task" tabindex="-1">"Spot the difference"</h2>
     <p>
@@ -37,6 +40,9 @@ view Menu() {
       >
         <b>{contrast.title}</b>
         <span>{contrast.question}</span>
+        if found.any(habit => habit.contrast == contrast) {
+          <small class="suggested">"For one of your habits"</small>
+        }
       </button>
     }
   </div>
@@ -81,12 +87,24 @@ view PairCard(round: Round, twins: Twins, style: ListStyle) {
   </section>
 }
 
-view RoundDone(round: Round) {
+view RoundDone(round: Round, notebook: Notebook, style: ListStyle) {
   <section class="sheet round">
     <p class="eyebrow">{round.contrast.title}</p>
     <h2 class="title" id="task" tabindex="-1">
       "You got {round.results.count(is_right => is_right)} of {round.pairs.size} pairs right."
     </h2>
+    for habit in Habit.all if habit.contrast == round.contrast {
+      trail = notebook.trail(habit)
+      if trail.standing() is :found | :suspected | :broken {
+        <HabitCard
+          habit={habit}
+          trail={trail}
+          style={style}
+          shows_evidence={false}
+          offers_pairs={false}
+        />
+      }
+    }
     <div class="row">
       <button
         class="primary"

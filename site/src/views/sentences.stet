@@ -3,6 +3,7 @@ import widgets/list_keys
 import ../grammar/marking { Attempt, Ruling }
 import ../grammar/role { ListStyle }
 import ../grammar/sentence { Gap, Sentence }
+import ../habits/trail { Slip }
 
 pub view Meaning(sentence: Sentence) {
   if sentence.meaning is some(meaning) {
@@ -100,4 +101,24 @@ pub fn tone(ruling: Ruling) -> Literal {
     :your_choice => "is-optional"
     :missing | :needless | :half_pair => "is-wrong"
   }
+}
+
+// An old sentence with one mistake picked out. Any others are mended, so they can't mislead.
+pub view QuotedSlip(slip: Slip, style: ListStyle) {
+  live mended = slip.attempt.corrected(style)
+
+  <p class="quoted">
+    for at, word in slip.attempt.sentence.words() key at {
+      {word.text}
+      if word.gap is some(gap) {
+        match (slip.decision.covers(gap), slip.attempt.commas.has(gap), @mended.commas.has(gap)) {
+          (true, true, false) => <mark class="extra">","</mark>
+          (true, false, true) => <mark class="absent" role="img" aria-label="missing comma"></mark>
+          (_, _, has_comma) => if has_comma { "," }
+        }
+        " "
+      }
+    }
+  </p>
+  if slip.attempt.sentence.meaning is some(meaning) { <p class="meant">"You meant: {meaning}"</p> }
 }

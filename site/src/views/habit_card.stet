@@ -1,0 +1,69 @@
+// One of the writer's private rules, with the evidence for it.
+import icons { Icon }
+import ../grammar/role { ListStyle }
+import ../habits/habit { Habit }
+import ../habits/trail { Standing, Trail, full_strength }
+import ../navigation
+import ./sentences { QuotedSlip }
+
+pub view HabitCard(
+  habit: Habit,
+  trail: Trail,
+  style: ListStyle,
+  shows_evidence: Bool = true,
+  offers_pairs: Bool = true,
+) {
+  standing = trail.standing()
+
+  <article class="habit is-{standing.name}">
+    <header>
+      <p class="eyebrow">
+        <Icon name={if standing == :broken { icons.circle_check } else { icons.search }}/>
+        {caption(standing)}
+      </p>
+      <Meter strength={trail.strength}/>
+    </header>
+    <h3>{habit.rule}</h3>
+    <p class="tally">{tally(trail)}</p>
+    if shows_evidence and standing != :broken {
+      <ul class="evidence">
+        for at, slip in trail.latest_slips key at {
+          <li><QuotedSlip slip={slip} style={style}/></li>
+        }
+      </ul>
+    }
+    <footer>
+      <p class="better"><b>"A better rule: "</b>{habit.better_rule(style)}</p>
+      if offers_pairs and standing != :broken {
+        <button on.click={navigation.practice(habit.contrast)}>"Try three pairs"</button>
+      }
+    </footer>
+  </article>
+}
+
+view Meter(strength: Int) {
+  <span class="meter" role="img" aria-label="Strength {strength} of {full_strength}">
+    for step in 1..=full_strength { <span class.filled={step <= strength}></span> }
+  </span>
+}
+
+table caption(standing: Standing) -> Str {
+  :found              => "Your private rule"
+  :suspected          => "Only a hunch so far"
+  :broken             => "A rule you’ve given up"
+  :clear or :untested => "No sign of this rule"
+}
+
+fn tally(trail: Trail) -> Text {
+  slips = "It has led you astray {times(trail.slip_count)}."
+  if not trail.is_found { return slips }
+  "{slips} Go against it {times(trail.strength)} to break it."
+}
+
+fn times(count: Int) -> Text {
+  match count {
+    1 => "once"
+    2 => "twice"
+    else => "{count} times"
+  }
+}

@@ -1,0 +1,86 @@
+import test_tabs { BrowserTab, css, open_tab }
+import ../driver { answer_pair_well, move_on, open_at, write, write_until_found }
+import ../grammar/phrase { clause }
+import ../phrasebook/patterns { Readings, who }
+
+with test_tabs
+
+fn begin() -> BrowserTab {
+  tab = open_tab("/")
+  tab.click("With the serial comma")
+  tab
+}
+
+test "a comma before every “and” is noticed, practiced and given up" {
+  tab = begin()
+  write_until_found(tab, :comma_before_and)
+  expect tab.texts(css(".habit h3")) == ["I put a comma before every “and.”"]
+  expect tab.texts(css(".tally"))
+    == ["It has led you astray 3 times. Go against it 3 times to break it."]
+  expect tab.texts(css(".quoted")).count(text => text.contains(", and ")) == 3
+  expect tab.count(css(".quoted .extra")) == 3 and tab.texts(css(".count")) == ["1"]
+
+  tab.click("Try three pairs")
+  expect tab.texts(css("#task")) == ["Before “and” · Pair 1 of 3"]
+  for _ in 0..3 {
+    answer_pair_well(tab)
+    move_on(tab)
+  }
+
+  expect tab.texts(css(".habit .eyebrow")) == ["A rule you’ve given up"]
+  expect tab.count(css(".count")) == 0
+  tab.click("Back to the letter")
+  expect tab.is_visible("1 thing to fix") and not tab.is_visible("Your private rule")
+}
+
+test "a habit that's only half broken says how much is left, and its pairs are pointed out" {
+  tab = begin()
+  write_until_found(tab, :bare_opening)
+  tab.click("Pairs")
+  expect tab.texts(css("button:has(.suggested) b")) == ["“If” and “when”"]
+  tab.click("“If” and “when”")
+  answer_pair_well(tab)
+  tab.click("My habits 1")
+  expect tab.texts(css(".tally"))
+    == ["It has led you astray 3 times. Go against it twice to break it."]
+  expect tab.count(css(".meter .filled")) == 2 and tab.count(css(".quoted .absent")) == 3
+}
+
+test "one slip is only a hunch, which is quoted with its meaning" {
+  readings = Readings { extra: "They all drive.", essential: "Some drive." }
+  tab = open_at(who(clause("the helpers", "meet here"), "drive", readings).wordings[0])
+  write(tab, "gap", "The helpers, who drive meet, here.")
+  tab.click("Check")
+  expect tab.count(css(".habit")) == 0
+  tab.click("My habits")
+  expect tab.texts(css(".habit .eyebrow")) == ["Only a hunch so far"]
+  expect tab.texts(css(".habit h3")) == ["I open a pair of commas and leave it open."]
+  expect tab.texts(css(".quoted")) == ["The helpers, who drive meet here."]
+  expect tab.count(css(".absent")) == 1 and tab.count(css(".extra")) == 0
+  expect tab.texts(css(".meant")) == ["You meant: They all drive."]
+}
+
+test "a right answer moves a rule from untested to clear" {
+  readings = Readings { extra: "They all drive.", essential: "Some drive." }
+  tab = open_at(who(clause("the helpers", "meet here"), "drive", readings).wordings[1])
+  tab.click("My habits")
+  expect tab.count(css(".nothing")) == 1 and tab.count(css("#untested li")) == 13
+  tab.click("Letter")
+  tab.click("Check")
+  tab.click("My habits")
+  expect tab.texts(css("#clear li")) == ["I put a comma before every “who.”"]
+  expect tab.count(css("#untested li")) == 12
+}
+
+test "a finished letter mentions what was noticed" {
+  tab = begin()
+  for _ in 0..6 {
+    tab.click("Check")
+    move_on(tab)
+  }
+
+  expect tab.count(css(".habit")) == 1
+  more = tab.texts(css(".more"))
+  tab.click(css(".more button"))
+  expect more == ["See {tab.count(css(".habit")) - 1} more"]
+}
