@@ -1,4 +1,5 @@
 import site
+import widgets/dialog
 import widgets/tabs
 import widgets/tooltips
 import ./drill/desk { Desk }
@@ -7,7 +8,11 @@ import ./state
 import ./views/habits_screen { HabitsScreen }
 import ./views/letter_screen { LetterScreen }
 import ./views/pairs_screen { PairsScreen }
+import ./views/style_screen { StyleScreen }
 import ./views/welcome { Welcome }
+
+// Nothing is erased without a yes from the writer.
+claim before state.start_over() { dialog.confirm returned true }
 
 const config = site.Config { base: "./" }
 
@@ -37,8 +42,9 @@ view Office(desk: Desk) {
       <tabs.Panel id="screens">
         match navigation.screen {
           :letter => <LetterScreen desk={desk}/>
-          :habits => <HabitsScreen desk={desk}/>
           :pairs => <PairsScreen desk={desk}/>
+          :habits => <HabitsScreen desk={desk}/>
+          :style => <StyleScreen desk={desk}/>
         }
       </tabs.Panel>
     </main>

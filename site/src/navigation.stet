@@ -6,6 +6,7 @@ pub table Screen | label: Str {
   letter         | "Letter"
   pairs          | "Pairs"
   habits         | "My habits"
+  style          | "Office style"
 }
 
 pub var screen = Screen.letter

@@ -55,3 +55,5 @@ pub fn check_pair() { change_desk(it => it.check_pair()) }
 pub fn next_pair() { change_desk(it => it.next_pair()) }
 
 pub fn end_round() { change_desk(it => it.end_round()) }
+
+pub fn start_over() { @saved.set(Saved {}) }

@@ -96,6 +96,7 @@ button.gap[aria-pressed="true"] { background: var(--pen-wash); box-shadow: none;
 .meant { margin: 0; font-size: 0.85rem; color: var(--muted-foreground); }
 
 .quoted mark { margin-inline-start: 0.08em; padding-inline: 0.18em; border-radius: 3px; font-weight: 700; }
+.quoted .here { white-space: pre-wrap; color: var(--pen); background: var(--pen-wash); }
 .quoted .extra { color: var(--paper); background: var(--red-pencil); }
 
 /* This is the proofreader's caret, which points to where something is missing. */

@@ -4,6 +4,7 @@ import ../grammar/marking { Attempt, Ruling }
 import ../grammar/role { ListStyle }
 import ../grammar/sentence { Gap, Sentence }
 import ../habits/trail { Slip }
+import ../phrasebook/examples { Example }
 
 pub view Meaning(sentence: Sentence) {
   if sentence.meaning is some(meaning) {
@@ -121,4 +122,25 @@ pub view QuotedSlip(slip: Slip, style: ListStyle) {
     }
   </p>
   if slip.attempt.sentence.meaning is some(meaning) { <p class="meant">"You meant: {meaning}"</p> }
+}
+
+// A correct sentence with one decision picked out. An optional comma is in parentheses.
+pub view GuideExample(example: Example, style: ListStyle) {
+  sentence = example.sentence
+
+  <p class="quoted">
+    for at, word in sentence.words() key at {
+      {word.text}
+      if word.gap is some(gap) {
+        match (example.decision.covers(gap), sentence.role_at(gap).need(style)) {
+          (true, :required) => <mark class="here">","</mark>" "
+          (true, :optional) => <mark class="here">"(,)"</mark>" "
+          (true, :forbidden) => <mark class="here">" "</mark>
+          (false, :required) => ", "
+          (false, _) => " "
+        }
+      }
+    }
+  </p>
+  if sentence.meaning is some(meaning) { <p class="meant">"Meaning: {meaning}"</p> }
 }

@@ -1,0 +1,89 @@
+// The office's list style, and a guide to every rule that the drill uses.
+import fields
+import extra/data_table
+import widgets/dialog
+import ../drill/desk { Desk }
+import ../grammar/role { Need, Role }
+import ../navigation
+import ../phrasebook/examples { example_of }
+import ../state
+import ./sentences { GuideExample }
+import ./style_choice { StyleChoice }
+
+pub view StyleScreen(desk: Desk) {
+  <div class="intro">
+    <h2 class="title" id="task" tabindex="-1">"How your office writes a list"</h2>
+    <p>"It applies to every letter about {desk.style.listing("trips", "absences", "meetings")}."</p>
+  </div>
+  <div class="choice-of-style">
+    <StyleChoice chosen={desk.style} on.choose={state.choose_style(value)}/>
+  </div>
+  <div class="intro">
+    <h2 class="title">"Where commas go"</h2>
+    <p>"These are the rules that you’re marked by. A pair of commas counts as one decision."</p>
+  </div>
+  <Guide desk={desk}/>
+  <footer>
+    <p class="muted">"Your answers are kept in this browser and nowhere else."</p>
+    <button class="plain choice" on.click={ask_to_start_over()}>"Start over"</button>
+  </footer>
+  <dialog.ConfirmDialog/>
+}
+
+action ask_to_start_over() {
+  skip if running
+
+  detail = "This erases your letter and everything that the page has learned about your habits."
+  if await dialog.confirm(
+    "Start over?",
+    detail: detail,
+    accept: "Erase it all",
+    is_destructive: true,
+  ) {
+    state.start_over()
+    navigation.select(:letter)
+  }
+}
+
+data GuideRow { role: Role, need: Need, record: Text }
+GuideRow is fields.Fields
+
+fn guide_rows(desk: Desk) -> List<GuideRow> {
+  roles = Role.all.filter(role => not role.is_routine())
+  roles.sorted_by(role => Int(role.need(desk.style))).map(role => {
+    score = desk.notebook.score(role)
+    record = if score.total == 0 { "Not seen yet" } else { "{score.right} of {score.total} right" }
+    GuideRow { role, need: role.need(desk.style), record }
+  })
+}
+
+view Guide(desk: Desk) {
+  live columns = [
+    data_table.column("role", "Where", sortable: false, width: 270),
+    data_table.column("need", "Comma?", sortable: false, width: 140),
+    data_table.column("example", "Example", sortable: false, has_data: false),
+    data_table.column("record", "Your record", sortable: false, width: 150),
+  ]
+  live table = data_table.table(guide_rows(desk), row => row.role.name, @columns, is_paged: false)
+
+  <div class="sheet guide">
+    <data_table.Table table={@table} label="Where commas go">
+      view cell(row, field) {
+        match field {
+          "role" => <b class="where">{row.role.label}</b>
+          "need" => <span class="need need-{row.need.name}">{answer(row.need)}</span>
+          "example" => if example_of(row.role) is some(example) {
+            <div><GuideExample example={example} style={desk.style}/></div>
+          }
+          else => <span class="record">{row.record}</span>
+        }
+      }
+    </data_table.Table>
+  </div>
+}
+
+table answer(need: Need) -> Str {
+  :required  => "Yes"
+  :optional  => "Your choice"
+  :forbidden => "No"
+}

@@ -1,0 +1,73 @@
+import test_tabs { BrowserTab, css }
+import ../driver { open_at, write }
+import ../grammar/phrase { clause }
+import ../phrasebook/patterns { list }
+
+with test_tabs
+
+fn open_at_list() -> BrowserTab {
+  open_at(list(clause("", "bring"), ["pens", "glue", "tape"]).wordings[0])
+}
+
+// What the guide says in one row: whether a comma goes there, the example and the writer's record.
+fn guide_row(tab: BrowserTab, label: Str) -> List<Text> {
+  at = tab.texts(css(".where")).find(label) else panic("there's no such row")
+  [tab.texts(css(".need"))[at], tab.texts(css(".quoted"))[at], tab.texts(css(".record"))[at]]
+}
+
+test "the guide gives each rule, an example and the writer's record" {
+  tab = open_at_list()
+  write(tab, "gap", "Bring pens, glue and tape.")
+  tab.click("Check")
+  tab.click("Office style")
+  expect tab.count(css(".where")) == 24
+  expect guide_row(tab, "Between items in a list")
+    == ["Yes", "Please pack hats, coats, and boots.", "1 of 1 right"]
+  expect guide_row(tab, "The last item in a list")
+    == ["Yes", "Please pack hats, coats, and boots.", "0 of 1 right"]
+  expect guide_row(tab, "Before a closing “too”")
+    == ["Your choice", "Grandparents are welcome(,) too.", "Not seen yet"]
+  expect guide_row(tab, "A name that says which")
+    == ["No", "Your son Theo was absent.", "Not seen yet"]
+  expect tab.count(css(".meant")) == 4 and tab.is_visible("Meaning: The family has two sons.")
+}
+
+test "a new list style reaches the guide, the letter and the page's own words" {
+  tab = open_at_list()
+  write(tab, "gap", "Bring pens, glue, and tape.")
+  tab.click("Check")
+  tab.click("Office style")
+  expect tab.is_visible("It applies to every letter about trips, absences, and meetings.")
+  tab.click("Without the serial comma")
+  expect tab.is_visible("It applies to every letter about trips, absences and meetings.")
+  expect guide_row(tab, "The last item in a list")
+    == ["No", "Please pack hats, coats and boots.", "Not seen yet"]
+  tab.click("Letter")
+  expect tab.texts(css(".written")) == ["Bring pens, glue and tape."]
+  expect tab.texts(css("#task")) == ["Letter 1 · Sentence 2 of 6"]
+}
+
+test "a sentence that's half done when the style changes is marked in the new style" {
+  tab = open_at_list()
+  write(tab, "gap", "Bring pens, glue, and tape.")
+  tab.click("Office style")
+  tab.click("Without the serial comma")
+  tab.click("Letter")
+  tab.click("Check")
+  expect tab.texts(css(".word:has(.struck)")) == ["glue,"]
+}
+
+test "starting over asks first" {
+  tab = open_at_list()
+  tab.click("Check")
+  tab.click("Office style")
+  tab.click("Start over")
+  tab.press("escape")
+  expect guide_row(tab, "Between items in a list")[2] == "0 of 1 right"
+  tab.click("Start over")
+  tab.click("Erase it all")
+  tab.click("With the serial comma")
+  expect tab.texts(css("#task")) == ["Letter 1 · Sentence 1 of 6"]
+  tab.click("Office style")
+  expect tab.texts(css(".record")).all(text => text == "Not seen yet")
+}
