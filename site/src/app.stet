@@ -1,7 +1,6 @@
 import site
 import widgets/dialog
 import widgets/tabs
-import widgets/tooltips
 import ./drill/desk { Desk }
 import ./navigation { Screen }
 import ./state
@@ -48,6 +47,5 @@ view Office(desk: Desk) {
         }
       </tabs.Panel>
     </main>
-    <tooltips.Tooltips delay={100ms}/>
   </div>
 }

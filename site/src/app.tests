@@ -1,4 +1,4 @@
-import test_tabs { css, open_tab, role, wait }
+import test_tabs { css, open_tab, role }
 import ./driver { current_sentence, gap, move_on, open_at, storage_key, write }
 import ./grammar/phrase { clause, phrase }
 import ./grammar/sentence { Sentence }
@@ -126,9 +126,8 @@ test "a comma in the letter says why it's there, and a footnote gives the meanin
   tab.click("Check")
   expect tab.texts(css(".body sup")) == ["1"]
   expect tab.texts(css(".footnote")) == ["1. We have one coach."]
-  tab.hover(css(".written .comma:last-of-type"))
-  wait(1s)
-  expect tab.has_text(role(:tooltip), "“Our coach” can be only one person")
+  tab.click("Comma after “Ana”")
+  expect tab.has_text(role(:dialog), "“Our coach” can be only one person")
 }
 
 test "a reload keeps half-done work, and doesn't offer a second try" {

@@ -21,8 +21,32 @@ header span { font-size: 0.9rem; font-style: italic; color: var(--muted-foregrou
 .closing { position: relative; }
 .signature { display: block; font-size: 1.2rem; font-style: italic; color: var(--pen); }
 
-.comma { position: relative; border-radius: 3px; font-weight: 700; color: var(--pen); background: var(--pen-wash); cursor: help; }
-.comma::before { content: ""; position: absolute; inset: -0.15em -0.55em; }
+.with-comma { white-space: nowrap; }
+
+.comma {
+  position: relative;
+  min-inline-size: 0;
+  min-block-size: 0;
+  padding: 0 0.06em;
+  border: 0;
+  border-radius: 3px;
+  font: inherit;
+  font-weight: 700;
+  line-height: 1.15;
+  vertical-align: baseline;
+  color: var(--pen);
+  background: var(--pen-wash);
+  cursor: help;
+}
+
+.comma::before { content: ""; position: absolute; inset: -0.2em -0.6em; }
+.comma:hover, .comma[aria-expanded="true"] { color: var(--paper); background: var(--pen); }
+
+.paper :global(.why) {
+  font: 0.95rem / 1.4 var(--font-sans);
+  text-align: start;
+  white-space: normal;
+}
 
 .unwritten { display: block; block-size: 0.5rem; margin-block: 0.85rem; border-radius: 1rem; background: var(--tray); }
 .unwritten:last-child { inline-size: 62%; margin-bottom: 0.3rem; }

@@ -1,4 +1,5 @@
 // The letter as it will be sent. It grows as sentences are checked, and each comma explains itself.
+import widgets/menus
 import ../drill/letter { Letter }
 import ../grammar/explanation { reason }
 import ../grammar/marking { Attempt }
@@ -16,12 +17,11 @@ pub view Paper(letter: Letter, style: ListStyle) {
   <article class="paper" aria-label="Your letter">
     <header><b>"Maple Hill Elementary"</b>" "<span>"From the school office"</span></header>
     <p class="date">
-      {@day.date}
-      <Comma why="A comma keeps the day and the year apart."/>
+      <WithComma text={@day.date} why="A comma keeps the day and the year apart."/>
       " {@day.year}"
     </p>
     <h3>{@draft.heading}</h3>
-    <p>{@draft.greeting}<Comma why="A friendly greeting ends with a comma."/></p>
+    <p><WithComma text={@draft.greeting} why="A friendly greeting ends with a comma."/></p>
     for start in 0..@draft.points.size by sentences_per_paragraph {
       <p class="body">
         for at in start..min(start + sentences_per_paragraph, @draft.points.size) {
@@ -38,8 +38,7 @@ pub view Paper(letter: Letter, style: ListStyle) {
       </p>
     }
     <p class="closing">
-      "Warm regards"
-      <Comma why="A comma follows the closing of a letter."/>
+      <WithComma text="Warm regards" why="A comma follows the closing of a letter."/>
       <span class="signature">"The School Office"</span>
       if letter.current is none { <span class="stamp">"Proofread"</span> }
     </p>
@@ -52,19 +51,30 @@ view FairSentence(attempt: Attempt, style: ListStyle) {
 
   <span class="written">
     for at, word in sentence.words() key at {
-      {word.text}
-      if word.gap is some(gap) {
-        if attempt.commas.has(gap) {
-          <Comma why={reason(sentence, sentence.decision_at(gap), style)}/>
-        }
-        " "
+      if at > 0 { " " }
+      if word.gap is some(gap) and attempt.commas.has(gap) {
+        <WithComma text={word.text} why={reason(sentence, sentence.decision_at(gap), style)}/>
+      } else {
+        {word.text}
       }
     }
   </span>
 }
 
-view Comma(why: Str) {
-  <span class="comma" tabindex="0" data-tip={why}>","</span>
+// The comma is a button, so it has to be kept from wrapping to a line without its word.
+view WithComma(text: Str, why: Str) {
+  <span class="with-comma">
+    {text}
+    <menus.Popover
+      class="comma plain"
+      aria-label="Comma after “{text}”"
+      popup_label="Why this comma is here"
+      popup_class="why"
+    >
+      view label() { "," }
+      {why}
+    </menus.Popover>
+  </span>
 }
 
 fn footnotes(written: [Attempt]) -> List<Meaning> {
@@ -74,6 +84,6 @@ fn footnotes(written: [Attempt]) -> List<Meaning> {
 view Footnotes(written: [Attempt]) {
   <footer>
     for at, meaning in footnotes(written) key at { <p class="footnote">"{at + 1}. {meaning}"</p> }
-    <p>"Point at any comma to see why it’s there."</p>
+    <p>"Tap any comma to see why it’s there."</p>
   </footer>
 }

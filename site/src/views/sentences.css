@@ -6,6 +6,10 @@
 
 .word { white-space: nowrap; }
 
+@media (pointer: coarse) {
+  .word .gap { inline-size: 0.66em; }
+}
+
 /* A gap is as wide after checking as before, so that no word moves. */
 .gap {
   position: relative;

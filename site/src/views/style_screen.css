@@ -1,7 +1,11 @@
 .choice-of-style { max-inline-size: 38rem; }
 
-.guide { --background: var(--paper); padding: 0.5rem clamp(0.6rem, 2vw, 1.25rem); }
+.guide { padding: 0.5rem clamp(0.6rem, 2vw, 1.25rem); }
+.guide :global(:is(div, table, tr, th, td)) { background: var(--paper); }
 .guide :global(td) { white-space: normal; }
+
+/* When the rows become cards, the example needs a line to itself. */
+.guide :global(td:has(.quoted)) { flex: 1 0 100%; max-inline-size: none; order: 1; }
 
 .need { padding: 0.15rem 0.6rem; border-radius: 1rem; font-weight: 600; white-space: nowrap; color: var(--tone); background: color-mix(in srgb, var(--tone) 13%, transparent); }
 .need-required { --tone: var(--green-pencil); }
