@@ -147,3 +147,58 @@ test "a saved sentence that has lost its meaning is never shown" {
   tab.reload()
   expect tab.is_visible("With the serial comma") and tab.count(css(".sentence")) == 0
 }
+
+test "a double click puts in one comma, and skips nothing" {
+  tab = open_at(packing())
+  tab.resize(1280, 800)
+  expect not tab.overflows_horizontally(css("html"))
+  tab.double_click(gap("hats", "coats"))
+  expect tab.texts(css(".sentence")) == ["On Monday please pack hats, coats and boots."]
+  for number in 1..=6 {
+    expect tab.texts(css("#task")) == ["Letter 1 · Sentence {number} of 6"]
+    tab.double_click("Check")
+    expect tab.is_visible(css("#result"))
+    tab.double_click(css("#next"))
+    expect tab.count(css(".gap[aria-pressed=true]")) == 0
+  }
+
+  expect tab.is_visible("Ready to send")
+}
+
+test "two tabs share one letter, and a mistake is counted once" {
+  first = open_at(coach(0))
+  second = open_tab("/")
+  first.click(gap("coach", "Ana"))
+  expect second.texts(css(".sentence")) == ["Our coach, Ana will lead."]
+  second.click("Check")
+  expect first.texts(css("#result")) == ["1 thing to fix"]
+  move_on(first)
+  second.click("My habits")
+  expect second.texts(css(".tally")) == ["It has led you astray once."]
+}
+
+test "the drill goes on when nothing can be saved" {
+  tab = open_at(coach(0))
+  tab.set_storage_full(true)
+  write(tab, "gap", "Our coach, Ana, will lead.")
+  tab.click("Check")
+  expect tab.texts(css("#result")) == ["All correct"]
+}
+
+test "every screen fits a small phone" {
+  tab = open_tab("/")
+  tab.resize(320, 640)
+  expect not tab.overflows_horizontally(css("html"))
+  tab.click("With the serial comma")
+  driver.write_until_found(tab, :unclosed_pair)
+  for control in ["Letter", "Office style", "My habits 1", "Pairs", "Names", "Check"] {
+    tab.click(control)
+    expect not tab.overflows_horizontally(css("html"))
+  }
+}
+
+test "random taps and keys never break the page" {
+  set_time_limit(120s)
+  tab = open_at(coach(0))
+  tab.run_random_steps(150)
+}

@@ -3,11 +3,15 @@
 import icons { Icon }
 import ../grammar/marking { Score }
 
+// The first half of a double click may have put another control under the pointer.
+pub fn is_second_click(click: PointerEvent) -> Bool { click.click_count > 1 }
+
 pub view CheckBar(children: view(), on.check) {
   <div class="bar">
     <button
       class="primary"
       on.click={
+        if is_second_click(event) { return }
         on.check()
         Window.focus("next")
       }

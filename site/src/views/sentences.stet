@@ -5,6 +5,7 @@ import ../grammar/role { ListStyle }
 import ../grammar/sentence { Gap, Sentence }
 import ../habits/trail { Slip }
 import ../phrasebook/examples { Example }
+import ./controls { is_second_click }
 
 pub view Meaning(sentence: Sentence) {
   if sentence.meaning is some(meaning) {
@@ -20,7 +21,7 @@ pub view OpenSentence(id: HtmlName, attempt: Attempt, on.toggle: Gap) {
 
   fn press(key: KeyEvent, at: Size, gap: Gap) {
     if key.key == "," {
-      on.toggle(gap)
+      if not key.repeat { on.toggle(gap) }
     } else if list_keys.move_for(key.key, :row) is some(move)
         and not key.alt
         and at < @words.size - 1 {
@@ -44,7 +45,7 @@ pub view OpenSentence(id: HtmlName, attempt: Attempt, on.toggle: Gap) {
             aria-pressed={has_comma}
             tabindex={if at == min(@focused, @words.size - 2) { 0 } else { -1 }}
             on.focus={@focused = at}
-            on.click={on.toggle(gap)}
+            on.click={if not is_second_click(event) { on.toggle(gap) }}
             on.keydown={press(event, at, gap)}
           >
             if has_comma { "," }
