@@ -29,7 +29,7 @@ pub fn absence_letter(edit rng: Rng, today: Date) -> Draft {
       request(),
       missed_work(family.child, staff[0], staff[1].name),
       illness(),
-      next_time(family.child),
+      next_time(family.child, staff[3].name),
       farewell(family, staff[2].name),
     ],
   }
@@ -83,6 +83,14 @@ fn request() -> List<Line> {
       "so",
       clause("the absence", "is still listed as unexcused"),
     ),
+    who(
+      clause("our office clerks", "are waiting for a signed note"),
+      "handle attendance",
+      Readings {
+        extra: "Every clerk handles attendance, and all of them are waiting.",
+        essential: "Only some of the clerks handle attendance, and you mean those.",
+      },
+    ),
   ]
 }
 
@@ -104,6 +112,22 @@ fn missed_work(child: Str, teacher: Person, tutor: Str) -> List<Line> {
       extra: "All of the tutors stay after school, and any of them can help.",
       essential: "Only some of the tutors stay after school, and they are the ones who can help.",
     }),
+    which(
+      clause("the spelling quiz", "can be made up next week"),
+      "covers silent letters",
+      Readings {
+        extra: "There was only one spelling quiz. You mention its subject in passing.",
+        essential: "There were two spelling quizzes, and only this one can be made up.",
+      },
+    ),
+    who(
+      clause("{child}’s classmates", "have offered to share their notes"),
+      "finished the project",
+      Readings {
+        extra: "The whole class finished, and the whole class has offered.",
+        essential: "Some of the class finished, and only they have offered.",
+      },
+    ),
   ]
 }
 
@@ -131,7 +155,7 @@ fn illness() -> List<Line> {
   ]
 }
 
-fn next_time(child: Str) -> List<Line> {
+fn next_time(child: Str, officer: Str) -> List<Line> {
   [
     however(clause("every absence", "must be reported to the office")),
     two_actions(
@@ -154,6 +178,17 @@ fn next_time(child: Str) -> List<Line> {
     list(clause("we", "will ask for"), ["a name", "a grade", "a reason"])
       .opened_by(clause("you", "report an absence").tagged(:opening_clause, link: "when")),
     briefly(clause("our phones", "open at seven"), clause("class", "starts at eight")),
+    favor(
+      "call",
+      "calling",
+      "the office on the morning of any absence",
+      "will save us a good deal of worry",
+    ),
+    named(
+      clause("our attendance officer", "can be reached every morning"),
+      officer,
+      one_or_several("attendance officer"),
+    ),
   ]
 }
 

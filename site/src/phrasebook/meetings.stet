@@ -26,7 +26,7 @@ pub fn meeting_letter(edit rng: Rng, today: Date) -> Draft {
     points: [
       invitation(meeting.name, staff[0].name, school_day(edit rng, today, 3)),
       arrival(pick(edit rng, ["the library", "the cafeteria", "the main hall"])),
-      agenda(meeting.agenda),
+      agenda(meeting.agenda, staff[2].name),
       child_care(staff[1].name),
       reply(),
       farewell(),
@@ -72,10 +72,18 @@ fn arrival(room: Str) -> List<Line> {
       "when",
       clause("you", "arrive at the school"),
     ),
+    who(
+      clause("our student guides", "will show you the way to {room}"),
+      "will be wearing green badges",
+      Readings {
+        extra: "All of the guides have green badges, and any of them can help.",
+        essential: "Only some of the guides have green badges, and they are the ones to ask.",
+      },
+    ),
   ]
 }
 
-fn agenda(topics: [Text; 3]) -> List<Line> {
+fn agenda(topics: [Text; 3], musician: Str) -> List<Line> {
   talk = list(clause("we", "will talk about"), topics)
   tour = clause("you", "can visit the classrooms")
   [
@@ -87,6 +95,19 @@ fn agenda(topics: [Text; 3]) -> List<Line> {
     }),
     condition(tour, "after", clause("the principal", "has spoken")),
     scene("after the talks", tour),
+    which(
+      clause("the slide show", "will start the evening"),
+      "was made by the fifth grade",
+      Readings {
+        extra: "There is only one slide show. You’re giving credit in passing.",
+        essential: "There are two slide shows, and this one comes first.",
+      },
+    ),
+    named(
+      clause("our music teacher", "will open the evening with a song"),
+      musician,
+      one_or_several("music teacher"),
+    ),
   ]
 }
 
@@ -165,5 +186,11 @@ fn farewell() -> List<Line> {
       clause("we", "hope to see you there"),
     ),
     report(clause("you", "know"), clause("your ideas", "make a real difference to our plans")),
+    favor(
+      "share",
+      "sharing",
+      "your questions with us before the meeting",
+      "will help us plan a useful evening",
+    ),
   ]
 }

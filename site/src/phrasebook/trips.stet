@@ -44,17 +44,17 @@ const outings: List<Outing> = [
 pub fn trip_letter(edit rng: Rng, today: Date) -> Draft {
   outing = pick(edit rng, outings)
   pupils = "our {pick(edit rng, ["second", "third", "fourth", "fifth"])} graders"
-  leader = shuffled_staff(edit rng)[0].name
+  staff = shuffled_staff(edit rng)
   Draft {
     heading: "Field trip to {outing.place}",
     greeting: "Dear Families",
     points: [
-      announcement(outing, pupils, leader, school_day(edit rng, today, 3)),
-      program(outing),
+      announcement(outing, pupils, staff[0].name, school_day(edit rng, today, 3)),
+      program(outing, staff[1].name),
       travel(pick(edit rng, ["8:30", "8:45", "9:15"])),
       packing(pick(edit rng, ["a raincoat", "a sweater", "a hat"])),
       conditions(),
-      farewell(),
+      farewell(staff[2].name),
     ],
   }
 }
@@ -74,7 +74,7 @@ fn announcement(outing: Outing, pupils: Str, leader: Str, day: Day) -> List<Line
   ]
 }
 
-fn program(outing: Outing) -> List<Line> {
+fn program(outing: Outing, artist: Str) -> List<Line> {
   morning = clause("the children", "will {outing.morning}")
   afternoon = clause("the children", "will {outing.afternoon}")
   [
@@ -86,6 +86,12 @@ fn program(outing: Outing) -> List<Line> {
       extra: "Every child has signed up, so all of them will take part.",
       essential: "Only some of the children have signed up, and only they will take part.",
     }),
+    named(
+      clause("our art teacher", "will help the children sketch their discoveries"),
+      artist,
+      one_or_several("art teacher"),
+    ),
+    report(clause("the schedule", "shows"), afternoon),
   ]
 }
 
@@ -111,6 +117,10 @@ fn travel(time: Str) -> List<Line> {
       "when",
       clause("the teachers", "have taken attendance"),
     ),
+    who(clause("our drivers", "will take the scenic route"), "know the area well", Readings {
+      extra: "All of the drivers know the area, and all of them will go that way.",
+      essential: "Some of the drivers know the area, and only they will go that way.",
+    }),
   ]
 }
 
@@ -126,6 +136,14 @@ fn packing(clothing: Str) -> List<Line> {
       clause("they", "may bring a small backpack"),
     ),
     because(clause("", "please send a bottle of water"), clause("we", "will be walking all day")),
+    which(
+      clause("the packed lunch", "will be handed out at noon"),
+      "comes from our own kitchen",
+      Readings {
+        extra: "There is only one packed lunch, and it happens to be made at school.",
+        essential: "There are two kinds of packed lunch, and you mean the school’s.",
+      },
+    ),
   ]
 }
 
@@ -150,10 +168,16 @@ fn conditions() -> List<Line> {
       "but",
       clause("we", "do need a signed permission slip"),
     ),
+    favor(
+      "sign",
+      "signing",
+      "the permission slip by the end of next week",
+      "will secure your child’s seat",
+    ),
   ]
 }
 
-fn farewell() -> List<Line> {
+fn farewell(contact: Str) -> List<Line> {
   [
     who(
       clause("the chaperones", "should meet in the library"),
@@ -173,6 +197,11 @@ fn farewell() -> List<Line> {
     two_actions(
       clause("we", "are grateful for your support"),
       clause("we", "look forward to a wonderful day"),
+    ),
+    named(
+      clause("our assistant principal", "can answer any questions"),
+      contact,
+      one_or_several("assistant principal"),
     ),
   ]
 }
