@@ -1,17 +1,13 @@
-// The row of buttons under a sentence. Check is on the left and Next is on the right, so that a
-// double click can't skip the explanation.
+// The row of buttons under a sentence. Check is on the left and Next is on the right, so that an
+// extra tap can't skip the explanation.
 import icons { Icon }
 import ../grammar/marking { Score }
-
-// The first half of a double click may have put another control under the pointer.
-pub fn is_second_click(click: PointerEvent) -> Bool { click.click_count > 1 }
 
 pub view CheckBar(children: view(), on.check) {
   <div class="bar">
     <button
       class="primary"
       on.click={
-        if is_second_click(event) { return }
         on.check()
         Window.focus("next")
       }

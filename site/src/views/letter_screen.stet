@@ -9,7 +9,7 @@ import ./habit_card { HabitCard }
 import ./notes { Anatomy, Notes }
 import ./paper { Paper }
 import ./sentences { MarkedSentence, OpenSentence }
-import ./controls { CheckBar, ResultBar, is_second_click }
+import ./controls { CheckBar, ResultBar }
 
 pub view LetterScreen(desk: Desk) {
   <div class="letter-screen">
@@ -65,7 +65,6 @@ view LetterDone(desk: Desk) {
         <button
           class="plain choice"
           on.click={
-            if is_second_click(event) { return }
             state.next_letter(topic)
             Window.focus("task")
           }

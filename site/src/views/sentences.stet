@@ -5,7 +5,6 @@ import ../grammar/role { ListStyle }
 import ../grammar/sentence { Gap, Sentence }
 import ../habits/trail { Slip }
 import ../phrasebook/examples { Example }
-import ./controls { is_second_click }
 
 pub view Meaning(sentence: Sentence) {
   if sentence.meaning is some(meaning) {
@@ -45,7 +44,8 @@ pub view OpenSentence(id: HtmlName, attempt: Attempt, on.toggle: Gap) {
             aria-pressed={has_comma}
             tabindex={if at == min(@focused, @words.size - 2) { 0 } else { -1 }}
             on.focus={@focused = at}
-            on.click={if not is_second_click(event) { on.toggle(gap) }}
+            // A double click would otherwise put the comma in and take it out again.
+            on.click={if event.click_count <= 1 { on.toggle(gap) }}
             on.keydown={press(event, at, gap)}
           >
             if has_comma { "," }
