@@ -140,16 +140,16 @@ pub fn Sentence.opened_by(self, opening: Phrase) -> Sentence {
 }
 
 // A word as it's printed, and the gap after it. The last word has a period in place of a gap.
-pub data Word { text: Text, phrase: Int, gap: Gap? }
+pub data Word { text: Text, gap: Gap? }
 
 pub fn Sentence.words(self) -> List<Word> {
   gaps = @gaps()
   var words = List<Word>()
-  for at, phrase in @phrases {
+  for phrase in @phrases {
     for plain in phrase.words {
       text = if words.is_empty() { capitalized(plain) } else { plain }
       gap = gaps.get(words.size)
-      words.push(Word { text: if gap is none { "{text}." } else { text }, phrase: at, gap })
+      words.push(Word { text: if gap is none { "{text}." } else { text }, gap })
     }
   }
 

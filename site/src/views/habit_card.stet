@@ -4,7 +4,7 @@ import ../grammar/role { ListStyle }
 import ../habits/habit { Habit }
 import ../habits/trail { Standing, Trail, full_strength }
 import ../navigation
-import ./sentences { QuotedSlip }
+import ./quotes { QuotedSlip }
 
 pub view HabitCard(
   habit: Habit,

@@ -1,12 +1,10 @@
-// The ways of showing a sentence. Each one shows its intended meaning too, if it has one.
+// The sentence that's being worked on, before and after checking, with its intended meaning.
 import widgets/list_keys
 import ../grammar/marking { Attempt, Ruling }
 import ../grammar/role { ListStyle }
 import ../grammar/sentence { Gap, Sentence }
-import ../habits/trail { Slip }
-import ../phrasebook/examples { Example }
 
-pub view Meaning(sentence: Sentence) {
+view Meaning(sentence: Sentence) {
   if sentence.meaning is some(meaning) {
     <p class="meaning"><b>"What you mean"</b>" "<span>{meaning}</span></p>
   }
@@ -103,45 +101,4 @@ pub fn tone(ruling: Ruling) -> Literal {
     :your_choice => "is-optional"
     :missing | :needless | :half_pair => "is-wrong"
   }
-}
-
-// An old sentence with one mistake picked out. Any others are mended, so they can't mislead.
-pub view QuotedSlip(slip: Slip, style: ListStyle) {
-  live mended = slip.attempt.corrected(style)
-
-  <p class="quoted">
-    for at, word in slip.attempt.sentence.words() key at {
-      {word.text}
-      if word.gap is some(gap) {
-        match (slip.decision.covers(gap), slip.attempt.commas.has(gap), @mended.commas.has(gap)) {
-          (true, true, false) => <mark class="extra">","</mark>
-          (true, false, true) => <mark class="absent" role="img" aria-label="missing comma"></mark>
-          (_, _, has_comma) => if has_comma { "," }
-        }
-        " "
-      }
-    }
-  </p>
-  if slip.attempt.sentence.meaning is some(meaning) { <p class="meant">"You meant: {meaning}"</p> }
-}
-
-// A correct sentence with one decision picked out. An optional comma is in parentheses.
-pub view GuideExample(example: Example, style: ListStyle) {
-  sentence = example.sentence
-
-  <p class="quoted">
-    for at, word in sentence.words() key at {
-      {word.text}
-      if word.gap is some(gap) {
-        match (example.decision.covers(gap), sentence.role_at(gap).need(style)) {
-          (true, :required) => <mark class="here">","</mark>" "
-          (true, :optional) => <mark class="here">"(,)"</mark>" "
-          (true, :forbidden) => <mark class="here">" "</mark>
-          (false, :required) => ", "
-          (false, _) => " "
-        }
-      }
-    }
-  </p>
-  if sentence.meaning is some(meaning) { <p class="meant">"Meaning: {meaning}"</p> }
 }

@@ -7,7 +7,7 @@ import ../grammar/role { Need, Role }
 import ../navigation
 import ../phrasebook/examples { example_of }
 import ../state
-import ./sentences { GuideExample }
+import ./quotes { GuideExample }
 import ./style_choice { StyleChoice }
 
 pub view StyleScreen(desk: Desk) {
