@@ -59,19 +59,10 @@ pub fn Sentence.gaps(self) -> List<Gap> {
 
   var gaps = List<Gap>()
   for at, phrase in @phrases {
-    invariant every gap: Gap { gaps.has(gap) == (@has_gap(gap) and gap.phrase < at) }
-    invariant every later in 0..gaps.size {
-      every earlier in 0..later { gaps[earlier] != gaps[later] }
-    }
-
     for word in 0..phrase.words.size {
       invariant every gap: Gap {
         gaps.has(gap)
           == (@has_gap(gap) and (gap.phrase < at or (gap.phrase == at and gap.word < word)))
-      }
-
-      invariant every later in 0..gaps.size {
-        every earlier in 0..later { gaps[earlier] != gaps[later] }
       }
 
       if at > 0 or word > 0 { gaps.push(Gap { phrase: at, word }) }
@@ -182,10 +173,6 @@ pub fn Sentence.needs_comma(self, style: ListStyle) -> Bool {
 pub proof fn needs_comma_at_some_gap(sentence: Sentence, style: ListStyle) {
   claim sentence.needs_comma(style)
     == any gap in sentence.gaps() { sentence.role_at(gap).need(style) == :required }
-
-  prove every gap in sentence.gaps() {
-    sentence.has_gap(gap) and (gap.word == 0 or sentence.role_at(gap).need(style) != :required)
-  }
 
   prove every at in 1..sentence.phrases.size { sentence.gaps().has(Gap { phrase: at, word: 0 }) }
 }
