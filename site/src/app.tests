@@ -46,6 +46,11 @@ test "checking marks each decision, in the sentence and in the notes" {
   expect tab.texts(css("#result")) == ["2 things to fix"]
   expect tab.texts(css(".notes b"))
     == ["Your choice", "This takes no comma", "Right: a comma", "This needs a comma"]
+  expect tab.texts(css(".word:has(.is-optional)")) == ["Monday"]
+  expect tab.texts(css(".word:has(.is-right)")) == ["hats,"]
+  expect tab.texts(css(".word:has(.is-wrong)")) == ["pack,", "coats,"]
+  expect tab.texts(css(".sheet .sr-only"))
+    == ["Correctly written: On Monday please pack hats, coats, and boots."]
   expect tab.texts(css(".word:has(.struck)")) == ["pack,"]
   expect tab.texts(css(".word:has(.inserted)")) == ["coats,"]
   expect tab.attribute(css(".inserted"), "data-note") == "4"
@@ -110,6 +115,7 @@ test "a finished letter adds up its decisions, and leads to the next" {
   expect tab.is_visible("You got {decisions - 2} of {decisions} decisions right.")
   tab.click("A meeting")
   expect tab.texts(css("#task")) == ["Letter 2 · Sentence 1 of 6"]
+  expect tab.texts(css(".paper h3"))[0].starts_with("An invitation to")
 }
 
 test "the letter gets each sentence once it's checked, with its mistakes mended" {
@@ -128,6 +134,21 @@ test "a comma in the letter says why it's there, and a footnote gives the meanin
   expect tab.texts(css(".footnote")) == ["1. We have one coach."]
   tab.click("Comma after “Ana”")
   expect tab.has_text(role(:dialog), "“Our coach” can be only one person")
+}
+
+test "footnotes are numbered in order, whichever sentences have them" {
+  tab = open_at(packing())
+  var meanings = List<Text>()
+  for _ in 0..6 {
+    meanings.append(tab.texts(css(".meaning span")))
+    tab.click("Check")
+    move_on(tab)
+  }
+
+  expect not meanings.is_empty()
+  expect tab.texts(css(".body sup")) == List.filled_by(meanings.size, at => "{at + 1}")
+  expect tab.texts(css(".footnote"))
+    == List.filled_by(meanings.size, at => "{at + 1}. {meanings[at]}")
 }
 
 test "a reload keeps half-done work, and doesn't offer a second try" {

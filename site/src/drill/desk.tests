@@ -107,6 +107,17 @@ test "every habit survives a round that follows it, and is broken by one that's 
   expect desk.notebook.trail(habit).standing() == :broken
 }
 
+test "an unfinished round is taken up again, unless another kind is asked for" {
+  var desk = Desk(:serial_comma, 0, today())
+  desk.start_round(:lists, 1, today())
+  desk.check_pair()
+  desk.set_style(:no_serial_comma)
+  desk.start_round(:lists, 2, today())
+  expect desk.round.map(round => (round.results, round.is_checked)) == ([false], false)
+  desk.start_round(:names, 3, today())
+  expect desk.round.map(round => (round.contrast, round.results.size)) == (Contrast.names, 0)
+}
+
 test "a writer who uses every optional comma, or none, is suspected of nothing" {
   unwanted = each(Need.forbidden, Need.optional)
   var desk = Desk(:serial_comma, 0, today())

@@ -33,6 +33,18 @@ test "a tap changes only its own sentence, and a mistake in either one counts" {
   expect tab.texts(css("#result")) == ["2 things to fix"]
 }
 
+test "each sentence of a checked pair has its own marks and its own note" {
+  tab = open_round("Before “and”")
+  twins = current_pair(tab)
+  tab.click("Check")
+  expect tab.texts(css(".sentence"))
+    == [twins.top.sentence.text(:serial_comma), twins.bottom.sentence.text(:serial_comma)]
+  notes = tab.texts(css(".notes b"))
+  for at, text in tab.texts(css(".sentence")) {
+    expect notes[at] == if text.contains(",") { "This needs a comma" } else { "Right: no comma" }
+  }
+}
+
 test "a round counts its right pairs, and can be played again" {
   tab = open_round("Dates")
   answer_pair_well(tab)
