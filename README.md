@@ -38,14 +38,14 @@ tests. All that the screens show is only tested.
 | Paired commas are one decision | The gaps on both sides of a phrase that's set off are the same decision, and no gap is ruled on twice | That a pair gets one note and one point |
 | The meaning is given when it matters | A sentence with an extra or essential detail or name can't be built or loaded without a meaning | That the meaning fits, and is shown wherever the sentence is |
 | Only one of a pair needs the mark | In either style, one sentence needs a comma and the other needs none | That the two differ by only a few words, and that they test the habit they're offered for |
-| A habit takes evidence | No habit is reported on fewer than three slips. A sentence that's punctuated well never adds a slip or strengthens a habit | Which habit a mistake points to. For each of the thirteen, an imaginary writer who has it is found out within ten letters |
+| A habit takes evidence | Nothing counts as more than a hunch on fewer than three slips. A sentence that's punctuated well never adds a slip or strengthens a habit | Which habit a mistake points to. For each of the thirteen, an imaginary writer who has it is found out within ten letters, on the seeds that the test tries |
 
 ## Choices that the brief left open
 
 - The punctuation is American. Four commas are optional: after a short opening phrase, between two
   very short clauses, before "because" and before a closing "too."
 - A gap inside a phrase is scored only if you put a comma in it. An optional gap scores as right.
-- A slip gives a habit one mark, and getting its trap right takes one away. It's reported at three
+- A slip gives a habit one mark, and getting its trap right takes one away. It's a habit at three
   marks and broken when it's back at none. While it's only a hunch, a mistake that it wouldn't have
   made takes a mark away too, and the next sentences are chosen to test it.
 - The last comma of a list is a habit of its own, and isn't evidence about "every 'and.'"

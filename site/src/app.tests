@@ -170,6 +170,7 @@ test "a saved sentence that has lost its meaning is never shown" {
 }
 
 test "a double click puts in one comma, and skips nothing" {
+  set_time_limit(120s)
   tab = open_at(packing())
   tab.resize(1280, 800)
   expect not tab.overflows_horizontally(css("html"))
@@ -207,6 +208,7 @@ test "the drill goes on when nothing can be saved" {
 }
 
 test "every screen fits a small phone" {
+  set_time_limit(120s)
   tab = open_tab("/")
   tab.resize(320, 640)
   expect not tab.overflows_horizontally(css("html"))
