@@ -43,6 +43,19 @@ test "scattered slips aren't a habit" {
   expect standing_after("sxsxsxsx") == :clear
 }
 
+test "a hunch that comes to nothing was never a rule to give up" {
+  expect standing_after(each("sr", "ssrr", "ssxx", "ssrsrr")) == :clear
+}
+
+test "a saved habit can't be read unless it has three slips behind it" {
+  saved = each(
+    `{"strength": 1, "is_found": true, "was_found": true, "slip_count": ?}`,
+    `{"was_found": true, "slip_count": ?}`,
+  )
+  expect json.try_decode<Trail>(saved.replace("?", "3")) is not none
+  expect json.try_decode<Trail>(saved.replace("?", "2")) is none
+}
+
 test "the opposite mistake doesn't break a habit" { expect standing_after("sssxxx") == :found }
 
 test "the notebook counts slips and scores, and quotes only the latest three" {

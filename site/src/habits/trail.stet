@@ -23,25 +23,21 @@ pub type Trail {
   pub readonly latest_slips: List<Slip> = [],
 }
   claim 0 <= @strength <= full_strength and @strength <= @slip_count
-  // Nobody is told that she has a habit on fewer than three slips.
-  claim if @is_found { @slip_count >= 3 }
+  // Nobody is told that she has a habit, or once had it, on fewer than three slips.
+  claim if @was_found { @slip_count >= 3 }
+  claim if @is_found { @was_found and @strength > 0 }
+  claim if @strength == full_strength { @is_found }
 
 pub Trail is Json
 
 pub fn Trail.new() -> Trail { Trail {} }
 
 pub fn Trail.add(edit self, sign: Sign, attempt: Attempt) {
-  claim if sign is :slipped(_) {
-    @slip_count == old @slip_count + 1
-      and @strength == min(old @strength + 1, 3)
-      and @is_found == (old @is_found or @strength == 3)
-  } else {
-    @is_no_worse_than(old self)
-  }
+  claim @follows(old self, sign, attempt)
+  claim if sign is not :slipped(_) { @is_no_worse_than(old self) }
 
-  claim if sign is :resisted {
-    @strength == max(old @strength - 1, 0) and @is_found == (old @is_found and @strength > 0)
-  }
+  // Only a right answer breaks a habit, and a habit that's broken is said to be.
+  claim if old @is_found and not @is_found { sign == :resisted and @standing() == :broken }
 
   match sign {
     :slipped(decision) => {
@@ -65,14 +61,38 @@ pub fn Trail.add(edit self, sign: Sign, attempt: Attempt) {
   }
 }
 
+// Whether this is the trail that came before, with just one more sign in it.
+pub spec fn Trail.follows(self, before: Trail, sign: Sign, attempt: Attempt) -> Bool {
+  spec marks = match sign {
+    :slipped(_) => min(before.strength + 1, 3)
+    :resisted => max(before.strength - 1, 0)
+    :contradicted => if before.is_found { before.strength } else { max(before.strength - 1, 0) }
+  }
+
+  @strength == marks
+    and @is_found == (marks == 3 or (before.is_found and marks > 0))
+    and @was_found == (marks == 3 or before.was_found)
+    and @resisted_count == before.resisted_count + (if sign == :resisted { 1 } else { 0 })
+    and if sign is :slipped(decision) {
+      @slip_count == before.slip_count + 1 and @latest_slips.last() == Slip { attempt, decision }
+    } else {
+      @slip_count == before.slip_count and @latest_slips == before.latest_slips
+    }
+}
+
 pub spec fn Trail.is_no_worse_than(self, before: Trail) -> Bool {
   @slip_count == before.slip_count
     and @strength <= before.strength
     and (before.is_found or not @is_found)
+    and @was_found == before.was_found
 }
 
 pub fn Trail.standing(self) -> Standing {
   claim (result == :found) == @is_found
+
+  // It takes three slips to be more than a hunch, and one to be even that.
+  claim if result is :found | :broken { @slip_count >= 3 }
+  claim (result == :suspected) == (@strength > 0 and not @is_found)
 
   if @is_found { return :found }
   if @strength > 0 { return :suspected }
