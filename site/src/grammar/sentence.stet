@@ -7,6 +7,10 @@ import ./role { ListStyle, Role }
 pub data Gap { phrase: Int, word: Int }
 pub Gap is Json
 
+spec fn Gap.comes_before(self, other: Gap) -> Bool {
+  @phrase < other.phrase or (@phrase == other.phrase and @word < other.word)
+}
+
 // One thing for the writer to decide. A pair of commas is one decision, with a `closing` gap.
 pub data Decision { role: Role, gap: Gap, closing: Gap? = none }
 
@@ -54,7 +58,7 @@ pub fn Sentence.has_gap(self, gap: Gap) -> Bool {
 pub fn Sentence.gaps(self) -> List<Gap> {
   claim every gap: Gap { result.has(gap) == @has_gap(gap) }
   claim every later in 0..result.size {
-    every earlier in 0..later { result[earlier] != result[later] }
+    every earlier in 0..later { result[earlier].comes_before(result[later]) }
   }
 
   var gaps = List<Gap>()
@@ -134,17 +138,26 @@ pub fn Sentence.opened_by(self, opening: Phrase) -> Sentence {
 pub data Word { text: Text, gap: Gap? }
 
 pub fn Sentence.words(self) -> List<Word> {
-  gaps = @gaps()
-  var words = List<Word>()
-  for phrase in @phrases {
-    for plain in phrase.words {
-      text = if words.is_empty() { capitalized(plain) } else { plain }
-      gap = gaps.get(words.size)
-      words.push(Word { text: if gap is none { "{text}." } else { text }, gap })
-    }
+  // Every gap is printed once, in order, and just before the word that it's marked by.
+  claim result.size == @gaps().size + 1 and result[result.size - 1].gap is none
+  claim every at, gap in @gaps() { result[at].gap == gap }
+  claim result[0].text == capitalized(@phrases[0].words[0]) + period_if(result.size == 1)
+  claim every at, gap in @gaps() {
+    result[at + 1].text == @phrases[gap.phrase].words[gap.word] + period_if(at + 2 == result.size)
   }
 
+  var words = List<Word>(), text = capitalized(@phrases[0].words[0])
+  for gap in @gaps() {
+    words.push(Word { text, gap })
+    text = @word_after(gap)
+  }
+
+  words.push(Word { text: "{text}.", gap: none })
   words
+}
+
+spec fn period_if(is_last: Bool) -> Str {
+  if is_last { "." } else { "" }
 }
 
 pub fn Sentence.word_after(self, gap: Gap) -> Str {
@@ -155,12 +168,31 @@ pub fn Sentence.word_after(self, gap: Gap) -> Str {
 
 // The sentence with a comma in each of these gaps.
 pub fn Sentence.written_with(self, commas: [Gap]) -> Text {
-  @words()
-    .map(word => if word.gap is some(gap) and commas.has(gap) { "{word.text}," } else { word.text })
-    .join(" ")
+  // A comma is printed in just those gaps, before the space and the word that the gap is marked by.
+  claim result.bytes
+    == capitalized(@phrases[0].words[0]).bytes
+      + @gaps().flat_map(gap => @printed_from(gap, commas))
+      + ".".bytes
+
+  var text = capitalized(@phrases[0].words[0])
+  for gap in @gaps() {
+    text.add(if commas.has(gap) { ", " } else { " " })
+    text.add(@word_after(gap))
+  }
+
+  text + "."
+}
+
+spec fn Sentence.printed_from(self, gap: Gap, commas: [Gap]) -> [u8] {
+  if not @has_gap(gap) { return [] }
+  (if commas.has(gap) { ", " } else { " " }).bytes + @phrases[gap.phrase].words[gap.word].bytes
 }
 
 pub fn Sentence.required_commas(self, style: ListStyle) -> List<Gap> {
+  claim every gap: Gap {
+    result.has(gap) == (@has_gap(gap) and @role_at(gap).need(style) == :required)
+  }
+
   @gaps().filter(gap => @role_at(gap).need(style) == :required)
 }
 

@@ -50,3 +50,21 @@ test "a list follows the office's style" {
   expect sentence.text(:serial_comma) == "Please pack hats, coats, and boots."
   expect sentence.text(:no_serial_comma) == "Please pack hats, coats and boots."
 }
+
+test "each gap is printed just before the word that it's marked by" {
+  sentence = Sentence([phrase(:opening_however, "however"), phrase(:main_clause, "toys stay home")])
+  expect sentence.words() == [
+    Word { text: "However", gap: Gap { phrase: 1, word: 0 } },
+    Word { text: "toys", gap: Gap { phrase: 1, word: 1 } },
+    Word { text: "stay", gap: Gap { phrase: 1, word: 2 } },
+    Word { text: "home.", gap: none },
+  ]
+  expect sentence.written_with([Gap { phrase: 1, word: 2 }, Gap { phrase: 1, word: 0 }])
+    == "However, toys stay, home."
+}
+
+test "a sentence of one word has a capital, a period and no gap" {
+  sentence = Sentence([phrase(:main_clause, "hurry")])
+  expect sentence.words() == [Word { text: "Hurry.", gap: none }]
+  expect sentence.written_with([Gap { phrase: 0, word: 0 }]) == "Hurry."
+}
