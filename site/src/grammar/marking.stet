@@ -76,6 +76,16 @@ pub fn Attempt.rulings(self, style: ListStyle) -> List<Ruling> {
   // There's a mistake just when a comma that's needed is missing, or one is where none may go.
   claim result.all(ruling => not ruling.verdict.is_mistake) == @is_punctuated_well(style)
 
+  // Each ruling is on one of the sentence's decisions, and its verdict is true of the gaps there.
+  claim every ruling in result {
+    @sentence.decisions().has(ruling.decision) and @deserves(ruling.decision, ruling.verdict, style)
+  }
+
+  // Only a routine gap that was left alone goes without a ruling.
+  claim result == @sentence.decisions()
+    .filter(decision => @is_scored(decision))
+    .map(decision => @ruling_on(decision, style))
+
   // No gap gets two rulings, so a pair can't be two mistakes.
   claim every later in 0..result.size {
     every earlier in 0..later {
@@ -94,8 +104,8 @@ pub fn Attempt.rulings(self, style: ListStyle) -> List<Ruling> {
   }
 
   decisions
+    .filter(decision => not decision.role.is_routine() or @commas.has(decision.gap))
     .map(decision => @ruling_on(decision, style))
-    .filter(ruling => not ruling.decision.role.is_routine() or ruling.answer != :no_comma)
 }
 
 // Goes gap by gap and knows nothing of pairs or verdicts, so that the marking can be held to it.
@@ -109,6 +119,29 @@ spec fn Attempt.is_acceptable_at(self, gap: Gap, style: ListStyle) -> Bool {
     :forbidden => not @commas.has(gap)
     :optional => true
   }
+}
+
+// What each verdict tells the writer, in terms of the commas that she put in.
+spec fn Attempt.deserves(self, decision: Decision, verdict: Verdict, style: ListStyle) -> Bool {
+  spec need = decision.role.need(style)
+  spec (opens, closes) =
+    (@commas.has(decision.gap), @commas.has(decision.closing else decision.gap))
+  match verdict {
+    :your_choice => need == :optional
+    :right => need != :optional and @is_acceptable_for(decision, style)
+    :missing => need == :required and not opens and not closes
+    :needless => need == :forbidden and (opens or closes)
+    :half_pair => need == :required and opens != closes
+  }
+}
+
+pub spec fn Attempt.is_acceptable_for(self, decision: Decision, style: ListStyle) -> Bool {
+  @is_acceptable_at(decision.gap, style)
+    and @is_acceptable_at(decision.closing else decision.gap, style)
+}
+
+pub spec fn Attempt.is_scored(self, decision: Decision) -> Bool {
+  not decision.role.is_routine() or @commas.has(decision.gap)
 }
 
 proof fn ruling_agrees_with_gaps(attempt: Attempt, decision: Decision, style: ListStyle) {
@@ -157,6 +190,25 @@ pub fn Score.plus(self, other: Score) -> Score {
 pub fn Attempt.score(self, style: ListStyle) -> Score {
   claim (result.right == result.total) == @is_punctuated_well(style)
 
+  // A decision is worth one point, even if it's a pair of commas.
+  claim result.total == @sentence.decisions().count(decision => @is_scored(decision))
+  claim result.total - result.right
+    == @sentence.decisions().count(decision => not @is_acceptable_for(decision, style))
+
   rulings = @rulings(style)
+  spec decisions = @sentence.decisions()
+  spec scored = decisions.filter(decision => @is_scored(decision))
+  prove every decision in decisions {
+    @ruling_on(decision, style).verdict.is_mistake == not @is_acceptable_for(decision, style)
+      and (@is_scored(decision) or @is_acceptable_for(decision, style))
+  } by {
+    ruling_agrees_with_gaps(self, decision, style)
+  }
+
+  prove rulings.count(ruling => ruling.verdict.is_mistake)
+    == scored.count(decision => not @is_acceptable_for(decision, style))
+  prove scored.count(decision => not @is_acceptable_for(decision, style))
+    == decisions.count(decision => not @is_acceptable_for(decision, style))
+
   Score { right: rulings.count(ruling => not ruling.verdict.is_mistake), total: rulings.size }
 }

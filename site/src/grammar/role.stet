@@ -69,6 +69,14 @@ claim every role: Role {
   role == :last_item or role.need(:serial_comma) == role.need(:no_serial_comma)
 }
 
+// Just these four commas are the writer's choice.
+claim every role: Role {
+  every style: ListStyle {
+    (role.need(style) == :optional)
+      == (role is :opening_phrase | :short_clauses | :added_reason | :closing_too)
+  }
+}
+
 // The same words are right with or without these commas, and only the meaning tells which.
 pub fn Role.depends_on_meaning(self) -> Bool {
   self is :extra_detail | :essential_detail | :extra_name | :essential_name
