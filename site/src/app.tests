@@ -127,6 +127,19 @@ test "the letter gets each sentence once it's checked, with its mistakes mended"
   expect tab.texts(css(".written")) == ["On Monday, please pack hats, coats, and boots."]
 }
 
+test "the letter keeps the writer's choice of an optional comma, to its last sentence" {
+  start = each("On Monday", "On Monday,")
+  tab = open_at(packing(), style: :no_serial_comma)
+  write(tab, "gap", "{start} please pack hats coats, and boots.")
+  for count in 1..=6 {
+    tab.click("Check")
+    checked = tab.texts(css(".written"))
+    expect checked.size == count and checked[0] == "{start} please pack hats, coats and boots."
+    move_on(tab)
+    expect tab.texts(css(".written")) == checked
+  }
+}
+
 test "a comma in the letter says why it's there, and a footnote gives the meaning" {
   tab = open_at(coach(0))
   tab.click("Check")

@@ -31,6 +31,8 @@ pub fn Letter.new(
   notebook: Notebook,
   style: ListStyle,
 ) -> Letter {
+  claim result.handed_in().is_empty() and not result.is_checked and result.score == Score {}
+
   var letter = Letter { topic, seed, date }
   letter.current = letter.next_attempt(notebook, style)
   letter
@@ -39,6 +41,11 @@ pub fn Letter.new(
 pub fn Letter.draft(self) -> Draft { @topic.draft(@seed, @date) }
 
 pub fn Letter.finished_count(self) -> Int { @finished.size }
+
+// The sentences that have been checked, just as the writer punctuated them.
+pub spec fn Letter.handed_in(self) -> [Attempt] {
+  if @is_checked and @current is some(attempt) { @finished + [attempt] } else { @finished }
+}
 
 fn Letter.next_attempt(self, notebook: Notebook, style: ListStyle) -> Attempt? {
   draft = @draft()
@@ -49,6 +56,7 @@ fn Letter.next_attempt(self, notebook: Notebook, style: ListStyle) -> Attempt? {
 
 pub fn Letter.toggle(edit self, gap: Gap) {
   claim if old @is_checked { identical(self, old self) }
+  claim identical(self, Letter { ..old self, current: @current })
 
   if not @is_checked and edit @current is some(attempt) { attempt.toggle(gap) }
 }
@@ -56,7 +64,7 @@ pub fn Letter.toggle(edit self, gap: Gap) {
 // Returns the attempt that was handed in. A sentence can be handed in only once.
 pub fn Letter.check(edit self) -> Attempt? {
   claim result == if old @is_checked { none } else { old @current }
-  claim if result is not none { @is_checked }
+  claim identical(self, Letter { ..old self, is_checked: old @is_checked or result is not none })
 
   if @is_checked { return none }
   attempt = try @current
@@ -68,6 +76,8 @@ pub fn Letter.check(edit self) -> Attempt? {
 pub fn Letter.advance(edit self, notebook: Notebook, style: ListStyle) {
   claim not @is_checked
   claim if not old @is_checked { identical(self, old self) }
+  claim @handed_in() == (old self).handed_in()
+  claim @is_scored_after(old self, style)
 
   if not @is_checked { return }
   @is_checked = false
@@ -77,9 +87,21 @@ pub fn Letter.advance(edit self, notebook: Notebook, style: ListStyle) {
   @current = @next_attempt(notebook, style)
 }
 
+// Whether the score has gained just that of the sentence that was waiting, marked in this style.
+pub spec fn Letter.is_scored_after(self, before: Letter, style: ListStyle) -> Bool {
+  if before.is_checked and before.current is some(attempt) {
+    @score.right == before.score.right + attempt.score(style).right
+      and @score.total == before.score.total + attempt.score(style).total
+  } else {
+    @score == before.score
+  }
+}
+
 // The checked sentences as they'll be sent. That's in today's style, whenever they were written.
 pub fn Letter.fair_copy(self, style: ListStyle) -> List<Attempt> {
-  claim every attempt in result { attempt.is_punctuated_well(style) }
+  // It has every one of them, in order, with its mistakes mended and its optional commas kept.
+  claim result.size == @handed_in().size
+  claim every at, attempt in @handed_in() { result[at].is_correction_of(attempt, style) }
 
   var attempts = @finished.map(attempt => attempt.corrected(style))
   if @is_checked and @current is some(attempt) { attempts.push(attempt.corrected(style)) }

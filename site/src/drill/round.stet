@@ -34,6 +34,8 @@ pub fn Twins.at(self, place: Place) -> Attempt {
 }
 
 pub fn Twins.is_right(self, style: ListStyle) -> Bool {
+  claim result == (@top.is_punctuated_well(style) and @bottom.is_punctuated_well(style))
+
   @top.is_right(style) and @bottom.is_right(style)
 }
 
@@ -68,6 +70,7 @@ pub fn Round.current(self) -> Twins? { @pairs.get(@results.size) }
 
 pub fn Round.toggle(edit self, place: Place, gap: Gap) {
   claim if old @is_checked { identical(self, old self) }
+  claim identical(self, Round { ..old self, pairs: @pairs })
 
   if not @is_checked and edit @pairs.get(@results.size) is some(twins) { twins.toggle(place, gap) }
 }
@@ -75,7 +78,7 @@ pub fn Round.toggle(edit self, place: Place, gap: Gap) {
 // Returns the pair that was handed in. A pair can be handed in only once.
 pub fn Round.check(edit self) -> Twins? {
   claim result == if old @is_checked { none } else { (old self).current() }
-  claim if result is not none { @is_checked }
+  claim identical(self, Round { ..old self, is_checked: old @is_checked or result is not none })
 
   if @is_checked { return none }
   twins = try @current()
@@ -85,8 +88,20 @@ pub fn Round.check(edit self) -> Twins? {
 
 // Moves on from a pair that has been checked.
 pub fn Round.advance(edit self, style: ListStyle) {
-  claim not @is_checked
+  claim @is_advanced_from(old self, style)
 
   if @is_checked and @current() is some(twins) { @results.push(twins.is_right(style)) }
   @is_checked = false
+}
+
+// Whether the only change is that the pair that was waiting has its result, marked in this style.
+pub spec fn Round.is_advanced_from(self, before: Round, style: ListStyle) -> Bool {
+  if @is_checked or @contrast != before.contrast or @pairs != before.pairs { return false }
+  if before.is_checked and before.current() is some(twins) {
+    @results
+      == before.results
+        + [twins.top.is_punctuated_well(style) and twins.bottom.is_punctuated_well(style)]
+  } else {
+    @results == before.results
+  }
 }

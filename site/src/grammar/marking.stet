@@ -162,12 +162,7 @@ pub fn Attempt.is_right(self, style: ListStyle) -> Bool {
 
 // The attempt with its mistakes mended. The writer's choices about optional commas stand.
 pub fn Attempt.corrected(self, style: ListStyle) -> Attempt {
-  claim result.sentence == @sentence and result.is_punctuated_well(style)
-  claim every gap in @sentence.gaps() {
-    if @sentence.role_at(gap).need(style) == :optional {
-      result.commas.has(gap) == @commas.has(gap)
-    }
-  }
+  claim result.is_correction_of(self, style)
 
   commas = @sentence.gaps().filter(gap => match @sentence.role_at(gap).need(style) {
     :required => true
@@ -176,6 +171,14 @@ pub fn Attempt.corrected(self, style: ListStyle) -> Attempt {
   })
 
   Attempt { sentence: @sentence, commas }
+}
+
+pub spec fn Attempt.is_correction_of(self, original: Attempt, style: ListStyle) -> Bool {
+  @sentence == original.sentence and @is_punctuated_well(style) and every gap in @sentence.gaps() {
+    if @sentence.role_at(gap).need(style) == :optional {
+      @commas.has(gap) == original.commas.has(gap)
+    }
+  }
 }
 
 pub fn Attempt.text(self) -> Text { @sentence.written_with(@commas) }
