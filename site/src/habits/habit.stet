@@ -94,6 +94,25 @@ pub fn Habit.sign_in(self, attempt: Attempt, style: ListStyle) -> Sign? {
     not attempt.is_punctuated_well(style) and decision.role.need(style) != :optional
   }
 
+  // The decision that's quoted is one that she got wrong, and that the habit gets wrong.
+  claim if result is some(:slipped(decision)) {
+    not attempt.is_acceptable_for(decision, style) and @is_trap(attempt.sentence, decision, style)
+  }
+
+  // A mistake that's just what the habit predicts is never overlooked.
+  claim every ruling in attempt.rulings(style) {
+    if ruling.verdict.is_mistake
+        and @predicts(attempt.sentence, ruling.decision, style) == ruling.answer {
+      result is some(:slipped(_))
+    }
+  }
+
+  // A sentence that's punctuated well resists each habit that it has a scored trap for.
+  claim if attempt.is_punctuated_well(style) {
+    (result == :resisted)
+      == attempt.rulings(style).any(ruling => @is_trap(attempt.sentence, ruling.decision, style))
+  }
+
   rulings = attempt.rulings(style)
   for ruling in rulings {
     if ruling.verdict.is_mistake and @explains(attempt.sentence, ruling, style) {

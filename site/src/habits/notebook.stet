@@ -1,6 +1,6 @@
 // What the page has learned about the writer.
 import json { Json }
-import ../grammar/marking { Attempt, Score }
+import ../grammar/marking { Attempt, Ruling, Score }
 import ../grammar/role { ListStyle, Role }
 import ./habit { Habit }
 import ./trail { Standing, Trail }
@@ -24,25 +24,79 @@ pub fn Notebook.habits_shown_by(self, attempt: Attempt, style: ListStyle) -> Lis
 }
 
 pub fn Notebook.record(edit self, attempt: Attempt, style: ListStyle) {
+  claim @follows(old self, attempt, style)
+
   // A sentence that's punctuated well is never held against the writer.
   claim every habit: Habit {
     if attempt.is_punctuated_well(style) { @trail(habit).is_no_worse_than((old self).trail(habit)) }
   }
 
-  for habit in Habit.all {
+  for at, habit in Habit.all {
+    invariant every other: Habit {
+      if Int(other) < at {
+        @has_noted(old self, other, attempt, style)
+      } else {
+        @trail(other) == (old self).trail(other)
+      }
+    }
+
     sign = habit.sign_in(attempt, style) else continue
     @trails.get_or_insert(habit, Trail()).add(sign, attempt)
   }
 
-  for ruling in attempt.rulings(style) {
+  rulings = attempt.rulings(style)
+  for at, ruling in rulings {
+    invariant @has_scored(old self, rulings[..at])
+
     edit score = @scores.get_or_insert(ruling.decision.role, Score {})
     score.total += 1
     if not ruling.verdict.is_mistake { score.right += 1 }
   }
 }
 
+// Whether this is the notebook that came before, with this sentence entered in it once.
+pub spec fn Notebook.follows(self, before: Notebook, attempt: Attempt, style: ListStyle) -> Bool {
+  @has_scored(before, attempt.rulings(style))
+    and every habit: Habit { @has_noted(before, habit, attempt, style) }
+}
+
+spec fn Notebook.has_noted(
+  self,
+  before: Notebook,
+  habit: Habit,
+  attempt: Attempt,
+  style: ListStyle,
+) -> Bool {
+  match habit.sign_in(attempt, style) {
+    some(sign) => @trail(habit).follows(before.trail(habit), sign, attempt)
+    none => @trail(habit) == before.trail(habit)
+  }
+}
+
+spec fn Notebook.has_scored(self, before: Notebook, rulings: [Ruling]) -> Bool {
+  every role: Role {
+    @score(role).total
+        == before.score(role).total + rulings.count(ruling => ruling.decision.role == role)
+      and @score(role).right
+        == before.score(role).right
+          + rulings.count(ruling => ruling.decision.role == role and not ruling.verdict.is_mistake)
+  }
+}
+
 // How she ended lists under one style says nothing about how she'll do under the other.
 pub fn Notebook.forget_list_endings(edit self) {
+  claim @is_without_list_endings(old self)
+
   _ = @trails.swap_remove(:other_list_style)
   _ = @scores.swap_remove(:last_item)
+}
+
+pub spec fn Notebook.is_without_list_endings(self, before: Notebook) -> Bool {
+  spec keeps_other_trails = every habit: Habit {
+    @trail(habit) == if habit == :other_list_style { Trail() } else { before.trail(habit) }
+  }
+
+  keeps_other_trails and every role: Role {
+    @score(role) == if role == :last_item { Score {} } else { before.score(role) }
+  }
 }
