@@ -16,19 +16,33 @@ pub type Desk {
   pub readonly round: Round? = none,
   pub readonly letters_sent: Int = 0,
 }
+  claim every method except [set_style] { @style == old @style }
+  // Nothing else adds to the writer's record, or shows her marks without adding to it.
+  claim every method except [check_sentence, check_pair, set_style] {
+    identical(@notebook, old @notebook)
+  }
+  claim every method except [check_sentence] { old @letter.is_checked or not @letter.is_checked }
+  claim every method except [check_pair] { (old self).is_pair_checked() or not @is_pair_checked() }
 
 pub Desk is Json
 
 pub fn Desk.new(style: ListStyle, seed: Int, today: Date) -> Desk {
+  claim result.style == style
+
   Desk { style, letter: Letter(:trip, seed, today, Notebook(), style) }
 }
+
+spec fn Desk.is_pair_checked(self) -> Bool { @round is some(round) and round.is_checked }
 
 // Work that was checked in the old style is put away first. So no answer is marked again under a
 // style that it wasn't written for, and no mark in the old style stays on the screen.
 pub fn Desk.set_style(edit self, style: ListStyle) {
   claim @style == style
+  claim if style == old @style { identical(self, old self) }
   claim if style != old @style {
-    not @letter.is_checked and not (@round is some(round) and round.is_checked)
+    @has_put_sentence_away(old self)
+      and @has_put_pair_away(old self)
+      and @notebook.is_without_list_endings(old @notebook)
   }
 
   if style == @style { return }
@@ -41,10 +55,28 @@ pub fn Desk.set_style(edit self, style: ListStyle) {
 pub fn Desk.toggle_in_letter(edit self, gap: Gap) { @letter.toggle(gap) }
 
 pub fn Desk.check_sentence(edit self) {
+  // A sentence is recorded the first time that it's checked, in the office's style.
+  claim if not old @letter.is_checked and old @letter.current is some(attempt) {
+    @letter.is_checked and @notebook.follows(old @notebook, attempt, @style)
+  } else {
+    identical(self, old self)
+  }
+
   if @letter.check() is some(attempt) { @notebook.record(attempt, @style) }
 }
 
-pub fn Desk.next_sentence(edit self) { @letter.advance(@notebook, @style) }
+pub fn Desk.next_sentence(edit self) {
+  claim @has_put_sentence_away(old self)
+
+  @letter.advance(@notebook, @style)
+}
+
+// The letter has all that it had, and a sentence that was checked is scored in its own style.
+spec fn Desk.has_put_sentence_away(self, before: Desk) -> Bool {
+  not @letter.is_checked
+    and @letter.handed_in() == before.letter.handed_in()
+    and @letter.is_scored_after(before.letter, before.style)
+}
 
 // Does nothing until the letter on the desk is complete.
 pub fn Desk.next_letter(edit self, topic: Topic, seed: Int, today: Date) {
@@ -64,14 +96,34 @@ pub fn Desk.toggle_in_pair(edit self, place: Place, gap: Gap) {
 }
 
 pub fn Desk.check_pair(edit self) {
+  // Both sentences are recorded the first time that they're checked, in the office's style.
+  claim if not (old self).is_pair_checked() and old @round?.current() is some(twins) {
+    @is_pair_checked() and any halfway: Notebook {
+      halfway.follows(old @notebook, twins.top, @style)
+        and @notebook.follows(halfway, twins.bottom, @style)
+    }
+  } else {
+    identical(self, old self)
+  }
+
   if edit @round is some(round) and round.check() is some(twins) {
     @notebook.record(twins.top, @style)
+    spec halfway = @notebook
     @notebook.record(twins.bottom, @style)
+    prove halfway.follows(old @notebook, twins.top, @style)
+      and @notebook.follows(halfway, twins.bottom, @style)
   }
 }
 
 pub fn Desk.next_pair(edit self) {
+  claim @has_put_pair_away(old self)
+
   if edit @round is some(round) { round.advance(@style) }
+}
+
+spec fn Desk.has_put_pair_away(self, before: Desk) -> Bool {
+  earlier = before.round else return @round is none
+  @round is some(round) and round.is_advanced_from(earlier, before.style)
 }
 
 pub fn Desk.end_round(edit self) { @round = none }

@@ -56,6 +56,8 @@ pub fn Notebook.record(edit self, attempt: Attempt, style: ListStyle) {
 
 // Whether this is the notebook that came before, with this sentence entered in it once.
 pub spec fn Notebook.follows(self, before: Notebook, attempt: Attempt, style: ListStyle) -> Bool {
+  opaque
+
   @has_scored(before, attempt.rulings(style))
     and every habit: Habit { @has_noted(before, habit, attempt, style) }
 }
