@@ -1,0 +1,236 @@
+// Takes the desk through any steps in any order, beside a plain model of the README's rules. The
+// model reads the sentences and their roles from the desk, and does its own marking and counting.
+import json
+import time { Date }
+import ../grammar/marking { Attempt, Score }
+import ../grammar/pair { Contrast }
+import ../grammar/role { ListStyle, Role }
+import ../grammar/sentence { Gap, Sentence }
+import ../phrasebook/topic { Topic }
+import ./desk { Desk }
+import ./round { Place }
+
+// A careful writer follows one list style, which may not be the office's.
+type Hand = careful(ListStyle, likes_optional: Bool) | every_nth_gap(Spacing)
+type Spacing = Int where 1 <= it <= 3
+
+type Step =
+  | tap_sentence(Hand)
+  | check_sentence
+  | next_sentence
+  | next_letter(Topic)
+  | start_round(Contrast)
+  | tap_pair(Hand)
+  | check_pair
+  | next_pair
+  | end_round
+  | set_style(ListStyle)
+  | write_letter(Hand)
+  | write_list_pair(Hand)
+
+type Steps = List<Step> where it.size <= 20
+
+fn taps(hand: Hand, sentence: Sentence) -> List<Gap> {
+  sentence.gaps().filter(gap => match hand {
+    :careful(style, likes_optional) => match sentence.role_at(gap).need(style) {
+      :required => true
+      :optional => likes_optional
+      :forbidden => false
+    }
+    :every_nth_gap(spacing) => (gap.phrase + gap.word) % spacing == 0
+  })
+}
+
+fn should_have_comma(attempt: Attempt, gap: Gap, style: ListStyle) -> Bool {
+  need = attempt.sentence.role_at(gap).need(style)
+  need == :required or (need == :optional and attempt.commas.has(gap))
+}
+
+data Point { role: Role, is_right: Bool }
+
+fn points(attempt: Attempt, style: ListStyle) -> List<Point> {
+  var found = List<Point>(), opening = 0
+  for gap in attempt.sentence.gaps() {
+    role = attempt.sentence.role_at(gap)
+    is_right = attempt.commas.has(gap) == should_have_comma(attempt, gap, style)
+    if gap.word == 0 and attempt.sentence.phrases[gap.phrase - 1].tag.is_inset() {
+      if not is_right { found[opening].is_right = false }
+    } else if not role.is_routine() or not is_right {
+      if gap.word == 0 { opening = found.size }
+      found.push(Point { role, is_right })
+    }
+  }
+
+  found
+}
+
+fn tally(found: [Point]) -> Score {
+  Score { right: found.count(point => point.is_right), total: found.size }
+}
+
+data Model {
+  style: ListStyle,
+  record: List<Point> = [],
+  letter: List<Attempt> = [],
+  letter_points: List<Point> = [],
+  letters_sent: Int = 0,
+  // A sentence or a pair that has been checked waits here until she moves on.
+  waiting_points: List<Point>? = none,
+  waiting_result: Bool? = none,
+  contrast: Contrast? = none,
+  results: List<Bool> = [],
+}
+
+fn Model.put_sentence_away(edit self) { @letter_points.append(@waiting_points.take() else []) }
+
+fn Model.put_pair_away(edit self) {
+  if @waiting_result.take() is some(is_right) { @results.push(is_right) }
+}
+
+fn Model.begin_round(edit self, contrast: Contrast?) {
+  @contrast = contrast
+  @results = []
+  @waiting_result = none
+}
+
+fn today() -> Date { Date.of(2027, 1, 8) else panic("not a date") }
+
+fn take_step(edit desk: Desk, edit model: Model, step: Step, seed: Int) {
+  match step {
+    :tap_sentence(hand) => if desk.letter.current is some(attempt) {
+      for gap in taps(hand, attempt.sentence) { desk.toggle_in_letter(gap) }
+    }
+    :check_sentence => {
+      if model.waiting_points is none and desk.letter.current is some(attempt) {
+        model.letter.push(attempt)
+        model.waiting_points = points(attempt, model.style)
+        model.record.append(points(attempt, model.style))
+      }
+
+      desk.check_sentence()
+    }
+    :next_sentence => {
+      model.put_sentence_away()
+      desk.next_sentence()
+    }
+    :next_letter(topic) => {
+      if model.letter.size == 6 and model.waiting_points is none {
+        model = Model {
+          ..model,
+          letter: [],
+          letter_points: [],
+          letters_sent: model.letters_sent + 1,
+        }
+      }
+
+      desk.next_letter(topic, seed, today())
+    }
+    :start_round(contrast) => {
+      if model.contrast != contrast or model.results.size == 3 { model.begin_round(contrast) }
+      desk.start_round(contrast, seed, today())
+    }
+    :tap_pair(hand) => if desk.round?.current() is some(twins) {
+      for place in Place.all {
+        for gap in taps(hand, twins.at(place).sentence) { desk.toggle_in_pair(place, gap) }
+      }
+    }
+    :check_pair => {
+      if model.waiting_result is none and desk.round?.current() is some(twins) {
+        both = points(twins.top, model.style) + points(twins.bottom, model.style)
+        model.waiting_result = both.all(point => point.is_right)
+        model.record.append(both)
+      }
+
+      desk.check_pair()
+    }
+    :next_pair => {
+      model.put_pair_away()
+      desk.next_pair()
+    }
+    :end_round => {
+      model.begin_round(none)
+      desk.end_round()
+    }
+    :set_style(style) => {
+      if style != model.style {
+        model.put_sentence_away()
+        model.put_pair_away()
+        model.record.retain(point => point.role != :last_item)
+        model.style = style
+      }
+
+      desk.set_style(style)
+    }
+    :write_letter(_) | :write_list_pair(_) => panic("this stands for several steps")
+  }
+}
+
+// Single steps would seldom get to the end of a letter, or to a list.
+fn single_steps(step: Step) -> List<Step> {
+  match step {
+    :write_letter(hand) => List.filled(6, hand)
+      .flat_map(each_hand => [Step.next_sentence, :tap_sentence(each_hand), :check_sentence])
+    :write_list_pair(hand) => [:next_pair, :start_round(:lists), :tap_pair(hand), :check_pair]
+    else => [step]
+  }
+}
+
+fn expect_agreement(desk: Desk, model: Model) {
+  expect desk.style == model.style and desk.letters_sent == model.letters_sent
+  expect desk.letter.score == tally(model.letter_points)
+  expect desk.letter.is_checked == (model.waiting_points is not none)
+  expect desk.letter.fair_copy(desk.style) == model.letter.map(attempt => Attempt {
+    sentence: attempt.sentence,
+    commas: attempt.sentence.gaps().filter(gap => should_have_comma(attempt, gap, model.style)),
+  })
+
+  expect desk.round?.contrast == model.contrast
+  expect (desk.round?.results else []) == model.results
+  expect (desk.round?.is_checked else false) == (model.waiting_result is not none)
+  for role in Role.all {
+    expect desk.notebook.score(role) == tally(model.record.filter(point => point.role == role))
+  }
+
+  list_endings = tally(model.record.filter(point => point.role == :last_item))
+  expect desk.notebook.trail(:other_list_style).slip_count
+    == list_endings.total - list_endings.right
+}
+
+fn follow(style: ListStyle, seed: Int, steps: [Step]) {
+  var desk = Desk(style, seed, today()), model = Model { style }
+  for at, step in steps.flat_map(single_steps) {
+    take_step(edit desk, edit model, step, seed + at)
+    expect_agreement(desk, model)
+  }
+
+  // What's saved is held to its types' claims as it's read, so this is more than a round trip.
+  expect json.try_decode<Desk>(json.encode(desk)) == desk
+}
+
+test "the desk agrees with a plain model, whatever the steps" (
+  style: ListStyle,
+  seed: u16,
+  steps: Steps,
+) {
+  set_time_limit(120s)
+  follow(style, seed, steps)
+}
+
+test "work is marked in the style that it was checked in, however it's put away" {
+  (office, writer, later) =
+    (ListStyle.all[each(0, 1)], ListStyle.all[each(0, 1)], ListStyle.all[each(0, 1)])
+  hand = Hand.careful(writer, likes_optional: true)
+  follow(office, each(0..4), [
+    :write_letter(hand),
+    :write_list_pair(hand),
+    :write_list_pair(hand),
+    :check_sentence,
+    :check_pair,
+    :set_style(later),
+    :write_list_pair(hand),
+    :next_pair,
+    :next_sentence,
+    :next_letter(:absence),
+    :write_letter(hand),
+  ])
+}
