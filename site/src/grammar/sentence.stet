@@ -130,6 +130,7 @@ pub fn Sentence.decisions(self) -> List<Decision> {
 // The same sentence, after a phrase or a clause that sets the scene.
 pub fn Sentence.opened_by(self, opening: Phrase) -> Sentence {
   require opening.tag is :opening_phrase | :opening_clause
+  claim result.meaning == @meaning
 
   Sentence([opening] + @phrases, meaning: @meaning)
 }

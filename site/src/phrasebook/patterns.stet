@@ -71,9 +71,19 @@ pub fn favor(verb: Str, gerund: Str, object: Str, outcome: Str) -> Line {
 // What the writer means when an inset only adds something, and when it says which one.
 pub data Readings { extra: Meaning, essential: Meaning }
 
+// The wording that needs commas comes with the extra reading, and the other with the essential one.
+spec fn Line.is_read_as(self, readings: Readings) -> Bool {
+  pair = @pair else return false
+  @wordings == [pair.with_comma, pair.without]
+    and pair.with_comma.meaning == readings.extra
+    and pair.without.meaning == readings.essential
+}
+
 // The helpers, who are new, will meet at eight.
 // The helpers who are new will meet at eight.
 pub fn who(main: Clause, detail: Str, readings: Readings) -> Line {
+  claim result.is_read_as(readings)
+
   extra = phrase(:extra_detail, detail, link: "who")
   by_meaning(:people, main, extra, phrase(:essential_detail, detail, link: "who"), readings)
 }
@@ -81,6 +91,8 @@ pub fn who(main: Clause, detail: Str, readings: Readings) -> Line {
 // The form, which came home today, is due soon.
 // The form that came home today is due soon.
 pub fn which(main: Clause, detail: Str, readings: Readings) -> Line {
+  claim result.is_read_as(readings)
+
   extra = phrase(:extra_detail, detail, link: "which")
   by_meaning(:things, main, extra, phrase(:essential_detail, detail, link: "that"), readings)
 }
@@ -88,6 +100,8 @@ pub fn which(main: Clause, detail: Str, readings: Readings) -> Line {
 // Our coach, Mr. Osei, will lead the trip.
 // Our coach Mr. Osei will lead the trip.
 pub fn named(main: Clause, name: Str, readings: Readings) -> Line {
+  claim result.is_read_as(readings)
+
   by_meaning(:names, main, phrase(:extra_name, name), phrase(:essential_name, name), readings)
 }
 

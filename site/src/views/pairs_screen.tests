@@ -1,5 +1,6 @@
 import test_tabs { BrowserTab, css, open_tab }
-import ../driver { answer_pair_well, current_pair, move_on }
+import ../driver { answer_pair_well, current_pair, move_on, write }
+import ../phrasebook/meanings { calls_for_commas }
 
 with test_tabs
 
@@ -21,6 +22,23 @@ test "a pair with the same words comes with two meanings, and only one takes com
   answer_pair_well(tab)
   expect tab.texts(css("#result")) == ["All correct"]
   expect tab.texts(css(".notes b")).sorted() == ["Right: a pair of commas", "Right: no comma"]
+}
+
+test "a writer who goes by the meanings on the screen is right, and still sees them afterward" {
+  tab = open_round(each("Clauses with “who”", "“Which” and “that”", "Names"))
+  for _ in 0..3 {
+    (twins, meanings) = (current_pair(tab), tab.texts(css(".meaning span")))
+    for at, sentence in [twins.top.sentence, twins.bottom.sentence] {
+      if calls_for_commas(meanings[at]) {
+        write(tab, ["top", "bottom"][at], sentence.phrases.map(phrase => phrase.text()).join(", "))
+      }
+    }
+
+    tab.click("Check")
+    expect tab.texts(css("#result")) == ["All correct"]
+    expect tab.texts(css(".meaning span")) == meanings
+    move_on(tab)
+  }
 }
 
 test "a tap changes only its own sentence, and a mistake in either one counts" {

@@ -1,0 +1,50 @@
+// Reads each meaning as the writer has to, by its words and with no help from the tags.
+import time { Date }
+import ../grammar/role { Role }
+import ../grammar/sentence { Sentence }
+import ./examples { example_of }
+import ./topic { Topic }
+
+// A new meaning has to use one of these, or add its own words here.
+const words_for_all = ["only one ", "has one ", "all of ", "every ", "the whole "]
+const words_for_some = ["two ", "several ", "some "]
+
+// If the subject already names all that there are, the inset picks nothing out and is set off.
+pub fn calls_for_commas(meaning: Str) -> Bool {
+  text = meaning.lower_ascii()
+  is_all = words_for_all.any(words => text.contains(words))
+  is_some = words_for_some.any(words => text.contains(words))
+  if is_all == is_some {
+    panic("this doesn't say whether all or some are meant: {meaning}")
+  }
+
+  is_all
+}
+
+fn sentences_with_meanings(seed: Int) -> List<Sentence> {
+  lines = Topic.all
+    .flat_map(topic => topic.draft(seed, Date.from_day_number(20_000)).points)
+    .flat_map(point => point)
+  in_letters = lines.flat_map(line => line.wordings)
+  in_pairs = lines.filter_map(line => line.pair).flat_map(pair => [pair.with_comma, pair.without])
+  in_guide = Role.all.filter_map(example_of).map(example => example.sentence)
+  (in_letters + in_pairs + in_guide).filter(sentence => sentence.meaning is not none)
+}
+
+test "a meaning about all of them gets a pair of commas, and one about some gets none" {
+  sentences = sentences_with_meanings(each(0..12))
+  expect sentences.size >= 100
+  for sentence in sentences {
+    meaning = sentence.meaning else ""
+    commas = sentence.text(:serial_comma).bytes.count(byte => byte == ',')
+    expect (meaning, commas) == (meaning, if calls_for_commas(meaning) { 2 } else { 0 })
+  }
+}
+
+test "a meaning is about its own sentence's subject" {
+  for sentence in sentences_with_meanings(each(0..12)) {
+    // Four letters are enough to match "child" with "children", and "class" with "classmates".
+    stem = (sentence.phrases[0].words.last() else "").first_bytes(4)
+    expect (sentence.meaning else "").contains(stem)
+  }
+}
