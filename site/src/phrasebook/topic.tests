@@ -4,7 +4,11 @@ import ../grammar/sentence { Sentence }
 import ./draft { school_day, spelled_out }
 import ./patterns { Day, Line }
 
-fn friday() -> Date { Date.of(2027, 1, 8) else panic("not a date") }
+fn date(year: Int, month: Int, day: Int) -> Date {
+  Date.of(year, month, day) else panic("not a date")
+}
+
+fn friday() -> Date { date(2027, 1, 8) }
 
 fn lines(topic: Topic, seed: Int) -> List<Line> {
   topic.draft(seed, friday()).points.flat_map(point => point)
@@ -50,6 +54,25 @@ test "a comma between clauses is required only if both are long" {
   }
 }
 
+// A required or forbidden comma is fair only after the kind of word or phrase that the rule is
+// about.
+test "each phrase is the kind of thing that its tag says" {
+  for sentence in sentences(Topic.all[each(0..Topic.all.size)], each(0..12)) {
+    for phrase in sentence.phrases {
+      link = phrase.link()
+      expect match phrase.tag {
+        :second_clause => link is "and" | "but" | "so" and phrase.subject_size > 0
+        // A clause with "since" or "although" could take a comma at the end of a sentence.
+        :closing_clause => link is "if" | "when" | "until" | "after" | "as soon as"
+        :opening_clause => phrase.link_size > 0 and phrase.subject_size > 0
+        // A longer opening would need its comma.
+        :opening_phrase => phrase.words.size <= 3 and phrase.link_size == 0
+        else => true
+      }
+    }
+  }
+}
+
 fn plain_words(sentence: Sentence) -> List<Text> {
   sentence.phrases.flat_map(phrase => phrase.words)
 }
@@ -82,4 +105,38 @@ test "an event falls on a real weekday" {
   day = school_day(edit rng, friday(), 3)
   expect "{day.weekday} {day.date}" is "Monday January 25" | "Tuesday January 26"
     | "Wednesday January 27" | "Thursday January 28" | "Friday January 29"
+}
+
+test "dates are right across a new year and a leap day, and on a weekend" {
+  expect spelled_out(date(2027, 12, 31))
+    == Day { weekday: "Friday", date: "December 31", year: "2027" }
+  expect spelled_out(date(2028, 2, 29))
+    == Day { weekday: "Tuesday", date: "February 29", year: "2028" }
+  expect spelled_out(date(2100, 3, 7)) == Day { weekday: "Sunday", date: "March 7", year: "2100" }
+  expect List
+      .filled_by(12, at => spelled_out(date(2027, at + 1, 1)).date.replace(" 1", ""))
+      .join(" ")
+    == "January February March April May June July August September October November December"
+}
+
+test "an absence was in the last two weeks, and an event is two to four weeks away" (
+  day_number: u16,
+  seed: u16,
+  topic: Topic,
+) {
+  today = Date.from_day_number(Int(day_number) + 20_000)
+  (first, last) = if topic == :absence { (-14, -1) } else { (14, 28) }
+  var school_days = List<Text>()
+  for distance in first..=last {
+    day = spelled_out(Date.from_day_number(today.day_number() + distance))
+    if day.weekday is not "Saturday" | "Sunday" {
+      school_days.extend([" {day.weekday}, {day.date}.", " {day.date}, {day.year}, "])
+    }
+  }
+
+  dated = topic.draft(seed, today).pairs().filter(pair => pair.contrast == :dates)
+  expect dated.size == 2
+  for pair in dated {
+    expect school_days.any(day => pair.with_comma.text(:serial_comma).contains(day))
+  }
 }
