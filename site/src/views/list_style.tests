@@ -90,7 +90,7 @@ test "a sentence is marked, explained and copied out in the office's style" {
   expect tab.texts(css(".written")) == ["Bring pens, glue{office.ending} tape."]
   if office.style == :serial_comma {
     tab.click("Comma after “glue”")
-    expect tab.is_visible(office.reason)
+    expect tab.has_text(test_tabs.role(:dialog), office.reason)
   }
 }
 
