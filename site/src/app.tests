@@ -2,7 +2,7 @@ import test_tabs { css, open_tab, role }
 import ./driver { current_sentence, gap, move_on, open_at, storage_key, write }
 import ./grammar/phrase { clause, phrase }
 import ./grammar/sentence { Sentence }
-import ./phrasebook/patterns { Readings, list, named }
+import ./phrasebook/patterns { Readings, because, briefly, list, named, scene, too }
 
 with test_tabs
 
@@ -28,6 +28,17 @@ test "the first screen shows what commas do, and starts a letter once a style is
   tab.click("Without the serial comma")
   expect tab.texts(css("#task")) == ["Letter 1 · Sentence 1 of 6"]
   expect driver.stored_desk(tab).style == :no_serial_comma
+}
+
+test "a letter is dated by the writer's own calendar" {
+  // It's just after nine on Monday morning in Greenwich.
+  (zone, date) =
+    each(("America/New_York", "March 1, 2027"), ("Pacific/Honolulu", "February 28, 2027"))
+  tab = test_tabs.open_blank_tab()
+  tab.set_time_zone(zone)
+  tab.visit("/")
+  tab.click("With the serial comma")
+  expect tab.texts(css(".date")) == [date]
 }
 
 test "a tap puts a comma in, and another takes it out" {
@@ -67,6 +78,24 @@ test "an optional comma is right either way, and a list goes by the office's sty
   expect tab.is_visible("Your office puts no comma before the “and” that ends a list.")
 }
 
+test "none of the four optional commas is marked, put in or taken out" {
+  (first, second) = (clause("we", "leave"), clause("you", "wave"))
+  (line, with_comma) = each(
+    (scene("at nine", first), "At nine, we leave."),
+    (briefly(first, second), "We leave, and you wave."),
+    (because(first, second), "We leave, because you wave."),
+    (too(first), "We leave, too."),
+  )
+  text = each(with_comma, with_comma.replace(",", ""))
+  tab = open_at(line.wordings[0])
+  write(tab, "gap", text)
+  tab.click("Check")
+  expect tab.texts(css("#result")) == ["All correct"]
+    and tab.texts(css(".notes b")) == ["Your choice"]
+  expect tab.count(css(".is-wrong, .struck, .inserted")) == 0
+  expect tab.texts(css(".sentence")) == [text] and tab.texts(css(".written")) == [text]
+}
+
 test "half a pair is one thing to fix" {
   tab = open_at(coach(0))
   write(tab, "gap", "Our coach, Ana will lead.")
@@ -83,6 +112,8 @@ test "the meaning is shown before and after checking" {
   tab.click("Check")
   expect tab.texts(css(".sheet .meaning span")) == ["We have two coaches."]
   expect tab.texts(css("#result")) == ["All correct"]
+  expect tab.texts(css(".body sup")) == ["1"]
+  expect tab.texts(css(".footnote")) == ["1. We have two coaches."]
 }
 
 test "a sentence can be done from the keyboard" {

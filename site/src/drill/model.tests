@@ -74,6 +74,7 @@ data Model {
   letter: List<Attempt> = [],
   letter_points: List<Point> = [],
   letters_sent: Int = 0,
+  topic: Topic = :trip,
   // A sentence or a pair that has been checked waits here until she moves on.
   waiting_points: List<Point>? = none,
   waiting_result: Bool? = none,
@@ -120,6 +121,7 @@ fn take_step(edit desk: Desk, edit model: Model, step: Step, seed: Int) {
           letter: [],
           letter_points: [],
           letters_sent: model.letters_sent + 1,
+          topic,
         }
       }
 
@@ -177,6 +179,7 @@ fn single_steps(step: Step) -> List<Step> {
 
 fn expect_agreement(desk: Desk, model: Model) {
   expect desk.style == model.style and desk.letters_sent == model.letters_sent
+  expect desk.letter.topic == model.topic
   expect desk.letter.score == tally(model.letter_points)
   expect desk.letter.is_checked == (model.waiting_points is not none)
   expect desk.letter.fair_copy(desk.style) == model.letter.map(attempt => Attempt {

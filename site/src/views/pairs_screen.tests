@@ -65,6 +65,7 @@ test "each sentence of a checked pair has its own marks and its own note" {
 
 test "a round counts its right pairs, and can be played again" {
   tab = open_round("Dates")
+  first_pair = tab.texts(css(".sentence"))
   answer_pair_well(tab)
   move_on(tab)
   tab.click("Check")
@@ -75,6 +76,7 @@ test "a round counts its right pairs, and can be played again" {
   expect tab.texts(css("#task")) == ["You got 2 of 3 pairs right."]
   tab.click("Three more")
   expect tab.texts(css("#task")) == ["Dates · Pair 1 of 3"]
+  expect tab.texts(css(".sentence")) != first_pair
 }
 
 test "a round waits while the writer goes back to her letter" {
