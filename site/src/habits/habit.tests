@@ -36,6 +36,9 @@ test "each mistake with an inset points to its own habit" {
   expect slips(helpers, 0, "The helpers, who drive meet.") == [:unclosed_pair]
   expect slips(named(clause("our coach", "leads"), "Ana", readings), 1, "Our coach, Ana, leads.")
     == [:comma_before_name]
+  expect slips(named(clause("our coach", "leads"), "Ana", readings), 0, "Our coach Ana leads.")
+    == [:nothing_set_off]
+  expect slips(helpers, each(0, 1), "The helpers who drive, meet.").is_empty()
 }
 
 test "each mistake with a list or a date points to its own habit" {
@@ -62,4 +65,34 @@ test "a right answer counts against a habit only if the habit would have got it 
 test "an optional comma is no evidence either way" {
   line = briefly(clause("we", "leave"), clause("you", "wave"))
   expect sign(line, 0, each("We leave, and you wave.", "We leave and you wave.")) is none
+}
+
+test "a missing comma where she'd take a breath counts against that habit" {
+  line = favor("call", "calling", "us", "will help")
+  attempt = written_as(line.wordings[0], "If you call us you will help.")
+  expect Habit.comma_for_breath.sign_in(attempt, :serial_comma) == :contradicted
+}
+
+// Some words of the rule that she's told she has, and some of the better one.
+table key_words(habit: Habit) -> (Str, Str) {
+  :comma_before_and    => ("before every “and.”", "a subject of its own")
+  :no_comma_before_and => ("never put a comma before “and.”", "a subject of its own")
+  :comma_before_if     => ("before words like “if”", "when it comes first")
+  :bare_opening        => ("after an opening clause", "when it comes first")
+  :comma_before_that   => ("before “that.”", "“That” ties")
+  :comma_for_breath    => ("take a breath", "However long the subject")
+  :comma_before_who    => ("before every “who.”", "Set off what’s extra")
+  :nothing_set_off     => ("never set off", "Set off what’s extra")
+  :unclosed_pair       => ("leave it open", "close it")
+  :comma_before_name   => ("before every name", "Set off a name only")
+  :other_list_style    => ("end lists", "Your office writes")
+  :comma_before_list   => ("before a list begins", "never before the first")
+  :bare_dates          => ("dates without commas", "follows the weekday")
+}
+
+test "each habit is told in its own words" {
+  for habit in Habit.all {
+    (rule, better) = key_words(habit)
+    expect habit.rule.contains(rule) and habit.better_rule(:serial_comma).contains(better)
+  }
 }

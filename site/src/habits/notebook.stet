@@ -20,6 +20,10 @@ pub fn Notebook.habits_that_are(self, standing: Standing) -> List<Habit> {
 
 // The known habits that this attempt is one more example of.
 pub fn Notebook.habits_shown_by(self, attempt: Attempt, style: ListStyle) -> List<Habit> {
+  // She's never reminded of a habit under a sentence that she got right.
+  claim if attempt.is_punctuated_well(style) { result.is_empty() }
+  claim every habit in result { @trail(habit).is_found }
+
   @habits_that_are(:found).filter(habit => habit.sign_in(attempt, style) is some(:slipped(_)))
 }
 

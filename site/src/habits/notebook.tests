@@ -73,3 +73,23 @@ test "a fourth slip pushes out the oldest" {
   expect notebook.trail(:comma_before_and).latest_slips.last().map(slip => slip.attempt.text())
     == "We sing, and dance."
 }
+
+test "the slips that are quoted are the last three, in order" {
+  var notebook = Notebook()
+  for subject in ["I", "You", "We", "They"] {
+    line = two_actions(clause(subject, "sing"), clause(subject, "dance"))
+    notebook.record(written_as(line.wordings[1], "{subject} sing, and dance."), :serial_comma)
+  }
+
+  expect notebook.trail(:comma_before_and).latest_slips.map(slip => slip.attempt.text())
+    == ["You sing, and dance.", "We sing, and dance.", "They sing, and dance."]
+}
+
+test "a habit is brought up only under a sentence that follows it into a mistake" {
+  line = two_actions(clause("we", "sing"), clause("we", "dance"))
+  slip = written_as(line.wordings[1], "We sing, and dance.")
+  expect notebook_after("sss").habits_shown_by(slip, :serial_comma) == [:comma_before_and]
+  expect notebook_after("ss").habits_shown_by(slip, :serial_comma).is_empty()
+  other = written_as(line.wordings[1], each("We sing and dance.", "We, sing and dance."))
+  expect notebook_after("sss").habits_shown_by(other, :serial_comma).is_empty()
+}

@@ -1,7 +1,7 @@
 import test_tabs { BrowserTab, css, open_tab }
 import ../driver { answer_pair_well, move_on, open_at, write, write_until_found }
-import ../grammar/phrase { clause }
-import ../phrasebook/patterns { Readings, who }
+import ../grammar/phrase { clause, phrase }
+import ../phrasebook/patterns { Readings, list, who }
 
 with test_tabs
 
@@ -31,6 +31,8 @@ test "a comma before every “and” is noticed, practiced and given up" {
   expect tab.count(css(".count")) == 0
   tab.click("Back to the letter")
   expect tab.is_visible("1 thing to fix") and not tab.is_visible("Your private rule")
+  tab.click("My habits")
+  expect tab.texts(css(".habit .eyebrow")) == ["A rule you’ve given up"]
 }
 
 test "a habit that's only half broken says how much is left, and its pairs are pointed out" {
@@ -58,6 +60,44 @@ test "one slip is only a hunch, which is quoted with its meaning" {
   expect tab.texts(css(".quoted")) == ["The helpers, who drive meet here."]
   expect tab.count(css(".absent")) == 1 and tab.count(css(".extra")) == 0
   expect tab.texts(css(".meant")) == ["You meant: They all drive."]
+}
+
+test "a quoted slip leaves an optional comma as she had it" {
+  text = "{each("On Monday", "On Monday,")} pack, hats and boots."
+  line = list(clause("", "pack"), ["hats", "coats", "boots"])
+  tab = open_at(line.opened_by(phrase(:opening_phrase, "on Monday")).wordings[1])
+  write(tab, "gap", text)
+  tab.click("Check")
+  tab.click("My habits")
+  expect tab.texts(css(".quoted")) == [text] and tab.count(css(".quoted mark")) == 1
+}
+
+test "a round with one slip ends in a hunch, and a finished letter puts a habit before it" {
+  tab = begin()
+  tab.click("Pairs")
+  tab.click("Dates")
+  for number in 1..=3 {
+    if number == 3 { tab.click("Check") } else { answer_pair_well(tab) }
+    move_on(tab)
+  }
+
+  expect tab.texts(css(".habit .eyebrow")) == ["Only a hunch so far"]
+  tab.click("Other pairs")
+  tab.click("“If” and “when”")
+  for _ in 0..3 {
+    tab.click("Check")
+    move_on(tab)
+  }
+
+  tab.click("Back to the letter")
+  for _ in 0..6 {
+    tab.click("Check")
+    move_on(tab)
+  }
+
+  expect tab.texts(css(".habit .eyebrow")) == ["Your private rule"]
+  tab.click(css(".more button"))
+  expect tab.is_visible("Only a hunch so far")
 }
 
 test "a right answer moves a rule from untested to clear" {
