@@ -58,6 +58,9 @@ claim every tag: Tag {
 pub fn Tag.is_inset(self) -> Bool { inset_role(self) is not none }
 
 pub fn Tag.depends_on_meaning(self) -> Bool {
+  // Sentence's claim about meanings rests on this, so it's held to the tags by name.
+  claim result == (self is :extra_detail | :essential_detail | :extra_name | :essential_name)
+
   inset_role(self) is some(role) and role.depends_on_meaning()
 }
 
