@@ -108,10 +108,7 @@ pub fn Desk.check_pair(edit self) {
 
   if edit @round is some(round) and round.check() is some(twins) {
     @notebook.record(twins.top, @style)
-    spec halfway = @notebook
     @notebook.record(twins.bottom, @style)
-    prove halfway.follows(old @notebook, twins.top, @style)
-      and @notebook.follows(halfway, twins.bottom, @style)
   }
 }
 

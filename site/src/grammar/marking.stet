@@ -100,6 +100,7 @@ pub fn Attempt.rulings(self, style: ListStyle) -> List<Ruling> {
           and @is_acceptable_at(decision.closing else decision.gap, style))
       and @sentence.has_gap(decision.closing else decision.gap)
   } by {
+    // This is what ties the verdicts to the gap-by-gap definition of a well punctuated sentence.
     ruling_agrees_with_gaps(self, decision, style)
   }
 
