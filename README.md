@@ -26,19 +26,34 @@ The page is written in Stet, whose pages are experimental. It has been tried onl
 
 ## The rules that it keeps
 
-The proofs are about the code that marks and remembers. They take each phrase's tag, and the table
-of what each role needs, as given. Whether those are good English is a matter of proofreading and
-tests. All that the screens show is only tested.
+The proofs are about the code that marks and remembers, from a tagged sentence up to the desk that
+holds the letter, the round and the notebook. They stop in three places.
+
+- **The English.** They take each phrase's tag, and the table of what each role needs, as given.
+  Tests lint the phrasebook, but no editor has read it.
+- **The screens.** All that they show is only tested, and so is that each button takes the right
+  step at the desk.
+- **Calls that don't return.** A claim says nothing about a call that panics.
 
 | Rule | Proved | Only tested |
 |-|-|-|
-| Marking is fair | A sentence is all correct just when it has every required comma and no forbidden one. Every comma that's required or was put in gets a ruling | The wording of each explanation, and the totals for a letter or a round |
-| Optional commas are never marked wrong | An optional gap is never ruled a mistake, and correcting a sentence keeps your choice there | Which gaps are optional, and that no phrase hides a word such as "and" or "which" in a gap that's treated as routine |
-| The office's list style applies throughout | The style settles the last comma of a list and nothing else. The letter's fair copy is right in the style that it's given. No checked sentence or pair is left open when the style changes | That every screen is given the office's style, and that the page's own words follow it |
-| Paired commas are one decision | The gaps on both sides of a phrase that's set off are the same decision, and no gap is ruled on twice | That a pair gets one note and one point |
-| The meaning is given when it matters | A sentence with an extra or essential detail or name can't be built or loaded without a meaning | That the meaning fits, and is shown wherever the sentence is |
-| Only one of a pair needs the mark | In either style, one sentence needs a comma and the other needs none | That the two differ by only a few words, and that they test the habit they're offered for |
-| A habit takes evidence | Nothing counts as more than a hunch on fewer than three slips. A sentence that's punctuated well never adds a slip or strengthens a habit | Which habit a mistake points to. For each of the thirteen, an imaginary writer who has it is found out within ten letters, on the seeds that the test tries |
+| Marking is fair | A sentence is all correct just when it has every required comma and no forbidden one. Every comma that's required or was put in gets a ruling, and each verdict is true of its own gaps. In a sentence's words and in its text, the gap before a word is the one that's marked there | The wording of each explanation, the capital letter, and that a tap reaches the right sentence and gap |
+| Optional commas are never marked wrong | Just four roles are optional. An optional gap is never ruled a mistake, and correcting a sentence keeps your choice there | Which gaps have those roles, that no mark is drawn against one, and that no phrase hides a word such as "and" or "which" in a gap that's treated as routine |
+| The letter is what you wrote, mended | Its fair copy has every sentence that you checked, in order, with your optional commas, and is right in the style that it's given | That it has six sentences |
+| The office's list style applies throughout | The style settles the last comma of a list and nothing else. The desk records and scores each sentence and pair in the style that it was checked in, and leaves none open when the style changes. That change forgets your record for the ends of lists and no other | That every screen is given the office's style, and that the page's own words follow it. Each screen that has a list is read back in both styles |
+| Paired commas are one decision | The gaps on both sides of a phrase that's set off are the same decision. No gap is ruled on twice, and each scored decision is worth one point | Which phrases are set off, and that a pair is drawn with one note |
+| The meaning is given when it matters | A sentence with an extra or essential detail or name can't be built without a meaning. The wording with commas gets the reading that the phrasebook calls extra, and the other gets the essential one | That the meaning is shown wherever the sentence is, and that it fits. That test goes by key words: "all of" or "only one" must go with commas, "some" or "two" with none, and the meaning must name the subject |
+| Only one of a pair needs the mark | In either style, one sentence needs a comma and the other needs none. A pair counts as right just when both sentences are | That the two differ by only a few words, and that they test the habit they're offered for |
+| Each answer counts once | Checking a sentence or a pair enters it in the notebook once, with every ruling and what it shows of each habit. Checking again changes nothing, and no other step at the desk adds to the notebook | That this holds across a reload and in two tabs |
+| A habit takes evidence | Nothing counts as your rule, or as one that you've given up, on fewer than three slips. A slip is a real mistake at a place that the habit gets wrong, and a mistake that's just what a habit predicts always counts as one. A sentence that's punctuated well never adds a slip or strengthens a habit | What each habit predicts, and the choice of sentences to test a hunch. For each of the thirteen, an imaginary writer who has it is found out within ten letters, on the seeds that the test tries |
+| Starting over asks first | It runs only after a yes in a dialog | That it then erases everything |
+
+Generated steps also take the desk and a plain model of these rules side by side.
+
+Saved work is checked at run time, as it's loaded. If a sentence has lost its meaning, a pair doesn't
+have just one sentence that needs commas, or a habit has too few slips behind it, the page starts
+afresh. The build refuses code that makes a request, or has a link or a picture that loads from an
+address, by a limit in package.stet. That doesn't cover the style sheets.
 
 ## Choices that the brief left open
 
@@ -67,7 +82,8 @@ Everything is in site/src. The first four folders have no vars or views.
 | views/ | The screens. state.stet saves the desk, and navigation.stet picks the screen |
 
 To add a sentence, add one line to a topic in phrasebook/. Its marking, its explanations and its
-pair follow from the pattern that you choose.
+pair follow from the pattern that you choose. If it has two readings, word them with the key words
+in phrasebook/meanings.tests.
 
 The page uses Stet's look, icons, tabs, dialog, popover, list keys and data table. It leaves out
 tooltips, which didn't appear on a touch screen, and shortcuts, since its only keys belong to the
