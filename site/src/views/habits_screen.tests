@@ -1,5 +1,5 @@
 import test_tabs { BrowserTab, css, open_tab }
-import ../driver { answer_pair_well, move_on, open_at, write, write_until_found }
+import ../driver { answer_pair_well, current_pair, move_on, open_at, write, write_until_found }
 import ../grammar/phrase { clause, phrase }
 import ../phrasebook/patterns { Readings, list, who }
 
@@ -123,4 +123,31 @@ test "a finished letter mentions what was noticed" {
   more = tab.texts(css(".more"))
   tab.click(css(".more button"))
   expect more == ["See {tab.count(css(".habit")) - 1} more"]
+}
+
+// She's right about "you may know that", but she sets off "the form, that came home today,".
+fn play_round_setting_off_details(tab: BrowserTab) {
+  for _ in 0..3 {
+    twins = current_pair(tab)
+    for at, sentence in [twins.top.sentence, twins.bottom.sentence] {
+      commas = sentence.gaps().filter(gap => sentence.role_at(gap) == :essential_detail)
+      text = sentence.written_with(sentence.required_commas(:serial_comma) + commas)
+      write(tab, ["top", "bottom"][at], text)
+    }
+
+    tab.click("Check")
+    move_on(tab)
+  }
+}
+
+test "a writer who changes nothing isn't told, after her pairs, that she's given her rule up" {
+  tab = begin()
+  tab.click("Pairs")
+  tab.click("“Which” and “that”")
+  play_round_setting_off_details(tab)
+  tab.click("My habits 1")
+  expect tab.texts(css(".habit h3")) == ["I put a comma before “that.”"]
+  tab.click("Try three pairs")
+  play_round_setting_off_details(tab)
+  expect tab.texts(css(".habit .eyebrow")) == ["Your private rule"]
 }
