@@ -1,0 +1,104 @@
+// A habit can go wrong in several kinds of place, and a writer may slip in only one of them.
+import json
+import test_tabs { BrowserTab, open_blank_tab, css }
+import time { Date }
+import ../drill/round { Place, Round }
+import ../driver { answer_pair_well, move_on, storage_key, stored_desk }
+import ../grammar/marking { Attempt }
+import ../grammar/pair { Contrast }
+import ../grammar/role { Role }
+import ../grammar/sentence { Decision, Sentence }
+import ../habits/habit { Habit }
+import ../habits/notebook { Notebook }
+import ../phrasebook/topic { Topic }
+
+fn today() -> Date { Date.from_day_number(20_000) }
+
+// A kind of place is a role, and for a detail it's also the word that the detail begins with.
+data Spot { role: Role, word: Text }
+
+fn spot_of(sentence: Sentence, decision: Decision) -> Spot {
+  is_detail = decision.role is :extra_detail | :essential_detail
+  Spot { role: decision.role, word: if is_detail { sentence.word_after(decision.gap) } else { "" } }
+}
+
+fn spots_in(sentences: [Sentence]) -> List<Spot> {
+  sentences.flat_map(sentence => sentence.decisions().map(decision => spot_of(sentence, decision)))
+}
+
+fn sentences_of(round: Round) -> List<Sentence> {
+  round.pairs.flat_map(twins => [twins.top.sentence, twins.bottom.sentence])
+}
+
+fn paired_sentences(contrast: Contrast) -> List<Sentence> {
+  Topic.all
+    .flat_map(topic => topic.draft(0, today()).pairs())
+    .filter(pair => pair.contrast == contrast)
+    .flat_map(pair => [pair.with_comma, pair.without])
+}
+
+data Mistake { habit: Habit, spot: Spot, attempt: Attempt }
+
+// One example of each habit, in each kind of place that it gets wrong and that some pair has.
+fn mistakes() -> List<Mistake> {
+  var found = List<Mistake>()
+  for sentence in Contrast.all.flat_map(paired_sentences) {
+    for decision in sentence.decisions() {
+      spot = spot_of(sentence, decision)
+      for habit in Habit.all.filter(habit => habit.is_trap(sentence, decision, :serial_comma)) {
+        if found.any(other => other.habit == habit and other.spot == spot) { continue }
+        var commas = sentence.required_commas(:serial_comma).filter(gap => not decision.covers(gap))
+        if habit.predicts(sentence, decision, :serial_comma) != :no_comma {
+          commas.push(decision.gap)
+        }
+
+        found.push(Mistake { habit, spot, attempt: Attempt { sentence, commas } })
+      }
+    }
+  }
+
+  found
+}
+
+fn open_after_three(mistake: Mistake) -> BrowserTab {
+  var notebook = Notebook()
+  for _ in 0..3 { notebook.record(mistake.attempt, :serial_comma) }
+  saved = json.fill(
+    `{"desk": {"style": "serial_comma", "notebook": ?, "letter": {"topic": "trip", "seed": 1, "date": "2027-03-01"}}}`,
+    notebook,
+  )
+  tab = open_blank_tab()
+  tab.store(:local, storage_key, saved)
+  tab.visit("/")
+  tab
+}
+
+test "the pairs that she's offered have the kind of place where she slipped" with test_tabs {
+  all = mistakes()
+  mistake = all[each(0..all.size)]
+  tab = open_after_three(mistake)
+  tab.click("Pairs")
+  suggested = tab.texts(css("button:has(.suggested) b"))
+  tab.click("My habits 1")
+  tab.click("Try three pairs")
+  round = stored_desk(tab).round else panic("no round was started")
+  expect spots_in(sentences_of(round)).has(mistake.spot)
+  expect suggested == [round.contrast.title]
+
+  // The round's last screen says where the habit now stands.
+  for _ in 0..3 {
+    answer_pair_well(tab)
+    move_on(tab)
+  }
+
+  expect tab.texts(css(".habit h3")) == [mistake.habit.rule]
+}
+
+test "every round has each kind of place that its pairs can have" {
+  contrast = Contrast.all[each(0..Contrast.all.size)]
+  wanted = spots_in(paired_sentences(contrast)).filter(spot => not spot.role.is_routine())
+  for seed in 0..20 {
+    spots = spots_in(sentences_of(Round(contrast, seed, today())))
+    expect wanted.first_where(spot => not spots.has(spot)) is none
+  }
+}
