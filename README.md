@@ -43,7 +43,7 @@ holds the letter, the round and the notebook. They stop in three places.
 | The office's list style applies throughout | The style settles the last comma of a list and nothing else. The desk records and scores each sentence and pair in the style that it was checked in, and leaves none open when the style changes. That change forgets your record for the ends of lists and no other | That every screen is given the office's style, and that the page's own words follow it. Each screen that has a list is read back in both styles |
 | Paired commas are one decision | The gaps on both sides of a phrase that's set off are the same decision. No gap is ruled on twice, and each scored decision is worth one point | Which phrases are set off, and that a pair is drawn with one note |
 | The meaning is given when it matters | A sentence with an extra or essential detail or name can't be built without a meaning. The wording with commas gets the reading that the phrasebook calls extra, and the other gets the essential one | That the meaning is shown wherever the sentence is, and that it fits. That test goes by key words: "all of" or "only one" must go with commas, "some" or "two" with none, and the meaning must name the subject |
-| Only one of a pair needs the mark | In either style, one sentence needs a comma and the other needs none. A pair counts as right just when both sentences are | That the two differ by only a few words, and that they test the habit they're offered for |
+| Only one of a pair needs the mark | In either style, one sentence needs a comma and the other needs none. A pair counts as right just when both sentences are | That the two differ by only a few words, and that the pairs offered for a habit have the kind of place where you slipped |
 | Each answer counts once | Checking a sentence or a pair enters it in the notebook once, with every ruling and what it shows of each habit. Checking again changes nothing, and no other step at the desk adds to the notebook | That this holds across a reload and in two tabs |
 | A habit takes evidence | Nothing counts as your rule, or as one that you've given up, on fewer than three slips. A slip is a real mistake at a place that the habit gets wrong, and a mistake that's just what a habit predicts always counts as one. A sentence that's punctuated well never adds a slip or strengthens a habit | What each habit predicts, and the choice of sentences to test a hunch. For each of the thirteen, an imaginary writer who has it is found out within ten letters, on the seeds that the test tries |
 | Starting over asks first | It runs only after a yes in a dialog | That it then erases everything |
@@ -63,6 +63,9 @@ address, by a limit in package.stet. That doesn't cover the style sheets.
 - A slip gives a habit one mark, and getting its trap right takes one away. It's a habit at three
   marks and broken when it's back at none. While it's only a hunch, a mistake that it wouldn't have
   made takes a mark away too, and the next sentences are chosen to test it.
+- The pairs for a habit go by its last three slips. They're of the habit's usual kind if any of those
+  slips was, and otherwise of the latest one's kind. An interruption and the person addressed have
+  no pairs of their own.
 - The last comma of a list is a habit of its own, and isn't evidence about "every 'and.'"
 - Changing the list style restyles the letter and forgets your record for the ends of lists. No old
   answer is marked again.

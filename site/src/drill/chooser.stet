@@ -38,9 +38,5 @@ fn curiosity(trail: Trail) -> Int {
 
 // A letter would be dull if it kept using the same pattern.
 fn freshness(sentence: Sentence, earlier: [Attempt]) -> F64 {
-  if earlier.any(attempt => is_built_alike(attempt.sentence, sentence)) { 0.15 } else { 1.0 }
-}
-
-fn is_built_alike(a: Sentence, b: Sentence) -> Bool {
-  a.phrases.map(phrase => phrase.tag) == b.phrases.map(phrase => phrase.tag)
+  if earlier.any(attempt => attempt.sentence.is_built_like(sentence)) { 0.15 } else { 1.0 }
 }

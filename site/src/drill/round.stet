@@ -6,6 +6,7 @@ import ../grammar/marking { Attempt }
 import ../grammar/pair { Contrast, Pair }
 import ../grammar/role { ListStyle }
 import ../grammar/sentence { Gap }
+import ../habits/habit { Habit }
 import ../phrasebook/draft { pick }
 import ../phrasebook/topic { Topic }
 
@@ -29,7 +30,7 @@ fn Twins.new(pair: Pair, needs_comma: Place) -> Twins {
   }
 }
 
-pub fn Twins.at(self, place: Place) -> Attempt {
+pub fn Twins.at(self, place: Place) -> read Attempt {
   if place == :top { @top } else { @bottom }
 }
 
@@ -37,6 +38,10 @@ pub fn Twins.is_right(self, style: ListStyle) -> Bool {
   claim result == (@top.is_punctuated_well(style) and @bottom.is_punctuated_well(style))
 
   @top.is_right(style) and @bottom.is_right(style)
+}
+
+fn Twins.is_built_like(self, pair: Pair) -> Bool {
+  Place.all.any(place => @at(place).sentence.is_built_like(pair.with_comma))
 }
 
 fn Twins.toggle(edit self, place: Place, gap: Gap) {
@@ -53,16 +58,22 @@ pub type Round {
 
 pub Round is Json
 
-// Takes one pair from each topic, so that no two are alike.
+// Takes one pair from each topic, so that no two are alike. It uses each pattern before it repeats
+// one, so a round of dates has both a weekday and a year.
 pub fn Round.new(contrast: Contrast, seed: Int, today: Date) -> Round {
   var rng = random.new(seed), pairs = List<Twins>()
   for topic in rng.sample(Topic.all, Topic.all.size) {
     choices = topic.draft(seed, today).pairs().filter(pair => pair.contrast == contrast)
-    pair = pick(edit rng, choices)
+    unused = choices.filter(pair => not pairs.any(twins => twins.is_built_like(pair)))
+    pair = pick(edit rng, if unused.is_empty() { choices } else { unused })
     pairs.push(Twins(pair, pick(edit rng, Place.all)))
   }
 
   Round { contrast, pairs }
+}
+
+pub fn Round.has_trap_for(self, habit: Habit, style: ListStyle) -> Bool {
+  @pairs.any(twins => Place.all.any(place => habit.has_trap_in(twins.at(place).sentence, style)))
 }
 
 // Returns none once the round is over.

@@ -1,7 +1,7 @@
 // Two nearly identical sentences, of which only one needs a comma.
 import json { Json }
 import ./role { ListStyle }
-import ./sentence { Sentence }
+import ./sentence { Decision, Sentence }
 
 // What differs between the two sentences of a pair.
 pub table Contrast | title: Str           | question: Str {
@@ -17,6 +17,23 @@ pub table Contrast | title: Str           | question: Str {
 }
 
 pub Contrast is Json
+
+// The kind of pair that has a decision like this one, if any does.
+pub fn contrast_at(sentence: Sentence, decision: Decision) -> Contrast? {
+  if not sentence.has_gap(decision.gap) { return none }
+  match decision.role {
+    :joined_clauses | :shared_subject => :subjects
+    :opening_clause | :closing_clause => :clause_order
+    :before_that => :reports
+    :long_subject => :long_openings
+    :extra_detail | :essential_detail if sentence.word_after(decision.gap) == "who" => :people
+    :extra_detail | :essential_detail => :things
+    :extra_name | :essential_name => :names
+    :before_list | :list_items | :last_item | :two_things => :lists
+    :weekday | :year | :bare_date => :dates
+    else => none
+  }
+}
 
 pub type Pair {
   pub readonly contrast: Contrast,

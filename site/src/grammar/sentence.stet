@@ -135,6 +135,10 @@ pub fn Sentence.opened_by(self, opening: Phrase) -> Sentence {
   Sentence([opening] + @phrases, meaning: @meaning)
 }
 
+pub fn Sentence.is_built_like(self, other: Sentence) -> Bool {
+  @phrases.map(phrase => phrase.tag) == other.phrases.map(phrase => phrase.tag)
+}
+
 // A word as it's printed, and the gap after it. The last word has a period in place of a gap.
 pub data Word { text: Text, gap: Gap? }
 

@@ -6,7 +6,8 @@ import ../grammar/pair { Contrast }
 import ../grammar/role { ListStyle }
 import ../grammar/sentence { Decision, Sentence }
 
-// `contrast` is the kind of pair that shows where the habit goes wrong.
+// `contrast` is the kind of pair that best shows where the habit goes wrong. A writer who slips
+// somewhere else is offered another kind, by Trail.pairs_to_offer.
 pub table Habit       | contrast: Contrast | rule: Str {
   comma_before_and    | :subjects          | "I put a comma before every “and.”"
   no_comma_before_and | :subjects          | "I never put a comma before “and.”"

@@ -1,6 +1,7 @@
+import ../grammar/pair { Contrast }
 import ../grammar/phrase { clause }
 import ../grammar/samples { written_as }
-import ../phrasebook/patterns { two_actions }
+import ../phrasebook/patterns { list, two_actions }
 
 // s follows "a comma before every and" into a mistake, r resists it, and x makes the opposite
 // mistake.
@@ -92,4 +93,22 @@ test "a habit is brought up only under a sentence that follows it into a mistake
   expect notebook_after("ss").habits_shown_by(slip, :serial_comma).is_empty()
   other = written_as(line.wordings[1], each("We sing and dance.", "We, sing and dance."))
   expect notebook_after("sss").habits_shown_by(other, :serial_comma).is_empty()
+}
+
+test "she's offered the habit's own pairs if any quoted slip is of that kind" {
+  actions = two_actions(clause("we", "sing"), clause("we", "dance")).wordings[1]
+  things = list(clause("", "pack"), ["hats", "coats", "boots"]).wordings[1]
+  var notebook = Notebook(), offers = List<Contrast>()
+  for answer in "tattt".chars {
+    attempt = if answer == 'a' {
+      written_as(actions, "We sing, and dance.")
+    } else {
+      written_as(things, "Pack hats, and boots.")
+    }
+
+    notebook.record(attempt, :serial_comma)
+    offers.push(notebook.trail(:comma_before_and).pairs_to_offer(:comma_before_and))
+  }
+
+  expect offers == [:lists, :subjects, :subjects, :subjects, :lists]
 }

@@ -1,8 +1,9 @@
 // The evidence that has gathered for one habit.
 import json { Json }
 import ../grammar/marking { Attempt }
+import ../grammar/pair { Contrast, contrast_at }
 import ../grammar/sentence { Decision }
-import ./habit { Sign }
+import ./habit { Habit, Sign }
 
 // One slip is an accident and two may be chance, but three are a habit.
 pub const full_strength = 3
@@ -98,4 +99,10 @@ pub fn Trail.standing(self) -> Standing {
   if @strength > 0 { return :suspected }
   if @was_found { return :broken }
   if @slip_count == 0 and @resisted_count == 0 { :untested } else { :clear }
+}
+
+// Pairs about a place where she doesn't slip would break the habit without teaching her anything.
+pub fn Trail.pairs_to_offer(self, habit: Habit) -> Contrast {
+  wanted = @latest_slips.filter_map(slip => contrast_at(slip.attempt.sentence, slip.decision))
+  if wanted.has(habit.contrast) { habit.contrast } else { wanted.last() else habit.contrast }
 }

@@ -35,7 +35,9 @@ pub view HabitCard(
     <footer>
       <p class="better"><b>"A better rule: "</b>{habit.better_rule(style)}</p>
       if offers_pairs and standing != :broken {
-        <button on.click={navigation.practice(habit.contrast)}>"Try three pairs"</button>
+        <button on.click={navigation.practice(trail.pairs_to_offer(habit))}>
+          "Try three pairs"
+        </button>
       }
     </footer>
   </article>

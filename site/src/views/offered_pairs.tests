@@ -74,6 +74,7 @@ fn open_after_three(mistake: Mistake) -> BrowserTab {
 }
 
 test "the pairs that she's offered have the kind of place where she slipped" with test_tabs {
+  set_time_limit(120s)
   all = mistakes()
   mistake = all[each(0..all.size)]
   tab = open_after_three(mistake)

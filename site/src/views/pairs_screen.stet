@@ -20,11 +20,14 @@ pub view PairsScreen(desk: Desk) {
       <RoundDone round={round} notebook={desk.notebook} style={desk.style}/>
     }
   } else {
-    <Menu found={desk.notebook.habits_that_are(:found)}/>
+    <Menu notebook={desk.notebook}/>
   }
 }
 
-view Menu(found: [Habit]) {
+view Menu(notebook: Notebook) {
+  live suggested =
+    notebook.habits_that_are(:found).map(habit => notebook.trail(habit).pairs_to_offer(habit))
+
   <div class="intro">
     <h2 class="title" id="task" tabindex="-1">"Spot the difference"</h2>
     <p>
@@ -40,7 +43,7 @@ view Menu(found: [Habit]) {
       >
         <b>{contrast.title}</b>
         <span>{contrast.question}</span>
-        if found.any(habit => habit.contrast == contrast) {
+        if @suggested.has(contrast) {
           <small class="suggested">"For one of your habits"</small>
         }
       </button>
@@ -93,7 +96,7 @@ view RoundDone(round: Round, notebook: Notebook, style: ListStyle) {
     <h2 class="title" id="task" tabindex="-1">
       "You got {round.results.count(is_right => is_right)} of {round.pairs.size} pairs right."
     </h2>
-    for habit in Habit.all if habit.contrast == round.contrast {
+    for habit in Habit.all if round.has_trap_for(habit, style) {
       trail = notebook.trail(habit)
       if trail.standing() is :found | :suspected | :broken {
         <HabitCard
