@@ -30,7 +30,6 @@ pub view ResultBar(score: Score, next: Str, on.next) {
       id="next"
       class="primary end"
       aria-describedby="result"
-      on.keydown={if event.repeat { event.prevent_default() }}
       on.click={
         on.next()
         Window.focus("task")

@@ -17,6 +17,8 @@ pub view OpenSentence(id: HtmlName, attempt: Attempt, on.toggle: Gap) {
   live words = attempt.sentence.words()
 
   fn press(key: KeyEvent, at: Size, gap: Gap) {
+    // These are the browser's shortcuts.
+    if key.ctrl or key.meta { return }
     if key.key == "," {
       if not key.repeat { on.toggle(gap) }
     } else if list_keys.move_for(key.key, :row) is some(move)
