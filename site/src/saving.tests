@@ -30,3 +30,34 @@ test "starting over erases answers that had been set aside as unreadable" {
   start_over(tab)
   expect tab.stored(:local, "{storage_key}.unread") is none
 }
+
+const changes: List<(Str, Str)> = [
+  ("\"seed\"", "\"seed\""),
+  // A later version of the page has a field, or a topic, that this one doesn't know.
+  ("\"seed\"", "\"mood\": 1, \"seed\""),
+  ("\"trip\"", "\"concert\""),
+  // The text breaks a type's claim, or isn't JSON.
+  ("\"slip_count\":1", "\"slip_count\":0"),
+  ("}", ""),
+]
+
+test "starting over leaves nothing of the page's in the browser, and takes nothing else" {
+  set_time_limit(120s)
+  tab = come_back_after(changes[each(0..changes.size)])
+  neighbors: List<Text> = ["another-page", "{storage_key}-2"]
+  for key in neighbors { tab.store(:local, key, "kept") }
+  if not tab.is_visible("Office style") { tab.click("With the serial comma") }
+  start_over(tab)
+  expect tab.stored_keys(:local).sorted() == neighbors
+  expect tab.count(css(".sample")) == 2
+}
+
+test "starting over reaches another tab" {
+  set_time_limit(120s)
+  tab = come_back_after(changes[0])
+  other = test_tabs.open_tab("/")
+  expect other.texts(css("#result")) == ["2 things to fix"]
+  start_over(tab)
+  other.click("With the serial comma")
+  expect other.is_visible("Check") and tab.is_visible("Check")
+}
