@@ -14,7 +14,9 @@ import ./phrasebook/topic { Topic }
 data Saved { desk: Desk? = none }
 Saved is Json
 
-live saved = storage.slot("commas-in-letters-home", Saved {})
+const storage_key = "commas-in-letters-home"
+
+live saved = storage.slot(storage_key, Saved {})
 
 pub live desk = @saved.value.desk
 
@@ -56,4 +58,13 @@ pub fn next_pair() { change_desk(it => it.next_pair()) }
 
 pub fn end_round() { change_desk(it => it.end_round()) }
 
-pub fn start_over() { @saved.set(Saved {}) }
+pub fn start_over() {
+  @saved.set(Saved {})
+
+  // The slot keeps copies of text that it couldn't read in full, under keys such as "….unread".
+  for key in Storage.keys(:local) {
+    if key == storage_key or key.starts_with("{storage_key}.") {
+      _ = Storage.set(:local, key, none)
+    }
+  }
+}
