@@ -61,3 +61,9 @@ test "starting over reaches another tab" {
   other.click("With the serial comma")
   expect other.is_visible("Check") and tab.is_visible("Check")
 }
+
+test "a writer whose work can't be read is told so, before anything takes its place" {
+  tab = come_back_after(("\"trip\"", "\"concert\""))
+  expect tab.count(css("[role=alert]"), showing: "couldn’t be read") == 1
+  expect (tab.stored(:local, storage_key) else "").contains("concert")
+}
