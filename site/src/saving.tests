@@ -67,3 +67,16 @@ test "a writer whose work can't be read is told so, before anything takes its pl
   expect tab.count(css("[role=alert]"), showing: "couldn’t be read") == 1
   expect (tab.stored(:local, storage_key) else "").contains("concert")
 }
+
+test "she either gets her work back or is warned, and is never warned for nothing" {
+  set_time_limit(120s)
+  tab = come_back_after(changes[each(0..changes.size)])
+  is_back = tab.texts(css("#result")) == ["2 things to fix"]
+  expect tab.count(css(".unreadable")) == if is_back { 0 } else { 1 }
+  if not is_back { tab.click("With the serial comma") }
+  expect tab.count(css(".unreadable")) == 0
+  start_over(tab)
+  expect tab.count(css(".unreadable")) == 0
+  tab.reload()
+  expect tab.count(css(".unreadable")) == 0 and tab.is_visible("With the serial comma")
+}
