@@ -46,13 +46,14 @@ holds the letter, the round and the notebook. They stop in three places.
 | Only one of a pair needs the mark | In either style, one sentence needs a comma and the other needs none. A pair counts as right just when both sentences are | That the two differ by only a few words, and that the pairs offered for a habit have the kind of place where you slipped |
 | Each answer counts once | Checking a sentence or a pair enters it in the notebook once, with every ruling and what it shows of each habit. Checking again changes nothing, and no other step at the desk adds to the notebook | That this holds across a reload and in two tabs |
 | A habit takes evidence | Nothing counts as your rule, or as one that you've given up, on fewer than three slips. A slip is a real mistake at a place that the habit gets wrong, and a mistake that's just what a habit predicts always counts as one. A sentence that's punctuated well never adds a slip or strengthens a habit | What each habit predicts, and the choice of sentences to test a hunch. For each of the thirteen, an imaginary writer who has it is found out within ten letters, on the seeds that the test tries |
-| Starting over asks first | It runs only after a yes in a dialog | That it then erases everything |
+| Starting over asks first | It runs only after a yes in a dialog | That it then leaves nothing of yours in the browser |
 
 Generated steps also take the desk and a plain model of these rules side by side.
 
 Saved work is checked at run time, as it's loaded. If a sentence has lost its meaning, a pair doesn't
-have just one sentence that needs commas, or a habit has too few slips behind it, the page starts
-afresh. The build refuses code that makes a request, or has a link or a picture that loads from an
+have just one sentence that needs commas, or a habit has too few slips behind it, the page says that
+the work couldn't be read, and offers to start afresh. A copy stays in the browser until you start
+over. The build refuses code that makes a request, or has a link or a picture that loads from an
 address, by a limit in package.stet. That doesn't cover the style sheets.
 
 ## Choices that the brief left open

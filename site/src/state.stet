@@ -19,6 +19,7 @@ const storage_key = "commas-in-letters-home"
 live saved = storage.slot(storage_key, Saved {})
 
 pub live desk = @saved.value.desk
+pub live is_unreadable = @saved.is_unreadable
 
 fn change_desk(change: pure fn(edit Desk)) {
   @saved.change(it => if edit it.desk is some(open_desk) { change(edit open_desk) })

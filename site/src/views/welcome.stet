@@ -6,6 +6,12 @@ import ./style_choice { StyleChoice }
 
 pub view Welcome() {
   <main class="welcome">
+    if state.is_unreadable {
+      <p class="alert warning unreadable" role="alert">
+        "The work that was saved in this browser couldn’t be read. "
+        "If you pick a style below, you’ll start again from the beginning."
+      </p>
+    }
     <hgroup>
       <h1>"Commas in Letters Home"</h1>
       <p>
