@@ -39,14 +39,14 @@ holds the letter, the round and the notebook. They stop in three places.
 |-|-|-|
 | Marking is fair | A sentence is all correct just when it has every required comma and no forbidden one. Every comma that's required or was put in gets a ruling, and each verdict is true of its own gaps. In a sentence's words and in its text, the gap before a word is the one that's marked there | The wording of each explanation, the capital letter, and that a tap reaches the right sentence and gap |
 | Optional commas are never marked wrong | Just four roles are optional. An optional gap is never ruled a mistake, and correcting a sentence keeps your choice there | Which gaps have those roles, that no mark is drawn against one, and that no phrase hides a word such as "and" or "which" in a gap that's treated as routine |
-| The letter is what you wrote, mended | Its fair copy has every sentence that you checked, in order, with your optional commas, and is right in the style that it's given | That it has six sentences |
-| The office's list style applies throughout | The style settles the last comma of a list and nothing else. The desk records and scores each sentence and pair in the style that it was checked in, and leaves none open when the style changes. That change forgets your record for the ends of lists and no other | That every screen is given the office's style, and that the page's own words follow it. Each screen that has a list is read back in both styles |
+| The letter is what you wrote, mended | Its fair copy has every sentence that you checked, in order, with your optional commas, and is right in the style that it's given. No step at the desk drops a checked sentence, apart from starting the next letter once this one is complete | That it has six sentences |
+| The office's list style applies throughout | The style settles the last comma of a list and nothing else. The desk records and scores each sentence and pair in the style that it was checked in, and puts away any that's been checked when the style changes. That change forgets your record for the ends of lists and no other | That every screen is given the office's style, and that the page's own words follow it. Each screen that has a list is read back in both styles |
 | Paired commas are one decision | The gaps on both sides of a phrase that's set off are the same decision. No gap is ruled on twice, and each scored decision is worth one point | Which phrases are set off, and that a pair is drawn with one note |
 | The meaning is given when it matters | A sentence with an extra or essential detail or name can't be built without a meaning. The wording with commas gets the reading that the phrasebook calls extra, and the other gets the essential one | That the meaning is shown wherever the sentence is, and that it fits. That test goes by key words: "all of" or "only one" must go with commas, "some" or "two" with none, and the meaning must name the subject |
 | Only one of a pair needs the mark | In either style, one sentence needs a comma and the other needs none. A pair counts as right just when both sentences are | That the two differ by only a few words, and that the pairs offered for a habit have the kind of place where you slipped |
 | Each answer counts once | Checking a sentence or a pair enters it in the notebook once, with every ruling and what it shows of each habit. Checking again changes nothing, and no other step at the desk adds to the notebook | That this holds across a reload and in two tabs |
 | A habit takes evidence | Nothing counts as your rule, or as one that you've given up, on fewer than three slips. A slip is a real mistake at a place that the habit gets wrong, and a mistake that's just what a habit predicts always counts as one. A sentence that's punctuated well never adds a slip or strengthens a habit | What each habit predicts, and the choice of sentences to test a hunch. For each of the thirteen, an imaginary writer who has it is found out within ten letters, on the seeds that the test tries |
-| Starting over asks first | It runs only after a yes in a dialog | That it then leaves nothing of yours in the browser |
+| Starting over asks first | It runs only after a yes in a dialog. Just two other functions, in state.stet, write to the browser's storage | That it then leaves nothing of yours in the browser, and that those two never put a new desk in place of yours |
 
 Generated steps also take the desk and a plain model of these rules side by side.
 

@@ -10,8 +10,9 @@ import ./views/pairs_screen { PairsScreen }
 import ./views/style_screen { StyleScreen }
 import ./views/welcome { Welcome }
 
-// Nothing is erased without a yes from the writer.
+// Starting over takes a yes from the writer, and only these functions write over her saved work.
 claim before state.start_over() { dialog.confirm returned true }
+claim never uses Storage.set except [state.start_over, state.choose_style, state.change_desk]
 
 const config = site.Config { base: "./" }
 

@@ -23,6 +23,10 @@ pub type Desk {
   }
   claim every method except [check_sentence] { old @letter.is_checked or not @letter.is_checked }
   claim every method except [check_pair] { (old self).is_pair_checked() or not @is_pair_checked() }
+  // A sentence that has been checked stays in the letter until she starts the next one.
+  claim every method except [check_sentence, next_letter] {
+    @letter.handed_in() == (old self).letter.handed_in()
+  }
 
 pub Desk is Json
 
@@ -57,7 +61,9 @@ pub fn Desk.toggle_in_letter(edit self, gap: Gap) { @letter.toggle(gap) }
 pub fn Desk.check_sentence(edit self) {
   // A sentence is recorded the first time that it's checked, in the office's style.
   claim if not old @letter.is_checked and old @letter.current is some(attempt) {
-    @letter.is_checked and @notebook.follows(old @notebook, attempt, @style)
+    @letter.is_checked
+      and @letter.handed_in() == (old self).letter.handed_in() + [attempt]
+      and @notebook.follows(old @notebook, attempt, @style)
   } else {
     identical(self, old self)
   }
@@ -78,8 +84,10 @@ spec fn Desk.has_put_sentence_away(self, before: Desk) -> Bool {
     and @letter.is_scored_after(before.letter, before.style)
 }
 
-// Does nothing until the letter on the desk is complete.
 pub fn Desk.next_letter(edit self, topic: Topic, seed: Int, today: Date) {
+  // A letter is never replaced before it's complete.
+  claim if old @letter.current is not none { identical(self, old self) }
+
   if @letter.current is not none { return }
   @letters_sent += 1
   @letter = Letter(topic, seed, today, @notebook, @style)
