@@ -24,6 +24,21 @@ The page is written in Stet, whose pages are experimental. It has been tried onl
     stet test --thorough --scripts    # runs the tests, some of them in Chromium
     stet release                      # writes the site to site/dist
 
+## Open questions for the owner
+
+1. **Should a habit be broken only where she slipped?** A right answer at any of its traps counts
+   now. So a writer who sets off details but never names may be told "I never set off a detail or a
+   name," and a few letters later that she's given it up, though she's changed nothing. The
+   alternative is to split such habits into narrower ones.
+2. **Should the rules about "and" say "lists aside"?** A writer who uses the serial comma, but no
+   comma between clauses, is told "I never put a comma before 'and.'"
+3. **Should changing the list style ask first?** One tap forgets her record for the ends of lists,
+   and changing back doesn't restore it. The alternative is to keep a record for each style.
+4. **Should old work be kept?** Starting a letter discards the finished one, and "Other pairs" or a
+   round of another kind discards an unfinished round. Checked answers stay in her record.
+5. **Should dates avoid holidays?** In early January a letter can say that a child was absent on
+   New Year's Day.
+
 ## The rules that it keeps
 
 The proofs are about the code that marks and remembers, from a tagged sentence up to the desk that
@@ -64,9 +79,9 @@ address, by a limit in package.stet. That doesn't cover the style sheets.
 - A slip gives a habit one mark, and getting its trap right takes one away. It's a habit at three
   marks and broken when it's back at none. While it's only a hunch, a mistake that it wouldn't have
   made takes a mark away too, and the next sentences are chosen to test it.
-- The pairs for a habit go by its last three slips. They're of the habit's usual kind if any of those
-  slips was, and otherwise of the latest one's kind. An interruption and the person addressed have
-  no pairs of their own.
+- The pairs for a habit go by its last three slips. They're of the habit's usual kind if any of
+  those slips was, and otherwise of the latest one's kind. An interruption and the person addressed
+  have no pairs of their own.
 - The last comma of a list is a habit of its own, and isn't evidence about "every 'and.'"
 - Changing the list style restyles the letter and forgets your record for the ends of lists. No old
   answer is marked again.
