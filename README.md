@@ -24,21 +24,6 @@ The page is written in Stet, whose pages are experimental. It has been tried onl
     stet test --thorough --scripts    # runs the tests, some of them in Chromium
     stet release                      # writes the site to site/dist
 
-## Open questions for the owner
-
-1. **Should a habit be broken only where she slipped?** A right answer at any of its traps counts
-   now. So a writer who sets off details but never names may be told "I never set off a detail or a
-   name," and a few letters later that she's given it up, though she's changed nothing. The
-   alternative is to split such habits into narrower ones.
-2. **Should the rules about "and" say "lists aside"?** A writer who uses the serial comma, but no
-   comma between clauses, is told "I never put a comma before 'and.'"
-3. **Should changing the list style ask first?** One tap forgets her record for the ends of lists,
-   and changing back doesn't restore it. The alternative is to keep a record for each style.
-4. **Should old work be kept?** Starting a letter discards the finished one, and "Other pairs" or a
-   round of another kind discards an unfinished round. Checked answers stay in her record.
-5. **Should dates avoid holidays?** In early January a letter can say that a child was absent on
-   New Year's Day.
-
 ## The rules that it keeps
 
 The proofs are about the code that marks and remembers, from a tagged sentence up to the desk that
@@ -86,7 +71,10 @@ address, by a limit in package.stet. That doesn't cover the style sheets.
 - Changing the list style restyles the letter and forgets your record for the ends of lists. No old
   answer is marked again.
 - A quoted slip shows only the mistake in question. Any others in that sentence are mended.
-- Dates in letters are real weekdays near today. They take no account of school holidays.
+- Old work isn't kept. Starting a letter discards the finished one, and "Other pairs" or a round of
+  another kind discards an unfinished round. Checked answers stay in your record.
+- Dates in letters are real weekdays near today. They take no account of holidays, so a letter can
+  say that a child was absent on New Year's Day.
 
 ## The code
 
