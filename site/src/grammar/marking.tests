@@ -68,3 +68,33 @@ test "a second tap takes a comma out, and a gap that isn't there takes none" {
   attempt.toggle(Gap { phrase: 9, word: 0 })
   expect attempt.commas.is_empty()
 }
+
+fn mistakes(sentence: Sentence, text: Str) -> List<Verdict> {
+  written_as(sentence, text)
+    .rulings(:serial_comma)
+    .map(ruling => ruling.verdict)
+    .filter(verdict => verdict.is_mistake)
+}
+
+test "the comma before a reason is still optional after a date" {
+  sentence = Sentence([
+    clause("Maya", "was marked absent on").tagged(:main_clause),
+    phrase(:date, "January 5"),
+    clause("nobody", "called the office").tagged(:reason, link: "because"),
+  ])
+  text = "Maya was marked absent on January 5{each("", ",")} because nobody called the office."
+  expect mistakes(sentence, text) == []
+  expect mistakes(sentence, text.replace("on January", "on, January")) == [:needless]
+}
+
+test "the comma before a second clause is still needed after a date" {
+  sentence = Sentence([
+    clause("the trip", "will take place on").tagged(:main_clause),
+    phrase(:date, "May 14"),
+    clause("it", "will last for the whole school day").tagged(:second_clause, link: "and"),
+  ])
+  text = "The trip will take place on May 14, and it will last for the whole school day."
+  expect mistakes(sentence, text) == []
+  expect mistakes(sentence, text.replace(",", "")) == [:missing]
+  expect mistakes(sentence, text.replace("on May", "on, May")) == [:needless]
+}
