@@ -68,6 +68,24 @@ pub fn role_between(left: Tag, right: Tag) -> Role {
   inset_role(left) else inset_role(right) else joint_role(left, right)
 }
 
+// The gap before one of these phrases has the same role, whatever the clause before it ends with.
+claim every left: Tag {
+  if not left.is_inset() and left is not :opening_clause | :opening_phrase | :opening_however {
+    role_between(left, :second_clause) == :joined_clauses
+      and role_between(left, :short_clause) == :short_clauses
+      and role_between(left, :closing_clause) == :closing_clause
+      and role_between(left, :that_clause) == :before_that
+      and role_between(left, :reason) == :added_reason
+      and role_between(left, :too) == :closing_too
+  }
+}
+
+// A month and day settle the gap after them only where their own clause carries on.
+claim every right: Tag {
+  role_between(:date, right)
+    == if right is :ending | :predicate { :bare_date } else { role_between(:main_clause, right) }
+}
+
 table joint_role(left: Tag, right: Tag) -> Role {
   :opening_clause  | _               => :opening_clause
   :opening_phrase  | _               => :opening_phrase

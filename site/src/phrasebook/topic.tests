@@ -73,6 +73,29 @@ test "each phrase is the kind of thing that its tag says" {
   }
 }
 
+// A gap's role goes by just the two tags beside it. So a new pattern could get the wrong one, by
+// ending an opening with a date, say, or a clause with a name that says which.
+test "the gap before a clause, a reason or a closing “too” follows the rule for that phrase" {
+  for sentence in sentences(Topic.all[each(0..Topic.all.size)], 0) {
+    for gap in sentence.gaps().filter(gap => gap.word == 0) {
+      role = sentence.role_at(gap)
+      closes_pair = sentence.decision_at(gap).closing == gap
+      if closes_pair and role.need(:serial_comma) == :required { continue }
+      expect match sentence.phrases[gap.phrase].tag {
+        :main_clause | :opening_clause =>
+          role is :opening_clause | :opening_phrase | :opening_however
+        :second_clause => role == :joined_clauses
+        :short_clause => role == :short_clauses
+        :closing_clause => role == :closing_clause
+        :that_clause => role == :before_that
+        :reason => role == :added_reason
+        :too => role == :closing_too
+        else => true
+      }
+    }
+  }
+}
+
 fn plain_words(sentence: Sentence) -> List<Text> {
   sentence.phrases.flat_map(phrase => phrase.words)
 }
