@@ -38,7 +38,7 @@ holds the letter, the round and the notebook. They stop in three places.
 | Rule | Proved | Only tested |
 |-|-|-|
 | Marking is fair | A sentence is all correct just when it has every required comma and no forbidden one. Every comma that's required or was put in gets a ruling, and each verdict is true of its own gaps. In a sentence's words and in its text, the gap before a word is the one that's marked there | The wording of each explanation, the capital letter, and that a tap reaches the right sentence and gap |
-| Optional commas are never marked wrong | Just four roles are optional. An optional gap is never ruled a mistake, and correcting a sentence keeps your choice there | Which gaps have those roles, that no mark is drawn against one, and that no phrase hides a word such as "and" or "which" in a gap that's treated as routine |
+| Optional commas are never marked wrong | Just four roles are optional. An optional gap is never ruled a mistake, and correcting a sentence keeps your choice there. A month and day never take over the gap before a clause, a reason or a closing "too" | That the phrasebook's sentences give those roles to the right gaps, that no mark is drawn against one, and that no phrase hides a word such as "and" or "which" in a gap that's treated as routine |
 | The letter is what you wrote, mended | Its fair copy has every sentence that you checked, in order, with your optional commas, and is right in the style that it's given. No step at the desk drops a checked sentence, apart from starting the next letter once this one is complete | That it has six sentences |
 | The office's list style applies throughout | The style settles the last comma of a list and nothing else. The desk records and scores each sentence and pair in the style that it was checked in, and puts away any that's been checked when the style changes. That change forgets your record for the ends of lists and no other | That every screen is given the office's style, and that the page's own words follow it. Each screen that has a list is read back in both styles |
 | Paired commas are one decision | The gaps on both sides of a phrase that's set off are the same decision. No gap is ruled on twice, and each scored decision is worth one point | Which phrases are set off, and that a pair is drawn with one note |

@@ -90,9 +90,10 @@ table joint_role(left: Tag, right: Tag) -> Role {
   :opening_clause  | _               => :opening_clause
   :opening_phrase  | _               => :opening_phrase
   :opening_however | _               => :opening_however
-  :long_subject    | _               => :long_subject
-  :weekday         | _               => :weekday
-  :date            | _               => :bare_date
+  :long_subject    | :predicate      => :long_subject
+  :weekday         | :date           => :weekday
+  :date            | :predicate      => :bare_date
+  :date            | :ending         => :bare_date
   _                | :date           => :bare_date
   _                | :second_clause  => :joined_clauses
   _                | :short_clause   => :short_clauses
