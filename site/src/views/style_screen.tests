@@ -1,5 +1,5 @@
 import test_tabs { BrowserTab, css }
-import ../driver { open_at, write }
+import ../driver { current_pair, move_on, open_at, storage_key, write }
 import ../grammar/phrase { clause }
 import ../phrasebook/patterns { list }
 
@@ -70,4 +70,51 @@ test "starting over asks first" {
   expect tab.texts(css("#task")) == ["Letter 1 · Sentence 1 of 6"]
   tab.click("Office style")
   expect tab.texts(css(".record")).all(text => text == "Not seen yet")
+}
+
+// She leaves the last comma out of three lists, and the first is still on the Letter screen.
+fn open_with_list_habit() -> BrowserTab {
+  tab = open_at_list()
+  write(tab, "gap", "Bring pens, glue and tape.")
+  tab.click("Check")
+  tab.click("Pairs")
+  tab.click("Lists")
+  for _ in 0..2 {
+    twins = current_pair(tab)
+    write(tab, "top", twins.top.sentence.text(:no_serial_comma))
+    write(tab, "bottom", twins.bottom.sentence.text(:no_serial_comma))
+    tab.click("Check")
+    move_on(tab)
+  }
+
+  tab.click("Office style")
+  tab
+}
+
+test "changing the style asks before it forgets how she ends lists, and a no changes nothing" {
+  set_time_limit(120s)
+  tab = open_with_list_habit()
+  saved = tab.stored(:local, storage_key)
+  tab.click("Without the serial comma")
+  expect tab.stored(:local, storage_key) == saved
+  if each(true, false) { tab.click("Cancel") } else { tab.press("escape") }
+  for _ in 0..2 {
+    expect tab.stored(:local, storage_key) == saved
+    expect guide_row(tab, "The last item in a list")
+      == ["Yes", "Please pack hats, coats, and boots.", "0 of 3 right"]
+    tab.click("My habits 1")
+    expect tab.texts(css(".habit h3")) == ["I don’t end lists the way the office does."]
+    tab.click("Letter")
+    expect tab.texts(css("#result")) == ["1 thing to fix"]
+    tab.reload()
+    tab.click("Office style")
+  }
+
+  tab.click("Without the serial comma")
+  tab.click("Change and forget")
+  expect guide_row(tab, "The last item in a list")
+    == ["No", "Please pack hats, coats and boots.", "Not seen yet"]
+  expect tab.is_visible("My habits")
+  tab.click("With the serial comma")
+  expect guide_row(tab, "The last item in a list")[0] == "Yes"
 }
