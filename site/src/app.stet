@@ -2,6 +2,7 @@ import site
 import widgets/dialog
 import widgets/tabs
 import ./drill/desk { Desk }
+import ./habits/notebook { Notebook }
 import ./navigation { Screen }
 import ./state
 import ./views/habits_screen { HabitsScreen }
@@ -10,8 +11,11 @@ import ./views/pairs_screen { PairsScreen }
 import ./views/style_screen { StyleScreen }
 import ./views/welcome { Welcome }
 
-// Starting over takes a yes from the writer, and only these functions write over her saved work.
+// Erasing any of her record takes a yes from the writer.
 claim before state.start_over() { dialog.confirm returned true }
+claim before Notebook.forget_list_endings(_) { dialog.confirm returned true }
+
+// Only these functions write over her saved work.
 claim never uses Storage.set except [state.start_over, state.choose_style, state.change_desk]
 
 const config = site.Config { base: "./" }

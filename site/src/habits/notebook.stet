@@ -6,7 +6,22 @@ import ./habit { Habit }
 import ./trail { Standing, Trail }
 
 pub type Notebook { trails: Map<Habit, Trail> = Map(), scores: Map<Role, Score> = Map() }
+  // No other method erases anything, and app.stet claims that this one takes a yes.
+  claim every method except [forget_list_endings] { @keeps_all_of(old self) }
+
 pub Notebook is Json
+
+spec fn Notebook.keeps_all_of(self, before: Notebook) -> Bool {
+  spec keeps_trails = every habit: Habit {
+    @trail(habit).slip_count >= before.trail(habit).slip_count
+      and @trail(habit).resisted_count >= before.trail(habit).resisted_count
+  }
+
+  keeps_trails and every role: Role {
+    @score(role).right >= before.score(role).right
+      and @score(role).total >= before.score(role).total
+  }
+}
 
 pub fn Notebook.new() -> Notebook { Notebook {} }
 
