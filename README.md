@@ -46,7 +46,7 @@ holds the letter, the round and the notebook. They stop in three places.
 | Only one of a pair needs the mark | In either style, one sentence needs a comma and the other needs none. A pair counts as right just when both sentences are | That the two differ by only a few words, and that the pairs offered for a habit have the kind of place where you slipped |
 | Each answer counts once | Checking a sentence or a pair enters it in the notebook once, with every ruling and what it shows of each habit. Checking again changes nothing, and no other step at the desk adds to the notebook | That this holds across a reload and in two tabs |
 | A habit takes evidence | Nothing counts as your rule, or as one that you've given up, on fewer than three slips. A slip is a real mistake at a place that the habit gets wrong, and a mistake that's just what a habit predicts always counts as one. A sentence that's punctuated well never adds a slip or strengthens a habit | What each habit predicts, and the choice of sentences to test a hunch. For each of the thirteen, an imaginary writer who has it is found out within ten letters, on the seeds that the test tries |
-| Starting over asks first | It runs only after a yes in a dialog. Just two other functions, in state.stet, write to the browser's storage | That it then leaves nothing of yours in the browser, and that those two never put a new desk in place of yours |
+| Nothing in your record is erased without your yes | Starting over, and forgetting your record for the ends of lists, each run only after a yes in a dialog. No other step at the desk lowers a score or a count of slips. Without a yes, a change of style does nothing if you have such a record, and goes ahead if you don't. Besides starting over, just two functions, in state.stet, write to the browser's storage | What the dialogs say, that a no leaves the saved work as it was, that starting over leaves nothing of yours in the browser, and that those two functions never put a new desk in place of yours |
 
 Generated steps also take the desk and a plain model of these rules side by side.
 
@@ -68,8 +68,8 @@ address, by a limit in package.stet. That doesn't cover the style sheets.
   those slips was, and otherwise of the latest one's kind. An interruption and the person addressed
   have no pairs of their own.
 - The last comma of a list is a habit of its own, and isn't evidence about "every 'and.'"
-- Changing the list style restyles the letter and forgets your record for the ends of lists. No old
-  answer is marked again.
+- Changing the list style restyles the letter and forgets your record for the ends of lists. It asks
+  first if you have one, even one that's all right answers. No old answer is marked again.
 - A quoted slip shows only the mistake in question. Any others in that sentence are mended.
 - Old work isn't kept. Starting a letter discards the finished one, and "Other pairs" or a round of
   another kind discards an unfinished round. Checked answers stay in your record.

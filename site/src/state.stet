@@ -35,6 +35,10 @@ pub fn choose_style(style: ListStyle) {
   change_desk(it => it.set_style(style))
 }
 
+pub fn forget_and_choose_style(style: ListStyle) {
+  change_desk(it => it.forget_and_set_style(style))
+}
+
 pub fn toggle_in_letter(gap: Gap) { change_desk(it => it.toggle_in_letter(gap)) }
 
 pub fn check_sentence() { change_desk(it => it.check_sentence()) }

@@ -16,9 +16,9 @@ pub type Desk {
   pub readonly round: Round? = none,
   pub readonly letters_sent: Int = 0,
 }
-  claim every method except [set_style] { @style == old @style }
+  claim every method except [set_style, forget_and_set_style] { @style == old @style }
   // Nothing else adds to the writer's record, or shows her marks without adding to it.
-  claim every method except [check_sentence, check_pair, set_style] {
+  claim every method except [check_sentence, check_pair, forget_and_set_style] {
     identical(@notebook, old @notebook)
   }
   claim every method except [check_sentence] { old @letter.is_checked or not @letter.is_checked }
@@ -38,22 +38,41 @@ pub fn Desk.new(style: ListStyle, seed: Int, today: Date) -> Desk {
 
 spec fn Desk.is_pair_checked(self) -> Bool { @round is some(round) and round.is_checked }
 
-// Work that was checked in the old style is put away first. So no answer is marked again under a
-// style that it wasn't written for, and no mark in the old style stays on the screen.
+// Whether changing to this style would cost the writer her record for the ends of lists.
+pub fn Desk.must_ask_before(self, style: ListStyle) -> Bool {
+  style != @style and @notebook.has_list_endings()
+}
+
+// Does nothing if she has to be asked first.
 pub fn Desk.set_style(edit self, style: ListStyle) {
-  claim @style == style
-  claim if style == old @style { identical(self, old self) }
-  claim if style != old @style {
-    @has_put_sentence_away(old self)
-      and @has_put_pair_away(old self)
-      and @notebook.is_without_list_endings(old @notebook)
+  claim if style == old @style or (old self).must_ask_before(style) {
+    identical(self, old self)
+  } else {
+    @is_restyled_from(old self, style)
+  }
+
+  if style == @style or @must_ask_before(style) { return }
+  @next_sentence()
+  @next_pair()
+  @style = style
+}
+
+pub fn Desk.forget_and_set_style(edit self, style: ListStyle) {
+  claim if style == old @style {
+    identical(self, old self)
+  } else {
+    @is_restyled_from(old self, style) and @notebook.is_without_list_endings(old @notebook)
   }
 
   if style == @style { return }
-  @next_sentence()
-  @next_pair()
   @notebook.forget_list_endings()
-  @style = style
+  @set_style(style)
+}
+
+// Work that was checked in the old style is put away first. So no answer is marked again under a
+// style that it wasn't written for, and no mark in the old style stays on the screen.
+spec fn Desk.is_restyled_from(self, before: Desk, style: ListStyle) -> Bool {
+  @style == style and @has_put_sentence_away(before) and @has_put_pair_away(before)
 }
 
 pub fn Desk.toggle_in_letter(edit self, gap: Gap) { @letter.toggle(gap) }

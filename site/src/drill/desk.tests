@@ -51,7 +51,7 @@ test "a change of style restyles the letter, and leaves a right answer right" {
   }
 
   before = current(desk).text()
-  desk.set_style(:no_serial_comma)
+  desk.forget_and_set_style(:no_serial_comma)
   expect before.contains(", and ")
   expect desk.letter.fair_copy(desk.style).last().map(attempt => attempt.text())
     == before.replace(", and ", " and ")
@@ -111,7 +111,7 @@ test "an unfinished round is taken up again, unless another kind is asked for" {
   var desk = Desk(:serial_comma, 0, today())
   desk.start_round(:lists, 1, today())
   desk.check_pair()
-  desk.set_style(:no_serial_comma)
+  desk.forget_and_set_style(:no_serial_comma)
   desk.start_round(:lists, 2, today())
   expect desk.round.map(round => (round.results, round.is_checked)) == ([false], false)
   desk.start_round(:names, 3, today())
@@ -143,9 +143,9 @@ test "a change of style forgets only how the writer ends her lists" {
     )
   }
 
-  desk.set_style(:no_serial_comma)
+  desk.forget_and_set_style(:no_serial_comma)
   expect desk.notebook.habits_that_are(:found) == [:comma_before_and, :other_list_style]
-  desk.set_style(:serial_comma)
+  desk.forget_and_set_style(:serial_comma)
   expect desk.notebook.habits_that_are(:found) == [:comma_before_and]
   expect desk.notebook.score(:last_item).total == 0
 }

@@ -24,7 +24,7 @@ type Step =
   | check_pair
   | next_pair
   | end_round
-  | set_style(ListStyle)
+  | set_style(ListStyle, says_yes: Bool)
   | write_letter(Hand)
   | write_list_pair(Hand)
 
@@ -153,15 +153,16 @@ fn take_step(edit desk: Desk, edit model: Model, step: Step, seed: Int) {
       model.begin_round(none)
       desk.end_round()
     }
-    :set_style(style) => {
-      if style != model.style {
+    :set_style(style, says_yes) => {
+      has_record = model.record.any(point => point.role == :last_item)
+      if style != model.style and (says_yes or not has_record) {
         model.put_sentence_away()
         model.put_pair_away()
         model.record.retain(point => point.role != :last_item)
         model.style = style
       }
 
-      desk.set_style(style)
+      if says_yes { desk.forget_and_set_style(style) } else { desk.set_style(style) }
     }
     :write_letter(_) | :write_list_pair(_) => panic("this stands for several steps")
   }
@@ -229,7 +230,8 @@ test "work is marked in the style that it was checked in, however it's put away"
     :write_list_pair(hand),
     :check_sentence,
     :check_pair,
-    :set_style(later),
+    :set_style(later, says_yes: false),
+    :set_style(later, says_yes: true),
     :write_list_pair(hand),
     :next_pair,
     :next_sentence,

@@ -104,6 +104,13 @@ spec fn Notebook.has_scored(self, before: Notebook, rulings: [Ruling]) -> Bool {
   }
 }
 
+pub fn Notebook.has_list_endings(self) -> Bool {
+  // It's true just when there's something for forget_list_endings to erase.
+  claim result == not @is_without_list_endings(self)
+
+  @score(:last_item) != Score {} or @trail(:other_list_style) != Trail()
+}
+
 // How she ended lists under one style says nothing about how she'll do under the other.
 pub fn Notebook.forget_list_endings(edit self) {
   claim @is_without_list_endings(old self)

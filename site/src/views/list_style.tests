@@ -144,6 +144,7 @@ test "an old slip is quoted in today's style" {
   tab.click("Check")
   tab.click("Office style")
   tab.click(today.style.label)
+  tab.click("Change and forget")
   tab.click("My habits")
   expect tab.texts(css(".quoted")) == ["Bring, pens, glue{today.ending} tape."]
   expect tab.count(css(".quoted mark")) == 1

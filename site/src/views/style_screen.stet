@@ -3,7 +3,9 @@ import fields
 import extra/data_table
 import widgets/dialog
 import ../drill/desk { Desk }
-import ../grammar/role { Need, Role }
+import ../grammar/role { ListStyle, Need, Role }
+import ../habits/habit { Habit }
+import ../habits/notebook { Notebook }
 import ../navigation
 import ../phrasebook/examples { example_of }
 import ../state
@@ -16,7 +18,7 @@ pub view StyleScreen(desk: Desk) {
     <p>"It applies to every letter about {desk.style.listing("trips", "absences", "meetings")}."</p>
   </div>
   <div class="choice-of-style">
-    <StyleChoice chosen={desk.style} on.choose={state.choose_style(value)}/>
+    <StyleChoice chosen={desk.style} on.choose={change_style(value)}/>
   </div>
   <div class="intro">
     <h2 class="title">"Where commas go"</h2>
@@ -28,6 +30,31 @@ pub view StyleScreen(desk: Desk) {
     <button class="plain choice" on.click={ask_to_start_over()}>"Start over"</button>
   </footer>
   <dialog.ConfirmDialog/>
+}
+
+action change_style(style: ListStyle) {
+  skip if running
+
+  // If another tab has only just given her a record, the desk refuses, and she's asked below.
+  if state.desk is some(shown) and not shown.must_ask_before(style) { state.choose_style(style) }
+
+  latest = state.desk else return
+  if not latest.must_ask_before(style) { return }
+  if await dialog.confirm(
+    "Change the list style?",
+    detail: what_is_forgotten(latest.notebook),
+    accept: "Change and forget",
+    is_destructive: true,
+  ) {
+    state.forget_and_choose_style(style)
+  }
+}
+
+fn what_is_forgotten(notebook: Notebook) -> Text {
+  score = notebook.score(:last_item)
+  "This forgets your record for the last item in a list ({score.right} of {score.total} right) "
+    + "and all that the page has learned about the rule “{Habit.other_list_style.rule}” "
+    + "Changing back won’t restore them."
 }
 
 action ask_to_start_over() {
@@ -43,6 +70,14 @@ action ask_to_start_over() {
     state.start_over()
     navigation.select(:letter)
   }
+}
+
+// If another tab starts over, a question about the old desk mustn't come back over the new one.
+task withdraw_questions {
+  run while state.desk is none
+
+  change_style.stop()
+  ask_to_start_over.stop()
 }
 
 data GuideRow { role: Role, need: Need, record: Text }

@@ -39,6 +39,7 @@ test "a new list style reaches the guide, the letter and the page's own words" {
   tab.click("Office style")
   expect tab.is_visible("It applies to every letter about trips, absences, and meetings.")
   tab.click("Without the serial comma")
+  tab.click("Change and forget")
   expect tab.is_visible("It applies to every letter about trips, absences and meetings.")
   expect guide_row(tab, "The last item in a list")
     == ["No", "Please pack hats, coats and boots.", "Not seen yet"]
@@ -97,6 +98,9 @@ test "changing the style asks before it forgets how she ends lists, and a no cha
   saved = tab.stored(:local, storage_key)
   tab.click("Without the serial comma")
   expect tab.stored(:local, storage_key) == saved
+  expect tab.is_visible(
+    "This forgets your record for the last item in a list (0 of 3 right) and all that the page has learned about the rule “I don’t end lists the way the office does.” Changing back won’t restore them."
+  )
   if each(true, false) { tab.click("Cancel") } else { tab.press("escape") }
   for _ in 0..2 {
     expect tab.stored(:local, storage_key) == saved
@@ -117,4 +121,45 @@ test "changing the style asks before it forgets how she ends lists, and a no cha
   expect tab.is_visible("My habits")
   tab.click("With the serial comma")
   expect guide_row(tab, "The last item in a list")[0] == "Yes"
+}
+
+test "tapping the style that's already chosen asks nothing and forgets nothing" {
+  set_time_limit(120s)
+  tab = open_with_list_habit()
+  saved = tab.stored(:local, storage_key)
+  tab.click("With the serial comma")
+  expect not tab.is_visible("Change and forget") and tab.stored(:local, storage_key) == saved
+}
+
+test "a late yes doesn't erase a record that another tab has begun in the new style" {
+  set_time_limit(120s)
+  tab = open_with_list_habit()
+  tab.click("Without the serial comma")
+  other = test_tabs.open_tab("/")
+  for control in [
+    "Office style",
+    "Without the serial comma",
+    "Change and forget",
+    "Pairs",
+    "Check",
+  ] {
+    other.click(control)
+  }
+
+  tab.click("Change and forget")
+  expect guide_row(tab, "The last item in a list")
+    == ["No", "Please pack hats, coats and boots.", "1 of 1 right"]
+}
+
+test "a question is withdrawn if another tab starts over" {
+  set_time_limit(120s)
+  tab = open_with_list_habit()
+  tab.click(each("Without the serial comma", "Start over"))
+  other = test_tabs.open_tab("/")
+  for control in ["Office style", "Start over", "Erase it all"] { other.click(control) }
+  expect tab.count(css(".welcome")) == 1
+  other.click("With the serial comma")
+  expect not tab.is_visible("Change and forget") and not tab.is_visible("Erase it all")
+  tab.click("Without the serial comma")
+  expect guide_row(tab, "The last item in a list")[0] == "No"
 }
