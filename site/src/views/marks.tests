@@ -1,0 +1,63 @@
+// A habit's marks, as the writer earns them and reads them on its card.
+import json
+import test_tabs { BrowserTab, css }
+import ../driver { open_at, storage_key, stored_desk, write }
+import ../grammar/phrase { clause }
+import ../grammar/sentence { Sentence }
+import ../phrasebook/patterns { Day, in_year, on_weekday }
+
+with test_tabs
+
+const day = Day { weekday: "Friday", date: "May 14", year: "2027" }
+
+fn year() -> Sentence { in_year(clause("", "keep"), day, "free").wordings[0] }
+
+fn weekday() -> Sentence { on_weekday(clause("", "come on"), day).wordings[0] }
+
+// Sets her this sentence next, with her notebook as it is, and checks it as `text` has it.
+fn answer(tab: BrowserTab, sentence: Sentence, text: Str) {
+  saved = tab.stored(:local, storage_key) else panic("nothing is saved")
+  tab.store(
+    :local,
+    storage_key,
+    json.fill(
+      `{"desk": {"style": "serial_comma", "notebook": ?, "letter": {"topic": "trip", "seed": 1, "date": "2027-03-01", "current": {"sentence": ?}}}}`,
+      json.parse(saved).at("desk").at("notebook").tree(),
+      sentence,
+    ),
+  )
+  tab.reload()
+  write(tab, "gap", text)
+  tab.click("Check")
+  tab.click(css("[role=tab]:nth-of-type(3)"))
+}
+
+fn begin() -> BrowserTab {
+  tab = test_tabs.open_tab("/")
+  tab.click("With the serial comma")
+  tab
+}
+
+fn leave_bare(tab: BrowserTab, sentences: [Sentence]) {
+  for sentence in sentences { answer(tab, sentence, sentence.written_with([])) }
+}
+
+fn get_right(tab: BrowserTab, sentences: [Sentence]) {
+  for sentence in sentences { answer(tab, sentence, sentence.text(:serial_comma)) }
+}
+
+fn expect_card(tab: BrowserTab, caption: Str, marks: Int) {
+  expect tab.texts(css(".habit .eyebrow")) == [caption]
+  expect tab.count(css(".meter .filled")) == marks
+}
+
+test "a habit that she earned at years is broken by years, and not by weekdays" {
+  tab = begin()
+  leave_bare(tab, [year(), year(), year()])
+  expect tab.texts(css(".habit h3")) == ["I write dates without commas."]
+  expect_card(tab, "Your private rule", 3)
+  get_right(tab, [weekday(), weekday(), weekday()])
+  expect_card(tab, "Your private rule", 3)
+  get_right(tab, [year(), year(), year()])
+  expect_card(tab, "A rule you’ve given up", 0)
+}
