@@ -2,7 +2,7 @@ import ../grammar/marking { Attempt }
 import ../grammar/role { Need }
 import ../grammar/sentence { Sentence }
 import ../habits/habit { Habit }
-import ./writers { commas_by }
+import ./writers { NarrowWriter, commas_by, spot_of }
 
 fn today() -> Date { Date.of(2027, 1, 8) else panic("not a date") }
 
@@ -148,4 +148,43 @@ test "a change of style forgets only how the writer ends her lists" {
   desk.forget_and_set_style(:serial_comma)
   expect desk.notebook.habits_that_are(:found) == [:comma_before_and]
   expect desk.notebook.score(:last_item).total == 0
+}
+
+// One for each habit, at each kind of place in the phrasebook that it gets wrong.
+fn narrow_writers() -> List<NarrowWriter> {
+  var writers = List<NarrowWriter>()
+  lines = Topic.all.flat_map(topic => topic.draft(0, today()).points).flat_map(point => point)
+  for sentence in lines.flat_map(line => line.wordings) {
+    for decision in sentence.decisions() {
+      for habit in Habit.all.filter(habit => habit.is_trap(sentence, decision, :serial_comma)) {
+        writer = NarrowWriter { habit, spot: spot_of(sentence, decision) }
+        if not writers.has(writer) { writers.push(writer) }
+      }
+    }
+  }
+
+  writers
+}
+
+test "a writer who always slips at one kind of place is found out, and is never told she's stopped" {
+  set_time_limit(300s)
+  writers = narrow_writers()
+  (writer, style) = (writers[each(0..writers.size)], ListStyle.all[each(0, 1)])
+  var desk = Desk(style, 0, today())
+  for letter in 1..=15 {
+    while desk.letter.current is some(attempt) {
+      for gap in writer.commas(attempt.sentence, style) { desk.toggle_in_letter(gap) }
+      desk.check_sentence()
+      expect desk.notebook.habits_that_are(:broken) == []
+      desk.next_sentence()
+    }
+
+    desk.next_letter(Topic.all[letter % 3], 100 * Int(style) + letter, today())
+  }
+
+  expect desk.notebook.trail(writer.habit).standing() == :found
+  for contrast in Contrast.all {
+    play_round(edit desk, contrast, sentence => writer.commas(sentence, style))
+    expect desk.notebook.trail(writer.habit).standing() == :found
+  }
 }

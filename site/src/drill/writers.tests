@@ -1,7 +1,7 @@
 // Imaginary writers, each with one private rule. They go by the words and the tags, and don't ask
 // the habits what they predict.
-import ../grammar/role { ListStyle }
-import ../grammar/sentence { Gap, Sentence }
+import ../grammar/role { ListStyle, Role }
+import ../grammar/sentence { Decision, Gap, Sentence }
 import ../habits/habit { Habit }
 
 pub fn commas_by(habit: Habit, sentence: Sentence, style: ListStyle) -> List<Gap> {
@@ -33,4 +33,23 @@ fn quirk(habit: Habit, sentence: Sentence, gap: Gap, style: ListStyle) -> Bool? 
     :bare_dates if left == :weekday or beside.has(:year) => false
     else => none
   }
+}
+
+// A kind of place is a role, and for a detail it's also the word that the detail begins with.
+pub data Spot { role: Role, word: Text }
+
+pub fn spot_of(sentence: Sentence, decision: Decision) -> Spot {
+  is_detail = decision.role is :extra_detail | :essential_detail
+  Spot { role: decision.role, word: if is_detail { sentence.word_after(decision.gap) } else { "" } }
+}
+
+// She follows her rule at just one kind of place, and gets everything else right.
+pub data NarrowWriter { habit: Habit, spot: Spot }
+
+pub fn NarrowWriter.commas(self, sentence: Sentence, style: ListStyle) -> List<Gap> {
+  (hers, required) = (commas_by(@habit, sentence, style), sentence.required_commas(style))
+  sentence.gaps().filter(gap => {
+    is_her_spot = spot_of(sentence, sentence.decision_at(gap)) == @spot
+    if is_her_spot { hers.has(gap) } else { required.has(gap) }
+  })
 }

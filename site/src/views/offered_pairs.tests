@@ -3,24 +3,16 @@ import json
 import test_tabs { BrowserTab, open_blank_tab, css }
 import time { Date }
 import ../drill/round { Place, Round }
+import ../drill/writers { Spot, spot_of }
 import ../driver { answer_pair_well, move_on, storage_key, stored_desk }
 import ../grammar/marking { Attempt }
 import ../grammar/pair { Contrast }
-import ../grammar/role { Role }
-import ../grammar/sentence { Decision, Sentence }
+import ../grammar/sentence { Sentence }
 import ../habits/habit { Habit }
 import ../habits/notebook { Notebook }
 import ../phrasebook/topic { Topic }
 
 fn today() -> Date { Date.from_day_number(20_000) }
-
-// A kind of place is a role, and for a detail it's also the word that the detail begins with.
-data Spot { role: Role, word: Text }
-
-fn spot_of(sentence: Sentence, decision: Decision) -> Spot {
-  is_detail = decision.role is :extra_detail | :essential_detail
-  Spot { role: decision.role, word: if is_detail { sentence.word_after(decision.gap) } else { "" } }
-}
 
 fn spots_in(sentences: [Sentence]) -> List<Spot> {
   sentences.flat_map(sentence => sentence.decisions().map(decision => spot_of(sentence, decision)))
