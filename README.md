@@ -46,6 +46,7 @@ holds the letter, the round and the notebook. They stop in three places.
 | Only one of a pair needs the mark | In either style, one sentence needs a comma and the other needs none. A pair counts as right just when both sentences are | That the two differ by only a few words, and that the pairs offered for a habit have the kind of place where you slipped |
 | Each answer counts once | Checking a sentence or a pair enters it in the notebook once, with every ruling and what it shows of each habit. Checking again changes nothing, and no other step at the desk adds to the notebook | That this holds across a reload and in two tabs |
 | A habit takes evidence | Nothing counts as your rule, or as one that you've given up, on fewer than three slips. A slip is a real mistake at a place that the habit gets wrong, and a mistake that's just what a habit predicts always counts as one. A sentence that's punctuated well never adds a slip or strengthens a habit | What each habit predicts, and the choice of sentences to test a hunch. For each of the thirteen, an imaginary writer who has it is found out within ten letters, on the seeds that the test tries |
+| A habit is broken only where you slipped | Marks come and go just as the choices below say. Only a right answer at the kind of its last mark breaks a habit. If you've always slipped at one kind of place, and nowhere else, that rule never counts as given up | Which kind a place is, and the kinds that an older save's marks get. On the seeds that the test tries, such a writer is found out at each habit and kind, and letters alone clear her marks once she stops |
 | Nothing in your record is erased without your yes | Starting over, and forgetting your record for the ends of lists, each run only after a yes in a dialog. No other step at the desk lowers a score or a count of slips. Without a yes, a change of style does nothing if you have such a record, and goes ahead if you don't. Besides starting over, just two functions, in state.stet, write to the browser's storage | What the dialogs say, that a no leaves the saved work as it was, that starting over leaves nothing of yours in the browser, and that those two functions never put a new desk in place of yours |
 
 Generated steps also take the desk and a plain model of these rules side by side.
@@ -61,9 +62,14 @@ address, by a limit in package.stet. That doesn't cover the style sheets.
 - The punctuation is American. Four commas are optional: after a short opening phrase, between two
   very short clauses, before "because" and before a closing "too."
 - A gap inside a phrase is scored only if you put a comma in it. An optional gap scores as right.
-- A slip gives a habit one mark, and getting its trap right takes one away. It's a habit at three
-  marks and broken when it's back at none. While it's only a hunch, a mistake that it wouldn't have
-  made takes a mark away too, and the next sentences are chosen to test it.
+- A slip gives a habit one mark, which belongs to the kind of place where you slipped. The kinds are
+  the rows of "Where commas go," except that details with "who" are apart from those with "which" or
+  "that." Going against the habit takes away the oldest mark of that kind, if there is one.
+- Three marks of any kinds make a habit, and it's broken at none. A slip at three marks replaces the
+  oldest. While it's only a hunch, a mistake that it wouldn't have made takes the oldest away too.
+- The next sentences favor the kinds where a hunch has marks, and then those where a habit does.
+  Until you first slip at a rare kind, such as a weekday, it can be many letters in coming.
+- In work that was saved before marks had kinds, they take the kinds of the habit's latest slips.
 - The pairs for a habit go by its last three slips. They're of the habit's usual kind if any of
   those slips was, and otherwise of the latest one's kind. An interruption and the person addressed
   have no pairs of their own.
@@ -90,7 +96,8 @@ Everything is in site/src. The first four folders have no vars or views.
 
 To add a sentence, add one line to a topic in phrasebook/. Its marking, its explanations and its
 pair follow from the pattern that you choose. If it has two readings, word them with the key words
-in phrasebook/meanings.tests.
+in phrasebook/meanings.tests. A sentence counts once for each habit, so a test refuses a new pattern
+that tries one habit in two places, such as a date with both a weekday and a year.
 
 The page uses Stet's look, icons, tabs, dialog, popover, list keys and data table. It leaves out
 tooltips, which didn't appear on a touch screen, and shortcuts, since its only keys belong to the

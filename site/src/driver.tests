@@ -7,6 +7,7 @@ import ./drill/writers { commas_by }
 import ./grammar/role { ListStyle }
 import ./grammar/sentence { Sentence }
 import ./habits/habit { Habit }
+import ./habits/notebook { Notebook }
 
 pub const storage_key = "commas-in-letters-home"
 
@@ -27,11 +28,24 @@ pub fn open_at(sentence: Sentence, style: ListStyle = :serial_comma) -> BrowserT
 }
 
 data Stored { desk: Desk }
-Stored is Json
+Stored is Json { is_saved = true }
 
 pub fn stored_desk(tab: BrowserTab) -> Desk {
   text = tab.stored(:local, storage_key) else panic("nothing is saved")
   (json.try_decode<Stored>(text) else panic("the desk can't be read")).desk
+}
+
+data StoredNotebook { notebook: Notebook }
+StoredNotebook is Json { is_saved = true }
+
+// Saves this notebook, with a letter that begins with this sentence.
+pub fn store_work(tab: BrowserTab, notebook: Notebook, sentence: Sentence) {
+  saved = json.fill(
+    `{"desk": {"style": "serial_comma", "notebook": ?, "letter": {"topic": "trip", "seed": 1, "date": "2027-03-01", "current": {"sentence": ?}}}}`,
+    json.parse(json.encode(StoredNotebook { notebook })).at("notebook").tree(),
+    sentence,
+  )
+  tab.store(:local, storage_key, saved)
 }
 
 pub fn gap(before: Str, after: Str) -> Text { "Comma between “{before}” and “{after}”" }

@@ -12,7 +12,7 @@ import ./phrasebook/topic { Topic }
 
 // There's no desk until the office's list style has been chosen.
 data Saved { desk: Desk? = none }
-Saved is Json
+Saved is Json { is_saved = true }
 
 const storage_key = "commas-in-letters-home"
 

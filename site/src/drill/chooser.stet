@@ -24,15 +24,17 @@ pub fn choose_sentence(
 
 fn interest(sentence: Sentence, notebook: Notebook, style: ListStyle) -> F64 {
   tested = Habit.all.filter(habit => habit.has_trap_in(sentence, style))
-  F64(tested.map(habit => curiosity(notebook.trail(habit))).max() else 1)
+  F64(tested.map(habit => curiosity(habit, notebook.trail(habit), sentence, style)).max() else 1)
 }
 
-fn curiosity(trail: Trail) -> Int {
+// Only a kind of place where she has slipped can clear a mark, and it may be the only kind where
+// she ever does. Some kinds have no pairs, so even a habit that's found comes before a new one.
+fn curiosity(habit: Habit, trail: Trail, sentence: Sentence, style: ListStyle) -> Int {
   match trail.standing() {
-    :suspected => 80
-    :found => 4
+    :suspected if habit.has_trap_at(trail.marks, sentence, style) => 80
+    :found if habit.has_trap_at(trail.marks, sentence, style) => 12
     :untested => 6
-    :clear | :broken => 1
+    else => 1
   }
 }
 

@@ -170,8 +170,8 @@ test "a writer who always slips at one kind of place is found out, and is never 
   set_time_limit(300s)
   writers = narrow_writers()
   (writer, style) = (writers[each(0..writers.size)], ListStyle.all[each(0, 1)])
-  var desk = Desk(style, 0, today())
-  for letter in 1..=15 {
+  var desk = Desk(style, 0, today()), letters_since_slip = 0
+  for letter in 1..=60 {
     while desk.letter.current is some(attempt) {
       for gap in writer.commas(attempt.sentence, style) { desk.toggle_in_letter(gap) }
       desk.check_sentence()
@@ -180,6 +180,10 @@ test "a writer who always slips at one kind of place is found out, and is never 
     }
 
     desk.next_letter(Topic.all[letter % 3], 100 * Int(style) + letter, today())
+
+    // A rare kind of place may be slow to come up, so the count begins at her first slip.
+    if desk.notebook.trail(writer.habit).slip_count > 0 { letters_since_slip += 1 }
+    if letters_since_slip == 15 { break }
   }
 
   expect desk.notebook.trail(writer.habit).standing() == :found
@@ -187,4 +191,11 @@ test "a writer who always slips at one kind of place is found out, and is never 
     play_round(edit desk, contrast, sentence => writer.commas(sentence, style))
     expect desk.notebook.trail(writer.habit).standing() == :found
   }
+
+  // Once she does stop, letters alone clear every mark.
+  for seed in 1..=15 {
+    write_letter(edit desk, seed, sentence => sentence.required_commas(style))
+  }
+
+  expect desk.notebook.trail(writer.habit).standing() == :broken
 }

@@ -1,6 +1,7 @@
 // The private rules that a writer might be following. Each one predicts what she'll do at certain
 // gaps, so her answers can be held against it.
 import json { Json }
+import ../grammar/kind { Kind, kind_of }
 import ../grammar/marking { Answer, Attempt, Ruling, verdict_for }
 import ../grammar/pair { Contrast }
 import ../grammar/role { ListStyle }
@@ -85,9 +86,14 @@ pub fn Habit.has_trap_in(self, sentence: Sentence, style: ListStyle) -> Bool {
   sentence.decisions().any(decision => @is_trap(sentence, decision, style))
 }
 
+pub fn Habit.has_trap_at(self, kinds: [Kind], sentence: Sentence, style: ListStyle) -> Bool {
+  sentence.decisions()
+    .any(decision => kinds.has(kind_of(sentence, decision)) and @is_trap(sentence, decision, style))
+}
+
 // What one sentence says about one habit. The writer followed it into a mistake, or got a trap
 // right, or made a mistake that the habit wouldn't have made.
-pub type Sign = slipped(Decision) | resisted | contradicted
+pub type Sign = slipped(Decision) | resisted(Decision) | contradicted
 
 pub fn Habit.sign_in(self, attempt: Attempt, style: ListStyle) -> Sign? {
   // Only a real mistake is evidence of a habit. An optional comma never is.
@@ -100,6 +106,15 @@ pub fn Habit.sign_in(self, attempt: Attempt, style: ListStyle) -> Sign? {
     not attempt.is_acceptable_for(decision, style) and @is_trap(attempt.sentence, decision, style)
   }
 
+  // She resists a habit only by getting right a decision that it gets wrong.
+  claim if result is some(:resisted(decision)) {
+    attempt.is_acceptable_for(decision, style) and @is_trap(attempt.sentence, decision, style)
+  }
+
+  claim if result is some(:slipped(decision) | :resisted(decision)) {
+    attempt.sentence.decisions().has(decision)
+  }
+
   // A mistake that's just what the habit predicts is never overlooked.
   claim every ruling in attempt.rulings(style) {
     if ruling.verdict.is_mistake
@@ -110,7 +125,7 @@ pub fn Habit.sign_in(self, attempt: Attempt, style: ListStyle) -> Sign? {
 
   // A sentence that's punctuated well resists each habit that it has a scored trap for.
   claim if attempt.is_punctuated_well(style) {
-    (result == :resisted)
+    (result is some(:resisted(_)))
       == attempt.rulings(style).any(ruling => @is_trap(attempt.sentence, ruling.decision, style))
   }
 
@@ -123,7 +138,7 @@ pub fn Habit.sign_in(self, attempt: Attempt, style: ListStyle) -> Sign? {
 
   for ruling in rulings {
     if ruling.verdict == :right and @is_trap(attempt.sentence, ruling.decision, style) {
-      return :resisted
+      return :resisted(ruling.decision)
     }
 
     if ruling.verdict.is_mistake and @is_against(attempt.sentence, ruling, style) {

@@ -57,7 +57,8 @@ fn sign(line: Line, wording: Int, text: Str) -> Sign? {
 }
 
 test "a right answer counts against a habit only if the habit would have got it wrong" {
-  expect sign(bus(), 1, "The bus leaves and returns.") == :resisted
+  expect sign(bus(), 1, "The bus leaves and returns.")
+    is some(:resisted(Decision { role: :shared_subject, .. }))
   expect sign(bus(), 0, "The bus leaves, and it returns.") is none
   expect sign(bus(), 0, "The bus leaves and it returns.") == :contradicted
 }

@@ -1,5 +1,6 @@
 // What the page has learned about the writer.
 import json { Json }
+import ../grammar/kind { Kind, kind_of }
 import ../grammar/marking { Attempt, Ruling, Score }
 import ../grammar/role { ListStyle, Role }
 import ./habit { Habit }
@@ -79,6 +80,29 @@ pub spec fn Notebook.follows(self, before: Notebook, attempt: Attempt, style: Li
 
   @has_scored(before, attempt.rulings(style))
     and every habit: Habit { @has_noted(before, habit, attempt, style) }
+}
+
+// A writer who goes wrong every time at one kind of place, and nowhere else, is never told that
+// she's given a rule up. A new trail is held by that kind, and each of her sentences leaves it so.
+pub proof fn a_rule_that_she_keeps_is_never_given_up(
+  before: Notebook,
+  after: Notebook,
+  attempt: Attempt,
+  style: ListStyle,
+  habit: Habit,
+  kind: Kind,
+) {
+  require after.follows(before, attempt, style)
+  require every decision in attempt.sentence.decisions() {
+    if habit.is_trap(attempt.sentence, decision, style) {
+      attempt.is_acceptable_for(decision, style) == (kind_of(attempt.sentence, decision) != kind)
+    }
+  }
+
+  claim Notebook().trail(habit).is_held_by(kind)
+  claim if before.trail(habit).is_held_by(kind) {
+    after.trail(habit).is_held_by(kind) and after.trail(habit).standing() != :broken
+  }
 }
 
 spec fn Notebook.has_noted(

@@ -1,7 +1,8 @@
+import ../grammar/kind { Kind }
 import ../grammar/pair { Contrast }
 import ../grammar/phrase { clause }
 import ../grammar/samples { written_as }
-import ../phrasebook/patterns { list, two_actions }
+import ../phrasebook/patterns { Readings, list, named, two_actions, which, who }
 
 // s follows "a comma before every and" into a mistake, r resists it, and x makes the opposite
 // mistake.
@@ -50,7 +51,7 @@ test "a hunch that comes to nothing was never a rule to give up" {
 
 test "a saved habit can't be read unless it has three slips behind it" {
   saved = each(
-    `{"strength": 1, "is_found": true, "was_found": true, "slip_count": ?}`,
+    `{"marks": [{"role": "year"}], "is_found": true, "was_found": true, "slip_count": ?}`,
     `{"was_found": true, "slip_count": ?}`,
   )
   expect json.try_decode<Trail>(saved.replace("?", "3")) is not none
@@ -111,4 +112,69 @@ test "she's offered the habit's own pairs if any quoted slip is of that kind" {
   }
 
   expect offers == [:lists, :subjects, :subjects, :subjects, :lists]
+}
+
+// Three kinds of place where "I never set off a detail or a name" goes wrong.
+table Inset | words: Str     | role: Role {
+  people    | "who drives"   | :extra_detail
+  thing     | "which drives" | :extra_detail
+  person    | "Ana"          | :extra_name
+}
+
+type Move = bare(Inset) | set_off(Inset) | half_open(Inset)
+
+fn attempt_at(move: Move) -> Attempt {
+  (inset, opening, closing) = match move {
+    :bare(place) => (place, "", "")
+    :set_off(place) => (place, ",", ",")
+    :half_open(place) => (place, ",", "")
+  }
+
+  (main, readings) = (clause("our coach", "is here"), Readings { extra: "One.", essential: "Two." })
+  line = match inset {
+    :people => who(main, "drives", readings)
+    :thing => which(main, "drives", readings)
+    :person => named(main, "Ana", readings)
+  }
+
+  written_as(line.wordings[0], "Our coach{opening} {inset.words}{closing} is here.")
+}
+
+fn expect_marks(moves: [Move], marks: [Inset], is_found: Bool = false) {
+  var notebook = Notebook()
+  for move in moves { notebook.record(attempt_at(move), :serial_comma) }
+  trail = notebook.trail(:nothing_set_off)
+  expect trail.marks == marks.map(inset => Kind { role: inset.role, is_who: inset == :people })
+  expect trail.is_found == is_found
+}
+
+test "a slip at three marks replaces the oldest, and a right answer of that kind then takes none" {
+  slips: List<Move> = [:bare(:person), :bare(:people), :bare(:people), :bare(:thing)]
+  expect_marks(slips, [:people, :people, :thing], is_found: true)
+  expect_marks(slips + [Move.set_off(:person)], [:people, :people, :thing], is_found: true)
+}
+
+test "a right answer takes the oldest mark of its kind, and a different mistake a hunch's oldest" {
+  expect_marks(
+    [:bare(:people), :bare(:thing), :bare(:people), :set_off(:people)],
+    [:thing, :people],
+    is_found: true,
+  )
+  expect_marks([:bare(:people), :bare(:thing), :half_open(:thing)], [:thing])
+}
+
+test "the marks agree with a plain model, whatever she writes" (moves: List<Move>) {
+  var marks = List<Inset>(), is_habit = false
+  for move in moves {
+    match move {
+      :bare(inset) => marks.push(inset)
+      :set_off(inset) => if marks.find(inset) is some(at) { _ = marks.remove(at) }
+      :half_open(_) => if not is_habit and marks.size > 0 { _ = marks.remove(0) }
+    }
+
+    if marks.size == 4 { _ = marks.remove(0) }
+    is_habit = marks.size == 3 or (is_habit and marks.size > 0)
+  }
+
+  expect_marks(moves, marks, is_found: is_habit)
 }

@@ -1,5 +1,6 @@
 // The evidence that has gathered for one habit.
 import json { Json }
+import ../grammar/kind { Kind, kind_of }
 import ../grammar/marking { Attempt }
 import ../grammar/pair { Contrast, contrast_at }
 import ../grammar/sentence { Decision }
@@ -13,23 +14,56 @@ pub type Standing = untested | clear | suspected | found | broken
 // A sentence as the writer punctuated it, and the decision in it that the habit got wrong.
 pub data Slip { attempt: Attempt, decision: Decision }
 
-// A slip adds to the strength, and going against the habit takes from it. The habit is found when
-// the strength is full, and stays found until it's back at zero.
+// A slip adds a mark, and going against the habit at the same kind of place takes one away. The
+// habit is found at three marks, and stays found until it has none.
 pub type Trail {
-  pub readonly strength: Int = 0,
+  // The oldest is first.
+  pub readonly marks: List<Kind> = [],
   pub readonly is_found: Bool = false,
   was_found: Bool = false,
   pub readonly slip_count: Int = 0,
   pub readonly resisted_count: Int = 0,
   pub readonly latest_slips: List<Slip> = [],
 }
-  claim 0 <= @strength <= full_strength and @strength <= @slip_count
+  claim @marks.size <= full_strength and @marks.size <= @slip_count
   // Nobody is told that she has a habit, or once had it, on fewer than three slips.
+  claim if @was_found { @slip_count >= 3 }
+  claim if @is_found { @was_found and @marks.size > 0 }
+  claim if @marks.size == full_strength { @is_found }
+
+pub Trail is Json {
+  version = 2
+
+  fn upgrade(take old: TrailV1) -> Trail {
+    marked = old.latest_slips[old.latest_slips.size - old.strength..]
+    Trail {
+      marks: marked.map(slip => kind_of(slip.attempt.sentence, slip.decision)),
+      is_found: old.is_found,
+      was_found: old.was_found,
+      slip_count: old.slip_count,
+      resisted_count: old.resisted_count,
+      latest_slips: old.latest_slips,
+    }
+  }
+}
+
+// A trail as it was saved when its marks were only counted.
+type TrailV1 {
+  strength: Int = 0,
+  is_found: Bool = false,
+  was_found: Bool = false,
+  slip_count: Int = 0,
+  resisted_count: Int = 0,
+  latest_slips: List<Slip> = [],
+}
+  // Each mark came with a slip, and the last three slips were always kept.
+  where 0 <= strength <= latest_slips.size
+  claim 0 <= @strength <= full_strength and @strength <= @slip_count
   claim if @was_found { @slip_count >= 3 }
   claim if @is_found { @was_found and @strength > 0 }
   claim if @strength == full_strength { @is_found }
 
-pub Trail is Json
+pub TrailV1 is Json
 
 pub fn Trail.new() -> Trail { Trail {} }
 
@@ -37,14 +71,19 @@ pub fn Trail.add(edit self, sign: Sign, attempt: Attempt) {
   claim @follows(old self, sign, attempt)
   claim if sign is not :slipped(_) { @is_no_worse_than(old self) }
 
-  // Only a right answer breaks a habit, and a habit that's broken is said to be.
-  claim if old @is_found and not @is_found { sign == :resisted and @standing() == :broken }
+  // Only a right answer at its last mark breaks a habit, and a habit that's broken is said to be.
+  claim if old @is_found and not @is_found {
+    sign is :resisted(decision)
+      and old @marks == [kind_of(attempt.sentence, decision)]
+      and @standing() == :broken
+  }
 
   match sign {
     :slipped(decision) => {
       @slip_count += 1
-      @strength = min(@strength + 1, full_strength)
-      if @strength == full_strength {
+      if @marks.size == full_strength { _ = @marks.remove(0) }
+      @marks.push(kind_of(attempt.sentence, decision))
+      if @marks.size == full_strength {
         @is_found = true
         @was_found = true
       }
@@ -52,28 +91,37 @@ pub fn Trail.add(edit self, sign: Sign, attempt: Attempt) {
       @latest_slips.push(Slip { attempt, decision })
       if @latest_slips.size > full_strength { _ = @latest_slips.remove(0) }
     }
-    :resisted => {
+    :resisted(decision) => {
       @resisted_count += 1
-      @strength = max(@strength - 1, 0)
-      if @strength == 0 { @is_found = false }
+      if @marks.find(kind_of(attempt.sentence, decision)) is some(at) { _ = @marks.remove(at) }
+      if @marks.is_empty() { @is_found = false }
     }
     // A different mistake casts doubt on a suspicion, but only right answers break a habit.
-    :contradicted => if not @is_found { @strength = max(@strength - 1, 0) }
+    :contradicted => if not @is_found and not @marks.is_empty() { _ = @marks.remove(0) }
   }
 }
 
 // Whether this is the trail that came before, with just one more sign in it.
 pub spec fn Trail.follows(self, before: Trail, sign: Sign, attempt: Attempt) -> Bool {
-  spec marks = match sign {
-    :slipped(_) => min(before.strength + 1, 3)
-    :resisted => max(before.strength - 1, 0)
-    :contradicted => if before.is_found { before.strength } else { max(before.strength - 1, 0) }
+  spec earlier = before.marks
+  spec has_right_marks = match sign {
+    :slipped(decision) =>
+      @marks == earlier[max(earlier.size - 2, 0)..] + [kind_of(attempt.sentence, decision)]
+    :resisted(decision) => match earlier.find(kind_of(attempt.sentence, decision)) {
+      some(oldest) => @marks == earlier[..oldest] + earlier[oldest + 1..]
+      none => @marks == earlier
+    }
+    :contradicted => if before.is_found or earlier.is_empty() {
+      @marks == earlier
+    } else {
+      @marks == earlier[1..]
+    }
   }
 
-  @strength == marks
-    and @is_found == (marks == 3 or (before.is_found and marks > 0))
-    and @was_found == (marks == 3 or before.was_found)
-    and @resisted_count == before.resisted_count + (if sign == :resisted { 1 } else { 0 })
+  has_right_marks
+    and @is_found == (@marks.size == 3 or (before.is_found and @marks.size > 0))
+    and @was_found == (@marks.size == 3 or before.was_found)
+    and @resisted_count == before.resisted_count + (if sign is :resisted(_) { 1 } else { 0 })
     and if sign is :slipped(decision) {
       @slip_count == before.slip_count + 1 and @latest_slips.last() == Slip { attempt, decision }
     } else {
@@ -83,9 +131,14 @@ pub spec fn Trail.follows(self, before: Trail, sign: Sign, attempt: Attempt) -> 
 
 pub spec fn Trail.is_no_worse_than(self, before: Trail) -> Bool {
   @slip_count == before.slip_count
-    and @strength <= before.strength
+    and @marks.size <= before.marks.size
     and (before.is_found or not @is_found)
     and @was_found == before.was_found
+}
+
+// Whether its marks are all of this kind, and it's still a habit if it ever was one.
+pub spec fn Trail.is_held_by(self, kind: Kind) -> Bool {
+  @is_found == @was_found and every mark in @marks { mark == kind }
 }
 
 pub fn Trail.standing(self) -> Standing {
@@ -93,10 +146,10 @@ pub fn Trail.standing(self) -> Standing {
 
   // It takes three slips to be more than a hunch, and one to be even that.
   claim if result is :found | :broken { @slip_count >= 3 }
-  claim (result == :suspected) == (@strength > 0 and not @is_found)
+  claim (result == :suspected) == (@marks.size > 0 and not @is_found)
 
   if @is_found { return :found }
-  if @strength > 0 { return :suspected }
+  if @marks.size > 0 { return :suspected }
   if @was_found { return :broken }
   if @slip_count == 0 and @resisted_count == 0 { :untested } else { :clear }
 }

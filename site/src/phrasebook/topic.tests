@@ -1,6 +1,7 @@
 // The phrases are written by hand, so these tests proofread them.
 import ../grammar/pair { Contrast }
 import ../grammar/sentence { Sentence }
+import ../habits/habit { Habit }
 import ./draft { school_day, spelled_out }
 import ./patterns { Day, Line }
 
@@ -38,6 +39,19 @@ test "no phrase hides a comma, or a place where one might go" {
 test "every sentence has something to decide" {
   for sentence in sentences(Topic.all[each(0..Topic.all.size)], 0) {
     expect sentence.decisions().any(decision => not decision.role.is_routine())
+  }
+}
+
+// A sentence gives a habit one sign. If it had both a weekday and a year, a right year might take
+// no mark away, though the habit's card says that it will.
+test "no sentence tests a habit in two places" {
+  for sentence in sentences(Topic.all[each(0..Topic.all.size)], 0) {
+    decisions = sentence.decisions()
+    for habit in Habit.all {
+      expect decisions.count(
+        decision => habit.predicts(sentence, decision, :serial_comma) is not none
+      ) <= 1
+    }
   }
 }
 

@@ -21,7 +21,7 @@ pub view HabitCard(
         <Icon name={if standing == :broken { icons.circle_check } else { icons.search }}/>
         {caption(standing)}
       </p>
-      <Meter strength={trail.strength}/>
+      <Meter strength={trail.marks.size}/>
     </header>
     <h3>{habit.rule}</h3>
     <p class="tally">{tally(trail)}</p>
@@ -59,7 +59,7 @@ table caption(standing: Standing) -> Str {
 fn tally(trail: Trail) -> Text {
   slips = "It has led you astray {times(trail.slip_count)}."
   if not trail.is_found { return slips }
-  "{slips} Go against it {times(trail.strength)} to break it."
+  "{slips} Go against it {times(trail.marks.size)} to break it."
 }
 
 fn times(count: Int) -> Text {

@@ -1,7 +1,8 @@
 // A habit's marks, as the writer earns them and reads them on its card.
 import json
 import test_tabs { BrowserTab, css }
-import ../driver { open_at, storage_key, stored_desk, write }
+import ../driver { storage_key, store_work, stored_desk, write }
+import ../grammar/kind { Kind }
 import ../grammar/phrase { clause }
 import ../grammar/sentence { Sentence }
 import ../phrasebook/patterns { Day, in_year, on_weekday }
@@ -16,16 +17,7 @@ fn weekday() -> Sentence { on_weekday(clause("", "come on"), day).wordings[0] }
 
 // Sets her this sentence next, with her notebook as it is, and checks it as `text` has it.
 fn answer(tab: BrowserTab, sentence: Sentence, text: Str) {
-  saved = tab.stored(:local, storage_key) else panic("nothing is saved")
-  tab.store(
-    :local,
-    storage_key,
-    json.fill(
-      `{"desk": {"style": "serial_comma", "notebook": ?, "letter": {"topic": "trip", "seed": 1, "date": "2027-03-01", "current": {"sentence": ?}}}}`,
-      json.parse(saved).at("desk").at("notebook").tree(),
-      sentence,
-    ),
-  )
+  store_work(tab, stored_desk(tab).notebook, sentence)
   tab.reload()
   write(tab, "gap", text)
   tab.click("Check")
@@ -59,5 +51,34 @@ test "a habit that she earned at years is broken by years, and not by weekdays" 
   get_right(tab, [weekday(), weekday(), weekday()])
   expect_card(tab, "Your private rule", 3)
   get_right(tab, [year(), year(), year()])
+  expect_card(tab, "A rule you’ve given up", 0)
+}
+
+test "a save whose marks were only counted gives them the kinds of its latest slips" {
+  at_year = json.fill(
+    `{"attempt": {"sentence": ?}, "decision": {"role": "year", "gap": {"phrase": 2, "word": 0}, "closing": {"phrase": 3, "word": 0}}}`,
+    year(),
+  )
+  at_weekday = json.fill(
+    `{"attempt": {"sentence": ?}, "decision": {"role": "weekday", "gap": {"phrase": 2, "word": 0}}}`,
+    weekday(),
+  )
+  saved = `{"desk": {"style": "serial_comma", "letter": {"topic": "trip", "seed": 1, "date": "2027-03-01"}, `
+    + `"notebook": {"trails": [["bare_dates", {"strength": 2, "is_found": true, "was_found": true, `
+    + `"slip_count": 4, "resisted_count": 1, "latest_slips": [?]}]]}}}`
+  tab = test_tabs.open_blank_tab()
+  tab.store(:local, storage_key, saved.replace("?", "{at_year}, {at_year}, {at_weekday}"))
+  tab.visit("/")
+  tab.click("My habits 1")
+  expect_card(tab, "Your private rule", 2)
+  expect tab.count(css(".quoted")) == 3
+  trail = stored_desk(tab).notebook.trail(:bare_dates)
+  expect trail.marks == [Kind { role: :year }, Kind { role: :weekday }]
+  expect (trail.slip_count, trail.resisted_count) == (4, 1)
+
+  // Once it has been saved again, its marks no longer go by its slips.
+  get_right(tab, [weekday(), weekday()])
+  expect_card(tab, "Your private rule", 1)
+  get_right(tab, [year()])
   expect_card(tab, "A rule you’ve given up", 0)
 }

@@ -1,10 +1,9 @@
 // A habit can go wrong in several kinds of place, and a writer may slip in only one of them.
-import json
 import test_tabs { BrowserTab, open_blank_tab, css }
 import time { Date }
 import ../drill/round { Place, Round }
 import ../drill/writers { Spot, spot_of }
-import ../driver { answer_pair_well, move_on, storage_key, stored_desk }
+import ../driver { answer_pair_well, move_on, store_work, stored_desk }
 import ../grammar/marking { Attempt }
 import ../grammar/pair { Contrast }
 import ../grammar/sentence { Sentence }
@@ -55,12 +54,8 @@ fn mistakes() -> List<Mistake> {
 fn open_after_three(mistake: Mistake) -> BrowserTab {
   var notebook = Notebook()
   for _ in 0..3 { notebook.record(mistake.attempt, :serial_comma) }
-  saved = json.fill(
-    `{"desk": {"style": "serial_comma", "notebook": ?, "letter": {"topic": "trip", "seed": 1, "date": "2027-03-01"}}}`,
-    notebook,
-  )
   tab = open_blank_tab()
-  tab.store(:local, storage_key, saved)
+  store_work(tab, notebook, mistake.attempt.sentence)
   tab.visit("/")
   tab
 }
