@@ -11,7 +11,8 @@ Pick the way your office writes a list, and then use the four screens.
 - **Pairs.** Two sentences are nearly identical, and only one needs the mark. The page offers these
   when it finds a habit, and you can also choose from all nine kinds.
 - **My habits.** The page watches for thirteen private rules, such as "I put a comma before every
-  'and,'" and quotes the sentences that gave yours away.
+  'and,'" and quotes the sentences that gave yours away. Each card names the kinds of place where
+  you still have to go against the rule.
 - **Office style.** Change the list style, read every rule beside your record, or start over.
 
 From the keyboard, Tab reaches the sentence, the arrows move between its gaps, and Space or the

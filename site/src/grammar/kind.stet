@@ -11,3 +11,12 @@ pub fn kind_of(sentence: Sentence, decision: Decision) -> Kind {
     and sentence.word_after(decision.gap) == "who"
   Kind { role: decision.role, is_who }
 }
+
+pub fn Kind.label(self) -> Text {
+  match @role {
+    _ if @is_who => "{@role.label}, with “who”"
+    :extra_detail => "{@role.label}, with “which”"
+    :essential_detail => "{@role.label}, with “that”"
+    else => @role.label
+  }
+}

@@ -1,5 +1,6 @@
 // One of the writer's private rules, with the evidence for it.
 import icons { Icon }
+import ../grammar/kind { Kind }
 import ../grammar/role { ListStyle }
 import ../habits/habit { Habit }
 import ../habits/trail { Standing, Trail, full_strength }
@@ -25,6 +26,7 @@ pub view HabitCard(
     </header>
     <h3>{habit.rule}</h3>
     <p class="tally">{tally(trail)}</p>
+    if not trail.marks.is_empty() { <Marks marks={trail.marks}/> }
     if shows_evidence and standing != :broken {
       <ul class="evidence">
         for at, slip in trail.latest_slips key at {
@@ -49,6 +51,16 @@ view Meter(strength: Int) {
   </span>
 }
 
+view Marks(marks: [Kind]) {
+  <ul class="marks" aria-label="Where it has marks">
+    for at, kind in marks key at {
+      if marks.find(kind) != at { continue }
+      count = marks.count(mark => mark == kind)
+      <li>"{kind.label()}: "<b>{count.with_noun("mark", "marks")}</b></li>
+    }
+  </ul>
+}
+
 table caption(standing: Standing) -> Str {
   :found              => "Your private rule"
   :suspected          => "Only a hunch so far"
@@ -59,7 +71,7 @@ table caption(standing: Standing) -> Str {
 fn tally(trail: Trail) -> Text {
   slips = "It has led you astray {times(trail.slip_count)}."
   if not trail.is_found { return slips }
-  "{slips} Go against it {times(trail.marks.size)} to break it."
+  "{slips} To break it, go against it once for each mark, in the same kind of place."
 }
 
 fn times(count: Int) -> Text {

@@ -12,8 +12,8 @@ pub view HabitsScreen(desk: Desk) {
   <div class="intro">
     <h2 class="title" id="task" tabindex="-1">"Your private rules"</h2>
     <p>
-      "Each mistake that fits a rule gives it a mark, and going against the rule takes one away. "
-      "Three marks make it a habit."
+      "Each mistake that fits a rule gives it a mark, and going against the rule in the same kind "
+      "of place takes that mark away. Three marks make it a habit."
     </p>
   </div>
   if @notable.is_empty() {

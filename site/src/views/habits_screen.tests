@@ -15,8 +15,10 @@ test "a comma before every “and” is noticed, practiced and given up" {
   tab = begin()
   write_until_found(tab, :comma_before_and)
   expect tab.texts(css(".habit h3")) == ["I put a comma before every “and.”"]
-  expect tab.texts(css(".tally"))
-    == ["It has led you astray 3 times. Go against it 3 times to break it."]
+  expect tab.texts(css(".tally")) == [
+    "It has led you astray 3 times. To break it, go against it once for each mark, in the same kind of place.",
+  ]
+  expect tab.texts(css(".marks li")) == ["One subject with two actions: 3 marks"]
   expect tab.texts(css(".quoted")).count(text => text.contains(", and ")) == 3
   expect tab.count(css(".quoted .extra")) == 3 and tab.texts(css(".count")) == ["1"]
 
@@ -43,8 +45,10 @@ test "a habit that's only half broken says how much is left, and its pairs are p
   tab.click("“If” and “when”")
   answer_pair_well(tab)
   tab.click("My habits 1")
-  expect tab.texts(css(".tally"))
-    == ["It has led you astray 3 times. Go against it twice to break it."]
+  expect tab.texts(css(".tally")) == [
+    "It has led you astray 3 times. To break it, go against it once for each mark, in the same kind of place.",
+  ]
+  expect tab.texts(css(".marks li")) == ["After an opening clause: 2 marks"]
   expect tab.count(css(".meter .filled")) == 2 and tab.count(css(".quoted .absent")) == 3
 }
 
@@ -147,6 +151,7 @@ test "a writer who changes nothing isn't told, after her pairs, that she's given
   play_round_setting_off_details(tab)
   tab.click("My habits 1")
   expect tab.texts(css(".habit h3")) == ["I put a comma before “that.”"]
+  expect tab.texts(css(".marks li")) == ["A detail that says which, with “that”: 3 marks"]
   tab.click("Try three pairs")
   play_round_setting_off_details(tab)
   expect tab.texts(css(".habit .eyebrow")) == ["Your private rule"]

@@ -5,7 +5,7 @@ import ../driver { storage_key, store_work, stored_desk, write }
 import ../grammar/kind { Kind }
 import ../grammar/phrase { clause }
 import ../grammar/sentence { Sentence }
-import ../phrasebook/patterns { Day, in_year, on_weekday }
+import ../phrasebook/patterns { Day, Readings, in_year, named, on_weekday, which, who }
 
 with test_tabs
 
@@ -14,6 +14,20 @@ const day = Day { weekday: "Friday", date: "May 14", year: "2027" }
 fn year() -> Sentence { in_year(clause("", "keep"), day, "free").wordings[0] }
 
 fn weekday() -> Sentence { on_weekday(clause("", "come on"), day).wordings[0] }
+
+const readings = Readings { extra: "There is one.", essential: "There are two." }
+
+fn who_detail() -> Sentence {
+  who(clause("our coach", "is here"), "drives", readings).wordings[0]
+}
+
+fn which_detail() -> Sentence {
+  which(clause("our bus", "is here"), "is red", readings).wordings[0]
+}
+
+fn name() -> Sentence {
+  named(clause("our coach", "is here"), "Ana", readings).wordings[0]
+}
 
 // Sets her this sentence next, with her notebook as it is, and checks it as `text` has it.
 fn answer(tab: BrowserTab, sentence: Sentence, text: Str) {
@@ -38,7 +52,8 @@ fn get_right(tab: BrowserTab, sentences: [Sentence]) {
   for sentence in sentences { answer(tab, sentence, sentence.text(:serial_comma)) }
 }
 
-fn expect_card(tab: BrowserTab, caption: Str, marks: Int) {
+fn expect_card(tab: BrowserTab, caption: Str, marks: Int, kinds: [Text]) {
+  expect tab.texts(css(".marks li")) == kinds
   expect tab.texts(css(".habit .eyebrow")) == [caption]
   expect tab.count(css(".meter .filled")) == marks
 }
@@ -47,11 +62,28 @@ test "a habit that she earned at years is broken by years, and not by weekdays" 
   tab = begin()
   leave_bare(tab, [year(), year(), year()])
   expect tab.texts(css(".habit h3")) == ["I write dates without commas."]
-  expect_card(tab, "Your private rule", 3)
+  expect_card(tab, "Your private rule", 3, ["The year in a full date: 3 marks"])
   get_right(tab, [weekday(), weekday(), weekday()])
-  expect_card(tab, "Your private rule", 3)
+  expect_card(tab, "Your private rule", 3, ["The year in a full date: 3 marks"])
   get_right(tab, [year(), year(), year()])
-  expect_card(tab, "A rule you’ve given up", 0)
+  expect_card(tab, "A rule you’ve given up", 0, [])
+}
+
+test "the card of a hunch or a habit names the kinds where it has marks" {
+  tab = begin()
+  leave_bare(tab, [name(), who_detail()])
+  expect_card(tab, "Only a hunch so far", 2, [
+    "An extra name: 1 mark",
+    "An extra detail, with “who”: 1 mark",
+  ])
+  leave_bare(tab, [who_detail(), which_detail()])
+  kinds: List<Text> = [
+    "An extra detail, with “who”: 2 marks",
+    "An extra detail, with “which”: 1 mark",
+  ]
+  expect_card(tab, "Your private rule", 3, kinds)
+  get_right(tab, [name()])
+  expect_card(tab, "Your private rule", 3, kinds)
 }
 
 test "a save whose marks were only counted gives them the kinds of its latest slips" {
@@ -70,7 +102,10 @@ test "a save whose marks were only counted gives them the kinds of its latest sl
   tab.store(:local, storage_key, saved.replace("?", "{at_year}, {at_year}, {at_weekday}"))
   tab.visit("/")
   tab.click("My habits 1")
-  expect_card(tab, "Your private rule", 2)
+  expect_card(tab, "Your private rule", 2, [
+    "The year in a full date: 1 mark",
+    "After the weekday: 1 mark",
+  ])
   expect tab.count(css(".quoted")) == 3
   trail = stored_desk(tab).notebook.trail(:bare_dates)
   expect trail.marks == [Kind { role: :year }, Kind { role: :weekday }]
@@ -78,7 +113,7 @@ test "a save whose marks were only counted gives them the kinds of its latest sl
 
   // Once it has been saved again, its marks no longer go by its slips.
   get_right(tab, [weekday(), weekday()])
-  expect_card(tab, "Your private rule", 1)
+  expect_card(tab, "Your private rule", 1, ["The year in a full date: 1 mark"])
   get_right(tab, [year()])
-  expect_card(tab, "A rule you’ve given up", 0)
+  expect_card(tab, "A rule you’ve given up", 0, [])
 }
