@@ -1,4 +1,5 @@
 // Which screen is showing. It isn't saved, so a visit always begins at the letter.
+import ./grammar/kind { Kind }
 import ./grammar/pair { Contrast }
 import ./state
 
@@ -19,7 +20,7 @@ pub fn go_to(chosen: Screen) {
   Window.focus("task")
 }
 
-pub fn practice(contrast: Contrast) {
-  state.start_round(contrast)
+pub fn practice(contrast: Contrast, marks: [Kind] = []) {
+  state.start_round(contrast, marks)
   go_to(:pairs)
 }

@@ -5,6 +5,7 @@ import storage
 import time { Date }
 import ./drill/desk { Desk }
 import ./drill/round { Place }
+import ./grammar/kind { Kind }
 import ./grammar/pair { Contrast }
 import ./grammar/role { ListStyle }
 import ./grammar/sentence { Gap }
@@ -50,9 +51,9 @@ pub fn next_letter(topic: Topic) {
   change_desk(it => it.next_letter(topic, seed, date))
 }
 
-pub fn start_round(contrast: Contrast) {
+pub fn start_round(contrast: Contrast, marks: [Kind]) {
   (seed, date) = (new_seed(), today())
-  change_desk(it => it.start_round(contrast, seed, date))
+  change_desk(it => it.start_round(contrast, seed, date, marks: marks))
 }
 
 pub fn toggle_in_pair(place: Place, gap: Gap) { change_desk(it => it.toggle_in_pair(place, gap)) }

@@ -1,6 +1,7 @@
 // Everything that the page remembers, and each thing that the writer can do to it.
 import json { Json }
 import time { Date }
+import ../grammar/kind { Kind }
 import ../grammar/pair { Contrast }
 import ../grammar/role { ListStyle }
 import ../grammar/sentence { Gap }
@@ -113,9 +114,9 @@ pub fn Desk.next_letter(edit self, topic: Topic, seed: Int, today: Date) {
 }
 
 // A round of the same kind that was left unfinished is taken up again.
-pub fn Desk.start_round(edit self, contrast: Contrast, seed: Int, today: Date) {
+pub fn Desk.start_round(edit self, contrast: Contrast, seed: Int, today: Date, marks: [Kind] = []) {
   if @round is some(round) and round.contrast == contrast and round.current() is not none { return }
-  @round = Round(contrast, seed, today)
+  @round = Round(contrast, seed, today, marks: marks)
 }
 
 pub fn Desk.toggle_in_pair(edit self, place: Place, gap: Gap) {

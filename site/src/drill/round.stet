@@ -2,6 +2,7 @@
 import json { Json }
 import random
 import time { Date }
+import ../grammar/kind { Kind }
 import ../grammar/marking { Attempt }
 import ../grammar/pair { Contrast, Pair }
 import ../grammar/role { ListStyle }
@@ -58,12 +59,17 @@ pub type Round {
 
 pub Round is Json
 
-// Takes one pair from each topic, so that no two are alike. It uses each pattern before it repeats
-// one, so a round of dates has both a weekday and a year.
-pub fn Round.new(contrast: Contrast, seed: Int, today: Date) -> Round {
+// Takes one pair from each topic, so that no two are alike. It keeps to the kinds of place in
+// `marks` if it can. Otherwise it uses each pattern before it repeats one, so that a round of dates
+// has both a weekday and a year.
+pub fn Round.new(contrast: Contrast, seed: Int, today: Date, marks: [Kind] = []) -> Round {
   var rng = random.new(seed), pairs = List<Twins>()
   for topic in rng.sample(Topic.all, Topic.all.size) {
-    choices = topic.draft(seed, today).pairs().filter(pair => pair.contrast == contrast)
+    var choices = topic.draft(seed, today).pairs().filter(pair => pair.contrast == contrast)
+    if choices.any(pair => pair.has_any_of(marks)) {
+      choices.retain(pair => pair.has_any_of(marks))
+    }
+
     unused = choices.filter(pair => not pairs.any(twins => twins.is_built_like(pair)))
     pair = pick(edit rng, if unused.is_empty() { choices } else { unused })
     pairs.push(Twins(pair, pick(edit rng, Place.all)))

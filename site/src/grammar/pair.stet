@@ -1,7 +1,8 @@
 // Two nearly identical sentences, of which only one needs a comma.
 import json { Json }
+import ./kind { Kind, kind_of }
 import ./role { ListStyle }
-import ./sentence { Decision, Sentence }
+import ./sentence { Sentence }
 
 // What differs between the two sentences of a pair.
 pub table Contrast | title: Str           | question: Str {
@@ -18,15 +19,14 @@ pub table Contrast | title: Str           | question: Str {
 
 pub Contrast is Json
 
-// The kind of pair that has a decision like this one, if any does.
-pub fn contrast_at(sentence: Sentence, decision: Decision) -> Contrast? {
-  if not sentence.has_gap(decision.gap) { return none }
-  match decision.role {
+// The kind of pair that has this kind of place, if any does.
+pub fn contrast_at(kind: Kind) -> Contrast? {
+  match kind.role {
     :joined_clauses | :shared_subject => :subjects
     :opening_clause | :closing_clause => :clause_order
     :before_that => :reports
     :long_subject => :long_openings
-    :extra_detail | :essential_detail if sentence.word_after(decision.gap) == "who" => :people
+    :extra_detail | :essential_detail if kind.is_who => :people
     :extra_detail | :essential_detail => :things
     :extra_name | :essential_name => :names
     :before_list | :list_items | :last_item | :two_things => :lists
@@ -50,4 +50,10 @@ pub fn Pair.new(contrast: Contrast, take with_comma: Sentence, take without: Sen
   }
 
   Pair { contrast, with_comma, without }
+}
+
+pub fn Pair.has_any_of(self, kinds: [Kind]) -> Bool {
+  [@with_comma, @without].any(
+    sentence => sentence.decisions().any(decision => kinds.has(kind_of(sentence, decision)))
+  )
 }

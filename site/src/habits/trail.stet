@@ -154,8 +154,12 @@ pub fn Trail.standing(self) -> Standing {
   if @slip_count == 0 and @resisted_count == 0 { :untested } else { :clear }
 }
 
-// Pairs about a place where she doesn't slip would break the habit without teaching her anything.
+// Pairs about a place where she doesn't slip would teach her nothing, and clear no mark.
 pub fn Trail.pairs_to_offer(self, habit: Habit) -> Contrast {
-  wanted = @latest_slips.filter_map(slip => contrast_at(slip.attempt.sentence, slip.decision))
+  claim if @marks.any(mark => contrast_at(mark) is not none) {
+    @marks.any(mark => contrast_at(mark) == result)
+  }
+
+  wanted = @marks.filter_map(contrast_at)
   if wanted.has(habit.contrast) { habit.contrast } else { wanted.last() else habit.contrast }
 }

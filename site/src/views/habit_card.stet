@@ -1,6 +1,7 @@
 // One of the writer's private rules, with the evidence for it.
 import icons { Icon }
 import ../grammar/kind { Kind }
+import ../grammar/pair { contrast_at }
 import ../grammar/role { ListStyle }
 import ../habits/habit { Habit }
 import ../habits/trail { Standing, Trail, full_strength }
@@ -37,7 +38,7 @@ pub view HabitCard(
     <footer>
       <p class="better"><b>"A better rule: "</b>{habit.better_rule(style)}</p>
       if offers_pairs and standing != :broken {
-        <button on.click={navigation.practice(trail.pairs_to_offer(habit))}>
+        <button on.click={navigation.practice(trail.pairs_to_offer(habit), marks: trail.marks)}>
           "Try three pairs"
         </button>
       }
@@ -56,7 +57,11 @@ view Marks(marks: [Kind]) {
     for at, kind in marks key at {
       if marks.find(kind) != at { continue }
       count = marks.count(mark => mark == kind)
-      <li>"{kind.label()}: "<b>{count.with_noun("mark", "marks")}</b></li>
+      <li>
+        "{kind.label()}: "
+        <b>{count.with_noun("mark", "marks")}</b>
+        if contrast_at(kind) is none { " (comes up only in letters)" }
+      </li>
     }
   </ul>
 }

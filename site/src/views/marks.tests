@@ -1,11 +1,11 @@
 // A habit's marks, as the writer earns them and reads them on its card.
 import json
 import test_tabs { BrowserTab, css }
-import ../driver { storage_key, store_work, stored_desk, write }
+import ../driver { answer_pair_well, move_on, storage_key, store_work, stored_desk, write }
 import ../grammar/kind { Kind }
 import ../grammar/phrase { clause }
 import ../grammar/sentence { Sentence }
-import ../phrasebook/patterns { Day, Readings, in_year, named, on_weekday, which, who }
+import ../phrasebook/patterns { Day, Readings, however, in_year, named, on_weekday, which, who }
 
 with test_tabs
 
@@ -84,6 +84,42 @@ test "the card of a hunch or a habit names the kinds where it has marks" {
   expect_card(tab, "Your private rule", 3, kinds)
   get_right(tab, [name()])
   expect_card(tab, "Your private rule", 3, kinds)
+}
+
+fn try_three_pairs(tab: BrowserTab, title: Str) {
+  tab.click("Try three pairs")
+  expect tab.texts(css("#task")) == ["{title} · Pair 1 of 3"]
+}
+
+fn finish_round_well(tab: BrowserTab) {
+  for _ in 0..3 {
+    answer_pair_well(tab)
+    move_on(tab)
+  }
+}
+
+test "her pairs move on to the kind that still has a mark" {
+  tab = begin()
+  leave_bare(tab, [who_detail(), who_detail(), name()])
+  expect tab.texts(css(".habit h3")) == ["I never set off a detail or a name."]
+  try_three_pairs(tab, "Clauses with “who”")
+  finish_round_well(tab)
+  expect_card(tab, "Your private rule", 1, ["An extra name: 1 mark"])
+  tab.click("My habits 1")
+  try_three_pairs(tab, "Names")
+  answer_pair_well(tab)
+  tab.click("My habits")
+  expect_card(tab, "A rule you’ve given up", 0, [])
+}
+
+test "a kind that has no pairs is passed over, and the card says where to meet it" {
+  tab = begin()
+  answer(tab, year(), "Keep May 14, 2027 free.")
+  interrupted = however(clause("toys", "stay home")).wordings[1]
+  for _ in 0..2 { answer(tab, interrupted, "Toys, however stay home.") }
+  try_three_pairs(tab, "Dates")
+  finish_round_well(tab)
+  expect_card(tab, "Your private rule", 2, ["An interruption: 2 marks (comes up only in letters)"])
 }
 
 test "a save whose marks were only counted gives them the kinds of its latest slips" {

@@ -70,7 +70,10 @@ test "the pairs that she's offered have the kind of place where she slipped" wit
   tab.click("My habits 1")
   tab.click("Try three pairs")
   round = stored_desk(tab).round else panic("no round was started")
-  expect spots_in(sentences_of(round)).has(mistake.spot)
+  for twins in round.pairs {
+    expect spots_in([twins.top.sentence, twins.bottom.sentence]).has(mistake.spot)
+  }
+
   expect suggested == [round.contrast.title]
 
   // The round's last screen says where the habit now stands.
@@ -80,9 +83,10 @@ test "the pairs that she's offered have the kind of place where she slipped" wit
   }
 
   expect tab.texts(css(".habit h3")) == [mistake.habit.rule]
+  expect tab.texts(css(".habit .eyebrow")) == ["A rule you’ve given up"]
 }
 
-test "every round has each kind of place that its pairs can have" {
+test "every round from the menu has each kind of place that its pairs can have" {
   contrast = Contrast.all[each(0..Contrast.all.size)]
   wanted = spots_in(paired_sentences(contrast)).filter(spot => not spot.role.is_routine())
   for seed in 0..20 {
