@@ -5,7 +5,9 @@ import ../driver { answer_pair_well, move_on, storage_key, store_work, stored_de
 import ../grammar/kind { Kind }
 import ../grammar/phrase { clause }
 import ../grammar/sentence { Sentence }
-import ../phrasebook/patterns { Day, Readings, however, in_year, named, on_weekday, which, who }
+import ../phrasebook/patterns {
+  Day, Readings, however, in_year, list, named, on_weekday, two_actions, which, who,
+}
 
 with test_tabs
 
@@ -152,4 +154,27 @@ test "a save whose marks were only counted gives them the kinds of its latest sl
   expect_card(tab, "Your private rule", 1, ["The year in a full date: 1 mark"])
   get_right(tab, [year()])
   expect_card(tab, "A rule you’ve given up", 0, [])
+}
+
+test "a comma between two things gets a better rule about two things, while it has that mark" {
+  tab = begin()
+  things = list(clause("she", "has"), ["a fever", "a rash", "a bad cough"]).wordings[1]
+  for _ in 0..3 { answer(tab, things, "She has a fever, and a bad cough.") }
+  expect tab.texts(css(".habit h3")) == ["I put a comma before every “and.”"]
+  expect tab.has_text(css(".better"), "Just two things joined by “and” take no comma.")
+
+  actions = two_actions(clause("we", "sing"), clause("we", "dance")).wordings[1]
+  try_three_pairs(tab, "Lists")
+  answer(tab, actions, "We sing, and dance.")
+  expect tab.has_text(css(".better"), "two things") and tab.has_text(css(".better"), "a subject")
+  get_right(tab, [things, things])
+  expect not tab.has_text(css(".better"), "two things")
+}
+
+test "a writer who uses the serial comma isn't told that she never puts one before “and”" {
+  tab = begin()
+  get_right(tab, [list(clause("", "pack"), ["hats", "coats", "boots"]).wordings[0]])
+  line = two_actions(clause("the bus", "will leave at nine"), clause("it", "will be back by two"))
+  leave_bare(tab, List.filled(3, line.wordings[0]))
+  expect tab.texts(css(".habit h3")) == ["Lists aside, I never put a comma before “and.”"]
 }
