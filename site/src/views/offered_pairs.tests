@@ -6,6 +6,7 @@ import ../drill/writers { Spot, spot_of }
 import ../driver { answer_pair_well, move_on, store_work, stored_desk }
 import ../grammar/marking { Attempt }
 import ../grammar/pair { Contrast }
+import ../grammar/role { Role }
 import ../grammar/sentence { Sentence }
 import ../habits/habit { Habit }
 import ../habits/notebook { Notebook }
@@ -84,6 +85,46 @@ test "the pairs that she's offered have the kind of place where she slipped" wit
 
   expect tab.texts(css(".habit h3")) == [mistake.habit.rule]
   expect tab.texts(css(".habit .eyebrow")) == ["A rule you’ve given up"]
+}
+
+// What a better rule has to say, if it's to mend a slip at this kind of place.
+table advice(habit: Habit, role: Role) -> Str? {
+  :unclosed_pair     | _                                  => "close it"
+  :comma_before_that | _                                  => "no comma goes before it"
+  _                  | :joined_clauses or :shared_subject => "a subject of its own"
+  _                  | :two_things                        => "two things"
+  _                  | :opening_clause                    => "when it comes first"
+  _                  | :closing_clause                    => "when it comes last"
+  _                  | :long_subject                      => "However long the subject"
+  _                  | :extra_detail or :extra_name       => "Set off what’s extra"
+  _                  | :essential_detail                  => "leave the commas out"
+  _                  | :essential_name                    => "Set off a name only"
+  _                  | :last_item                         => "Your office writes"
+  _                  | :before_list                       => "never before the first"
+  _                  | :weekday                           => "follows the weekday"
+  _                  | :year                              => "around the year"
+  _                  | _                                  => none
+}
+
+test "a card speaks to her mistake, and doesn't deny a comma that she does write" with test_tabs {
+  set_time_limit(120s)
+  all = mistakes()
+  mistake = all[each(0..all.size)]
+  tab = open_after_three(mistake)
+  tab.click("My habits 1")
+  words = advice(mistake.habit, mistake.spot.role) else panic("this mistake needs a row of advice")
+  expect tab.has_text(css(".better"), words)
+
+  // She can have this habit and still put in every comma that it has nothing to say about.
+  heading = tab.texts(css(".habit h3"))[0]
+  for sentence in Contrast.all.flat_map(paired_sentences) {
+    for gap in sentence.required_commas(:serial_comma) {
+      decision = sentence.decision_at(gap)
+      if mistake.habit.is_trap(sentence, decision, :serial_comma) { continue }
+      if decision.role == :last_item and heading.starts_with("Lists aside") { continue }
+      expect not heading.contains("never put a comma before “{sentence.word_after(gap)}.”")
+    }
+  }
 }
 
 test "every round from the menu has each kind of place that its pairs can have" {
