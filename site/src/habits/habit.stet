@@ -11,7 +11,7 @@ import ../grammar/sentence { Decision, Sentence }
 // somewhere else is offered another kind, by Trail.pairs_to_offer.
 pub table Habit       | contrast: Contrast | rule: Str {
   comma_before_and    | :subjects          | "I put a comma before every “and.”"
-  no_comma_before_and | :subjects          | "I never put a comma before “and.”"
+  no_comma_before_and | :subjects          | "Lists aside, I never put a comma before “and.”"
   comma_before_if     | :clause_order      | "I put a comma before words like “if” and “when.”"
   bare_opening        | :clause_order      | "I run straight on after an opening clause."
   comma_before_that   | :reports           | "I put a comma before “that.”"
@@ -27,10 +27,13 @@ pub table Habit       | contrast: Contrast | rule: Str {
 
 pub Habit is Json
 
-pub fn Habit.better_rule(self, style: ListStyle) -> Text {
+pub fn Habit.better_rule(self, marks: [Kind], style: ListStyle) -> Text {
+  about_clauses =
+    "Lists aside, “and” needs a comma only when what follows has a subject of its own."
   match self {
-    :comma_before_and | :no_comma_before_and =>
-      "Lists aside, “and” needs a comma only when what follows has a subject of its own."
+    :comma_before_and if marks.has(Kind { role: :two_things }) =>
+      "Just two things joined by “and” take no comma. {about_clauses}"
+    :comma_before_and | :no_comma_before_and => about_clauses
     :comma_before_if | :bare_opening => "A clause with “if” or “when” takes a comma when it comes first, and seldom when it comes last."
     :comma_before_that => "“That” ties two parts together, so no comma goes before it."
     :comma_for_breath => "However long the subject is, no comma comes between it and its verb."

@@ -94,6 +94,6 @@ table key_words(habit: Habit) -> (Str, Str) {
 test "each habit is told in its own words" {
   for habit in Habit.all {
     (rule, better) = key_words(habit)
-    expect habit.rule.contains(rule) and habit.better_rule(:serial_comma).contains(better)
+    expect habit.rule.contains(rule) and habit.better_rule([], :serial_comma).contains(better)
   }
 }

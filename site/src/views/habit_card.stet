@@ -36,7 +36,7 @@ pub view HabitCard(
       </ul>
     }
     <footer>
-      <p class="better"><b>"A better rule: "</b>{habit.better_rule(style)}</p>
+      <p class="better"><b>"A better rule: "</b>{habit.better_rule(trail.marks, style)}</p>
       if offers_pairs and standing != :broken {
         <button on.click={navigation.practice(trail.pairs_to_offer(habit), marks: trail.marks)}>
           "Try three pairs"
