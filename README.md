@@ -44,7 +44,7 @@ holds the letter, the round and the notebook. They stop in three places.
 | The office's list style applies throughout | The style settles the last comma of a list and nothing else. The desk records and scores each sentence and pair in the style that it was checked in, and puts away any that's been checked when the style changes. That change forgets your record for the ends of lists and no other | That every screen is given the office's style, and that the page's own words follow it. Each screen that has a list is read back in both styles |
 | Paired commas are one decision | The gaps on both sides of a phrase that's set off are the same decision. No gap is ruled on twice, and each scored decision is worth one point | Which phrases are set off, and that a pair is drawn with one note |
 | The meaning is given when it matters | A sentence with an extra or essential detail or name can't be built without a meaning. The wording with commas gets the reading that the phrasebook calls extra, and the other gets the essential one | That the meaning is shown wherever the sentence is, and that it fits. That test goes by key words: "all of" or "only one" must go with commas, "some" or "two" with none, and the meaning must name the subject |
-| Only one of a pair needs the mark | In either style, one sentence needs a comma and the other needs none. A pair counts as right just when both sentences are | That the two differ by only a few words, and that each pair that a card starts has a kind of place where the habit has a mark |
+| Only one of a pair needs the mark | In either style, one sentence needs a comma and the other needs none. A pair counts as right just when both sentences are | That the two differ by only a few words, and that each pair that a card starts has a kind of place where the habit has a mark, if any such kind has pairs |
 | Each answer counts once | Checking a sentence or a pair enters it in the notebook once, with every ruling and what it shows of each habit. Checking again changes nothing, and no other step at the desk adds to the notebook | That this holds across a reload and in two tabs |
 | A habit takes evidence | Nothing counts as your rule, or as one that you've given up, on fewer than three slips. A slip is a real mistake at a place that the habit gets wrong, and a mistake that's just what a habit predicts always counts as one. A sentence that's punctuated well never adds a slip or strengthens a habit | What each habit predicts, and the choice of sentences to test a hunch. For each of the thirteen, an imaginary writer who has it is found out within ten letters, on the seeds that the test tries |
 | A habit is broken only where you slipped | Marks come and go just as the choices below say. Only a right answer at the kind of its last mark breaks a habit. If you've always slipped at one kind of place, and nowhere else, that rule never counts as given up | Which kind a place is, and the kinds that an older save's marks get. On the seeds that the test tries, such a writer is found out at each habit and kind, and letters alone clear her marks once she stops |

@@ -46,7 +46,7 @@ pub fn Desk.must_ask_before(self, style: ListStyle) -> Bool {
 
 // Does nothing if she has to be asked first.
 pub fn Desk.set_style(edit self, style: ListStyle) {
-  claim if style == old @style or (old self).must_ask_before(style) {
+  claim if style == old @style or (old self).notebook.has_list_endings() {
     identical(self, old self)
   } else {
     @is_restyled_from(old self, style)
