@@ -4,7 +4,7 @@ A comma drill for someone who writes a school's letters. It builds each sentence
 phrases, so it knows the role of every gap. That lets it explain every comma and work out the
 private rule behind your mistakes.
 
-Pick the way your office writes a list, and then use the four screens.
+Pick the way your office writes a list, and then use the five screens.
 
 - **Letter.** Tap the gaps that need commas and press Check. Six sentences make a letter about a
   trip, an absence or a meeting. Tap any comma in the finished letter to see why it's there.
@@ -14,6 +14,9 @@ Pick the way your office writes a list, and then use the four screens.
   'and,'" and quotes the sentences that gave yours away. Each card names the kinds of place where
   you still have to go against the rule.
 - **Office style.** Change the list style, read every rule beside your record, or start over.
+- **Proofread.** A teacher's draft of a whole letter has its commas in already, and up to four
+  errors. Put commas in, take them out or leave them alone, and check it once. You get what you
+  caught, missed and added, the fair copy and your latest ten results.
 
 From the keyboard, Tab reaches the sentence, the arrows move between its gaps, and Space or the
 comma key puts a comma in. Your work is kept in the browser, and nothing is sent anywhere.
@@ -57,6 +60,27 @@ have just one sentence that needs commas, or a habit has too few slips behind it
 the work couldn't be read, and offers to start afresh. A copy stays in the browser until you start
 over. The build refuses code that makes a request, or has a link or a picture that loads from an
 address, by a limit in package.stet. That doesn't cover the style sheets.
+
+## Proofreading
+
+- A draft has six sentences, and at least two need commas of two kinds. A list is one kind. The date
+  line, the greeting and the closing are right, and can't be changed.
+- It has from zero to four errors, and one draft in eight has none. An error is a needed comma or
+  pair left out, half a pair, or a comma or pair that one of the habits would wrongly put in. Nothing
+  shows how many there are, or where, until you check.
+- If a habit or a hunch has marks, a draft with errors has one that it would make, at a kind of place
+  where it has a mark.
+- *Caught* was wrong and is now right, *missed* was wrong and still is, and *added* was right and is
+  now wrong. So caught and missed add up to the draft's errors, and the letter is right just when
+  none is missed or added.
+- A place that you changed goes in your record as it would on the Letter screen, and a pair is
+  changed if either gap is. A gap that you change back is unchanged.
+- A place that you left as the draft had it never gives a habit a mark or takes one away. If it's an
+  error it counts as wrong in "Where commas go," and otherwise it counts for nothing.
+- A change of list style leaves an unchecked draft with the same errors, and undoes your changes at
+  the ends of its lists and no others. It puts a checked draft away. Past results stand.
+- Proofreading leaves the letter and the round as they were. Starting over clears the draft and the
+  results too.
 
 ## Choices that the brief left open
 
