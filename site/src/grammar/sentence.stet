@@ -135,6 +135,14 @@ pub fn Sentence.opened_by(self, opening: Phrase) -> Sentence {
   Sentence([opening] + @phrases, meaning: @meaning)
 }
 
+// The same sentence, carried on by one more phrase.
+pub fn Sentence.followed_by(self, ending: Phrase) -> Sentence {
+  require not ending.tag.is_inset()
+  claim result.meaning == @meaning
+
+  Sentence(@phrases + [ending], meaning: @meaning)
+}
+
 pub fn Sentence.is_built_like(self, other: Sentence) -> Bool {
   @phrases.map(phrase => phrase.tag) == other.phrases.map(phrase => phrase.tag)
 }
@@ -212,6 +220,11 @@ pub proof fn needs_comma_at_some_gap(sentence: Sentence, style: ListStyle) {
     == any gap in sentence.gaps() { sentence.role_at(gap).need(style) == :required }
 
   prove every at in 1..sentence.phrases.size { sentence.gaps().has(Gap { phrase: at, word: 0 }) }
+}
+
+// All the commas of a list are of one kind, so the office's style makes no difference.
+pub fn Sentence.needs_two_kinds(self) -> Bool {
+  Set.of(@required_commas(:no_serial_comma).map(gap => @role_at(gap))).size >= 2
 }
 
 // The sentence with just the commas that it needs.

@@ -21,17 +21,19 @@ const families: List<Family> = [
 pub fn absence_letter(edit rng: Rng, today: Date) -> Draft {
   family = pick(edit rng, families)
   staff = shuffled_staff(edit rng)
+  day = school_day(edit rng, today, -1)
   Draft {
     heading: "A recent absence",
     greeting: "Dear {family.parent}",
     points: [
-      record(family, school_day(edit rng, today, -1)),
+      record(family, day),
       request(),
       missed_work(family.child, staff[0], staff[1].name),
       illness(),
       next_time(family.child, staff[3].name),
       farewell(family, staff[2].name),
     ],
+    longer_lines: longer_lines(family, staff, day),
   }
 }
 
@@ -204,5 +206,62 @@ fn farewell(family: Family, nurse: Str) -> List<Line> {
       one_or_several("nurse"),
     ),
     too(clause("you", "are welcome to call with questions")),
+  ]
+}
+
+fn longer_lines(family: Family, staff: [Person], day: Day) -> List<List<Line>> {
+  child = family.child
+  [
+    [
+      named(clause("your {family.relation}", "was absent on"), child, Readings {
+        extra: "{family.parent} has only one {family.relation}.",
+        essential: "{family.parent} has two {family.relation}s, and you mean this one.",
+      }).ending_on(day),
+      in_year(clause("our records", "list"), day, "as a day of absence for {child}")
+        .after_clause("as", clause("you", "may already know")),
+    ],
+    [
+      list(clause("we", "need a note with"), ["the date", "the reason", "your signature"])
+        .after_clause("before", clause("we", "can excuse the absence")),
+      which(
+        clause("the absence form", "must be signed by a parent"),
+        "is stapled to this letter",
+        Readings {
+          extra: "There is only one absence form. You mention the staple in passing.",
+          essential: "The family has two absence forms, and only the stapled one needs signing.",
+        },
+      ).joined_to("and", clause("it", "is due back by the end of the week")),
+    ],
+    [
+      named(
+        clause("our reading tutor", "can help after school"),
+        staff[1].name,
+        one_or_several("reading tutor"),
+      ).after_clause("if", clause(child, "has trouble catching up")),
+      list(clause("the missed work", "includes"), ["a spelling quiz", "a map", "a book report"])
+        .joined_to("but", clause(child, "can have another week to finish it")),
+    ],
+    [
+      list(clause("", "please watch for"), ["a fever", "a rash", "a bad cough"])
+        .after_clause("when", clause("a child", "seems unusually tired")),
+    ],
+    [
+      named(
+        clause("our attendance officer", "will ask for"),
+        staff[3].name,
+        one_or_several("attendance officer"),
+      )
+        .ending_with(["a name", "a grade", "a reason"])
+        .after_clause("when", clause("you", "report an absence")),
+    ],
+    [
+      named(
+        clause("our nurse", "will be happy to talk with you"),
+        staff[2].name,
+        one_or_several("nurse"),
+      ).after_clause("if", clause("you", "have any concerns about {child}’s health")),
+      thanks(family.parent, "for your help")
+        .joined_to("and", clause("we", "are glad to have {child} back")),
+    ],
   ]
 }

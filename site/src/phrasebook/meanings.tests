@@ -48,3 +48,22 @@ test "a meaning is about its own sentence's subject" {
     expect (sentence.meaning else "").contains(stem)
   }
 }
+
+test "in a longer sentence too, the meaning is about the subject and settles the inset's commas" {
+  sentences = Topic.all[each(0..Topic.all.size)].draft(
+    each(0..12),
+    Date.from_day_number(20_000),
+  ).longer_lines
+    .flat_map(point => point)
+    .flat_map(line => line.wordings)
+    .filter(sentence => sentence.meaning is not none)
+  expect sentences.size >= 8
+  for sentence in sentences {
+    meaning = sentence.meaning else ""
+    at = sentence.phrases.find_where(phrase => phrase.tag == :subject) else panic("no subject")
+    expect meaning.contains((sentence.phrases[at].words.last() else "").first_bytes(4))
+    inset = sentence.phrases[at + 1].text()
+    expect sentence.text(:serial_comma)
+      .contains(if calls_for_commas(meaning) { ", {inset}, " } else { " {inset} " })
+  }
+}

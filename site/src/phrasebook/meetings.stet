@@ -2,7 +2,7 @@
 import random { Rng }
 import time { Date }
 import ../grammar/phrase { clause, phrase }
-import ./draft { Draft, one_or_several, pick, school_day, shuffled_staff }
+import ./draft { Draft, Person, one_or_several, pick, school_day, shuffled_staff }
 import ./patterns {
   Day, Line, Readings, because, briefly, condition, favor, however, in_year, joined, list, named,
   on_weekday, report, scene, thanks, too, two_actions, which, who,
@@ -20,17 +20,20 @@ const meetings: List<Meeting> = [
 pub fn meeting_letter(edit rng: Rng, today: Date) -> Draft {
   meeting = pick(edit rng, meetings)
   staff = shuffled_staff(edit rng)
+  day = school_day(edit rng, today, 3)
+  room = pick(edit rng, ["the library", "the cafeteria", "the main hall"])
   Draft {
     heading: "An invitation to {meeting.name}",
     greeting: "Dear Families",
     points: [
-      invitation(meeting.name, staff[0].name, school_day(edit rng, today, 3)),
-      arrival(pick(edit rng, ["the library", "the cafeteria", "the main hall"])),
+      invitation(meeting.name, staff[0].name, day),
+      arrival(room),
       agenda(meeting.agenda, staff[2].name),
       child_care(staff[1].name),
       reply(),
       farewell(),
     ],
+    longer_lines: longer_lines(meeting, staff, day, room),
   }
 }
 
@@ -192,5 +195,63 @@ fn farewell() -> List<Line> {
       "your questions with us before the meeting",
       "will help us plan a useful evening",
     ),
+  ]
+}
+
+fn longer_lines(meeting: Meeting, staff: [Person], day: Day, room: Str) -> List<List<Line>> {
+  [
+    [
+      named(
+        clause("our counselor", "will host {meeting.name} on"),
+        staff[0].name,
+        one_or_several("counselor"),
+      ).ending_on(day),
+      in_year(clause("we", "have reserved the evening of"), day, "for {meeting.name}")
+        .joined_to("and", clause("every family", "is warmly invited")),
+    ],
+    [
+      who(
+        clause("our student guides", "will show you the way to {room}"),
+        "will be wearing green badges",
+        Readings {
+          extra: "All of the guides have green badges, and any of them can help.",
+          essential: "Only some of the guides have green badges, and they are the ones to ask.",
+        },
+      ).after_clause("when", clause("you", "arrive at the school")),
+      which(clause("the side door", "will be unlocked at six"), "faces the parking lot", Readings {
+        extra: "The school has only one side door. You mention where it is in passing.",
+        essential: "The school has two side doors, and only this one will be unlocked.",
+      }).joined_to("and", clause("the meeting", "will begin at 6:30")),
+    ],
+    [
+      named(
+        clause("our assistant principal", "will talk about"),
+        staff[3].name,
+        one_or_several("assistant principal"),
+      ).ending_with(meeting.agenda),
+      list(clause("the teachers", "will talk about"), meeting.agenda)
+        .joined_to("but", clause("there", "will be plenty of time for questions")),
+    ],
+    [
+      named(
+        clause("our librarian", "will read to any younger children"),
+        staff[1].name,
+        one_or_several("librarian"),
+      ).after_clause("if", clause("you", "let us know a week ahead")),
+      list(clause("younger children", "can enjoy"), ["puzzles", "crafts", "board games"])
+        .after_clause("while", clause("the adults", "are talking")),
+    ],
+    [
+      which(clause("the reply slip", "asks for"), "is printed on blue paper", Readings {
+        extra: "There is only one reply slip. Its color is just a reminder.",
+        essential: "Families have two reply slips, and you mean the blue one.",
+      }).ending_with(["your name", "your phone number", "the size of your group"]),
+    ],
+    [
+      thanks("families", "for making time for us")
+        .joined_to("and", clause("we", "hope to see you there")),
+      list(clause("we", "will send home"), ["the slides", "the handouts", "our notes"])
+        .after_clause("if", clause("you", "are unable to attend")),
+    ],
   ]
 }

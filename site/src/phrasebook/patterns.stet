@@ -197,6 +197,34 @@ pub fn thanks(addressee: Str, rest: Str) -> Line {
   ]))
 }
 
+// These add a second kind of comma to a line. That would blur a pair, so what they give has none.
+
+// If you ask, our coach, Mr. Osei, will lead the trip.
+pub fn Line.after_clause(self, link: Str, opening: Clause) -> Line {
+  Line { wordings: @opened_by(opening.tagged(:opening_clause, link: link)).wordings }
+}
+
+// Please pack hats, coats, and boots, but leave any toys at home.
+pub fn Line.joined_to(self, link: Str, second: Clause) -> Line {
+  @followed_by(second.tagged(:second_clause, link: link))
+}
+
+// Our coach, Mr. Osei, will lead the trip on Friday, May 14.
+pub fn Line.ending_on(self, day: Day) -> Line {
+  @followed_by(phrase(:weekday, day.weekday)).followed_by(phrase(:date, day.date))
+}
+
+// Our coach, Mr. Osei, will bring hats, coats, and boots.
+pub fn Line.ending_with(self, items: [Text; 3]) -> Line {
+  @followed_by(phrase(:first_item, items[0]))
+    .followed_by(phrase(:middle_item, items[1]))
+    .followed_by(phrase(:last_item, items[2], link: "and"))
+}
+
+fn Line.followed_by(self, ending: Phrase) -> Line {
+  Line { wordings: @wordings.map(sentence => sentence.followed_by(ending)) }
+}
+
 // The comma is optional in each of the rest.
 
 // After lunch, we will feed the goats.

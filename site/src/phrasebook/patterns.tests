@@ -66,3 +66,31 @@ test "an opening is added to the wordings, and not to the pair" {
     == ["If it rains, pack hats, coats, and boots.", "If it rains, pack hats and boots."]
   expect line.pair.map(pair => pair.without.text(:serial_comma)) == "Pack hats and boots."
 }
+
+test "a line can be given a second kind of comma" {
+  coach = named(clause("our coach", "will bring"), "Ana", readings)
+  kit = list(clause("", "pack"), ["hats", "coats", "boots"])
+  longer = [
+    coach.ending_with(["hats", "coats", "boots"]),
+    named(clause("our coach", "comes on"), "Ana", readings).ending_on(day),
+    kit.after_clause("if", clause("it", "rains")),
+    kit.joined_to("but", clause("we", "have gloves")),
+  ]
+  expect longer.flat_map(texts) == [
+    "Our coach, Ana, will bring hats, coats, and boots.",
+    "Our coach Ana will bring hats, coats, and boots.",
+    "Our coach, Ana, comes on Friday, May 14.",
+    "Our coach Ana comes on Friday, May 14.",
+    "If it rains, pack hats, coats, and boots.",
+    "If it rains, pack hats and boots.",
+    "Pack hats, coats, and boots, but we have gloves.",
+    "Pack hats and boots, but we have gloves.",
+  ]
+  for line in longer {
+    expect line.wordings.map(sentence => sentence.needs_two_kinds()) == [true, false]
+    expect line.pair is none
+  }
+
+  // An optional comma isn't needed.
+  expect not kit.opened_by(phrase(:opening_phrase, "today")).wordings[0].needs_two_kinds()
+}

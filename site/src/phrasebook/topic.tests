@@ -16,7 +16,13 @@ fn lines(topic: Topic, seed: Int) -> List<Line> {
 }
 
 fn sentences(topic: Topic, seed: Int) -> List<Sentence> {
-  lines(topic, seed).flat_map(line => line.wordings)
+  topic.draft(seed, friday()).sentences_to_proofread().flat_map(point => point)
+}
+
+test "each topic has eight sentences or more that need two kinds of comma, and some for each point" {
+  points = Topic.all[each(0..Topic.all.size)].draft(0, friday()).sentences_to_proofread()
+  counts = points.map(point => point.count(sentence => sentence.needs_two_kinds()))
+  expect counts.sum() >= 8 and counts.all(count => count >= 1)
 }
 
 // A comma could be argued for beside any of these, so none may hide in a gap that's called routine.
@@ -58,8 +64,9 @@ test "no sentence tests a habit in two places" {
 test "a comma between clauses is required only if both are long" {
   for sentence in sentences(Topic.all[each(0..Topic.all.size)], each(0..12)) {
     sizes = sentence.phrases.map(phrase => phrase.words.size - phrase.link_size)
-    if sentence.phrases.any(phrase => phrase.tag == :second_clause) {
-      expect sizes.all(size => size >= 5)
+    if sentence.phrases.find_where(phrase => phrase.tag == :second_clause) is some(join) {
+      start = if sentence.phrases[0].tag is :opening_clause | :opening_phrase { 1 } else { 0 }
+      expect sizes[start..join].sum() >= 5 and sizes[join..].sum() >= 5
     }
 
     if sentence.phrases.any(phrase => phrase.tag == :short_clause) {

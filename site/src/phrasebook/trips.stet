@@ -2,7 +2,7 @@
 import random { Rng }
 import time { Date }
 import ../grammar/phrase { clause, phrase }
-import ./draft { Draft, one_or_several, pick, school_day, shuffled_staff }
+import ./draft { Draft, Person, one_or_several, pick, school_day, shuffled_staff }
 import ./patterns {
   Day, Line, Readings, because, briefly, condition, favor, however, in_year, joined, list, named,
   on_weekday, report, scene, thanks, too, two_actions, which, who,
@@ -45,17 +45,21 @@ pub fn trip_letter(edit rng: Rng, today: Date) -> Draft {
   outing = pick(edit rng, outings)
   pupils = "our {pick(edit rng, ["second", "third", "fourth", "fifth"])} graders"
   staff = shuffled_staff(edit rng)
+  day = school_day(edit rng, today, 3)
+  time = pick(edit rng, ["8:30", "8:45", "9:15"])
+  clothing = pick(edit rng, ["a raincoat", "a sweater", "a hat"])
   Draft {
     heading: "Field trip to {outing.place}",
     greeting: "Dear Families",
     points: [
-      announcement(outing, pupils, staff[0].name, school_day(edit rng, today, 3)),
+      announcement(outing, pupils, staff[0].name, day),
       program(outing, staff[1].name),
-      travel(pick(edit rng, ["8:30", "8:45", "9:15"])),
-      packing(pick(edit rng, ["a raincoat", "a sweater", "a hat"])),
+      travel(time),
+      packing(clothing),
       conditions(),
       farewell(staff[2].name),
     ],
+    longer_lines: longer_lines(outing, pupils, staff, day, time, clothing),
   }
 }
 
@@ -203,5 +207,66 @@ fn farewell(contact: Str) -> List<Line> {
       contact,
       one_or_several("assistant principal"),
     ),
+  ]
+}
+
+fn longer_lines(
+  outing: Outing,
+  pupils: Str,
+  staff: [Person],
+  day: Day,
+  time: Str,
+  clothing: Str,
+) -> List<List<Line>> {
+  [
+    [
+      named(
+        clause("our science teacher", "will lead a trip to {outing.place} on"),
+        staff[0].name,
+        one_or_several("science teacher"),
+      ).ending_on(day),
+      in_year(clause("we", "have set aside"), day, "for a trip to {outing.place}")
+        .after_clause("since", clause(pupils, "have been studying {outing.unit}")),
+    ],
+    [
+      list(clause("the children", "can expect to see"), outing.sights)
+        .joined_to("so", clause("they", "may want to bring a camera")),
+      named(
+        clause("our art teacher", "will help the children sketch"),
+        staff[1].name,
+        one_or_several("art teacher"),
+      ).ending_with(outing.sights),
+    ],
+    [
+      which(clause("the bus", "will leave at {time}"), "has a wheelchair lift", Readings {
+        extra: "There is only one bus. You mention the lift in passing.",
+        essential: "There are two buses, and you mean the one with the lift.",
+      }).joined_to("so", clause("your child", "must be at school on time")),
+      who(clause("our drivers", "will take the scenic route"), "know the area well", Readings {
+        extra: "All of the drivers know the area, and all of them will go that way.",
+        essential: "Some of the drivers know the area, and only they will go that way.",
+      }).after_clause("if", clause("the weather", "is good")),
+    ],
+    [
+      list(clause("your child", "will need"), ["a lunch", "a water bottle", clothing])
+        .joined_to("but", clause("there", "is no need to send money")),
+    ],
+    [
+      which(clause("the permission slip", "must be signed"), "came home on yellow paper", Readings {
+        extra: "There is only one permission slip. Its color is just a reminder.",
+        essential: "Families have two permission slips, and you mean the yellow one.",
+      }).after_clause("before", clause("your child", "can board the bus")),
+      list(clause("the permission slip", "needs"), ["a signature", "a date", "a phone number"])
+        .joined_to("but", clause("it", "takes only a minute to fill out")),
+    ],
+    [
+      named(
+        clause("our assistant principal", "would be glad to hear from you"),
+        staff[2].name,
+        one_or_several("assistant principal"),
+      ).after_clause("if", clause("you", "would like to be a chaperone")),
+      thanks("families", "for making these trips possible")
+        .joined_to("and", clause("we", "look forward to a wonderful day")),
+    ],
   ]
 }
