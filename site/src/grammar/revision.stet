@@ -1,0 +1,80 @@
+// A sentence from someone else's draft, and what a proofreader has made of it.
+import json { Json }
+import ./marking { Attempt, Ruling }
+import ./role { ListStyle }
+import ./sentence { Decision, Gap }
+
+// `drafted` has the draft's commas, and `attempt` has the sentence as it stands now.
+pub data Revision { drafted: List<Gap>, attempt: Attempt }
+pub Revision is Json
+
+pub fn Revision.new(take draft: Attempt) -> Revision {
+  claim result.draft() == draft and result.attempt == draft
+
+  Revision { drafted: draft.commas, attempt: draft }
+}
+
+pub fn Revision.draft(self) -> Attempt { Attempt { sentence: @attempt.sentence, commas: @drafted } }
+
+pub fn Revision.is_changed_at(self, gap: Gap) -> Bool {
+  @drafted.has(gap) != @attempt.commas.has(gap)
+}
+
+// The places that she has left as the draft had them. A pair is changed if either gap is.
+pub fn Revision.untouched(self) -> List<Decision> {
+  claim every decision in @attempt.sentence.decisions() {
+    result.has(decision) == every gap: Gap {
+      if decision.covers(gap) { @drafted.has(gap) == @attempt.commas.has(gap) }
+    }
+  }
+
+  @attempt.sentence.decisions().filter(
+    decision => not @is_changed_at(decision.gap)
+      and not @is_changed_at(decision.closing else decision.gap)
+  )
+}
+
+pub table Outcome | label: Str {
+  caught          | "Caught"
+  missed          | "Missed"
+  added           | "Added"
+}
+
+table outcome_of(was_wrong: Bool, is_wrong: Bool) -> Outcome? {
+  true  | false => :caught
+  true  | true  => :missed
+  false | true  => :added
+  false | false => none
+}
+
+// A place that's wrong in the draft, or wrong now, or both.
+pub data Finding { outcome: Outcome, in_draft: Ruling, ruling: Ruling }
+
+fn Revision.finding_at(self, decision: Decision, style: ListStyle) -> Finding? {
+  (in_draft, ruling) = (@draft().ruling_on(decision, style), @attempt.ruling_on(decision, style))
+  outcome = try outcome_of(in_draft.verdict.is_mistake, ruling.verdict.is_mistake)
+  Finding { outcome, in_draft, ruling }
+}
+
+// In reading order.
+pub fn Revision.findings(self, style: ListStyle) -> List<Finding> {
+  @attempt.sentence.decisions().filter_map(decision => @finding_at(decision, style))
+}
+
+pub fn Revision.count(self, outcome: Outcome, style: ListStyle) -> Int {
+  claim result
+    == @attempt.sentence.decisions().count(decision => @deserves(decision, outcome, style))
+
+  @findings(style).count(finding => finding.outcome == outcome)
+}
+
+// Goes by the commas in the gaps and knows nothing of verdicts, so that findings can be held to it.
+spec fn Revision.deserves(self, decision: Decision, outcome: Outcome, style: ListStyle) -> Bool {
+  spec was_right = @draft().is_acceptable_for(decision, style)
+  spec is_right = @attempt.is_acceptable_for(decision, style)
+  match outcome {
+    :caught => not was_right and is_right
+    :missed => not was_right and not is_right
+    :added => was_right and not is_right
+  }
+}
