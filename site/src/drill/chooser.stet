@@ -39,6 +39,6 @@ fn curiosity(habit: Habit, trail: Trail, sentence: Sentence, style: ListStyle) -
 }
 
 // A letter would be dull if it kept using the same pattern.
-fn freshness(sentence: Sentence, earlier: [Attempt]) -> F64 {
+pub fn freshness(sentence: Sentence, earlier: [Attempt]) -> F64 {
   if earlier.any(attempt => attempt.sentence.is_built_like(sentence)) { 0.15 } else { 1.0 }
 }

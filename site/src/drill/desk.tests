@@ -2,7 +2,7 @@ import ../grammar/marking { Attempt }
 import ../grammar/role { Need }
 import ../grammar/sentence { Sentence }
 import ../habits/habit { Habit }
-import ./writers { NarrowWriter, commas_by, spot_of }
+import ./writers { commas_by, narrow_writers }
 
 fn today() -> Date { Date.of(2027, 1, 8) else panic("not a date") }
 
@@ -148,22 +148,6 @@ test "a change of style forgets only how the writer ends her lists" {
   desk.forget_and_set_style(:serial_comma)
   expect desk.notebook.habits_that_are(:found) == [:comma_before_and]
   expect desk.notebook.score(:last_item).total == 0
-}
-
-// One for each habit, at each kind of place in the phrasebook that it gets wrong.
-fn narrow_writers() -> List<NarrowWriter> {
-  var writers = List<NarrowWriter>()
-  lines = Topic.all.flat_map(topic => topic.draft(0, today()).points).flat_map(point => point)
-  for sentence in lines.flat_map(line => line.wordings) {
-    for decision in sentence.decisions() {
-      for habit in Habit.all.filter(habit => habit.is_trap(sentence, decision, :serial_comma)) {
-        writer = NarrowWriter { habit, spot: spot_of(sentence, decision) }
-        if not writers.has(writer) { writers.push(writer) }
-      }
-    }
-  }
-
-  writers
 }
 
 test "a writer who always slips at one kind of place is found out, and is never told she's stopped" {

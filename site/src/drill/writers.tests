@@ -1,8 +1,10 @@
 // Imaginary writers, each with one private rule. They go by the words and the tags, and don't ask
 // the habits what they predict.
+import time { Date }
 import ../grammar/role { ListStyle, Role }
 import ../grammar/sentence { Decision, Gap, Sentence }
 import ../habits/habit { Habit }
+import ../phrasebook/topic { Topic }
 
 pub fn commas_by(habit: Habit, sentence: Sentence, style: ListStyle) -> List<Gap> {
   required = sentence.required_commas(style)
@@ -52,4 +54,22 @@ pub fn NarrowWriter.commas(self, sentence: Sentence, style: ListStyle) -> List<G
     is_her_spot = spot_of(sentence, sentence.decision_at(gap)) == @spot
     if is_her_spot { hers.has(gap) } else { required.has(gap) }
   })
+}
+
+// One for each habit, at each kind of place in the phrasebook that it gets wrong.
+pub fn narrow_writers() -> List<NarrowWriter> {
+  var writers = List<NarrowWriter>()
+  lines = Topic.all
+    .flat_map(topic => topic.draft(0, Date.from_day_number(20_000)).points)
+    .flat_map(point => point)
+  for sentence in lines.flat_map(line => line.wordings) {
+    for decision in sentence.decisions() {
+      for habit in Habit.all.filter(habit => habit.is_trap(sentence, decision, :serial_comma)) {
+        writer = NarrowWriter { habit, spot: spot_of(sentence, decision) }
+        if not writers.has(writer) { writers.push(writer) }
+      }
+    }
+  }
+
+  writers
 }

@@ -41,6 +41,13 @@ pub fn Attempt.toggle(edit self, gap: Gap) {
   }
 }
 
+// Sets the commas at one decision.
+pub fn Attempt.put(edit self, decision: Decision, answer: Answer) {
+  @commas.retain(gap => not decision.covers(gap))
+  if answer is :comma | :opening_only { @commas.push(decision.gap) }
+  if answer is :comma | :closing_only and decision.closing is some(gap) { @commas.push(gap) }
+}
+
 fn Attempt.answer_to(self, decision: Decision) -> Answer {
   match (@commas.has(decision.gap), @commas.has(decision.closing else decision.gap)) {
     (true, true) => :comma

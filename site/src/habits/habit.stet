@@ -98,7 +98,13 @@ pub fn Habit.has_trap_at(self, kinds: [Kind], sentence: Sentence, style: ListSty
 // right, or made a mistake that the habit wouldn't have made.
 pub type Sign = slipped(Decision) | resisted(Decision) | contradicted
 
-pub fn Habit.sign_in(self, attempt: Attempt, style: ListStyle) -> Sign? {
+// `untouched` has the places where the commas are someone else's, which say nothing about her.
+pub fn Habit.sign_in(
+  self,
+  attempt: Attempt,
+  style: ListStyle,
+  untouched: [Decision] = [],
+) -> Sign? {
   // Only a real mistake is evidence of a habit. An optional comma never is.
   claim if result is some(:slipped(decision)) {
     not attempt.is_punctuated_well(style) and decision.role.need(style) != :optional
@@ -115,12 +121,22 @@ pub fn Habit.sign_in(self, attempt: Attempt, style: ListStyle) -> Sign? {
   }
 
   claim if result is some(:slipped(decision) | :resisted(decision)) {
-    attempt.sentence.decisions().has(decision)
+    attempt.sentence.decisions().has(decision) and not untouched.has(decision)
+  }
+
+  // Only a mistake of her own, at a place that the habit is about, casts doubt on it.
+  claim if result is some(:contradicted) {
+    any decision in attempt.sentence.decisions() {
+      not untouched.has(decision)
+        and not attempt.is_acceptable_for(decision, style)
+        and @predicts(attempt.sentence, decision, style) is not none
+    }
   }
 
   // A mistake that's just what the habit predicts is never overlooked.
   claim every ruling in attempt.rulings(style) {
     if ruling.verdict.is_mistake
+        and not untouched.has(ruling.decision)
         and @predicts(attempt.sentence, ruling.decision, style) == ruling.answer {
       result is some(:slipped(_))
     }
@@ -128,11 +144,13 @@ pub fn Habit.sign_in(self, attempt: Attempt, style: ListStyle) -> Sign? {
 
   // A sentence that's punctuated well resists each habit that it has a scored trap for.
   claim if attempt.is_punctuated_well(style) {
-    (result is some(:resisted(_)))
-      == attempt.rulings(style).any(ruling => @is_trap(attempt.sentence, ruling.decision, style))
+    (result is some(:resisted(_))) == attempt.rulings(style).any(
+      ruling => not untouched.has(ruling.decision)
+        and @is_trap(attempt.sentence, ruling.decision, style)
+    )
   }
 
-  rulings = attempt.rulings(style)
+  rulings = attempt.rulings(style).filter(ruling => not untouched.has(ruling.decision))
   for ruling in rulings {
     if ruling.verdict.is_mistake and @explains(attempt.sentence, ruling, style) {
       return :slipped(ruling.decision)

@@ -3,6 +3,7 @@ import json { Json }
 import ../grammar/kind { Kind, kind_of }
 import ../grammar/marking { Attempt, Ruling, Score }
 import ../grammar/role { ListStyle, Role }
+import ../grammar/sentence { Decision }
 import ./habit { Habit }
 import ./trail { Standing, Trail }
 
@@ -35,16 +36,24 @@ pub fn Notebook.habits_that_are(self, standing: Standing) -> List<Habit> {
 }
 
 // The known habits that this attempt is one more example of.
-pub fn Notebook.habits_shown_by(self, attempt: Attempt, style: ListStyle) -> List<Habit> {
+pub fn Notebook.habits_shown_by(
+  self,
+  attempt: Attempt,
+  style: ListStyle,
+  untouched: [Decision] = [],
+) -> List<Habit> {
   // She's never reminded of a habit under a sentence that she got right.
   claim if attempt.is_punctuated_well(style) { result.is_empty() }
   claim every habit in result { @trail(habit).is_found }
 
-  @habits_that_are(:found).filter(habit => habit.sign_in(attempt, style) is some(:slipped(_)))
+  @habits_that_are(:found)
+    .filter(habit => habit.sign_in(attempt, style, untouched: untouched) is some(:slipped(_)))
 }
 
-pub fn Notebook.record(edit self, attempt: Attempt, style: ListStyle) {
-  claim @follows(old self, attempt, style)
+// `untouched` has the places that she left as someone else's draft had them. An error there counts
+// as wrong, and nothing else there counts at all.
+pub fn Notebook.record(edit self, attempt: Attempt, style: ListStyle, untouched: [Decision] = []) {
+  claim @follows(old self, attempt, style, untouched)
 
   // A sentence that's punctuated well is never held against the writer.
   claim every habit: Habit {
@@ -54,17 +63,18 @@ pub fn Notebook.record(edit self, attempt: Attempt, style: ListStyle) {
   for at, habit in Habit.all {
     invariant every other: Habit {
       if Int(other) < at {
-        @has_noted(old self, other, attempt, style)
+        @has_noted(old self, other, attempt, style, untouched)
       } else {
         @trail(other) == (old self).trail(other)
       }
     }
 
-    sign = habit.sign_in(attempt, style) else continue
+    sign = habit.sign_in(attempt, style, untouched: untouched) else continue
     @trails.get_or_insert(habit, Trail()).add(sign, attempt)
   }
 
   rulings = attempt.rulings(style)
+    .filter(ruling => ruling.verdict.is_mistake or not untouched.has(ruling.decision))
   for at, ruling in rulings {
     invariant @has_scored(old self, rulings[..at])
 
@@ -75,11 +85,19 @@ pub fn Notebook.record(edit self, attempt: Attempt, style: ListStyle) {
 }
 
 // Whether this is the notebook that came before, with this sentence entered in it once.
-pub spec fn Notebook.follows(self, before: Notebook, attempt: Attempt, style: ListStyle) -> Bool {
+pub spec fn Notebook.follows(
+  self,
+  before: Notebook,
+  attempt: Attempt,
+  style: ListStyle,
+  untouched: [Decision],
+) -> Bool {
   opaque
 
-  @has_scored(before, attempt.rulings(style))
-    and every habit: Habit { @has_noted(before, habit, attempt, style) }
+  spec counted = attempt.rulings(style)
+    .filter(ruling => ruling.verdict.is_mistake or not untouched.has(ruling.decision))
+  @has_scored(before, counted)
+    and every habit: Habit { @has_noted(before, habit, attempt, style, untouched) }
 }
 
 // A writer who goes wrong every time at one kind of place, and nowhere else, is never told that
@@ -89,12 +107,13 @@ pub proof fn a_rule_that_she_keeps_is_never_given_up(
   after: Notebook,
   attempt: Attempt,
   style: ListStyle,
+  untouched: [Decision],
   habit: Habit,
   kind: Kind,
 ) {
-  require after.follows(before, attempt, style)
+  require after.follows(before, attempt, style, untouched)
   require every decision in attempt.sentence.decisions() {
-    if habit.is_trap(attempt.sentence, decision, style) {
+    if habit.is_trap(attempt.sentence, decision, style) and not untouched.has(decision) {
       attempt.is_acceptable_for(decision, style) == (kind_of(attempt.sentence, decision) != kind)
     }
   }
@@ -111,8 +130,9 @@ spec fn Notebook.has_noted(
   habit: Habit,
   attempt: Attempt,
   style: ListStyle,
+  untouched: [Decision],
 ) -> Bool {
-  match habit.sign_in(attempt, style) {
+  match habit.sign_in(attempt, style, untouched: untouched) {
     some(sign) => @trail(habit).follows(before.trail(habit), sign, attempt)
     none => @trail(habit) == before.trail(habit)
   }

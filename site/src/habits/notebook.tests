@@ -1,7 +1,7 @@
 import ../grammar/kind { Kind }
 import ../grammar/pair { Contrast }
 import ../grammar/phrase { clause }
-import ../grammar/samples { written_as }
+import ../grammar/samples { revised, written_as }
 import ../phrasebook/patterns { Readings, list, named, two_actions, which, who }
 
 // s follows "a comma before every and" into a mistake, r resists it, and x makes the opposite
@@ -177,4 +177,43 @@ test "the marks agree with a plain model, whatever she writes" (moves: List<Move
   }
 
   expect_marks(moves, marks, is_found: is_habit)
+}
+
+test "a draft's commas give no mark and take none, and only its errors are scored" {
+  line = two_actions(clause("the bus", "leaves"), clause("it", "returns"))
+  (wording, text, role, wrong) = each(
+    (1, "The bus leaves, and returns.", Role.shared_subject, 1),
+    (1, "The bus leaves and returns.", Role.shared_subject, 0),
+    (0, "The bus leaves and it returns.", Role.joined_clauses, 1),
+  )
+  before = notebook_after(each("", "s", "sss"))
+  revision = revised(line.wordings[wording], text, text)
+  var after = copy before
+  after.record(revision.attempt, :serial_comma, untouched: revision.untouched())
+  for habit in Habit.all { expect after.trail(habit) == before.trail(habit) }
+  expect after.score(role) == before.score(role).plus(Score { right: 0, total: wrong })
+  expect after.habits_shown_by(revision.attempt, :serial_comma, untouched: revision.untouched())
+    == []
+}
+
+test "a place that she changed counts as it would in a letter of her own" {
+  readings = Readings { extra: "One.", essential: "Two." }
+  sentence = named(clause("our coach", "is here"), "Ana", readings).wordings[each(0, 1)]
+  ways: List<Text> = [
+    "Our coach, Ana, is here.",
+    "Our coach, Ana is here.",
+    "Our coach Ana, is here.",
+    "Our coach Ana is here.",
+  ]
+  var before = Notebook()
+  before.record(attempt_at(:bare(:person)), :serial_comma)
+  for draft in ways {
+    for text in ways.filter(way => way != draft) {
+      revision = revised(sentence, draft, text)
+      var proofread = copy before, written = copy before
+      proofread.record(revision.attempt, :serial_comma, untouched: revision.untouched())
+      written.record(written_as(sentence, text), :serial_comma)
+      expect proofread == written
+    }
+  }
 }
