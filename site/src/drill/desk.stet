@@ -8,7 +8,14 @@ import ../grammar/sentence { Gap }
 import ../habits/notebook { Notebook }
 import ../phrasebook/topic { Topic }
 import ./letter { Letter }
+import ./proofreading { Proofreading, Tally }
 import ./round { Place, Round }
+
+const results_kept = 10
+
+// How one draft went, on the day that she checked it.
+pub data Result { date: Date, topic: Topic, tally: Tally }
+pub Result is Json
 
 pub type Desk {
   pub readonly style: ListStyle,
@@ -16,10 +23,13 @@ pub type Desk {
   pub readonly notebook: Notebook = Notebook(),
   pub readonly round: Round? = none,
   pub readonly letters_sent: Int = 0,
+  pub readonly proofreading: Proofreading? = none,
+  // The newest is first.
+  pub readonly results: List<Result> = [],
 }
   claim every method except [set_style, forget_and_set_style] { @style == old @style }
   // Nothing else adds to the writer's record, or shows her marks without adding to it.
-  claim every method except [check_sentence, check_pair, forget_and_set_style] {
+  claim every method except [check_sentence, check_pair, check_draft, forget_and_set_style] {
     identical(@notebook, old @notebook)
   }
   claim every method except [check_sentence] { old @letter.is_checked or not @letter.is_checked }
@@ -27,6 +37,11 @@ pub type Desk {
   // A sentence that has been checked stays in the letter until she starts the next one.
   claim every method except [check_sentence, next_letter] {
     @letter.handed_in() == (old self).letter.handed_in()
+  }
+  // Past results stand, and no step in a letter or a round touches the draft.
+  claim every method except [check_draft] { @results == old @results }
+  claim every method except [start_draft, toggle_in_draft, check_draft] {
+    identical(@proofreading, old @proofreading)
   }
 
 pub Desk is Json
@@ -152,3 +167,44 @@ spec fn Desk.has_put_pair_away(self, before: Desk) -> Bool {
 }
 
 pub fn Desk.end_round(edit self) { @round = none }
+
+pub fn Desk.start_draft(edit self, topic: Topic, seed: Int, today: Date) {
+  claim identical(self, Desk { ..old self, proofreading: @proofreading })
+
+  // A draft is never replaced before it's checked.
+  claim if old @proofreading is some(draft) and not draft.is_checked { identical(self, old self) }
+  claim @proofreading is some(draft) and not draft.is_checked
+
+  if @proofreading is some(draft) and not draft.is_checked { return }
+  @proofreading = Proofreading(topic, seed, today, @notebook, @style)
+}
+
+pub fn Desk.toggle_in_draft(edit self, sentence: Int, gap: Gap) {
+  claim identical(self, Desk { ..old self, proofreading: @proofreading })
+  claim @proofreading?.is_checked == old @proofreading?.is_checked
+
+  if edit @proofreading is some(draft) { draft.toggle(sentence, gap) }
+}
+
+pub fn Desk.check_draft(edit self, today: Date) {
+  claim identical(@letter, old @letter) and identical(@round, old @round)
+
+  // A draft is recorded the first time that it's checked, in the office's style.
+  claim if old @proofreading is some(draft) and not draft.is_checked {
+    @proofreading is some(checked)
+      and checked.is_checked
+      and checked.revisions == draft.revisions
+      and @notebook.follows_all(old @notebook, draft.revisions, @style)
+      and @results
+        == [Result { date: today, topic: draft.topic, tally: draft.tally(@style) }]
+          + (old @results)[..min(old @results.size, 9)]
+  } else {
+    identical(self, old self)
+  }
+
+  if edit @proofreading is some(draft) and draft.check() {
+    @notebook.record_revisions(draft.revisions, @style)
+    @results.insert(0, Result { date: today, topic: draft.topic, tally: draft.tally(@style) })
+    @results.truncate(results_kept)
+  }
+}

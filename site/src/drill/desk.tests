@@ -183,3 +183,27 @@ test "a writer who always slips at one kind of place is found out, and is never 
 
   expect desk.notebook.trail(writer.habit).standing() == :broken
 }
+
+test "two hundred untouched drafts have from none to four errors, and leave no mark" {
+  set_time_limit(120s)
+  var desk = Desk(:serial_comma, 0, today()), results = List<Result>()
+  first_letter = desk.letter
+  for seed in 0..200 {
+    day = Date.from_day_number(today().day_number() + seed)
+    desk.start_draft(Topic.all[seed % 3], seed, today())
+    revisions = desk.proofreading?.revisions else []
+    expect revisions.count(revision => revision.attempt.sentence.needs_two_kinds()) >= 2
+    desk.check_draft(day)
+    result = desk.results[0]
+    expect (result.date, result.topic) == (day, Topic.all[seed % 3])
+    expect result.tally.caught == 0 and result.tally.added == 0
+    results.insert(0, result)
+  }
+
+  errors = results.map(result => result.tally.missed)
+  expect errors.all(count => count <= 4) and [1, 2, 3, 4].all(count => errors.has(count))
+  expect 10 <= errors.count(count => count == 0) <= 40
+  expect desk.results == results[..10]
+  expect desk.notebook.habits_that_are(:untested) == Habit.all
+  expect desk.letter == first_letter
+}

@@ -7,7 +7,8 @@ import ../grammar/pair { Contrast }
 import ../grammar/role { ListStyle, Role }
 import ../grammar/sentence { Gap, Sentence }
 import ../phrasebook/topic { Topic }
-import ./desk { Desk }
+import ./desk { Desk, Result }
+import ./proofreading { Tally }
 import ./round { Place }
 
 // A careful writer follows one list style, which may not be the office's.
@@ -27,6 +28,10 @@ type Step =
   | set_style(ListStyle, says_yes: Bool)
   | write_letter(Hand)
   | write_list_pair(Hand)
+  | start_draft(Topic)
+  | tap_draft(Hand)
+  | check_draft
+  | proofread(Topic, Hand)
 
 type Steps = List<Step> where it.size <= 20
 
@@ -46,7 +51,8 @@ fn should_have_comma(attempt: Attempt, gap: Gap, style: ListStyle) -> Bool {
   need == :required or (need == :optional and attempt.commas.has(gap))
 }
 
-data Point { role: Role, is_right: Bool }
+// A point is hers unless it's an error that she left in a draft.
+data Point { role: Role, is_right: Bool, is_hers: Bool = true }
 
 fn points(attempt: Attempt, style: ListStyle) -> List<Point> {
   var found = List<Point>(), opening = 0
@@ -62,6 +68,33 @@ fn points(attempt: Attempt, style: ListStyle) -> List<Point> {
   }
 
   found
+}
+
+// A sentence of a draft, and the gaps where she has changed it.
+data Edited { draft: Attempt, changes: List<Gap> = [] }
+
+fn Edited.now(self) -> Attempt {
+  commas = @draft.sentence.gaps().filter(gap => @draft.commas.has(gap) != @changes.has(gap))
+  Attempt { sentence: @draft.sentence, commas }
+}
+
+// Each gap is a place, except that the two round an inset are one.
+fn places(sentence: Sentence) -> List<List<Gap>> {
+  var found = List<List<Gap>>(), opening = 0
+  for gap in sentence.gaps() {
+    if gap.word == 0 and sentence.phrases[gap.phrase - 1].tag.is_inset() {
+      found[opening].push(gap)
+    } else {
+      if gap.word == 0 { opening = found.size }
+      found.push([gap])
+    }
+  }
+
+  found
+}
+
+fn is_right_at(attempt: Attempt, place: [Gap], style: ListStyle) -> Bool {
+  place.all(gap => attempt.commas.has(gap) == should_have_comma(attempt, gap, style))
 }
 
 fn tally(found: [Point]) -> Score {
@@ -80,6 +113,33 @@ data Model {
   waiting_result: Bool? = none,
   contrast: Contrast? = none,
   results: List<Bool> = [],
+  draft_topic: Topic? = none,
+  draft: List<Edited> = [],
+  is_draft_checked: Bool = false,
+  // The oldest is first.
+  draft_results: List<Result> = [],
+}
+
+fn Model.check_draft(edit self) {
+  topic = @draft_topic else return
+  if @is_draft_checked { return }
+  var total = Tally { caught: 0, missed: 0, added: 0 }
+  for edited in @draft {
+    for place in places(edited.draft.sentence) {
+      was_right = is_right_at(edited.draft, place, @style)
+      is_right = is_right_at(edited.now(), place, @style)
+      if is_right and not was_right { total.caught += 1 }
+      if not is_right and not was_right { total.missed += 1 }
+      if not is_right and was_right { total.added += 1 }
+      is_hers = place.any(gap => edited.changes.has(gap))
+      if is_hers or not is_right {
+        @record.push(Point { role: edited.draft.sentence.role_at(place[0]), is_right, is_hers })
+      }
+    }
+  }
+
+  @draft_results.push(Result { date: today(), topic, tally: total })
+  @is_draft_checked = true
 }
 
 fn Model.put_sentence_away(edit self) { @letter_points.append(@waiting_points.take() else []) }
@@ -164,7 +224,29 @@ fn take_step(edit desk: Desk, edit model: Model, step: Step, seed: Int) {
 
       if says_yes { desk.forget_and_set_style(style) } else { desk.set_style(style) }
     }
-    :write_letter(_) | :write_list_pair(_) => panic("this stands for several steps")
+    :start_draft(topic) => {
+      desk.start_draft(topic, seed, today())
+      if model.draft_topic is none or model.is_draft_checked {
+        model.draft_topic = topic
+        model.draft = (desk.proofreading?.revisions else []).map(it => Edited { draft: it.attempt })
+        model.is_draft_checked = false
+      }
+    }
+    :tap_draft(hand) => for at, edited in copy model.draft {
+      for gap in edited.draft.sentence.gaps() {
+        if taps(hand, edited.draft.sentence).has(gap) == edited.now().commas.has(gap) { continue }
+        desk.toggle_in_draft(at, gap)
+        if model.is_draft_checked { continue }
+        edit changes = model.draft[at].changes
+        if changes.find(gap) is some(index) { _ = changes.remove(index) } else { changes.push(gap) }
+      }
+    }
+    :check_draft => {
+      model.check_draft()
+      desk.check_draft(today())
+    }
+    :write_letter(_) | :write_list_pair(_) | :proofread(_, _) =>
+      panic("this stands for several steps")
   }
 }
 
@@ -174,6 +256,7 @@ fn single_steps(step: Step) -> List<Step> {
     :write_letter(hand) => List.filled(6, hand)
       .flat_map(each_hand => [Step.next_sentence, :tap_sentence(each_hand), :check_sentence])
     :write_list_pair(hand) => [:next_pair, :start_round(:lists), :tap_pair(hand), :check_pair]
+    :proofread(topic, hand) => [:start_draft(topic), :tap_draft(hand), :check_draft]
     else => [step]
   }
 }
@@ -195,9 +278,16 @@ fn expect_agreement(desk: Desk, model: Model) {
     expect desk.notebook.score(role) == tally(model.record.filter(point => point.role == role))
   }
 
-  list_endings = tally(model.record.filter(point => point.role == :last_item))
+  list_endings = tally(model.record.filter(point => point.role == :last_item and point.is_hers))
   expect desk.notebook.trail(:other_list_style).slip_count
     == list_endings.total - list_endings.right
+
+  revisions = desk.proofreading?.revisions else []
+  expect desk.proofreading?.topic == model.draft_topic
+  expect (desk.proofreading?.is_checked else false) == model.is_draft_checked
+  expect revisions.map(it => (it.draft().text(), it.attempt.text()))
+    == model.draft.map(edited => (edited.draft.text(), edited.now().text()))
+  expect desk.results == model.draft_results.reversed()[..min(model.draft_results.size, 10)]
 }
 
 fn follow(style: ListStyle, seed: Int, steps: [Step]) {
@@ -238,4 +328,23 @@ test "work is marked in the style that it was checked in, however it's put away"
     :next_letter(:absence),
     :write_letter(hand),
   ])
+}
+
+test "drafts are marked and listed as the model says, in among a letter and a round" {
+  (office, writer) = (ListStyle.all[each(0, 1)], ListStyle.all[each(0, 1)])
+  hand = Hand.careful(writer, likes_optional: true)
+  steps: List<Step> = [
+    :proofread(:absence, hand),
+    :tap_draft(:every_nth_gap(2)),
+    :check_draft,
+    :tap_sentence(hand),
+    :write_list_pair(hand),
+    :start_draft(:trip),
+    :check_draft,
+    :check_sentence,
+    :start_draft(:meeting),
+    :tap_draft(:every_nth_gap(3)),
+    :proofread(:trip, :every_nth_gap(2)),
+  ]
+  follow(office, 1, List.filled(4, steps).flat_map(some_steps => some_steps))
 }

@@ -62,10 +62,17 @@ pub fn Revision.findings(self, style: ListStyle) -> List<Finding> {
 }
 
 pub fn Revision.count(self, outcome: Outcome, style: ListStyle) -> Int {
-  claim result
-    == @attempt.sentence.decisions().count(decision => @deserves(decision, outcome, style))
+  claim result == @places_that_are(outcome, style)
 
   @findings(style).count(finding => finding.outcome == outcome)
+}
+
+pub spec fn Revision.places_that_are(self, outcome: Outcome, style: ListStyle) -> Int {
+  @attempt.sentence.decisions().count(decision => @deserves(decision, outcome, style))
+}
+
+pub spec fn Revision.errors_in_draft(self, style: ListStyle) -> Int {
+  @attempt.sentence.decisions().count(decision => not @draft().is_acceptable_for(decision, style))
 }
 
 // Goes by the commas in the gaps and knows nothing of verdicts, so that findings can be held to it.

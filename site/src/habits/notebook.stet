@@ -2,8 +2,9 @@
 import json { Json }
 import ../grammar/kind { Kind, kind_of }
 import ../grammar/marking { Attempt, Ruling, Score }
+import ../grammar/revision { Revision }
 import ../grammar/role { ListStyle, Role }
-import ../grammar/sentence { Decision }
+import ../grammar/sentence { Decision, Gap }
 import ./habit { Habit }
 import ./trail { Standing, Trail }
 
@@ -98,6 +99,38 @@ pub spec fn Notebook.follows(
     .filter(ruling => ruling.verdict.is_mistake or not untouched.has(ruling.decision))
   @has_scored(before, counted)
     and every habit: Habit { @has_noted(before, habit, attempt, style, untouched) }
+}
+
+// Enters a letter that she has proofread, one sentence after another.
+pub fn Notebook.record_revisions(edit self, revisions: [Revision], style: ListStyle) {
+  claim @follows_all(old self, revisions, style)
+
+  // A place that she left as the draft had it never gives a habit a mark or takes one away.
+  claim every habit: Habit {
+    if not revisions.any(revision => is_changed_for(habit, revision, style)) {
+      @trail(habit) == (old self).trail(habit)
+    }
+  }
+
+  for revision in revisions { @record(revision.attempt, style, untouched: revision.untouched()) }
+}
+
+// Whether this is the notebook that came before, with each of these entered in it once.
+pub spec fn Notebook.follows_all(self, before: Notebook, revisions: [Revision], style: ListStyle) -> Bool {
+  last = revisions.last() else return identical(self, before)
+  any halfway: Notebook {
+    halfway.follows_all(before, revisions[..revisions.size - 1], style)
+      and @follows(halfway, last.attempt, style, last.untouched())
+  }
+}
+
+// Whether she changed a gap, at some place that this habit is about.
+pub spec fn is_changed_for(habit: Habit, revision: Revision, style: ListStyle) -> Bool {
+  any decision in revision.attempt.sentence.decisions() {
+    habit.predicts(revision.attempt.sentence, decision, style) is not none and any gap: Gap {
+      decision.covers(gap) and revision.drafted.has(gap) != revision.attempt.commas.has(gap)
+    }
+  }
 }
 
 // A writer who goes wrong every time at one kind of place, and nowhere else, is never told that

@@ -1,0 +1,107 @@
+// A teacher's draft, which is proofread as a whole and checked once.
+import json { Json }
+import random
+import time { Date }
+import ../grammar/marking { Attempt }
+import ../grammar/revision { Revision }
+import ../grammar/role { ListStyle }
+import ../grammar/sentence { Gap }
+import ../habits/habit { Habit }
+import ../habits/notebook { Notebook }
+import ../phrasebook/draft { Draft }
+import ../phrasebook/topic { Topic }
+import ./teacher { write_draft }
+
+pub type Proofreading {
+  pub readonly topic: Topic,
+  seed: Int,
+  pub readonly date: Date,
+  pub readonly revisions: List<Revision>,
+  pub readonly is_checked: Bool = false,
+}
+
+pub Proofreading is Json
+
+pub fn Proofreading.new(
+  topic: Topic,
+  seed: Int,
+  date: Date,
+  notebook: Notebook,
+  style: ListStyle,
+) -> Proofreading {
+  claim not result.is_checked and result.topic == topic
+  claim every revision in result.revisions { revision.attempt == revision.draft() }
+
+  var rng = random.stream(seed, 1)
+  attempts = write_draft(topic.draft(seed, date), notebook, style, edit rng)
+  Proofreading { topic, seed, date, revisions: attempts.map(attempt => Revision(attempt)) }
+}
+
+pub fn Proofreading.plan(self) -> Draft { @topic.draft(@seed, @date) }
+
+pub fn Proofreading.toggle(edit self, sentence: Int, gap: Gap) {
+  claim if old @is_checked { identical(self, old self) }
+  claim identical(self, Proofreading { ..old self, revisions: @revisions })
+
+  // Her taps never change what the draft had, or any other sentence.
+  claim @revisions.size == old @revisions.size
+  claim every at, before in old @revisions {
+    @revisions[at].draft() == before.draft() and (at == sentence or @revisions[at] == before)
+  }
+
+  if not @is_checked and edit @revisions.get(sentence) is some(revision) {
+    revision.attempt.toggle(gap)
+  }
+}
+
+// Returns false if it had been checked already.
+pub fn Proofreading.check(edit self) -> Bool {
+  claim result == not old @is_checked
+  claim identical(self, Proofreading { ..old self, is_checked: true })
+
+  not replace(edit @is_checked, true)
+}
+
+pub data Tally { caught: Int, missed: Int, added: Int }
+pub Tally is Json
+
+pub fn Tally.errors(self) -> Int { @caught + @missed }
+
+pub fn Proofreading.tally(self, style: ListStyle) -> Tally {
+  claim result.caught == @revisions.sum(revision => revision.places_that_are(:caught, style))
+  claim result.missed == @revisions.sum(revision => revision.places_that_are(:missed, style))
+  claim result.added == @revisions.sum(revision => revision.places_that_are(:added, style))
+
+  // Caught and missed add up to the draft's errors.
+  claim result.caught + result.missed == @revisions.sum(revision => revision.errors_in_draft(style))
+
+  // The letter is right just when none is missed or added.
+  claim (result.missed == 0 and result.added == 0)
+    == every revision in @revisions { revision.attempt.is_punctuated_well(style) }
+
+  // She's told that the draft had no errors just when that's so.
+  claim (result.caught + result.missed == 0)
+    == every revision in @revisions { revision.draft().is_punctuated_well(style) }
+
+  Tally {
+    caught: @revisions.sum(revision => revision.count(:caught, style)),
+    missed: @revisions.sum(revision => revision.count(:missed, style)),
+    added: @revisions.sum(revision => revision.count(:added, style)),
+  }
+}
+
+pub fn Proofreading.fair_copy(self, style: ListStyle) -> List<Attempt> {
+  // It has every sentence, in order, with its errors mended and its optional commas as she left them.
+  claim result.size == @revisions.size
+  claim every at, revision in @revisions { result[at].is_correction_of(revision.attempt, style) }
+
+  @revisions.map(revision => revision.attempt.corrected(style))
+}
+
+// The known habits that her changes are more examples of, each once.
+pub fn Proofreading.habits_shown(self, notebook: Notebook, style: ListStyle) -> List<Habit> {
+  shown = @revisions.flat_map(
+    revision => notebook.habits_shown_by(revision.attempt, style, untouched: revision.untouched())
+  )
+  Habit.all.filter(habit => shown.has(habit))
+}
