@@ -8,7 +8,7 @@ import ../grammar/sentence { Gap }
 import ../habits/notebook { Notebook }
 import ../phrasebook/topic { Topic }
 import ./letter { Letter }
-import ./proofreading { Proofreading, Tally }
+import ./proofreading { Proofreading, Tally, is_restyled }
 import ./round { Place, Round }
 
 const results_kept = 10
@@ -40,7 +40,7 @@ pub type Desk {
   }
   // Past results stand, and no step in a letter or a round touches the draft.
   claim every method except [check_draft] { @results == old @results }
-  claim every method except [start_draft, toggle_in_draft, check_draft] {
+  claim every method except [start_draft, toggle_in_draft, check_draft, set_style, forget_and_set_style] {
     identical(@proofreading, old @proofreading)
   }
 
@@ -70,6 +70,7 @@ pub fn Desk.set_style(edit self, style: ListStyle) {
   if style == @style or @must_ask_before(style) { return }
   @next_sentence()
   @next_pair()
+  @proofreading = @proofreading?.in_other_style()
   @style = style
 }
 
@@ -88,7 +89,12 @@ pub fn Desk.forget_and_set_style(edit self, style: ListStyle) {
 // Work that was checked in the old style is put away first. So no answer is marked again under a
 // style that it wasn't written for, and no mark in the old style stays on the screen.
 spec fn Desk.is_restyled_from(self, before: Desk, style: ListStyle) -> Bool {
-  @style == style and @has_put_sentence_away(before) and @has_put_pair_away(before)
+  spec has_restyled_draft = match before.proofreading {
+    some(draft) => is_restyled(@proofreading, draft)
+    none => @proofreading is none
+  }
+
+  @style == style and @has_put_sentence_away(before) and @has_put_pair_away(before) and has_restyled_draft
 }
 
 pub fn Desk.toggle_in_letter(edit self, gap: Gap) { @letter.toggle(gap) }

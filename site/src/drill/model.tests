@@ -142,6 +142,24 @@ fn Model.check_draft(edit self) {
   @is_draft_checked = true
 }
 
+fn Model.restyle_draft(edit self, style: ListStyle) {
+  if @is_draft_checked {
+    @draft_topic = none
+    @draft = []
+    @is_draft_checked = false
+  }
+
+  for edit edited in @draft {
+    sentence = copy edited.draft.sentence
+    for gap in sentence.gaps().filter(gap => sentence.role_at(gap) == :last_item) {
+      was_right = is_right_at(edited.draft, [gap], @style)
+      edited.draft.commas.retain(other => other != gap)
+      if was_right == (style == :serial_comma) { edited.draft.commas.push(gap) }
+      edited.changes.retain(other => other != gap)
+    }
+  }
+}
+
 fn Model.put_sentence_away(edit self) { @letter_points.append(@waiting_points.take() else []) }
 
 fn Model.put_pair_away(edit self) {
@@ -218,6 +236,7 @@ fn take_step(edit desk: Desk, edit model: Model, step: Step, seed: Int) {
       if style != model.style and (says_yes or not has_record) {
         model.put_sentence_away()
         model.put_pair_away()
+        model.restyle_draft(style)
         model.record.retain(point => point.role != :last_item)
         model.style = style
       }
@@ -347,4 +366,25 @@ test "drafts are marked and listed as the model says, in among a letter and a ro
     :proofread(:trip, :every_nth_gap(2)),
   ]
   follow(office, 1, List.filled(4, steps).flat_map(some_steps => some_steps))
+}
+
+test "a change of style keeps an unchecked draft's errors, and puts a checked one away" {
+  (office, other) = each(
+    (ListStyle.serial_comma, ListStyle.no_serial_comma),
+    (ListStyle.no_serial_comma, ListStyle.serial_comma),
+  )
+  follow(office, each(0..8), [
+    :start_draft(:absence),
+    :tap_draft(:every_nth_gap(2)),
+    :set_style(other, says_yes: false),
+    :tap_draft(:careful(office, likes_optional: true)),
+    :check_draft,
+    :start_draft(:meeting),
+    :tap_draft(:careful(other, likes_optional: false)),
+    :set_style(office, says_yes: false),
+    :set_style(office, says_yes: true),
+    :check_draft,
+    :set_style(other, says_yes: true),
+    :check_draft,
+  ])
 }

@@ -62,6 +62,22 @@ pub fn Proofreading.check(edit self) -> Bool {
   not replace(edit @is_checked, true)
 }
 
+// Returns none for a draft that has been checked, so that it's never marked again.
+pub fn Proofreading.in_other_style(self) -> Proofreading? {
+  claim is_restyled(result, self)
+
+  if @is_checked { return none }
+  Proofreading { ..self, revisions: @revisions.map(revision => revision.in_other_style()) }
+}
+
+pub spec fn is_restyled(after: Proofreading?, before: Proofreading) -> Bool {
+  draft = after else return before.is_checked
+  not before.is_checked
+    and identical(draft, Proofreading { ..before, revisions: draft.revisions })
+    and draft.revisions.size == before.revisions.size
+    and every at, revision in before.revisions { draft.revisions[at].is_restyled_from(revision) }
+}
+
 pub data Tally { caught: Int, missed: Int, added: Int }
 pub Tally is Json
 

@@ -121,7 +121,7 @@ pub spec fn Attempt.is_punctuated_well(self, style: ListStyle) -> Bool {
   every gap in @sentence.gaps() { @is_acceptable_at(gap, style) }
 }
 
-spec fn Attempt.is_acceptable_at(self, gap: Gap, style: ListStyle) -> Bool {
+pub spec fn Attempt.is_acceptable_at(self, gap: Gap, style: ListStyle) -> Bool {
   @sentence.has_gap(gap) and match @sentence.role_at(gap).need(style) {
     :required => @commas.has(gap)
     :forbidden => not @commas.has(gap)

@@ -34,6 +34,44 @@ pub fn Revision.untouched(self) -> List<Decision> {
   )
 }
 
+// The two styles disagree at the end of every list. So turning the draft's comma round there keeps
+// a right ending right and a wrong one wrong.
+pub fn Revision.in_other_style(self) -> Revision {
+  claim result.is_restyled_from(self)
+
+  sentence = @attempt.sentence
+  turned =
+    sentence.gaps().filter(gap => sentence.role_at(gap) == :last_item and not @drafted.has(gap))
+  elsewhere = sentence.gaps().filter(gap => sentence.role_at(gap) != :last_item)
+  Revision {
+    drafted: elsewhere.filter(gap => @drafted.has(gap)) + turned,
+    attempt: Attempt {
+      sentence,
+      commas: elsewhere.filter(gap => @attempt.commas.has(gap)) + turned,
+    },
+  }
+}
+
+pub spec fn Revision.is_restyled_from(self, before: Revision) -> Bool {
+  spec sentence = before.attempt.sentence
+  @attempt.sentence == sentence and every gap in sentence.gaps() {
+    // The draft has the same errors, whichever way the style changes.
+    spec keeps_errors = @draft().is_acceptable_at(gap, :serial_comma)
+        == before.draft().is_acceptable_at(gap, :no_serial_comma)
+      and @draft().is_acceptable_at(gap, :no_serial_comma)
+        == before.draft().is_acceptable_at(gap, :serial_comma)
+
+    // Her change at the end of a list is undone, and no other gap is touched.
+    keeps_errors
+      and if sentence.role_at(gap) == :last_item {
+        @attempt.commas.has(gap) == @drafted.has(gap)
+      } else {
+        @attempt.commas.has(gap) == before.attempt.commas.has(gap)
+          and @drafted.has(gap) == before.drafted.has(gap)
+      }
+  }
+}
+
 pub table Outcome | label: Str {
   caught          | "Caught"
   missed          | "Missed"

@@ -1,4 +1,4 @@
-import ../phrasebook/patterns { Readings, because, named }
+import ../phrasebook/patterns { Readings, because, list, named }
 import ./phrase { clause }
 import ./role { Role }
 import ./samples { revised }
@@ -53,4 +53,16 @@ test "a pair is changed if either gap is, and a gap that's changed back isn't" {
   expect revision.untouched().map(decision => decision.role) == [Role.inside_phrase, :inside_phrase]
   revision.attempt.toggle(gap)
   expect not revision.is_changed_at(gap) and revision.untouched() == nurse(0).decisions()
+}
+
+test "the other style turns the draft's list ending round, and undoes just her change there" {
+  sentence = list(clause("", "pack"), ["hats", "coats", "boots"]).wordings[0]
+  (ending, turned) = each((", and", " and"), (" and", ", and"))
+  revision = revised(
+    sentence,
+    "Pack, hats, coats{ending} boots.",
+    "Pack hats, coats{each(ending, turned)} boots.",
+  ).in_other_style()
+  expect revision.draft().text() == "Pack, hats, coats{turned} boots."
+  expect revision.attempt.text() == "Pack hats, coats{turned} boots."
 }
