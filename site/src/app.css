@@ -22,3 +22,9 @@ header :global([role="tab"]) { font-size: 1rem; }
 @media (max-width: 44rem) {
   header :global([role="tablist"]) { flex: 1 1 100%; justify-content: space-between; gap: 0; }
 }
+
+/* Five labels don't fit across a phone, so those with two words may take two lines. */
+@media (max-width: 28rem) {
+  header :global([role="tablist"]) { gap: 0.6rem; }
+  header :global([role="tab"]) { flex: 0 1 auto; block-size: auto; min-block-size: 2.75rem; font-size: 0.9rem; line-height: 1.15; white-space: normal; }
+}

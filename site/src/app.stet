@@ -8,6 +8,7 @@ import ./state
 import ./views/habits_screen { HabitsScreen }
 import ./views/letter_screen { LetterScreen }
 import ./views/pairs_screen { PairsScreen }
+import ./views/proofread_screen { ProofreadScreen }
 import ./views/style_screen { StyleScreen }
 import ./views/welcome { Welcome }
 
@@ -49,6 +50,7 @@ view Office(desk: Desk) {
           :pairs => <PairsScreen desk={desk}/>
           :habits => <HabitsScreen desk={desk}/>
           :style => <StyleScreen desk={desk}/>
+          :proofread => <ProofreadScreen desk={desk}/>
         }
       </tabs.Panel>
     </main>

@@ -258,7 +258,10 @@ test "every screen fits a small phone" {
   expect not tab.overflows_horizontally(css("html"))
   tab.click("With the serial comma")
   driver.write_until_found(tab, :unclosed_pair)
-  for control in ["Letter", "Office style", "My habits 1", "Pairs", "Names", "Check"] {
+  for control in [
+    "Letter", "Office style", "My habits 1", "Pairs", "Names", "Check", "Proofread", "A trip",
+    "Check",
+  ] {
     tab.click(control)
     expect not tab.overflows_horizontally(css("html"))
   }

@@ -1,13 +1,18 @@
 // Helpers for the page tests.
 import json { Json }
 import test_tabs { BrowserTab, css, open_blank_tab }
+import time { Date }
 import ./drill/desk { Desk }
 import ./drill/round { Twins }
 import ./drill/writers { commas_by }
+import ./grammar/marking { Attempt }
+import ./grammar/revision { Revision }
 import ./grammar/role { ListStyle }
+import ./grammar/samples { written_as }
 import ./grammar/sentence { Sentence }
 import ./habits/habit { Habit }
 import ./habits/notebook { Notebook }
+import ./phrasebook/topic { Topic }
 
 pub const storage_key = "commas-in-letters-home"
 
@@ -86,4 +91,67 @@ pub fn answer_pair_well(tab: BrowserTab) {
   write(tab, "top", twins.top.sentence.text(style))
   write(tab, "bottom", twins.bottom.sentence.text(style))
   tab.click("Check")
+}
+
+// One of the phrasebook's sentences, with the commas that `text` has. If its words have two
+// readings, this is the one that needs commas.
+fn drafted(text: Str) -> Attempt {
+  for seed in 0..100 {
+    points = Topic.all.flat_map(topic => topic.draft(seed, Date.from_day_number(20_878)).sentences_to_proofread())
+    for sentence in points.flat_map(point => point) {
+      if sentence.written_with([]) == text.replace(",", "") { return written_as(sentence, text) }
+    }
+  }
+
+  panic("the phrasebook doesn't have this sentence: {text}")
+}
+
+// These fill out a draft. They're right, and have a place that each of several habits gets wrong.
+pub const right_sentences: List<Text> = [
+  "The meeting will begin in the library at 6:30 and will be over by eight.",
+  "If you let us know a week ahead, we can provide child care.",
+  "You can visit the classrooms after the principal has spoken.",
+  "Places, however, must be reserved in advance.",
+  "You know that your ideas make a real difference to our plans.",
+]
+
+// Opens the Proofread screen at a draft of six sentences that begins with these.
+pub fn open_draft(
+  texts: [Text],
+  notebook: Notebook = Notebook(),
+  style: ListStyle = :serial_comma,
+) -> BrowserTab {
+  tab = open_blank_tab()
+  store_draft(tab, texts, notebook, style)
+  tab.visit("/")
+  tab.click("Proofread")
+  tab
+}
+
+pub fn store_draft(tab: BrowserTab, texts: [Text], notebook: Notebook, style: ListStyle) {
+  revisions = (texts + right_sentences[..6 - texts.size]).map(text => Revision(drafted(text)))
+  saved = json.fill(
+    `{"desk": {"style": ?, "notebook": ?, "letter": {"topic": "trip", "seed": 1, "date": "2027-03-01", "current": {"sentence": ?}}, "proofreading": {"topic": "meeting", "seed": 1, "date": "2027-02-26", "revisions": ?}}}`,
+    style,
+    json.parse(json.encode(StoredNotebook { notebook })).at("notebook").tree(),
+    revisions[0].attempt.sentence,
+    revisions,
+  )
+  tab.store(:local, storage_key, saved)
+}
+
+// Taps the gap after a word, in one of the draft's sentences.
+pub fn tap_after(tab: BrowserTab, sentence: Int, word: Str) {
+  words = tab.texts(css(".line .sentence"))[sentence].replace(",", "").split(' ').list()
+  at = words.find(word) else panic("the sentence doesn't have that word")
+  tab.click(css("#draft-{sentence}-{at}"))
+}
+
+// The rows of "Where commas go" that have a record, and what each says.
+pub fn record_rows(tab: BrowserTab) -> List<Text> {
+  tab.click("Office style")
+  (labels, records) = (tab.texts(css(".where")), tab.texts(css(".record")))
+  expect labels.size == 24
+  tab.click("Proofread")
+  List.filled_by(labels.size, at => "{labels[at]}: {records[at]}").filter(row => not row.ends_with("Not seen yet"))
 }

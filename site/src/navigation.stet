@@ -8,6 +8,7 @@ pub table Screen | label: Str {
   pairs          | "Pairs"
   habits         | "My habits"
   style          | "Office style"
+  proofread      | "Proofread"
 }
 
 pub var screen = Screen.letter

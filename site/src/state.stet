@@ -64,6 +64,20 @@ pub fn next_pair() { change_desk(it => it.next_pair()) }
 
 pub fn end_round() { change_desk(it => it.end_round()) }
 
+pub fn start_draft(topic: Topic) {
+  (seed, date) = (new_seed(), today())
+  change_desk(it => it.start_draft(topic, seed, date))
+}
+
+pub fn toggle_in_draft(sentence: Int, gap: Gap) {
+  change_desk(it => it.toggle_in_draft(sentence, gap))
+}
+
+pub fn check_draft() {
+  date = today()
+  change_desk(it => it.check_draft(date))
+}
+
 pub fn start_over() {
   @saved.set(Saved {})
 

@@ -40,9 +40,13 @@ pub type Desk {
   }
   // Past results stand, and no step in a letter or a round touches the draft.
   claim every method except [check_draft] { @results == old @results }
-  claim every method except [start_draft, toggle_in_draft, check_draft, set_style, forget_and_set_style] {
-    identical(@proofreading, old @proofreading)
-  }
+  claim every method except [
+    start_draft,
+    toggle_in_draft,
+    check_draft,
+    set_style,
+    forget_and_set_style,
+  ] { identical(@proofreading, old @proofreading) }
 
 pub Desk is Json
 
@@ -94,7 +98,10 @@ spec fn Desk.is_restyled_from(self, before: Desk, style: ListStyle) -> Bool {
     none => @proofreading is none
   }
 
-  @style == style and @has_put_sentence_away(before) and @has_put_pair_away(before) and has_restyled_draft
+  @style == style
+    and @has_put_sentence_away(before)
+    and @has_put_pair_away(before)
+    and has_restyled_draft
 }
 
 pub fn Desk.toggle_in_letter(edit self, gap: Gap) { @letter.toggle(gap) }

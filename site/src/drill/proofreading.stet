@@ -107,7 +107,8 @@ pub fn Proofreading.tally(self, style: ListStyle) -> Tally {
 }
 
 pub fn Proofreading.fair_copy(self, style: ListStyle) -> List<Attempt> {
-  // It has every sentence, in order, with its errors mended and its optional commas as she left them.
+  // It has every sentence, in order, with its errors mended and its optional commas as she left
+  // them.
   claim result.size == @revisions.size
   claim every at, revision in @revisions { result[at].is_correction_of(revision.attempt, style) }
 

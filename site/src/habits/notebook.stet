@@ -112,11 +112,18 @@ pub fn Notebook.record_revisions(edit self, revisions: [Revision], style: ListSt
     }
   }
 
-  for revision in revisions { @record(revision.attempt, style, untouched: revision.untouched()) }
+  for revision in revisions {
+    @record(revision.attempt, style, untouched: revision.untouched())
+  }
 }
 
 // Whether this is the notebook that came before, with each of these entered in it once.
-pub spec fn Notebook.follows_all(self, before: Notebook, revisions: [Revision], style: ListStyle) -> Bool {
+pub spec fn Notebook.follows_all(
+  self,
+  before: Notebook,
+  revisions: [Revision],
+  style: ListStyle,
+) -> Bool {
   last = revisions.last() else return identical(self, before)
   any halfway: Notebook {
     halfway.follows_all(before, revisions[..revisions.size - 1], style)

@@ -3,13 +3,13 @@
 import icons { Icon }
 import ../grammar/marking { Score }
 
-pub view CheckBar(children: view(), on.check) {
+pub view CheckBar(children: view(), then_focus: HtmlName = "next", on.check) {
   <div class="bar">
     <button
       class="primary"
       on.click={
         on.check()
-        Window.focus("next")
+        Window.focus(then_focus)
       }
     >
       "Check"

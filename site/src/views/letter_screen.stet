@@ -1,15 +1,14 @@
 // The main screen, where a letter is punctuated one sentence at a time.
-import icons { Icon }
 import ../drill/desk { Desk }
 import ../grammar/marking { Attempt }
 import ../navigation
-import ../phrasebook/topic { Topic }
 import ../state
 import ./habit_card { HabitCard }
 import ./notes { Anatomy, Notes }
 import ./paper { Paper }
 import ./sentences { MarkedSentence, OpenSentence }
 import ./controls { CheckBar, ResultBar }
+import ./topic_choice { TopicChoice }
 
 pub view LetterScreen(desk: Desk) {
   <div class="letter-screen">
@@ -18,7 +17,13 @@ pub view LetterScreen(desk: Desk) {
     } else {
       <LetterDone desk={desk}/>
     }
-    <Paper letter={desk.letter} style={desk.style}/>
+    <Paper
+      draft={desk.letter.draft()}
+      date={desk.letter.date}
+      written={desk.letter.fair_copy(desk.style)}
+      style={desk.style}
+      next={if desk.letter.current is none { none } else { desk.letter.finished_count() }}
+    />
   </div>
 }
 
@@ -60,20 +65,7 @@ view LetterDone(desk: Desk) {
     <p class="summary">"You got {score.right} of {score.total} decisions right."</p>
     <Findings desk={desk}/>
     <h3 class="eyebrow">"Write the next letter about"</h3>
-    <div class="topics">
-      for topic in Topic.all {
-        <button
-          class="plain choice"
-          on.click={
-            state.next_letter(topic)
-            Window.focus("task")
-          }
-        >
-          <Icon name={icon_for(topic)}/>
-          {topic.label}
-        </button>
-      }
-    </div>
+    <TopicChoice on.choose={state.next_letter(value)}/>
   </section>
 }
 
@@ -95,13 +87,5 @@ view Findings(desk: Desk) {
         "See {@habits.size - 1} more"
       </button>
     </p>
-  }
-}
-
-fn icon_for(topic: Topic) -> icons.Drawing {
-  match topic {
-    :trip => icons.bus
-    :absence => icons.thermometer
-    :meeting => icons.users
   }
 }

@@ -9,6 +9,8 @@
   box-shadow: 0 1px 2px rgb(50 35 0 / 0.14), 4px 5px 0 -1px var(--paper), 4px 6px 3px rgb(50 35 0 / 0.18);
 }
 
+.is-draft { grid-template-columns: minmax(0, 1fr); padding-inline: clamp(0.9rem, 3vw, 2.6rem); font-size: 1.2rem; }
+
 p, h3 { margin: 0; }
 h3 { font: inherit; font-weight: 700; }
 sup { line-height: 0; color: var(--muted-foreground); }

@@ -1,49 +1,79 @@
 // The letter as it will be sent. It grows as sentences are checked, and each comma explains itself.
+import time { Date }
 import widgets/menus
-import ../drill/letter { Letter }
 import ../grammar/explanation { reason }
 import ../grammar/marking { Attempt }
 import ../grammar/role { ListStyle }
 import ../grammar/sentence { Meaning }
-import ../phrasebook/draft { spelled_out }
+import ../phrasebook/draft { Draft, spelled_out }
 
 const sentences_per_paragraph = 3
 
-pub view Paper(letter: Letter, style: ListStyle) {
-  live draft = letter.draft()
-  live written = letter.fair_copy(style)
-  live day = spelled_out(letter.date)
-
+// `next` is the sentence that she's at, or none once the letter is complete.
+pub view Paper(draft: Draft, date: Date, written: [Attempt], style: ListStyle, next: Int? = none) {
   <article class="paper" aria-label="Your letter">
-    <header><b>"Maple Hill Elementary"</b>" "<span>"From the school office"</span></header>
-    <p class="date">
-      <WithComma text={@day.date} why="A comma keeps the day and the year apart."/>
-      " {@day.year}"
-    </p>
-    <h3>{@draft.heading}</h3>
-    <p><WithComma text={@draft.greeting} why="A friendly greeting ends with a comma."/></p>
-    for start in 0..@draft.points.size by sentences_per_paragraph {
+    <Opening draft={draft} date={date} is_explained={true}/>
+    for start in 0..draft.points.size by sentences_per_paragraph {
       <p class="body">
-        for at in start..min(start + sentences_per_paragraph, @draft.points.size) {
-          if @written.get(at) is some(attempt) {
+        for at in start..min(start + sentences_per_paragraph, draft.points.size) {
+          if written.get(at) is some(attempt) {
             <FairSentence attempt={attempt} style={style}/>
             if attempt.sentence.meaning is not none {
-              <sup>{footnotes(@written[..at + 1]).size}</sup>
+              <sup>{footnotes(written[..at + 1]).size}</sup>
             }
             " "
           } else {
-            <span class="unwritten" class.next={at == letter.finished_count()}></span>
+            <span class="unwritten" class.next={at == next}></span>
           }
         }
       </p>
     }
-    <p class="closing">
-      <WithComma text="Warm regards" why="A comma follows the closing of a letter."/>
-      <span class="signature">"The School Office"</span>
-      if letter.current is none { <span class="stamp">"Proofread"</span> }
-    </p>
-    <Footnotes written={@written}/>
+    <Closing is_explained={true} is_stamped={next is none}/>
+    <Footnotes written={written}/>
   </article>
+}
+
+// The same sheet round a body that's still to be proofread. Its own commas are only print.
+pub view DraftPaper(draft: Draft, date: Date, children: view()) {
+  <article class="paper is-draft" aria-label="The draft">
+    <Opening draft={draft} date={date} is_explained={false}/>
+    children()
+    <Closing is_explained={false} is_stamped={false}/>
+  </article>
+}
+
+view Opening(draft: Draft, date: Date, is_explained: Bool) {
+  live day = spelled_out(date)
+
+  <header><b>"Maple Hill Elementary"</b>" "<span>"From the school office"</span></header>
+  <p class="date">
+    <WithComma
+      text={@day.date}
+      why="A comma keeps the day and the year apart."
+      is_explained={is_explained}
+    />
+    " {@day.year}"
+  </p>
+  <h3>{draft.heading}</h3>
+  <p>
+    <WithComma
+      text={draft.greeting}
+      why="A friendly greeting ends with a comma."
+      is_explained={is_explained}
+    />
+  </p>
+}
+
+view Closing(is_explained: Bool, is_stamped: Bool) {
+  <p class="closing">
+    <WithComma
+      text="Warm regards"
+      why="A comma follows the closing of a letter."
+      is_explained={is_explained}
+    />
+    <span class="signature">"The School Office"</span>
+    if is_stamped { <span class="stamp">"Proofread"</span> }
+  </p>
 }
 
 view FairSentence(attempt: Attempt, style: ListStyle) {
@@ -62,18 +92,22 @@ view FairSentence(attempt: Attempt, style: ListStyle) {
 }
 
 // The comma is a button, so it has to be kept from wrapping to a line without its word.
-view WithComma(text: Str, why: Str) {
+view WithComma(text: Str, why: Str, is_explained: Bool = true) {
   <span class="with-comma">
     {text}
-    <menus.Popover
-      class="comma plain"
-      aria-label="Comma after “{text}”"
-      popup_label="Why this comma is here"
-      popup_class="why"
-    >
-      view label() { "," }
-      {why}
-    </menus.Popover>
+    if is_explained {
+      <menus.Popover
+        class="comma plain"
+        aria-label="Comma after “{text}”"
+        popup_label="Why this comma is here"
+        popup_class="why"
+      >
+        view label() { "," }
+        {why}
+      </menus.Popover>
+    } else {
+      ","
+    }
   </span>
 }
 

@@ -48,7 +48,17 @@ button.gap::before { content: ""; position: absolute; inset: -0.8em -0.3em -0.4e
   button.gap:hover { background-color: var(--pen-wash); }
 }
 
-button.gap[aria-pressed="true"] { background: var(--pen-wash); box-shadow: none; animation: ink 0.2s ease-out; }
+button.gap[aria-pressed="true"]:not(.in-draft) { background: var(--pen-wash); box-shadow: none; animation: ink 0.2s ease-out; }
+
+/* A draft's own commas are in print, and only her changes are in pen. */
+button.in-draft { color: var(--ink); }
+button.gap.changed { color: var(--paper); background: var(--pen); box-shadow: none; animation: ink 0.2s ease-out; }
+
+/* Where she has taken a comma out, there's an empty box with a stroke through it. */
+button.gap.changed[aria-pressed="false"] {
+  background: linear-gradient(to top left, transparent calc(50% - 1px), var(--pen) 0 calc(50% + 1px), transparent 0), var(--pen-wash);
+  box-shadow: inset 0 0 0 1.5px var(--pen);
+}
 
 .ruled { color: var(--tone); background: color-mix(in srgb, var(--tone) 13%, transparent); }
 

@@ -11,8 +11,8 @@ view Meaning(sentence: Sentence) {
 }
 
 // A sentence whose gaps can be tapped. It's one stop for the Tab key, and the arrows move within
-// it.
-pub view OpenSentence(id: HtmlName, attempt: Attempt, on.toggle: Gap) {
+// it. If it came with commas, those are `drafted`, and her changes stand out from them.
+pub view OpenSentence(id: HtmlName, attempt: Attempt, drafted: [Gap]? = none, on.toggle: Gap) {
   var focused: Size = 0
   live words = attempt.sentence.words()
 
@@ -37,11 +37,15 @@ pub view OpenSentence(id: HtmlName, attempt: Attempt, on.toggle: Gap) {
         {word.text}
         if word.gap is some(gap) {
           has_comma = attempt.commas.has(gap)
+          is_changed = drafted is some(commas) and commas.has(gap) != has_comma
           <button
             class="gap plain"
+            class.in-draft={drafted is not none}
+            class.changed={is_changed}
             id="{id}-{at}"
             aria-label="Comma between “{word.text}” and “{attempt.sentence.word_after(gap)}”"
             aria-pressed={has_comma}
+            aria-description={if is_changed { "Changed from the draft" } else { none }}
             tabindex={if at == min(@focused, @words.size - 2) { 0 } else { -1 }}
             on.focus={@focused = at}
             // A double click would otherwise put the comma in and take it out again.

@@ -60,7 +60,7 @@ fn what_is_forgotten(notebook: Notebook) -> Text {
 action ask_to_start_over() {
   skip if running
 
-  detail = "This erases your letter and everything that the page has learned about your habits."
+  detail = "This erases your letter and your proofreading, along with everything that the page has learned about your habits."
   if await dialog.confirm(
     "Start over?",
     detail: detail,

@@ -1,0 +1,27 @@
+import icons { Icon }
+import ../phrasebook/topic { Topic }
+
+pub view TopicChoice(on.choose: Topic) {
+  <div class="topics">
+    for topic in Topic.all {
+      <button
+        class="plain choice"
+        on.click={
+          on.choose(topic)
+          Window.focus("task")
+        }
+      >
+        <Icon name={icon_for(topic)}/>
+        {topic.label}
+      </button>
+    }
+  </div>
+}
+
+fn icon_for(topic: Topic) -> icons.Drawing {
+  match topic {
+    :trip => icons.bus
+    :absence => icons.thermometer
+    :meeting => icons.users
+  }
+}
