@@ -1,6 +1,7 @@
 // Says why a gap does or doesn't take a comma, in the sentence's own words.
 import ./marking { Ruling }
 import ./phrase { Phrase }
+import ./revision { Finding }
 import ./role { ListStyle }
 import ./sentence { Decision, Sentence, capitalized }
 
@@ -14,6 +15,19 @@ pub fn headline(ruling: Ruling) -> Str {
     :needless => if is_pair { "This takes no commas" } else { "This takes no comma" }
     :half_pair if ruling.answer == :opening_only => "You opened the pair but didn’t close it"
     :half_pair => "You closed the pair but didn’t open it"
+  }
+}
+
+// Half a pair may be the draft's doing, so these words don't say that it was hers.
+pub fn finding_headline(finding: Finding) -> Str {
+  is_pair = finding.ruling.decision.closing is not none
+  match (finding.in_draft.verdict, finding.ruling.verdict) {
+    (:missing, :right) => if is_pair { "You put the pair in" } else { "You put the comma in" }
+    (:half_pair, :right) => "You completed the pair"
+    (:needless, :right) => if is_pair { "You took the pair out" } else { "You took the comma out" }
+    (_, :half_pair) if finding.ruling.answer == :opening_only => "This pair is opened but not closed"
+    (_, :half_pair) => "This pair is closed but not opened"
+    else => headline(finding.ruling)
   }
 }
 

@@ -10,6 +10,7 @@ p { margin: 0; }
 .line :global(.meaning) { font: 0.9rem / 1.35 var(--font-sans); }
 
 .checked-draft { --sentence-size: 1.3rem; display: grid; grid-template-columns: minmax(0, 1fr); align-items: start; gap: 1.75rem; }
+.findings { display: grid; grid-template-columns: minmax(0, 1fr); gap: 0.6rem; padding-top: 1rem; border-top: 1px dashed var(--rule); }
 
 @media (min-width: 60rem) {
   .line { grid-template-columns: minmax(0, 1fr) 13rem; }

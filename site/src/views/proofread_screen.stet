@@ -1,10 +1,14 @@
 // A teacher's draft, which is proofread as a whole letter and checked once.
 import ../drill/desk { Desk }
 import ../drill/proofreading { Proofreading, Tally }
+import ../grammar/revision { Revision }
+import ../grammar/role { ListStyle }
 import ../state
 import ./controls { CheckBar }
+import ./habit_card { HabitCard }
+import ./notes { FindingNotes }
 import ./paper { DraftPaper, Paper }
-import ./sentences { OpenSentence }
+import ./sentences { MarkedSentence, OpenSentence }
 import ./topic_choice { TopicChoice }
 
 pub view ProofreadScreen(desk: Desk) {
@@ -56,6 +60,10 @@ view CheckedDraft(desk: Desk, draft: Proofreading) {
     <section class="sheet">
       <p class="eyebrow">{draft.topic.label}</p>
       <h2 class="title" id="task" tabindex="-1">{summary(draft.tally(desk.style))}</h2>
+      for at, revision in draft.revisions key at { <Findings revision={revision} style={desk.style}/> }
+      for habit in draft.habits_shown(desk.notebook, desk.style) {
+        <HabitCard habit={habit} trail={desk.notebook.trail(habit)} style={desk.style}/>
+      }
     </section>
     <div class="fair-copy">
       <Paper
@@ -70,6 +78,17 @@ view CheckedDraft(desk: Desk, draft: Proofreading) {
       <TopicChoice on.choose={state.start_draft(value)}/>
     </section>
   </div>
+}
+
+view Findings(revision: Revision, style: ListStyle) {
+  live findings = revision.findings(style)
+
+  if not @findings.is_empty() {
+    <div class="findings">
+      <MarkedSentence attempt={revision.attempt} style={style} only={@findings.map(finding => finding.ruling)}/>
+      <FindingNotes sentence={revision.attempt.sentence} findings={@findings} style={style}/>
+    </div>
+  }
 }
 
 fn summary(tally: Tally) -> Text {

@@ -51,7 +51,7 @@ button.gap::before { content: ""; position: absolute; inset: -0.8em -0.3em -0.4e
 button.gap[aria-pressed="true"]:not(.in-draft) { background: var(--pen-wash); box-shadow: none; animation: ink 0.2s ease-out; }
 
 /* A draft's own commas are in print, and only her changes are in pen. */
-button.in-draft { color: var(--ink); }
+.gap.in-draft { color: var(--ink); }
 button.gap.changed { color: var(--paper); background: var(--pen); box-shadow: none; animation: ink 0.2s ease-out; }
 
 /* Where she has taken a comma out, there's an empty box with a stroke through it. */

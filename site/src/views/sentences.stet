@@ -62,8 +62,9 @@ pub view OpenSentence(id: HtmlName, attempt: Attempt, drafted: [Gap]? = none, on
 }
 
 // The same sentence after checking, with a proofreader's marks. Their numbers match the notes.
-pub view MarkedSentence(attempt: Attempt, style: ListStyle) {
-  live rulings = attempt.rulings(style)
+// Every ruling is drawn, unless `only` has the ones to draw.
+pub view MarkedSentence(attempt: Attempt, style: ListStyle, only: List<Ruling>? = none) {
+  live rulings = only else attempt.rulings(style)
 
   <Meaning sentence={attempt.sentence}/>
   <p class="sr-only">"Correctly written: {attempt.corrected(style).text()}"</p>
@@ -79,7 +80,7 @@ pub view MarkedSentence(attempt: Attempt, style: ListStyle) {
               number={index + 1}
             />
           } else {
-            <span class="gap"></span>
+            <span class="gap in-draft">if attempt.commas.has(gap) { "," }</span>
           }
         }
       </span>
