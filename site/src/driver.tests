@@ -97,7 +97,9 @@ pub fn answer_pair_well(tab: BrowserTab) {
 // readings, this is the one that needs commas.
 fn drafted(text: Str) -> Attempt {
   for seed in 0..100 {
-    points = Topic.all.flat_map(topic => topic.draft(seed, Date.from_day_number(20_878)).sentences_to_proofread())
+    points = Topic.all.flat_map(
+      topic => topic.draft(seed, Date.from_day_number(20_878)).sentences_to_proofread()
+    )
     for sentence in points.flat_map(point => point) {
       if sentence.written_with([]) == text.replace(",", "") { return written_as(sentence, text) }
     }
@@ -153,5 +155,7 @@ pub fn record_rows(tab: BrowserTab) -> List<Text> {
   (labels, records) = (tab.texts(css(".where")), tab.texts(css(".record")))
   expect labels.size == 24
   tab.click("Proofread")
-  List.filled_by(labels.size, at => "{labels[at]}: {records[at]}").filter(row => not row.ends_with("Not seen yet"))
+  List
+    .filled_by(labels.size, at => "{labels[at]}: {records[at]}")
+    .filter(row => not row.ends_with("Not seen yet"))
 }

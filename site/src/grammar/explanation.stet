@@ -25,7 +25,8 @@ pub fn finding_headline(finding: Finding) -> Str {
     (:missing, :right) => if is_pair { "You put the pair in" } else { "You put the comma in" }
     (:half_pair, :right) => "You completed the pair"
     (:needless, :right) => if is_pair { "You took the pair out" } else { "You took the comma out" }
-    (_, :half_pair) if finding.ruling.answer == :opening_only => "This pair is opened but not closed"
+    (_, :half_pair) if finding.ruling.answer == :opening_only =>
+      "This pair is opened but not closed"
     (_, :half_pair) => "This pair is closed but not opened"
     else => headline(finding.ruling)
   }

@@ -8,19 +8,23 @@ import ./controls { CheckBar }
 import ./habit_card { HabitCard }
 import ./notes { FindingNotes }
 import ./paper { DraftPaper, Paper }
+import ./results { Results }
 import ./sentences { MarkedSentence, OpenSentence }
 import ./topic_choice { TopicChoice }
 
 pub view ProofreadScreen(desk: Desk) {
-  match desk.proofreading {
-    none => <Invitation/>
-    some(draft) if draft.is_checked => <CheckedDraft desk={desk} draft={draft}/>
-    some(draft) => <OpenDraft draft={draft}/>
-  }
+  <div class.column={desk.proofreading?.is_checked != true}>
+    match desk.proofreading {
+      none => <Invitation/>
+      some(draft) if draft.is_checked => <CheckedDraft desk={desk} draft={draft}/>
+      some(draft) => <OpenDraft draft={draft}/>
+    }
+    if not desk.results.is_empty() { <Results results={desk.results}/> }
+  </div>
 }
 
 view Invitation() {
-  <section class="sheet column">
+  <section class="sheet">
     <h2 class="title" id="task" tabindex="-1">"Proofread a teacher’s draft"</h2>
     <p>"The commas are in already. Some may be wrong, and some may be missing."</p>
     <h3 class="eyebrow">"Pick up a draft about"</h3>
@@ -30,7 +34,7 @@ view Invitation() {
 
 // It isn't given the list style, so nothing that it draws can depend on where the errors are.
 view OpenDraft(draft: Proofreading) {
-  <section class="open-draft column">
+  <section class="open-draft">
     <header>
       <h2 class="title" id="task" tabindex="-1">"Is this ready to go home?"</h2>
       <p>"Tap a gap to put a comma in or take it out. Your changes show in blue."</p>
@@ -60,7 +64,9 @@ view CheckedDraft(desk: Desk, draft: Proofreading) {
     <section class="sheet">
       <p class="eyebrow">{draft.topic.label}</p>
       <h2 class="title" id="task" tabindex="-1">{summary(draft.tally(desk.style))}</h2>
-      for at, revision in draft.revisions key at { <Findings revision={revision} style={desk.style}/> }
+      for at, revision in draft.revisions key at {
+        <Findings revision={revision} style={desk.style}/>
+      }
       for habit in draft.habits_shown(desk.notebook, desk.style) {
         <HabitCard habit={habit} trail={desk.notebook.trail(habit)} style={desk.style}/>
       }
@@ -85,7 +91,11 @@ view Findings(revision: Revision, style: ListStyle) {
 
   if not @findings.is_empty() {
     <div class="findings">
-      <MarkedSentence attempt={revision.attempt} style={style} only={@findings.map(finding => finding.ruling)}/>
+      <MarkedSentence
+        attempt={revision.attempt}
+        style={style}
+        only={@findings.map(finding => finding.ruling)}
+      />
       <FindingNotes sentence={revision.attempt.sentence} findings={@findings} style={style}/>
     </div>
   }

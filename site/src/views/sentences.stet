@@ -80,7 +80,9 @@ pub view MarkedSentence(attempt: Attempt, style: ListStyle, only: List<Ruling>? 
               number={index + 1}
             />
           } else {
-            <span class="gap in-draft">if attempt.commas.has(gap) { "," }</span>
+            <span class="gap in-draft">
+              if attempt.commas.has(gap) { "," }
+            </span>
           }
         }
       </span>
