@@ -3,12 +3,13 @@ import json { Json }
 import time { Date }
 import ../grammar/kind { Kind }
 import ../grammar/pair { Contrast }
+import ../grammar/revision { Tally }
 import ../grammar/role { ListStyle }
 import ../grammar/sentence { Gap }
 import ../habits/notebook { Notebook }
 import ../phrasebook/topic { Topic }
 import ./letter { Letter }
-import ./proofreading { Proofreading, Tally, is_restyled }
+import ./proofreading { Proofreading, is_restyled }
 import ./round { Place, Round }
 
 const results_kept = 10

@@ -4,11 +4,11 @@ import json
 import time { Date }
 import ../grammar/marking { Attempt, Score }
 import ../grammar/pair { Contrast }
+import ../grammar/revision { Tally }
 import ../grammar/role { ListStyle, Role }
 import ../grammar/sentence { Gap, Sentence }
 import ../phrasebook/topic { Topic }
 import ./desk { Desk, Result }
-import ./proofreading { Tally }
 import ./round { Place }
 
 // A careful writer follows one list style, which may not be the office's.

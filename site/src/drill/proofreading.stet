@@ -3,7 +3,7 @@ import json { Json }
 import random
 import time { Date }
 import ../grammar/marking { Attempt }
-import ../grammar/revision { Revision }
+import ../grammar/revision { Revision, Tally }
 import ../grammar/role { ListStyle }
 import ../grammar/sentence { Gap }
 import ../habits/habit { Habit }
@@ -78,11 +78,6 @@ pub spec fn is_restyled(after: Proofreading?, before: Proofreading) -> Bool {
     and every at, revision in before.revisions { draft.revisions[at].is_restyled_from(revision) }
 }
 
-pub data Tally { caught: Int, missed: Int, added: Int }
-pub Tally is Json
-
-pub fn Tally.errors(self) -> Int { @caught + @missed }
-
 pub fn Proofreading.tally(self, style: ListStyle) -> Tally {
   claim result.caught == @revisions.sum(revision => revision.places_that_are(:caught, style))
   claim result.missed == @revisions.sum(revision => revision.places_that_are(:missed, style))
@@ -99,11 +94,26 @@ pub fn Proofreading.tally(self, style: ListStyle) -> Tally {
   claim (result.caught + result.missed == 0)
     == every revision in @revisions { revision.draft().is_punctuated_well(style) }
 
-  Tally {
-    caught: @revisions.sum(revision => revision.count(:caught, style)),
-    missed: @revisions.sum(revision => revision.count(:missed, style)),
-    added: @revisions.sum(revision => revision.count(:added, style)),
+  var total = Tally {}
+  for at, revision in @revisions {
+    invariant total.caught == @revisions[..at].sum(done => done.places_that_are(:caught, style))
+    invariant total.missed == @revisions[..at].sum(done => done.places_that_are(:missed, style))
+    invariant total.added == @revisions[..at].sum(done => done.places_that_are(:added, style))
+    invariant total.caught >= 0 and total.missed >= 0 and total.added >= 0
+    invariant total.caught + total.missed
+      == @revisions[..at].sum(done => done.errors_in_draft(style))
+    invariant (total.missed + total.added == 0)
+      == every done in @revisions[..at] { done.attempt.is_punctuated_well(style) }
+    invariant (total.caught + total.missed == 0)
+      == every done in @revisions[..at] { done.draft().is_punctuated_well(style) }
+
+    tally = revision.tally(style)
+    total.caught += tally.caught
+    total.missed += tally.missed
+    total.added += tally.added
   }
+
+  total
 }
 
 pub fn Proofreading.fair_copy(self, style: ListStyle) -> List<Attempt> {

@@ -152,7 +152,7 @@ pub spec fn Attempt.is_scored(self, decision: Decision) -> Bool {
   not decision.role.is_routine() or @commas.has(decision.gap)
 }
 
-proof fn ruling_agrees_with_gaps(attempt: Attempt, decision: Decision, style: ListStyle) {
+pub proof fn ruling_agrees_with_gaps(attempt: Attempt, decision: Decision, style: ListStyle) {
   require attempt.sentence.has_gap(decision.gap)
   require decision == attempt.sentence.decision_at(decision.gap)
 
@@ -160,6 +160,30 @@ proof fn ruling_agrees_with_gaps(attempt: Attempt, decision: Decision, style: Li
   claim attempt.sentence.has_gap(last)
   claim attempt.ruling_on(decision, style).verdict.is_mistake
     == not (attempt.is_acceptable_at(decision.gap, style) and attempt.is_acceptable_at(last, style))
+}
+
+pub proof fn punctuated_well_at_each_decision(
+  attempt: Attempt,
+  decisions: [Decision],
+  style: ListStyle,
+) {
+  require every gap in attempt.sentence.gaps() { decisions.has(attempt.sentence.decision_at(gap)) }
+  require every decision in decisions {
+    attempt.sentence.has_gap(decision.gap)
+      and decision == attempt.sentence.decision_at(decision.gap)
+  }
+
+  claim attempt.is_punctuated_well(style)
+    == (decisions.count(decision => not attempt.is_acceptable_for(decision, style)) == 0)
+
+  prove every decision in decisions {
+    attempt.sentence.gaps().has(decision.gap)
+      and attempt.sentence.gaps().has(decision.closing else decision.gap)
+  }
+
+  prove if attempt.is_punctuated_well(style) {
+    every decision in decisions { attempt.is_acceptable_for(decision, style) }
+  }
 }
 
 pub fn Attempt.is_right(self, style: ListStyle) -> Bool {

@@ -1,6 +1,6 @@
 // A sentence from someone else's draft, and what a proofreader has made of it.
 import json { Json }
-import ./marking { Attempt, Ruling }
+import ./marking { Attempt, Ruling, punctuated_well_at_each_decision, ruling_agrees_with_gaps }
 import ./role { ListStyle }
 import ./sentence { Decision, Gap }
 
@@ -88,21 +88,61 @@ table outcome_of(was_wrong: Bool, is_wrong: Bool) -> Outcome? {
 // A place that's wrong in the draft, or wrong now, or both.
 pub data Finding { outcome: Outcome, in_draft: Ruling, ruling: Ruling }
 
-fn Revision.finding_at(self, decision: Decision, style: ListStyle) -> Finding? {
-  (in_draft, ruling) = (@draft().ruling_on(decision, style), @attempt.ruling_on(decision, style))
-  outcome = try outcome_of(in_draft.verdict.is_mistake, ruling.verdict.is_mistake)
-  Finding { outcome, in_draft, ruling }
-}
-
 // In reading order.
 pub fn Revision.findings(self, style: ListStyle) -> List<Finding> {
-  @attempt.sentence.decisions().filter_map(decision => @finding_at(decision, style))
+  claim every finding in result { @deserves(finding.ruling.decision, finding.outcome, style) }
+  claim every outcome: Outcome {
+    result.count(finding => finding.outcome == outcome) == @places_that_are(outcome, style)
+  }
+
+  var findings = List<Finding>()
+  decisions = @attempt.sentence.decisions()
+  for at, decision in decisions {
+    invariant every finding in findings {
+      @deserves(finding.ruling.decision, finding.outcome, style)
+    }
+
+    invariant every outcome: Outcome {
+      findings.count(finding => finding.outcome == outcome)
+        == decisions[..at].count(earlier => @deserves(earlier, outcome, style))
+    }
+
+    proof ruling_agrees_with_gaps(@draft(), decision, style)
+    proof ruling_agrees_with_gaps(@attempt, decision, style)
+    (in_draft, ruling) = (@draft().ruling_on(decision, style), @attempt.ruling_on(decision, style))
+    outcome = outcome_of(in_draft.verdict.is_mistake, ruling.verdict.is_mistake) else continue
+    findings.push(Finding { outcome, in_draft, ruling })
+  }
+
+  findings
 }
 
-pub fn Revision.count(self, outcome: Outcome, style: ListStyle) -> Int {
-  claim result == @places_that_are(outcome, style)
+pub data Tally { caught: Int = 0, missed: Int = 0, added: Int = 0 }
+pub Tally is Json
 
-  @findings(style).count(finding => finding.outcome == outcome)
+pub fn Tally.errors(self) -> Int { @caught + @missed }
+
+pub fn Revision.tally(self, style: ListStyle) -> Tally {
+  claim result.caught == @places_that_are(:caught, style)
+  claim result.missed == @places_that_are(:missed, style)
+  claim result.added == @places_that_are(:added, style)
+  claim result.caught + result.missed == @errors_in_draft(style)
+  claim (result.missed + result.added == 0) == @attempt.is_punctuated_well(style)
+  claim (result.caught + result.missed == 0) == @draft().is_punctuated_well(style)
+
+  findings = @findings(style)
+  spec decisions = @attempt.sentence.decisions()
+  proof punctuated_well_at_each_decision(@attempt, decisions, style)
+  proof punctuated_well_at_each_decision(@draft(), decisions, style)
+  prove @places_that_are(:missed, style) + @places_that_are(:added, style)
+    == decisions.count(decision => not @attempt.is_acceptable_for(decision, style))
+  prove @places_that_are(:caught, style) + @places_that_are(:missed, style)
+    == decisions.count(decision => not @draft().is_acceptable_for(decision, style))
+  Tally {
+    caught: findings.count(finding => finding.outcome == :caught),
+    missed: findings.count(finding => finding.outcome == :missed),
+    added: findings.count(finding => finding.outcome == :added),
+  }
 }
 
 pub spec fn Revision.places_that_are(self, outcome: Outcome, style: ListStyle) -> Int {

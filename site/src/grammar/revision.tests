@@ -36,7 +36,7 @@ test "a stray comma is an added error, beside whatever else she did" {
   revision = revised(nurse(0), ways[3], "Our, nurse, Ana, is, in.")
   expect revision.findings(:serial_comma).map(finding => finding.outcome)
     == [:added, :caught, :added]
-  expect Outcome.all.map(outcome => revision.count(outcome, :serial_comma)) == [1, 0, 2]
+  expect revision.tally(:serial_comma) == Tally { caught: 1, missed: 0, added: 2 }
 }
 
 test "an optional comma is no error, in the draft or after it" {

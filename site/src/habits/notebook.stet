@@ -112,8 +112,21 @@ pub fn Notebook.record_revisions(edit self, revisions: [Revision], style: ListSt
     }
   }
 
-  for revision in revisions {
-    @record(revision.attempt, style, untouched: revision.untouched())
+  for at, revision in revisions {
+    invariant @follows_all(old self, revisions[..at], style)
+    invariant every habit: Habit {
+      if not revisions[..at].any(earlier => is_changed_for(habit, earlier, style)) {
+        @trail(habit) == (old self).trail(habit)
+      }
+    }
+
+    untouched = revision.untouched()
+    prove every habit: Habit {
+      is_changed_for(habit, revision, style)
+        or habit.sign_in(revision.attempt, style, untouched: untouched) is none
+    }
+
+    @record(revision.attempt, style, untouched: untouched)
   }
 }
 

@@ -1,7 +1,7 @@
 // A teacher's draft, which is proofread as a whole letter and checked once.
 import ../drill/desk { Desk }
-import ../drill/proofreading { Proofreading, Tally }
-import ../grammar/revision { Revision }
+import ../drill/proofreading { Proofreading }
+import ../grammar/revision { Revision, Tally }
 import ../grammar/role { ListStyle }
 import ../state
 import ./controls { CheckBar }
