@@ -180,10 +180,6 @@ pub proof fn punctuated_well_at_each_decision(
     attempt.sentence.gaps().has(decision.gap)
       and attempt.sentence.gaps().has(decision.closing else decision.gap)
   }
-
-  prove if attempt.is_punctuated_well(style) {
-    every decision in decisions { attempt.is_acceptable_for(decision, style) }
-  }
 }
 
 pub fn Attempt.is_right(self, style: ListStyle) -> Bool {

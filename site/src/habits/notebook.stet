@@ -112,14 +112,7 @@ pub fn Notebook.record_revisions(edit self, revisions: [Revision], style: ListSt
     }
   }
 
-  for at, revision in revisions {
-    invariant @follows_all(old self, revisions[..at], style)
-    invariant every habit: Habit {
-      if not revisions[..at].any(earlier => is_changed_for(habit, earlier, style)) {
-        @trail(habit) == (old self).trail(habit)
-      }
-    }
-
+  for revision in revisions {
     untouched = revision.untouched()
     prove every habit: Habit {
       is_changed_for(habit, revision, style)

@@ -32,7 +32,7 @@ view Invitation() {
   </section>
 }
 
-// It isn't given the list style, so nothing that it draws can depend on where the errors are.
+// Nothing here asks for a ruling, so that nothing can give an error away.
 view OpenDraft(draft: Proofreading) {
   <section class="open-draft">
     <header>
