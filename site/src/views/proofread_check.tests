@@ -1,11 +1,15 @@
 // What she's told when she checks a draft, and what goes in her record.
 import test_tabs { BrowserTab, css }
+import time { Date }
+import ../drill/writers { commas_by }
 import ../driver { open_draft, record_rows, right_sentences, stored_desk, tap_after }
 import ../grammar/marking { Attempt }
 import ../grammar/phrase { clause }
 import ../grammar/sentence { Gap }
+import ../habits/habit { Habit }
 import ../habits/notebook { Notebook }
 import ../phrasebook/patterns { Day, in_year, report }
+import ../phrasebook/topic { Topic }
 
 with test_tabs
 
@@ -218,4 +222,36 @@ test "a habit's card is shown once for her own slips, and never for the draft's"
     "The reply slip explains, that interpreters are available on request.",
     "You know, that your ideas make a real difference to our plans.",
   ]
+}
+
+test "a writer with every habit can turn every gap of a draft round, and each error is explained" {
+  set_time_limit(120s)
+  var notebook = Notebook()
+  plans = Topic.all.map(topic => topic.draft(0, Date.from_day_number(20_878)))
+  sentences = plans.flat_map(plan => plan.sentences_to_proofread()).flat_map(point => point)
+
+  // She takes up one habit at a time, since one habit's slips cast doubt on a hunch about another.
+  for habit in Habit.all {
+    for sentence in sentences.filter(it => habit.has_trap_in(it, :serial_comma)) {
+      commas = commas_by(habit, sentence, :serial_comma)
+      untouched = sentence.decisions().filter(it => not habit.is_trap(sentence, it, :serial_comma))
+      notebook.record(Attempt { sentence, commas }, :serial_comma, untouched: untouched)
+    }
+  }
+
+  expect notebook.habits_that_are(:found) == Habit.all
+  tab = open_draft([right_sentences[0]], notebook: notebook)
+  tab.click("Check")
+  tab.click("A trip")
+  var places = 0
+  for at, revision in stored_desk(tab).proofreading?.revisions else [] {
+    sentence = revision.attempt.sentence
+    places += sentence.decisions().count(it => it.role.need(:serial_comma) != :optional)
+    for gap in 0..sentence.gaps().size { tab.click(css("#draft-{at}-{gap}")) }
+  }
+
+  tab.click("Check")
+  tally = stored_desk(tab).results[0].tally
+  expect tally.caught + tally.missed + tally.added == places and places >= 60
+  expect tab.count(css(".notes li")) == places
 }
