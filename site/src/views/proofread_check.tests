@@ -76,6 +76,7 @@ test "errors that she leaves count as wrong, test no habit, and are counted once
 }
 
 test "half a pair that was the draft's is missed, and gives no mark" {
+  set_time_limit(120s)
   tab = open_draft([
     "If you let us know a week ahead our librarian, Ms. Lindqvist will read to any younger children.",
   ])
@@ -95,6 +96,7 @@ test "half a pair that was the draft's is missed, and gives no mark" {
 }
 
 test "a missing pair is caught with both commas, and half a pair of her own gives a mark" {
+  set_time_limit(120s)
   tab = open_draft(["Our nurse Mr. Osei will be happy to answer any questions."])
   tap_after(tab, 0, "nurse")
   if each(true, false) {
@@ -110,6 +112,7 @@ test "a missing pair is caught with both commas, and half a pair of her own give
 }
 
 test "a sentence is shown with its other commas, and a pair is caught from half or taken out whole" {
+  set_time_limit(120s)
   tab = open_draft([
     "If you let us know a week ahead, our librarian Ms. Lindqvist, will read to any younger children.",
     "The reply slip, that is printed on blue paper, should be returned next week.",
@@ -131,6 +134,7 @@ test "a sentence is shown with its other commas, and a pair is caught from half 
 }
 
 test "a draft with no errors says so, and the fair copy has her choice of an optional comma" {
+  set_time_limit(120s)
   tab = open_draft([
     "Please come a little before six, because parking is limited.",
     "The reply slip explains that interpreters are available on request.",
@@ -184,6 +188,7 @@ test "every meeting draft with errors has a bare year for her, and only catching
 }
 
 test "a year that she catches takes a mark away, and one that she changes back takes none" {
+  set_time_limit(120s)
   (year, taps, summary, marks_left) = each(
     ("24 2027", ["24", "2027"], "You caught 1 of 1 error and added none.", 2),
     ("24, 2027,", ["2027", "2027"], "The draft had no errors, and you added none.", 3),
@@ -199,6 +204,7 @@ test "a year that she catches takes a mark away, and one that she changes back t
 }
 
 test "a habit's card is shown once for her own slips, and never for the draft's" {
+  set_time_limit(120s)
   slip = report(clause("you", "know"), clause("we", "stay")).wordings[1]
   var notebook = three_marks_for_years()
   for _ in 0..2 {

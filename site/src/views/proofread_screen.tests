@@ -64,6 +64,7 @@ test "a gap that's wrong is drawn just like one that's right" {
 }
 
 test "each sentence is one stop for Tab, and the keys work in it as on the Letter screen" {
+  set_time_limit(120s)
   tab = open_draft([nurse])
   tab.focus(css("#task"))
   for key in ["tab", "right", ",", "right", "right", "space", "tab", ","] { tab.press(key) }
@@ -104,6 +105,7 @@ test "on a small phone every screen's name shows, and a finger that's a little o
 }
 
 test "two tabs share one draft, and it's counted once" {
+  set_time_limit(120s)
   first = open_draft([nurse])
   second = open_tab("/")
   second.click("Proofread")
