@@ -65,10 +65,22 @@ the work couldn't be read, and offers to start afresh. A copy stays in the brows
 over. The build refuses code that makes a request, or has a link or a picture that loads from an
 address, by a limit in package.stet. That doesn't cover the style sheets.
 
+## Dates in full
+
+- Each topic has a sentence that goes on after a date such as "Friday, January 29, 2027," and one
+  that ends with it. They come up in letters and drafts, about as often as each sentence with a
+  shorter date, and never in pairs.
+- The comma after the weekday is one decision, and the year is another. Each has its own note and
+  its own row in "Where commas go."
+- The year takes a comma on both sides, except at the end of a sentence, where the period closes it.
+  No comma goes before the weekday, or between the month and the day.
+- The weekday, the day and the year of every date agree with the calendar.
+- A date that's written correctly is never marked wrong, wherever it stands in its sentence.
+
 ## Proofreading
 
-- A draft has six sentences, and at least two need commas of two kinds. A list is one kind. The date
-  line, the greeting and the closing are right, and can't be changed.
+- A draft has six sentences, and at least two need commas of two kinds. A list is one kind, and so
+  is a date. The date line, the greeting and the closing are right, and can't be changed.
 - It has from zero to four errors, and one draft in eight has none. An error is a needed comma or
   pair left out, half a pair, or a comma or pair that one of the habits would wrongly put in. Nothing
   shows how many there are, or where, until you check.
@@ -76,7 +88,8 @@ address, by a limit in package.stet. That doesn't cover the style sheets.
   where it has a mark.
 - *Caught* was wrong and is now right, *missed* was wrong and still is, and *added* was right and is
   now wrong. So caught and missed add up to the draft's errors, and the letter is right just when
-  none is missed or added.
+  none is missed or added. The note on an added error begins "New error," since you may have made
+  it by taking a comma out.
 - A place that you changed goes in your record as it would on the Letter screen, and a pair is
   changed if either gap is. A gap that you change back is unchanged.
 - A place that you left as the draft had it never gives a habit a mark or takes one away. If it's an
@@ -96,6 +109,9 @@ address, by a limit in package.stet. That doesn't cover the style sheets.
   "that." Going against the habit takes away the oldest mark of that kind, if there is one.
 - Three marks of any kinds make a habit, and it's broken at none. A slip at three marks replaces the
   oldest. While it's only a hunch, a mistake that it wouldn't have made takes the oldest away too.
+- A full date tries "I write dates without commas" in two places, and each counts. So a bare one is
+  two slips, and a right one can take away a weekday's mark and a year's. A sentence's slips are
+  entered first, so a habit is never broken by a sentence that follows it.
 - The next sentences favor the kinds where a hunch has marks, and then those where a habit does.
   Until you first slip at a rare kind, such as a weekday, it can be many letters in coming.
 - In work that was saved before marks had kinds, they take the kinds of the habit's latest slips.
