@@ -75,7 +75,7 @@ pub spec fn Revision.is_restyled_from(self, before: Revision) -> Bool {
 pub table Outcome | label: Str {
   caught          | "Caught"
   missed          | "Missed"
-  added           | "Added"
+  added           | "New error"
 }
 
 table outcome_of(was_wrong: Bool, is_wrong: Bool) -> Outcome? {

@@ -124,7 +124,7 @@ test "a sentence is shown with its other commas, and a pair is caught from half 
   check(tab, "You caught 2 of 2 errors and added 1.", [
     "Caught: You completed the pair",
     "Caught: You took the pair out",
-    "Added: This takes no comma",
+    "New error: This takes no comma",
   ])
   expect tab.texts(css(".findings .sentence")) == [
     "If you let us know a week ahead, our librarian, Ms. Lindqvist, will read to any younger children.",
@@ -142,7 +142,7 @@ test "a draft with no errors says so, and the fair copy has her choice of an opt
   takes_out = each(true, false)
   if takes_out { tap_after(tab, 0, "six") }
   tap_after(tab, 1, "explains")
-  check(tab, "The draft had no errors, and you added 1.", ["Added: This takes no comma"])
+  check(tab, "The draft had no errors, and you added 1.", ["New error: This takes no comma"])
   expect tab.texts(css(".written"))[..2] == [
     "Please come a little before six{if takes_out { "" } else { "," }} because parking is limited.",
     "The reply slip explains that interpreters are available on request.",
@@ -151,6 +151,14 @@ test "a draft with no errors says so, and the fair copy has her choice of an opt
   // The Letter screen shows no card for a hunch either.
   expect tab.count(css(".habit")) == 0
   expect marks(tab) == ["I put a comma before “that.”", "Before “that”: 1 mark"]
+}
+
+test "a good comma that she takes out is a new error, which the result and the list count as added" {
+  set_time_limit(120s)
+  tab = open_draft([two_mended[0]])
+  tap_after(tab, 0, "attend")
+  check(tab, "The draft had no errors, and you added 1.", ["New error: This needs a comma"])
+  expect tab.texts(css(".results th")) == ["Date", "Topic", "Caught", "Added"]
 }
 
 fn three_marks_for_years() -> Notebook {
