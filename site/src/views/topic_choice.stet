@@ -12,7 +12,8 @@ pub view TopicChoice(on.choose: Topic) {
         }
       >
         <Icon name={icon_for(topic)}/>
-        {topic.label}
+        // The inner span is only as wide as its words, so a test can see where they sit.
+        <span><span class="topic">{topic.label}</span></span>
       </button>
     }
   </div>
