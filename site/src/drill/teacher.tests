@@ -21,7 +21,11 @@ fn count_errors(draft: [Attempt], style: ListStyle) -> Int {
 
 fn kinds_needed(sentence: Sentence, style: ListStyle) -> Int {
   roles = sentence.required_commas(style).map(gap => sentence.role_at(gap))
-  Set.of(roles.map(role => if role == :last_item { Role.list_items } else { role })).size
+  Set.of(roles.map(role => match role {
+    :list_items | :last_item => "a list"
+    :weekday | :year => "a date"
+    else => role.label
+  })).size
 }
 
 fn expect_fair(draft: [Attempt], plan: Draft, style: ListStyle) {

@@ -62,6 +62,7 @@ pub fn reason(sentence: Sentence, decision: Decision, style: ListStyle) -> Text 
       "{left} and “{phrase.text()}” are two names for the same day, so a comma keeps them apart."
     :bare_date if phrase.tag == :date => "With no weekday before it, the date follows straight on."
     :bare_date => "With no year after the date, the sentence carries straight on."
+    :year if decision.closing is none => "A comma goes between the day and the year. The year ends the sentence, so the period closes it."
     :year => "After a month and a day, the year is set off on both sides."
     :extra_detail => "{right} only adds information. The sentence would mean the same without it, so it’s set off on both sides."
     :essential_detail => "{right} tells the reader which you mean. The sentence can’t do without it, so it isn’t set off."

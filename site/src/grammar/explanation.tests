@@ -1,6 +1,8 @@
 import time { Date }
 import ../phrasebook/examples { example_of }
-import ../phrasebook/patterns { Day, Readings, in_year, named, two_actions }
+import ../phrasebook/patterns {
+  Day, Readings, around_full_date, in_year, named, on_full_date, two_actions,
+}
 import ../phrasebook/topic { Topic }
 import ./phrase { clause }
 import ./role { Role }
@@ -89,6 +91,25 @@ test "the gaps around a bare date have different reasons" {
   expect notes(in_year(clause("", "keep"), day, "free").wordings[1], "Keep May 14 free.") == [
     "Right: no comma. With no weekday before it, the date follows straight on.",
     "Right: no comma. With no year after the date, the sentence carries straight on.",
+  ]
+}
+
+test "a full date has a note for its weekday and one for its year, which a period can close" {
+  (lead, day) = (clause("", "keep"), Day { weekday: "Friday", date: "May 14", year: "2027" })
+  weekday = "Right: a comma. “Friday” and “May 14” are two names for the same day, so a comma keeps them apart."
+  expect notes(around_full_date(lead, day, "free").wordings[0], "Keep Friday, May 14, 2027, free.")
+    == [
+      weekday,
+      "Right: a pair of commas. After a month and a day, the year is set off on both sides.",
+    ]
+  why = "A comma goes between the day and the year. The year ends the sentence, so the period closes it."
+  at_end = on_full_date(lead, day).wordings[0]
+  expect notes(at_end, "Keep Friday, May 14, 2027.") == [weekday, "Right: a comma. {why}"]
+  expect notes(at_end, "Keep, Friday, May, 14 2027.") == [
+    "This takes no comma. “Keep” runs straight on into “Friday.”",
+    weekday,
+    "This takes no comma. “May 14” is all part of the date, so there’s nothing to separate.",
+    "This needs a comma. {why}",
   ]
 }
 

@@ -222,9 +222,11 @@ pub proof fn needs_comma_at_some_gap(sentence: Sentence, style: ListStyle) {
   prove every at in 1..sentence.phrases.size { sentence.gaps().has(Gap { phrase: at, word: 0 }) }
 }
 
-// All the commas of a list are of one kind, so the office's style makes no difference.
+// All the commas of a list are of one kind, so the office's style makes no difference. All those
+// of a date are of one kind too.
 pub fn Sentence.needs_two_kinds(self) -> Bool {
-  Set.of(@required_commas(:no_serial_comma).map(gap => @role_at(gap))).size >= 2
+  roles = @required_commas(:no_serial_comma).map(gap => @role_at(gap))
+  Set.of(roles.map(role => if role == :year { Role.weekday } else { role })).size >= 2
 }
 
 // The sentence with just the commas that it needs.

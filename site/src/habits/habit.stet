@@ -44,7 +44,7 @@ pub fn Habit.better_rule(self, marks: [Kind], style: ListStyle) -> Text {
     :comma_before_name => "Set off a name only if the words before it could mean nobody else."
     :other_list_style => "Your office writes “{style.listing("hats", "coats", "boots")}.”"
     :comma_before_list => "Commas go between the items of a list and never before the first."
-    :bare_dates => "A comma follows the weekday, and a pair goes around the year."
+    :bare_dates => "A comma follows the weekday, and a pair goes around the year. At the end of a sentence, the period closes the year."
   }
 }
 

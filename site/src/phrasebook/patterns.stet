@@ -168,6 +168,21 @@ pub fn in_year(lead: Clause, day: Day, rest: Str) -> Line {
   )
 }
 
+// The trip is on Friday, May 14, 2027.
+pub fn on_full_date(lead: Clause, day: Day) -> Line {
+  one_way(Sentence([
+    lead.tagged(:main_clause),
+    phrase(:weekday, day.weekday),
+    phrase(:date, day.date),
+    phrase(:year, day.year),
+  ]))
+}
+
+// We have set aside Friday, May 14, 2027, for the trip.
+pub fn around_full_date(lead: Clause, day: Day, rest: Str) -> Line {
+  on_full_date(lead, day).followed_by(phrase(:ending, rest))
+}
+
 // The bus will leave on time, so your child must be early.
 pub fn joined(first: Clause, link: Str, second: Clause) -> Line {
   one_way(Sentence([first.tagged(:main_clause), second.tagged(:second_clause, link: link)]))

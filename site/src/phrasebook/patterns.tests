@@ -37,6 +37,19 @@ test "lists and dates have commas only when they have enough parts" {
     == ["Keep May 14, 2027, free.", "Keep May 14 free."]
 }
 
+test "a full date has a comma after its year only if the sentence goes on, and is one kind of comma" {
+  lines = [
+    on_full_date(clause("it", "is on"), day),
+    around_full_date(clause("", "keep"), day, "free"),
+  ]
+  expect lines.flat_map(texts)
+    == ["It is on Friday, May 14, 2027.", "Keep Friday, May 14, 2027, free."]
+  for line in lines {
+    expect line.pair is none and not line.wordings[0].needs_two_kinds()
+    expect line.after_clause("as", clause("you", "know")).wordings[0].needs_two_kinds()
+  }
+}
+
 test "some things are said only with commas" {
   expect texts(however(clause("toys", "stay home")))
     == ["However, toys stay home.", "Toys, however, stay home."]
