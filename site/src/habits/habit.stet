@@ -94,38 +94,48 @@ pub fn Habit.has_trap_at(self, kinds: [Kind], sentence: Sentence, style: ListSty
     .any(decision => kinds.has(kind_of(sentence, decision)) and @is_trap(sentence, decision, style))
 }
 
-// What one sentence says about one habit. The writer followed it into a mistake, or got a trap
-// right, or made a mistake that the habit wouldn't have made.
+// What one place says about one habit. The writer followed it into a mistake, or got a trap right,
+// or made a mistake that the habit wouldn't have made.
 pub type Sign = slipped(Decision) | resisted(Decision) | contradicted
 
-// `untouched` has the places where the commas are someone else's, which say nothing about her.
-pub fn Habit.sign_in(
+// A sentence can try a habit in more than one place, as a full date does, and each gives its own
+// sign. `untouched` has the places where the commas are someone else's, which say nothing about
+// her.
+pub fn Habit.signs_in(
   self,
   attempt: Attempt,
   style: ListStyle,
   untouched: [Decision] = [],
-) -> Sign? {
+) -> List<Sign> {
   // Only a real mistake is evidence of a habit. An optional comma never is.
-  claim if result is some(:slipped(decision)) {
-    not attempt.is_punctuated_well(style) and decision.role.need(style) != :optional
+  claim every sign in result {
+    if sign is :slipped(decision) {
+      not attempt.is_punctuated_well(style) and decision.role.need(style) != :optional
+    }
   }
 
   // The decision that's quoted is one that she got wrong, and that the habit gets wrong.
-  claim if result is some(:slipped(decision)) {
-    not attempt.is_acceptable_for(decision, style) and @is_trap(attempt.sentence, decision, style)
+  claim every sign in result {
+    if sign is :slipped(decision) {
+      not attempt.is_acceptable_for(decision, style) and @is_trap(attempt.sentence, decision, style)
+    }
   }
 
   // She resists a habit only by getting right a decision that it gets wrong.
-  claim if result is some(:resisted(decision)) {
-    attempt.is_acceptable_for(decision, style) and @is_trap(attempt.sentence, decision, style)
+  claim every sign in result {
+    if sign is :resisted(decision) {
+      attempt.is_acceptable_for(decision, style) and @is_trap(attempt.sentence, decision, style)
+    }
   }
 
-  claim if result is some(:slipped(decision) | :resisted(decision)) {
-    attempt.sentence.decisions().has(decision) and not untouched.has(decision)
+  claim every sign in result {
+    if sign is :slipped(decision) | :resisted(decision) {
+      attempt.sentence.decisions().has(decision) and not untouched.has(decision)
+    }
   }
 
   // Only a mistake of her own, at a place that the habit is about, casts doubt on it.
-  claim if result is some(:contradicted) {
+  claim if result.has(:contradicted) {
     any decision in attempt.sentence.decisions() {
       not untouched.has(decision)
         and not attempt.is_acceptable_for(decision, style)
@@ -138,35 +148,44 @@ pub fn Habit.sign_in(
     if ruling.verdict.is_mistake
         and not untouched.has(ruling.decision)
         and @predicts(attempt.sentence, ruling.decision, style) == ruling.answer {
-      result is some(:slipped(_))
+      result.has(:slipped(ruling.decision))
     }
   }
 
-  // A sentence that's punctuated well resists each habit that it has a scored trap for.
-  claim if attempt.is_punctuated_well(style) {
-    (result is some(:resisted(_))) == attempt.rulings(style).any(
-      ruling => not untouched.has(ruling.decision)
-        and @is_trap(attempt.sentence, ruling.decision, style)
-    )
-  }
-
-  rulings = attempt.rulings(style).filter(ruling => not untouched.has(ruling.decision))
-  for ruling in rulings {
-    if ruling.verdict.is_mistake and @explains(attempt.sentence, ruling, style) {
-      return :slipped(ruling.decision)
+  // Nor is a scored trap that she gets right, whatever she does in the rest of the sentence.
+  claim every ruling in attempt.rulings(style) {
+    if not ruling.verdict.is_mistake
+        and not untouched.has(ruling.decision)
+        and @is_trap(attempt.sentence, ruling.decision, style) {
+      result.has(:resisted(ruling.decision))
     }
   }
 
-  for ruling in rulings {
-    if ruling.verdict == :right and @is_trap(attempt.sentence, ruling.decision, style) {
-      return :resisted(ruling.decision)
-    }
-
-    if ruling.verdict.is_mistake and @is_against(attempt.sentence, ruling, style) {
-      return :contradicted
+  // No place counts twice.
+  claim every later in 0..result.size {
+    every earlier in 0..later {
+      result[later] == :contradicted or result[earlier] != result[later]
     }
   }
 
+  signs = attempt.rulings(style)
+    .filter(ruling => not untouched.has(ruling.decision))
+    .filter_map(ruling => @sign_at(attempt.sentence, ruling, style))
+
+  // Slips go first. Otherwise a right weekday could break the habit that her bare year follows.
+  signs.filter(sign => sign is :slipped(_)) + signs.filter(sign => sign is not :slipped(_))
+}
+
+fn Habit.sign_at(self, sentence: Sentence, ruling: Ruling, style: ListStyle) -> Sign? {
+  if ruling.verdict.is_mistake and @explains(sentence, ruling, style) {
+    return :slipped(ruling.decision)
+  }
+
+  if ruling.verdict == :right and @is_trap(sentence, ruling.decision, style) {
+    return :resisted(ruling.decision)
+  }
+
+  if ruling.verdict.is_mistake and @is_against(sentence, ruling, style) { return :contradicted }
   none
 }
 

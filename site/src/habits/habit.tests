@@ -7,7 +7,7 @@ import ../phrasebook/patterns {
 // The habits that someone slipped into, if she wrote one of the line's wordings in this way.
 fn slips(line: Line, wording: Int, text: Str, style: ListStyle = :serial_comma) -> List<Habit> {
   attempt = written_as(line.wordings[wording], text)
-  Habit.all.filter(habit => habit.sign_in(attempt, style) is some(:slipped(_)))
+  Habit.all.filter(habit => habit.signs_in(attempt, style).any(sign => sign is :slipped(_)))
 }
 
 fn bus() -> Line {
@@ -52,26 +52,26 @@ test "each mistake with a list or a date points to its own habit" {
   expect slips(on_weekday(clause("", "come on"), day), 0, "Come on Friday May 14.") == [:bare_dates]
 }
 
-fn sign(line: Line, wording: Int, text: Str) -> Sign? {
-  Habit.comma_before_and.sign_in(written_as(line.wordings[wording], text), :serial_comma)
+fn signs(line: Line, wording: Int, text: Str) -> List<Sign> {
+  Habit.comma_before_and.signs_in(written_as(line.wordings[wording], text), :serial_comma)
 }
 
 test "a right answer counts against a habit only if the habit would have got it wrong" {
-  expect sign(bus(), 1, "The bus leaves and returns.")
-    is some(:resisted(Decision { role: :shared_subject, .. }))
-  expect sign(bus(), 0, "The bus leaves, and it returns.") is none
-  expect sign(bus(), 0, "The bus leaves and it returns.") == :contradicted
+  expect signs(bus(), 1, "The bus leaves and returns.")
+    is [:resisted(Decision { role: :shared_subject, .. })]
+  expect signs(bus(), 0, "The bus leaves, and it returns.") == []
+  expect signs(bus(), 0, "The bus leaves and it returns.") == [:contradicted]
 }
 
 test "an optional comma is no evidence either way" {
   line = briefly(clause("we", "leave"), clause("you", "wave"))
-  expect sign(line, 0, each("We leave, and you wave.", "We leave and you wave.")) is none
+  expect signs(line, 0, each("We leave, and you wave.", "We leave and you wave.")) == []
 }
 
 test "a missing comma where she'd take a breath counts against that habit" {
   line = favor("call", "calling", "us", "will help")
   attempt = written_as(line.wordings[0], "If you call us you will help.")
-  expect Habit.comma_for_breath.sign_in(attempt, :serial_comma) == :contradicted
+  expect Habit.comma_for_breath.signs_in(attempt, :serial_comma) == [:contradicted]
 }
 
 // Some words of the rule that she's told she has, and some of the better one.

@@ -47,8 +47,9 @@ pub fn Notebook.habits_shown_by(
   claim if attempt.is_punctuated_well(style) { result.is_empty() }
   claim every habit in result { @trail(habit).is_found }
 
-  @habits_that_are(:found)
-    .filter(habit => habit.sign_in(attempt, style, untouched: untouched) is some(:slipped(_)))
+  @habits_that_are(:found).filter(
+    habit => habit.signs_in(attempt, style, untouched: untouched).any(sign => sign is :slipped(_))
+  )
 }
 
 // `untouched` has the places that she left as someone else's draft had them. An error there counts
@@ -70,8 +71,10 @@ pub fn Notebook.record(edit self, attempt: Attempt, style: ListStyle, untouched:
       }
     }
 
-    sign = habit.sign_in(attempt, style, untouched: untouched) else continue
-    @trails.get_or_insert(habit, Trail()).add(sign, attempt)
+    signs = habit.signs_in(attempt, style, untouched: untouched)
+    if not signs.is_empty() {
+      @trails.get_or_insert(habit, Trail()).add_all(signs, attempt)
+    }
   }
 
   rulings = attempt.rulings(style)
@@ -116,7 +119,7 @@ pub fn Notebook.record_revisions(edit self, revisions: [Revision], style: ListSt
     untouched = revision.untouched()
     prove every habit: Habit {
       is_changed_for(habit, revision, style)
-        or habit.sign_in(revision.attempt, style, untouched: untouched) is none
+        or habit.signs_in(revision.attempt, style, untouched: untouched).is_empty()
     }
 
     @record(revision.attempt, style, untouched: untouched)
@@ -178,10 +181,8 @@ spec fn Notebook.has_noted(
   style: ListStyle,
   untouched: [Decision],
 ) -> Bool {
-  match habit.sign_in(attempt, style, untouched: untouched) {
-    some(sign) => @trail(habit).follows(before.trail(habit), sign, attempt)
-    none => @trail(habit) == before.trail(habit)
-  }
+  spec signs = habit.signs_in(attempt, style, untouched: untouched)
+  @trail(habit).follows_all(before.trail(habit), signs, attempt)
 }
 
 spec fn Notebook.has_scored(self, before: Notebook, rulings: [Ruling]) -> Bool {

@@ -2,7 +2,10 @@ import ../grammar/kind { Kind }
 import ../grammar/pair { Contrast }
 import ../grammar/phrase { clause }
 import ../grammar/samples { revised, written_as }
-import ../phrasebook/patterns { Readings, list, named, two_actions, which, who }
+import ../phrasebook/patterns {
+  Day, Readings, around_full_date, in_year, list, named, on_full_date, on_weekday, two_actions,
+  which, who,
+}
 
 // s follows "a comma before every and" into a mistake, r resists it, and x makes the opposite
 // mistake.
@@ -216,4 +219,81 @@ test "a place that she changed counts as it would in a letter of her own" {
       expect proofread == written
     }
   }
+}
+
+const day = Day { weekday: "Friday", date: "May 14", year: "2027" }
+
+// Any of these: "Keep Friday, May 14.", "Keep May 14, 2027, free.", "Keep Friday, May 14, 2027."
+// and "Keep Friday, May 14, 2027, free."
+fn dated(text: Str) -> Attempt {
+  lead = clause("", "keep")
+  line = match (text.contains("Friday"), text.contains("2027"), text.contains("free")) {
+    (_, false, _) => on_weekday(lead, day)
+    (false, _, _) => in_year(lead, day, "free")
+    (_, _, false) => on_full_date(lead, day)
+    else => around_full_date(lead, day, "free")
+  }
+
+  written_as(line.wordings[0], text)
+}
+
+fn dates_after(texts: [Text]) -> Trail {
+  var notebook = Notebook()
+  for text in texts { notebook.record(dated(text), :serial_comma) }
+  notebook.trail(:bare_dates)
+}
+
+fn marked(trail: Trail) -> List<Role> { trail.marks.map(kind => kind.role) }
+
+test "a bare full date is two slips, and a right one takes away both of their marks" {
+  bare: Text = each("Keep Friday May 14 2027.", "Keep Friday May 14 2027 free.")
+  right: Text = each("Keep Friday, May 14, 2027.", "Keep Friday, May 14, 2027, free.")
+  trail = dates_after([bare])
+  expect (marked(trail), trail.slip_count, trail.standing()) == ([:weekday, :year], 2, :suspected)
+  expect trail.latest_slips.map(slip => slip.decision.role) == [:weekday, :year]
+  expect dates_after([bare, right]).standing() == :clear
+}
+
+test "a sentence that follows a habit doesn't break it, though it goes against its last mark" {
+  (slip, right, half_right, role) = each(
+    ("Keep Friday May 14.", "Keep Friday, May 14.", "Keep Friday, May 14 2027.", Role.year),
+    (
+      "Keep May 14 2027 free.",
+      "Keep May 14, 2027, free.",
+      "Keep Friday May 14, 2027.",
+      Role.weekday,
+    ),
+  )
+  trail = dates_after([slip, slip, slip, right, right, half_right])
+  expect (marked(trail), trail.standing()) == ([role], :found)
+}
+
+data FullDate { after_weekday: Bool, before_year: Bool, after_year: Bool }
+
+test "a full date counts as its weekday and its year would in two sentences" (
+  dates: List<FullDate>,
+) {
+  var together = List<Text>(), apart = List<Text>()
+  for date in dates {
+    [first, second, third] = [date.after_weekday, date.before_year, date.after_year].map(
+      has => if has { "," } else { "" }
+    ) else panic("a date has three gaps")
+    together.push("Keep Friday{first} May 14{second} 2027{third} free.")
+    (weekday, year) = ("Keep Friday{first} May 14.", "Keep May 14{second} 2027{third} free.")
+    is_only_year_bare = date.after_weekday and not date.before_year and not date.after_year
+    apart.extend(if is_only_year_bare { [year, weekday] } else { [weekday, year] })
+  }
+
+  (trail, model) = (dates_after(together), dates_after(apart))
+  expect (trail.marks, trail.standing()) == (model.marks, model.standing())
+  expect (trail.slip_count, trail.resisted_count) == (model.slip_count, model.resisted_count)
+}
+
+test "in a draft's full date, only the place that she changed counts for a habit" {
+  bare = dated("Keep Friday May 14 2027 free.")
+  revision = revised(bare.sentence, bare.text(), "Keep Friday May 14, 2027, free.")
+  var notebook = Notebook()
+  notebook.record(bare, :serial_comma)
+  notebook.record_revisions([revision], :serial_comma)
+  expect marked(notebook.trail(:bare_dates)) == [:weekday]
 }

@@ -67,7 +67,24 @@ pub TrailV1 is Json
 
 pub fn Trail.new() -> Trail { Trail {} }
 
-pub fn Trail.add(edit self, sign: Sign, attempt: Attempt) {
+pub fn Trail.add_all(edit self, signs: [Sign], attempt: Attempt) {
+  claim @follows_all(old self, signs, attempt)
+  claim if not signs.any(sign => sign is :slipped(_)) { @is_no_worse_than(old self) }
+  claim @slip_count >= old @slip_count and @resisted_count >= old @resisted_count
+
+  for sign in signs { @add(sign, attempt) }
+}
+
+// Whether this is the trail that came before, with each of these signs in it once, in order.
+pub spec fn Trail.follows_all(self, before: Trail, signs: [Sign], attempt: Attempt) -> Bool {
+  last = signs.last() else return self == before
+  any halfway: Trail {
+    halfway.follows_all(before, signs[..signs.size - 1], attempt)
+      and @follows(halfway, last, attempt)
+  }
+}
+
+fn Trail.add(edit self, sign: Sign, attempt: Attempt) {
   claim @follows(old self, sign, attempt)
   claim if sign is not :slipped(_) { @is_no_worse_than(old self) }
 
@@ -102,7 +119,7 @@ pub fn Trail.add(edit self, sign: Sign, attempt: Attempt) {
 }
 
 // Whether this is the trail that came before, with just one more sign in it.
-pub spec fn Trail.follows(self, before: Trail, sign: Sign, attempt: Attempt) -> Bool {
+spec fn Trail.follows(self, before: Trail, sign: Sign, attempt: Attempt) -> Bool {
   spec earlier = before.marks
   spec has_right_marks = match sign {
     :slipped(decision) =>
