@@ -19,7 +19,7 @@ fn count_errors(draft: [Attempt], style: ListStyle) -> Int {
   draft.sum(attempt => errors_in(attempt, style).size)
 }
 
-fn kinds_needed(sentence: Sentence, style: ListStyle) -> Int {
+pub fn kinds_needed(sentence: Sentence, style: ListStyle) -> Int {
   roles = sentence.required_commas(style).map(gap => sentence.role_at(gap))
   Set.of(roles.map(role => match role {
     :list_items | :last_item => "a list"
@@ -66,7 +66,9 @@ test "about one draft in eight has no errors, and every count, kind and position
 
   rulings = drafts.flat_map(draft => draft).flat_map(attempt => attempt.rulings(style))
   for answer in Answer.all {
-    expect rulings.count(ruling => ruling.verdict.is_mistake and ruling.answer == answer) >= 50
+    // Each half of a pair comes up about 55 times, give or take 8.
+    least = if answer is :opening_only | :closing_only { 35 } else { 50 }
+    expect rulings.count(ruling => ruling.verdict.is_mistake and ruling.answer == answer) >= least
   }
 
   for answer in [Answer.comma, Answer.no_comma] {

@@ -115,7 +115,7 @@ test "a full date has a note for its weekday and one for its year, which a perio
 
 test "every gap in the phrasebook has a reason, with no blank left in it" {
   draft = Topic.all[each(0..Topic.all.size)].draft(0, Date.from_day_number(20_000))
-  for sentence in draft.points.flat_map(point => point.flat_map(line => line.wordings)) {
+  for sentence in draft.sentences_to_proofread().flat_map(point => point) {
     for decision in sentence.decisions() {
       text = reason(sentence, decision, :serial_comma)
       expect not text.contains("“”") and not text.contains("“.”")

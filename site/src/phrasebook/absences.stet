@@ -4,8 +4,9 @@ import time { Date }
 import ../grammar/phrase { clause }
 import ./draft { Draft, Person, one_or_several, pick, school_day, shuffled_staff }
 import ./patterns {
-  Day, Line, Readings, because, briefly, condition, favor, however, in_year, joined, list, named,
-  on_weekday, report, scene, thanks, too, two_actions, which, who,
+  Day, Line, Readings, around_full_date, because, briefly, condition, favor, however, in_year,
+  joined, list, named, on_full_date, on_weekday, report, scene, thanks, too, two_actions, which,
+  who,
 }
 
 data Family { parent: Text, child: Text, relation: Text, pronoun: Text }
@@ -42,6 +43,8 @@ fn record(family: Family, day: Day) -> List<Line> {
   [
     on_weekday(clause(child, "was marked absent on"), day),
     in_year(clause("our records", "list"), day, "as a day of absence for {child}"),
+    on_full_date(clause(child, "was absent on"), day),
+    around_full_date(clause("our records", "list"), day, "as a day of absence for {child}"),
     report(clause("our records", "show"), clause(child, absent)),
     two_actions(
       clause(child, "was not in class on {day.date}"),
@@ -219,6 +222,10 @@ fn longer_lines(family: Family, staff: [Person], day: Day) -> List<List<Line>> {
       }).ending_on(day),
       in_year(clause("our records", "list"), day, "as a day of absence for {child}")
         .after_clause("as", clause("you", "may already know")),
+      on_full_date(clause(child, "was marked absent on"), day)
+        .after_clause("as", clause("our records", "show")),
+      around_full_date(clause("our records", "list"), day, "as a day of absence for {child}")
+        .joined_to("and", clause("we", "hope all is well at home")),
     ],
     [
       list(clause("we", "need a note with"), ["the date", "the reason", "your signature"])

@@ -4,8 +4,9 @@ import time { Date }
 import ../grammar/phrase { clause, phrase }
 import ./draft { Draft, Person, one_or_several, pick, school_day, shuffled_staff }
 import ./patterns {
-  Day, Line, Readings, because, briefly, condition, favor, however, in_year, joined, list, named,
-  on_weekday, report, scene, thanks, too, two_actions, which, who,
+  Day, Line, Readings, around_full_date, because, briefly, condition, favor, however, in_year,
+  joined, list, named, on_full_date, on_weekday, report, scene, thanks, too, two_actions, which,
+  who,
 }
 
 data Meeting { name: Text, agenda: [Text; 3] }
@@ -42,6 +43,8 @@ fn invitation(meeting: Str, host: Str, day: Day) -> List<Line> {
   [
     on_weekday(clause(meeting, "will be held on"), day),
     in_year(clause("", "please reserve the evening of"), day, "for {meeting}"),
+    on_full_date(clause(meeting, "will be held on"), day),
+    around_full_date(clause("", "please reserve the evening of"), day, "for {meeting}"),
     report(clause("you", "may have read in the newsletter"), held),
     two_actions(held, clause("it", "is open to every family")),
     named(
@@ -208,6 +211,10 @@ fn longer_lines(meeting: Meeting, staff: [Person], day: Day, room: Str) -> List<
       ).ending_on(day),
       in_year(clause("we", "have reserved the evening of"), day, "for {meeting.name}")
         .joined_to("and", clause("every family", "is warmly invited")),
+      on_full_date(clause(meeting.name, "will be held on"), day)
+        .after_clause("as", clause("you", "may have read in the newsletter")),
+      around_full_date(clause("we", "have set aside"), day, "for {meeting.name}")
+        .joined_to("and", clause("we", "hope your family can join us")),
     ],
     [
       who(

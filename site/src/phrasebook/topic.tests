@@ -48,15 +48,15 @@ test "every sentence has something to decide" {
   }
 }
 
-// A sentence gives a habit one sign. If it had both a weekday and a year, a right year might take
-// no mark away, though the habit's card says that it will.
-test "no sentence tests a habit in two places" {
+// With two places of one kind, a right answer could take away the mark that a slip had just earned.
+test "no sentence tests a habit twice at one kind of place, and only a full date tests one twice" {
   for sentence in sentences(Topic.all[each(0..Topic.all.size)], 0) {
     decisions = sentence.decisions()
     for habit in Habit.all {
-      expect decisions.count(
-        decision => habit.predicts(sentence, decision, :serial_comma) is not none
-      ) <= 1
+      roles = decisions
+        .filter(decision => habit.predicts(sentence, decision, :serial_comma) is not none)
+        .map(decision => decision.role)
+      expect roles.size <= 1 or (habit == :bare_dates and roles == [:weekday, :year])
     }
   }
 }
@@ -183,4 +183,55 @@ test "an absence was in the last two weeks, and an event is two to four weeks aw
   for pair in dated {
     expect school_days.any(day => pair.with_comma.text(:serial_comma).contains(day))
   }
+}
+
+const month_names: List<Text> = [
+  "January", "February", "March", "April", "May", "June", "July", "August", "September", "October",
+  "November", "December",
+]
+
+// Zeller's rule, which shares nothing with the library's calendar.
+fn weekday_of(when: Date) -> Text {
+  (year, month): (Int, Int) = if when.month < 3 {
+    (when.year - 1, when.month + 12)
+  } else {
+    (when.year, when.month)
+  }
+
+  names: List<Text> = ["Saturday", "Sunday", "Monday", "Tuesday", "Wednesday", "Thursday", "Friday"]
+  names[(when.day + 13 * (month + 1) / 5 + year + year / 4 - year / 100 + year / 400) % 7]
+}
+
+// Reads each full date back from its words.
+fn expect_real_dates(topic: Topic, seed: Int, today: Date) {
+  var count = 0
+  for sentence in topic.draft(seed, today).sentences_to_proofread().flat_map(point => point) {
+    at = sentence.phrases.find_where(phrase => phrase.tag == :weekday) else continue
+    words = sentence.phrases[at..].flat_map(phrase => phrase.words)
+    [weekday, month, day, year, ..] = words else continue
+    when = date(
+      year.to_int() else panic("not a year"),
+      1 + (month_names.find(month) else panic("not a month")),
+      day.to_int() else panic("not a day"),
+    )
+    expect weekday == weekday_of(when) and weekday is not "Saturday" | "Sunday"
+    distance = when.day_number() - today.day_number()
+    expect if topic == :absence { -14 <= distance <= -1 } else { 14 <= distance <= 28 }
+    count += 1
+  }
+
+  expect count == 4
+}
+
+test "the weekday, the day and the year of a full date agree with the calendar" (
+  day_number: u16,
+  seed: u16,
+  topic: Topic,
+) {
+  expect_real_dates(topic, seed, Date.from_day_number(Int(day_number) + 20_000))
+}
+
+test "a full date has its own year, where that isn't the letter's" {
+  today = each(date(2026, 12, 9), date(2026, 12, 31), date(2027, 1, 1), date(2027, 1, 9))
+  expect_real_dates(Topic.all[each(0..Topic.all.size)], each(0..8), today)
 }

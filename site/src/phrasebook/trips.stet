@@ -4,8 +4,9 @@ import time { Date }
 import ../grammar/phrase { clause, phrase }
 import ./draft { Draft, Person, one_or_several, pick, school_day, shuffled_staff }
 import ./patterns {
-  Day, Line, Readings, because, briefly, condition, favor, however, in_year, joined, list, named,
-  on_weekday, report, scene, thanks, too, two_actions, which, who,
+  Day, Line, Readings, around_full_date, because, briefly, condition, favor, however, in_year,
+  joined, list, named, on_full_date, on_weekday, report, scene, thanks, too, two_actions, which,
+  who,
 }
 
 data Outing { place: Text, unit: Text, morning: Text, afternoon: Text, sights: [Text; 3] }
@@ -68,6 +69,8 @@ fn announcement(outing: Outing, pupils: Str, leader: Str, day: Day) -> List<Line
   [
     on_weekday(clause(pupils, "will visit {outing.place} on"), day),
     in_year(clause("we", "have set aside"), day, "for a trip to {outing.place}"),
+    on_full_date(clause(pupils, "will visit {outing.place} on"), day),
+    around_full_date(clause("we", "have set aside"), day, "for a trip to {outing.place}"),
     report(clause("you", "may have heard"), clause(pupils, visit)),
     two_actions(clause(pupils, "have been studying {outing.unit}"), clause("they", visit)),
     named(
@@ -227,6 +230,10 @@ fn longer_lines(
       ).ending_on(day),
       in_year(clause("we", "have set aside"), day, "for a trip to {outing.place}")
         .after_clause("since", clause(pupils, "have been studying {outing.unit}")),
+      on_full_date(clause(pupils, "will visit {outing.place} on"), day)
+        .after_clause("as", clause("you", "may have heard")),
+      around_full_date(clause("we", "have set aside"), day, "for a trip to {outing.place}")
+        .joined_to("and", clause(pupils, "are already counting the days")),
     ],
     [
       list(clause("the children", "can expect to see"), outing.sights)

@@ -1,7 +1,7 @@
 import test_tabs { BrowserTab, css, open_tab }
 import ../driver { answer_pair_well, current_pair, move_on, open_at, write, write_until_found }
 import ../grammar/phrase { clause, phrase }
-import ../phrasebook/patterns { Readings, list, who }
+import ../phrasebook/patterns { Readings, list, two_actions, who }
 
 with test_tabs
 
@@ -12,7 +12,8 @@ fn begin() -> BrowserTab {
 }
 
 test "a comma before every “and” is noticed, practiced and given up" {
-  tab = begin()
+  // Her first slip is at two actions, so the letter favors those over just two things.
+  tab = open_at(two_actions(clause("we", "sing"), clause("we", "dance")).wordings[1])
   write_until_found(tab, :comma_before_and)
   expect tab.texts(css(".habit h3")) == ["I put a comma before every “and.”"]
   expect tab.texts(css(".tally")) == [

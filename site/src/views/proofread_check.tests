@@ -183,8 +183,9 @@ test "every meeting draft with errors has a bare year for her, and only catching
   var with_errors = 0
   for _ in 0..8 {
     tab.click("A meeting")
-    is_bare = tab.texts(css(".line .sentence"))[0].contains(" 2027 ")
-      and not tab.texts(css(".line .sentence"))[0].contains(", 2027")
+    first = tab.texts(css(".line .sentence"))[0]
+    is_bare =
+      (first.contains(" 2027 ") or first.ends_with(" 2027.")) and not first.contains(", 2027")
     tab.click("Check")
     expect is_bare == not tab.has_text(css("#task"), "no errors")
     if is_bare { with_errors += 1 }
