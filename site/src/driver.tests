@@ -17,12 +17,14 @@ import ./phrasebook/topic { Topic }
 pub const storage_key = "commas-in-letters-home"
 
 // Opens the page at a letter that begins with this sentence.
-pub fn open_at(sentence: Sentence, style: ListStyle = :serial_comma) -> BrowserTab {
+pub fn open_at(
+  sentence: Sentence,
+  style: ListStyle = :serial_comma,
+  date: Str = "2027-03-01",
+) -> BrowserTab {
   tab = open_blank_tab()
-  letter = json.fill(
-    `{"topic": "trip", "seed": 1, "date": "2027-03-01", "current": {"sentence": ?}}`,
-    sentence,
-  )
+  letter =
+    json.fill(`{"topic": "trip", "seed": 1, "date": ?, "current": {"sentence": ?}}`, date, sentence)
   tab.store(
     :local,
     storage_key,
@@ -94,12 +96,11 @@ pub fn answer_pair_well(tab: BrowserTab) {
 }
 
 // One of the phrasebook's sentences, with the commas that `text` has. If its words have two
-// readings, this is the one that needs commas.
-fn drafted(text: Str) -> Attempt {
+// readings, this is the one that needs commas. It's from a letter of March 1 or January 9, 2027.
+pub fn drafted(text: Str) -> Attempt {
+  today = Date.from_day_number(if text.contains("March") { 20_878 } else { 20_827 })
   for seed in 0..100 {
-    points = Topic.all.flat_map(
-      topic => topic.draft(seed, Date.from_day_number(20_878)).sentences_to_proofread()
-    )
+    points = Topic.all.flat_map(topic => topic.draft(seed, today).sentences_to_proofread())
     for sentence in points.flat_map(point => point) {
       if sentence.written_with([]) == text.replace(",", "") { return written_as(sentence, text) }
     }
