@@ -182,6 +182,29 @@ pub proof fn punctuated_well_at_each_decision(
   }
 }
 
+// Wherever it stands, a date with a comma after its weekday and round its year is never marked
+// wrong, from the gap after the weekday to the gap after the year. A period closes the year too.
+pub proof fn a_correct_date_is_never_marked_wrong(attempt: Attempt, at: Int, style: ListStyle) {
+  spec phrases = attempt.sentence.phrases
+
+  require 0 <= at and at + 2 < phrases.size
+  require phrases[at].tag == :weekday and phrases[at + 1].tag == :date
+  require phrases[at + 2].tag == :year
+  require every gap in attempt.sentence.gaps() {
+    if is_in_date(gap, at) { attempt.commas.has(gap) == (gap.word == 0) }
+  }
+
+  claim every ruling in attempt.rulings(style) {
+    every gap in attempt.sentence.gaps() {
+      if is_in_date(gap, at) and ruling.decision.covers(gap) { not ruling.verdict.is_mistake }
+    }
+  }
+}
+
+spec fn is_in_date(gap: Gap, weekday: Int) -> Bool {
+  weekday < gap.phrase <= weekday + 2 or (gap.phrase == weekday + 3 and gap.word == 0)
+}
+
 pub fn Attempt.is_right(self, style: ListStyle) -> Bool {
   claim result == @is_punctuated_well(style)
 

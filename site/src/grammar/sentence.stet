@@ -112,6 +112,34 @@ pub proof fn paired_commas_are_one_decision(sentence: Sentence, inset: Int) {
     == sentence.decision_at(Gap { phrase: inset + 1, word: 0 })
 }
 
+pub proof fn a_full_date_is_two_decisions(sentence: Sentence, at: Int, style: ListStyle) {
+  spec phrases = sentence.phrases
+
+  require 0 <= at < phrases.size - 2
+  require phrases[at].tag == :weekday and phrases[at + 1].tag == :date
+  require phrases[at + 2].tag == :year
+
+  spec (after_weekday, before_year) =
+    (Gap { phrase: at + 1, word: 0 }, Gap { phrase: at + 2, word: 0 })
+  claim sentence.decision_at(after_weekday) == Decision { role: :weekday, gap: after_weekday }
+  claim sentence.decision_at(before_year) == Decision {
+    role: :year,
+    gap: before_year,
+    closing: if at + 3 < phrases.size { Gap { phrase: at + 3, word: 0 } } else { none },
+  }
+
+  claim Role.weekday.need(style) == :required and Role.year.need(style) == :required
+
+  // No comma goes between the month and the day, or between the date and the clause that it's in.
+  claim every gap in sentence.gaps() {
+    if (gap.phrase == at + 1 and gap.word > 0)
+        or (gap == Gap { phrase: at, word: 0 }
+          and phrases[at - 1].tag is :main_clause | :predicate) {
+      sentence.role_at(gap).need(style) == :forbidden
+    }
+  }
+}
+
 // Every decision, in reading order.
 pub fn Sentence.decisions(self) -> List<Decision> {
   claim every gap in @gaps() { result.has(@decision_at(gap)) }
