@@ -143,6 +143,11 @@ pub fn Habit.signs_in(
     }
   }
 
+  // There's no sign unless some place of hers is one that the habit is about.
+  claim result.is_empty() or any decision in attempt.sentence.decisions() {
+    not untouched.has(decision) and @predicts(attempt.sentence, decision, style) is not none
+  }
+
   // A mistake that's just what the habit predicts is never overlooked.
   claim every ruling in attempt.rulings(style) {
     if ruling.verdict.is_mistake
@@ -161,19 +166,48 @@ pub fn Habit.signs_in(
     }
   }
 
-  // No place counts twice.
-  claim every later in 0..result.size {
-    every earlier in 0..later {
-      result[later] == :contradicted or result[earlier] != result[later]
-    }
+  // A sentence that's punctuated well resists each habit that it has a scored trap for.
+  claim if attempt.is_punctuated_well(style) {
+    result.any(sign => sign is :resisted(_)) == attempt.rulings(style).any(
+      ruling => not untouched.has(ruling.decision)
+        and @is_trap(attempt.sentence, ruling.decision, style)
+    )
   }
 
-  signs = attempt.rulings(style)
-    .filter(ruling => not untouched.has(ruling.decision))
-    .filter_map(ruling => @sign_at(attempt.sentence, ruling, style))
+  // No place counts twice.
+  claim every sign: Sign {
+    sign == :contradicted or result.count(other => other == sign) <= 1
+  }
+
+  var signs = List<Sign>()
+  rulings = attempt.rulings(style)
+  for at, ruling in rulings {
+    invariant every sign in signs {
+      any earlier in rulings[..at] {
+        not untouched.has(earlier.decision) and @sign_at(attempt.sentence, earlier, style) == sign
+      }
+    }
+
+    invariant every earlier in rulings[..at] {
+      if not untouched.has(earlier.decision)
+          and @sign_at(attempt.sentence, earlier, style) is some(sign) {
+        signs.has(sign)
+      }
+    }
+
+    invariant every sign: Sign {
+      sign == :contradicted or signs.count(other => other == sign) <= 1
+    }
+
+    if untouched.has(ruling.decision) { continue }
+    prove every earlier in rulings[..at] { earlier.decision != ruling.decision }
+    if @sign_at(attempt.sentence, ruling, style) is some(sign) { signs.push(sign) }
+  }
+
+  prove signs.is_empty() or signs.has(signs[0])
 
   // Slips go first. Otherwise a right weekday could break the habit that her bare year follows.
-  signs.filter(sign => sign is :slipped(_)) + signs.filter(sign => sign is not :slipped(_))
+  signs.sorted_by(sign => sign is not :slipped(_))
 }
 
 fn Habit.sign_at(self, sentence: Sentence, ruling: Ruling, style: ListStyle) -> Sign? {

@@ -6,7 +6,7 @@ import ../grammar/revision { Revision }
 import ../grammar/role { ListStyle, Role }
 import ../grammar/sentence { Decision, Gap }
 import ./habit { Habit }
-import ./trail { Standing, Trail }
+import ./trail { Standing, Trail, stays_held }
 
 pub type Notebook { trails: Map<Habit, Trail> = Map(), scores: Map<Role, Score> = Map() }
   // No other method erases anything, and app.stet claims that this one takes a yes.
@@ -171,6 +171,13 @@ pub proof fn a_rule_that_she_keeps_is_never_given_up(
   claim if before.trail(habit).is_held_by(kind) {
     after.trail(habit).is_held_by(kind) and after.trail(habit).standing() != :broken
   }
+
+  prove after.has_noted(before, habit, attempt, style, untouched)
+
+  if before.trail(habit).is_held_by(kind) {
+    spec signs = habit.signs_in(attempt, style, untouched: untouched)
+    stays_held(before.trail(habit), after.trail(habit), signs, attempt, kind)
+  }
 }
 
 spec fn Notebook.has_noted(
@@ -181,8 +188,12 @@ spec fn Notebook.has_noted(
   style: ListStyle,
   untouched: [Decision],
 ) -> Bool {
-  spec signs = habit.signs_in(attempt, style, untouched: untouched)
-  @trail(habit).follows_all(before.trail(habit), signs, attempt)
+  habit.signs_in(attempt, style, untouched: untouched) returns _
+    and @trail(habit).follows_all(
+      before.trail(habit),
+      habit.signs_in(attempt, style, untouched: untouched),
+      attempt,
+    )
 }
 
 spec fn Notebook.has_scored(self, before: Notebook, rulings: [Ruling]) -> Bool {
