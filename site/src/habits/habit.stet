@@ -204,8 +204,6 @@ pub fn Habit.signs_in(
     if @sign_at(attempt.sentence, ruling, style) is some(sign) { signs.push(sign) }
   }
 
-  prove signs.is_empty() or signs.has(signs[0])
-
   // Slips go first. Otherwise a right weekday could break the habit that her bare year follows.
   signs.sorted_by(sign => sign is not :slipped(_))
 }

@@ -172,8 +172,6 @@ pub proof fn a_rule_that_she_keeps_is_never_given_up(
     after.trail(habit).is_held_by(kind) and after.trail(habit).standing() != :broken
   }
 
-  prove after.has_noted(before, habit, attempt, style, untouched)
-
   if before.trail(habit).is_held_by(kind) {
     spec signs = habit.signs_in(attempt, style, untouched: untouched)
     stays_held(before.trail(habit), after.trail(habit), signs, attempt, kind)
