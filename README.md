@@ -46,11 +46,12 @@ holds the letter, the round, the draft and the notebook. They stop in three plac
 | The letter is what you wrote, mended | Its fair copy has every sentence that you checked, in order, with your optional commas, and is right in the style that it's given. No step at the desk drops a checked sentence, apart from starting the next letter once this one is complete | That it has six sentences |
 | The office's list style applies throughout | The style settles the last comma of a list and nothing else. The desk records and scores each sentence, pair and draft in the style that it was checked in, and puts away any that's been checked when the style changes. That change forgets your record for the ends of lists and no other | That every screen is given the office's style, and that the page's own words follow it. Each screen that has a list is read back in both styles |
 | Paired commas are one decision | The gaps on both sides of a phrase that's set off are the same decision. No gap is ruled on twice, and each scored decision is worth one point | Which phrases are set off, and that a pair is drawn with one note |
+| A full date is marked fairly | Wherever it stands, its weekday is one required decision and its year is another, which has a second gap just when the sentence goes on. With those commas and no others, nothing from the gap after the weekday to the gap after the year is ruled a mistake. No comma may go between the month and the day, or between a main clause or predicate and the weekday | That the weekday, the day and the year agree with the calendar, how often full dates come up, and the words of their notes |
 | The meaning is given when it matters | A sentence with an extra or essential detail or name can't be built without a meaning. The wording with commas gets the reading that the phrasebook calls extra, and the other gets the essential one | That the meaning is shown wherever the sentence is, and that it fits. That test goes by key words: "all of" or "only one" must go with commas, "some" or "two" with none, and the meaning must name the subject |
 | Only one of a pair needs the mark | In either style, one sentence needs a comma and the other needs none. A pair counts as right just when both sentences are | That the two differ by only a few words, and that each pair that a card starts has a kind of place where the habit has a mark, if any such kind has pairs |
 | Each answer counts once | Checking a sentence or a pair enters it in the notebook once, with every ruling and what it shows of each habit. So does checking a draft, for the places that count. Checking again changes nothing, and no other step at the desk adds to the notebook | That this holds across a reload and in two tabs |
-| A habit takes evidence | Nothing counts as your rule, or as one that you've given up, on fewer than three slips. A slip is a real mistake at a place that the habit gets wrong, and a mistake of your own that's just what a habit predicts always counts as one. A sentence that's punctuated well never adds a slip or strengthens a habit | What each habit predicts, and the choice of sentences to test a hunch. For each of the thirteen, an imaginary writer who has it is found out within ten letters, on the seeds that the test tries |
-| A habit is broken only where you slipped | Marks come and go just as the choices below say. Only a right answer at the kind of its last mark breaks a habit. If you've always slipped at one kind of place, and nowhere else, that rule never counts as given up | Which kind a place is, and the kinds that an older save's marks get. On the seeds that the test tries, such a writer is found out at each habit and kind, and letters alone clear her marks once she stops |
+| A habit takes evidence | Nothing counts as your rule, or as one that you've given up, on fewer than three slips. A slip is a real mistake at a place that the habit gets wrong, and a mistake of your own that's just what a habit predicts always counts as one. A right answer of your own at such a place always counts against the habit if it's scored, and no place is two slips or two right answers. A sentence that's punctuated well never adds a slip or strengthens a habit | What each habit predicts, and the choice of sentences to test a hunch. For each of the thirteen, an imaginary writer who has it is found out within ten letters, on the seeds that the test tries |
+| A habit is broken only where you slipped | Marks come and go just as the choices below say. Only a right answer at the kind of its last mark breaks a habit. If you've always slipped at one kind of place, and nowhere else, that rule never counts as given up | Which kind a place is, that a sentence's slips are entered first, and the kinds that an older save's marks get. On the seeds that the test tries, such a writer is found out at each habit and kind, and letters alone clear her marks once she stops |
 | Nothing in your record is erased without your yes | Starting over, and forgetting your record for the ends of lists, each run only after a yes in a dialog. No other step at the desk lowers a score or a count of slips. Without a yes, a change of style does nothing if you have such a record, and goes ahead if you don't. Besides starting over, just two functions, in state.stet, write to the browser's storage | What the dialogs say, that a no leaves the saved work as it was, that starting over leaves nothing of yours in the browser, and that those two functions never put a new desk in place of yours |
 | A draft's result is true | Each place is called caught, missed or added by the commas that it had and has. Caught and missed add up to the draft's errors, and both are zero just when it had none. The letter is right just when none is missed or added. Its fair copy has every sentence, mended, with your optional commas. Check puts that result ahead of the last nine, and no other step at the desk changes the list | The words of the result and of each note, and which cards are shown |
 | A draft's commas aren't yours | A place where you changed neither gap never gives a habit a mark or takes one away. It's scored only if it's an error, and then as wrong. A tap never changes what the draft had | That a changed place counts just as it would on the Letter screen, and that your changes are the ones shown |
@@ -130,7 +131,9 @@ address, by a limit in package.stet. That doesn't cover the style sheets.
 - A draft's sentences and optional commas are chosen before its errors. So one with no errors still
   has a place where you have a mark, and one to four errors are equally likely in the rest. It goes by
   your marks at the moment when you pick the topic.
-- The sentences that were written for drafts don't come up on the Letter screen or in pairs.
+- The sentences that were written for drafts don't come up on the Letter screen or in pairs. Two on
+  each topic have a full date and a second kind of comma, as one with a weekday and one with a year
+  do. Otherwise full dates would be the rarer kind in drafts.
 - A draft can't be swapped for another until it's checked. A result has the date of its check, and
   only the latest ten are kept.
 - A checked draft is entered a sentence at a time, in order. Its cards are for the habits that your
@@ -152,9 +155,9 @@ Everything is in site/src. The first four folders have no vars or views.
 
 To add a sentence, add one line to a topic in phrasebook/. Its marking, its explanations and its
 pair follow from the pattern that you choose. If it has two readings, word them with the key words
-in phrasebook/meanings.tests. A sentence counts once for each habit, so a test refuses a new pattern
-that tries one habit in two places, such as a date with both a weekday and a year. A sentence that's
-only for drafts goes in its topic's `longer_lines`, under the point that it makes.
+in phrasebook/meanings.tests. Apart from a full date, a test refuses a pattern that tries one habit
+in two places, since a right answer at one could take away the mark just earned at the other. A
+sentence that's only for drafts goes in its topic's `longer_lines`, under the point that it makes.
 
 The page uses Stet's look, icons, tabs, dialog, popover, list keys and data table. It leaves out
 tooltips, which didn't appear on a touch screen, and shortcuts, since its only keys belong to the
