@@ -30,41 +30,51 @@ The page is written in Stet, whose pages are experimental. It has been tried onl
 
 ## The rules that it keeps
 
-The proofs are about the code that marks and remembers, from a tagged sentence up to the desk that
-holds the letter, the round, the draft and the notebook. They stop in three places.
+The proofs cover the code that marks your commas and keeps your record. They leave out four things.
 
-- **The English.** They take each phrase's tag, and the table of what each role needs, as given.
-  Tests lint the phrasebook, but no editor has read it.
-- **The screens.** All that they show is only tested, and so is that each button takes the right
-  step at the desk.
-- **Calls that don't return.** A claim says nothing about a call that panics.
+- **The English.** They take each phrase's tag, and the table of which gaps need commas, as given.
+  Tests check the phrasebook for some mistakes, but no editor has read it.
+- **The screens.** All that they show is only tested. So is that each button does the right thing,
+  and that a tap reaches the right sentence and gap.
+- **Which mistakes weaken a hunch.** It's proved that this takes a mistake of your own in the
+  sentence, at a place that the habit is about. Which mistakes do it, and how many marks they take,
+  is only tested.
+- **Crashes.** A proof says nothing about a step that panics.
+
+In the table, a *place* is a gap, or the two gaps of a pair of commas. A *slip* is a mistake that one
+of the thirteen habits would make, and it gives that habit a *mark*. A habit starts as a *hunch*, and
+becomes your rule at three marks. A *kind* of place is, roughly, a row of "Where commas go." Your
+*record* is your scores and your habits.
 
 | Rule | Proved | Only tested |
 |-|-|-|
-| Marking is fair | A sentence is all correct just when it has every required comma and no forbidden one. Every comma that's required or was put in gets a ruling, and each verdict is true of its own gaps. In a sentence's words and in its text, the gap before a word is the one that's marked there | The wording of each explanation, the capital letter, and that a tap reaches the right sentence and gap |
-| Optional commas are never marked wrong | Just four roles are optional. An optional gap is never ruled a mistake, and correcting a sentence keeps your choice there. A month and day never take over the gap before a clause, a reason or a closing "too" | That the phrasebook's sentences give those roles to the right gaps, that no mark is drawn against one, and that no phrase hides a word such as "and" or "which" in a gap that's treated as routine |
-| The letter is what you wrote, mended | Its fair copy has every sentence that you checked, in order, with your optional commas, and is right in the style that it's given. No step at the desk drops a checked sentence, apart from starting the next letter once this one is complete | That it has six sentences |
-| The office's list style applies throughout | The style settles the last comma of a list and nothing else. The desk records and scores each sentence, pair and draft in the style that it was checked in, and puts away any that's been checked when the style changes. That change forgets your record for the ends of lists and no other | That every screen is given the office's style, and that the page's own words follow it. Each screen that has a list is read back in both styles |
-| Paired commas are one decision | The gaps on both sides of a phrase that's set off are the same decision. No gap is ruled on twice, and each scored decision is worth one point | Which phrases are set off, and that a pair is drawn with one note |
-| A full date is marked fairly | Wherever it stands, its weekday is one required decision and its year is another, which has a second gap just when the sentence goes on. With those commas and no others, nothing from the gap after the weekday to the gap after the year is ruled a mistake. No comma may go between the month and the day, or between a main clause or predicate and the weekday | That the weekday, the day and the year agree with the calendar, how often full dates come up, and the words of their notes |
-| The meaning is given when it matters | A sentence with an extra or essential detail or name can't be built without a meaning. The wording with commas gets the reading that the phrasebook calls extra, and the other gets the essential one | That the meaning is shown wherever the sentence is, and that it fits. That test goes by key words: "all of" or "only one" must go with commas, "some" or "two" with none, and the meaning must name the subject |
-| Only one of a pair needs the mark | In either style, one sentence needs a comma and the other needs none. A pair counts as right just when both sentences are | That the two differ by only a few words, and that each pair that a card starts has a kind of place where the habit has a mark, if any such kind has pairs |
-| Each answer counts once | Checking a sentence or a pair enters it in the notebook once, with every ruling and what it shows of each habit. So does checking a draft, for the places that count. Checking again changes nothing, and no other step at the desk adds to the notebook | That this holds across a reload and in two tabs |
-| A habit takes evidence | Nothing counts as your rule, or as one that you've given up, on fewer than three slips. A slip is a real mistake at a place that the habit gets wrong, and a mistake of your own that's just what a habit predicts always counts as one. A right answer of your own at such a place always counts against the habit if it's scored, and no place is two slips or two right answers. A sentence that's punctuated well never adds a slip or strengthens a habit | What each habit predicts, and the choice of sentences to test a hunch. For each of the thirteen, an imaginary writer who has it is found out within ten letters, on the seeds that the test tries |
-| A habit is broken only where you slipped | Marks come and go just as the choices below say. Only a right answer at the kind of its last mark breaks a habit. If you've always slipped at one kind of place, and nowhere else, that rule never counts as given up | Which kind a place is, that a sentence's slips are entered first, and the kinds that an older save's marks get. On the seeds that the test tries, such a writer is found out at each habit and kind, and letters alone clear her marks once she stops |
-| Nothing in your record is erased without your yes | Starting over, and forgetting your record for the ends of lists, each run only after a yes in a dialog. No other step at the desk lowers a score or a count of slips. Without a yes, a change of style does nothing if you have such a record, and goes ahead if you don't. Besides starting over, just two functions, in state.stet, write to the browser's storage | What the dialogs say, that a no leaves the saved work as it was, that starting over leaves nothing of yours in the browser, and that those two functions never put a new desk in place of yours |
-| A draft's result is true | Each place is called caught, missed or added by the commas that it had and has. Caught and missed add up to the draft's errors, and both are zero just when it had none. The letter is right just when none is missed or added. Its fair copy has every sentence, mended, with your optional commas. Check puts that result ahead of the last nine, and no other step at the desk changes the list | The words of the result and of each note, and which cards are shown |
-| A draft's commas aren't yours | A place where you changed neither gap never gives a habit a mark or takes one away. It's scored only if it's an error, and then as wrong. A tap never changes what the draft had | That a changed place counts just as it would on the Letter screen, and that your changes are the ones shown |
-| A draft stays until you check it | Picking a topic never replaces an unchecked draft. A change of style leaves each of its gaps as right or as wrong as it was, and undoes your changes at the ends of lists and no others. No step in a draft changes the letter or the round, and no step in those changes the draft | That it survives a reload, and that older saves load |
-| A draft is a fair test | Nothing | Its six sentences and the two with two kinds, the number and kinds of its errors, the error that fits your marks, and that a wrong gap is drawn like a right one |
+| Marking is fair | A sentence is all correct just when it has every required comma and no forbidden one. Every comma that's required, or that you put in, is judged, and the verdict is true. A comma is printed in the same gap where it's judged | The words of each explanation, and the capital letter |
+| Optional commas are never marked wrong | Just four kinds of comma are optional. None is ever judged a mistake, and correcting a sentence keeps your choice. A month and day never change the rule for the comma before a clause, a reason or a closing "too" | That the phrasebook makes the right gaps optional, that none is drawn as wrong, and that no word such as "and" or "which" hides inside a phrase |
+| The letter is what you wrote, mended | The letter has every sentence that you checked, in order, corrected and with your optional commas. None is dropped until you start over, or finish the letter and start the next | That it has six sentences |
+| The office's list style applies throughout | The style settles the last comma of a list and nothing else. Each sentence, pair and draft is scored in the style that you checked it in. Changing the style moves on from any that you've checked, and forgets your record for the ends of lists and no other | That every screen uses the office's style, in its own words too |
+| Paired commas are one decision | The gaps on both sides of a phrase that's set off are one decision. No gap is judged twice, and each decision that's scored is worth one point | Which phrases are set off, and that a pair gets one note |
+| A full date is marked fairly | The comma after the weekday is one decision, and the year is another. The year takes a second comma just when the sentence goes on. A date with those commas and no others is never marked wrong, wherever it stands. No comma may go between the month and the day, or between the main clause and the weekday | That the weekday, the day and the year agree with the calendar, how often full dates come up, and the words of their notes |
+| The meaning is given when it matters | A sentence with a detail or a name that could be either extra or essential always has a meaning. The wording with commas gets the meaning that the phrasebook calls extra, and the other gets the essential one | That the meaning is shown wherever the sentence is, and that it fits. That test goes by key words: "all of" or "only one" must go with commas, "some" or "two" with none, and the meaning must name the subject |
+| Only one of a pair needs the mark | In either style, one sentence needs a comma and the other needs none. A pair counts as right just when both sentences are | That the two differ by only a few words, and that a habit's pairs practice a kind of place where it has a mark, if there are such pairs |
+| Each answer counts once | Checking a sentence, a pair or a draft enters it in your record once. Checking again changes nothing, and nothing but a Check adds to your record | That this holds across a reload and in two tabs |
+| A habit takes evidence | Nothing counts as your rule, or as one that you've given up, on fewer than three slips. A slip is always a real mistake, at a place that the habit gets wrong. If your own mistake is just what a habit predicts, it always counts as a slip, and only once. A correct sentence never adds a slip or strengthens a habit | What each habit predicts, and the choice of sentences to test a hunch. For each of the thirteen, an imaginary writer with just that habit is found out within ten letters, on the seeds that the test tries |
+| A habit is broken only where you slipped | A right answer takes away only a mark of its own kind of place, and your rule stands until right answers have cleared all its marks. Only three marks are kept, so a kind where you slipped earlier can drop out. If you get one kind of place wrong every time, and the habit's other kinds right, it never counts as given up | Which kind a place is, that a sentence's slips are entered first, and the kinds that an older save's marks get. On the seeds that the test tries, a writer who slips at one kind is found out, and letters alone clear her marks once she stops |
+| Nothing in your record is erased without your yes | Starting over, and forgetting your record for the ends of lists, each take a yes in a dialog. Nothing else lowers a score or a count of slips. Without a yes, the style changes just when you have no record for the ends of lists. Besides starting over, just two functions, in state.stet, write to the browser's storage | What the dialogs say, that a no leaves your work as it was, that starting over leaves nothing of yours in the browser, and that those two functions never replace your work with a fresh start |
+| A draft's result is true | Each place is called caught, missed or added by the commas that it had and has. Caught and missed add up to the draft's errors, and both are zero just when it had none. The letter is right just when none is missed or added. The fair copy has every sentence, corrected and with your optional commas. Check puts the result ahead of the last nine, and nothing else changes that list until you start over | The words of the result and of each note, and which cards are shown |
+| A draft's commas aren't yours | A place that you didn't change never gives a habit a mark or takes one away. (For a hunch, that isn't proved where you also made a mistake in the same sentence.) It's scored only if it's an error, and then as wrong. A tap never changes what the draft had | That a changed place counts just as it would on the Letter screen, and that your changes are the ones shown |
+| A draft stays until you check it | Picking a topic never replaces an unchecked draft. A change of style leaves the draft with the same errors, and undoes your changes at the ends of lists and no others. Working on a draft never changes your letter or your round of pairs, and working on those never changes the draft | That it survives a reload, and that older saves load |
+| A draft is a fair test | Nothing | That it has six sentences, two of them with two kinds of comma, the number and kinds of its errors, that one error fits your marks, and that a wrong gap looks like a right one |
 
-Generated steps also take the desk and a plain model of these rules side by side.
+Tests also run random steps through the code and through a plain model of these rules, and compare
+the two.
 
-Saved work is checked at run time, as it's loaded. If a sentence has lost its meaning, a pair doesn't
+Saved work is checked each time that it's loaded. If a sentence has lost its meaning, a pair doesn't
 have just one sentence that needs commas, or a habit has too few slips behind it, the page says that
 the work couldn't be read, and offers to start afresh. A copy stays in the browser until you start
-over. The build refuses code that makes a request, or has a link or a picture that loads from an
-address, by a limit in package.stet. That doesn't cover the style sheets.
+over.
+
+The build refuses code that makes a request, or has a link or a picture that loads from an address,
+by a limit in package.stet. That doesn't cover the style sheets.
 
 ## Dates in full
 
