@@ -4,7 +4,7 @@ import ../grammar/role { Need }
 import ../grammar/sentence { Sentence }
 import ../habits/habit { Habit }
 import ./teacher { kinds_needed }
-import ./writers { commas_by, narrow_writers }
+import ./writers { commas_by, commas_by_all, narrow_writers }
 
 fn today() -> Date { Date.of(2027, 1, 8) else panic("not a date") }
 
@@ -85,6 +85,30 @@ test "a writer's private rule is found within ten letters, and no rule that isn'
   expected: List<Habit> = if clashes { [habit, :other_list_style] } else { [habit] }
   expect desk.notebook.habits_that_are(:found) == expected
   expect desk.notebook.habits_that_are(:suspected).is_empty()
+}
+
+test "two rules that meet at one kind of place are both found, and neither is ever cleared" {
+  set_time_limit(120s)
+  (first, second) =
+    each((Habit.nothing_set_off, Habit.unclosed_pair), (Habit.comma_for_breath, Habit.bare_opening))
+  seed = 100 * each(0..20)
+  var desk = Desk(:serial_comma, seed, today())
+  for letter in 1..=10 {
+    while desk.letter.current is some(attempt) {
+      commas = commas_by_all([first, second], attempt.sentence, :serial_comma)
+      for gap in commas { desk.toggle_in_letter(gap) }
+      desk.check_sentence()
+      for trail in [desk.notebook.trail(first), desk.notebook.trail(second)] {
+        expect trail.slip_count == 0 or trail.standing() is :suspected | :found
+      }
+
+      desk.next_sentence()
+    }
+
+    desk.next_letter(Topic.all[letter % 3], seed + letter, today())
+  }
+
+  expect desk.notebook.habits_that_are(:found) == Habit.all.filter(it => it == first or it == second)
 }
 
 fn play_round(edit desk: Desk, contrast: Contrast, commas: fn(Sentence) -> List<Gap>) {

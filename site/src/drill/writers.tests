@@ -1,4 +1,4 @@
-// Imaginary writers, each with one private rule. They go by the words and the tags, and don't ask
+// Imaginary writers, each with a private rule or two. They go by the words and the tags, and don't ask
 // the habits what they predict.
 import time { Date }
 import ../grammar/role { ListStyle, Role }
@@ -7,8 +7,16 @@ import ../habits/habit { Habit }
 import ../phrasebook/topic { Topic }
 
 pub fn commas_by(habit: Habit, sentence: Sentence, style: ListStyle) -> List<Gap> {
+  commas_by_all([habit], sentence, style)
+}
+
+// Where two of her rules disagree about a gap, she follows the first.
+pub fn commas_by_all(habits: [Habit], sentence: Sentence, style: ListStyle) -> List<Gap> {
   required = sentence.required_commas(style)
-  sentence.gaps().filter(gap => quirk(habit, sentence, gap, style) else required.has(gap))
+  sentence.gaps().filter(gap => {
+    quirks = habits.filter_map(habit => quirk(habit, sentence, gap, style))
+    quirks.first() else required.has(gap)
+  })
 }
 
 // Whether she puts a comma here, or none if she just does what's required.

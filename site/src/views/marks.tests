@@ -1,7 +1,7 @@
 // A habit's marks, as the writer earns them and reads them on its card.
 import json
 import test_tabs { BrowserTab, css }
-import ../driver { answer_pair_well, move_on, storage_key, store_work, stored_desk, write }
+import ../driver { answer_pair_well, drafted, move_on, storage_key, store_work, stored_desk, write }
 import ../grammar/kind { Kind }
 import ../grammar/phrase { clause }
 import ../grammar/sentence { Sentence }
@@ -86,6 +86,40 @@ test "the card of a hunch or a habit names the kinds where it has marks" {
   expect_card(tab, "Your private rule", 3, kinds)
   get_right(tab, [name()])
   expect_card(tab, "Your private rule", 3, kinds)
+}
+
+test "a bare weekday and an open year in one date each give their own rule a mark" {
+  text = "We have set aside Friday January 29, 2027 for a trip to Willow Creek Farm."
+  sentence = drafted(text).sentence
+  tab = begin()
+  for marks in ["1 mark", "2 marks", "3 marks"] {
+    answer(tab, sentence, text)
+    expect tab.texts(css(".habit h3, .marks li")) == [
+      "I open a pair of commas and leave it open.",
+      "The year in a full date: {marks}",
+      "I write dates without commas.",
+      "After the weekday: {marks}",
+    ]
+  }
+
+  expect tab.texts(css(".habit .eyebrow")) == ["Your private rule", "Your private rule"]
+}
+
+test "a wrong answer doesn't turn a hunch back into a rule that she's given up" {
+  tab = begin()
+  leave_bare(tab, [year(), year(), year()])
+  get_right(tab, [year(), year(), year()])
+  leave_bare(tab, [year()])
+  expect_card(tab, "Only a hunch so far", 1, ["The year in a full date: 1 mark"])
+  answer(tab, year(), "Keep May 14, 2027 free.")
+  expect tab.texts(css(".habit .eyebrow, .habit h3, .marks li")) == [
+    "Only a hunch so far",
+    "I open a pair of commas and leave it open.",
+    "The year in a full date: 1 mark",
+    "Only a hunch so far",
+    "I write dates without commas.",
+    "The year in a full date: 1 mark",
+  ]
 }
 
 fn try_three_pairs(tab: BrowserTab, title: Str) {
