@@ -108,7 +108,8 @@ test "two rules that meet at one kind of place are both found, and neither is ev
     desk.next_letter(Topic.all[letter % 3], seed + letter, today())
   }
 
-  expect desk.notebook.habits_that_are(:found) == Habit.all.filter(it => it == first or it == second)
+  expect desk.notebook.habits_that_are(:found)
+    == Habit.all.filter(it => it == first or it == second)
 }
 
 fn play_round(edit desk: Desk, contrast: Contrast, commas: fn(Sentence) -> List<Gap>) {

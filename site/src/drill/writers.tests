@@ -1,5 +1,5 @@
-// Imaginary writers, each with a private rule or two. They go by the words and the tags, and don't ask
-// the habits what they predict.
+// Imaginary writers, each with a private rule or two. They go by the words and the tags, and don't
+// ask the habits what they predict.
 import time { Date }
 import ../grammar/role { ListStyle, Role }
 import ../grammar/sentence { Decision, Gap, Sentence }

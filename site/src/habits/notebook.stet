@@ -62,6 +62,16 @@ pub fn Notebook.record(edit self, attempt: Attempt, style: ListStyle, untouched:
     if attempt.is_punctuated_well(style) { @trail(habit).is_no_worse_than((old self).trail(habit)) }
   }
 
+  // A wrong answer never takes a mark away. That takes a right one, where the habit would be wrong.
+  claim every habit: Habit {
+    if @trail(habit).marks.size < (old self).trail(habit).marks.size {
+      any decision in attempt.sentence.decisions() {
+        habit.is_trap(attempt.sentence, decision, style)
+          and attempt.is_acceptable_for(decision, style)
+      }
+    }
+  }
+
   for at, habit in Habit.all {
     invariant every other: Habit {
       if Int(other) < at {

@@ -70,6 +70,7 @@ pub fn Trail.new() -> Trail { Trail {} }
 pub fn Trail.add_all(edit self, signs: [Sign], attempt: Attempt) {
   claim @follows_all(old self, signs, attempt)
   claim if not signs.any(sign => sign is :slipped(_)) { @is_no_worse_than(old self) }
+  claim if not signs.any(sign => sign is :resisted(_)) { @marks.size >= old @marks.size }
   claim @slip_count >= old @slip_count and @resisted_count >= old @resisted_count
 
   for sign in signs { @add(sign, attempt) }
