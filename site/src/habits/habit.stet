@@ -94,9 +94,9 @@ pub fn Habit.has_trap_at(self, kinds: [Kind], sentence: Sentence, style: ListSty
     .any(decision => kinds.has(kind_of(sentence, decision)) and @is_trap(sentence, decision, style))
 }
 
-// What one place says about one habit. The writer followed it into a mistake, or got a trap right,
-// or made a mistake that the habit wouldn't have made.
-pub type Sign = slipped(Decision) | resisted(Decision) | contradicted
+// What one place says about one habit. The writer followed it into a mistake, or got a trap right.
+// A mistake that the habit wouldn't have made says nothing about it.
+pub type Sign = slipped(Decision) | resisted(Decision)
 
 // A sentence can try a habit in more than one place, as a full date does, and each gives its own
 // sign. `untouched` has the places where the commas are someone else's, which say nothing about
@@ -134,15 +134,6 @@ pub fn Habit.signs_in(
     }
   }
 
-  // Only a mistake of her own, at a place that the habit is about, casts doubt on it.
-  claim if result.has(:contradicted) {
-    any decision in attempt.sentence.decisions() {
-      not untouched.has(decision)
-        and not attempt.is_acceptable_for(decision, style)
-        and @predicts(attempt.sentence, decision, style) is not none
-    }
-  }
-
   // There's no sign unless some place of hers is one that the habit is about.
   claim result.is_empty() or any decision in attempt.sentence.decisions() {
     not untouched.has(decision) and @predicts(attempt.sentence, decision, style) is not none
@@ -175,9 +166,7 @@ pub fn Habit.signs_in(
   }
 
   // No place counts twice.
-  claim every sign: Sign {
-    sign == :contradicted or result.count(other => other == sign) <= 1
-  }
+  claim every sign: Sign { result.count(other => other == sign) <= 1 }
 
   var signs = List<Sign>()
   rulings = attempt.rulings(style)
@@ -195,9 +184,7 @@ pub fn Habit.signs_in(
       }
     }
 
-    invariant every sign: Sign {
-      sign == :contradicted or signs.count(other => other == sign) <= 1
-    }
+    invariant every sign: Sign { signs.count(other => other == sign) <= 1 }
 
     if untouched.has(ruling.decision) { continue }
     prove every earlier in rulings[..at] { earlier.decision != ruling.decision }
@@ -217,19 +204,13 @@ fn Habit.sign_at(self, sentence: Sentence, ruling: Ruling, style: ListStyle) -> 
     return :resisted(ruling.decision)
   }
 
-  if ruling.verdict.is_mistake and @is_against(sentence, ruling, style) { return :contradicted }
   none
 }
 
-fn Habit.explains(self, sentence: Sentence, ruling: Ruling, style: ListStyle) -> Bool {
-  @is_trap(sentence, ruling.decision, style) and not @is_against(sentence, ruling, style)
-}
-
 // A habit of putting a comma before some word is followed whether or not the pair is then closed.
-fn Habit.is_against(self, sentence: Sentence, ruling: Ruling, style: ListStyle) -> Bool {
-  match @predicts(sentence, ruling.decision, style) {
-    none => false
-    some(:comma) => ruling.answer is :no_comma | :closing_only
-    some(answer) => ruling.answer != answer
+fn Habit.explains(self, sentence: Sentence, ruling: Ruling, style: ListStyle) -> Bool {
+  @is_trap(sentence, ruling.decision, style) and match @predicts(sentence, ruling.decision, style) {
+    some(:comma) => ruling.answer is :comma | :opening_only
+    predicted => predicted == ruling.answer
   }
 }

@@ -60,7 +60,7 @@ test "a right answer counts against a habit only if the habit would have got it 
   expect signs(bus(), 1, "The bus leaves and returns.")
     is [:resisted(Decision { role: :shared_subject, .. })]
   expect signs(bus(), 0, "The bus leaves, and it returns.") == []
-  expect signs(bus(), 0, "The bus leaves and it returns.") == [:contradicted]
+  expect signs(bus(), 0, "The bus leaves and it returns.") == []
 }
 
 test "an optional comma is no evidence either way" {
@@ -68,10 +68,10 @@ test "an optional comma is no evidence either way" {
   expect signs(line, 0, each("We leave, and you wave.", "We leave and you wave.")) == []
 }
 
-test "a missing comma where she'd take a breath counts against that habit" {
+test "a missing comma where she'd take a breath says nothing about that habit" {
   line = favor("call", "calling", "us", "will help")
   attempt = written_as(line.wordings[0], "If you call us you will help.")
-  expect Habit.comma_for_breath.signs_in(attempt, :serial_comma) == [:contradicted]
+  expect Habit.comma_for_breath.signs_in(attempt, :serial_comma) == []
 }
 
 // Some words of the rule that she's told she has, and some of the better one.

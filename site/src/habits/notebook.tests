@@ -43,13 +43,10 @@ test "a long good record doesn't hide a new habit" {
   expect standing_after("rrrrrrrrsss") == :found
 }
 
-test "scattered slips aren't a habit" {
-  expect standing_after("srsrsrsr") == :clear
-  expect standing_after("sxsxsxsx") == :clear
-}
+test "scattered slips aren't a habit" { expect standing_after("srsrsrsr") == :clear }
 
 test "a hunch that comes to nothing was never a rule to give up" {
-  expect standing_after(each("sr", "ssrr", "ssxx", "ssrsrr")) == :clear
+  expect standing_after(each("sr", "ssrr", "ssrsrr")) == :clear
 }
 
 test "a saved habit can't be read unless it has three slips behind it" {
@@ -61,7 +58,15 @@ test "a saved habit can't be read unless it has three slips behind it" {
   expect json.try_decode<Trail>(saved.replace("?", "2")) is none
 }
 
-test "the opposite mistake doesn't break a habit" { expect standing_after("sssxxx") == :found }
+test "the opposite mistake weakens neither a hunch nor a habit" {
+  expect standing_after("ssxx") == :suspected
+  expect standing_after(each("sxsxsxsx", "sssxxx")) == :found
+}
+
+test "a writer who has a rule backwards is shown both of the opposite rules" {
+  expect notebook_after("sxsxsx").habits_that_are(:found)
+    == [:comma_before_and, :no_comma_before_and]
+}
 
 test "the notebook counts slips and scores, and quotes only the latest three" {
   notebook = notebook_after("srsssx")
@@ -157,13 +162,13 @@ test "a slip at three marks replaces the oldest, and a right answer of that kind
   expect_marks(slips + [Move.set_off(:person)], [:people, :people, :thing], is_found: true)
 }
 
-test "a right answer takes the oldest mark of its kind, and a different mistake a hunch's oldest" {
+test "a right answer takes the oldest mark of its kind, and a different mistake takes none" {
   expect_marks(
     [:bare(:people), :bare(:thing), :bare(:people), :set_off(:people)],
     [:thing, :people],
     is_found: true,
   )
-  expect_marks([:bare(:people), :bare(:thing), :half_open(:thing)], [:thing])
+  expect_marks([:bare(:people), :bare(:thing), :half_open(:thing)], [:people, :thing])
 }
 
 test "the marks agree with a plain model, whatever she writes" (moves: List<Move>) {
@@ -172,7 +177,7 @@ test "the marks agree with a plain model, whatever she writes" (moves: List<Move
     match move {
       :bare(inset) => marks.push(inset)
       :set_off(inset) => if marks.find(inset) is some(at) { _ = marks.remove(at) }
-      :half_open(_) => if not is_habit and marks.size > 0 { _ = marks.remove(0) }
+      :half_open(_) => {}
     }
 
     if marks.size == 4 { _ = marks.remove(0) }

@@ -14,7 +14,7 @@ pub type Standing = untested | clear | suspected | found | broken
 // A sentence as the writer punctuated it, and the decision in it that the habit got wrong.
 pub data Slip { attempt: Attempt, decision: Decision }
 
-// A slip adds a mark, and going against the habit at the same kind of place takes one away. The
+// A slip adds a mark, and a right answer at the same kind of place takes one away. The
 // habit is found at three marks, and stays found until it has none.
 pub type Trail {
   // The oldest is first.
@@ -114,8 +114,6 @@ fn Trail.add(edit self, sign: Sign, attempt: Attempt) {
       if @marks.find(kind_of(attempt.sentence, decision)) is some(at) { _ = @marks.remove(at) }
       if @marks.is_empty() { @is_found = false }
     }
-    // A different mistake casts doubt on a suspicion, but only right answers break a habit.
-    :contradicted => if not @is_found and not @marks.is_empty() { _ = @marks.remove(0) }
   }
 }
 
@@ -128,11 +126,6 @@ spec fn Trail.follows(self, before: Trail, sign: Sign, attempt: Attempt) -> Bool
     :resisted(decision) => match earlier.find(kind_of(attempt.sentence, decision)) {
       some(oldest) => @marks == earlier[..oldest] + earlier[oldest + 1..]
       none => @marks == earlier
-    }
-    :contradicted => if before.is_found or earlier.is_empty() {
-      @marks == earlier
-    } else {
-      @marks == earlier[1..]
     }
   }
 
@@ -166,7 +159,6 @@ pub proof fn stays_held(before: Trail, after: Trail, signs: [Sign], attempt: Att
     match sign {
       :slipped(decision) => kind_of(attempt.sentence, decision) == kind
       :resisted(decision) => kind_of(attempt.sentence, decision) != kind
-      :contradicted => true
     }
   }
 

@@ -245,7 +245,7 @@ test "a writer with every habit can turn every gap of a draft round, and each er
   plans = Topic.all.map(topic => topic.draft(0, Date.from_day_number(20_878)))
   sentences = plans.flat_map(plan => plan.sentences_to_proofread()).flat_map(point => point)
 
-  // She takes up one habit at a time, since one habit's slips cast doubt on a hunch about another.
+  // She takes up one habit at a time, and nothing else in those sentences is hers.
   for habit in Habit.all {
     for sentence in sentences.filter(it => habit.has_trap_in(it, :serial_comma)) {
       commas = commas_by(habit, sentence, :serial_comma)
