@@ -124,15 +124,24 @@ pub fn open_draft(
   notebook: Notebook = Notebook(),
   style: ListStyle = :serial_comma,
 ) -> BrowserTab {
+  open_draft_of(texts.map(drafted), notebook: notebook, style: style)
+}
+
+pub fn open_draft_of(
+  attempts: [Attempt],
+  notebook: Notebook = Notebook(),
+  style: ListStyle = :serial_comma,
+) -> BrowserTab {
   tab = open_blank_tab()
-  store_draft(tab, texts, notebook, style)
+  store_draft(tab, attempts, notebook, style)
   tab.visit("/")
   tab.click("Proofread")
   tab
 }
 
-pub fn store_draft(tab: BrowserTab, texts: [Text], notebook: Notebook, style: ListStyle) {
-  revisions = (texts + right_sentences[..6 - texts.size]).map(text => Revision(drafted(text)))
+pub fn store_draft(tab: BrowserTab, attempts: [Attempt], notebook: Notebook, style: ListStyle) {
+  fillers = right_sentences[..6 - attempts.size].map(drafted)
+  revisions = (attempts + fillers).map(attempt => Revision(attempt))
   saved = json.fill(
     `{"desk": {"style": ?, "notebook": ?, "letter": {"topic": "trip", "seed": 1, "date": "2027-03-01", "current": {"sentence": ?}}, "proofreading": {"topic": "meeting", "seed": 1, "date": "2027-02-26", "revisions": ?}}}`,
     style,

@@ -2,13 +2,14 @@
 import test_tabs { BrowserTab, css }
 import time { Date }
 import ../drill/writers { commas_by }
-import ../driver { open_draft, record_rows, right_sentences, stored_desk, tap_after }
+import ../driver { open_draft, open_draft_of, record_rows, right_sentences, stored_desk, tap_after }
 import ../grammar/marking { Attempt }
 import ../grammar/phrase { clause }
+import ../grammar/samples { written_as }
 import ../grammar/sentence { Gap }
 import ../habits/habit { Habit }
 import ../habits/notebook { Notebook }
-import ../phrasebook/patterns { Day, in_year, report }
+import ../phrasebook/patterns { Day, Line, Readings, in_year, named, report, which, who }
 import ../phrasebook/topic { Topic }
 
 with test_tabs
@@ -109,6 +110,72 @@ test "a missing pair is caught with both commas, and half a pair of her own give
     ])
     expect marks(tab) == ["I open a pair of commas and leave it open.", "An extra name: 1 mark"]
   }
+}
+
+const readings = Readings { extra: "There are no others.", essential: "There are others." }
+
+fn tutors() -> Line {
+  who(clause("our tutors", "can help Maya catch up"), "stay after school", readings)
+}
+
+fn teacher() -> Line {
+  named(clause("our science teacher", "will lead a trip"), "Mr. Novak", readings)
+}
+
+fn bus() -> Line { which(clause("the bus", "leaves first"), "is red", readings) }
+
+test "taking out half of a draft's wrong pair is missed, and gives no rule a mark" {
+  set_time_limit(120s)
+  (line, text, words, row) = each(
+    (
+      tutors(),
+      "Our tutors, who stay after school, can help Maya catch up.",
+      ["school", "tutors"],
+      "A detail",
+    ),
+    (
+      teacher(),
+      "Our science teacher, Mr. Novak, will lead a trip.",
+      ["Novak", "teacher"],
+      "A name",
+    ),
+    (bus(), "The bus, that is red, leaves first.", ["red", "bus"], "A detail"),
+  )
+  tab = open_draft_of([written_as(line.wordings[1], text)])
+  tap_after(tab, 0, words[each(0, 1)])
+  tab.click("Check")
+  expect tab.texts(css("#task")) == ["You caught 0 of 1 error and added none."]
+  expect record_rows(tab) == ["{row} that says which: 0 of 1 right"]
+  expect marks(tab) == []
+}
+
+test "a comma before “who” gives a mark if she put it in, and the draft's brings up no card" {
+  set_time_limit(120s)
+  sentence = tutors().wordings[1]
+  tab = open_draft_of([Attempt { sentence }])
+  tap_after(tab, 0, "tutors")
+  tab.click("Check")
+  expect marks(tab)
+    == ["I put a comma before every “who.”", "A detail that says which, with “who”: 1 mark"]
+
+  wrong_pair = written_as(sentence, "Our tutors, who stay after school, can help Maya catch up.")
+  var notebook = Notebook()
+  for _ in 0..3 { notebook.record(wrong_pair, :serial_comma) }
+  tab.close()
+  later = open_draft_of([wrong_pair], notebook: notebook)
+  tap_after(later, 0, "school")
+  later.click("Check")
+  expect later.count(css(".habit")) == 0
+  expect stored_desk(later).notebook.trail(:comma_before_who) == notebook.trail(:comma_before_who)
+}
+
+test "a change that turns one rule's mistake into another's gives just the other a mark" {
+  tab = open_draft_of([Attempt { sentence: teacher().wordings[0] }])
+  tap_after(tab, 0, "teacher")
+  check(tab, "You caught 0 of 1 error and added none.", [
+    "Missed: This pair is opened but not closed",
+  ])
+  expect marks(tab) == ["I open a pair of commas and leave it open.", "An extra name: 1 mark"]
 }
 
 test "a sentence is shown with its other commas, and a pair is caught from half or taken out whole" {

@@ -1,6 +1,6 @@
 // The draft, and what she can do to it before she checks.
 import test_tabs { BrowserTab, css, open_tab }
-import ../driver { open_draft, store_draft, stored_desk, tap_after }
+import ../driver { drafted, open_draft, store_draft, stored_desk, tap_after }
 import ../habits/notebook { Notebook }
 
 with test_tabs
@@ -82,7 +82,7 @@ test "on a small phone every screen's name shows, and a finger that's a little o
   tab = test_tabs.open_blank_tab()
   tab.add_touch_screen()
   tab.resize(320, 640)
-  store_draft(tab, [nurse], Notebook(), :serial_comma)
+  store_draft(tab, [drafted(nurse)], Notebook(), :serial_comma)
   tab.visit("/")
   var edge = 0.0
   for label in ["Letter", "Pairs", "My habits", "Office style", "Proofread"] {
