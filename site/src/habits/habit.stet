@@ -94,6 +94,25 @@ pub fn Habit.has_trap_at(self, kinds: [Kind], sentence: Sentence, style: ListSty
     .any(decision => kinds.has(kind_of(sentence, decision)) and @is_trap(sentence, decision, style))
 }
 
+// Goes by the commas in the gaps and knows nothing of rulings, so that slips can be held to it.
+pub spec fn Habit.has_mistake_at(
+  self,
+  decision: Decision,
+  attempt: Attempt,
+  style: ListStyle,
+) -> Bool {
+  spec (opens, closes) =
+    (attempt.commas.has(decision.gap), attempt.commas.has(decision.closing else decision.gap))
+  @is_trap(attempt.sentence, decision, style)
+    and match @predicts(attempt.sentence, decision, style) {
+      some(:comma) => opens
+      some(:no_comma) => not opens and not closes
+      some(:opening_only) => opens and not closes
+      some(:closing_only) => closes and not opens
+      none => false
+    }
+}
+
 // What one place says about one habit. The writer followed it into a mistake, or got a trap right.
 // A mistake that the habit wouldn't have made says nothing about it.
 pub type Sign = slipped(Decision) | resisted(Decision)

@@ -125,6 +125,13 @@ pub fn Notebook.record_revisions(edit self, revisions: [Revision], style: ListSt
     }
   }
 
+  // No rule gets a mark for a mistake that the draft had already made.
+  claim every habit: Habit {
+    if not revisions.any(revision => has_new_mistake(habit, revision, style)) {
+      @trail(habit).is_no_worse_than((old self).trail(habit))
+    }
+  }
+
   for revision in revisions {
     untouched = revision.untouched()
     prove every habit: Habit {
@@ -156,6 +163,14 @@ pub spec fn is_changed_for(habit: Habit, revision: Revision, style: ListStyle) -
     habit.predicts(revision.attempt.sentence, decision, style) is not none and any gap: Gap {
       decision.covers(gap) and revision.drafted.has(gap) != revision.attempt.commas.has(gap)
     }
+  }
+}
+
+// Whether some place has this habit's mistake now, and didn't have it in the draft.
+pub spec fn has_new_mistake(habit: Habit, revision: Revision, style: ListStyle) -> Bool {
+  any decision in revision.attempt.sentence.decisions() {
+    habit.has_mistake_at(decision, revision.attempt, style)
+      and not habit.has_mistake_at(decision, revision.draft(), style)
   }
 }
 
