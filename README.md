@@ -58,7 +58,7 @@ becomes your rule at three marks. A *kind* of place is, roughly, a row of "Where
 | A habit is broken only where you slipped | A wrong answer never leaves a hunch or a habit with fewer marks. A right answer takes away only a mark of its own kind of place, and your rule stands until right answers have cleared all its marks. Only three marks are kept, so a kind where you slipped earlier can drop out. If you get one kind of place wrong every time, and the habit's other kinds right, it never counts as given up | Which kind a place is, that a sentence's slips are entered first, and the kinds that an older save's marks get. On the seeds that the test tries, a writer who slips at one kind is found out, and letters alone clear her marks once she stops |
 | Nothing in your record is erased without your yes | Starting over, and forgetting your record for the ends of lists, each take a yes in a dialog. Nothing else lowers a score or a count of slips. Without a yes, the style changes just when you have no record for the ends of lists. Besides starting over, just two functions, in state.stet, write to the browser's storage | What the dialogs say, that a no leaves your work as it was, that starting over leaves nothing of yours in the browser, and that those two functions never replace your work with a fresh start |
 | A draft's result is true | Each place is called caught, missed or added by the commas that it had and has. Caught and missed add up to the draft's errors, and both are zero just when it had none. The letter is right just when none is missed or added. The fair copy has every sentence, corrected and with your optional commas. Check puts the result ahead of the last nine, and nothing else changes that list until you start over | The words of the result and of each note, and which cards are shown |
-| A draft's commas aren't yours | A place that you didn't change never gives a habit a mark or takes one away. It's scored only if it's an error, and then as wrong. A tap never changes what the draft had | That a changed place counts just as it would on the Letter screen, and that your changes are the ones shown |
+| A draft's commas aren't yours | No rule gets a mark for a mistake that the draft had already made at that place, and any other mistake of a rule's is a slip. A place that you didn't change never gives a habit a mark or takes one away. It's scored only if it's an error, and then as wrong. A tap never changes what the draft had | That a changed place otherwise counts just as it would on the Letter screen, and that your changes are the ones shown |
 | A draft stays until you check it | Picking a topic never replaces an unchecked draft. A change of style leaves the draft with the same errors, and undoes your changes at the ends of lists and no others. Working on a draft never changes your letter or your round of pairs, and working on those never changes the draft | That it survives a reload, and that older saves load |
 | A draft is a fair test | Nothing | That it has six sentences, two of them with two kinds of comma, the number and kinds of its errors, that one error fits your marks, and that a wrong gap looks like a right one |
 
@@ -100,6 +100,9 @@ by a limit in package.stet. That doesn't cover the style sheets.
   it by taking a comma out.
 - A place that you changed goes in your record as it would on the Letter screen, and a pair is
   changed if either gap is. A gap that you change back is unchanged.
+- But no rule gets a mark for a mistake that the draft had already made at that place. So if you take
+  out just half of a wrong pair, it's missed and counts as wrong, and that's all. A change that makes
+  some other rule's mistake gives that rule a mark.
 - A place that you left as the draft had it never gives a habit a mark or takes one away. If it's an
   error it counts as wrong in "Where commas go," and otherwise it counts for nothing.
 - A change of list style leaves an unchecked draft with the same errors, and undoes your changes at

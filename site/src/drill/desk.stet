@@ -112,7 +112,7 @@ pub fn Desk.check_sentence(edit self) {
   claim if not old @letter.is_checked and old @letter.current is some(attempt) {
     @letter.is_checked
       and @letter.handed_in() == (old self).letter.handed_in() + [attempt]
-      and @notebook.follows(old @notebook, attempt, @style, [])
+      and @notebook.follows(old @notebook, attempt, @style, none)
   } else {
     identical(self, old self)
   }
@@ -156,8 +156,8 @@ pub fn Desk.check_pair(edit self) {
   // Both sentences are recorded the first time that they're checked, in the office's style.
   claim if not (old self).is_pair_checked() and old @round?.current() is some(twins) {
     @is_pair_checked() and any halfway: Notebook {
-      halfway.follows(old @notebook, twins.top, @style, [])
-        and @notebook.follows(halfway, twins.bottom, @style, [])
+      halfway.follows(old @notebook, twins.top, @style, none)
+        and @notebook.follows(halfway, twins.bottom, @style, none)
     }
   } else {
     identical(self, old self)

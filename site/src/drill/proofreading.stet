@@ -128,7 +128,7 @@ pub fn Proofreading.fair_copy(self, style: ListStyle) -> List<Attempt> {
 // The known habits that her changes are more examples of, each once.
 pub fn Proofreading.habits_shown(self, notebook: Notebook, style: ListStyle) -> List<Habit> {
   shown = @revisions.flat_map(
-    revision => notebook.habits_shown_by(revision.attempt, style, untouched: revision.untouched())
+    revision => notebook.habits_shown_by(revision.attempt, style, draft: revision.draft())
   )
   Habit.all.filter(habit => shown.has(habit))
 }

@@ -16,22 +16,18 @@ pub fn Revision.new(take draft: Attempt) -> Revision {
 
 pub fn Revision.draft(self) -> Attempt { Attempt { sentence: @attempt.sentence, commas: @drafted } }
 
-pub fn Revision.is_changed_at(self, gap: Gap) -> Bool {
-  @drafted.has(gap) != @attempt.commas.has(gap)
-}
+// Whether she has left this place as the draft had it. A pair is changed if either gap is. If there
+// was no draft, every place is hers.
+pub fn is_untouched(decision: Decision, attempt: Attempt, draft: Attempt?) -> Bool {
+  claim result
+    == (draft is some(original) and every gap: Gap {
+      if decision.covers(gap) { original.commas.has(gap) == attempt.commas.has(gap) }
+    })
 
-// The places that she has left as the draft had them. A pair is changed if either gap is.
-pub fn Revision.untouched(self) -> List<Decision> {
-  claim every decision in @attempt.sentence.decisions() {
-    result.has(decision) == every gap: Gap {
-      if decision.covers(gap) { @drafted.has(gap) == @attempt.commas.has(gap) }
-    }
-  }
-
-  @attempt.sentence.decisions().filter(
-    decision => not @is_changed_at(decision.gap)
-      and not @is_changed_at(decision.closing else decision.gap)
-  )
+  (opening, closing) = (decision.gap, decision.closing else decision.gap)
+  draft is some(original)
+    and original.commas.has(opening) == attempt.commas.has(opening)
+    and original.commas.has(closing) == attempt.commas.has(closing)
 }
 
 // The two styles disagree at the end of every list. So turning the draft's comma round there keeps

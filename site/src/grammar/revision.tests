@@ -45,14 +45,18 @@ test "an optional comma is no error, in the draft or after it" {
   expect outcomes(sentence, each(with_comma, without), each(with_comma, without)) == []
 }
 
+fn untouched(revision: Revision) -> List<Decision> {
+  revision.attempt.sentence.decisions()
+    .filter(decision => is_untouched(decision, revision.attempt, revision.draft()))
+}
+
 test "a pair is changed if either gap is, and a gap that's changed back isn't" {
   var revision = revised(nurse(0), ways[0], ways[0])
   gap = Gap { phrase: each(1, 2), word: 0 }
   revision.attempt.toggle(gap)
-  expect revision.is_changed_at(gap)
-  expect revision.untouched().map(decision => decision.role) == [Role.inside_phrase, :inside_phrase]
+  expect untouched(revision).map(decision => decision.role) == [Role.inside_phrase, :inside_phrase]
   revision.attempt.toggle(gap)
-  expect not revision.is_changed_at(gap) and revision.untouched() == nurse(0).decisions()
+  expect untouched(revision) == nurse(0).decisions()
 }
 
 test "the other style turns the draft's list ending round, and undoes just her change there" {

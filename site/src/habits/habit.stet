@@ -4,6 +4,7 @@ import json { Json }
 import ../grammar/kind { Kind, kind_of }
 import ../grammar/marking { Answer, Attempt, Ruling, verdict_for }
 import ../grammar/pair { Contrast }
+import ../grammar/revision { is_untouched }
 import ../grammar/role { ListStyle }
 import ../grammar/sentence { Decision, Sentence }
 
@@ -118,13 +119,13 @@ pub spec fn Habit.has_mistake_at(
 pub type Sign = slipped(Decision) | resisted(Decision)
 
 // A sentence can try a habit in more than one place, as a full date does, and each gives its own
-// sign. `untouched` has the places where the commas are someone else's, which say nothing about
-// her.
+// sign. If the sentence came from someone else's `draft`, the places that she left alone say
+// nothing about her, and nor does a mistake that was there already.
 pub fn Habit.signs_in(
   self,
   attempt: Attempt,
   style: ListStyle,
-  untouched: [Decision] = [],
+  draft: Attempt? = none,
 ) -> List<Sign> {
   // Only a real mistake is evidence of a habit. An optional comma never is.
   claim every sign in result {
@@ -149,20 +150,29 @@ pub fn Habit.signs_in(
 
   claim every sign in result {
     if sign is :slipped(decision) | :resisted(decision) {
-      attempt.sentence.decisions().has(decision) and not untouched.has(decision)
+      attempt.sentence.decisions().has(decision) and not is_untouched(decision, attempt, draft)
+    }
+  }
+
+  // A slip is the habit's own mistake, and never one that the draft had already made.
+  claim every sign in result {
+    if sign is :slipped(decision) {
+      @has_mistake_at(decision, attempt, style)
+        and not (draft is some(original) and @has_mistake_at(decision, original, style))
     }
   }
 
   // There's no sign unless some place of hers is one that the habit is about.
   claim result.is_empty() or any decision in attempt.sentence.decisions() {
-    not untouched.has(decision) and @predicts(attempt.sentence, decision, style) is not none
+    not is_untouched(decision, attempt, draft)
+      and @predicts(attempt.sentence, decision, style) is not none
   }
 
-  // A mistake that's just what the habit predicts is never overlooked.
+  // Any other mistake of the habit's is never overlooked.
   claim every ruling in attempt.rulings(style) {
-    if ruling.verdict.is_mistake
-        and not untouched.has(ruling.decision)
-        and @predicts(attempt.sentence, ruling.decision, style) == ruling.answer {
+    if @has_mistake_at(ruling.decision, attempt, style)
+        and not (draft is some(original) and @has_mistake_at(ruling.decision, original, style))
+        and not is_untouched(ruling.decision, attempt, draft) {
       result.has(:slipped(ruling.decision))
     }
   }
@@ -170,7 +180,7 @@ pub fn Habit.signs_in(
   // Nor is a scored trap that she gets right, whatever she does in the rest of the sentence.
   claim every ruling in attempt.rulings(style) {
     if not ruling.verdict.is_mistake
-        and not untouched.has(ruling.decision)
+        and not is_untouched(ruling.decision, attempt, draft)
         and @is_trap(attempt.sentence, ruling.decision, style) {
       result.has(:resisted(ruling.decision))
     }
@@ -179,7 +189,7 @@ pub fn Habit.signs_in(
   // A sentence that's punctuated well resists each habit that it has a scored trap for.
   claim if attempt.is_punctuated_well(style) {
     result.any(sign => sign is :resisted(_)) == attempt.rulings(style).any(
-      ruling => not untouched.has(ruling.decision)
+      ruling => not is_untouched(ruling.decision, attempt, draft)
         and @is_trap(attempt.sentence, ruling.decision, style)
     )
   }
@@ -191,36 +201,41 @@ pub fn Habit.signs_in(
   rulings = attempt.rulings(style)
   for at, ruling in rulings {
     invariant every sign in signs {
-      any earlier in rulings[..at] {
-        not untouched.has(earlier.decision) and @sign_at(attempt.sentence, earlier, style) == sign
-      }
+      any earlier in rulings[..at] { @sign_at(attempt, earlier, style, draft) == sign }
     }
 
     invariant every earlier in rulings[..at] {
-      if not untouched.has(earlier.decision)
-          and @sign_at(attempt.sentence, earlier, style) is some(sign) {
-        signs.has(sign)
-      }
+      if @sign_at(attempt, earlier, style, draft) is some(sign) { signs.has(sign) }
     }
 
     invariant every sign: Sign { signs.count(other => other == sign) <= 1 }
 
-    if untouched.has(ruling.decision) { continue }
     prove every earlier in rulings[..at] { earlier.decision != ruling.decision }
-    if @sign_at(attempt.sentence, ruling, style) is some(sign) { signs.push(sign) }
+    if @sign_at(attempt, ruling, style, draft) is some(sign) { signs.push(sign) }
   }
 
   // Slips go first. Otherwise a right weekday could break the habit that her bare year follows.
   signs.sorted_by(sign => sign is not :slipped(_))
 }
 
-fn Habit.sign_at(self, sentence: Sentence, ruling: Ruling, style: ListStyle) -> Sign? {
-  if ruling.verdict.is_mistake and @explains(sentence, ruling, style) {
-    return :slipped(ruling.decision)
+fn Habit.sign_at(
+  self,
+  attempt: Attempt,
+  ruling: Ruling,
+  style: ListStyle,
+  draft: Attempt?,
+) -> Sign? {
+  decision = ruling.decision
+  if is_untouched(decision, attempt, draft) { return none }
+
+  if ruling.verdict.is_mistake and @explains(attempt.sentence, ruling, style) {
+    is_inherited = draft is some(original)
+      and @explains(original.sentence, original.ruling_on(decision, style), style)
+    return if is_inherited { none } else { :slipped(decision) }
   }
 
-  if ruling.verdict == :right and @is_trap(sentence, ruling.decision, style) {
-    return :resisted(ruling.decision)
+  if ruling.verdict == :right and @is_trap(attempt.sentence, decision, style) {
+    return :resisted(decision)
   }
 
   none

@@ -2,7 +2,7 @@
 import json { Json }
 import ../grammar/kind { Kind, kind_of }
 import ../grammar/marking { Attempt, Ruling, Score }
-import ../grammar/revision { Revision }
+import ../grammar/revision { Revision, is_untouched }
 import ../grammar/role { ListStyle, Role }
 import ../grammar/sentence { Decision, Gap }
 import ./habit { Habit }
@@ -41,21 +41,27 @@ pub fn Notebook.habits_shown_by(
   self,
   attempt: Attempt,
   style: ListStyle,
-  untouched: [Decision] = [],
+  draft: Attempt? = none,
 ) -> List<Habit> {
   // She's never reminded of a habit under a sentence that she got right.
   claim if attempt.is_punctuated_well(style) { result.is_empty() }
   claim every habit in result { @trail(habit).is_found }
 
-  @habits_that_are(:found).filter(
-    habit => habit.signs_in(attempt, style, untouched: untouched).any(sign => sign is :slipped(_))
-  )
+  @habits_that_are(:found)
+    .filter(habit => habit.signs_in(attempt, style, draft: draft).any(sign => sign is :slipped(_)))
 }
 
-// `untouched` has the places that she left as someone else's draft had them. An error there counts
-// as wrong, and nothing else there counts at all.
-pub fn Notebook.record(edit self, attempt: Attempt, style: ListStyle, untouched: [Decision] = []) {
-  claim @follows(old self, attempt, style, untouched)
+// If the sentence came from someone else's `draft`, an error that she left alone counts as wrong,
+// and nothing else that she left alone counts at all.
+pub fn Notebook.record(edit self, attempt: Attempt, style: ListStyle, draft: Attempt? = none) {
+  claim @follows(old self, attempt, style, draft)
+
+  // A habit that she didn't slip into gains nothing.
+  claim every habit: Habit {
+    if not habit.signs_in(attempt, style, draft: draft).any(sign => sign is :slipped(_)) {
+      @trail(habit).is_no_worse_than((old self).trail(habit))
+    }
+  }
 
   // A sentence that's punctuated well is never held against the writer.
   claim every habit: Habit {
@@ -75,20 +81,21 @@ pub fn Notebook.record(edit self, attempt: Attempt, style: ListStyle, untouched:
   for at, habit in Habit.all {
     invariant every other: Habit {
       if Int(other) < at {
-        @has_noted(old self, other, attempt, style, untouched)
+        @has_noted(old self, other, attempt, style, draft)
       } else {
         @trail(other) == (old self).trail(other)
       }
     }
 
-    signs = habit.signs_in(attempt, style, untouched: untouched)
+    signs = habit.signs_in(attempt, style, draft: draft)
     if not signs.is_empty() {
       @trails.get_or_insert(habit, Trail()).add_all(signs, attempt)
     }
   }
 
-  rulings = attempt.rulings(style)
-    .filter(ruling => ruling.verdict.is_mistake or not untouched.has(ruling.decision))
+  rulings = attempt.rulings(style).filter(
+    ruling => ruling.verdict.is_mistake or not is_untouched(ruling.decision, attempt, draft)
+  )
   for at, ruling in rulings {
     invariant @has_scored(old self, rulings[..at])
 
@@ -104,14 +111,15 @@ pub spec fn Notebook.follows(
   before: Notebook,
   attempt: Attempt,
   style: ListStyle,
-  untouched: [Decision],
+  draft: Attempt?,
 ) -> Bool {
   opaque
 
-  spec counted = attempt.rulings(style)
-    .filter(ruling => ruling.verdict.is_mistake or not untouched.has(ruling.decision))
+  spec counted = attempt.rulings(style).filter(
+    ruling => ruling.verdict.is_mistake or not is_untouched(ruling.decision, attempt, draft)
+  )
   @has_scored(before, counted)
-    and every habit: Habit { @has_noted(before, habit, attempt, style, untouched) }
+    and every habit: Habit { @has_noted(before, habit, attempt, style, draft) }
 }
 
 // Enters a letter that she has proofread, one sentence after another.
@@ -132,14 +140,33 @@ pub fn Notebook.record_revisions(edit self, revisions: [Revision], style: ListSt
     }
   }
 
-  for revision in revisions {
-    untouched = revision.untouched()
-    prove every habit: Habit {
-      is_changed_for(habit, revision, style)
-        or habit.signs_in(revision.attempt, style, untouched: untouched).is_empty()
+  for at, revision in revisions {
+    invariant @follows_all(old self, revisions[..at], style)
+    invariant every habit: Habit {
+      if not revisions[..at].any(done => is_changed_for(habit, done, style)) {
+        @trail(habit) == (old self).trail(habit)
+      }
     }
 
-    @record(revision.attempt, style, untouched: untouched)
+    invariant every habit: Habit {
+      if not revisions[..at].any(done => has_new_mistake(habit, done, style)) {
+        @trail(habit).is_no_worse_than((old self).trail(habit))
+      }
+    }
+
+    draft = revision.draft()
+    prove every habit: Habit {
+      is_changed_for(habit, revision, style)
+        or habit.signs_in(revision.attempt, style, draft: draft).is_empty()
+    }
+
+    prove every habit: Habit {
+      has_new_mistake(habit, revision, style)
+        or not habit.signs_in(revision.attempt, style, draft: draft)
+          .any(sign => sign is :slipped(_))
+    }
+
+    @record(revision.attempt, style, draft: draft)
   }
 }
 
@@ -153,7 +180,7 @@ pub spec fn Notebook.follows_all(
   last = revisions.last() else return identical(self, before)
   any halfway: Notebook {
     halfway.follows_all(before, revisions[..revisions.size - 1], style)
-      and @follows(halfway, last.attempt, style, last.untouched())
+      and @follows(halfway, last.attempt, style, last.draft())
   }
 }
 
@@ -181,13 +208,14 @@ pub proof fn a_rule_that_she_keeps_is_never_given_up(
   after: Notebook,
   attempt: Attempt,
   style: ListStyle,
-  untouched: [Decision],
+  draft: Attempt?,
   habit: Habit,
   kind: Kind,
 ) {
-  require after.follows(before, attempt, style, untouched)
+  require after.follows(before, attempt, style, draft)
   require every decision in attempt.sentence.decisions() {
-    if habit.is_trap(attempt.sentence, decision, style) and not untouched.has(decision) {
+    if habit.is_trap(attempt.sentence, decision, style)
+        and not is_untouched(decision, attempt, draft) {
       attempt.is_acceptable_for(decision, style) == (kind_of(attempt.sentence, decision) != kind)
     }
   }
@@ -198,7 +226,7 @@ pub proof fn a_rule_that_she_keeps_is_never_given_up(
   }
 
   if before.trail(habit).is_held_by(kind) {
-    spec signs = habit.signs_in(attempt, style, untouched: untouched)
+    spec signs = habit.signs_in(attempt, style, draft: draft)
     stays_held(before.trail(habit), after.trail(habit), signs, attempt, kind)
   }
 }
@@ -209,14 +237,11 @@ spec fn Notebook.has_noted(
   habit: Habit,
   attempt: Attempt,
   style: ListStyle,
-  untouched: [Decision],
+  draft: Attempt?,
 ) -> Bool {
-  habit.signs_in(attempt, style, untouched: untouched) returns _
-    and @trail(habit).follows_all(
-      before.trail(habit),
-      habit.signs_in(attempt, style, untouched: untouched),
-      attempt,
-    )
+  habit.signs_in(attempt, style, draft: draft) returns _
+    and @trail(habit)
+      .follows_all(before.trail(habit), habit.signs_in(attempt, style, draft: draft), attempt)
 }
 
 spec fn Notebook.has_scored(self, before: Notebook, rulings: [Ruling]) -> Bool {

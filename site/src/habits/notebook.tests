@@ -197,16 +197,17 @@ test "a draft's commas give no mark and take none, and only its errors are score
   before = notebook_after(each("", "s", "sss"))
   revision = revised(line.wordings[wording], text, text)
   var after = copy before
-  after.record(revision.attempt, :serial_comma, untouched: revision.untouched())
+  after.record(revision.attempt, :serial_comma, draft: revision.draft())
   for habit in Habit.all { expect after.trail(habit) == before.trail(habit) }
   expect after.score(role) == before.score(role).plus(Score { right: 0, total: wrong })
-  expect after.habits_shown_by(revision.attempt, :serial_comma, untouched: revision.untouched())
-    == []
+  expect after.habits_shown_by(revision.attempt, :serial_comma, draft: revision.draft()) == []
 }
 
-test "a place that she changed counts as it would in a letter of her own" {
+test "a place that she changed counts as in a letter of her own, but for the draft's own mistake" {
   readings = Readings { extra: "One.", essential: "Two." }
-  sentence = named(clause("our coach", "is here"), "Ana", readings).wordings[each(0, 1)]
+  says_which = each(false, true)
+  sentence =
+    named(clause("our coach", "is here"), "Ana", readings).wordings[if says_which { 1 } else { 0 }]
   ways: List<Text> = [
     "Our coach, Ana, is here.",
     "Our coach, Ana is here.",
@@ -219,9 +220,13 @@ test "a place that she changed counts as it would in a letter of her own" {
     for text in ways.filter(way => way != draft) {
       revision = revised(sentence, draft, text)
       var proofread = copy before, written = copy before
-      proofread.record(revision.attempt, :serial_comma, untouched: revision.untouched())
+      proofread.record(revision.attempt, :serial_comma, draft: revision.draft())
       written.record(written_as(sentence, text), :serial_comma)
-      expect proofread == written
+      if says_which and draft.contains(", Ana") and text.contains(", Ana") {
+        expect proofread.scores == written.scores and proofread.trails == before.trails
+      } else {
+        expect proofread == written
+      }
     }
   }
 }

@@ -316,8 +316,8 @@ test "a writer with every habit can turn every gap of a draft round, and each er
   for habit in Habit.all {
     for sentence in sentences.filter(it => habit.has_trap_in(it, :serial_comma)) {
       commas = commas_by(habit, sentence, :serial_comma)
-      untouched = sentence.decisions().filter(it => not habit.is_trap(sentence, it, :serial_comma))
-      notebook.record(Attempt { sentence, commas }, :serial_comma, untouched: untouched)
+      right = Attempt { sentence, commas: sentence.required_commas(:serial_comma) }
+      notebook.record(Attempt { sentence, commas }, :serial_comma, draft: right)
     }
   }
 
