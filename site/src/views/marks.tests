@@ -6,7 +6,7 @@ import ../grammar/kind { Kind }
 import ../grammar/phrase { clause }
 import ../grammar/sentence { Sentence }
 import ../phrasebook/patterns {
-  Day, Readings, however, in_year, list, named, on_weekday, two_actions, which, who,
+  Day, Readings, however, in_year, list, named, on_weekday, thanks, two_actions, which, who,
 }
 
 with test_tabs
@@ -145,6 +145,54 @@ test "her pairs move on to the kind that still has a mark" {
   try_three_pairs(tab, "Names")
   answer_pair_well(tab)
   tab.click("My habits")
+  expect_card(tab, "A rule you’ve given up", 0, [])
+}
+
+test "slips at weekdays don't push out the year's last mark, which only a right year takes" {
+  tab = begin()
+  leave_bare(tab, [year(), year(), weekday(), weekday(), weekday()])
+  expect_card(tab, "Your private rule", 3, [
+    "The year in a full date: 1 mark",
+    "After the weekday: 2 marks",
+  ])
+  get_right(tab, [weekday(), weekday(), weekday()])
+  expect_card(tab, "Your private rule", 1, ["The year in a full date: 1 mark"])
+  try_three_pairs(tab, "Dates")
+  for twins in stored_desk(tab).round?.pairs else [] {
+    roles = (twins.top.sentence.decisions() + twins.bottom.sentence.decisions()).map(it => it.role)
+    expect roles.has(:year) and not roles.has(:weekday)
+  }
+
+  get_right(tab, [year()])
+  expect_card(tab, "A rule you’ve given up", 0, [])
+}
+
+test "a rule keeps a mark for each of four kinds of place, with its meter full" {
+  tab = begin()
+  interrupted = however(clause("toys", "stay home")).wordings[1]
+  addressed = thanks("parents", "for your help").wordings[0]
+  answer(tab, interrupted, "Toys, however stay home.")
+  answer(tab, addressed, "Thank you, parents for your help.")
+  answer(tab, name(), "Our coach, Ana is here.")
+  answer(tab, year(), "Keep May 14, 2027 free.")
+  interruption: List<Text> = ["An interruption: 1 mark (comes up only in letters)"]
+  others: List<Text> = [
+    "The person addressed: 1 mark (comes up only in letters)",
+    "An extra name: 1 mark",
+    "The year in a full date: 1 mark",
+  ]
+  expect_card(tab, "Your private rule", 3, interruption + others)
+  expect tab.attribute(css(".meter"), "aria-label") == "Strength 3 of 3"
+
+  answer(tab, interrupted, "Toys, however stay home.")
+  expect_card(tab, "Your private rule", 3, others + interruption)
+  tab.reload()
+  tab.click("My habits 1")
+  expect_card(tab, "Your private rule", 3, others + interruption)
+
+  get_right(tab, [addressed, name(), year()])
+  expect_card(tab, "Your private rule", 1, interruption)
+  get_right(tab, [interrupted])
   expect_card(tab, "A rule you’ve given up", 0, [])
 }
 
