@@ -78,6 +78,17 @@ pub fn Notebook.record(edit self, attempt: Attempt, style: ListStyle, draft: Att
     }
   }
 
+  // From a slip until she gets that kind of place right, the kind has a mark. So all that while the
+  // rule is never called given up, or one that she doesn't seem to have.
+  claim every habit: Habit {
+    every kind: Kind {
+      if ((old self).trail(habit).marks.has(kind) or slips_at(habit, kind, attempt, style, draft))
+          and not is_right_at(kind, attempt, style, draft) {
+        @trail(habit).marks.has(kind) and @trail(habit).standing() is :suspected | :found
+      }
+    }
+  }
+
   for at, habit in Habit.all {
     invariant every other: Habit {
       if Int(other) < at {
@@ -102,6 +113,27 @@ pub fn Notebook.record(edit self, attempt: Attempt, style: ListStyle, draft: Att
     edit score = @scores.get_or_insert(ruling.decision.role, Score {})
     score.total += 1
     if not ruling.verdict.is_mistake { score.right += 1 }
+  }
+}
+
+spec fn slips_at(
+  habit: Habit,
+  kind: Kind,
+  attempt: Attempt,
+  style: ListStyle,
+  draft: Attempt?,
+) -> Bool {
+  any sign in habit.signs_in(attempt, style, draft: draft) {
+    sign is :slipped(decision) and kind_of(attempt.sentence, decision) == kind
+  }
+}
+
+// Whether she herself gets some place of this kind right.
+spec fn is_right_at(kind: Kind, attempt: Attempt, style: ListStyle, draft: Attempt?) -> Bool {
+  any decision in attempt.sentence.decisions() {
+    kind_of(attempt.sentence, decision) == kind
+      and attempt.is_acceptable_for(decision, style)
+      and not is_untouched(decision, attempt, draft)
   }
 }
 

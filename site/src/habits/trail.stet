@@ -73,6 +73,19 @@ pub fn Trail.add_all(edit self, signs: [Sign], attempt: Attempt) {
   claim if not signs.any(sign => sign is :resisted(_)) { @marks.size >= old @marks.size }
   claim @slip_count >= old @slip_count and @resisted_count >= old @resisted_count
 
+  // A kind of place keeps its last mark until she gets that kind right.
+  claim every kind: Kind {
+    if (old @marks.has(kind)
+          or signs.any(
+            sign => sign is :slipped(decision) and kind_of(attempt.sentence, decision) == kind
+          ))
+        and not signs.any(
+          sign => sign is :resisted(decision) and kind_of(attempt.sentence, decision) == kind
+        ) {
+      @marks.has(kind)
+    }
+  }
+
   for sign in signs { @add(sign, attempt) }
 }
 
