@@ -98,6 +98,17 @@ pub fn Notebook.record(edit self, attempt: Attempt, style: ListStyle, draft: Att
       }
     }
 
+    invariant every other: Habit {
+      every kind: Kind {
+        if Int(other) < at
+            and ((old self).trail(other).marks.has(kind)
+              or slips_at(other, kind, attempt, style, draft))
+            and not is_right_at(kind, attempt, style, draft) {
+          @trail(other).marks.has(kind)
+        }
+      }
+    }
+
     signs = habit.signs_in(attempt, style, draft: draft)
     if not signs.is_empty() {
       @trails.get_or_insert(habit, Trail()).add_all(signs, attempt)

@@ -1,10 +1,12 @@
 import ../grammar/kind { Kind }
+import ../grammar/marking { Answer }
 import ../grammar/pair { Contrast }
 import ../grammar/phrase { clause }
 import ../grammar/samples { revised, written_as }
+import ../grammar/sentence { Sentence }
 import ../phrasebook/patterns {
-  Day, Readings, around_full_date, in_year, list, named, on_full_date, on_weekday, two_actions,
-  which, who,
+  Day, Readings, around_full_date, however, in_year, list, named, on_full_date, on_weekday, thanks,
+  two_actions, which, who,
 }
 
 // s follows "a comma before every and" into a mistake, r resists it, and x makes the opposite
@@ -104,22 +106,22 @@ test "a habit is brought up only under a sentence that follows it into a mistake
   expect notebook_after("sss").habits_shown_by(other, :serial_comma).is_empty()
 }
 
-test "she's offered the habit's own pairs if any quoted slip is of that kind" {
+test "she's offered the habit's own pairs while any mark is of that kind" {
   actions = two_actions(clause("we", "sing"), clause("we", "dance")).wordings[1]
   things = list(clause("", "pack"), ["hats", "coats", "boots"]).wordings[1]
   var notebook = Notebook(), offers = List<Contrast>()
-  for answer in "tattt".chars {
-    attempt = if answer == 'a' {
-      written_as(actions, "We sing, and dance.")
-    } else {
-      written_as(things, "Pack hats, and boots.")
+  for answer in "tatttr".chars {
+    attempt = match answer {
+      'a' => written_as(actions, "We sing, and dance.")
+      'r' => written_as(actions, "We sing and dance.")
+      else => written_as(things, "Pack hats, and boots.")
     }
 
     notebook.record(attempt, :serial_comma)
     offers.push(notebook.trail(:comma_before_and).pairs_to_offer(:comma_before_and))
   }
 
-  expect offers == [:lists, :subjects, :subjects, :subjects, :lists]
+  expect offers == [:lists, :subjects, :subjects, :subjects, :subjects, :lists]
 }
 
 // Three kinds of place where "I never set off a detail or a name" goes wrong.
@@ -156,10 +158,11 @@ fn expect_marks(moves: [Move], marks: [Inset], is_found: Bool = false) {
   expect trail.is_found == is_found
 }
 
-test "a slip at three marks replaces the oldest, and a right answer of that kind then takes none" {
+test "a slip at three marks replaces the oldest whose kind would still have one" {
   slips: List<Move> = [:bare(:person), :bare(:people), :bare(:people), :bare(:thing)]
-  expect_marks(slips, [:people, :people, :thing], is_found: true)
-  expect_marks(slips + [Move.set_off(:person)], [:people, :people, :thing], is_found: true)
+  expect_marks(slips, [:person, :people, :thing], is_found: true)
+  expect_marks(slips + [Move.bare(:people)], [:person, :thing, :people], is_found: true)
+  expect_marks(slips + [Move.set_off(:person)], [:people, :thing], is_found: true)
 }
 
 test "a right answer takes the oldest mark of its kind, and a different mistake takes none" {
@@ -175,16 +178,76 @@ test "the marks agree with a plain model, whatever she writes" (moves: List<Move
   var marks = List<Inset>(), is_habit = false
   for move in moves {
     match move {
-      :bare(inset) => marks.push(inset)
+      :bare(inset) => add_mark(edit marks, inset)
       :set_off(inset) => if marks.find(inset) is some(at) { _ = marks.remove(at) }
       :half_open(_) => {}
     }
 
-    if marks.size == 4 { _ = marks.remove(0) }
-    is_habit = marks.size == 3 or (is_habit and marks.size > 0)
+    is_habit = marks.size >= 3 or (is_habit and marks.size > 0)
   }
 
   expect_marks(moves, marks, is_found: is_habit)
+}
+
+// The model tries each mark in turn, and sees whether its kind could do without it.
+fn add_mark<T: Equal + Copy>(edit marks: List<T>, kind: T) {
+  from kind
+
+  if marks.size >= 3 {
+    for at in 0..marks.size {
+      replaced = marks[..at] + marks[at + 1..] + [kind]
+      if replaced.has(marks[at]) {
+        marks = replaced
+        return
+      }
+    }
+  }
+
+  marks.push(kind)
+}
+
+// The six kinds of place where a pair can be left open.
+fn pairs_to_close() -> List<Sentence> {
+  (main, readings) = (clause("our coach", "is here"), Readings { extra: "One.", essential: "Two." })
+  [
+    who(main, "drives", readings).wordings[0],
+    which(main, "drives", readings).wordings[0],
+    named(main, "Ana", readings).wordings[0],
+    however(main).wordings[1],
+    thanks("parents", "for your help").wordings[0],
+    in_year(clause("", "keep"), day, "free").wordings[0],
+  ]
+}
+
+type PairKind = Int where 0 <= it < 6
+
+test "a rule stands while any kind is still wrong, with as many marks as the model has" (
+  answers: List<(PairKind, Answer)>,
+) {
+  sentences = pairs_to_close()
+  pairs = sentences.filter_map(it => it.decisions().first_where(place => place.closing is not none))
+  var notebook = Notebook(), marks = List<Kind>(), still_wrong = Set<Kind>()
+
+  // She begins with a slip at each of four kinds, which random answers would seldom add up to.
+  for (at, answer) in List.filled_by(4, at => (PairKind(at), Answer.opening_only)) + answers {
+    var attempt = Attempt { sentence: sentences[at] }
+    attempt.put(pairs[at], answer)
+    notebook.record(attempt, :serial_comma)
+    kind = kind_of(sentences[at], pairs[at])
+    if answer == :opening_only {
+      add_mark(edit marks, kind)
+      _ = still_wrong.add(kind)
+    } else if answer == :comma {
+      if marks.find(kind) is some(oldest) { _ = marks.remove(oldest) }
+      _ = still_wrong.swap_remove(kind)
+    }
+
+    trail = notebook.trail(:unclosed_pair)
+    expect trail.marks == marks
+    expect still_wrong.is_empty() or trail.standing() is :suspected | :found
+  }
+
+  expect json.try_decode<Notebook>(json.encode(notebook)) == notebook
 }
 
 test "a draft's commas give no mark and take none, and only its errors are scored" {

@@ -15,7 +15,8 @@ pub type Standing = untested | clear | suspected | found | broken
 pub data Slip { attempt: Attempt, decision: Decision }
 
 // A slip adds a mark, and a right answer at the same kind of place takes one away. The
-// habit is found at three marks, and stays found until it has none.
+// habit is found at three marks, and stays found until it has none. It has more than three only if
+// she has slipped at more than three kinds of place.
 pub type Trail {
   // The oldest is first.
   pub readonly marks: List<Kind> = [],
@@ -25,11 +26,11 @@ pub type Trail {
   pub readonly resisted_count: Int = 0,
   pub readonly latest_slips: List<Slip> = [],
 }
-  claim @marks.size <= full_strength and @marks.size <= @slip_count
+  claim @marks.size <= @slip_count
   // Nobody is told that she has a habit, or once had it, on fewer than three slips.
   claim if @was_found { @slip_count >= 3 }
   claim if @is_found { @was_found and @marks.size > 0 }
-  claim if @marks.size == full_strength { @is_found }
+  claim if @marks.size >= full_strength { @is_found }
 
 pub Trail is Json {
   version = 2
@@ -112,9 +113,8 @@ fn Trail.add(edit self, sign: Sign, attempt: Attempt) {
   match sign {
     :slipped(decision) => {
       @slip_count += 1
-      if @marks.size == full_strength { _ = @marks.remove(0) }
-      @marks.push(kind_of(attempt.sentence, decision))
-      if @marks.size == full_strength {
+      add_mark(edit @marks, kind_of(attempt.sentence, decision))
+      if @marks.size >= full_strength {
         @is_found = true
         @was_found = true
       }
@@ -130,12 +130,29 @@ fn Trail.add(edit self, sign: Sign, attempt: Attempt) {
   }
 }
 
+// Past full strength, the oldest mark that has a later one of its kind makes way.
+fn add_mark(edit marks: List<Kind>, kind: Kind) {
+  claim has_new_mark(marks, old marks, kind)
+  claim every mark in old marks { marks.has(mark) }
+
+  marks.push(kind)
+  if marks.size <= full_strength { return }
+  for at in 0..marks.size {
+    invariant marks == old marks + [kind]
+    invariant every older in 0..at { not marks[older + 1..].has(marks[older]) }
+
+    if marks[at + 1..].has(marks[at]) {
+      _ = marks.remove(at)
+      return
+    }
+  }
+}
+
 // Whether this is the trail that came before, with just one more sign in it.
 spec fn Trail.follows(self, before: Trail, sign: Sign, attempt: Attempt) -> Bool {
   spec earlier = before.marks
   spec has_right_marks = match sign {
-    :slipped(decision) =>
-      @marks == earlier[max(earlier.size - 2, 0)..] + [kind_of(attempt.sentence, decision)]
+    :slipped(decision) => has_new_mark(@marks, earlier, kind_of(attempt.sentence, decision))
     :resisted(decision) => match earlier.find(kind_of(attempt.sentence, decision)) {
       some(oldest) => @marks == earlier[..oldest] + earlier[oldest + 1..]
       none => @marks == earlier
@@ -143,14 +160,32 @@ spec fn Trail.follows(self, before: Trail, sign: Sign, attempt: Attempt) -> Bool
   }
 
   has_right_marks
-    and @is_found == (@marks.size == 3 or (before.is_found and @marks.size > 0))
-    and @was_found == (@marks.size == 3 or before.was_found)
+    and @is_found == (@marks.size >= 3 or (before.is_found and @marks.size > 0))
+    and @was_found == (@marks.size >= 3 or before.was_found)
     and @resisted_count == before.resisted_count + (if sign is :resisted(_) { 1 } else { 0 })
     and if sign is :slipped(decision) {
       @slip_count == before.slip_count + 1 and @latest_slips.last() == Slip { attempt, decision }
     } else {
       @slip_count == before.slip_count and @latest_slips == before.latest_slips
     }
+}
+
+// At three marks or more, the new one replaces the oldest whose kind would still have one, counting
+// the new mark. If there's no such mark, it's simply added.
+spec fn has_new_mark(marks: [Kind], earlier: [Kind], kind: Kind) -> Bool {
+  if earlier.size < 3 or not any at in 0..earlier.size { is_spare(earlier, at, kind) } {
+    return marks == earlier + [kind]
+  }
+
+  any oldest in 0..earlier.size {
+    is_spare(earlier, oldest, kind)
+      and marks == earlier[..oldest] + earlier[oldest + 1..] + [kind]
+      and every older in 0..oldest { not is_spare(earlier, older, kind) }
+  }
+}
+
+spec fn is_spare(marks: [Kind], at: Int, new: Kind) -> Bool {
+  marks[at] == new or any other in 0..marks.size { other != at and marks[other] == marks[at] }
 }
 
 pub spec fn Trail.is_no_worse_than(self, before: Trail) -> Bool {

@@ -23,7 +23,7 @@ pub view HabitCard(
         <Icon name={if standing == :broken { icons.circle_check } else { icons.search }}/>
         {caption(standing)}
       </p>
-      <Meter strength={trail.marks.size}/>
+      <Meter strength={min(trail.marks.size, full_strength)}/>
     </header>
     <h3>{habit.rule}</h3>
     <p class="tally">{tally(trail)}</p>

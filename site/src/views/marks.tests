@@ -80,12 +80,13 @@ test "the card of a hunch or a habit names the kinds where it has marks" {
   ])
   leave_bare(tab, [who_detail(), which_detail()])
   kinds: List<Text> = [
-    "An extra detail, with “who”: 2 marks",
+    "An extra name: 1 mark",
+    "An extra detail, with “who”: 1 mark",
     "An extra detail, with “which”: 1 mark",
   ]
   expect_card(tab, "Your private rule", 3, kinds)
   get_right(tab, [name()])
-  expect_card(tab, "Your private rule", 3, kinds)
+  expect_card(tab, "Your private rule", 2, kinds[1..])
 }
 
 test "a bare weekday and an open year in one date each give their own rule a mark" {
@@ -236,6 +237,23 @@ test "a save whose marks were only counted gives them the kinds of its latest sl
   expect_card(tab, "Your private rule", 1, ["The year in a full date: 1 mark"])
   get_right(tab, [year()])
   expect_card(tab, "A rule you’ve given up", 0, [])
+}
+
+test "a save from when only the last three marks were kept has just those, and goes on from them" {
+  saved = `{"desk": {"style": "serial_comma", "letter": {"topic": "trip", "seed": 1, "date": "2027-03-01"}, `
+    + `"notebook": {"scores": [["year", {"right": 0, "total": 2}], ["weekday", {"right": 0, "total": 3}]], `
+    + `"trails": [["bare_dates", {"stet_version": 2, "marks": [?, ?, ?], "is_found": true, `
+    + `"was_found": true, "slip_count": 5, "resisted_count": 0}]]}}}`
+  tab = test_tabs.open_blank_tab()
+  tab.store(:local, storage_key, saved.replace("?", `{"role": "weekday", "is_who": false}`))
+  tab.visit("/")
+  tab.click("My habits 1")
+  expect_card(tab, "Your private rule", 3, ["After the weekday: 3 marks"])
+  leave_bare(tab, [year()])
+  expect_card(tab, "Your private rule", 3, [
+    "After the weekday: 2 marks",
+    "The year in a full date: 1 mark",
+  ])
 }
 
 test "a comma between two things gets a better rule about two things, while it has that mark" {
