@@ -20,6 +20,16 @@ WATCH_WIDTH = """{
   requestAnimationFrame(watch);
 }"""
 
+# Takes each animation through every stage, so that a slow machine can't skip its widest frame.
+PLAY_ANIMATIONS = """{
+  const animations = document.getAnimations();
+  for (let step = 0; step <= 20; step++) {
+    for (const it of animations) it.currentTime = it.effect.getComputedTiming().endTime * step / 20;
+    noteWidth();
+  }
+  animations.forEach(it => it.cancel());
+}"""
+
 
 class Phone:
     def __init__(self, tab, width):
@@ -40,6 +50,21 @@ class Phone:
         self.tab.load()
         self.tab.press(tab_label)
         self.expect_fit(f"{screen}, after a reload,")
+
+    def press(self, label):
+        self.tab.press(label)
+        self.expect_fit_throughout(f"the screen after “{label}”")
+
+    def tap_every_gap(self):
+        self.tab.run("document.querySelectorAll('button.gap').forEach(gap => gap.click())")
+        self.tab.wait_for_frame()
+        self.expect_fit_throughout("a screen with every gap tapped")
+
+    def expect_fit_throughout(self, screen):
+        self.tab.run(PLAY_ANIMATIONS)
+        # The page stays wide, so only the first screen that's at fault is named.
+        if not self.faults:
+            self.expect_fit(screen)
 
 
 def finish_letter(phone):
@@ -62,15 +87,48 @@ def check_draft(phone):
     phone.expect_lasting_fit("a checked draft", "Proofread")
 
 
+def visit_every_screen(phone):
+    """She puts in every comma or none, which earns her several habits and the most notes."""
+    tab = phone.tab
+    tab.send("Animation.setPlaybackRate", playbackRate=0)
+    tab.start()
+    phone.expect_fit_throughout("the first screen")
+    phone.press("With the serial comma")
+    for topic in ["An absence", "A meeting"]:
+        for number in range(1, 7):
+            if topic == "An absence":
+                phone.tap_every_gap()
+            phone.press("Check")
+            phone.press("Next sentence" if number < 6 else "Finish the letter")
+        phone.press("Comma after “Warm regards”")
+        phone.press(topic)
+
+    for label in ["Pairs", "Clauses with “who”"]:
+        phone.press(label)
+    for label in ["Next pair", "Next pair", "Finish the round"]:
+        phone.tap_every_gap()
+        phone.press("Check")
+        phone.press(label)
+
+    for label in ["Proofread", "A meeting"]:
+        phone.press(label)
+    phone.tap_every_gap()
+    for label in ["Check", "A trip", "My habits", "Office style", "Start over"]:
+        phone.press(label)
+    tab.send("Animation.setPlaybackRate", playbackRate=1)
+
+
 def main():
     faults = []
     with open_tab() as tab:
         tab.send("Page.addScriptToEvaluateOnNewDocument", source=WATCH_WIDTH)
-        for width in [320, 375, 414]:
-            phone = Phone(tab, width)
-            finish_letter(phone)
-            check_draft(phone)
-            faults += phone.faults
+        # The last two are a phone on its side, and a tablet that has room for two columns.
+        for width in [320, 375, 414, 667, 960]:
+            checks = [finish_letter, check_draft] if width <= 414 else []
+            for check in checks + [visit_every_screen]:
+                phone = Phone(tab, width)
+                check(phone)
+                faults += phone.faults
     sys.exit("\n".join(faults) or 0)
 
 
