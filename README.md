@@ -65,6 +65,9 @@ becomes your rule at three marks. A *kind* of place is, roughly, a row of "Where
 Tests also run random steps through the code and through a plain model of these rules, and compare
 the two.
 
+A page test can't be a phone, so a script in site/test drives Chromium itself, and needs Python 3. It
+checks that no screen is wider than an emulated phone from 320 pixels up, even during an animation.
+
 Saved work is checked each time that it's loaded. If a sentence has lost its meaning, a pair doesn't
 have just one sentence that needs commas, or a habit has too few slips behind it, the page says that
 the work couldn't be read, and offers to start afresh. A copy stays in the browser until you start

@@ -82,4 +82,6 @@ footer {
 }
 
 @keyframes dry { from { background: var(--sticky); } }
-@keyframes thump { from { scale: 2.2; opacity: 0; } }
+
+/* The stamp's right edge stays put as it shrinks. A phone would widen the page if it stuck out. */
+@keyframes thump { from { scale: 2.2; translate: -60% 0; opacity: 0; } }
