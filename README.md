@@ -65,8 +65,10 @@ becomes your rule at three marks. A *kind* of place is, roughly, a row of "Where
 Tests also run random steps through the code and through a plain model of these rules, and compare
 the two.
 
-A page test can't be a phone, so a script in site/test drives Chromium itself, and needs Python 3. It
-checks that no screen is wider than an emulated phone from 320 pixels up, even during an animation.
+A page test can't be a phone or force colors, so two scripts in site/test drive Chromium themselves,
+and need Python 3. One checks that no screen is wider than an emulated phone, at five widths from 320
+pixels up, even during an animation. The other takes pictures in forced colors, light and dark, and
+checks that the gaps, your changes, the marking and the meter can be seen and told apart.
 
 Saved work is checked each time that it's loaded. If a sentence has lost its meaning, a pair doesn't
 have just one sentence that needs commas, or a habit has too few slips behind it, the page says that
@@ -155,6 +157,8 @@ by a limit in package.stet. That doesn't cover the style sheets.
   only the latest ten are kept.
 - A checked draft is entered a sentence at a time, in order. Its cards are for the habits that your
   own changes slipped into and that still stand after that. As on the Letter screen, a hunch has none.
+- In forced colors, as in a high contrast theme, the text and the empty gaps follow the theme. Your
+  commas stay blue and the marking stays red and green, each in its light or dark shade.
 - Dates in letters are real weekdays near today. They take no account of holidays, so a letter can
   say that a child was absent on New Year's Day.
 

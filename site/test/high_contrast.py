@@ -95,6 +95,7 @@ class Viewer:
 
     def picture(self, selector, index=0):
         box = self.tab.run(f"""(() => {{
+          document.getAnimations().forEach(it => it.finish());
           const box = document.querySelectorAll({json.dumps(selector)})[{index}].getBoundingClientRect();
           return {{x: box.x + scrollX, y: box.y + scrollY, width: box.width, height: box.height, scale: 1}};
         }})()""")

@@ -25,6 +25,10 @@ p { margin: 0; }
 .meter span { inline-size: 1.3rem; block-size: 0.55rem; border: 1.5px solid var(--tone); border-radius: 1rem; }
 .meter .filled { background: var(--tone); }
 
+@media (forced-colors: active) {
+  .meter .filled { background: CanvasText; }
+}
+
 .marks { display: flex; flex-wrap: wrap; gap: 0.4rem; margin: 0; padding: 0; list-style: none; }
 .marks li { margin: 0; padding: 0.2rem 0.7rem; border-radius: 0.9rem; background: color-mix(in srgb, var(--tone) 13%, transparent); }
 .marks b { white-space: nowrap; }

@@ -54,6 +54,11 @@ header span { font-size: 0.9rem; font-style: italic; color: var(--muted-foregrou
 .unwritten:last-child { inline-size: 62%; margin-bottom: 0.3rem; }
 .unwritten.next { background: color-mix(in srgb, var(--pen) 30%, transparent); }
 
+@media (forced-colors: active) {
+  .unwritten { border: 1px dotted; }
+  .unwritten.next { border-style: solid; }
+}
+
 .stamp {
   position: absolute;
   inset: 0.3rem 0 auto auto;

@@ -16,3 +16,9 @@
   background: var(--red-pencil);
   clip-path: polygon(50% 0, 100% 100%, 72% 100%, 50% 52%, 28% 100%, 0 100%);
 }
+
+/* Forced colors would make each of these yellow, which is lost on white. */
+@media (forced-colors: active) {
+  .quoted mark { forced-color-adjust: none; }
+  .quoted .here { box-shadow: inset 0 0 0 1px var(--pen); }
+}

@@ -84,6 +84,20 @@ button.gap.changed[aria-pressed="false"] {
   rotate: -35deg;
 }
 
+/* Forced colors would drop the backgrounds and shadows that a gap is drawn with. So it keeps its pen
+   and pencils, takes its ink and its tray from her theme, and gets an edge where a wash is faint. */
+@media (forced-colors: active) {
+  .gap {
+    --ink: CanvasText;
+    --tray: transparent;
+    --tray-edge: CanvasText;
+    forced-color-adjust: none;
+  }
+
+  .gap:focus-visible { outline-color: Highlight; }
+  .ruled { box-shadow: inset 0 0 0 1px var(--tone); }
+}
+
 .meaning {
   inline-size: fit-content;
   margin: 0;
