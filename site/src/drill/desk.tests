@@ -87,11 +87,7 @@ test "a writer's private rule is found within ten letters, and no rule that isn'
   expect desk.notebook.habits_that_are(:suspected).is_empty()
 }
 
-test "two rules that meet at one kind of place are both found, and neither is ever cleared" {
-  set_time_limit(120s)
-  (first, second) =
-    each((Habit.nothing_set_off, Habit.unclosed_pair), (Habit.comma_for_breath, Habit.bare_opening))
-  seed = 100 * each(0..20)
+fn expect_both_found(first: Habit, second: Habit, seed: Int) {
   var desk = Desk(:serial_comma, seed, today())
   for letter in 1..=10 {
     while desk.letter.current is some(attempt) {
@@ -110,6 +106,17 @@ test "two rules that meet at one kind of place are both found, and neither is ev
 
   expect desk.notebook.habits_that_are(:found)
     == Habit.all.filter(it => it == first or it == second)
+}
+
+test "two rules that meet at one kind of place are both found, and neither is ever cleared" {
+  set_time_limit(120s)
+  (first, second) =
+    each((Habit.nothing_set_off, Habit.unclosed_pair), (Habit.comma_for_breath, Habit.bare_opening))
+  expect_both_found(first, second, 100 * each(0..20))
+}
+
+test "a second rule is found in time, though chance would keep setting sentences for the first" {
+  expect_both_found(:comma_for_breath, :bare_opening, each(43_700, 102_500))
 }
 
 fn play_round(edit desk: Desk, contrast: Contrast, commas: fn(Sentence) -> List<Gap>) {
