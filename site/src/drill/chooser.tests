@@ -1,5 +1,7 @@
+import time { Date }
 import ../grammar/phrase { clause }
-import ../phrasebook/patterns { Day, in_year, on_weekday }
+import ../phrasebook/patterns { Day, in_year, on_weekday, two_actions }
+import ../phrasebook/topic { Topic }
 
 test "a hunch or a habit is mostly tested at the kind of place where it has marks" {
   (lead, day) = (clause("", "come on"), Day { weekday: "Friday", date: "May 14", year: "2027" })
@@ -15,4 +17,36 @@ test "a hunch or a habit is mostly tested at the kind of place where it has mark
 
   // It's one wording of four.
   expect times > 100
+}
+
+// She has left this many sentences bare, each with one decision, and has just that one habit.
+fn after_slips(count: Int) -> (Notebook, Line) {
+  sentence = two_actions(clause("the bus", "leaves"), clause("it", "returns")).wordings[0]
+  var notebook = Notebook()
+  for _ in 0..count { notebook.record(Attempt { sentence }, :serial_comma) }
+  (notebook, Line { wordings: [sentence], pair: none })
+}
+
+fn times_preferred(sentence: Sentence, rival: Line, notebook: Notebook) -> Int {
+  lines = [Line { wordings: [sentence], pair: none }, copy rival]
+  var rng = random.new(1), times = 0
+  for _ in 0..200 {
+    if choose_sentence(lines, [], notebook, :serial_comma, edit rng) == sentence { times += 1 }
+  }
+
+  times
+}
+
+test "a habit comes before a new rule at first, but doesn't keep any rule from being tried" {
+  habit = Habit.all[each(0..Habit.all.size)]
+  if habit == :no_comma_before_and { return }
+  sentence = Topic.trip.draft(0, Date.from_day_number(20_000)).points
+      .flat_map(point => point)
+      .flat_map(line => line.wordings)
+      .first_where(it => habit.has_trap_in(it, :serial_comma))
+    else panic("nothing tries this habit")
+
+  (early, rival) = after_slips(3)
+  expect times_preferred(sentence, rival, early) < 100
+  expect times_preferred(sentence, rival, after_slips(40).0) > 100
 }
