@@ -133,7 +133,9 @@ by a limit in package.stet. That doesn't cover the style sheets.
   two slips, and a right one can take away a weekday's mark and a year's. A sentence's slips are
   entered first, so a habit is never broken by a sentence that follows it.
 - The next sentences favor the kinds where a hunch has marks, and then those where a habit does.
-  Until you first slip at a rare kind, such as a weekday, it can be many letters in coming.
+  But after forty decisions, or about five letters, an untested rule comes before a habit, at any
+  row of "Where commas go" that you haven't seen yet. Until you first slip at a rare kind, such as a
+  weekday, it can still be many letters in coming.
 - In work that was saved before marks had kinds, they take the kinds of the habit's latest slips.
 - The pairs for a habit go by its marks. They're the habit's usual pairs if those fit any mark, and
   otherwise they fit the latest mark that has pairs. An interruption and the person addressed have
