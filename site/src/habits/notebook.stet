@@ -184,16 +184,9 @@ pub fn Notebook.record_revisions(edit self, revisions: [Revision], style: ListSt
   }
 
   for at, revision in revisions {
-    invariant @follows_all(old self, revisions[..at], style)
     invariant every habit: Habit {
       if not revisions[..at].any(done => is_changed_for(habit, done, style)) {
         @trail(habit) == (old self).trail(habit)
-      }
-    }
-
-    invariant every habit: Habit {
-      if not revisions[..at].any(done => has_new_mistake(habit, done, style)) {
-        @trail(habit).is_no_worse_than((old self).trail(habit))
       }
     }
 

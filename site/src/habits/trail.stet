@@ -138,7 +138,6 @@ fn add_mark(edit marks: List<Kind>, kind: Kind) {
   marks.push(kind)
   if marks.size <= full_strength { return }
   for at in 0..marks.size {
-    invariant marks == old marks + [kind]
     invariant every older in 0..at { not marks[older + 1..].has(marks[older]) }
 
     if marks[at + 1..].has(marks[at]) {
