@@ -55,10 +55,10 @@ becomes your rule at three marks. A *kind* of place is, roughly, a row of "Where
 | Only one of a pair needs the mark | In either style, one sentence needs a comma and the other needs none. A pair counts as right just when both sentences are | That the two differ by only a few words, and that a habit's pairs practice a kind of place where it has a mark, if there are such pairs |
 | Each answer counts once | Checking a sentence, a pair or a draft enters it in your record once. Checking again changes nothing, and nothing but a Check adds to your record | That this holds across a reload and in two tabs |
 | A habit takes evidence | Nothing counts as your rule, or as one that you've given up, on fewer than three slips. A slip is always a real mistake, at a place that the habit gets wrong. If your own mistake is just what a habit predicts, it always counts as a slip, and only once. A correct sentence never adds a slip or strengthens a habit | What each habit predicts, and the choice of sentences to test a hunch. For each of the thirteen, an imaginary writer with just that habit is found out within ten letters, on the seeds that the test tries. So are two writers whose two habits meet at one kind of place |
-| A habit is broken only where you slipped | A wrong answer never leaves a hunch or a habit with fewer marks. A right answer takes away only a mark of its own kind of place, and your rule stands until right answers have cleared all its marks. A kind where you slip has a mark until you get that kind right, and all that while the rule is never called given up, or one that you don't seem to have. That leaves out slips whose marks an earlier version had dropped. If you get one kind of place wrong every time, and the habit's other kinds right, it never counts as given up | Which kind a place is, that a sentence's slips are entered first, and the kinds that an older save's marks get. On the seeds that the test tries, a writer who slips at one kind is found out, and letters alone clear her marks once she stops |
+| A habit is broken only where you slipped | A wrong answer never leaves a hunch or a habit with fewer marks. A right answer takes away only a mark of its own kind of place, and your rule stands until right answers have cleared all its marks. A kind where you slip has a mark until you get that kind right or erase your record, and all that while the rule is never called given up, or one that you don't seem to have. That leaves out slips whose marks an earlier version had dropped. If you get one kind of place wrong every time, and the habit's other kinds right, it never counts as given up | Which kind a place is, that a sentence's slips are entered first, that no sentence tries a habit twice at one kind of place, and the kinds that an older save's marks get. On the seeds that the test tries, a writer who slips at one kind is found out, and letters alone clear her marks once she stops |
 | Nothing in your record is erased without your yes | Starting over, and forgetting your record for the ends of lists, each take a yes in a dialog. Nothing else lowers a score or a count of slips. Without a yes, the style changes just when you have no record for the ends of lists. Besides starting over, just two functions, in state.stet, write to the browser's storage | What the dialogs say, that a no leaves your work as it was, that starting over leaves nothing of yours in the browser, and that those two functions never replace your work with a fresh start |
 | A draft's result is true | Each place is called caught, missed or added by the commas that it had and has. Caught and missed add up to the draft's errors, and both are zero just when it had none. The letter is right just when none is missed or added. The fair copy has every sentence, corrected and with your optional commas. Check puts the result ahead of the last nine, and nothing else changes that list until you start over | The words of the result and of each note, and which cards are shown |
-| A draft's commas aren't yours | No rule gets a mark for a mistake that the draft had already made at that place, and any other mistake of a rule's is a slip. A place that you didn't change never gives a habit a mark or takes one away. It's scored only if it's an error, and then as wrong. A tap never changes what the draft had | That a changed place otherwise counts just as it would on the Letter screen, and that your changes are the ones shown |
+| A draft's commas aren't yours | No rule gets a mark for a mistake that the draft had already made at that place, but any other mistake of a rule's that your change makes is a slip. A place that you didn't change never gives a habit a mark or takes one away. It's scored only if it's an error, and then as wrong. A tap never changes what the draft had | That a changed place otherwise counts just as it would on the Letter screen, and that your changes are the ones shown |
 | A draft stays until you check it | Picking a topic never replaces an unchecked draft. A change of style leaves the draft with the same errors, and undoes your changes at the ends of lists and no others. Working on a draft never changes your letter or your round of pairs, and working on those never changes the draft | That it survives a reload, and that older saves load |
 | A draft is a fair test | Nothing | That it has six sentences, two of them with two kinds of comma, the number and kinds of its errors, that one error fits your marks, and that a wrong gap looks like a right one |
 
@@ -128,7 +128,8 @@ by a limit in package.stet. That doesn't cover the style sheets.
 - Three marks of any kinds make a habit, and it's broken at none. A kind keeps its last mark until
   you get that kind right. So at three marks or more, a slip replaces the oldest mark whose kind would
   still have one, counting the new mark. If there's no such mark, the new one is added, and the meter
-  stays full. The card lists the kinds by their oldest marks, and quotes the latest three slips.
+  stays full. The card lists the kinds by their oldest marks. It quotes the latest three slips, which
+  may all be of other kinds than the marks that are left.
 - A full date tries "I write dates without commas" in two places, and each counts. So a bare one is
   two slips, and a right one can take away a weekday's mark and a year's. A sentence's slips are
   entered first, so a habit is never broken by a sentence that follows it.

@@ -1,5 +1,8 @@
 # Reviews
 
+The bugs in the two reviews of January 9, 2027, have been fixed, and the owner has answered their
+questions. README.md has the rules as they now stand.
+
 ## January 9, 2027, at 33e777e
 
 I found no wrong marking, no lost work and no panic. There are two small bugs in how the page looks,

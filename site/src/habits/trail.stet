@@ -14,9 +14,9 @@ pub type Standing = untested | clear | suspected | found | broken
 // A sentence as the writer punctuated it, and the decision in it that the habit got wrong.
 pub data Slip { attempt: Attempt, decision: Decision }
 
-// A slip adds a mark, and a right answer at the same kind of place takes one away. The
-// habit is found at three marks, and stays found until it has none. It has more than three only if
-// she has slipped at more than three kinds of place.
+// A slip adds a mark, and a right answer at the same kind of place takes one away. The habit is
+// found at three marks, and stays found until it has none. It has more than three only if she has
+// slipped at more than three kinds of place.
 pub type Trail {
   // The oldest is first.
   pub readonly marks: List<Kind> = [],
