@@ -8,7 +8,7 @@ import ./drill/writers { commas_by }
 import ./grammar/marking { Attempt }
 import ./grammar/revision { Revision }
 import ./grammar/role { ListStyle }
-import ./grammar/samples { written_as }
+import ./samples { written_as }
 import ./grammar/sentence { Sentence }
 import ./habits/habit { Habit }
 import ./habits/notebook { Notebook }

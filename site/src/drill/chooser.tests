@@ -1,10 +1,10 @@
-import time { Date }
 import ../grammar/phrase { clause }
-import ../phrasebook/patterns { Day, in_year, on_weekday, two_actions }
+import ../phrasebook/patterns { in_year, on_weekday, two_actions }
 import ../phrasebook/topic { Topic }
+import ../samples { day, today }
 
 test "a hunch or a habit is mostly tested at the kind of place where it has marks" {
-  (lead, day) = (clause("", "come on"), Day { weekday: "Friday", date: "May 14", year: "2027" })
+  lead = clause("", "come on")
   lines = [on_weekday(lead, day), in_year(lead, day, "at nine")]
   marked = lines[each(0, 1)].wordings[0]
   var notebook = Notebook()
@@ -40,7 +40,7 @@ fn times_preferred(sentence: Sentence, rival: Line, notebook: Notebook) -> Int {
 test "a habit comes before a new rule at first, but doesn't keep any rule from being tried" {
   habit = Habit.all[each(0..Habit.all.size)]
   if habit == :no_comma_before_and { return }
-  sentence = Topic.trip.draft(0, Date.from_day_number(20_000)).points
+  sentence = Topic.trip.draft(0, today).points
       .flat_map(point => point)
       .flat_map(line => line.wordings)
       .first_where(it => habit.has_trap_in(it, :serial_comma))

@@ -3,10 +3,9 @@ import ../grammar/phrase { Tag }
 import ../grammar/role { Need }
 import ../grammar/sentence { Sentence }
 import ../habits/habit { Habit }
+import ../samples { today }
 import ./teacher { kinds_needed }
 import ./writers { commas_by, commas_by_all, narrow_writers }
-
-fn today() -> Date { Date.of(2027, 1, 8) else panic("not a date") }
 
 fn current(desk: Desk) -> Attempt { desk.letter.current else panic("the letter is complete") }
 
@@ -19,7 +18,7 @@ test "a letter has six sentences, and a careful writer gets them all right" (
   style: ListStyle,
   seed: u16,
 ) {
-  var desk = Desk(style, seed, today())
+  var desk = Desk(style, seed, today)
   for _ in 0..6 {
     answer_well(edit desk)
     desk.next_sentence()
@@ -30,10 +29,10 @@ test "a letter has six sentences, and a careful writer gets them all right" (
 }
 
 test "steps that come out of turn do nothing" {
-  var desk = Desk(:serial_comma, 1, today())
+  var desk = Desk(:serial_comma, 1, today)
   start = desk
   desk.next_sentence()
-  desk.next_letter(:meeting, 2, today())
+  desk.next_letter(:meeting, 2, today)
   expect desk == start
 
   desk.check_sentence()
@@ -44,12 +43,12 @@ test "steps that come out of turn do nothing" {
 }
 
 test "a change of style restyles the letter, and leaves a right answer right" {
-  var desk = Desk(:serial_comma, 0, today())
+  var desk = Desk(:serial_comma, 0, today)
   for seed in 1..100 {
     answer_well(edit desk)
     if current(desk).sentence.phrases.any(phrase => phrase.tag == :last_item) { break }
     desk.next_sentence()
-    desk.next_letter(:trip, seed, today())
+    desk.next_letter(:trip, seed, today)
   }
 
   before = current(desk).text()
@@ -67,14 +66,14 @@ fn write_letter(edit desk: Desk, seed: Int, commas: fn(Sentence) -> List<Gap>) {
     desk.next_sentence()
   }
 
-  desk.next_letter(Topic.all[(desk.letters_sent + 1) % 3], seed, today())
+  desk.next_letter(Topic.all[(desk.letters_sent + 1) % 3], seed, today)
 }
 
 test "a writer's private rule is found within ten letters, and no rule that isn't hers" {
   habit = Habit.all[each(0..Habit.all.size)]
   style = each(ListStyle.serial_comma, ListStyle.no_serial_comma)
   seed = each(100, 200, 300)
-  var desk = Desk(style, seed, today())
+  var desk = Desk(style, seed, today)
   for letter in 1..=10 {
     write_letter(edit desk, seed + letter, sentence => commas_by(habit, sentence, style))
   }
@@ -88,7 +87,7 @@ test "a writer's private rule is found within ten letters, and no rule that isn'
 }
 
 fn expect_both_found(first: Habit, second: Habit, seed: Int) {
-  var desk = Desk(:serial_comma, seed, today())
+  var desk = Desk(:serial_comma, seed, today)
   for letter in 1..=10 {
     while desk.letter.current is some(attempt) {
       commas = commas_by_all([first, second], attempt.sentence, :serial_comma)
@@ -101,7 +100,7 @@ fn expect_both_found(first: Habit, second: Habit, seed: Int) {
       desk.next_sentence()
     }
 
-    desk.next_letter(Topic.all[letter % 3], seed + letter, today())
+    desk.next_letter(Topic.all[letter % 3], seed + letter, today)
   }
 
   expect desk.notebook.habits_that_are(:found)
@@ -120,7 +119,7 @@ test "a second rule is found in time, though chance would keep setting sentences
 }
 
 fn play_round(edit desk: Desk, contrast: Contrast, commas: fn(Sentence) -> List<Gap>) {
-  desk.start_round(contrast, 1, today())
+  desk.start_round(contrast, 1, today)
   while desk.round?.current() is some(twins) {
     for place in Place.all {
       for gap in commas(twins.at(place).sentence) { desk.toggle_in_pair(place, gap) }
@@ -134,7 +133,7 @@ fn play_round(edit desk: Desk, contrast: Contrast, commas: fn(Sentence) -> List<
 test "every habit survives a round that follows it, and is broken by one that's right" {
   habit = Habit.all[each(0..Habit.all.size)]
   style = each(ListStyle.serial_comma, ListStyle.no_serial_comma)
-  var desk = Desk(style, 0, today())
+  var desk = Desk(style, 0, today)
   play_round(edit desk, habit.contrast, sentence => commas_by(habit, sentence, style))
   expect desk.notebook.trail(habit).standing() == :found
   play_round(edit desk, habit.contrast, sentence => sentence.required_commas(style))
@@ -142,19 +141,19 @@ test "every habit survives a round that follows it, and is broken by one that's 
 }
 
 test "an unfinished round is taken up again, unless another kind is asked for" {
-  var desk = Desk(:serial_comma, 0, today())
-  desk.start_round(:lists, 1, today())
+  var desk = Desk(:serial_comma, 0, today)
+  desk.start_round(:lists, 1, today)
   desk.check_pair()
   desk.forget_and_set_style(:no_serial_comma)
-  desk.start_round(:lists, 2, today())
+  desk.start_round(:lists, 2, today)
   expect desk.round.map(round => (round.results, round.is_checked)) == ([false], false)
-  desk.start_round(:names, 3, today())
+  desk.start_round(:names, 3, today)
   expect desk.round.map(round => (round.contrast, round.results.size)) == (Contrast.names, 0)
 }
 
 test "a writer who uses every optional comma, or none, is suspected of nothing" {
   unwanted = each(Need.forbidden, Need.optional)
-  var desk = Desk(:serial_comma, 0, today())
+  var desk = Desk(:serial_comma, 0, today)
   for seed in 1..=12 {
     write_letter(edit desk, seed, sentence => sentence.gaps().filter(gap => {
       need = sentence.role_at(gap).need(:serial_comma)
@@ -168,7 +167,7 @@ test "a writer who uses every optional comma, or none, is suspected of nothing" 
 }
 
 test "a change of style forgets only how the writer ends her lists" {
-  var desk = Desk(:no_serial_comma, 0, today())
+  var desk = Desk(:no_serial_comma, 0, today)
   for seed in 1..=10 {
     write_letter(
       edit desk,
@@ -188,7 +187,7 @@ test "a writer who always slips at one kind of place is found out, and is never 
   set_time_limit(300s)
   writers = narrow_writers()
   (writer, style) = (writers[each(0..writers.size)], ListStyle.all[each(0, 1)])
-  var desk = Desk(style, 0, today()), letters_since_slip = 0
+  var desk = Desk(style, 0, today), letters_since_slip = 0
   for letter in 1..=60 {
     while desk.letter.current is some(attempt) {
       for gap in writer.commas(attempt.sentence, style) { desk.toggle_in_letter(gap) }
@@ -197,7 +196,7 @@ test "a writer who always slips at one kind of place is found out, and is never 
       desk.next_sentence()
     }
 
-    desk.next_letter(Topic.all[letter % 3], 100 * Int(style) + letter, today())
+    desk.next_letter(Topic.all[letter % 3], 100 * Int(style) + letter, today)
 
     // A rare kind of place may be slow to come up, so the count begins at her first slip.
     if desk.notebook.trail(writer.habit).slip_count > 0 { letters_since_slip += 1 }
@@ -220,11 +219,11 @@ test "a writer who always slips at one kind of place is found out, and is never 
 
 test "two hundred untouched drafts have from none to four errors, and leave no mark" {
   set_time_limit(120s)
-  var desk = Desk(:serial_comma, 0, today()), results = List<Result>()
+  var desk = Desk(:serial_comma, 0, today), results = List<Result>()
   first_letter = desk.letter
   for seed in 0..200 {
-    day = Date.from_day_number(today().day_number() + seed)
-    desk.start_draft(Topic.all[seed % 3], seed, today())
+    day = Date.from_day_number(today.day_number() + seed)
+    desk.start_draft(Topic.all[seed % 3], seed, today)
     revisions = desk.proofreading?.revisions else []
     expect revisions.count(revision => revision.attempt.sentence.needs_two_kinds()) >= 2
     desk.check_draft(day)
@@ -258,7 +257,7 @@ test "in letters, each full date comes up about as often as a weekday or a year 
   set_time_limit(120s)
   topic = Topic.all[each(0..Topic.all.size)]
   forms = List
-    .filled_by(400, seed => Letter(topic, seed, today(), Notebook(), :serial_comma))
+    .filled_by(400, seed => Letter(topic, seed, today, Notebook(), :serial_comma))
     .filter_map(letter => date_form(try letter.current?.sentence))
 
   // A new writer's first sentence has each form about one time in nine.
@@ -267,14 +266,14 @@ test "in letters, each full date comes up about as often as a weekday or a year 
 
 test "three hundred untouched drafts have full dates on every topic, and are as fair as before" {
   set_time_limit(120s)
-  var desk = Desk(:no_serial_comma, 0, today()), clean = 0, seen = List<(Topic, DateForm)>()
+  var desk = Desk(:no_serial_comma, 0, today), clean = 0, seen = List<(Topic, DateForm)>()
   for seed in 0..300 {
     topic = Topic.all[seed % 3]
-    desk.start_draft(topic, seed, today())
+    desk.start_draft(topic, seed, today)
     sentences = (desk.proofreading?.revisions else []).map(revision => revision.attempt.sentence)
     expect sentences.count(sentence => kinds_needed(sentence, :no_serial_comma) >= 2) >= 2
     for form in sentences.filter_map(date_form) { seen.push((topic, form)) }
-    desk.check_draft(today())
+    desk.check_draft(today)
     expect desk.results[0].tally.errors() <= 4
     if desk.results[0].tally.errors() == 0 { clean += 1 }
   }

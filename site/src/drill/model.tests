@@ -1,13 +1,13 @@
 // Takes the desk through any steps in any order, beside a plain model of the README's rules. The
 // model reads the sentences and their roles from the desk, and does its own marking and counting.
 import json
-import time { Date }
 import ../grammar/marking { Attempt, Score }
 import ../grammar/pair { Contrast }
 import ../grammar/revision { Tally }
 import ../grammar/role { ListStyle, Role }
 import ../grammar/sentence { Gap, Sentence }
 import ../phrasebook/topic { Topic }
+import ../samples { today }
 import ./desk { Desk, Result }
 import ./round { Place }
 
@@ -138,7 +138,7 @@ fn Model.check_draft(edit self) {
     }
   }
 
-  @draft_results.push(Result { date: today(), topic, tally: total })
+  @draft_results.push(Result { date: today, topic, tally: total })
   @is_draft_checked = true
 }
 
@@ -172,8 +172,6 @@ fn Model.begin_round(edit self, contrast: Contrast?) {
   @waiting_result = none
 }
 
-fn today() -> Date { Date.of(2027, 1, 8) else panic("not a date") }
-
 fn take_step(edit desk: Desk, edit model: Model, step: Step, seed: Int) {
   match step {
     :tap_sentence(hand) => if desk.letter.current is some(attempt) {
@@ -203,11 +201,11 @@ fn take_step(edit desk: Desk, edit model: Model, step: Step, seed: Int) {
         }
       }
 
-      desk.next_letter(topic, seed, today())
+      desk.next_letter(topic, seed, today)
     }
     :start_round(contrast) => {
       if model.contrast != contrast or model.results.size == 3 { model.begin_round(contrast) }
-      desk.start_round(contrast, seed, today())
+      desk.start_round(contrast, seed, today)
     }
     :tap_pair(hand) => if desk.round?.current() is some(twins) {
       for place in Place.all {
@@ -244,7 +242,7 @@ fn take_step(edit desk: Desk, edit model: Model, step: Step, seed: Int) {
       if says_yes { desk.forget_and_set_style(style) } else { desk.set_style(style) }
     }
     :start_draft(topic) => {
-      desk.start_draft(topic, seed, today())
+      desk.start_draft(topic, seed, today)
       if model.draft_topic is none or model.is_draft_checked {
         model.draft_topic = topic
         model.draft = (desk.proofreading?.revisions else []).map(it => Edited { draft: it.attempt })
@@ -262,7 +260,7 @@ fn take_step(edit desk: Desk, edit model: Model, step: Step, seed: Int) {
     }
     :check_draft => {
       model.check_draft()
-      desk.check_draft(today())
+      desk.check_draft(today)
     }
     :write_letter(_) | :write_list_pair(_) | :proofread(_, _) =>
       panic("this stands for several steps")
@@ -310,7 +308,7 @@ fn expect_agreement(desk: Desk, model: Model) {
 }
 
 fn follow(style: ListStyle, seed: Int, steps: [Step]) {
-  var desk = Desk(style, seed, today()), model = Model { style }
+  var desk = Desk(style, seed, today), model = Model { style }
   for at, step in steps.flat_map(single_steps) {
     take_step(edit desk, edit model, step, seed + at)
     expect_agreement(desk, model)

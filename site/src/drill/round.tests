@@ -1,10 +1,9 @@
 import ../habits/habit { Habit }
-
-fn today() -> Date { Date.of(2027, 1, 8) else panic("not a date") }
+import ../samples { today }
 
 test "each of a habit's three pairs has a trap for it, and the pairs differ" {
   habit = Habit.all[each(0..Habit.all.size)]
-  round = Round(habit.contrast, each(0..15), today())
+  round = Round(habit.contrast, each(0..15), today)
   expect Set.of(round.pairs.map(twins => twins.top.text())).size == 3
   for twins in round.pairs {
     for style in ListStyle.all {
@@ -16,7 +15,7 @@ test "each of a habit's three pairs has a trap for it, and the pairs differ" {
 test "the comma can't be guessed from the order" {
   var on_top = 0
   for seed in 0..100 {
-    on_top += Round(:subjects, seed, today()).pairs
+    on_top += Round(:subjects, seed, today).pairs
       .count(twins => twins.top.sentence.needs_comma(:serial_comma))
   }
 
@@ -24,7 +23,7 @@ test "the comma can't be guessed from the order" {
 }
 
 test "a pair is right only if both of its sentences are" {
-  var round = Round(:subjects, 1, today())
+  var round = Round(:subjects, 1, today)
 
   // The first pair gets its comma, the second gets none, and the third gets one in both sentences.
   for number, twins in copy round.pairs {

@@ -1,10 +1,10 @@
-import time { Date }
 import ../grammar/marking { Ruling }
-import ../grammar/role { Role }
+import ../grammar/role
 import ../phrasebook/topic { Topic }
+import ../samples { today }
 import ./writers { NarrowWriter, commas_by, narrow_writers, spot_of }
 
-fn plan_for(topic: Topic, seed: Int) -> Draft { topic.draft(seed, Date.from_day_number(20_000)) }
+fn plan_for(topic: Topic, seed: Int) -> Draft { topic.draft(seed, today) }
 
 fn draft_for(topic: Topic, seed: Int, notebook: Notebook, style: ListStyle) -> List<Attempt> {
   var rng = random.stream(seed, 1)

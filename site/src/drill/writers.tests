@@ -1,10 +1,10 @@
 // Imaginary writers, each with a private rule or two. They go by the words and the tags, and don't
 // ask the habits what they predict.
-import time { Date }
 import ../grammar/role { ListStyle, Role }
 import ../grammar/sentence { Decision, Gap, Sentence }
 import ../habits/habit { Habit }
 import ../phrasebook/topic { Topic }
+import ../samples { today }
 
 pub fn commas_by(habit: Habit, sentence: Sentence, style: ListStyle) -> List<Gap> {
   commas_by_all([habit], sentence, style)
@@ -67,9 +67,7 @@ pub fn NarrowWriter.commas(self, sentence: Sentence, style: ListStyle) -> List<G
 // One for each habit, at each kind of place in the phrasebook that it gets wrong.
 pub fn narrow_writers() -> List<NarrowWriter> {
   var writers = List<NarrowWriter>()
-  lines = Topic.all
-    .flat_map(topic => topic.draft(0, Date.from_day_number(20_000)).points)
-    .flat_map(point => point)
+  lines = Topic.all.flat_map(topic => topic.draft(0, today).points).flat_map(point => point)
   for sentence in lines.flat_map(line => line.wordings) {
     for decision in sentence.decisions() {
       for habit in Habit.all.filter(habit => habit.is_trap(sentence, decision, :serial_comma)) {

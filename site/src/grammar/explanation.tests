@@ -1,12 +1,9 @@
-import time { Date }
 import ../phrasebook/examples { example_of }
-import ../phrasebook/patterns {
-  Day, Readings, around_full_date, in_year, named, on_full_date, two_actions,
-}
+import ../phrasebook/patterns { around_full_date, in_year, named, on_full_date, two_actions }
 import ../phrasebook/topic { Topic }
 import ./phrase { clause }
 import ./role { Role }
-import ./samples { written_as }
+import ../samples { day, readings, today, written_as }
 
 fn notes(sentence: Sentence, text: Str) -> List<Text> {
   written_as(sentence, text)
@@ -25,7 +22,6 @@ test "an explanation quotes the sentence, and covers stray commas too" {
 }
 
 test "a pair gets one note, which says which half is missing" {
-  readings = Readings { extra: "There is one.", essential: "There are several." }
   sentence = named(clause("our coach", "will lead"), "Mr. Osei", readings).wordings[0]
   why = "“Our coach” can be only one person, so the name is extra. It’s set off on both sides."
   expect notes(sentence, "Our coach, Mr. Osei will lead.")
@@ -37,7 +33,6 @@ test "a pair gets one note, which says which half is missing" {
 }
 
 test "commas around a name that says which are one note too" {
-  readings = Readings { extra: "There is one.", essential: "There are several." }
   sentence = named(clause("our coach", "will lead"), "Ana", readings).wordings[1]
   expect notes(
     sentence,
@@ -87,7 +82,6 @@ test "each role has its own reason, which quotes the right words" {
 }
 
 test "the gaps around a bare date have different reasons" {
-  day = Day { weekday: "Friday", date: "May 14", year: "2027" }
   expect notes(in_year(clause("", "keep"), day, "free").wordings[1], "Keep May 14 free.") == [
     "Right: no comma. With no weekday before it, the date follows straight on.",
     "Right: no comma. With no year after the date, the sentence carries straight on.",
@@ -95,7 +89,7 @@ test "the gaps around a bare date have different reasons" {
 }
 
 test "a full date has a note for its weekday and one for its year, which a period can close" {
-  (lead, day) = (clause("", "keep"), Day { weekday: "Friday", date: "May 14", year: "2027" })
+  lead = clause("", "keep")
   weekday = "Right: a comma. “Friday” and “May 14” are two names for the same day, so a comma keeps them apart."
   expect notes(around_full_date(lead, day, "free").wordings[0], "Keep Friday, May 14, 2027, free.")
     == [
@@ -114,7 +108,7 @@ test "a full date has a note for its weekday and one for its year, which a perio
 }
 
 test "every gap in the phrasebook has a reason, with no blank left in it" {
-  draft = Topic.all[each(0..Topic.all.size)].draft(0, Date.from_day_number(20_000))
+  draft = Topic.all[each(0..Topic.all.size)].draft(0, today)
   for sentence in draft.sentences_to_proofread().flat_map(point => point) {
     for decision in sentence.decisions() {
       text = reason(sentence, decision, :serial_comma)

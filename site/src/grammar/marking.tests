@@ -1,5 +1,5 @@
 import ./phrase { clause, phrase }
-import ./samples { written_as }
+import ../samples { written_as }
 
 fn sample() -> Sentence {
   Sentence(

@@ -1,11 +1,10 @@
-import ../phrasebook/patterns { Readings, because, list, named }
+import ../phrasebook/patterns { because, list, named }
 import ./phrase { clause }
 import ./role { Role }
-import ./samples { revised }
+import ../samples { readings, revised }
 import ./sentence { Sentence }
 
 fn nurse(wording: Int) -> Sentence {
-  readings = Readings { extra: "We have one nurse.", essential: "We have two nurses." }
   named(clause("our nurse", "is in"), "Ana", readings).wordings[wording]
 }
 

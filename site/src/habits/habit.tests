@@ -1,7 +1,7 @@
 import ../grammar/phrase { clause }
-import ../grammar/samples { written_as }
+import ../samples { day, readings, written_as }
 import ../phrasebook/patterns {
-  Line, Readings, briefly, condition, favor, list, named, on_weekday, report, two_actions, who, Day,
+  Line, briefly, condition, favor, list, named, on_weekday, report, two_actions, who,
 }
 
 // The habits that someone slipped into, if she wrote one of the line's wordings in this way.
@@ -13,8 +13,6 @@ fn slips(line: Line, wording: Int, text: Str, style: ListStyle = :serial_comma) 
 fn bus() -> Line {
   two_actions(clause("the bus", "leaves"), clause("it", "returns"))
 }
-
-const readings = Readings { extra: "All of them.", essential: "Some of them." }
 
 test "each mistake with clauses points to its own habit" {
   rain = condition(clause("we", "stay"), "if", clause("it", "rains"))
@@ -48,7 +46,6 @@ test "each mistake with a list or a date points to its own habit" {
     == [:other_list_style]
   expect slips(kit, 0, "Pack, hats, coats, and boots.") == [:comma_before_list]
   expect slips(kit, 1, "Pack hats, and boots.") == [:comma_before_and]
-  day = Day { weekday: "Friday", date: "May 14", year: "2027" }
   expect slips(on_weekday(clause("", "come on"), day), 0, "Come on Friday May 14.") == [:bare_dates]
 }
 

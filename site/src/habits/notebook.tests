@@ -2,11 +2,11 @@ import ../grammar/kind { Kind }
 import ../grammar/marking { Answer }
 import ../grammar/pair { Contrast }
 import ../grammar/phrase { clause }
-import ../grammar/samples { revised, written_as }
+import ../samples { day, readings, revised, written_as }
 import ../grammar/sentence { Sentence }
 import ../phrasebook/patterns {
-  Day, Readings, around_full_date, however, in_year, list, named, on_full_date, on_weekday, thanks,
-  two_actions, which, who,
+  around_full_date, however, in_year, list, named, on_full_date, on_weekday, thanks, two_actions,
+  which, who,
 }
 
 // s follows "a comma before every and" into a mistake, r resists it, and x makes the opposite
@@ -140,7 +140,7 @@ fn attempt_at(move: Move) -> Attempt {
     :half_open(place) => (place, ",", "")
   }
 
-  (main, readings) = (clause("our coach", "is here"), Readings { extra: "One.", essential: "Two." })
+  main = clause("our coach", "is here")
   line = match inset {
     :people => who(main, "drives", readings)
     :thing => which(main, "drives", readings)
@@ -208,7 +208,7 @@ fn add_mark<T: Equal + Copy>(edit marks: List<T>, kind: T) {
 
 // The six kinds of place where a pair can be left open.
 fn pairs_to_close() -> List<Sentence> {
-  (main, readings) = (clause("our coach", "is here"), Readings { extra: "One.", essential: "Two." })
+  main = clause("our coach", "is here")
   [
     who(main, "drives", readings).wordings[0],
     which(main, "drives", readings).wordings[0],
@@ -267,7 +267,6 @@ test "a draft's commas give no mark and take none, and only its errors are score
 }
 
 test "a place that she changed counts as in a letter of her own, but for the draft's own mistake" {
-  readings = Readings { extra: "One.", essential: "Two." }
   says_which = each(false, true)
   sentence =
     named(clause("our coach", "is here"), "Ana", readings).wordings[if says_which { 1 } else { 0 }]
@@ -293,8 +292,6 @@ test "a place that she changed counts as in a letter of her own, but for the dra
     }
   }
 }
-
-const day = Day { weekday: "Friday", date: "May 14", year: "2027" }
 
 // Any of these: "Keep Friday, May 14.", "Keep May 14, 2027, free.", "Keep Friday, May 14, 2027."
 // and "Keep Friday, May 14, 2027, free."

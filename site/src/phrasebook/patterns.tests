@@ -1,7 +1,6 @@
-fn texts(line: Line) -> List<Text> { line.wordings.map(sentence => sentence.text(:serial_comma)) }
+import ../samples { day, readings }
 
-const readings = Readings { extra: "There is one.", essential: "There are several." }
-const day = Day { weekday: "Friday", date: "May 14", year: "2027" }
+fn texts(line: Line) -> List<Text> { line.wordings.map(sentence => sentence.text(:serial_comma)) }
 
 test "clauses are joined with a comma or without" {
   expect texts(two_actions(clause("the bus", "leaves at nine"), clause("it", "returns at two")))

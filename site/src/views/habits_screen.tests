@@ -1,7 +1,8 @@
 import test_tabs { BrowserTab, css, open_tab }
 import ../driver { answer_pair_well, current_pair, move_on, open_at, write, write_until_found }
 import ../grammar/phrase { clause, phrase }
-import ../phrasebook/patterns { Readings, list, two_actions, who }
+import ../phrasebook/patterns { list, two_actions, who }
+import ../samples { readings }
 
 with test_tabs
 
@@ -54,7 +55,6 @@ test "a habit that's only half broken says how much is left, and its pairs are p
 }
 
 test "one slip is only a hunch, which is quoted with its meaning" {
-  readings = Readings { extra: "They all drive.", essential: "Some drive." }
   tab = open_at(who(clause("the helpers", "meet here"), "drive", readings).wordings[0])
   write(tab, "gap", "The helpers, who drive meet, here.")
   tab.click("Check")
@@ -64,7 +64,7 @@ test "one slip is only a hunch, which is quoted with its meaning" {
   expect tab.texts(css(".habit h3")) == ["I open a pair of commas and leave it open."]
   expect tab.texts(css(".quoted")) == ["The helpers, who drive meet here."]
   expect tab.count(css(".absent")) == 1 and tab.count(css(".extra")) == 0
-  expect tab.texts(css(".meant")) == ["You meant: They all drive."]
+  expect tab.texts(css(".meant")) == ["You meant: There is one."]
 }
 
 test "a quoted slip leaves an optional comma as she had it" {
@@ -106,7 +106,6 @@ test "a round with one slip ends in a hunch, and a finished letter puts a habit 
 }
 
 test "a right answer moves a rule from untested to clear" {
-  readings = Readings { extra: "They all drive.", essential: "Some drive." }
   tab = open_at(who(clause("the helpers", "meet here"), "drive", readings).wordings[1])
   tab.click("My habits")
   expect tab.count(css(".nothing")) == 1 and tab.count(css("#untested li")) == 13

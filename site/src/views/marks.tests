@@ -6,18 +6,15 @@ import ../grammar/kind { Kind }
 import ../grammar/phrase { clause }
 import ../grammar/sentence { Sentence }
 import ../phrasebook/patterns {
-  Day, Readings, however, in_year, list, named, on_weekday, thanks, two_actions, which, who,
+  however, in_year, list, named, on_weekday, thanks, two_actions, which, who,
 }
+import ../samples { day, readings }
 
 with test_tabs
-
-const day = Day { weekday: "Friday", date: "May 14", year: "2027" }
 
 fn year() -> Sentence { in_year(clause("", "keep"), day, "free").wordings[0] }
 
 fn weekday() -> Sentence { on_weekday(clause("", "come on"), day).wordings[0] }
-
-const readings = Readings { extra: "There is one.", essential: "There are two." }
 
 fn who_detail() -> Sentence {
   who(clause("our coach", "is here"), "drives", readings).wordings[0]

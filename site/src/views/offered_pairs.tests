@@ -1,7 +1,6 @@
 // A habit can go wrong in several kinds of place, and a writer may slip in only one of them.
 import test_tabs { BrowserTab, open_blank_tab, css }
-import time { Date }
-import ../drill/round { Place, Round }
+import ../drill/round { Round }
 import ../drill/writers { Spot, spot_of }
 import ../driver { answer_pair_well, move_on, store_work, stored_desk }
 import ../grammar/marking { Attempt }
@@ -11,8 +10,7 @@ import ../grammar/sentence { Sentence }
 import ../habits/habit { Habit }
 import ../habits/notebook { Notebook }
 import ../phrasebook/topic { Topic }
-
-fn today() -> Date { Date.from_day_number(20_000) }
+import ../samples { today }
 
 fn spots_in(sentences: [Sentence]) -> List<Spot> {
   sentences.flat_map(sentence => sentence.decisions().map(decision => spot_of(sentence, decision)))
@@ -24,7 +22,7 @@ fn sentences_of(round: Round) -> List<Sentence> {
 
 fn paired_sentences(contrast: Contrast) -> List<Sentence> {
   Topic.all
-    .flat_map(topic => topic.draft(0, today()).pairs())
+    .flat_map(topic => topic.draft(0, today).pairs())
     .filter(pair => pair.contrast == contrast)
     .flat_map(pair => [pair.with_comma, pair.without])
 }
@@ -131,7 +129,7 @@ test "every round from the menu has each kind of place that its pairs can have" 
   contrast = Contrast.all[each(0..Contrast.all.size)]
   wanted = spots_in(paired_sentences(contrast)).filter(spot => not spot.role.is_routine())
   for seed in 0..20 {
-    spots = spots_in(sentences_of(Round(contrast, seed, today())))
+    spots = spots_in(sentences_of(Round(contrast, seed, today)))
     expect wanted.first_where(spot => not spots.has(spot)) is none
   }
 }

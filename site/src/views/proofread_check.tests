@@ -5,11 +5,11 @@ import ../drill/writers { commas_by }
 import ../driver { open_draft, open_draft_of, record_rows, right_sentences, stored_desk, tap_after }
 import ../grammar/marking { Attempt }
 import ../grammar/phrase { clause }
-import ../grammar/samples { written_as }
+import ../samples { day, readings, today, written_as }
 import ../grammar/sentence { Gap }
 import ../habits/habit { Habit }
 import ../habits/notebook { Notebook }
-import ../phrasebook/patterns { Day, Line, Readings, in_year, named, report, which, who }
+import ../phrasebook/patterns { Line, in_year, named, report, which, who }
 import ../phrasebook/topic { Topic }
 
 with test_tabs
@@ -111,8 +111,6 @@ test "a missing pair is caught with both commas, and half a pair of her own give
     expect marks(tab) == ["I open a pair of commas and leave it open.", "An extra name: 1 mark"]
   }
 }
-
-const readings = Readings { extra: "There are no others.", essential: "There are others." }
 
 fn tutors() -> Line {
   who(clause("our tutors", "can help Maya catch up"), "stay after school", readings)
@@ -229,8 +227,7 @@ test "a good comma that she takes out is a new error, which the result and the l
 }
 
 fn three_marks_for_years() -> Notebook {
-  line =
-    in_year(clause("", "keep"), Day { weekday: "Friday", date: "May 14", year: "2027" }, "free")
+  line = in_year(clause("", "keep"), day, "free")
   var notebook = Notebook()
   for _ in 0..3 {
     notebook.record(Attempt { sentence: line.wordings[0] }, :serial_comma)
@@ -309,7 +306,7 @@ test "a habit's card is shown once for her own slips, and never for the draft's"
 test "a writer with every habit can turn every gap of a draft round, and each error is explained" {
   set_time_limit(120s)
   var notebook = Notebook()
-  plans = Topic.all.map(topic => topic.draft(0, Date.from_day_number(20_878)))
+  plans = Topic.all.map(topic => topic.draft(0, today))
   sentences = plans.flat_map(plan => plan.sentences_to_proofread()).flat_map(point => point)
 
   // She takes up one habit at a time, and nothing else in those sentences is hers.
