@@ -151,7 +151,7 @@ test "a finished letter adds up its decisions, and leads to the next" {
 
 test "the letter gets each sentence once it's checked, with its mistakes mended" {
   tab = open_at(packing())
-  expect tab.texts(css(".date")) == ["March 1, 2027"]
+  expect tab.texts(css(".date")) == ["January 9, 2027"]
   write(tab, "gap", "On Monday, please, pack hats coats and boots.")
   expect tab.count(css(".written")) == 0 and tab.count(css(".unwritten")) == 6
   tab.click("Check")

@@ -8,7 +8,7 @@ import ./drill/writers { commas_by }
 import ./grammar/marking { Attempt }
 import ./grammar/revision { Revision }
 import ./grammar/role { ListStyle }
-import ./samples { written_as }
+import ./samples { today, written_as }
 import ./grammar/sentence { Sentence }
 import ./habits/habit { Habit }
 import ./habits/notebook { Notebook }
@@ -16,22 +16,41 @@ import ./phrasebook/topic { Topic }
 
 pub const storage_key = "commas-in-letters-home"
 
-// Opens the page at a letter that begins with this sentence.
-pub fn open_at(
+// The parts of a saved desk that a test sets up. The page gives the rest their defaults.
+data Setup { desk: DeskSetup }
+Setup is Json { is_saved = true }
+
+data DeskSetup is Json {
+  style: ListStyle,
+  notebook: Notebook,
+  letter: LetterSetup,
+  proofreading: DraftSetup?,
+}
+
+data LetterSetup is Json { topic: Topic, seed: Int, date: Date, current: Attempt }
+data DraftSetup is Json { topic: Topic, seed: Int, date: Date, revisions: List<Revision> }
+
+// This is neither the letter's date nor the clock's, so a test can tell which the page shows.
+const draft_date: Date = Date.of(2027, 2, 26) else panic("not a date")
+
+// Saves a desk whose letter begins with this sentence. It has a draft only if one is given.
+pub fn store_desk(
+  tab: BrowserTab,
   sentence: Sentence,
   style: ListStyle = :serial_comma,
-  date: Str = "2027-03-01",
-) -> BrowserTab {
-  tab = open_blank_tab()
-  letter =
-    json.fill(`{"topic": "trip", "seed": 1, "date": ?, "current": {"sentence": ?}}`, date, sentence)
-  tab.store(
-    :local,
-    storage_key,
-    "\{\"desk\": \{\"style\": \"{style.name}\", \"letter\": {letter}}}",
-  )
-  tab.visit("/")
-  tab
+  notebook: Notebook = Notebook(),
+  draft: List<Attempt>? = none,
+) {
+  letter = LetterSetup { topic: :trip, seed: 1, date: today, current: Attempt { sentence } }
+  proofreading = draft.map(attempts => DraftSetup {
+    topic: :meeting,
+    seed: 1,
+    date: draft_date,
+    revisions: attempts.map(attempt => Revision(attempt)),
+  })
+
+  setup = Setup { desk: DeskSetup { style, notebook, letter, proofreading } }
+  tab.store(:local, storage_key, json.encode(setup))
 }
 
 data Stored { desk: Desk }
@@ -42,17 +61,16 @@ pub fn stored_desk(tab: BrowserTab) -> Desk {
   (json.try_decode<Stored>(text) else panic("the desk can't be read")).desk
 }
 
-data StoredNotebook { notebook: Notebook }
-StoredNotebook is Json { is_saved = true }
-
-// Saves this notebook, with a letter that begins with this sentence.
-pub fn store_work(tab: BrowserTab, notebook: Notebook, sentence: Sentence) {
-  saved = json.fill(
-    `{"desk": {"style": "serial_comma", "notebook": ?, "letter": {"topic": "trip", "seed": 1, "date": "2027-03-01", "current": {"sentence": ?}}}}`,
-    json.parse(json.encode(StoredNotebook { notebook })).at("notebook").tree(),
-    sentence,
-  )
-  tab.store(:local, storage_key, saved)
+// Opens the page at a letter that begins with this sentence.
+pub fn open_at(
+  sentence: Sentence,
+  style: ListStyle = :serial_comma,
+  notebook: Notebook = Notebook(),
+) -> BrowserTab {
+  tab = open_blank_tab()
+  store_desk(tab, sentence, style: style, notebook: notebook)
+  tab.visit("/")
+  tab
 }
 
 pub fn gap(before: Str, after: Str) -> Text { "Comma between “{before}” and “{after}”" }
@@ -95,10 +113,9 @@ pub fn answer_pair_well(tab: BrowserTab) {
   tab.click("Check")
 }
 
-// One of the phrasebook's sentences, with the commas that `text` has. If its words have two
-// readings, this is the one that needs commas. It's from a letter of March 1 or January 9, 2027.
-pub fn drafted(text: Str) -> Attempt {
-  today = Date.from_day_number(if text.contains("March") { 20_878 } else { 20_827 })
+// One of the phrasebook's sentences for a letter of `today`, with the commas that `text` has. If
+// its words have two readings, this is the one that needs commas.
+pub fn from_phrasebook(text: Str) -> Attempt {
   for seed in 0..100 {
     points = Topic.all.flat_map(topic => topic.draft(seed, today).sentences_to_proofread())
     for sentence in points.flat_map(point => point) {
@@ -124,7 +141,7 @@ pub fn open_draft(
   notebook: Notebook = Notebook(),
   style: ListStyle = :serial_comma,
 ) -> BrowserTab {
-  open_draft_of(texts.map(drafted), notebook: notebook, style: style)
+  open_draft_of(texts.map(from_phrasebook), notebook: notebook, style: style)
 }
 
 pub fn open_draft_of(
@@ -133,23 +150,16 @@ pub fn open_draft_of(
   style: ListStyle = :serial_comma,
 ) -> BrowserTab {
   tab = open_blank_tab()
-  store_draft(tab, attempts, notebook, style)
+  draft = filled_out(attempts)
+  store_desk(tab, draft[0].sentence, style: style, notebook: notebook, draft: draft)
   tab.visit("/")
   tab.click("Proofread")
   tab
 }
 
-pub fn store_draft(tab: BrowserTab, attempts: [Attempt], notebook: Notebook, style: ListStyle) {
-  fillers = right_sentences[..6 - attempts.size].map(drafted)
-  revisions = (attempts + fillers).map(attempt => Revision(attempt))
-  saved = json.fill(
-    `{"desk": {"style": ?, "notebook": ?, "letter": {"topic": "trip", "seed": 1, "date": "2027-03-01", "current": {"sentence": ?}}, "proofreading": {"topic": "meeting", "seed": 1, "date": "2027-02-26", "revisions": ?}}}`,
-    style,
-    json.parse(json.encode(StoredNotebook { notebook })).at("notebook").tree(),
-    revisions[0].attempt.sentence,
-    revisions,
-  )
-  tab.store(:local, storage_key, saved)
+// A draft of six sentences that begins with these.
+pub fn filled_out(attempts: [Attempt]) -> List<Attempt> {
+  attempts + right_sentences[..6 - attempts.size].map(from_phrasebook)
 }
 
 // Taps the gap after a word, in one of the draft's sentences.

@@ -1,6 +1,6 @@
 // A date with both its weekday and its year, on the Letter screen and in a draft.
 import test_tabs { BrowserTab, css, role }
-import ../driver { drafted, gap, open_at, open_draft, record_rows, tap_after, write }
+import ../driver { from_phrasebook, gap, open_at, open_draft, record_rows, tap_after, write }
 
 with test_tabs
 
@@ -9,7 +9,7 @@ const in_middle: Text =
 
 const at_end: Text = "Theo was absent on Monday, December 28, 2026."
 
-fn open_letter(text: Str) -> BrowserTab { open_at(drafted(text).sentence, date: "2027-01-09") }
+fn open_letter(text: Str) -> BrowserTab { open_at(from_phrasebook(text).sentence) }
 
 fn check_as(text: Str) -> BrowserTab {
   tab = open_letter(text)

@@ -1,7 +1,9 @@
 // A habit's marks, as the writer earns them and reads them on its card.
 import json
 import test_tabs { BrowserTab, css }
-import ../driver { answer_pair_well, drafted, move_on, storage_key, store_work, stored_desk, write }
+import ../driver {
+  answer_pair_well, from_phrasebook, move_on, storage_key, store_desk, stored_desk, write,
+}
 import ../grammar/kind { Kind }
 import ../grammar/phrase { clause }
 import ../grammar/sentence { Sentence }
@@ -30,7 +32,7 @@ fn name() -> Sentence {
 
 // Sets her this sentence next, with her notebook as it is, and checks it as `text` has it.
 fn answer(tab: BrowserTab, sentence: Sentence, text: Str) {
-  store_work(tab, stored_desk(tab).notebook, sentence)
+  store_desk(tab, sentence, notebook: stored_desk(tab).notebook)
   tab.reload()
   write(tab, "gap", text)
   tab.click("Check")
@@ -88,7 +90,7 @@ test "the card of a hunch or a habit names the kinds where it has marks" {
 
 test "a bare weekday and an open year in one date each give their own rule a mark" {
   text = "We have set aside Friday January 29, 2027 for a trip to Willow Creek Farm."
-  sentence = drafted(text).sentence
+  sentence = from_phrasebook(text).sentence
   tab = begin()
   for marks in ["1 mark", "2 marks", "3 marks"] {
     answer(tab, sentence, text)

@@ -1,8 +1,8 @@
 // A habit can go wrong in several kinds of place, and a writer may slip in only one of them.
-import test_tabs { BrowserTab, open_blank_tab, css }
+import test_tabs { BrowserTab, css }
 import ../drill/round { Round }
 import ../drill/writers { Spot, spot_of }
-import ../driver { answer_pair_well, move_on, store_work, stored_desk }
+import ../driver { answer_pair_well, move_on, open_at, stored_desk }
 import ../grammar/marking { Attempt }
 import ../grammar/pair { Contrast }
 import ../grammar/role { Role }
@@ -53,10 +53,7 @@ fn mistakes() -> List<Mistake> {
 fn open_after_three(mistake: Mistake) -> BrowserTab {
   var notebook = Notebook()
   for _ in 0..3 { notebook.record(mistake.attempt, :serial_comma) }
-  tab = open_blank_tab()
-  store_work(tab, notebook, mistake.attempt.sentence)
-  tab.visit("/")
-  tab
+  open_at(mistake.attempt.sentence, notebook: notebook)
 }
 
 test "the pairs that she's offered have the kind of place where she slipped" with test_tabs {

@@ -263,11 +263,11 @@ test "every meeting draft with errors has a bare year for her, and only catching
 test "a year that she catches takes a mark away, and one that she changes back takes none" {
   set_time_limit(120s)
   (year, taps, summary, marks_left) = each(
-    ("24 2027", ["24", "2027"], "You caught 1 of 1 error and added none.", 2),
-    ("24, 2027,", ["2027", "2027"], "The draft had no errors, and you added none.", 3),
+    ("27 2027", ["27", "2027"], "You caught 1 of 1 error and added none.", 2),
+    ("27, 2027,", ["2027", "2027"], "The draft had no errors, and you added none.", 3),
   )
   tab = open_draft(
-    ["Please reserve the evening of March {year} for Curriculum Night."],
+    ["Please reserve the evening of January {year} for Curriculum Night."],
     notebook: three_marks_for_years(),
   )
   for word in taps { tap_after(tab, 0, word) }
@@ -288,7 +288,7 @@ test "a habit's card is shown once for her own slips, and never for the draft's"
     [
       "The reply slip explains that interpreters are available on request.",
       "You know that your ideas make a real difference to our plans.",
-      "Please reserve the evening of March 24 2027 for Curriculum Night.",
+      "Please reserve the evening of January 27 2027 for Curriculum Night.",
     ],
     notebook: notebook,
   )

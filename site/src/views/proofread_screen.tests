@@ -1,7 +1,6 @@
 // The draft, and what she can do to it before she checks.
 import test_tabs { BrowserTab, css, open_tab }
-import ../driver { drafted, open_draft, store_draft, stored_desk, tap_after }
-import ../habits/notebook { Notebook }
+import ../driver { filled_out, from_phrasebook, open_draft, store_desk, stored_desk, tap_after }
 
 with test_tabs
 
@@ -82,7 +81,8 @@ test "on a small phone every screen's name shows, and a finger that's a little o
   tab = test_tabs.open_blank_tab()
   tab.add_touch_screen()
   tab.resize(320, 640)
-  store_draft(tab, [drafted(nurse)], Notebook(), :serial_comma)
+  attempt = from_phrasebook(nurse)
+  store_desk(tab, attempt.sentence, draft: filled_out([attempt]))
   tab.visit("/")
   var edge = 0.0
   for label in ["Letter", "Pairs", "My habits", "Office style", "Proofread"] {
