@@ -1,13 +1,15 @@
 // Helpers for the page tests.
 import json { Json }
-import test_tabs { BrowserTab, css, open_blank_tab }
+import test_tabs { BrowserTab, css, open_blank_tab, open_tab }
 import time { Date }
 import ./drill/desk { Desk }
 import ./drill/round { Twins }
 import ./drill/writers { commas_by }
 import ./grammar/marking { Attempt }
+import ./grammar/phrase { clause }
 import ./grammar/revision { Revision }
 import ./grammar/role { ListStyle }
+import ./phrasebook/patterns { list }
 import ./samples { today, written_as }
 import ./grammar/sentence { Sentence }
 import ./habits/habit { Habit }
@@ -61,6 +63,13 @@ pub fn stored_desk(tab: BrowserTab) -> Desk {
   (json.try_decode<Stored>(text) else panic("the desk can't be read")).desk
 }
 
+// Opens the page as a new writer does, and picks the serial comma.
+pub fn open_afresh() -> BrowserTab {
+  tab = open_tab("/")
+  tab.click("With the serial comma")
+  tab
+}
+
 // Opens the page at a letter that begins with this sentence.
 pub fn open_at(
   sentence: Sentence,
@@ -72,6 +81,14 @@ pub fn open_at(
   tab.visit("/")
   tab
 }
+
+// The letter begins "Bring pens, glue, and tape."
+pub fn open_at_list(style: ListStyle = :serial_comma) -> BrowserTab {
+  open_at(list(clause("", "bring"), ["pens", "glue", "tape"]).wordings[0], style: style)
+}
+
+// The tab's label ends with the number of habits found, if any are, so this matches just its start.
+pub fn show_habits(tab: BrowserTab) { tab.click(css("[role=tab]", showing: "My habits")) }
 
 pub fn gap(before: Str, after: Str) -> Text { "Comma between “{before}” and “{after}”" }
 

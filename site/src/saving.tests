@@ -1,14 +1,12 @@
 // What becomes of saved work that this version of the page didn't write.
 import test_tabs { BrowserTab, css }
-import ./driver { open_at, storage_key }
-import ./grammar/phrase { clause }
-import ./phrasebook/patterns { list }
+import ./driver { open_at_list, storage_key }
 
 with test_tabs
 
 // Makes a mistake, and comes back to find that some of the saved text has been replaced.
 fn come_back_after(change: (Str, Str)) -> BrowserTab {
-  tab = open_at(list(clause("", "bring"), ["pens", "glue", "tape"]).wordings[0])
+  tab = open_at_list()
   tab.click("Check")
   saved = tab.stored(:local, storage_key) else panic("nothing is saved")
   expect saved.contains(change.0)

@@ -1,16 +1,12 @@
-import test_tabs { BrowserTab, css, open_tab }
-import ../driver { answer_pair_well, current_pair, move_on, open_at, write, write_until_found }
+import test_tabs { BrowserTab, css }
+import ../driver {
+  answer_pair_well, current_pair, move_on, open_afresh, open_at, write, write_until_found,
+}
 import ../grammar/phrase { clause, phrase }
 import ../phrasebook/patterns { list, two_actions, who }
 import ../samples { readings }
 
 with test_tabs
-
-fn begin() -> BrowserTab {
-  tab = open_tab("/")
-  tab.click("With the serial comma")
-  tab
-}
 
 test "a comma before every “and” is noticed, practiced and given up" {
   // Her first slip is at two actions, so the letter favors those over just two things.
@@ -40,7 +36,7 @@ test "a comma before every “and” is noticed, practiced and given up" {
 }
 
 test "a habit that's only half broken says how much is left, and its pairs are pointed out" {
-  tab = begin()
+  tab = open_afresh()
   write_until_found(tab, :bare_opening)
   tab.click("Pairs")
   expect tab.texts(css("button:has(.suggested) b")) == ["“If” and “when”"]
@@ -78,7 +74,7 @@ test "a quoted slip leaves an optional comma as she had it" {
 }
 
 test "a round with one slip ends in a hunch, and a finished letter puts a habit before it" {
-  tab = begin()
+  tab = open_afresh()
   tab.click("Pairs")
   tab.click("Dates")
   for number in 1..=3 {
@@ -117,7 +113,7 @@ test "a right answer moves a rule from untested to clear" {
 }
 
 test "a finished letter mentions what was noticed" {
-  tab = begin()
+  tab = open_afresh()
   for _ in 0..6 {
     tab.click("Check")
     move_on(tab)
@@ -145,7 +141,7 @@ fn play_round_setting_off_details(tab: BrowserTab) {
 }
 
 test "a writer who changes nothing isn't told, after her pairs, that she's given her rule up" {
-  tab = begin()
+  tab = open_afresh()
   tab.click("Pairs")
   tab.click("“Which” and “that”")
   play_round_setting_off_details(tab)

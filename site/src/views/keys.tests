@@ -1,14 +1,8 @@
 // The page takes the keys that it has a use for, and leaves the rest to the browser.
 import test_tabs { BrowserTab, css, wait }
-import ../driver { open_at, stored_desk }
-import ../grammar/phrase { clause }
-import ../phrasebook/patterns { list }
+import ../driver { open_at_list, stored_desk }
 
 with test_tabs
-
-fn open_at_list() -> BrowserTab {
-  open_at(list(clause("", "bring"), ["pens", "glue", "tape"]).wordings[0])
-}
 
 test "holding the down arrow after Check scrolls on to the notes" {
   set_time_limit(120s)

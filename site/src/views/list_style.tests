@@ -1,10 +1,8 @@
 // No claim says what a view draws, so these tests read a list back from every screen. Each runs in
 // both styles, so a screen that's stuck in either one fails.
 import test_tabs { BrowserTab, css }
-import ../driver { current_pair, current_sentence, move_on, open_at, write }
-import ../grammar/phrase { clause }
+import ../driver { current_pair, current_sentence, move_on, open_at_list, write }
 import ../grammar/role { ListStyle }
-import ../phrasebook/patterns { list }
 
 with test_tabs
 
@@ -39,10 +37,6 @@ const offices: List<Office> = [
   },
 ]
 
-fn open_at_list(office: Office) -> BrowserTab {
-  open_at(list(clause("", "bring"), ["pens", "glue", "tape"]).wordings[0], style: office.style)
-}
-
 fn check_pair_in(tab: BrowserTab, style: ListStyle) {
   twins = current_pair(tab)
   write(tab, "top", twins.top.sentence.text(style))
@@ -73,7 +67,7 @@ fn expect_three_slips(tab: BrowserTab, office: Office) {
 
 test "a sentence is marked, explained and copied out in the office's style" {
   (office, is_right) = (offices[each(0, 1)], each(true, false))
-  tab = open_at_list(office)
+  tab = open_at_list(style: office.style)
   write(
     tab,
     "gap",
@@ -96,7 +90,7 @@ test "a sentence is marked, explained and copied out in the office's style" {
 
 test "a round of pairs is marked, explained and counted in the office's style" {
   (office, is_right) = (offices[each(0, 1)], each(true, false))
-  tab = open_at_list(office)
+  tab = open_at_list(style: office.style)
   tab.click("Pairs")
   tab.click("Lists")
   for _ in 0..3 {
@@ -113,7 +107,7 @@ test "a round of pairs is marked, explained and counted in the office's style" {
 
 test "a habit's card is in the office's style, in each of the four places where it's shown" {
   office = offices[each(0, 1)]
-  tab = open_at_list(office)
+  tab = open_at_list(style: office.style)
   play_lists_in(tab, office.other_style)
   expect_card_for_lists(tab, office)
 
@@ -139,7 +133,7 @@ test "a habit's card is in the office's style, in each of the four places where 
 
 test "an old slip is quoted in today's style" {
   (earlier, today) = each((offices[0], offices[1]), (offices[1], offices[0]))
-  tab = open_at_list(earlier)
+  tab = open_at_list(style: earlier.style)
   write(tab, "gap", "Bring, pens, glue{earlier.ending} tape.")
   tab.click("Check")
   tab.click("Office style")
@@ -152,7 +146,7 @@ test "an old slip is quoted in today's style" {
 
 test "the guide shows which style is chosen, and files the last comma of a list under it" {
   office = offices[each(0, 1)]
-  tab = open_at_list(office)
+  tab = open_at_list(style: office.style)
   tab.click("Office style")
   expect tab.texts(css(".styles [aria-pressed=true] .example"))
     == ["Hats, coats{office.ending} boots"]

@@ -2,7 +2,8 @@
 import json
 import test_tabs { BrowserTab, css }
 import ../driver {
-  answer_pair_well, from_phrasebook, move_on, storage_key, store_desk, stored_desk, write,
+  answer_pair_well, from_phrasebook, move_on, open_afresh, show_habits, storage_key, store_desk,
+  stored_desk, write,
 }
 import ../grammar/kind { Kind }
 import ../grammar/phrase { clause }
@@ -36,13 +37,7 @@ fn answer(tab: BrowserTab, sentence: Sentence, text: Str) {
   tab.reload()
   write(tab, "gap", text)
   tab.click("Check")
-  tab.click(css("[role=tab]:nth-of-type(3)"))
-}
-
-fn begin() -> BrowserTab {
-  tab = test_tabs.open_tab("/")
-  tab.click("With the serial comma")
-  tab
+  show_habits(tab)
 }
 
 fn leave_bare(tab: BrowserTab, sentences: [Sentence]) {
@@ -60,7 +55,7 @@ fn expect_card(tab: BrowserTab, caption: Str, marks: Int, kinds: [Text]) {
 }
 
 test "a habit that she earned at years is broken by years, and not by weekdays" {
-  tab = begin()
+  tab = open_afresh()
   leave_bare(tab, [year(), year(), year()])
   expect tab.texts(css(".habit h3")) == ["I write dates without commas."]
   expect_card(tab, "Your private rule", 3, ["The year in a full date: 3 marks"])
@@ -71,7 +66,7 @@ test "a habit that she earned at years is broken by years, and not by weekdays" 
 }
 
 test "the card of a hunch or a habit names the kinds where it has marks" {
-  tab = begin()
+  tab = open_afresh()
   leave_bare(tab, [name(), who_detail()])
   expect_card(tab, "Only a hunch so far", 2, [
     "An extra name: 1 mark",
@@ -91,7 +86,7 @@ test "the card of a hunch or a habit names the kinds where it has marks" {
 test "a bare weekday and an open year in one date each give their own rule a mark" {
   text = "We have set aside Friday January 29, 2027 for a trip to Willow Creek Farm."
   sentence = from_phrasebook(text).sentence
-  tab = begin()
+  tab = open_afresh()
   for marks in ["1 mark", "2 marks", "3 marks"] {
     answer(tab, sentence, text)
     expect tab.texts(css(".habit h3, .marks li")) == [
@@ -106,7 +101,7 @@ test "a bare weekday and an open year in one date each give their own rule a mar
 }
 
 test "a wrong answer doesn't turn a hunch back into a rule that she's given up" {
-  tab = begin()
+  tab = open_afresh()
   leave_bare(tab, [year(), year(), year()])
   get_right(tab, [year(), year(), year()])
   leave_bare(tab, [year()])
@@ -135,7 +130,7 @@ fn finish_round_well(tab: BrowserTab) {
 }
 
 test "her pairs move on to the kind that still has a mark" {
-  tab = begin()
+  tab = open_afresh()
   leave_bare(tab, [who_detail(), who_detail(), name()])
   expect tab.texts(css(".habit h3")) == ["I never set off a detail or a name."]
   try_three_pairs(tab, "Clauses with “who”")
@@ -149,7 +144,7 @@ test "her pairs move on to the kind that still has a mark" {
 }
 
 test "slips at weekdays don't push out the year's last mark, which only a right year takes" {
-  tab = begin()
+  tab = open_afresh()
   leave_bare(tab, [year(), year(), weekday(), weekday(), weekday()])
   expect_card(tab, "Your private rule", 3, [
     "The year in a full date: 1 mark",
@@ -168,7 +163,7 @@ test "slips at weekdays don't push out the year's last mark, which only a right 
 }
 
 test "a rule keeps a mark for each of four kinds of place, with its meter full" {
-  tab = begin()
+  tab = open_afresh()
   interrupted = however(clause("toys", "stay home")).wordings[1]
   addressed = thanks("parents", "for your help").wordings[0]
   answer(tab, interrupted, "Toys, however stay home.")
@@ -197,7 +192,7 @@ test "a rule keeps a mark for each of four kinds of place, with its meter full" 
 }
 
 test "a kind that has no pairs is passed over, and the card says where to meet it" {
-  tab = begin()
+  tab = open_afresh()
   answer(tab, year(), "Keep May 14, 2027 free.")
   interrupted = however(clause("toys", "stay home")).wordings[1]
   for _ in 0..2 { answer(tab, interrupted, "Toys, however stay home.") }
@@ -256,7 +251,7 @@ test "a save from when only the last three marks were kept has just those, and g
 }
 
 test "a comma between two things gets a better rule about two things, while it has that mark" {
-  tab = begin()
+  tab = open_afresh()
   things = list(clause("she", "has"), ["a fever", "a rash", "a bad cough"]).wordings[1]
   for _ in 0..3 { answer(tab, things, "She has a fever, and a bad cough.") }
   expect tab.texts(css(".habit h3")) == ["I put a comma before every “and.”"]
@@ -271,7 +266,7 @@ test "a comma between two things gets a better rule about two things, while it h
 }
 
 test "a writer who uses the serial comma isn't told that she never puts one before “and”" {
-  tab = begin()
+  tab = open_afresh()
   get_right(tab, [list(clause("", "pack"), ["hats", "coats", "boots"]).wordings[0]])
   line = two_actions(clause("the bus", "will leave at nine"), clause("it", "will be back by two"))
   leave_bare(tab, List.filled(3, line.wordings[0]))

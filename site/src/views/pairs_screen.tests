@@ -1,12 +1,11 @@
-import test_tabs { BrowserTab, css, open_tab }
-import ../driver { answer_pair_well, current_pair, move_on, write }
+import test_tabs { BrowserTab, css }
+import ../driver { answer_pair_well, current_pair, move_on, open_afresh, write }
 import ../phrasebook/meanings { calls_for_commas }
 
 with test_tabs
 
 fn open_round(title: Str) -> BrowserTab {
-  tab = open_tab("/")
-  tab.click("With the serial comma")
+  tab = open_afresh()
   tab.click("Pairs")
   tab.click(title)
   tab

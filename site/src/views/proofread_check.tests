@@ -2,7 +2,9 @@
 import test_tabs { BrowserTab, css }
 import time { Date }
 import ../drill/writers { commas_by }
-import ../driver { open_draft, open_draft_of, record_rows, right_sentences, stored_desk, tap_after }
+import ../driver {
+  open_draft, open_draft_of, record_rows, right_sentences, show_habits, stored_desk, tap_after,
+}
 import ../grammar/marking { Attempt }
 import ../grammar/phrase { clause }
 import ../samples { day, readings, today, written_as }
@@ -21,7 +23,7 @@ fn check(tab: BrowserTab, summary: Text, notes: [Text]) {
 
 // Each habit that has marks, and the kinds that its card names.
 fn marks(tab: BrowserTab) -> List<Text> {
-  tab.click(css("[role=tab]:nth-of-type(3)"))
+  show_habits(tab)
   shown = tab.texts(css(".habit h3, .marks li"))
   tab.click("Proofread")
   shown

@@ -1,6 +1,8 @@
 // The draft, and what she can do to it before she checks.
 import test_tabs { BrowserTab, css, open_tab }
-import ../driver { filled_out, from_phrasebook, open_draft, store_desk, stored_desk, tap_after }
+import ../driver {
+  filled_out, from_phrasebook, open_afresh, open_draft, store_desk, stored_desk, tap_after,
+}
 
 with test_tabs
 
@@ -16,8 +18,7 @@ test "she picks a topic and sees a whole letter, of which only the six sentences
     ("An absence", "A recent absence"),
     ("A meeting", "An invitation to"),
   )
-  tab = open_tab("/")
-  tab.click("With the serial comma")
+  tab = open_afresh()
   tab.click("Proofread")
   tab.click(topic)
   expect tab.is_focused(css("#task"))

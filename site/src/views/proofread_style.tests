@@ -1,9 +1,7 @@
 // How a draft gets on with the rest of the desk: the list style, her other work and starting over.
 import test_tabs { BrowserTab, css }
-import ../driver { open_at, open_draft, record_rows, storage_key, stored_desk, tap_after }
-import ../grammar/phrase { clause }
+import ../driver { open_at_list, open_draft, record_rows, storage_key, stored_desk, tap_after }
 import ../grammar/role { ListStyle }
-import ../phrasebook/patterns { list }
 
 with test_tabs
 
@@ -77,7 +75,7 @@ test "a checked draft is put away only once she agrees to the change, and its re
 
 test "work that was saved before there were drafts loads, and proofreading doesn't disturb it" {
   set_time_limit(120s)
-  tab = open_at(list(clause("", "bring"), ["pens", "glue", "tape"]).wordings[0])
+  tab = open_at_list()
   expect not (tab.stored(:local, storage_key) else "").contains("proofreading")
   for control in ["Comma between “pens” and “glue”", "Pairs", "Names"] { tab.click(control) }
   tab.click(css("#top-1"))

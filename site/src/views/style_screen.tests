@@ -1,13 +1,7 @@
 import test_tabs { BrowserTab, css }
-import ../driver { current_pair, move_on, open_at, storage_key, write }
-import ../grammar/phrase { clause }
-import ../phrasebook/patterns { list }
+import ../driver { current_pair, move_on, open_at_list, storage_key, write }
 
 with test_tabs
-
-fn open_at_list() -> BrowserTab {
-  open_at(list(clause("", "bring"), ["pens", "glue", "tape"]).wordings[0])
-}
 
 // What the guide says in one row: whether a comma goes there, the example and the writer's record.
 fn guide_row(tab: BrowserTab, label: Str) -> List<Text> {
