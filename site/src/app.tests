@@ -180,6 +180,17 @@ test "a comma in the letter says why it's there, and a footnote gives the meanin
   expect tab.has_text(role(:dialog), "“Our coach” can be only one person")
 }
 
+test "the commas of the date line, the greeting and the closing say why they're there" {
+  (words, why) = each(
+    ("January 9", "A comma keeps the day and the year apart."),
+    ("Dear Families", "A friendly greeting ends with a comma."),
+    ("Warm regards", "A comma follows the closing of a letter."),
+  )
+  tab = open_at(packing())
+  tab.click("Comma after “{words}”")
+  expect tab.texts(role(:dialog)) == [why]
+}
+
 test "footnotes are numbered in order, whichever sentences have them" {
   tab = open_at(packing())
   var meanings = List<Text>()

@@ -7,6 +7,7 @@ import ../driver {
 }
 import ../grammar/kind { Kind }
 import ../grammar/phrase { clause }
+import ../grammar/role { Role }
 import ../grammar/sentence { Sentence }
 import ../phrasebook/patterns {
   however, in_year, list, named, on_weekday, thanks, two_actions, which, who,
@@ -30,6 +31,10 @@ fn which_detail() -> Sentence {
 fn name() -> Sentence {
   named(clause("our coach", "is here"), "Ana", readings).wordings[0]
 }
+
+fn interrupted() -> Sentence { however(clause("toys", "must stay at home")).wordings[1] }
+
+fn addressed() -> Sentence { thanks("parents", "for your help").wordings[0] }
 
 // Sets her this sentence next, with her notebook as it is, and checks it as `text` has it.
 fn answer(tab: BrowserTab, sentence: Sentence, text: Str) {
@@ -129,6 +134,14 @@ fn finish_round_well(tab: BrowserTab) {
   }
 }
 
+// The role of the commas that each pair of her round needs.
+fn commas_in_round(tab: BrowserTab) -> List<Role> {
+  (stored_desk(tab).round?.pairs else [])
+    .flat_map(twins => twins.top.sentence.decisions() + twins.bottom.sentence.decisions())
+    .map(decision => decision.role)
+    .filter(role => role.need(:serial_comma) == :required)
+}
+
 test "her pairs move on to the kind that still has a mark" {
   tab = open_afresh()
   leave_bare(tab, [who_detail(), who_detail(), name()])
@@ -153,21 +166,15 @@ test "slips at weekdays don't push out the year's last mark, which only a right 
   get_right(tab, [weekday(), weekday(), weekday()])
   expect_card(tab, "Your private rule", 1, ["The year in a full date: 1 mark"])
   try_three_pairs(tab, "Dates")
-  for twins in stored_desk(tab).round?.pairs else [] {
-    roles = (twins.top.sentence.decisions() + twins.bottom.sentence.decisions()).map(it => it.role)
-    expect roles.has(:year) and not roles.has(:weekday)
-  }
-
+  expect commas_in_round(tab) == [:year, :year, :year]
   get_right(tab, [year()])
   expect_card(tab, "A rule you’ve given up", 0, [])
 }
 
 test "a rule keeps a mark for each of four kinds of place, with its meter full" {
   tab = open_afresh()
-  interrupted = however(clause("toys", "stay home")).wordings[1]
-  addressed = thanks("parents", "for your help").wordings[0]
-  answer(tab, interrupted, "Toys, however stay home.")
-  answer(tab, addressed, "Thank you, parents for your help.")
+  answer(tab, interrupted(), "Toys, however must stay at home.")
+  answer(tab, addressed(), "Thank you, parents for your help.")
   answer(tab, name(), "Our coach, Ana is here.")
   answer(tab, year(), "Keep May 14, 2027 free.")
   interruption: List<Text> = ["An interruption: 1 mark (comes up only in letters)"]
@@ -179,26 +186,105 @@ test "a rule keeps a mark for each of four kinds of place, with its meter full" 
   expect_card(tab, "Your private rule", 3, interruption + others)
   expect tab.attribute(css(".meter"), "aria-label") == "Strength 3 of 3"
 
-  answer(tab, interrupted, "Toys, however stay home.")
+  answer(tab, interrupted(), "Toys, however must stay at home.")
   expect_card(tab, "Your private rule", 3, others + interruption)
   tab.reload()
   tab.click("My habits 1")
   expect_card(tab, "Your private rule", 3, others + interruption)
 
-  get_right(tab, [addressed, name(), year()])
+  get_right(tab, [addressed(), name(), year()])
   expect_card(tab, "Your private rule", 1, interruption)
-  get_right(tab, [interrupted])
+  get_right(tab, [interrupted()])
   expect_card(tab, "A rule you’ve given up", 0, [])
 }
 
 test "a kind that has no pairs is passed over, and the card says where to meet it" {
   tab = open_afresh()
   answer(tab, year(), "Keep May 14, 2027 free.")
-  interrupted = however(clause("toys", "stay home")).wordings[1]
-  for _ in 0..2 { answer(tab, interrupted, "Toys, however stay home.") }
+  for _ in 0..2 {
+    answer(tab, interrupted(), "Toys, however must stay at home.")
+  }
+
   try_three_pairs(tab, "Dates")
   finish_round_well(tab)
   expect_card(tab, "Your private rule", 2, ["An interruption: 2 marks (comes up only in letters)"])
+}
+
+test "a habit whose marks have no pairs offers its usual ones, which clear none of them" {
+  tab = open_afresh()
+  slip = "Toys, however must stay at home."
+  for _ in 0..2 { answer(tab, interrupted(), slip) }
+  expect tab.texts(css(".tally")) == ["It has led you astray twice."]
+  answer(tab, interrupted(), slip)
+  marks: List<Text> = ["An interruption: 3 marks (comes up only in letters)"]
+  expect_card(tab, "Your private rule", 3, marks)
+  try_three_pairs(tab, "“Which” and “that”")
+  finish_round_well(tab)
+  expect tab.texts(css("#task")) == ["You got 3 of 3 pairs right."]
+  expect_card(tab, "Your private rule", 3, marks)
+}
+
+test "with a mark at each of six kinds, her pairs are the usual ones and then the latest mark's" {
+  tab = open_afresh()
+  answer(tab, interrupted(), "Toys, however must stay at home.")
+  answer(tab, addressed(), "Thank you, parents for your help.")
+  answer(tab, name(), "Our coach, Ana is here.")
+  answer(tab, year(), "Keep May 14, 2027 free.")
+  answer(tab, who_detail(), "Our coach, who drives is here.")
+  answer(tab, which_detail(), "Our bus, which is red is here.")
+  kinds: List<Text> = [
+    "An interruption: 1 mark (comes up only in letters)",
+    "The person addressed: 1 mark (comes up only in letters)",
+    "An extra name: 1 mark",
+    "The year in a full date: 1 mark",
+    "An extra detail, with “who”: 1 mark",
+    "An extra detail, with “which”: 1 mark",
+  ]
+  expect_card(tab, "Your private rule", 3, kinds)
+  expect tab.attribute(css(".meter"), "aria-label") == "Strength 3 of 3"
+
+  try_three_pairs(tab, "“Which” and “that”")
+  finish_round_well(tab)
+  show_habits(tab)
+  expect_card(tab, "Your private rule", 3, kinds[..5])
+  try_three_pairs(tab, "Clauses with “who”")
+}
+
+test "a card's pairs keep to the years where she slipped, and three more have a weekday too" {
+  tab = open_afresh()
+  leave_bare(tab, [year(), year(), year()])
+  try_three_pairs(tab, "Dates")
+  expect commas_in_round(tab) == [:year, :year, :year]
+  finish_round_well(tab)
+  expect_card(tab, "A rule you’ve given up", 0, [])
+  tab.click("Three more")
+  expect tab.texts(css("#task")) == ["Dates · Pair 1 of 3"]
+  expect commas_in_round(tab).has(:year) and commas_in_round(tab).has(:weekday)
+}
+
+test "a card takes up her unfinished round of the same pairs, just as she left it" {
+  tab = open_afresh()
+  leave_bare(tab, [year(), year(), year()])
+  tab.click("Pairs")
+  tab.click("Dates")
+  answer_pair_well(tab)
+  move_on(tab)
+  tab.click(css("#top-1"))
+  half_done = tab.texts(css(".sentence"))
+  expect half_done.map(text => text.contains(",")) == [true, false]
+
+  show_habits(tab)
+  tab.click("Try three pairs")
+  expect tab.texts(css("#task")) == ["Dates · Pair 2 of 3"]
+  expect tab.texts(css(".sentence")) == half_done
+}
+
+test "a card quotes her latest three slips, though its last mark is of another kind" {
+  tab = open_afresh()
+  leave_bare(tab, [year(), weekday(), weekday(), weekday()])
+  get_right(tab, [weekday(), weekday()])
+  expect_card(tab, "Your private rule", 1, ["The year in a full date: 1 mark"])
+  expect tab.texts(css(".quoted")) == List<Text>.filled(3, "Come on Friday May 14.")
 }
 
 test "a save whose marks were only counted gives them the kinds of its latest slips" {

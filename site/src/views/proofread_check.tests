@@ -114,6 +114,21 @@ test "a missing pair is caught with both commas, and half a pair of her own give
   }
 }
 
+test "a pair that's only closed is missed, and taking that comma out is a slip of her own" {
+  set_time_limit(120s)
+  tab = open_draft(["Our nurse Mr. Osei, will be happy to answer any questions."])
+  expect tab.texts(css(".meaning span")) == ["The school has only one nurse."]
+  summary: Text = "You caught 0 of 1 error and added none."
+  if each(true, false) {
+    check(tab, summary, ["Missed: This pair is closed but not opened"])
+    expect marks(tab) == []
+  } else {
+    tap_after(tab, 0, "Osei")
+    check(tab, summary, ["Missed: This needs a pair of commas"])
+    expect marks(tab) == ["I never set off a detail or a name.", "An extra name: 1 mark"]
+  }
+}
+
 fn tutors() -> Line {
   who(clause("our tutors", "can help Maya catch up"), "stay after school", readings)
 }
