@@ -1,11 +1,10 @@
 import ../grammar/marking { Attempt }
 import ../grammar/phrase { Tag }
-import ../grammar/role { Need }
 import ../grammar/sentence { Sentence }
 import ../habits/habit { Habit }
 import ../samples { today }
 import ./teacher { kinds_needed }
-import ./writers { commas_by, commas_by_all, narrow_writers }
+import ./writers { commas_by, write_letter }
 
 fn current(desk: Desk) -> Attempt { desk.letter.current else panic("the letter is complete") }
 
@@ -59,87 +58,6 @@ test "a change of style restyles the letter, and leaves a right answer right" {
   expect desk.letter.score.right == desk.letter.score.total
 }
 
-fn write_letter(edit desk: Desk, seed: Int, commas: fn(Sentence) -> List<Gap>) {
-  while desk.letter.current is some(attempt) {
-    for gap in commas(copy attempt.sentence) { desk.toggle_in_letter(gap) }
-    desk.check_sentence()
-    desk.next_sentence()
-  }
-
-  desk.next_letter(Topic.all[(desk.letters_sent + 1) % 3], seed, today)
-}
-
-test "a writer's private rule is found within ten letters, and no rule that isn't hers" {
-  habit = Habit.all[each(0..Habit.all.size)]
-  style = each(ListStyle.serial_comma, ListStyle.no_serial_comma)
-  seed = each(100, 200, 300)
-  var desk = Desk(style, seed, today)
-  for letter in 1..=10 {
-    write_letter(edit desk, seed + letter, sentence => commas_by(habit, sentence, style))
-  }
-
-  // A rule about every "and" does clash with one of the list styles.
-  clashes =
-    (habit, style) is (:comma_before_and, :no_serial_comma) | (:no_comma_before_and, :serial_comma)
-  expected: List<Habit> = if clashes { [habit, :other_list_style] } else { [habit] }
-  expect desk.notebook.habits_that_are(:found) == expected
-  expect desk.notebook.habits_that_are(:suspected).is_empty()
-}
-
-fn expect_both_found(first: Habit, second: Habit, seed: Int) {
-  var desk = Desk(:serial_comma, seed, today)
-  for letter in 1..=10 {
-    while desk.letter.current is some(attempt) {
-      commas = commas_by_all([first, second], attempt.sentence, :serial_comma)
-      for gap in commas { desk.toggle_in_letter(gap) }
-      desk.check_sentence()
-      for trail in [desk.notebook.trail(first), desk.notebook.trail(second)] {
-        expect trail.slip_count == 0 or trail.standing() is :suspected | :found
-      }
-
-      desk.next_sentence()
-    }
-
-    desk.next_letter(Topic.all[letter % 3], seed + letter, today)
-  }
-
-  expect desk.notebook.habits_that_are(:found)
-    == Habit.all.filter(it => it == first or it == second)
-}
-
-test "two rules that meet at one kind of place are both found, and neither is ever cleared" {
-  set_time_limit(120s)
-  (first, second) =
-    each((Habit.nothing_set_off, Habit.unclosed_pair), (Habit.comma_for_breath, Habit.bare_opening))
-  expect_both_found(first, second, 100 * each(0..20))
-}
-
-test "a second rule is found in time, though chance would keep setting sentences for the first" {
-  expect_both_found(:comma_for_breath, :bare_opening, each(43_700, 102_500))
-}
-
-fn play_round(edit desk: Desk, contrast: Contrast, commas: fn(Sentence) -> List<Gap>) {
-  desk.start_round(contrast, 1, today)
-  while desk.round?.current() is some(twins) {
-    for place in Place.all {
-      for gap in commas(twins.at(place).sentence) { desk.toggle_in_pair(place, gap) }
-    }
-
-    desk.check_pair()
-    desk.next_pair()
-  }
-}
-
-test "every habit survives a round that follows it, and is broken by one that's right" {
-  habit = Habit.all[each(0..Habit.all.size)]
-  style = each(ListStyle.serial_comma, ListStyle.no_serial_comma)
-  var desk = Desk(style, 0, today)
-  play_round(edit desk, habit.contrast, sentence => commas_by(habit, sentence, style))
-  expect desk.notebook.trail(habit).standing() == :found
-  play_round(edit desk, habit.contrast, sentence => sentence.required_commas(style))
-  expect desk.notebook.trail(habit).standing() == :broken
-}
-
 test "an unfinished round is taken up again, unless another kind is asked for" {
   var desk = Desk(:serial_comma, 0, today)
   desk.start_round(:lists, 1, today)
@@ -149,21 +67,6 @@ test "an unfinished round is taken up again, unless another kind is asked for" {
   expect desk.round.map(round => (round.results, round.is_checked)) == ([false], false)
   desk.start_round(:names, 3, today)
   expect desk.round.map(round => (round.contrast, round.results.size)) == (Contrast.names, 0)
-}
-
-test "a writer who uses every optional comma, or none, is suspected of nothing" {
-  unwanted = each(Need.forbidden, Need.optional)
-  var desk = Desk(:serial_comma, 0, today)
-  for seed in 1..=12 {
-    write_letter(edit desk, seed, sentence => sentence.gaps().filter(gap => {
-      need = sentence.role_at(gap).need(:serial_comma)
-      need != :forbidden and need != unwanted
-    }))
-
-    expect desk.notebook.habits_that_are(:suspected).is_empty()
-  }
-
-  expect desk.notebook.habits_that_are(:clear) == Habit.all
 }
 
 test "a change of style forgets only how the writer ends her lists" {
@@ -181,40 +84,6 @@ test "a change of style forgets only how the writer ends her lists" {
   desk.forget_and_set_style(:serial_comma)
   expect desk.notebook.habits_that_are(:found) == [:comma_before_and]
   expect desk.notebook.score(:last_item).total == 0
-}
-
-test "a writer who always slips at one kind of place is found out, and is never told she's stopped" {
-  set_time_limit(300s)
-  writers = narrow_writers()
-  (writer, style) = (writers[each(0..writers.size)], ListStyle.all[each(0, 1)])
-  var desk = Desk(style, 0, today), letters_since_slip = 0
-  for letter in 1..=60 {
-    while desk.letter.current is some(attempt) {
-      for gap in writer.commas(attempt.sentence, style) { desk.toggle_in_letter(gap) }
-      desk.check_sentence()
-      expect desk.notebook.habits_that_are(:broken) == []
-      desk.next_sentence()
-    }
-
-    desk.next_letter(Topic.all[letter % 3], 100 * Int(style) + letter, today)
-
-    // A rare kind of place may be slow to come up, so the count begins at her first slip.
-    if desk.notebook.trail(writer.habit).slip_count > 0 { letters_since_slip += 1 }
-    if letters_since_slip == 15 { break }
-  }
-
-  expect desk.notebook.trail(writer.habit).standing() == :found
-  for contrast in Contrast.all {
-    play_round(edit desk, contrast, sentence => writer.commas(sentence, style))
-    expect desk.notebook.trail(writer.habit).standing() == :found
-  }
-
-  // Once she does stop, letters alone clear every mark.
-  for seed in 1..=15 {
-    write_letter(edit desk, seed, sentence => sentence.required_commas(style))
-  }
-
-  expect desk.notebook.trail(writer.habit).standing() == :broken
 }
 
 test "two hundred untouched drafts have from none to four errors, and leave no mark" {

@@ -3,8 +3,10 @@
 import ../grammar/role { ListStyle, Role }
 import ../grammar/sentence { Decision, Gap, Sentence }
 import ../habits/habit { Habit }
+import ../habits/notebook { Notebook }
 import ../phrasebook/topic { Topic }
 import ../samples { today }
+import ./desk { Desk }
 
 pub fn commas_by(habit: Habit, sentence: Sentence, style: ListStyle) -> List<Gap> {
   commas_by_all([habit], sentence, style)
@@ -79,3 +81,22 @@ pub fn narrow_writers() -> List<NarrowWriter> {
 
   writers
 }
+
+// Finishes the letter with these commas, and starts one on the next topic from `next_seed`.
+pub fn write_letter(
+  edit desk: Desk,
+  next_seed: Int,
+  commas: fn(Sentence) -> List<Gap>,
+  after_check: fn(Notebook) = expect_nothing,
+) {
+  while desk.letter.current is some(attempt) {
+    for gap in commas(copy attempt.sentence) { desk.toggle_in_letter(gap) }
+    desk.check_sentence()
+    after_check(desk.notebook)
+    desk.next_sentence()
+  }
+
+  desk.next_letter(Topic.all[(desk.letters_sent + 1) % 3], next_seed, today)
+}
+
+pub fn expect_nothing(_: Notebook) {}
