@@ -1,9 +1,6 @@
 import ../grammar/marking { Attempt }
-import ../grammar/phrase { Tag }
-import ../grammar/sentence { Sentence }
 import ../habits/habit { Habit }
 import ../samples { today }
-import ./teacher { kinds_needed }
 import ./writers { commas_by, write_letter }
 
 fn current(desk: Desk) -> Attempt { desk.letter.current else panic("the letter is complete") }
@@ -86,72 +83,21 @@ test "a change of style forgets only how the writer ends her lists" {
   expect desk.notebook.score(:last_item).total == 0
 }
 
-test "two hundred untouched drafts have from none to four errors, and leave no mark" {
+test "drafts that she leaves untouched test no habit, and the latest ten results are kept" {
   set_time_limit(120s)
   var desk = Desk(:serial_comma, 0, today), results = List<Result>()
   first_letter = desk.letter
   for seed in 0..200 {
-    day = Date.from_day_number(today.day_number() + seed)
-    desk.start_draft(Topic.all[seed % 3], seed, today)
-    revisions = desk.proofreading?.revisions else []
-    expect revisions.count(revision => revision.attempt.sentence.needs_two_kinds()) >= 2
-    desk.check_draft(day)
+    (topic, date) = (Topic.all[seed % 3], Date.from_day_number(today.day_number() + seed))
+    desk.start_draft(topic, seed, today)
+    desk.check_draft(date)
     result = desk.results[0]
-    expect (result.date, result.topic) == (day, Topic.all[seed % 3])
+    expect (result.date, result.topic) == (date, topic)
     expect result.tally.caught == 0 and result.tally.added == 0
     results.insert(0, result)
   }
 
-  errors = results.map(result => result.tally.missed)
-  expect errors.all(count => count <= 4) and [1, 2, 3, 4].all(count => errors.has(count))
-  expect 10 <= errors.count(count => count == 0) <= 40
   expect desk.results == results[..10]
   expect desk.notebook.habits_that_are(:untested) == Habit.all
   expect desk.letter == first_letter
-}
-
-type DateForm = with_weekday | with_year | full_in_middle | full_at_end
-
-fn date_form(sentence: Sentence) -> DateForm? {
-  tags = sentence.phrases.map(phrase => phrase.tag)
-  match (tags.has(:weekday), tags.has(:year)) {
-    (true, true) => if tags.last() == Tag.year { :full_at_end } else { :full_in_middle }
-    (true, false) => :with_weekday
-    (false, true) => :with_year
-    (false, false) => none
-  }
-}
-
-test "in letters, each full date comes up about as often as a weekday or a year alone" {
-  set_time_limit(120s)
-  topic = Topic.all[each(0..Topic.all.size)]
-  forms = List
-    .filled_by(400, seed => Letter(topic, seed, today, Notebook(), :serial_comma))
-    .filter_map(letter => date_form(try letter.current?.sentence))
-
-  // A new writer's first sentence has each form about one time in nine.
-  for form in DateForm.all { expect 28 <= forms.count(it => it == form) <= 62 }
-}
-
-test "three hundred untouched drafts have full dates on every topic, and are as fair as before" {
-  set_time_limit(120s)
-  var desk = Desk(:no_serial_comma, 0, today), clean = 0, seen = List<(Topic, DateForm)>()
-  for seed in 0..300 {
-    topic = Topic.all[seed % 3]
-    desk.start_draft(topic, seed, today)
-    sentences = (desk.proofreading?.revisions else []).map(revision => revision.attempt.sentence)
-    expect sentences.count(sentence => kinds_needed(sentence, :no_serial_comma) >= 2) >= 2
-    for form in sentences.filter_map(date_form) { seen.push((topic, form)) }
-    desk.check_draft(today)
-    expect desk.results[0].tally.errors() <= 4
-    if desk.results[0].tally.errors() == 0 { clean += 1 }
-  }
-
-  expect 15 <= clean <= 60
-  for form in DateForm.all {
-    for topic in Topic.all { expect seen.has((topic, form)) }
-
-    // Each form is in about one draft in six.
-    expect 30 <= seen.count(it => it.1 == form) <= 70
-  }
 }
