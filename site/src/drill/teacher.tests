@@ -1,5 +1,4 @@
 import ../grammar/marking { Ruling }
-import ../grammar/role
 import ../phrasebook/topic { Topic }
 import ../samples { today }
 import ./writers { NarrowWriter, commas_by, narrow_writers, spot_of }

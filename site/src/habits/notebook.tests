@@ -78,14 +78,6 @@ test "the notebook counts slips and scores, and quotes only the latest three" {
   expect notebook.score(:joined_clauses) == Score { right: 0, total: 1 }
 }
 
-test "a fourth slip pushes out the oldest" {
-  var notebook = notebook_after("sss")
-  line = two_actions(clause("we", "sing"), clause("we", "dance"))
-  notebook.record(written_as(line.wordings[1], "We sing, and dance."), :serial_comma)
-  expect notebook.trail(:comma_before_and).latest_slips.last().map(slip => slip.attempt.text())
-    == "We sing, and dance."
-}
-
 test "the slips that are quoted are the last three, in order" {
   var notebook = Notebook()
   for subject in ["I", "You", "We", "They"] {

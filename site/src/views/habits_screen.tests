@@ -3,8 +3,8 @@ import ../driver {
   answer_pair_well, current_pair, move_on, open_afresh, open_at, write, write_until_found,
 }
 import ../grammar/phrase { clause, phrase }
-import ../phrasebook/patterns { list, two_actions, who }
-import ../samples { readings }
+import ../phrasebook/patterns { list, on_weekday, two_actions, who }
+import ../samples { day, readings }
 
 with test_tabs
 
@@ -113,7 +113,10 @@ test "a right answer moves a rule from untested to clear" {
 }
 
 test "a finished letter mentions what was noticed" {
-  tab = open_afresh()
+  // Left bare, this slips into two rules, and no later sentence that she leaves bare can clear
+  // them.
+  line = on_weekday(clause("", "come on"), day).after_clause("if", clause("you", "can"))
+  tab = open_at(line.wordings[0])
   for _ in 0..6 {
     tab.click("Check")
     move_on(tab)
