@@ -134,7 +134,7 @@ pub fn answer_pair_well(tab: BrowserTab) {
 // its words have two readings, this is the one that needs commas.
 pub fn from_phrasebook(text: Str) -> Attempt {
   for seed in 0..100 {
-    points = Topic.all.flat_map(topic => topic.draft(seed, today).sentences_to_proofread())
+    points = Topic.all.flat_map(topic => topic.plan(seed, today).sentences_to_proofread())
     for sentence in points.flat_map(point => point) {
       if sentence.written_with([]) == text.replace(",", "") { return written_as(sentence, text) }
     }

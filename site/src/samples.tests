@@ -29,6 +29,6 @@ pub fn written_as(sentence: Sentence, text: Str) -> Attempt {
 }
 
 // The sentence as a draft had it, and as the proofreader left it.
-pub fn revised(sentence: Sentence, draft: Str, text: Str) -> Revision {
-  Revision { drafted: written_as(sentence, draft).commas, attempt: written_as(sentence, text) }
+pub fn revised(sentence: Sentence, drafted: Str, text: Str) -> Revision {
+  Revision { drafted: written_as(sentence, drafted).commas, attempt: written_as(sentence, text) }
 }

@@ -40,7 +40,7 @@ fn times_preferred(sentence: Sentence, rival: Line, notebook: Notebook) -> Int {
 test "a habit comes before a new rule at first, but doesn't keep any rule from being tried" {
   habit = Habit.all[each(0..Habit.all.size)]
   if habit == :no_comma_before_and { return }
-  sentence = Topic.trip.draft(0, today).points
+  sentence = Topic.trip.plan(0, today).points
       .flat_map(point => point)
       .flat_map(line => line.wordings)
       .first_where(it => habit.has_trap_in(it, :serial_comma))

@@ -6,7 +6,7 @@ import ../grammar/marking { Attempt, Score }
 import ../grammar/role { ListStyle }
 import ../grammar/sentence { Gap }
 import ../habits/notebook { Notebook }
-import ../phrasebook/draft { Draft }
+import ../phrasebook/plan { Plan }
 import ../phrasebook/topic { Topic }
 import ./chooser { choose_sentence }
 
@@ -38,7 +38,7 @@ pub fn Letter.new(
   letter
 }
 
-pub fn Letter.draft(self) -> Draft { @topic.draft(@seed, @date) }
+pub fn Letter.plan(self) -> Plan { @topic.plan(@seed, @date) }
 
 pub fn Letter.finished_count(self) -> Int { @finished.size }
 
@@ -48,8 +48,8 @@ pub spec fn Letter.handed_in(self) -> [Attempt] {
 }
 
 fn Letter.next_attempt(self, notebook: Notebook, style: ListStyle) -> Attempt? {
-  draft = @draft()
-  lines = try draft.points.get(@finished.size)
+  plan = @plan()
+  lines = try plan.points.get(@finished.size)
   var rng = random.stream(@seed, @finished.size + 1)
   Attempt { sentence: choose_sentence(lines, @finished, notebook, style, edit rng) }
 }

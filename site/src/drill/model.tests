@@ -71,11 +71,11 @@ fn points(attempt: Attempt, style: ListStyle) -> List<Point> {
 }
 
 // A sentence of a draft, and the gaps where she has changed it.
-data Edited { draft: Attempt, changes: List<Gap> = [] }
+data Edited { drafted: Attempt, changes: List<Gap> = [] }
 
 fn Edited.now(self) -> Attempt {
-  commas = @draft.sentence.gaps().filter(gap => @draft.commas.has(gap) != @changes.has(gap))
-  Attempt { sentence: @draft.sentence, commas }
+  commas = @drafted.sentence.gaps().filter(gap => @drafted.commas.has(gap) != @changes.has(gap))
+  Attempt { sentence: @drafted.sentence, commas }
 }
 
 // Each gap is a place, except that the two round an inset are one.
@@ -125,15 +125,15 @@ fn Model.check_draft(edit self) {
   if @is_draft_checked { return }
   var total = Tally { caught: 0, missed: 0, added: 0 }
   for edited in @draft {
-    for place in places(edited.draft.sentence) {
-      was_right = is_right_at(edited.draft, place, @style)
+    for place in places(edited.drafted.sentence) {
+      was_right = is_right_at(edited.drafted, place, @style)
       is_right = is_right_at(edited.now(), place, @style)
       if is_right and not was_right { total.caught += 1 }
       if not is_right and not was_right { total.missed += 1 }
       if not is_right and was_right { total.added += 1 }
       is_hers = place.any(gap => edited.changes.has(gap))
       if is_hers or not is_right {
-        @record.push(Point { role: edited.draft.sentence.role_at(place[0]), is_right, is_hers })
+        @record.push(Point { role: edited.drafted.sentence.role_at(place[0]), is_right, is_hers })
       }
     }
   }
@@ -150,11 +150,11 @@ fn Model.restyle_draft(edit self, style: ListStyle) {
   }
 
   for edit edited in @draft {
-    sentence = copy edited.draft.sentence
+    sentence = copy edited.drafted.sentence
     for gap in sentence.gaps().filter(gap => sentence.role_at(gap) == :last_item) {
-      was_right = is_right_at(edited.draft, [gap], @style)
-      edited.draft.commas.retain(other => other != gap)
-      if was_right == (style == :serial_comma) { edited.draft.commas.push(gap) }
+      was_right = is_right_at(edited.drafted, [gap], @style)
+      edited.drafted.commas.retain(other => other != gap)
+      if was_right == (style == :serial_comma) { edited.drafted.commas.push(gap) }
       edited.changes.retain(other => other != gap)
     }
   }
@@ -245,13 +245,14 @@ fn take_step(edit desk: Desk, edit model: Model, step: Step, seed: Int) {
       desk.start_draft(topic, seed, today)
       if model.draft_topic is none or model.is_draft_checked {
         model.draft_topic = topic
-        model.draft = (desk.proofreading?.revisions else []).map(it => Edited { draft: it.attempt })
+        model.draft =
+          (desk.proofreading?.revisions else []).map(it => Edited { drafted: it.attempt })
         model.is_draft_checked = false
       }
     }
     :tap_draft(hand) => for at, edited in copy model.draft {
-      for gap in edited.draft.sentence.gaps() {
-        if taps(hand, edited.draft.sentence).has(gap) == edited.now().commas.has(gap) { continue }
+      for gap in edited.drafted.sentence.gaps() {
+        if taps(hand, edited.drafted.sentence).has(gap) == edited.now().commas.has(gap) { continue }
         desk.toggle_in_draft(at, gap)
         if model.is_draft_checked { continue }
         edit changes = model.draft[at].changes
@@ -302,8 +303,8 @@ fn expect_agreement(desk: Desk, model: Model) {
   revisions = desk.proofreading?.revisions else []
   expect desk.proofreading?.topic == model.draft_topic
   expect (desk.proofreading?.is_checked else false) == model.is_draft_checked
-  expect revisions.map(it => (it.draft().text(), it.attempt.text()))
-    == model.draft.map(edited => (edited.draft.text(), edited.now().text()))
+  expect revisions.map(it => (it.as_drafted().text(), it.attempt.text()))
+    == model.draft.map(edited => (edited.drafted.text(), edited.now().text()))
   expect desk.results == model.draft_results.reversed()[..min(model.draft_results.size, 10)]
 }
 

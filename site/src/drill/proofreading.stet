@@ -8,7 +8,7 @@ import ../grammar/role { ListStyle }
 import ../grammar/sentence { Gap }
 import ../habits/habit { Habit }
 import ../habits/notebook { Notebook }
-import ../phrasebook/draft { Draft }
+import ../phrasebook/plan { Plan }
 import ../phrasebook/topic { Topic }
 import ./teacher { write_draft }
 
@@ -30,14 +30,14 @@ pub fn Proofreading.new(
   style: ListStyle,
 ) -> Proofreading {
   claim not result.is_checked and result.topic == topic
-  claim every revision in result.revisions { revision.attempt == revision.draft() }
+  claim every revision in result.revisions { revision.attempt == revision.as_drafted() }
 
   var rng = random.stream(seed, 1)
-  attempts = write_draft(topic.draft(seed, date), notebook, style, edit rng)
+  attempts = write_draft(topic.plan(seed, date), notebook, style, edit rng)
   Proofreading { topic, seed, date, revisions: attempts.map(attempt => Revision(attempt)) }
 }
 
-pub fn Proofreading.plan(self) -> Draft { @topic.draft(@seed, @date) }
+pub fn Proofreading.plan(self) -> Plan { @topic.plan(@seed, @date) }
 
 pub fn Proofreading.toggle(edit self, sentence: Int, gap: Gap) {
   claim if old @is_checked { identical(self, old self) }
@@ -46,7 +46,8 @@ pub fn Proofreading.toggle(edit self, sentence: Int, gap: Gap) {
   // Her taps never change what the draft had, or any other sentence.
   claim @revisions.size == old @revisions.size
   claim every at, before in old @revisions {
-    @revisions[at].draft() == before.draft() and (at == sentence or @revisions[at] == before)
+    @revisions[at].as_drafted() == before.as_drafted()
+      and (at == sentence or @revisions[at] == before)
   }
 
   if not @is_checked and edit @revisions.get(sentence) is some(revision) {
@@ -92,7 +93,7 @@ pub fn Proofreading.tally(self, style: ListStyle) -> Tally {
 
   // She's told that the draft had no errors just when that's so.
   claim (result.caught + result.missed == 0)
-    == every revision in @revisions { revision.draft().is_punctuated_well(style) }
+    == every revision in @revisions { revision.as_drafted().is_punctuated_well(style) }
 
   var total = Tally {}
   for at, revision in @revisions {
@@ -105,7 +106,7 @@ pub fn Proofreading.tally(self, style: ListStyle) -> Tally {
     invariant (total.missed + total.added == 0)
       == every done in @revisions[..at] { done.attempt.is_punctuated_well(style) }
     invariant (total.caught + total.missed == 0)
-      == every done in @revisions[..at] { done.draft().is_punctuated_well(style) }
+      == every done in @revisions[..at] { done.as_drafted().is_punctuated_well(style) }
 
     tally = revision.tally(style)
     total.caught += tally.caught
@@ -128,7 +129,7 @@ pub fn Proofreading.fair_copy(self, style: ListStyle) -> List<Attempt> {
 // The known habits that her changes are more examples of, each once.
 pub fn Proofreading.habits_shown(self, notebook: Notebook, style: ListStyle) -> List<Habit> {
   shown = @revisions.flat_map(
-    revision => notebook.habits_shown_by(revision.attempt, style, draft: revision.draft())
+    revision => notebook.habits_shown_by(revision.attempt, style, draft: revision.as_drafted())
   )
   Habit.all.filter(habit => shown.has(habit))
 }

@@ -8,7 +8,7 @@ import ../grammar/pair { Contrast, Pair }
 import ../grammar/role { ListStyle }
 import ../grammar/sentence { Gap }
 import ../habits/habit { Habit }
-import ../phrasebook/draft { pick }
+import ../phrasebook/plan { pick }
 import ../phrasebook/topic { Topic }
 
 pub type Place = top | bottom
@@ -65,7 +65,7 @@ pub Round is Json
 pub fn Round.new(contrast: Contrast, seed: Int, today: Date, marks: [Kind] = []) -> Round {
   var rng = random.new(seed), pairs = List<Twins>()
   for topic in rng.sample(Topic.all, Topic.all.size) {
-    var choices = topic.draft(seed, today).pairs().filter(pair => pair.contrast == contrast)
+    var choices = topic.plan(seed, today).pairs().filter(pair => pair.contrast == contrast)
     if choices.any(pair => pair.has_any_of(marks)) {
       choices.retain(pair => pair.has_any_of(marks))
     }

@@ -6,7 +6,7 @@ import ../grammar/role { ListStyle }
 import ../grammar/sentence { Decision, Sentence }
 import ../habits/habit { Habit }
 import ../habits/notebook { Notebook }
-import ../phrasebook/draft { Draft }
+import ../phrasebook/plan as draft { Plan }
 import ./chooser { freshness }
 
 const most_errors = 4
@@ -20,7 +20,7 @@ data Error { point: Int, decision: Decision, answer: Answer }
 data Bait { sentence: Sentence, error: Error }
 
 pub fn write_draft(
-  plan: Draft,
+  plan: Plan,
   notebook: Notebook,
   style: ListStyle,
   edit rng: Rng,

@@ -3,7 +3,7 @@ import ../phrasebook/topic { Topic }
 import ../samples { today }
 import ./writers { NarrowWriter, commas_by, narrow_writers, spot_of }
 
-fn plan_for(topic: Topic, seed: Int) -> Draft { topic.draft(seed, today) }
+fn plan_for(topic: Topic, seed: Int) -> Plan { topic.plan(seed, today) }
 
 fn draft_for(topic: Topic, seed: Int, notebook: Notebook, style: ListStyle) -> List<Attempt> {
   var rng = random.stream(seed, 1)
@@ -27,7 +27,7 @@ pub fn kinds_needed(sentence: Sentence, style: ListStyle) -> Int {
   })).size
 }
 
-fn expect_fair(draft: [Attempt], plan: Draft, style: ListStyle) {
+fn expect_fair(draft: [Attempt], plan: Plan, style: ListStyle) {
   expect draft.size == 6 and count_errors(draft, style) <= 4
   expect draft.count(attempt => kinds_needed(attempt.sentence, style) >= 2) >= 2
   points = plan.sentences_to_proofread()

@@ -108,8 +108,8 @@ test "a full date has a note for its weekday and one for its year, which a perio
 }
 
 test "every gap in the phrasebook has a reason, with no blank left in it" {
-  draft = Topic.all[each(0..Topic.all.size)].draft(0, today)
-  for sentence in draft.sentences_to_proofread().flat_map(point => point) {
+  plan = Topic.all[each(0..Topic.all.size)].plan(0, today)
+  for sentence in plan.sentences_to_proofread().flat_map(point => point) {
     for decision in sentence.decisions() {
       text = reason(sentence, decision, :serial_comma)
       expect not text.contains("“”") and not text.contains("“.”")

@@ -8,13 +8,15 @@ import ./sentence { Decision, Gap }
 pub data Revision { drafted: List<Gap>, attempt: Attempt }
 pub Revision is Json
 
-pub fn Revision.new(take draft: Attempt) -> Revision {
-  claim result.draft() == draft and result.attempt == draft
+pub fn Revision.new(take original: Attempt) -> Revision {
+  claim result.as_drafted() == original and result.attempt == original
 
-  Revision { drafted: draft.commas, attempt: draft }
+  Revision { drafted: original.commas, attempt: original }
 }
 
-pub fn Revision.draft(self) -> Attempt { Attempt { sentence: @attempt.sentence, commas: @drafted } }
+pub fn Revision.as_drafted(self) -> Attempt {
+  Attempt { sentence: @attempt.sentence, commas: @drafted }
+}
 
 // Whether she has left this place as the draft had it. A pair is changed if either gap is. If there
 // was no draft, every place is hers.
@@ -52,10 +54,10 @@ pub spec fn Revision.is_restyled_from(self, before: Revision) -> Bool {
   spec sentence = before.attempt.sentence
   @attempt.sentence == sentence and every gap in sentence.gaps() {
     // The draft has the same errors, whichever way the style changes.
-    spec keeps_errors = @draft().is_acceptable_at(gap, :serial_comma)
-        == before.draft().is_acceptable_at(gap, :no_serial_comma)
-      and @draft().is_acceptable_at(gap, :no_serial_comma)
-        == before.draft().is_acceptable_at(gap, :serial_comma)
+    spec keeps_errors = @as_drafted().is_acceptable_at(gap, :serial_comma)
+        == before.as_drafted().is_acceptable_at(gap, :no_serial_comma)
+      and @as_drafted().is_acceptable_at(gap, :no_serial_comma)
+        == before.as_drafted().is_acceptable_at(gap, :serial_comma)
 
     // Her change at the end of a list is undone, and no other gap is touched.
     keeps_errors
@@ -103,9 +105,10 @@ pub fn Revision.findings(self, style: ListStyle) -> List<Finding> {
         == decisions[..at].count(earlier => @deserves(earlier, outcome, style))
     }
 
-    proof ruling_agrees_with_gaps(@draft(), decision, style)
+    proof ruling_agrees_with_gaps(@as_drafted(), decision, style)
     proof ruling_agrees_with_gaps(@attempt, decision, style)
-    (in_draft, ruling) = (@draft().ruling_on(decision, style), @attempt.ruling_on(decision, style))
+    (in_draft, ruling) =
+      (@as_drafted().ruling_on(decision, style), @attempt.ruling_on(decision, style))
     outcome = outcome_of(in_draft.verdict.is_mistake, ruling.verdict.is_mistake) else continue
     findings.push(Finding { outcome, in_draft, ruling })
   }
@@ -124,16 +127,16 @@ pub fn Revision.tally(self, style: ListStyle) -> Tally {
   claim result.added == @places_that_are(:added, style)
   claim result.caught + result.missed == @errors_in_draft(style)
   claim (result.missed + result.added == 0) == @attempt.is_punctuated_well(style)
-  claim (result.caught + result.missed == 0) == @draft().is_punctuated_well(style)
+  claim (result.caught + result.missed == 0) == @as_drafted().is_punctuated_well(style)
 
   findings = @findings(style)
   spec decisions = @attempt.sentence.decisions()
   proof punctuated_well_at_each_decision(@attempt, decisions, style)
-  proof punctuated_well_at_each_decision(@draft(), decisions, style)
+  proof punctuated_well_at_each_decision(@as_drafted(), decisions, style)
   prove @places_that_are(:missed, style) + @places_that_are(:added, style)
     == decisions.count(decision => not @attempt.is_acceptable_for(decision, style))
   prove @places_that_are(:caught, style) + @places_that_are(:missed, style)
-    == decisions.count(decision => not @draft().is_acceptable_for(decision, style))
+    == decisions.count(decision => not @as_drafted().is_acceptable_for(decision, style))
   Tally {
     caught: findings.count(finding => finding.outcome == :caught),
     missed: findings.count(finding => finding.outcome == :missed),
@@ -146,12 +149,13 @@ pub spec fn Revision.places_that_are(self, outcome: Outcome, style: ListStyle) -
 }
 
 pub spec fn Revision.errors_in_draft(self, style: ListStyle) -> Int {
-  @attempt.sentence.decisions().count(decision => not @draft().is_acceptable_for(decision, style))
+  @attempt.sentence.decisions()
+    .count(decision => not @as_drafted().is_acceptable_for(decision, style))
 }
 
 // Goes by the commas in the gaps and knows nothing of verdicts, so that findings can be held to it.
 spec fn Revision.deserves(self, decision: Decision, outcome: Outcome, style: ListStyle) -> Bool {
-  spec was_right = @draft().is_acceptable_for(decision, style)
+  spec was_right = @as_drafted().is_acceptable_for(decision, style)
   spec is_right = @attempt.is_acceptable_for(decision, style)
   match outcome {
     :caught => not was_right and is_right

@@ -8,8 +8,8 @@ fn nurse(wording: Int) -> Sentence {
   named(clause("our nurse", "is in"), "Ana", readings).wordings[wording]
 }
 
-fn outcomes(sentence: Sentence, draft: Str, text: Str) -> List<Outcome> {
-  revised(sentence, draft, text).findings(:serial_comma).map(finding => finding.outcome)
+fn outcomes(sentence: Sentence, drafted: Str, text: Str) -> List<Outcome> {
+  revised(sentence, drafted, text).findings(:serial_comma).map(finding => finding.outcome)
 }
 
 // The first is right for an extra name, and the last for one that says which.
@@ -46,7 +46,7 @@ test "an optional comma is no error, in the draft or after it" {
 
 fn untouched(revision: Revision) -> List<Decision> {
   revision.attempt.sentence.decisions()
-    .filter(decision => is_untouched(decision, revision.attempt, revision.draft()))
+    .filter(decision => is_untouched(decision, revision.attempt, revision.as_drafted()))
 }
 
 test "a pair is changed if either gap is, and a gap that's changed back isn't" {
@@ -66,6 +66,6 @@ test "the other style turns the draft's list ending round, and undoes just her c
     "Pack, hats, coats{ending} boots.",
     "Pack hats, coats{each(ending, turned)} boots.",
   ).in_other_style()
-  expect revision.draft().text() == "Pack, hats, coats{turned} boots."
+  expect revision.as_drafted().text() == "Pack, hats, coats{turned} boots."
   expect revision.attempt.text() == "Pack hats, coats{turned} boots."
 }

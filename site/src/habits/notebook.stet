@@ -190,7 +190,7 @@ pub fn Notebook.record_revisions(edit self, revisions: [Revision], style: ListSt
       }
     }
 
-    draft = revision.draft()
+    draft = revision.as_drafted()
     prove every habit: Habit {
       is_changed_for(habit, revision, style)
         or habit.signs_in(revision.attempt, style, draft: draft).is_empty()
@@ -216,7 +216,7 @@ pub spec fn Notebook.follows_all(
   last = revisions.last() else return identical(self, before)
   any halfway: Notebook {
     halfway.follows_all(before, revisions[..revisions.size - 1], style)
-      and @follows(halfway, last.attempt, style, last.draft())
+      and @follows(halfway, last.attempt, style, last.as_drafted())
   }
 }
 
@@ -233,7 +233,7 @@ pub spec fn is_changed_for(habit: Habit, revision: Revision, style: ListStyle) -
 pub spec fn has_new_mistake(habit: Habit, revision: Revision, style: ListStyle) -> Bool {
   any decision in revision.attempt.sentence.decisions() {
     habit.has_mistake_at(decision, revision.attempt, style)
-      and not habit.has_mistake_at(decision, revision.draft(), style)
+      and not habit.has_mistake_at(decision, revision.as_drafted(), style)
   }
 }
 

@@ -252,10 +252,10 @@ test "a draft's commas give no mark and take none, and only its errors are score
   before = notebook_after(each("", "s", "sss"))
   revision = revised(line.wordings[wording], text, text)
   var after = copy before
-  after.record(revision.attempt, :serial_comma, draft: revision.draft())
+  after.record(revision.attempt, :serial_comma, draft: revision.as_drafted())
   for habit in Habit.all { expect after.trail(habit) == before.trail(habit) }
   expect after.score(role) == before.score(role).plus(Score { right: 0, total: wrong })
-  expect after.habits_shown_by(revision.attempt, :serial_comma, draft: revision.draft()) == []
+  expect after.habits_shown_by(revision.attempt, :serial_comma, draft: revision.as_drafted()) == []
 }
 
 test "a place that she changed counts as in a letter of her own, but for the draft's own mistake" {
@@ -270,13 +270,13 @@ test "a place that she changed counts as in a letter of her own, but for the dra
   ]
   var before = Notebook()
   before.record(attempt_at(:bare(:person)), :serial_comma)
-  for draft in ways {
-    for text in ways.filter(way => way != draft) {
-      revision = revised(sentence, draft, text)
+  for drafted in ways {
+    for text in ways.filter(way => way != drafted) {
+      revision = revised(sentence, drafted, text)
       var proofread = copy before, written = copy before
-      proofread.record(revision.attempt, :serial_comma, draft: revision.draft())
+      proofread.record(revision.attempt, :serial_comma, draft: revision.as_drafted())
       written.record(written_as(sentence, text), :serial_comma)
-      if says_which and draft.contains(", Ana") and text.contains(", Ana") {
+      if says_which and drafted.contains(", Ana") and text.contains(", Ana") {
         expect proofread.scores == written.scores and proofread.trails == before.trails
       } else {
         expect proofread == written

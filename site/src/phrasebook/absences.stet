@@ -2,7 +2,7 @@
 import random { Rng }
 import time { Date }
 import ../grammar/phrase { clause }
-import ./draft { Draft, Person, one_or_several, pick, school_day, shuffled_staff }
+import ./plan { Plan, Person, one_or_several, pick, school_day, shuffled_staff }
 import ./patterns {
   Day, Line, Readings, around_full_date, because, briefly, condition, favor, however, in_year,
   joined, list, named, on_full_date, on_weekday, report, scene, thanks, too, two_actions, which,
@@ -19,11 +19,11 @@ const families: List<Family> = [
   Family { parent: "Mr. Kowalski", child: "Nina", relation: "daughter", pronoun: "she" },
 ]
 
-pub fn absence_letter(edit rng: Rng, today: Date) -> Draft {
+pub fn absence_plan(edit rng: Rng, today: Date) -> Plan {
   family = pick(edit rng, families)
   staff = shuffled_staff(edit rng)
   day = school_day(edit rng, today, -1)
-  Draft {
+  Plan {
     heading: "A recent absence",
     greeting: "Dear {family.parent}",
     points: [

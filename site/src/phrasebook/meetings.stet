@@ -2,7 +2,7 @@
 import random { Rng }
 import time { Date }
 import ../grammar/phrase { clause, phrase }
-import ./draft { Draft, Person, one_or_several, pick, school_day, shuffled_staff }
+import ./plan { Plan, Person, one_or_several, pick, school_day, shuffled_staff }
 import ./patterns {
   Day, Line, Readings, around_full_date, because, briefly, condition, favor, however, in_year,
   joined, list, named, on_full_date, on_weekday, report, scene, thanks, too, two_actions, which,
@@ -18,12 +18,12 @@ const meetings: List<Meeting> = [
   Meeting { name: "Family Math Night", agenda: ["fractions", "times tables", "number games"] },
 ]
 
-pub fn meeting_letter(edit rng: Rng, today: Date) -> Draft {
+pub fn meeting_plan(edit rng: Rng, today: Date) -> Plan {
   meeting = pick(edit rng, meetings)
   staff = shuffled_staff(edit rng)
   day = school_day(edit rng, today, 3)
   room = pick(edit rng, ["the library", "the cafeteria", "the main hall"])
-  Draft {
+  Plan {
     heading: "An invitation to {meeting.name}",
     greeting: "Dear Families",
     points: [

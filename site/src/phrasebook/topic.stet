@@ -1,10 +1,10 @@
 import json { Json }
 import random
 import time { Date }
-import ./absences { absence_letter }
-import ./draft { Draft }
-import ./meetings { meeting_letter }
-import ./trips { trip_letter }
+import ./absences { absence_plan }
+import ./plan { Plan }
+import ./meetings { meeting_plan }
+import ./trips { trip_plan }
 
 pub table Topic | label: Str {
   trip          | "A trip"
@@ -15,11 +15,11 @@ pub table Topic | label: Str {
 pub Topic is Json
 
 // The same seed always gives the same people, places and dates.
-pub fn Topic.draft(self, seed: Int, today: Date) -> Draft {
+pub fn Topic.plan(self, seed: Int, today: Date) -> Plan {
   var rng = random.new(seed)
   match self {
-    :trip => trip_letter(edit rng, today)
-    :absence => absence_letter(edit rng, today)
-    :meeting => meeting_letter(edit rng, today)
+    :trip => trip_plan(edit rng, today)
+    :absence => absence_plan(edit rng, today)
+    :meeting => meeting_plan(edit rng, today)
   }
 }

@@ -2,7 +2,7 @@
 import ../grammar/pair { Contrast }
 import ../grammar/sentence { Sentence }
 import ../habits/habit { Habit }
-import ./draft { school_day, spelled_out }
+import ./plan { school_day, spelled_out }
 import ./patterns { Day, Line }
 
 fn date(year: Int, month: Int, day: Int) -> Date {
@@ -12,15 +12,15 @@ fn date(year: Int, month: Int, day: Int) -> Date {
 fn friday() -> Date { date(2027, 1, 8) }
 
 fn lines(topic: Topic, seed: Int) -> List<Line> {
-  topic.draft(seed, friday()).points.flat_map(point => point)
+  topic.plan(seed, friday()).points.flat_map(point => point)
 }
 
 fn sentences(topic: Topic, seed: Int) -> List<Sentence> {
-  topic.draft(seed, friday()).sentences_to_proofread().flat_map(point => point)
+  topic.plan(seed, friday()).sentences_to_proofread().flat_map(point => point)
 }
 
 test "each topic has eight sentences or more that need two kinds of comma, and some for each point" {
-  points = Topic.all[each(0..Topic.all.size)].draft(0, friday()).sentences_to_proofread()
+  points = Topic.all[each(0..Topic.all.size)].plan(0, friday()).sentences_to_proofread()
   counts = points.map(point => point.count(sentence => sentence.needs_two_kinds()))
   expect counts.sum() >= 8 and counts.all(count => count >= 1)
 }
@@ -178,7 +178,7 @@ test "an absence was in the last two weeks, and an event is two to four weeks aw
     }
   }
 
-  dated = topic.draft(seed, today).pairs().filter(pair => pair.contrast == :dates)
+  dated = topic.plan(seed, today).pairs().filter(pair => pair.contrast == :dates)
   expect dated.size == 2
   for pair in dated {
     expect school_days.any(day => pair.with_comma.text(:serial_comma).contains(day))
@@ -205,7 +205,7 @@ fn weekday_of(when: Date) -> Text {
 // Reads each full date back from its words.
 fn expect_real_dates(topic: Topic, seed: Int, today: Date) {
   var count = 0
-  for sentence in topic.draft(seed, today).sentences_to_proofread().flat_map(point => point) {
+  for sentence in topic.plan(seed, today).sentences_to_proofread().flat_map(point => point) {
     at = sentence.phrases.find_where(phrase => phrase.tag == :weekday) else continue
     words = sentence.phrases[at..].flat_map(phrase => phrase.words)
     [weekday, month, day, year, ..] = words else continue

@@ -2,7 +2,7 @@
 import random { Rng }
 import time { Date }
 import ../grammar/phrase { clause, phrase }
-import ./draft { Draft, Person, one_or_several, pick, school_day, shuffled_staff }
+import ./plan { Plan, Person, one_or_several, pick, school_day, shuffled_staff }
 import ./patterns {
   Day, Line, Readings, around_full_date, because, briefly, condition, favor, however, in_year,
   joined, list, named, on_full_date, on_weekday, report, scene, thanks, too, two_actions, which,
@@ -42,14 +42,14 @@ const outings: List<Outing> = [
   },
 ]
 
-pub fn trip_letter(edit rng: Rng, today: Date) -> Draft {
+pub fn trip_plan(edit rng: Rng, today: Date) -> Plan {
   outing = pick(edit rng, outings)
   pupils = "our {pick(edit rng, ["second", "third", "fourth", "fifth"])} graders"
   staff = shuffled_staff(edit rng)
   day = school_day(edit rng, today, 3)
   time = pick(edit rng, ["8:30", "8:45", "9:15"])
   clothing = pick(edit rng, ["a raincoat", "a sweater", "a hat"])
-  Draft {
+  Plan {
     heading: "Field trip to {outing.place}",
     greeting: "Dear Families",
     points: [

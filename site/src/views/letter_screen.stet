@@ -18,7 +18,7 @@ pub view LetterScreen(desk: Desk) {
       <LetterDone desk={desk}/>
     }
     <Paper
-      draft={desk.letter.draft()}
+      plan={desk.letter.plan()}
       date={desk.letter.date}
       written={desk.letter.fair_copy(desk.style)}
       style={desk.style}
@@ -29,7 +29,7 @@ pub view LetterScreen(desk: Desk) {
 
 view SentenceCard(desk: Desk, attempt: Attempt) {
   live number = desk.letter.finished_count() + 1
-  live total = desk.letter.draft().points.size
+  live total = desk.letter.plan().points.size
 
   <section class="sheet">
     <h2 class="eyebrow" id="task" tabindex="-1">

@@ -22,7 +22,7 @@ fn sentences_of(round: Round) -> List<Sentence> {
 
 fn paired_sentences(contrast: Contrast) -> List<Sentence> {
   Topic.all
-    .flat_map(topic => topic.draft(0, today).pairs())
+    .flat_map(topic => topic.plan(0, today).pairs())
     .filter(pair => pair.contrast == contrast)
     .flat_map(pair => [pair.with_comma, pair.without])
 }

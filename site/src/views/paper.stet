@@ -5,17 +5,17 @@ import ../grammar/explanation { reason }
 import ../grammar/marking { Attempt }
 import ../grammar/role { ListStyle }
 import ../grammar/sentence { Meaning }
-import ../phrasebook/draft { Draft, spelled_out }
+import ../phrasebook/plan { Plan, spelled_out }
 
 const sentences_per_paragraph = 3
 
 // `next` is the sentence that she's at, or none once the letter is complete.
-pub view Paper(draft: Draft, date: Date, written: [Attempt], style: ListStyle, next: Int? = none) {
+pub view Paper(plan: Plan, date: Date, written: [Attempt], style: ListStyle, next: Int? = none) {
   <article class="paper" aria-label="Your letter">
-    <Opening draft={draft} date={date} is_explained={true}/>
-    for start in 0..draft.points.size by sentences_per_paragraph {
+    <Opening plan={plan} date={date} is_explained={true}/>
+    for start in 0..plan.points.size by sentences_per_paragraph {
       <p class="body">
-        for at in start..min(start + sentences_per_paragraph, draft.points.size) {
+        for at in start..min(start + sentences_per_paragraph, plan.points.size) {
           if written.get(at) is some(attempt) {
             <FairSentence attempt={attempt} style={style}/>
             if attempt.sentence.meaning is not none {
@@ -34,15 +34,15 @@ pub view Paper(draft: Draft, date: Date, written: [Attempt], style: ListStyle, n
 }
 
 // The same sheet round a body that's still to be proofread. Its own commas are only print.
-pub view DraftPaper(draft: Draft, date: Date, children: view()) {
+pub view DraftPaper(plan: Plan, date: Date, children: view()) {
   <article class="paper is-draft" aria-label="The draft">
-    <Opening draft={draft} date={date} is_explained={false}/>
+    <Opening plan={plan} date={date} is_explained={false}/>
     children()
     <Closing is_explained={false} is_stamped={false}/>
   </article>
 }
 
-view Opening(draft: Draft, date: Date, is_explained: Bool) {
+view Opening(plan: Plan, date: Date, is_explained: Bool) {
   live day = spelled_out(date)
 
   <header><b>"Maple Hill Elementary"</b>" "<span>"From the school office"</span></header>
@@ -54,10 +54,10 @@ view Opening(draft: Draft, date: Date, is_explained: Bool) {
     />
     " {@day.year}"
   </p>
-  <h3>{draft.heading}</h3>
+  <h3>{plan.heading}</h3>
   <p>
     <WithComma
-      text={draft.greeting}
+      text={plan.greeting}
       why="A friendly greeting ends with a comma."
       is_explained={is_explained}
     />

@@ -323,7 +323,7 @@ test "a habit's card is shown once for her own slips, and never for the draft's"
 test "a writer with every habit can turn every gap of a draft round, and each error is explained" {
   set_time_limit(120s)
   var notebook = Notebook()
-  plans = Topic.all.map(topic => topic.draft(0, today))
+  plans = Topic.all.map(topic => topic.plan(0, today))
   sentences = plans.flat_map(plan => plan.sentences_to_proofread()).flat_map(point => point)
 
   // She takes up one habit at a time, and nothing else in those sentences is hers.

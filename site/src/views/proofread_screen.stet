@@ -39,7 +39,7 @@ view OpenDraft(draft: Proofreading) {
       <h2 class="title" id="task" tabindex="-1">"Is this ready to go home?"</h2>
       <p>"Tap a gap to put a comma in or take it out. Your changes show in blue."</p>
     </header>
-    <DraftPaper draft={draft.plan()} date={draft.date}>
+    <DraftPaper plan={draft.plan()} date={draft.date}>
       <div>
         for at, revision in draft.revisions key at {
           <div class="line">
@@ -73,7 +73,7 @@ view CheckedDraft(desk: Desk, draft: Proofreading) {
     </section>
     <div class="fair-copy">
       <Paper
-        draft={draft.plan()}
+        plan={draft.plan()}
         date={draft.date}
         written={draft.fair_copy(desk.style)}
         style={desk.style}

@@ -24,7 +24,8 @@ test "she picks a topic and sees a whole letter, of which only the six sentences
   expect tab.is_focused(css("#task"))
   revisions = stored_desk(tab).proofreading?.revisions else []
   expect revisions.size == 6
-  expect tab.texts(css(".line .sentence")) == revisions.map(revision => revision.draft().text())
+  expect tab.texts(css(".line .sentence"))
+    == revisions.map(revision => revision.as_drafted().text())
   for at, revision in revisions {
     expect tab.texts(css(".line:nth-child({at + 1}) .meaning span")).join("")
       == (revision.attempt.sentence.meaning else "")

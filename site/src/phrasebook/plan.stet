@@ -6,7 +6,7 @@ import ../grammar/sentence { Sentence }
 import ./patterns { Day, Line, Readings }
 
 // A letter has one sentence for each of its points, and any of a point's lines can make it.
-pub data Draft {
+pub data Plan {
   heading: Text,
   greeting: Text,
   points: List<List<Line>>,
@@ -15,14 +15,14 @@ pub data Draft {
 }
 
 // For each point, the sentences that can make it in a letter to proofread.
-pub fn Draft.sentences_to_proofread(self) -> List<List<Sentence>> {
+pub fn Plan.sentences_to_proofread(self) -> List<List<Sentence>> {
   List.filled_by(
     @points.size,
     at => (@points[at] + @longer_lines[at]).flat_map(line => line.wordings),
   )
 }
 
-pub fn Draft.pairs(self) -> List<Pair> {
+pub fn Plan.pairs(self) -> List<Pair> {
   @points.flat_map(lines => lines.filter_map(line => line.pair))
 }
 
