@@ -8,7 +8,7 @@ import ../grammar/pair { Contrast, Pair }
 import ../grammar/role { ListStyle }
 import ../grammar/sentence { Gap }
 import ../habits/habit { Habit }
-import ../phrasebook/plan { pick }
+import ../phrasebook/chance { pick }
 import ../phrasebook/topic { Topic }
 
 pub type Place = top | bottom

@@ -2,12 +2,15 @@
 import random { Rng }
 import time { Date }
 import ../grammar/phrase { clause, phrase }
-import ./plan { Plan, Person, one_or_several, pick, school_day, shuffled_staff }
+import ./calendar { school_day }
+import ./chance { pick }
 import ./patterns {
   Day, Line, Readings, around_full_date, because, briefly, condition, favor, however, in_year,
   joined, list, named, on_full_date, on_weekday, report, scene, thanks, too, two_actions, which,
   who,
 }
+import ./plan { Plan }
+import ./staff { Person, one_or_several, shuffled_staff }
 
 data Meeting { name: Text, agenda: [Text; 3] }
 

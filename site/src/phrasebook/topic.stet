@@ -2,8 +2,8 @@ import json { Json }
 import random
 import time { Date }
 import ./absences { absence_plan }
-import ./plan { Plan }
 import ./meetings { meeting_plan }
+import ./plan { Plan }
 import ./trips { trip_plan }
 
 pub table Topic | label: Str {

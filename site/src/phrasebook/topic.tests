@@ -2,7 +2,7 @@
 import ../grammar/pair { Contrast }
 import ../grammar/sentence { Sentence }
 import ../habits/habit { Habit }
-import ./plan { school_day, spelled_out }
+import ./calendar { school_day, spelled_out }
 import ./patterns { Day, Line }
 
 fn date(year: Int, month: Int, day: Int) -> Date {

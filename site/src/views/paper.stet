@@ -5,7 +5,8 @@ import ../grammar/explanation { reason }
 import ../grammar/marking { Attempt }
 import ../grammar/role { ListStyle }
 import ../grammar/sentence { Meaning }
-import ../phrasebook/plan { Plan, spelled_out }
+import ../phrasebook/calendar { spelled_out }
+import ../phrasebook/plan { Plan }
 
 const sentences_per_paragraph = 3
 

@@ -2,7 +2,7 @@
 import fields
 import extra/data_table
 import ../drill/desk { Result }
-import ../phrasebook/plan { spelled_out }
+import ../phrasebook/calendar { spelled_out }
 
 data ResultRow { position: Int, date: Text, topic: Text, caught: Text, added: Int }
 ResultRow is fields.Fields
