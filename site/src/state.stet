@@ -4,7 +4,7 @@ import locale
 import storage
 import time { Date }
 import ./drill/desk { Desk }
-import ./drill/round { Place }
+import ./drill/round { Position }
 import ./grammar/kind { Kind }
 import ./grammar/pair { Contrast }
 import ./grammar/role { ListStyle }
@@ -56,7 +56,9 @@ pub fn start_round(contrast: Contrast, marks: [Kind]) {
   change_desk(it => it.start_round(contrast, seed, date, marks: marks))
 }
 
-pub fn toggle_in_pair(place: Place, gap: Gap) { change_desk(it => it.toggle_in_pair(place, gap)) }
+pub fn toggle_in_pair(position: Position, gap: Gap) {
+  change_desk(it => it.toggle_in_pair(position, gap))
+}
 
 pub fn check_pair() { change_desk(it => it.check_pair()) }
 

@@ -10,7 +10,7 @@ import ../habits/notebook { Notebook }
 import ../phrasebook/topic { Topic }
 import ./letter { Letter }
 import ./proofreading { Proofreading, is_restyled }
-import ./round { Place, Round }
+import ./round { Position, Round }
 
 const results_kept = 10
 
@@ -148,8 +148,8 @@ pub fn Desk.start_round(edit self, contrast: Contrast, seed: Int, today: Date, m
   @round = Round(contrast, seed, today, marks: marks)
 }
 
-pub fn Desk.toggle_in_pair(edit self, place: Place, gap: Gap) {
-  if edit @round is some(round) { round.toggle(place, gap) }
+pub fn Desk.toggle_in_pair(edit self, position: Position, gap: Gap) {
+  if edit @round is some(round) { round.toggle(position, gap) }
 }
 
 pub fn Desk.check_pair(edit self) {

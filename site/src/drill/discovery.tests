@@ -5,7 +5,7 @@ import ../grammar/sentence { Gap, Sentence }
 import ../habits/habit { Habit }
 import ../samples { today }
 import ./desk { Desk }
-import ./round { Place }
+import ./round { Position }
 import ./writers { commas_by, commas_by_all, narrow_writers, write_letter }
 
 test "a writer's private rule is found within ten letters, and no rule that isn't hers" {
@@ -73,8 +73,8 @@ test "a second rule is found in time, though chance would keep setting sentences
 fn play_round(edit desk: Desk, contrast: Contrast, commas: fn(Sentence) -> List<Gap>) {
   desk.start_round(contrast, 1, today)
   while desk.round?.current() is some(twins) {
-    for place in Place.all {
-      for gap in commas(twins.at(place).sentence) { desk.toggle_in_pair(place, gap) }
+    for position in Position.all {
+      for gap in commas(twins.at(position).sentence) { desk.toggle_in_pair(position, gap) }
     }
 
     desk.check_pair()

@@ -9,7 +9,7 @@ import ../grammar/sentence { Gap, Sentence }
 import ../phrasebook/topic { Topic }
 import ../samples { today }
 import ./desk { Desk, Result }
-import ./round { Place }
+import ./round { Position }
 
 // A careful writer follows one list style, which may not be the office's.
 type Hand = careful(ListStyle, likes_optional: Bool) | every_nth_gap(Spacing)
@@ -208,8 +208,8 @@ fn take_step(edit desk: Desk, edit model: Model, step: Step, seed: Int) {
       desk.start_round(contrast, seed, today)
     }
     :tap_pair(hand) => if desk.round?.current() is some(twins) {
-      for place in Place.all {
-        for gap in taps(hand, twins.at(place).sentence) { desk.toggle_in_pair(place, gap) }
+      for position in Position.all {
+        for gap in taps(hand, twins.at(position).sentence) { desk.toggle_in_pair(position, gap) }
       }
     }
     :check_pair => {

@@ -11,7 +11,8 @@ import ../habits/habit { Habit }
 import ../phrasebook/chance { pick }
 import ../phrasebook/topic { Topic }
 
-pub type Place = top | bottom
+// Where one sentence of a pair is shown.
+pub type Position = top | bottom
 
 // A pair as the writer sees it, in either order.
 pub type Twins { pub readonly top: Attempt, pub readonly bottom: Attempt }
@@ -22,7 +23,7 @@ pub type Twins { pub readonly top: Attempt, pub readonly bottom: Attempt }
 
 pub Twins is Json
 
-fn Twins.new(pair: Pair, needs_comma: Place) -> Twins {
+fn Twins.new(pair: Pair, needs_comma: Position) -> Twins {
   (with_comma, without) =
     (Attempt { sentence: pair.with_comma }, Attempt { sentence: pair.without })
   match needs_comma {
@@ -31,8 +32,8 @@ fn Twins.new(pair: Pair, needs_comma: Place) -> Twins {
   }
 }
 
-pub fn Twins.at(self, place: Place) -> read Attempt {
-  if place == :top { @top } else { @bottom }
+pub fn Twins.at(self, position: Position) -> read Attempt {
+  if position == :top { @top } else { @bottom }
 }
 
 pub fn Twins.is_right(self, style: ListStyle) -> Bool {
@@ -42,11 +43,11 @@ pub fn Twins.is_right(self, style: ListStyle) -> Bool {
 }
 
 fn Twins.is_built_like(self, pair: Pair) -> Bool {
-  Place.all.any(place => @at(place).sentence.is_built_like(pair.with_comma))
+  Position.all.any(position => @at(position).sentence.is_built_like(pair.with_comma))
 }
 
-fn Twins.toggle(edit self, place: Place, gap: Gap) {
-  if place == :top { @top.toggle(gap) } else { @bottom.toggle(gap) }
+fn Twins.toggle(edit self, position: Position, gap: Gap) {
+  if position == :top { @top.toggle(gap) } else { @bottom.toggle(gap) }
 }
 
 pub type Round {
@@ -72,24 +73,28 @@ pub fn Round.new(contrast: Contrast, seed: Int, today: Date, marks: [Kind] = [])
 
     unused = choices.filter(pair => not pairs.any(twins => twins.is_built_like(pair)))
     pair = pick(edit rng, if unused.is_empty() { choices } else { unused })
-    pairs.push(Twins(pair, pick(edit rng, Place.all)))
+    pairs.push(Twins(pair, pick(edit rng, Position.all)))
   }
 
   Round { contrast, pairs }
 }
 
 pub fn Round.has_trap_for(self, habit: Habit, style: ListStyle) -> Bool {
-  @pairs.any(twins => Place.all.any(place => habit.has_trap_in(twins.at(place).sentence, style)))
+  @pairs.any(
+    twins => Position.all.any(position => habit.has_trap_in(twins.at(position).sentence, style))
+  )
 }
 
 // Returns none once the round is over.
 pub fn Round.current(self) -> Twins? { @pairs.get(@results.size) }
 
-pub fn Round.toggle(edit self, place: Place, gap: Gap) {
+pub fn Round.toggle(edit self, position: Position, gap: Gap) {
   claim if old @is_checked { identical(self, old self) }
   claim identical(self, Round { ..old self, pairs: @pairs })
 
-  if not @is_checked and edit @pairs.get(@results.size) is some(twins) { twins.toggle(place, gap) }
+  if not @is_checked and edit @pairs.get(@results.size) is some(twins) {
+    twins.toggle(position, gap)
+  }
 }
 
 // Returns the pair that was handed in. A pair can be handed in only once.

@@ -7,7 +7,7 @@ test "each of a habit's three pairs has a trap for it, and the pairs differ" {
   expect Set.of(round.pairs.map(twins => twins.top.text())).size == 3
   for twins in round.pairs {
     for style in ListStyle.all {
-      expect Place.all.any(place => habit.has_trap_in(twins.at(place).sentence, style))
+      expect Position.all.any(position => habit.has_trap_in(twins.at(position).sentence, style))
     }
   }
 }
@@ -27,10 +27,10 @@ test "a pair is right only if both of its sentences are" {
 
   // The first pair gets its comma, the second gets none, and the third gets one in both sentences.
   for number, twins in copy round.pairs {
-    for place in Place.all {
-      is_needed = twins.at(place).sentence.needs_comma(:serial_comma)
+    for position in Position.all {
+      is_needed = twins.at(position).sentence.needs_comma(:serial_comma)
       if number == 2 or (number == 0 and is_needed) {
-        round.toggle(place, Gap { phrase: 1, word: 0 })
+        round.toggle(position, Gap { phrase: 1, word: 0 })
       }
     }
 

@@ -1,6 +1,6 @@
 // Pairs of nearly identical sentences: a menu of them, a round, and how the round went.
 import ../drill/desk { Desk }
-import ../drill/round { Place, Round, Twins }
+import ../drill/round { Position, Round, Twins }
 import ../grammar/pair { Contrast }
 import ../grammar/role { ListStyle }
 import ../habits/habit { Habit }
@@ -62,16 +62,16 @@ view PairCard(round: Round, twins: Twins, style: ListStyle) {
       <button class="link" on.click={show_menu()}>"Other pairs"</button>
     </header>
     <p class="question">{round.contrast.question}</p>
-    for place in Place.all {
+    for position in Position.all {
       <div class="twin">
         if round.is_checked {
-          <MarkedSentence attempt={twins.at(place)} style={style}/>
-          <Notes attempt={twins.at(place)} style={style}/>
+          <MarkedSentence attempt={twins.at(position)} style={style}/>
+          <Notes attempt={twins.at(position)} style={style}/>
         } else {
           <OpenSentence
-            id={if place == :top { "top" } else { "bottom" }}
-            attempt={twins.at(place)}
-            on.toggle={state.toggle_in_pair(place, value)}
+            id={if position == :top { "top" } else { "bottom" }}
+            attempt={twins.at(position)}
+            on.toggle={state.toggle_in_pair(position, value)}
           />
         }
       </div>

@@ -42,10 +42,10 @@ test "a writer who goes by the meanings on the screen is right, and still sees t
 
 test "a tap changes only its own sentence, and a mistake in either one counts" {
   tab = open_round("Before “that”")
-  place = each("top", "bottom")
-  tab.click(css("#{place}-0"))
+  position = each("top", "bottom")
+  tab.click(css("#{position}-0"))
   expect tab.texts(css(".sentence")).map(text => text.contains(","))
-    == [place == "top", place == "bottom"]
+    == [position == "top", position == "bottom"]
   tab.click("Check")
   expect tab.texts(css("#result")) == ["2 things to fix"]
 }
