@@ -6,7 +6,7 @@ import ../grammar/revision { Revision, is_untouched }
 import ../grammar/role { ListStyle, Role }
 import ../grammar/sentence { Decision, Gap }
 import ./habit { Habit }
-import ./trail { Standing, Trail, stays_held }
+import ./trail { Standing, Trail }
 
 pub type Notebook { trails: Map<Habit, Trail> = Map(), scores: Map<Role, Score> = Map() }
   // No other method erases anything, and app.stet claims that this one takes a yes.
@@ -78,12 +78,12 @@ pub fn Notebook.record(edit self, attempt: Attempt, style: ListStyle, draft: Att
     }
   }
 
-  // From a slip until she gets that kind of place right, the kind has a mark. So all that while the
-  // rule is never called given up, or one that she doesn't seem to have.
+  // From a slip until she goes against the habit at that kind of place, the kind has a mark. So all
+  // that while the rule is never called given up, or one that she doesn't seem to have.
   claim every habit: Habit {
     every kind: Kind {
       if ((old self).trail(habit).marks.has(kind) or slips_at(habit, kind, attempt, style, draft))
-          and not is_right_at(kind, attempt, style, draft) {
+          and not goes_against(habit, kind, attempt, style, draft) {
         @trail(habit).marks.has(kind) and @trail(habit).standing() is :suspected | :found
       }
     }
@@ -103,7 +103,7 @@ pub fn Notebook.record(edit self, attempt: Attempt, style: ListStyle, draft: Att
         if Int(other) < at
             and ((old self).trail(other).marks.has(kind)
               or slips_at(other, kind, attempt, style, draft))
-            and not is_right_at(kind, attempt, style, draft) {
+            and not goes_against(other, kind, attempt, style, draft) {
           @trail(other).marks.has(kind)
         }
       }
@@ -139,10 +139,17 @@ spec fn slips_at(
   }
 }
 
-// Whether she herself gets some place of this kind right.
-spec fn is_right_at(kind: Kind, attempt: Attempt, style: ListStyle, draft: Attempt?) -> Bool {
+// Whether she herself gets right some place of this kind, where the habit would be wrong.
+spec fn goes_against(
+  habit: Habit,
+  kind: Kind,
+  attempt: Attempt,
+  style: ListStyle,
+  draft: Attempt?,
+) -> Bool {
   any decision in attempt.sentence.decisions() {
     kind_of(attempt.sentence, decision) == kind
+      and habit.is_trap(attempt.sentence, decision, style)
       and attempt.is_acceptable_for(decision, style)
       and not is_untouched(decision, attempt, draft)
   }
@@ -234,36 +241,6 @@ pub spec fn has_new_mistake(habit: Habit, revision: Revision, style: ListStyle) 
   any decision in revision.attempt.sentence.decisions() {
     habit.has_mistake_at(decision, revision.attempt, style)
       and not habit.has_mistake_at(decision, revision.as_drafted(), style)
-  }
-}
-
-// A writer who goes wrong every time at one kind of place, and nowhere else, is never told that
-// she's given a rule up. A new trail is held by that kind, and each of her sentences leaves it so.
-pub proof fn a_rule_that_she_keeps_is_never_given_up(
-  before: Notebook,
-  after: Notebook,
-  attempt: Attempt,
-  style: ListStyle,
-  draft: Attempt?,
-  habit: Habit,
-  kind: Kind,
-) {
-  require after.follows(before, attempt, style, draft)
-  require every decision in attempt.sentence.decisions() {
-    if habit.is_trap(attempt.sentence, decision, style)
-        and not is_untouched(decision, attempt, draft) {
-      attempt.is_acceptable_for(decision, style) == (kind_of(attempt.sentence, decision) != kind)
-    }
-  }
-
-  claim Notebook().trail(habit).is_held_by(kind)
-  claim if before.trail(habit).is_held_by(kind) {
-    after.trail(habit).is_held_by(kind) and after.trail(habit).standing() != :broken
-  }
-
-  if before.trail(habit).is_held_by(kind) {
-    spec signs = habit.signs_in(attempt, style, draft: draft)
-    stays_held(before.trail(habit), after.trail(habit), signs, attempt, kind)
   }
 }
 

@@ -194,33 +194,6 @@ pub spec fn Trail.is_no_worse_than(self, before: Trail) -> Bool {
     and @was_found == before.was_found
 }
 
-// Whether its marks are all of this kind, and it's still a habit if it ever was one.
-pub spec fn Trail.is_held_by(self, kind: Kind) -> Bool {
-  @is_found == @was_found and every mark in @marks { mark == kind }
-}
-
-// Slips at one kind of place, and right answers at others, leave a trail held by that kind.
-pub proof fn stays_held(before: Trail, after: Trail, signs: [Sign], attempt: Attempt, kind: Kind) {
-  require after.follows_all(before, signs, attempt) and before.is_held_by(kind)
-  require every sign in signs {
-    match sign {
-      :slipped(decision) => kind_of(attempt.sentence, decision) == kind
-      :resisted(decision) => kind_of(attempt.sentence, decision) != kind
-    }
-  }
-
-  claim after.is_held_by(kind)
-
-  last = signs.last() else return
-  prove every halfway: Trail {
-    if halfway.follows_all(before, signs[..signs.size - 1], attempt) { halfway.is_held_by(kind) }
-  } by {
-    if halfway.follows_all(before, signs[..signs.size - 1], attempt) {
-      stays_held(before, halfway, signs[..signs.size - 1], attempt, kind)
-    }
-  }
-}
-
 pub fn Trail.standing(self) -> Standing {
   claim (result == :found) == @is_found
 
