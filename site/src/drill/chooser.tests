@@ -8,7 +8,9 @@ test "a hunch or a habit is mostly tested at the kind of place where it has mark
   lines = [on_weekday(lead, day), in_year(lead, day, "at nine")]
   marked = lines[each(0, 1)].wordings[0]
   var notebook = Notebook()
-  for _ in 0..each(1, 3) { notebook.record(Attempt { sentence: marked }, :serial_comma) }
+  for _ in 0..each(1, 3) {
+    notebook.record(:written(Attempt { sentence: marked }), :serial_comma)
+  }
 
   var rng = random.new(1), times = 0
   for _ in 0..200 {
@@ -23,7 +25,10 @@ test "a hunch or a habit is mostly tested at the kind of place where it has mark
 fn after_slips(count: Int) -> (Notebook, Line) {
   sentence = two_actions(clause("the bus", "leaves"), clause("it", "returns")).wordings[0]
   var notebook = Notebook()
-  for _ in 0..count { notebook.record(Attempt { sentence }, :serial_comma) }
+  for _ in 0..count {
+    notebook.record(:written(Attempt { sentence }), :serial_comma)
+  }
+
   (notebook, Line { wordings: [sentence], pair: none })
 }
 

@@ -112,12 +112,12 @@ pub fn Desk.check_sentence(edit self) {
   claim if not old @letter.is_checked and old @letter.current is some(attempt) {
     @letter.is_checked
       and @letter.handed_in() == (old self).letter.handed_in() + [attempt]
-      and @notebook.follows(old @notebook, attempt, @style, none)
+      and @notebook.follows(old @notebook, :written(attempt), @style)
   } else {
     identical(self, old self)
   }
 
-  if @letter.check() is some(attempt) { @notebook.record(attempt, @style) }
+  if @letter.check() is some(attempt) { @notebook.record(:written(attempt), @style) }
 }
 
 pub fn Desk.next_sentence(edit self) {
@@ -156,16 +156,16 @@ pub fn Desk.check_pair(edit self) {
   // Both sentences are recorded the first time that they're checked, in the office's style.
   claim if not (old self).is_pair_checked() and old @round?.current() is some(twins) {
     @is_pair_checked() and any halfway: Notebook {
-      halfway.follows(old @notebook, twins.top, @style, none)
-        and @notebook.follows(halfway, twins.bottom, @style, none)
+      halfway.follows(old @notebook, :written(twins.top), @style)
+        and @notebook.follows(halfway, :written(twins.bottom), @style)
     }
   } else {
     identical(self, old self)
   }
 
   if edit @round is some(round) and round.check() is some(twins) {
-    @notebook.record(twins.top, @style)
-    @notebook.record(twins.bottom, @style)
+    @notebook.record(:written(twins.top), @style)
+    @notebook.record(:written(twins.bottom), @style)
   }
 }
 

@@ -128,8 +128,6 @@ pub fn Proofreading.fair_copy(self, style: ListStyle) -> List<Attempt> {
 
 // The known habits that her changes are more examples of, each once.
 pub fn Proofreading.habits_shown(self, notebook: Notebook, style: ListStyle) -> List<Habit> {
-  shown = @revisions.flat_map(
-    revision => notebook.habits_shown_by(revision.attempt, style, draft: revision.as_drafted())
-  )
+  shown = @revisions.flat_map(revision => notebook.habits_shown_by(:proofread(revision), style))
   Habit.all.filter(habit => shown.has(habit))
 }

@@ -79,7 +79,7 @@ fn slip_once(edit notebook: Notebook, writer: NarrowWriter, style: ListStyle) {
   for sentence in plan_for(:trip, 0).sentences_to_proofread().flat_map(point => point) {
     attempt = Attempt { sentence, commas: writer.commas(sentence, style) }
     if not attempt.is_right(style) {
-      notebook.record(attempt, style)
+      notebook.record(:written(attempt), style)
       return
     }
   }

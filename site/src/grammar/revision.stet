@@ -18,20 +18,6 @@ pub fn Revision.as_drafted(self) -> Attempt {
   Attempt { sentence: @attempt.sentence, commas: @drafted }
 }
 
-// Whether she has left this place as the draft had it. A pair is changed if either gap is. If there
-// was no draft, every place is hers.
-pub fn is_untouched(decision: Decision, attempt: Attempt, draft: Attempt?) -> Bool {
-  claim result
-    == (draft is some(original) and every gap: Gap {
-      if decision.covers(gap) { original.commas.has(gap) == attempt.commas.has(gap) }
-    })
-
-  (opening, closing) = (decision.gap, decision.closing else decision.gap)
-  draft is some(original)
-    and original.commas.has(opening) == attempt.commas.has(opening)
-    and original.commas.has(closing) == attempt.commas.has(closing)
-}
-
 // The two styles disagree at the end of every list. So turning the draft's comma round there keeps
 // a right ending right and a wrong one wrong.
 pub fn Revision.in_other_style(self) -> Revision {

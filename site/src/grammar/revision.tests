@@ -1,3 +1,4 @@
+import ../habits/entry { Entry }
 import ../phrasebook/patterns { because, list, named }
 import ./phrase { clause }
 import ./role { Role }
@@ -46,7 +47,7 @@ test "an optional comma is no error, in the draft or after it" {
 
 fn untouched(revision: Revision) -> List<Decision> {
   revision.attempt.sentence.decisions()
-    .filter(decision => is_untouched(decision, revision.attempt, revision.as_drafted()))
+    .filter(decision => Entry.proofread(revision).is_untouched(decision))
 }
 
 test "a pair is changed if either gap is, and a gap that's changed back isn't" {

@@ -4,9 +4,9 @@ import json { Json }
 import ../grammar/kind { Kind, kind_of }
 import ../grammar/marking { Answer, Attempt, Ruling, verdict_for }
 import ../grammar/pair { Contrast }
-import ../grammar/revision { is_untouched }
 import ../grammar/role { ListStyle }
 import ../grammar/sentence { Decision, Sentence }
+import ./entry { Entry }
 
 // `contrast` is the kind of pair that best shows where the habit goes wrong. A writer who slips
 // somewhere else is offered another kind, by Trail.pairs_to_offer.
@@ -114,19 +114,21 @@ pub spec fn Habit.has_mistake_at(
     }
 }
 
+// Whether this mistake was in the draft before she proofread it.
+spec fn Habit.had_mistake_at(self, decision: Decision, entry: Entry, style: ListStyle) -> Bool {
+  entry is :proofread(revision) and @has_mistake_at(decision, revision.as_drafted(), style)
+}
+
 // What one place says about one habit. The writer followed it into a mistake, or got a trap right.
 // A mistake that the habit wouldn't have made says nothing about it.
 pub type Sign = slipped(Decision) | resisted(Decision)
 
 // A sentence can try a habit in more than one place, as a full date does, and each gives its own
-// sign. If the sentence came from someone else's `draft`, the places that she left alone say
-// nothing about her, and nor does a mistake that was there already.
-pub fn Habit.signs_in(
-  self,
-  attempt: Attempt,
-  style: ListStyle,
-  draft: Attempt? = none,
-) -> List<Sign> {
+// sign. In a draft, the places that she left alone say nothing about her, and nor does a mistake
+// that was there already.
+pub fn Habit.signs_in(self, entry: Entry, style: ListStyle) -> List<Sign> {
+  spec attempt = entry.attempt()
+
   // Only a real mistake is evidence of a habit. An optional comma never is.
   claim every sign in result {
     if sign is :slipped(decision) {
@@ -150,29 +152,27 @@ pub fn Habit.signs_in(
 
   claim every sign in result {
     if sign is :slipped(decision) | :resisted(decision) {
-      attempt.sentence.decisions().has(decision) and not is_untouched(decision, attempt, draft)
+      attempt.sentence.decisions().has(decision) and not entry.is_untouched(decision)
     }
   }
 
   // A slip is the habit's own mistake, and never one that the draft had already made.
   claim every sign in result {
     if sign is :slipped(decision) {
-      @has_mistake_at(decision, attempt, style)
-        and not (draft is some(original) and @has_mistake_at(decision, original, style))
+      @has_mistake_at(decision, attempt, style) and not @had_mistake_at(decision, entry, style)
     }
   }
 
   // There's no sign unless some place of hers is one that the habit is about.
   claim result.is_empty() or any decision in attempt.sentence.decisions() {
-    not is_untouched(decision, attempt, draft)
-      and @predicts(attempt.sentence, decision, style) is not none
+    not entry.is_untouched(decision) and @predicts(attempt.sentence, decision, style) is not none
   }
 
   // Any other mistake of the habit's is never overlooked.
   claim every ruling in attempt.rulings(style) {
     if @has_mistake_at(ruling.decision, attempt, style)
-        and not (draft is some(original) and @has_mistake_at(ruling.decision, original, style))
-        and not is_untouched(ruling.decision, attempt, draft) {
+        and not @had_mistake_at(ruling.decision, entry, style)
+        and not entry.is_untouched(ruling.decision) {
       result.has(:slipped(ruling.decision))
     }
   }
@@ -180,7 +180,7 @@ pub fn Habit.signs_in(
   // Nor is a scored trap that she gets right, whatever she does in the rest of the sentence.
   claim every ruling in attempt.rulings(style) {
     if not ruling.verdict.is_mistake
-        and not is_untouched(ruling.decision, attempt, draft)
+        and not entry.is_untouched(ruling.decision)
         and @is_trap(attempt.sentence, ruling.decision, style) {
       result.has(:resisted(ruling.decision))
     }
@@ -189,7 +189,7 @@ pub fn Habit.signs_in(
   // A sentence that's punctuated well resists each habit that it has a scored trap for.
   claim if attempt.is_punctuated_well(style) {
     result.any(sign => sign is :resisted(_)) == attempt.rulings(style).any(
-      ruling => not is_untouched(ruling.decision, attempt, draft)
+      ruling => not entry.is_untouched(ruling.decision)
         and @is_trap(attempt.sentence, ruling.decision, style)
     )
   }
@@ -198,39 +198,34 @@ pub fn Habit.signs_in(
   claim every sign: Sign { result.count(other => other == sign) <= 1 }
 
   var signs = List<Sign>()
-  rulings = attempt.rulings(style)
+  rulings = entry.attempt().rulings(style)
   for at, ruling in rulings {
     invariant every sign in signs {
-      any earlier in rulings[..at] { @sign_at(attempt, earlier, style, draft) == sign }
+      any earlier in rulings[..at] { @sign_at(entry, earlier, style) == sign }
     }
 
     invariant every earlier in rulings[..at] {
-      if @sign_at(attempt, earlier, style, draft) is some(sign) { signs.has(sign) }
+      if @sign_at(entry, earlier, style) is some(sign) { signs.has(sign) }
     }
 
     invariant every sign: Sign { signs.count(other => other == sign) <= 1 }
 
     prove every earlier in rulings[..at] { earlier.decision != ruling.decision }
-    if @sign_at(attempt, ruling, style, draft) is some(sign) { signs.push(sign) }
+    if @sign_at(entry, ruling, style) is some(sign) { signs.push(sign) }
   }
 
   // Slips go first. Otherwise a right weekday could break the habit that her bare year follows.
   signs.sorted_by(sign => sign is not :slipped(_))
 }
 
-fn Habit.sign_at(
-  self,
-  attempt: Attempt,
-  ruling: Ruling,
-  style: ListStyle,
-  draft: Attempt?,
-) -> Sign? {
+fn Habit.sign_at(self, entry: Entry, ruling: Ruling, style: ListStyle) -> Sign? {
+  attempt = entry.attempt()
   decision = ruling.decision
-  if is_untouched(decision, attempt, draft) { return none }
+  if entry.is_untouched(decision) { return none }
 
   if ruling.verdict.is_mistake and @explains(attempt.sentence, ruling, style) {
-    is_inherited = draft is some(original)
-      and @explains(original.sentence, original.ruling_on(decision, style), style)
+    is_inherited = entry is :proofread(revision)
+      and @explains(attempt.sentence, revision.as_drafted().ruling_on(decision, style), style)
     return if is_inherited { none } else { :slipped(decision) }
   }
 

@@ -7,7 +7,9 @@ import ../phrasebook/patterns {
 // The habits that someone slipped into, if she wrote one of the line's wordings in this way.
 fn slips(line: Line, wording: Int, text: Str, style: ListStyle = :serial_comma) -> List<Habit> {
   attempt = written_as(line.wordings[wording], text)
-  Habit.all.filter(habit => habit.signs_in(attempt, style).any(sign => sign is :slipped(_)))
+  Habit.all.filter(
+    habit => habit.signs_in(:written(attempt), style).any(sign => sign is :slipped(_))
+  )
 }
 
 fn bus() -> Line {
@@ -50,7 +52,7 @@ test "each mistake with a list or a date points to its own habit" {
 }
 
 fn signs(line: Line, wording: Int, text: Str) -> List<Sign> {
-  Habit.comma_before_and.signs_in(written_as(line.wordings[wording], text), :serial_comma)
+  Habit.comma_before_and.signs_in(:written(written_as(line.wordings[wording], text)), :serial_comma)
 }
 
 test "a right answer counts against a habit only if the habit would have got it wrong" {
@@ -68,7 +70,7 @@ test "an optional comma is no evidence either way" {
 test "a missing comma where she'd take a breath says nothing about that habit" {
   line = favor("call", "calling", "us", "will help")
   attempt = written_as(line.wordings[0], "If you call us you will help.")
-  expect Habit.comma_for_breath.signs_in(attempt, :serial_comma) == []
+  expect Habit.comma_for_breath.signs_in(:written(attempt), :serial_comma) == []
 }
 
 // Some words of the rule that she's told she has, and some of the better one.

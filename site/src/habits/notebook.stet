@@ -2,9 +2,10 @@
 import json { Json }
 import ../grammar/kind { Kind, kind_of }
 import ../grammar/marking { Attempt, Ruling, Score }
-import ../grammar/revision { Revision, is_untouched }
+import ../grammar/revision { Revision }
 import ../grammar/role { ListStyle, Role }
-import ../grammar/sentence { Decision, Gap }
+import ../grammar/sentence { Gap }
+import ./entry { Entry }
 import ./habit { Habit }
 import ./trail { Standing, Trail }
 
@@ -36,44 +37,41 @@ pub fn Notebook.habits_that_are(self, standing: Standing) -> List<Habit> {
   Habit.all.filter(habit => @trail(habit).standing() == standing)
 }
 
-// The known habits that this attempt is one more example of.
-pub fn Notebook.habits_shown_by(
-  self,
-  attempt: Attempt,
-  style: ListStyle,
-  draft: Attempt? = none,
-) -> List<Habit> {
+// The known habits that this sentence is one more example of.
+pub fn Notebook.habits_shown_by(self, entry: Entry, style: ListStyle) -> List<Habit> {
   // She's never reminded of a habit under a sentence that she got right.
-  claim if attempt.is_punctuated_well(style) { result.is_empty() }
+  claim if entry.attempt().is_punctuated_well(style) { result.is_empty() }
   claim every habit in result { @trail(habit).is_found }
 
   @habits_that_are(:found)
-    .filter(habit => habit.signs_in(attempt, style, draft: draft).any(sign => sign is :slipped(_)))
+    .filter(habit => habit.signs_in(entry, style).any(sign => sign is :slipped(_)))
 }
 
-// If the sentence came from someone else's `draft`, an error that she left alone counts as wrong,
-// and nothing else that she left alone counts at all.
-pub fn Notebook.record(edit self, attempt: Attempt, style: ListStyle, draft: Attempt? = none) {
-  claim @follows(old self, attempt, style, draft)
+// In a draft, an error that she left alone counts as wrong, and nothing else that she left alone
+// counts at all.
+pub fn Notebook.record(edit self, entry: Entry, style: ListStyle) {
+  claim @follows(old self, entry, style)
 
   // A habit that she didn't slip into gains nothing.
   claim every habit: Habit {
-    if not habit.signs_in(attempt, style, draft: draft).any(sign => sign is :slipped(_)) {
+    if not habit.signs_in(entry, style).any(sign => sign is :slipped(_)) {
       @trail(habit).is_no_worse_than((old self).trail(habit))
     }
   }
 
   // A sentence that's punctuated well is never held against the writer.
   claim every habit: Habit {
-    if attempt.is_punctuated_well(style) { @trail(habit).is_no_worse_than((old self).trail(habit)) }
+    if entry.attempt().is_punctuated_well(style) {
+      @trail(habit).is_no_worse_than((old self).trail(habit))
+    }
   }
 
   // A wrong answer never takes a mark away. That takes a right one, where the habit would be wrong.
   claim every habit: Habit {
     if @trail(habit).marks.size < (old self).trail(habit).marks.size {
-      any decision in attempt.sentence.decisions() {
-        habit.is_trap(attempt.sentence, decision, style)
-          and attempt.is_acceptable_for(decision, style)
+      any decision in entry.attempt().sentence.decisions() {
+        habit.is_trap(entry.attempt().sentence, decision, style)
+          and entry.attempt().is_acceptable_for(decision, style)
       }
     }
   }
@@ -82,8 +80,8 @@ pub fn Notebook.record(edit self, attempt: Attempt, style: ListStyle, draft: Att
   // that while the rule is never called given up, or one that she doesn't seem to have.
   claim every habit: Habit {
     every kind: Kind {
-      if ((old self).trail(habit).marks.has(kind) or slips_at(habit, kind, attempt, style, draft))
-          and not goes_against(habit, kind, attempt, style, draft) {
+      if ((old self).trail(habit).marks.has(kind) or slips_at(habit, kind, entry, style))
+          and not goes_against(habit, kind, entry, style) {
         @trail(habit).marks.has(kind) and @trail(habit).standing() is :suspected | :found
       }
     }
@@ -92,7 +90,7 @@ pub fn Notebook.record(edit self, attempt: Attempt, style: ListStyle, draft: Att
   for at, habit in Habit.all {
     invariant every other: Habit {
       if Int(other) < at {
-        @has_noted(old self, other, attempt, style, draft)
+        @has_noted(old self, other, entry, style)
       } else {
         @trail(other) == (old self).trail(other)
       }
@@ -101,23 +99,22 @@ pub fn Notebook.record(edit self, attempt: Attempt, style: ListStyle, draft: Att
     invariant every other: Habit {
       every kind: Kind {
         if Int(other) < at
-            and ((old self).trail(other).marks.has(kind)
-              or slips_at(other, kind, attempt, style, draft))
-            and not goes_against(other, kind, attempt, style, draft) {
+            and ((old self).trail(other).marks.has(kind) or slips_at(other, kind, entry, style))
+            and not goes_against(other, kind, entry, style) {
           @trail(other).marks.has(kind)
         }
       }
     }
 
-    signs = habit.signs_in(attempt, style, draft: draft)
+    signs = habit.signs_in(entry, style)
     if not signs.is_empty() {
-      @trails.get_or_insert(habit, Trail()).add_all(signs, attempt)
+      @trails.get_or_insert(habit, Trail()).add_all(signs, entry.attempt())
     }
   }
 
-  rulings = attempt.rulings(style).filter(
-    ruling => ruling.verdict.is_mistake or not is_untouched(ruling.decision, attempt, draft)
-  )
+  rulings = entry.attempt()
+    .rulings(style)
+    .filter(ruling => ruling.verdict.is_mistake or not entry.is_untouched(ruling.decision))
   for at, ruling in rulings {
     invariant @has_scored(old self, rulings[..at])
 
@@ -127,49 +124,30 @@ pub fn Notebook.record(edit self, attempt: Attempt, style: ListStyle, draft: Att
   }
 }
 
-spec fn slips_at(
-  habit: Habit,
-  kind: Kind,
-  attempt: Attempt,
-  style: ListStyle,
-  draft: Attempt?,
-) -> Bool {
-  any sign in habit.signs_in(attempt, style, draft: draft) {
-    sign is :slipped(decision) and kind_of(attempt.sentence, decision) == kind
+spec fn slips_at(habit: Habit, kind: Kind, entry: Entry, style: ListStyle) -> Bool {
+  any sign in habit.signs_in(entry, style) {
+    sign is :slipped(decision) and kind_of(entry.attempt().sentence, decision) == kind
   }
 }
 
 // Whether she herself gets right some place of this kind, where the habit would be wrong.
-spec fn goes_against(
-  habit: Habit,
-  kind: Kind,
-  attempt: Attempt,
-  style: ListStyle,
-  draft: Attempt?,
-) -> Bool {
-  any decision in attempt.sentence.decisions() {
-    kind_of(attempt.sentence, decision) == kind
-      and habit.is_trap(attempt.sentence, decision, style)
-      and attempt.is_acceptable_for(decision, style)
-      and not is_untouched(decision, attempt, draft)
+spec fn goes_against(habit: Habit, kind: Kind, entry: Entry, style: ListStyle) -> Bool {
+  any decision in entry.attempt().sentence.decisions() {
+    kind_of(entry.attempt().sentence, decision) == kind
+      and habit.is_trap(entry.attempt().sentence, decision, style)
+      and entry.attempt().is_acceptable_for(decision, style)
+      and not entry.is_untouched(decision)
   }
 }
 
 // Whether this is the notebook that came before, with this sentence entered in it once.
-pub spec fn Notebook.follows(
-  self,
-  before: Notebook,
-  attempt: Attempt,
-  style: ListStyle,
-  draft: Attempt?,
-) -> Bool {
+pub spec fn Notebook.follows(self, before: Notebook, entry: Entry, style: ListStyle) -> Bool {
   opaque
 
-  spec counted = attempt.rulings(style).filter(
-    ruling => ruling.verdict.is_mistake or not is_untouched(ruling.decision, attempt, draft)
-  )
-  @has_scored(before, counted)
-    and every habit: Habit { @has_noted(before, habit, attempt, style, draft) }
+  spec counted = entry.attempt()
+    .rulings(style)
+    .filter(ruling => ruling.verdict.is_mistake or not entry.is_untouched(ruling.decision))
+  @has_scored(before, counted) and every habit: Habit { @has_noted(before, habit, entry, style) }
 }
 
 // Enters a letter that she has proofread, one sentence after another.
@@ -197,19 +175,17 @@ pub fn Notebook.record_revisions(edit self, revisions: [Revision], style: ListSt
       }
     }
 
-    draft = revision.as_drafted()
+    entry = Entry.proofread(revision)
     prove every habit: Habit {
-      is_changed_for(habit, revision, style)
-        or habit.signs_in(revision.attempt, style, draft: draft).is_empty()
+      is_changed_for(habit, revision, style) or habit.signs_in(entry, style).is_empty()
     }
 
     prove every habit: Habit {
       has_new_mistake(habit, revision, style)
-        or not habit.signs_in(revision.attempt, style, draft: draft)
-          .any(sign => sign is :slipped(_))
+        or not habit.signs_in(entry, style).any(sign => sign is :slipped(_))
     }
 
-    @record(revision.attempt, style, draft: draft)
+    @record(entry, style)
   }
 }
 
@@ -223,7 +199,7 @@ pub spec fn Notebook.follows_all(
   last = revisions.last() else return identical(self, before)
   any halfway: Notebook {
     halfway.follows_all(before, revisions[..revisions.size - 1], style)
-      and @follows(halfway, last.attempt, style, last.as_drafted())
+      and @follows(halfway, :proofread(last), style)
   }
 }
 
@@ -248,13 +224,12 @@ spec fn Notebook.has_noted(
   self,
   before: Notebook,
   habit: Habit,
-  attempt: Attempt,
+  entry: Entry,
   style: ListStyle,
-  draft: Attempt?,
 ) -> Bool {
-  habit.signs_in(attempt, style, draft: draft) returns _
+  habit.signs_in(entry, style) returns _
     and @trail(habit)
-      .follows_all(before.trail(habit), habit.signs_in(attempt, style, draft: draft), attempt)
+      .follows_all(before.trail(habit), habit.signs_in(entry, style), entry.attempt())
 }
 
 spec fn Notebook.has_scored(self, before: Notebook, rulings: [Ruling]) -> Bool {

@@ -21,7 +21,7 @@ fn notebook_after(answers: Str) -> Notebook {
       else => written_as(line.wordings[0], "The bus leaves and it returns.")
     }
 
-    notebook.record(attempt, :serial_comma)
+    notebook.record(:written(attempt), :serial_comma)
   }
 
   notebook
@@ -82,7 +82,10 @@ test "the slips that are quoted are the last three, in order" {
   var notebook = Notebook()
   for subject in ["I", "You", "We", "They"] {
     line = two_actions(clause(subject, "sing"), clause(subject, "dance"))
-    notebook.record(written_as(line.wordings[1], "{subject} sing, and dance."), :serial_comma)
+    notebook.record(
+      :written(written_as(line.wordings[1], "{subject} sing, and dance.")),
+      :serial_comma,
+    )
   }
 
   expect notebook.trail(:comma_before_and).latest_slips.map(slip => slip.attempt.text())
@@ -92,10 +95,10 @@ test "the slips that are quoted are the last three, in order" {
 test "a habit is brought up only under a sentence that follows it into a mistake" {
   line = two_actions(clause("we", "sing"), clause("we", "dance"))
   slip = written_as(line.wordings[1], "We sing, and dance.")
-  expect notebook_after("sss").habits_shown_by(slip, :serial_comma) == [:comma_before_and]
-  expect notebook_after("ss").habits_shown_by(slip, :serial_comma).is_empty()
+  expect notebook_after("sss").habits_shown_by(:written(slip), :serial_comma) == [:comma_before_and]
+  expect notebook_after("ss").habits_shown_by(:written(slip), :serial_comma).is_empty()
   other = written_as(line.wordings[1], each("We sing and dance.", "We, sing and dance."))
-  expect notebook_after("sss").habits_shown_by(other, :serial_comma).is_empty()
+  expect notebook_after("sss").habits_shown_by(:written(other), :serial_comma).is_empty()
 }
 
 test "she's offered the habit's own pairs while any mark is of that kind" {
@@ -109,7 +112,7 @@ test "she's offered the habit's own pairs while any mark is of that kind" {
       else => written_as(things, "Pack hats, and boots.")
     }
 
-    notebook.record(attempt, :serial_comma)
+    notebook.record(:written(attempt), :serial_comma)
     offers.push(notebook.trail(:comma_before_and).pairs_to_offer(:comma_before_and))
   }
 
@@ -144,7 +147,7 @@ fn attempt_at(move: Move) -> Attempt {
 
 fn expect_marks(moves: [Move], marks: [Inset], is_found: Bool = false) {
   var notebook = Notebook()
-  for move in moves { notebook.record(attempt_at(move), :serial_comma) }
+  for move in moves { notebook.record(:written(attempt_at(move)), :serial_comma) }
   trail = notebook.trail(:nothing_set_off)
   expect trail.marks == marks.map(inset => Kind { role: inset.role, is_who: inset == :people })
   expect trail.is_found == is_found
@@ -224,7 +227,7 @@ test "a rule stands while any kind is still wrong, with as many marks as the mod
   for (at, answer) in List.filled_by(4, at => (PairKind(at), Answer.opening_only)) + answers {
     var attempt = Attempt { sentence: sentences[at] }
     attempt.put(pairs[at], answer)
-    notebook.record(attempt, :serial_comma)
+    notebook.record(:written(attempt), :serial_comma)
     kind = kind_of(sentences[at], pairs[at])
     if answer == :opening_only {
       add_mark(edit marks, kind)
@@ -252,10 +255,10 @@ test "a draft's commas give no mark and take none, and only its errors are score
   before = notebook_after(each("", "s", "sss"))
   revision = revised(line.wordings[wording], text, text)
   var after = copy before
-  after.record(revision.attempt, :serial_comma, draft: revision.as_drafted())
+  after.record(:proofread(revision), :serial_comma)
   for habit in Habit.all { expect after.trail(habit) == before.trail(habit) }
   expect after.score(role) == before.score(role).plus(Score { right: 0, total: wrong })
-  expect after.habits_shown_by(revision.attempt, :serial_comma, draft: revision.as_drafted()) == []
+  expect after.habits_shown_by(:proofread(revision), :serial_comma) == []
 }
 
 test "a place that she changed counts as in a letter of her own, but for the draft's own mistake" {
@@ -269,13 +272,13 @@ test "a place that she changed counts as in a letter of her own, but for the dra
     "Our coach Ana is here.",
   ]
   var before = Notebook()
-  before.record(attempt_at(:bare(:person)), :serial_comma)
+  before.record(:written(attempt_at(:bare(:person))), :serial_comma)
   for drafted in ways {
     for text in ways.filter(way => way != drafted) {
       revision = revised(sentence, drafted, text)
       var proofread = copy before, written = copy before
-      proofread.record(revision.attempt, :serial_comma, draft: revision.as_drafted())
-      written.record(written_as(sentence, text), :serial_comma)
+      proofread.record(:proofread(revision), :serial_comma)
+      written.record(:written(written_as(sentence, text)), :serial_comma)
       if says_which and drafted.contains(", Ana") and text.contains(", Ana") {
         expect proofread.scores == written.scores and proofread.trails == before.trails
       } else {
@@ -301,7 +304,7 @@ fn dated(text: Str) -> Attempt {
 
 fn dates_after(texts: [Text]) -> Trail {
   var notebook = Notebook()
-  for text in texts { notebook.record(dated(text), :serial_comma) }
+  for text in texts { notebook.record(:written(dated(text)), :serial_comma) }
   notebook.trail(:bare_dates)
 }
 
@@ -355,7 +358,7 @@ test "in a draft's full date, only the place that she changed counts for a habit
   bare = dated("Keep Friday May 14 2027 free.")
   revision = revised(bare.sentence, bare.text(), "Keep Friday May 14, 2027, free.")
   var notebook = Notebook()
-  notebook.record(bare, :serial_comma)
+  notebook.record(:written(bare), :serial_comma)
   notebook.record_revisions([revision], :serial_comma)
   expect marked(notebook.trail(:bare_dates)) == [:weekday]
 }

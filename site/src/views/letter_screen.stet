@@ -42,7 +42,7 @@ view SentenceCard(desk: Desk, attempt: Attempt) {
         next={if @number == @total { "Finish the letter" } else { "Next sentence" }}
         on.next={state.next_sentence()}
       />
-      for habit in desk.notebook.habits_shown_by(attempt, desk.style) {
+      for habit in desk.notebook.habits_shown_by(:written(attempt), desk.style) {
         <HabitCard habit={habit} trail={desk.notebook.trail(habit)} style={desk.style}/>
       }
       <Notes attempt={attempt} style={desk.style}/>

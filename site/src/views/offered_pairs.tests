@@ -52,7 +52,7 @@ fn mistakes() -> List<Mistake> {
 
 fn open_after_three(mistake: Mistake) -> BrowserTab {
   var notebook = Notebook()
-  for _ in 0..3 { notebook.record(mistake.attempt, :serial_comma) }
+  for _ in 0..3 { notebook.record(:written(mistake.attempt), :serial_comma) }
   open_at(mistake.attempt.sentence, notebook: notebook)
 }
 

@@ -7,6 +7,7 @@ import ../driver {
 }
 import ../grammar/marking { Attempt }
 import ../grammar/phrase { clause }
+import ../grammar/revision { Revision }
 import ../samples { day, readings, today, written_as }
 import ../grammar/sentence { Gap }
 import ../habits/habit { Habit }
@@ -175,7 +176,7 @@ test "a comma before “who” gives a mark if she put it in, and the draft's br
 
   wrong_pair = written_as(sentence, "Our tutors, who stay after school, can help Maya catch up.")
   var notebook = Notebook()
-  for _ in 0..3 { notebook.record(wrong_pair, :serial_comma) }
+  for _ in 0..3 { notebook.record(:written(wrong_pair), :serial_comma) }
   tab.close()
   later = open_draft_of([wrong_pair], notebook: notebook)
   tap_after(later, 0, "school")
@@ -247,7 +248,7 @@ fn three_marks_for_years() -> Notebook {
   line = in_year(clause("", "keep"), day, "free")
   var notebook = Notebook()
   for _ in 0..3 {
-    notebook.record(Attempt { sentence: line.wordings[0] }, :serial_comma)
+    notebook.record(:written(Attempt { sentence: line.wordings[0] }), :serial_comma)
   }
 
   notebook
@@ -298,7 +299,10 @@ test "a habit's card is shown once for her own slips, and never for the draft's"
   slip = report(clause("you", "know"), clause("we", "stay")).wordings[1]
   var notebook = three_marks_for_years()
   for _ in 0..2 {
-    notebook.record(Attempt { sentence: slip, commas: [Gap { phrase: 1, word: 0 }] }, :serial_comma)
+    notebook.record(
+      :written(Attempt { sentence: slip, commas: [Gap { phrase: 1, word: 0 }] }),
+      :serial_comma,
+    )
   }
 
   tab = open_draft(
@@ -330,8 +334,9 @@ test "a writer with every habit can turn every gap of a draft round, and each er
   for habit in Habit.all {
     for sentence in sentences.filter(it => habit.has_trap_in(it, :serial_comma)) {
       commas = commas_by(habit, sentence, :serial_comma)
-      right = Attempt { sentence, commas: sentence.required_commas(:serial_comma) }
-      notebook.record(Attempt { sentence, commas }, :serial_comma, draft: right)
+      drafted = sentence.required_commas(:serial_comma)
+      revision = Revision { drafted, attempt: Attempt { sentence, commas } }
+      notebook.record(:proofread(revision), :serial_comma)
     }
   }
 
