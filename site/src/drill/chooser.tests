@@ -46,7 +46,7 @@ test "a habit comes before a new rule at first, but doesn't keep any rule from b
   habit = Habit.all[each(0..Habit.all.size)]
   if habit == :no_comma_before_and { return }
   sentence = Topic.trip.plan(0, today).points
-      .flat_map(point => point)
+      .flat_map(point => point.lines)
       .flat_map(line => line.wordings)
       .first_where(it => habit.has_trap_in(it, :serial_comma))
     else panic("nothing tries this habit")

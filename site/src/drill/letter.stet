@@ -49,9 +49,9 @@ pub spec fn Letter.handed_in(self) -> [Attempt] {
 
 fn Letter.next_attempt(self, notebook: Notebook, style: ListStyle) -> Attempt? {
   plan = @plan()
-  lines = try plan.points.get(@finished.size)
+  point = try plan.points.get(@finished.size)
   var rng = random.stream(@seed, @finished.size + 1)
-  Attempt { sentence: choose_sentence(lines, @finished, notebook, style, edit rng) }
+  Attempt { sentence: choose_sentence(point.lines, @finished, notebook, style, edit rng) }
 }
 
 pub fn Letter.toggle(edit self, gap: Gap) {

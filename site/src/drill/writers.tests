@@ -69,7 +69,7 @@ pub fn NarrowWriter.commas(self, sentence: Sentence, style: ListStyle) -> List<G
 // One for each habit, at each kind of place in the phrasebook that it gets wrong.
 pub fn narrow_writers() -> List<NarrowWriter> {
   var writers = List<NarrowWriter>()
-  lines = Topic.all.flat_map(topic => topic.plan(0, today).points).flat_map(point => point)
+  lines = Topic.all.flat_map(topic => topic.plan(0, today).points).flat_map(point => point.lines)
   for sentence in lines.flat_map(line => line.wordings) {
     for decision in sentence.decisions() {
       for habit in Habit.all.filter(habit => habit.is_trap(sentence, decision, :serial_comma)) {

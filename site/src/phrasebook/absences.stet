@@ -5,11 +5,10 @@ import ../grammar/phrase { clause }
 import ./calendar { school_day }
 import ./chance { pick }
 import ./patterns {
-  Day, Line, Readings, around_full_date, because, briefly, condition, favor, however, in_year,
-  joined, list, named, on_full_date, on_weekday, report, scene, thanks, too, two_actions, which,
-  who,
+  Day, Readings, around_full_date, because, briefly, condition, favor, however, in_year, joined,
+  list, named, on_full_date, on_weekday, report, scene, thanks, too, two_actions, which, who,
 }
-import ./plan { Plan }
+import ./plan { Plan, Point }
 import ./staff { Person, one_or_several, shuffled_staff }
 
 data Family { parent: Text, child: Text, relation: Text, pronoun: Text }
@@ -37,188 +36,28 @@ pub fn absence_plan(edit rng: Rng, today: Date) -> Plan {
       next_time(family.child, staff[3].name),
       farewell(family, staff[2].name),
     ],
-    longer_lines: longer_lines(family, staff, day),
   }
 }
 
-fn record(family: Family, day: Day) -> List<Line> {
+fn record(family: Family, day: Day) -> Point {
   (child, absent) = (family.child, "was absent on {day.date}")
-  [
-    on_weekday(clause(child, "was marked absent on"), day),
-    in_year(clause("our records", "list"), day, "as a day of absence for {child}"),
-    on_full_date(clause(child, "was absent on"), day),
-    around_full_date(clause("our records", "list"), day, "as a day of absence for {child}"),
-    report(clause("our records", "show"), clause(child, absent)),
-    two_actions(
-      clause(child, "was not in class on {day.date}"),
-      clause(family.pronoun, "has been marked absent for the day"),
-    ),
-    named(clause("your {family.relation}", absent), child, Readings {
-      extra: "{family.parent} has only one {family.relation}.",
-      essential: "{family.parent} has two {family.relation}s, and you mean this one.",
-    }),
-  ]
-}
-
-fn request() -> List<Line> {
-  [
-    condition(
-      clause("we", "will excuse the absence"),
-      "as soon as",
-      clause("we", "receive a signed note"),
-    ),
-    list(clause("we", "need a note with"), [
-      "your child’s name",
-      "the date",
-      "the reason for the absence",
-    ]),
-    favor(
-      "send",
-      "sending",
-      "us a short note by the end of the week",
-      "will help us correct our records",
-    ),
-    which(
-      clause("the absence form", "must be signed by a parent"),
-      "is stapled to this letter",
-      Readings {
-        extra: "There is only one absence form. You mention the staple in passing.",
-        essential: "The family has two absence forms, and only the stapled one needs signing.",
-      },
-    ),
-    joined(
-      clause("we", "have not received a note from home"),
-      "so",
-      clause("the absence", "is still listed as unexcused"),
-    ),
-    who(
-      clause("our office clerks", "are waiting for a signed note"),
-      "handle attendance",
-      Readings {
-        extra: "Every clerk handles attendance, and all of them are waiting.",
-        essential: "Only some of the clerks handle attendance, and you mean those.",
-      },
-    ),
-  ]
-}
-
-fn missed_work(child: Str, teacher: Person, tutor: Str) -> List<Line> {
-  help = "can help {child} catch up"
-  [
-    two_actions(
-      clause(teacher.name, "has put the missed work in a folder"),
-      clause(teacher.pronoun, "will send it home this week"),
-    ),
-    list(clause("the missed work", "includes"), [
-      "a spelling quiz",
-      "a map",
-      "a page of fractions",
-    ]),
-    named(clause("our reading tutor", help), tutor, one_or_several("reading tutor")),
-    scene("next week", clause(child, "can make up the missed spelling quiz")),
-    who(clause("our tutors", help), "stay after school", Readings {
-      extra: "All of the tutors stay after school, and any of them can help.",
-      essential: "Only some of the tutors stay after school, and they are the ones who can help.",
-    }),
-    which(
-      clause("the spelling quiz", "can be made up next week"),
-      "covers silent letters",
-      Readings {
-        extra: "There was only one spelling quiz. You mention its subject in passing.",
-        essential: "There were two spelling quizzes, and only this one can be made up.",
-      },
-    ),
-    who(
-      clause("{child}’s classmates", "have offered to share their notes"),
-      "finished the project",
-      Readings {
-        extra: "The whole class finished, and the whole class has offered.",
-        essential: "Some of the class finished, and only they have offered.",
-      },
-    ),
-  ]
-}
-
-fn illness() -> List<Line> {
-  stay_home = clause("a child with a fever", "should stay at home")
-  [
-    condition(
-      clause("sick children", "should stay at home"),
-      "until",
-      clause("any fever", "has been gone for a full day"),
-    ),
-    report(clause("the handbook", "explains"), stay_home),
-    list(clause("good reasons to stay home", "include"), ["a fever", "a rash", "a bad cough"]),
-    because(
-      clause("", "please keep a sick child at home"),
-      clause("germs", "spread quickly in a classroom"),
-    ),
-    favor(
-      "keep",
-      "keeping",
-      "a feverish child at home for a full day",
-      "will protect the whole class",
-    ),
-    joined(clause("a mild cold", "is no reason to miss school"), "but", stay_home),
-  ]
-}
-
-fn next_time(child: Str, officer: Str) -> List<Line> {
-  [
-    however(clause("every absence", "must be reported to the office")),
-    two_actions(
-      clause("the office", "opens at seven each morning"),
-      clause("it", "takes absence reports by phone"),
-    ),
-    condition(
-      clause("", "please call the office by nine"),
-      "if",
-      clause(child, "is going to be absent again"),
-    ),
-    which(
-      clause("the phone line", "is the best way to report an absence"),
-      "takes messages overnight",
-      Readings {
-        extra: "The school has only one phone line. It happens to take messages overnight.",
-        essential: "The school has two phone lines, and you mean the overnight one.",
-      },
-    ),
-    list(clause("we", "will ask for"), ["a name", "a grade", "a reason"])
-      .opened_by(clause("you", "report an absence").tagged(:opening_clause, link: "when")),
-    briefly(clause("our phones", "open at seven"), clause("class", "starts at eight")),
-    favor(
-      "call",
-      "calling",
-      "the office on the morning of any absence",
-      "will save us a good deal of worry",
-    ),
-    named(
-      clause("our attendance officer", "can be reached every morning"),
-      officer,
-      one_or_several("attendance officer"),
-    ),
-  ]
-}
-
-fn farewell(family: Family, nurse: Str) -> List<Line> {
-  glad = "glad to have {family.child} back"
-  [
-    thanks(family.parent, "for helping us keep our records straight"),
-    two_actions(clause("we", "are {glad}"), clause("we", "look forward to a healthy year")),
-    report(clause("you", "can imagine"), clause("the whole class", "is {glad}")),
-    named(
-      clause("our nurse", "will be happy to answer any questions"),
-      nurse,
-      one_or_several("nurse"),
-    ),
-    too(clause("you", "are welcome to call with questions")),
-  ]
-}
-
-fn longer_lines(family: Family, staff: [Person], day: Day) -> List<List<Line>> {
-  child = family.child
-  [
-    [
+  Point {
+    lines: [
+      on_weekday(clause(child, "was marked absent on"), day),
+      in_year(clause("our records", "list"), day, "as a day of absence for {child}"),
+      on_full_date(clause(child, "was absent on"), day),
+      around_full_date(clause("our records", "list"), day, "as a day of absence for {child}"),
+      report(clause("our records", "show"), clause(child, absent)),
+      two_actions(
+        clause(child, "was not in class on {day.date}"),
+        clause(family.pronoun, "has been marked absent for the day"),
+      ),
+      named(clause("your {family.relation}", absent), child, Readings {
+        extra: "{family.parent} has only one {family.relation}.",
+        essential: "{family.parent} has two {family.relation}s, and you mean this one.",
+      }),
+    ],
+    longer_lines: [
       named(clause("your {family.relation}", "was absent on"), child, Readings {
         extra: "{family.parent} has only one {family.relation}.",
         essential: "{family.parent} has two {family.relation}s, and you mean this one.",
@@ -230,7 +69,51 @@ fn longer_lines(family: Family, staff: [Person], day: Day) -> List<List<Line>> {
       around_full_date(clause("our records", "list"), day, "as a day of absence for {child}")
         .joined_to("and", clause("we", "hope all is well at home")),
     ],
-    [
+  }
+}
+
+fn request() -> Point {
+  Point {
+    lines: [
+      condition(
+        clause("we", "will excuse the absence"),
+        "as soon as",
+        clause("we", "receive a signed note"),
+      ),
+      list(clause("we", "need a note with"), [
+        "your child’s name",
+        "the date",
+        "the reason for the absence",
+      ]),
+      favor(
+        "send",
+        "sending",
+        "us a short note by the end of the week",
+        "will help us correct our records",
+      ),
+      which(
+        clause("the absence form", "must be signed by a parent"),
+        "is stapled to this letter",
+        Readings {
+          extra: "There is only one absence form. You mention the staple in passing.",
+          essential: "The family has two absence forms, and only the stapled one needs signing.",
+        },
+      ),
+      joined(
+        clause("we", "have not received a note from home"),
+        "so",
+        clause("the absence", "is still listed as unexcused"),
+      ),
+      who(
+        clause("our office clerks", "are waiting for a signed note"),
+        "handle attendance",
+        Readings {
+          extra: "Every clerk handles attendance, and all of them are waiting.",
+          essential: "Only some of the clerks handle attendance, and you mean those.",
+        },
+      ),
+    ],
+    longer_lines: [
       list(clause("we", "need a note with"), ["the date", "the reason", "your signature"])
         .after_clause("before", clause("we", "can excuse the absence")),
       which(
@@ -242,36 +125,155 @@ fn longer_lines(family: Family, staff: [Person], day: Day) -> List<List<Line>> {
         },
       ).joined_to("and", clause("it", "is due back by the end of the week")),
     ],
-    [
+  }
+}
+
+fn missed_work(child: Str, teacher: Person, tutor: Str) -> Point {
+  help = "can help {child} catch up"
+  Point {
+    lines: [
+      two_actions(
+        clause(teacher.name, "has put the missed work in a folder"),
+        clause(teacher.pronoun, "will send it home this week"),
+      ),
+      list(clause("the missed work", "includes"), [
+        "a spelling quiz",
+        "a map",
+        "a page of fractions",
+      ]),
+      named(clause("our reading tutor", help), tutor, one_or_several("reading tutor")),
+      scene("next week", clause(child, "can make up the missed spelling quiz")),
+      who(clause("our tutors", help), "stay after school", Readings {
+        extra: "All of the tutors stay after school, and any of them can help.",
+        essential: "Only some of the tutors stay after school, and they are the ones who can help.",
+      }),
+      which(
+        clause("the spelling quiz", "can be made up next week"),
+        "covers silent letters",
+        Readings {
+          extra: "There was only one spelling quiz. You mention its subject in passing.",
+          essential: "There were two spelling quizzes, and only this one can be made up.",
+        },
+      ),
+      who(
+        clause("{child}’s classmates", "have offered to share their notes"),
+        "finished the project",
+        Readings {
+          extra: "The whole class finished, and the whole class has offered.",
+          essential: "Some of the class finished, and only they have offered.",
+        },
+      ),
+    ],
+    longer_lines: [
       named(
         clause("our reading tutor", "can help after school"),
-        staff[1].name,
+        tutor,
         one_or_several("reading tutor"),
       ).after_clause("if", clause(child, "has trouble catching up")),
       list(clause("the missed work", "includes"), ["a spelling quiz", "a map", "a book report"])
         .joined_to("but", clause(child, "can have another week to finish it")),
     ],
-    [
+  }
+}
+
+fn illness() -> Point {
+  stay_home = clause("a child with a fever", "should stay at home")
+  Point {
+    lines: [
+      condition(
+        clause("sick children", "should stay at home"),
+        "until",
+        clause("any fever", "has been gone for a full day"),
+      ),
+      report(clause("the handbook", "explains"), stay_home),
+      list(clause("good reasons to stay home", "include"), ["a fever", "a rash", "a bad cough"]),
+      because(
+        clause("", "please keep a sick child at home"),
+        clause("germs", "spread quickly in a classroom"),
+      ),
+      favor(
+        "keep",
+        "keeping",
+        "a feverish child at home for a full day",
+        "will protect the whole class",
+      ),
+      joined(clause("a mild cold", "is no reason to miss school"), "but", stay_home),
+    ],
+    longer_lines: [
       list(clause("", "please watch for"), ["a fever", "a rash", "a bad cough"])
         .after_clause("when", clause("a child", "seems unusually tired")),
     ],
-    [
+  }
+}
+
+fn next_time(child: Str, officer: Str) -> Point {
+  Point {
+    lines: [
+      however(clause("every absence", "must be reported to the office")),
+      two_actions(
+        clause("the office", "opens at seven each morning"),
+        clause("it", "takes absence reports by phone"),
+      ),
+      condition(
+        clause("", "please call the office by nine"),
+        "if",
+        clause(child, "is going to be absent again"),
+      ),
+      which(
+        clause("the phone line", "is the best way to report an absence"),
+        "takes messages overnight",
+        Readings {
+          extra: "The school has only one phone line. It happens to take messages overnight.",
+          essential: "The school has two phone lines, and you mean the overnight one.",
+        },
+      ),
+      list(clause("we", "will ask for"), ["a name", "a grade", "a reason"])
+        .opened_by(clause("you", "report an absence").tagged(:opening_clause, link: "when")),
+      briefly(clause("our phones", "open at seven"), clause("class", "starts at eight")),
+      favor(
+        "call",
+        "calling",
+        "the office on the morning of any absence",
+        "will save us a good deal of worry",
+      ),
+      named(
+        clause("our attendance officer", "can be reached every morning"),
+        officer,
+        one_or_several("attendance officer"),
+      ),
+    ],
+    longer_lines: [
       named(
         clause("our attendance officer", "will ask for"),
-        staff[3].name,
+        officer,
         one_or_several("attendance officer"),
       )
         .ending_with(["a name", "a grade", "a reason"])
         .after_clause("when", clause("you", "report an absence")),
     ],
-    [
+  }
+}
+
+fn farewell(family: Family, nurse: Str) -> Point {
+  child = family.child
+  glad = "glad to have {child} back"
+  Point {
+    lines: [
+      thanks(family.parent, "for helping us keep our records straight"),
+      two_actions(clause("we", "are {glad}"), clause("we", "look forward to a healthy year")),
+      report(clause("you", "can imagine"), clause("the whole class", "is {glad}")),
       named(
-        clause("our nurse", "will be happy to talk with you"),
-        staff[2].name,
+        clause("our nurse", "will be happy to answer any questions"),
+        nurse,
         one_or_several("nurse"),
-      ).after_clause("if", clause("you", "have any concerns about {child}’s health")),
+      ),
+      too(clause("you", "are welcome to call with questions")),
+    ],
+    longer_lines: [
+      named(clause("our nurse", "will be happy to talk with you"), nurse, one_or_several("nurse"))
+        .after_clause("if", clause("you", "have any concerns about {child}’s health")),
       thanks(family.parent, "for your help")
         .joined_to("and", clause("we", "are glad to have {child} back")),
     ],
-  ]
+  }
 }

@@ -22,7 +22,7 @@ pub fn calls_for_commas(meaning: Str) -> Bool {
 }
 
 fn sentences_with_meanings(seed: Int) -> List<Sentence> {
-  lines = Topic.all.flat_map(topic => topic.plan(seed, today).points).flat_map(point => point)
+  lines = Topic.all.flat_map(topic => topic.plan(seed, today).points).flat_map(point => point.lines)
   in_letters = lines.flat_map(line => line.wordings)
   in_pairs = lines.filter_map(line => line.pair).flat_map(pair => [pair.with_comma, pair.without])
   in_guide = Role.all.filter_map(example_of).map(example => example.sentence)
@@ -48,8 +48,8 @@ test "a meaning is about its own sentence's subject" {
 }
 
 test "in a longer sentence too, the meaning is about the subject and settles the inset's commas" {
-  sentences = Topic.all[each(0..Topic.all.size)].plan(each(0..12), today).longer_lines
-    .flat_map(point => point)
+  sentences = Topic.all[each(0..Topic.all.size)].plan(each(0..12), today).points
+    .flat_map(point => point.longer_lines)
     .flat_map(line => line.wordings)
     .filter(sentence => sentence.meaning is not none)
   expect sentences.size >= 8

@@ -5,12 +5,11 @@ import ../grammar/phrase { clause, phrase }
 import ./calendar { school_day }
 import ./chance { pick }
 import ./patterns {
-  Day, Line, Readings, around_full_date, because, briefly, condition, favor, however, in_year,
-  joined, list, named, on_full_date, on_weekday, report, scene, thanks, too, two_actions, which,
-  who,
+  Day, Readings, around_full_date, because, briefly, condition, favor, however, in_year, joined,
+  list, named, on_full_date, on_weekday, report, scene, thanks, too, two_actions, which, who,
 }
-import ./plan { Plan }
-import ./staff { Person, one_or_several, shuffled_staff }
+import ./plan { Plan, Point }
+import ./staff { one_or_several, shuffled_staff }
 
 data Meeting { name: Text, agenda: [Text; 3] }
 
@@ -32,194 +31,77 @@ pub fn meeting_plan(edit rng: Rng, today: Date) -> Plan {
     points: [
       invitation(meeting.name, staff[0].name, day),
       arrival(room),
-      agenda(meeting.agenda, staff[2].name),
+      agenda(meeting.agenda, staff[2].name, staff[3].name),
       child_care(staff[1].name),
       reply(),
       farewell(),
     ],
-    longer_lines: longer_lines(meeting, staff, day, room),
   }
 }
 
-fn invitation(meeting: Str, host: Str, day: Day) -> List<Line> {
+fn invitation(meeting: Str, host: Str, day: Day) -> Point {
   held = clause(meeting, "will be held on {day.date}")
-  [
-    on_weekday(clause(meeting, "will be held on"), day),
-    in_year(clause("", "please reserve the evening of"), day, "for {meeting}"),
-    on_full_date(clause(meeting, "will be held on"), day),
-    around_full_date(clause("", "please reserve the evening of"), day, "for {meeting}"),
-    report(clause("you", "may have read in the newsletter"), held),
-    two_actions(held, clause("it", "is open to every family")),
-    named(
-      clause("our counselor", "will host {meeting} on {day.date}"),
-      host,
-      one_or_several("counselor"),
-    ),
-  ]
-}
-
-fn arrival(room: Str) -> List<Line> {
-  [
-    two_actions(
-      clause("the meeting", "will begin in {room} at 6:30"),
-      clause("it", "will be over by eight"),
-    ),
-    briefly(clause("doors", "open at six"), clause("talks", "begin at 6:30")),
-    which(clause("the side door", "will be unlocked at six"), "faces the parking lot", Readings {
-      extra: "The school has only one side door. You mention where it is in passing.",
-      essential: "The school has two side doors, and only this one will be unlocked.",
-    }),
-    because(clause("", "please come a little before six"), clause("parking", "is limited")),
-    favor(
-      "park",
-      "parking",
-      "in the large lot behind the gym",
-      "will leave the street clear for our neighbors",
-    ),
-    condition(
-      clause("", "please sign in outside {room}"),
-      "when",
-      clause("you", "arrive at the school"),
-    ),
-    who(
-      clause("our student guides", "will show you the way to {room}"),
-      "will be wearing green badges",
-      Readings {
-        extra: "All of the guides have green badges, and any of them can help.",
-        essential: "Only some of the guides have green badges, and they are the ones to ask.",
-      },
-    ),
-  ]
-}
-
-fn agenda(topics: [Text; 3], musician: Str) -> List<Line> {
-  talk = list(clause("we", "will talk about"), topics)
-  tour = clause("you", "can visit the classrooms")
-  [
-    talk.opened_by(phrase(:opening_phrase, "this year")),
-    talk.opened_by(clause("everyone", "has found a seat").tagged(:opening_clause, link: "once")),
-    who(clause("the speakers", "will introduce themselves"), "are new to the school", Readings {
-      extra: "All of the speakers are new, and all of them will say who they are.",
-      essential: "Some of the speakers are new, and only they will say who they are.",
-    }),
-    condition(tour, "after", clause("the principal", "has spoken")),
-    scene("after the talks", tour),
-    which(
-      clause("the slide show", "will start the evening"),
-      "was made by the fifth grade",
-      Readings {
-        extra: "There is only one slide show. You’re giving credit in passing.",
-        essential: "There are two slide shows, and this one comes first.",
-      },
-    ),
-    named(
-      clause("our music teacher", "will open the evening with a song"),
-      musician,
-      one_or_several("music teacher"),
-    ),
-  ]
-}
-
-fn child_care(librarian: Str) -> List<Line> {
-  [
-    named(
-      clause("our librarian", "will read to any younger children"),
-      librarian,
-      one_or_several("librarian"),
-    ),
-    condition(
-      clause("we", "can provide child care"),
-      "if",
-      clause("you", "let us know a week ahead"),
-    ),
-    who(
-      clause("our volunteers", "will look after younger children"),
-      "have first aid training",
-      Readings {
-        extra: "Every volunteer has the training, and all of them will help.",
-        essential: "Only some volunteers have the training, and only they will help.",
-      },
-    ),
-    two_actions(
-      clause("younger children", "can play in the art room"),
-      clause("they", "will be supervised at all times"),
-    ),
-    too(clause("younger children", "are welcome")),
-  ]
-}
-
-fn reply() -> List<Line> {
-  [
-    however(clause("places", "must be reserved in advance")),
-    which(
-      clause("the reply slip", "should be returned next week"),
-      "is printed on blue paper",
-      Readings {
-        extra: "There is only one reply slip. Its color is just a reminder.",
-        essential: "Families have two reply slips, and only the blue one should come back.",
-      },
-    ),
-    favor(
-      "return",
-      "returning",
-      "the reply slip by the end of next week",
-      "will help us set out enough chairs",
-    ),
-    list(clause("the reply slip", "asks for"), [
-      "your name",
-      "your phone number",
-      "the size of your group",
-    ]),
-    report(
-      clause("the reply slip", "explains"),
-      clause("interpreters", "are available on request"),
-    ),
-  ]
-}
-
-fn farewell() -> List<Line> {
-  [
-    thanks("families", "for making time for us"),
-    joined(
-      clause("evenings", "are a busy time for everyone"),
-      "but",
-      clause("we", "hope to see you there"),
-    ),
-    condition(
-      clause("we", "will send the notes home"),
-      "if",
-      clause("you", "are unable to attend"),
-    ),
-    two_actions(
-      clause("we", "value your ideas about the school"),
-      clause("we", "hope to see you there"),
-    ),
-    report(clause("you", "know"), clause("your ideas", "make a real difference to our plans")),
-    favor(
-      "share",
-      "sharing",
-      "your questions with us before the meeting",
-      "will help us plan a useful evening",
-    ),
-  ]
-}
-
-fn longer_lines(meeting: Meeting, staff: [Person], day: Day, room: Str) -> List<List<Line>> {
-  [
-    [
+  Point {
+    lines: [
+      on_weekday(clause(meeting, "will be held on"), day),
+      in_year(clause("", "please reserve the evening of"), day, "for {meeting}"),
+      on_full_date(clause(meeting, "will be held on"), day),
+      around_full_date(clause("", "please reserve the evening of"), day, "for {meeting}"),
+      report(clause("you", "may have read in the newsletter"), held),
+      two_actions(held, clause("it", "is open to every family")),
       named(
-        clause("our counselor", "will host {meeting.name} on"),
-        staff[0].name,
+        clause("our counselor", "will host {meeting} on {day.date}"),
+        host,
         one_or_several("counselor"),
-      ).ending_on(day),
-      in_year(clause("we", "have reserved the evening of"), day, "for {meeting.name}")
+      ),
+    ],
+    longer_lines: [
+      named(clause("our counselor", "will host {meeting} on"), host, one_or_several("counselor"))
+        .ending_on(day),
+      in_year(clause("we", "have reserved the evening of"), day, "for {meeting}")
         .joined_to("and", clause("every family", "is warmly invited")),
-      on_full_date(clause(meeting.name, "will be held on"), day)
+      on_full_date(clause(meeting, "will be held on"), day)
         .after_clause("as", clause("you", "may have read in the newsletter")),
-      around_full_date(clause("we", "have set aside"), day, "for {meeting.name}")
+      around_full_date(clause("we", "have set aside"), day, "for {meeting}")
         .joined_to("and", clause("we", "hope your family can join us")),
     ],
-    [
+  }
+}
+
+fn arrival(room: Str) -> Point {
+  Point {
+    lines: [
+      two_actions(
+        clause("the meeting", "will begin in {room} at 6:30"),
+        clause("it", "will be over by eight"),
+      ),
+      briefly(clause("doors", "open at six"), clause("talks", "begin at 6:30")),
+      which(clause("the side door", "will be unlocked at six"), "faces the parking lot", Readings {
+        extra: "The school has only one side door. You mention where it is in passing.",
+        essential: "The school has two side doors, and only this one will be unlocked.",
+      }),
+      because(clause("", "please come a little before six"), clause("parking", "is limited")),
+      favor(
+        "park",
+        "parking",
+        "in the large lot behind the gym",
+        "will leave the street clear for our neighbors",
+      ),
+      condition(
+        clause("", "please sign in outside {room}"),
+        "when",
+        clause("you", "arrive at the school"),
+      ),
+      who(
+        clause("our student guides", "will show you the way to {room}"),
+        "will be wearing green badges",
+        Readings {
+          extra: "All of the guides have green badges, and any of them can help.",
+          essential: "Only some of the guides have green badges, and they are the ones to ask.",
+        },
+      ),
+    ],
+    longer_lines: [
       who(
         clause("our student guides", "will show you the way to {room}"),
         "will be wearing green badges",
@@ -233,35 +115,155 @@ fn longer_lines(meeting: Meeting, staff: [Person], day: Day, room: Str) -> List<
         essential: "The school has two side doors, and only this one will be unlocked.",
       }).joined_to("and", clause("the meeting", "will begin at 6:30")),
     ],
-    [
+  }
+}
+
+fn agenda(topics: [Text; 3], musician: Str, speaker: Str) -> Point {
+  talk = list(clause("we", "will talk about"), topics)
+  tour = clause("you", "can visit the classrooms")
+  Point {
+    lines: [
+      talk.opened_by(phrase(:opening_phrase, "this year")),
+      talk.opened_by(clause("everyone", "has found a seat").tagged(:opening_clause, link: "once")),
+      who(clause("the speakers", "will introduce themselves"), "are new to the school", Readings {
+        extra: "All of the speakers are new, and all of them will say who they are.",
+        essential: "Some of the speakers are new, and only they will say who they are.",
+      }),
+      condition(tour, "after", clause("the principal", "has spoken")),
+      scene("after the talks", tour),
+      which(
+        clause("the slide show", "will start the evening"),
+        "was made by the fifth grade",
+        Readings {
+          extra: "There is only one slide show. You’re giving credit in passing.",
+          essential: "There are two slide shows, and this one comes first.",
+        },
+      ),
+      named(
+        clause("our music teacher", "will open the evening with a song"),
+        musician,
+        one_or_several("music teacher"),
+      ),
+    ],
+    longer_lines: [
       named(
         clause("our assistant principal", "will talk about"),
-        staff[3].name,
+        speaker,
         one_or_several("assistant principal"),
-      ).ending_with(meeting.agenda),
-      list(clause("the teachers", "will talk about"), meeting.agenda)
+      ).ending_with(topics),
+      list(clause("the teachers", "will talk about"), topics)
         .joined_to("but", clause("there", "will be plenty of time for questions")),
     ],
-    [
+  }
+}
+
+fn child_care(librarian: Str) -> Point {
+  Point {
+    lines: [
       named(
         clause("our librarian", "will read to any younger children"),
-        staff[1].name,
+        librarian,
+        one_or_several("librarian"),
+      ),
+      condition(
+        clause("we", "can provide child care"),
+        "if",
+        clause("you", "let us know a week ahead"),
+      ),
+      who(
+        clause("our volunteers", "will look after younger children"),
+        "have first aid training",
+        Readings {
+          extra: "Every volunteer has the training, and all of them will help.",
+          essential: "Only some volunteers have the training, and only they will help.",
+        },
+      ),
+      two_actions(
+        clause("younger children", "can play in the art room"),
+        clause("they", "will be supervised at all times"),
+      ),
+      too(clause("younger children", "are welcome")),
+    ],
+    longer_lines: [
+      named(
+        clause("our librarian", "will read to any younger children"),
+        librarian,
         one_or_several("librarian"),
       ).after_clause("if", clause("you", "let us know a week ahead")),
       list(clause("younger children", "can enjoy"), ["puzzles", "crafts", "board games"])
         .after_clause("while", clause("the adults", "are talking")),
     ],
-    [
+  }
+}
+
+fn reply() -> Point {
+  Point {
+    lines: [
+      however(clause("places", "must be reserved in advance")),
+      which(
+        clause("the reply slip", "should be returned next week"),
+        "is printed on blue paper",
+        Readings {
+          extra: "There is only one reply slip. Its color is just a reminder.",
+          essential: "Families have two reply slips, and only the blue one should come back.",
+        },
+      ),
+      favor(
+        "return",
+        "returning",
+        "the reply slip by the end of next week",
+        "will help us set out enough chairs",
+      ),
+      list(clause("the reply slip", "asks for"), [
+        "your name",
+        "your phone number",
+        "the size of your group",
+      ]),
+      report(
+        clause("the reply slip", "explains"),
+        clause("interpreters", "are available on request"),
+      ),
+    ],
+    longer_lines: [
       which(clause("the reply slip", "asks for"), "is printed on blue paper", Readings {
         extra: "There is only one reply slip. Its color is just a reminder.",
         essential: "Families have two reply slips, and you mean the blue one.",
       }).ending_with(["your name", "your phone number", "the size of your group"]),
     ],
-    [
+  }
+}
+
+fn farewell() -> Point {
+  Point {
+    lines: [
+      thanks("families", "for making time for us"),
+      joined(
+        clause("evenings", "are a busy time for everyone"),
+        "but",
+        clause("we", "hope to see you there"),
+      ),
+      condition(
+        clause("we", "will send the notes home"),
+        "if",
+        clause("you", "are unable to attend"),
+      ),
+      two_actions(
+        clause("we", "value your ideas about the school"),
+        clause("we", "hope to see you there"),
+      ),
+      report(clause("you", "know"), clause("your ideas", "make a real difference to our plans")),
+      favor(
+        "share",
+        "sharing",
+        "your questions with us before the meeting",
+        "will help us plan a useful evening",
+      ),
+    ],
+    longer_lines: [
       thanks("families", "for making time for us")
         .joined_to("and", clause("we", "hope to see you there")),
       list(clause("we", "will send home"), ["the slides", "the handouts", "our notes"])
         .after_clause("if", clause("you", "are unable to attend")),
     ],
-  ]
+  }
 }

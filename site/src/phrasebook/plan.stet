@@ -3,23 +3,18 @@ import ../grammar/pair { Pair }
 import ../grammar/sentence { Sentence }
 import ./patterns { Line }
 
-// A letter has one sentence for each of its points, and any of a point's lines can make it.
-pub data Plan {
-  heading: Text,
-  greeting: Text,
-  points: List<List<Line>>,
-  // More lines for each point, which only a letter to proofread uses.
-  longer_lines: List<List<Line>>,
-}
+// A letter has one sentence for each of its points.
+pub data Plan { heading: Text, greeting: Text, points: List<Point> }
 
-// For each point, the sentences that can make it in a letter to proofread.
+// Any of a point's lines can make it. The longer ones need a second kind of comma, and only a draft
+// uses them.
+pub data Point { lines: List<Line>, longer_lines: List<Line> }
+
+// For each point, the sentences that can make it in a draft.
 pub fn Plan.sentences_to_proofread(self) -> List<List<Sentence>> {
-  List.filled_by(
-    @points.size,
-    at => (@points[at] + @longer_lines[at]).flat_map(line => line.wordings),
-  )
+  @points.map(point => (point.lines + point.longer_lines).flat_map(line => line.wordings))
 }
 
 pub fn Plan.pairs(self) -> List<Pair> {
-  @points.flat_map(lines => lines.filter_map(line => line.pair))
+  @points.flat_map(point => point.lines.filter_map(line => line.pair))
 }

@@ -12,7 +12,7 @@ fn date(year: Int, month: Int, day: Int) -> Date {
 fn friday() -> Date { date(2027, 1, 8) }
 
 fn lines(topic: Topic, seed: Int) -> List<Line> {
-  topic.plan(seed, friday()).points.flat_map(point => point)
+  topic.plan(seed, friday()).points.flat_map(point => point.lines)
 }
 
 fn sentences(topic: Topic, seed: Int) -> List<Sentence> {
