@@ -9,7 +9,7 @@ import ./patterns {
   list, named, on_full_date, on_weekday, report, scene, thanks, too, two_actions, which, who,
 }
 import ./plan { Plan, Point }
-import ./staff { Person, one_or_several, shuffled_staff }
+import ./staff { Employee, Person, introduce, shuffled_staff }
 
 data Family { parent: Text, child: Text, relation: Text, pronoun: Text }
 
@@ -31,10 +31,10 @@ pub fn absence_plan(edit rng: Rng, today: Date) -> Plan {
     points: [
       record(family, day),
       request(),
-      missed_work(family.child, staff[0], staff[1].name),
+      missed_work(family.child, staff[0], staff[1].employed_as("reading tutor")),
       illness(),
-      next_time(family.child, staff[3].name),
-      farewell(family, staff[2].name),
+      next_time(family.child, staff[3].employed_as("attendance officer")),
+      farewell(family, staff[2].employed_as("nurse")),
     ],
   }
 }
@@ -128,7 +128,7 @@ fn request() -> Point {
   }
 }
 
-fn missed_work(child: Str, teacher: Person, tutor: Str) -> Point {
+fn missed_work(child: Str, teacher: Person, tutor: Employee) -> Point {
   help = "can help {child} catch up"
   Point {
     lines: [
@@ -141,7 +141,7 @@ fn missed_work(child: Str, teacher: Person, tutor: Str) -> Point {
         "a map",
         "a page of fractions",
       ]),
-      named(clause("our reading tutor", help), tutor, one_or_several("reading tutor")),
+      introduce(tutor, help),
       scene("next week", clause(child, "can make up the missed spelling quiz")),
       who(clause("our tutors", help), "stay after school", Readings {
         extra: "All of the tutors stay after school, and any of them can help.",
@@ -165,11 +165,8 @@ fn missed_work(child: Str, teacher: Person, tutor: Str) -> Point {
       ),
     ],
     longer_lines: [
-      named(
-        clause("our reading tutor", "can help after school"),
-        tutor,
-        one_or_several("reading tutor"),
-      ).after_clause("if", clause(child, "has trouble catching up")),
+      introduce(tutor, "can help after school")
+        .after_clause("if", clause(child, "has trouble catching up")),
       list(clause("the missed work", "includes"), ["a spelling quiz", "a map", "a book report"])
         .joined_to("but", clause(child, "can have another week to finish it")),
     ],
@@ -206,7 +203,7 @@ fn illness() -> Point {
   }
 }
 
-fn next_time(child: Str, officer: Str) -> Point {
+fn next_time(child: Str, officer: Employee) -> Point {
   Point {
     lines: [
       however(clause("every absence", "must be reported to the office")),
@@ -236,25 +233,17 @@ fn next_time(child: Str, officer: Str) -> Point {
         "the office on the morning of any absence",
         "will save us a good deal of worry",
       ),
-      named(
-        clause("our attendance officer", "can be reached every morning"),
-        officer,
-        one_or_several("attendance officer"),
-      ),
+      introduce(officer, "can be reached every morning"),
     ],
     longer_lines: [
-      named(
-        clause("our attendance officer", "will ask for"),
-        officer,
-        one_or_several("attendance officer"),
-      )
+      introduce(officer, "will ask for")
         .ending_with(["a name", "a grade", "a reason"])
         .after_clause("when", clause("you", "report an absence")),
     ],
   }
 }
 
-fn farewell(family: Family, nurse: Str) -> Point {
+fn farewell(family: Family, nurse: Employee) -> Point {
   child = family.child
   glad = "glad to have {child} back"
   Point {
@@ -262,15 +251,11 @@ fn farewell(family: Family, nurse: Str) -> Point {
       thanks(family.parent, "for helping us keep our records straight"),
       two_actions(clause("we", "are {glad}"), clause("we", "look forward to a healthy year")),
       report(clause("you", "can imagine"), clause("the whole class", "is {glad}")),
-      named(
-        clause("our nurse", "will be happy to answer any questions"),
-        nurse,
-        one_or_several("nurse"),
-      ),
+      introduce(nurse, "will be happy to answer any questions"),
       too(clause("you", "are welcome to call with questions")),
     ],
     longer_lines: [
-      named(clause("our nurse", "will be happy to talk with you"), nurse, one_or_several("nurse"))
+      introduce(nurse, "will be happy to talk with you")
         .after_clause("if", clause("you", "have any concerns about {child}’s health")),
       thanks(family.parent, "for your help")
         .joined_to("and", clause("we", "are glad to have {child} back")),

@@ -6,10 +6,10 @@ import ./calendar { school_day }
 import ./chance { pick }
 import ./patterns {
   Day, Readings, around_full_date, because, briefly, condition, favor, however, in_year, joined,
-  list, named, on_full_date, on_weekday, report, scene, thanks, too, two_actions, which, who,
+  list, on_full_date, on_weekday, report, scene, thanks, too, two_actions, which, who,
 }
 import ./plan { Plan, Point }
-import ./staff { one_or_several, shuffled_staff }
+import ./staff { Employee, introduce, shuffled_staff }
 
 data Meeting { name: Text, agenda: [Text; 3] }
 
@@ -29,17 +29,21 @@ pub fn meeting_plan(edit rng: Rng, today: Date) -> Plan {
     heading: "An invitation to {meeting.name}",
     greeting: "Dear Families",
     points: [
-      invitation(meeting.name, staff[0].name, day),
+      invitation(meeting.name, staff[0].employed_as("counselor"), day),
       arrival(room),
-      agenda(meeting.agenda, staff[2].name, staff[3].name),
-      child_care(staff[1].name),
+      agenda(
+        meeting.agenda,
+        staff[2].employed_as("music teacher"),
+        staff[3].employed_as("assistant principal"),
+      ),
+      child_care(staff[1].employed_as("librarian")),
       reply(),
       farewell(),
     ],
   }
 }
 
-fn invitation(meeting: Str, host: Str, day: Day) -> Point {
+fn invitation(meeting: Str, host: Employee, day: Day) -> Point {
   held = clause(meeting, "will be held on {day.date}")
   Point {
     lines: [
@@ -49,15 +53,10 @@ fn invitation(meeting: Str, host: Str, day: Day) -> Point {
       around_full_date(clause("", "please reserve the evening of"), day, "for {meeting}"),
       report(clause("you", "may have read in the newsletter"), held),
       two_actions(held, clause("it", "is open to every family")),
-      named(
-        clause("our counselor", "will host {meeting} on {day.date}"),
-        host,
-        one_or_several("counselor"),
-      ),
+      introduce(host, "will host {meeting} on {day.date}"),
     ],
     longer_lines: [
-      named(clause("our counselor", "will host {meeting} on"), host, one_or_several("counselor"))
-        .ending_on(day),
+      introduce(host, "will host {meeting} on").ending_on(day),
       in_year(clause("we", "have reserved the evening of"), day, "for {meeting}")
         .joined_to("and", clause("every family", "is warmly invited")),
       on_full_date(clause(meeting, "will be held on"), day)
@@ -118,7 +117,7 @@ fn arrival(room: Str) -> Point {
   }
 }
 
-fn agenda(topics: [Text; 3], musician: Str, speaker: Str) -> Point {
+fn agenda(topics: [Text; 3], musician: Employee, speaker: Employee) -> Point {
   talk = list(clause("we", "will talk about"), topics)
   tour = clause("you", "can visit the classrooms")
   Point {
@@ -139,32 +138,20 @@ fn agenda(topics: [Text; 3], musician: Str, speaker: Str) -> Point {
           essential: "There are two slide shows, and this one comes first.",
         },
       ),
-      named(
-        clause("our music teacher", "will open the evening with a song"),
-        musician,
-        one_or_several("music teacher"),
-      ),
+      introduce(musician, "will open the evening with a song"),
     ],
     longer_lines: [
-      named(
-        clause("our assistant principal", "will talk about"),
-        speaker,
-        one_or_several("assistant principal"),
-      ).ending_with(topics),
+      introduce(speaker, "will talk about").ending_with(topics),
       list(clause("the teachers", "will talk about"), topics)
         .joined_to("but", clause("there", "will be plenty of time for questions")),
     ],
   }
 }
 
-fn child_care(librarian: Str) -> Point {
+fn child_care(librarian: Employee) -> Point {
   Point {
     lines: [
-      named(
-        clause("our librarian", "will read to any younger children"),
-        librarian,
-        one_or_several("librarian"),
-      ),
+      introduce(librarian, "will read to any younger children"),
       condition(
         clause("we", "can provide child care"),
         "if",
@@ -185,11 +172,8 @@ fn child_care(librarian: Str) -> Point {
       too(clause("younger children", "are welcome")),
     ],
     longer_lines: [
-      named(
-        clause("our librarian", "will read to any younger children"),
-        librarian,
-        one_or_several("librarian"),
-      ).after_clause("if", clause("you", "let us know a week ahead")),
+      introduce(librarian, "will read to any younger children")
+        .after_clause("if", clause("you", "let us know a week ahead")),
       list(clause("younger children", "can enjoy"), ["puzzles", "crafts", "board games"])
         .after_clause("while", clause("the adults", "are talking")),
     ],

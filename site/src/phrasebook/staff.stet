@@ -1,6 +1,7 @@
 // The people who work at the school.
 import random { Rng }
-import ./patterns { Readings }
+import ../grammar/phrase { clause }
+import ./patterns { Line, Readings, named }
 
 pub data Person { name: Text, pronoun: Text }
 
@@ -16,10 +17,16 @@ const staff: List<Person> = [
 // The staff in a random order, so that nobody is given two jobs in one letter.
 pub fn shuffled_staff(edit rng: Rng) -> List<Person> { rng.sample(staff, staff.size) }
 
-// The two things that "our nurse Mr. Osei" could mean.
-pub fn one_or_several(job: Str) -> Readings {
-  Readings {
-    extra: "The school has only one {job}.",
-    essential: "The school has several {job}s, and you mean this one.",
-  }
+// One of the staff, in the job that a letter gives them.
+pub data Employee { name: Text, job: Text }
+
+pub fn Person.employed_as(self, job: Str) -> Employee { Employee { name: @name, job } }
+
+// Our nurse, Mr. Osei, will be happy to help.
+// Our nurse Mr. Osei will be happy to help.
+pub fn introduce(employee: Employee, predicate: Str) -> Line {
+  named(clause("our {employee.job}", predicate), employee.name, Readings {
+    extra: "The school has only one {employee.job}.",
+    essential: "The school has several {employee.job}s, and you mean this one.",
+  })
 }

@@ -6,10 +6,10 @@ import ./calendar { school_day }
 import ./chance { pick }
 import ./patterns {
   Day, Readings, around_full_date, because, briefly, condition, favor, however, in_year, joined,
-  list, named, on_full_date, on_weekday, report, scene, thanks, too, two_actions, which, who,
+  list, on_full_date, on_weekday, report, scene, thanks, too, two_actions, which, who,
 }
 import ./plan { Plan, Point }
-import ./staff { one_or_several, shuffled_staff }
+import ./staff { Employee, introduce, shuffled_staff }
 
 data Outing { place: Text, unit: Text, morning: Text, afternoon: Text, sights: [Text; 3] }
 
@@ -55,17 +55,17 @@ pub fn trip_plan(edit rng: Rng, today: Date) -> Plan {
     heading: "Field trip to {outing.place}",
     greeting: "Dear Families",
     points: [
-      announcement(outing, pupils, staff[0].name, day),
-      program(outing, staff[1].name),
+      announcement(outing, pupils, staff[0].employed_as("science teacher"), day),
+      program(outing, staff[1].employed_as("art teacher")),
       travel(time),
       packing(clothing),
       conditions(),
-      farewell(staff[2].name),
+      farewell(staff[2].employed_as("assistant principal")),
     ],
   }
 }
 
-fn announcement(outing: Outing, pupils: Str, leader: Str, day: Day) -> Point {
+fn announcement(outing: Outing, pupils: Str, leader: Employee, day: Day) -> Point {
   visit = "will visit {outing.place} on {day.date}"
   Point {
     lines: [
@@ -75,18 +75,10 @@ fn announcement(outing: Outing, pupils: Str, leader: Str, day: Day) -> Point {
       around_full_date(clause("we", "have set aside"), day, "for a trip to {outing.place}"),
       report(clause("you", "may have heard"), clause(pupils, visit)),
       two_actions(clause(pupils, "have been studying {outing.unit}"), clause("they", visit)),
-      named(
-        clause("our science teacher", "will lead a trip to {outing.place} on {day.date}"),
-        leader,
-        one_or_several("science teacher"),
-      ),
+      introduce(leader, "will lead a trip to {outing.place} on {day.date}"),
     ],
     longer_lines: [
-      named(
-        clause("our science teacher", "will lead a trip to {outing.place} on"),
-        leader,
-        one_or_several("science teacher"),
-      ).ending_on(day),
+      introduce(leader, "will lead a trip to {outing.place} on").ending_on(day),
       in_year(clause("we", "have set aside"), day, "for a trip to {outing.place}")
         .after_clause("since", clause(pupils, "have been studying {outing.unit}")),
       on_full_date(clause(pupils, "will visit {outing.place} on"), day)
@@ -97,7 +89,7 @@ fn announcement(outing: Outing, pupils: Str, leader: Str, day: Day) -> Point {
   }
 }
 
-fn program(outing: Outing, artist: Str) -> Point {
+fn program(outing: Outing, artist: Employee) -> Point {
   morning = clause("the children", "will {outing.morning}")
   afternoon = clause("the children", "will {outing.afternoon}")
   Point {
@@ -110,21 +102,13 @@ fn program(outing: Outing, artist: Str) -> Point {
         extra: "Every child has signed up, so all of them will take part.",
         essential: "Only some of the children have signed up, and only they will take part.",
       }),
-      named(
-        clause("our art teacher", "will help the children sketch their discoveries"),
-        artist,
-        one_or_several("art teacher"),
-      ),
+      introduce(artist, "will help the children sketch their discoveries"),
       report(clause("the schedule", "shows"), afternoon),
     ],
     longer_lines: [
       list(clause("the children", "can expect to see"), outing.sights)
         .joined_to("so", clause("they", "may want to bring a camera")),
-      named(
-        clause("our art teacher", "will help the children sketch"),
-        artist,
-        one_or_several("art teacher"),
-      ).ending_with(outing.sights),
+      introduce(artist, "will help the children sketch").ending_with(outing.sights),
     ],
   }
 }
@@ -253,7 +237,7 @@ fn conditions() -> Point {
   }
 }
 
-fn farewell(contact: Str) -> Point {
+fn farewell(contact: Employee) -> Point {
   Point {
     lines: [
       who(
@@ -275,18 +259,11 @@ fn farewell(contact: Str) -> Point {
         clause("we", "are grateful for your support"),
         clause("we", "look forward to a wonderful day"),
       ),
-      named(
-        clause("our assistant principal", "can answer any questions"),
-        contact,
-        one_or_several("assistant principal"),
-      ),
+      introduce(contact, "can answer any questions"),
     ],
     longer_lines: [
-      named(
-        clause("our assistant principal", "would be glad to hear from you"),
-        contact,
-        one_or_several("assistant principal"),
-      ).after_clause("if", clause("you", "would like to be a chaperone")),
+      introduce(contact, "would be glad to hear from you")
+        .after_clause("if", clause("you", "would like to be a chaperone")),
       thanks("families", "for making these trips possible")
         .joined_to("and", clause("we", "look forward to a wonderful day")),
     ],
