@@ -40,39 +40,51 @@ pub fn absence_plan(edit rng: Rng, today: Date) -> Plan {
 }
 
 fn record(family: Family, day: Day) -> Point {
-  (child, absent) = (family.child, "was absent on {day.date}")
+  (child, absent) = (family.child, "was absent on")
+  absent_that_day = "{absent} {day.date}"
+  marked_absent = clause(child, "was marked absent on")
+  records_list = clause("our records", "list")
+  as_absence = "as a day of absence for {child}"
+  records_show = clause("our records", "show")
+  relation = "your {family.relation}"
+  one_or_two = Readings {
+    extra: "{family.parent} has only one {family.relation}.",
+    essential: "{family.parent} has two {family.relation}s, and you mean this one.",
+  }
+
   Point {
     lines: [
-      on_weekday(clause(child, "was marked absent on"), day),
-      in_year(clause("our records", "list"), day, "as a day of absence for {child}"),
-      on_full_date(clause(child, "was absent on"), day),
-      around_full_date(clause("our records", "list"), day, "as a day of absence for {child}"),
-      report(clause("our records", "show"), clause(child, absent)),
+      on_weekday(marked_absent, day),
+      in_year(records_list, day, as_absence),
+      on_full_date(clause(child, absent), day),
+      around_full_date(records_list, day, as_absence),
+      report(records_show, clause(child, absent_that_day)),
       two_actions(
         clause(child, "was not in class on {day.date}"),
         clause(family.pronoun, "has been marked absent for the day"),
       ),
-      named(clause("your {family.relation}", absent), child, Readings {
-        extra: "{family.parent} has only one {family.relation}.",
-        essential: "{family.parent} has two {family.relation}s, and you mean this one.",
-      }),
+      named(clause(relation, absent_that_day), child, one_or_two),
     ],
     longer_lines: [
-      named(clause("your {family.relation}", "was absent on"), child, Readings {
-        extra: "{family.parent} has only one {family.relation}.",
-        essential: "{family.parent} has two {family.relation}s, and you mean this one.",
-      }).ending_on(day),
-      in_year(clause("our records", "list"), day, "as a day of absence for {child}")
-        .after_clause("as", clause("you", "may already know")),
-      on_full_date(clause(child, "was marked absent on"), day)
-        .after_clause("as", clause("our records", "show")),
-      around_full_date(clause("our records", "list"), day, "as a day of absence for {child}")
+      named(clause(relation, absent), child, one_or_two).ending_on(day),
+      in_year(records_list, day, as_absence).after_clause("as", clause("you", "may already know")),
+      on_full_date(marked_absent, day).after_clause("as", records_show),
+      around_full_date(records_list, day, as_absence)
         .joined_to("and", clause("we", "hope all is well at home")),
     ],
   }
 }
 
 fn request() -> Point {
+  need_note = clause("we", "need a note with")
+  stapled_form = which(
+    clause("the absence form", "must be signed by a parent"),
+    "is stapled to this letter",
+    Readings {
+      extra: "There is only one absence form. You mention the staple in passing.",
+      essential: "The family has two absence forms, and only the stapled one needs signing.",
+    },
+  )
   Point {
     lines: [
       condition(
@@ -80,25 +92,14 @@ fn request() -> Point {
         "as soon as",
         clause("we", "receive a signed note"),
       ),
-      list(clause("we", "need a note with"), [
-        "your child’s name",
-        "the date",
-        "the reason for the absence",
-      ]),
+      list(need_note, ["your child’s name", "the date", "the reason for the absence"]),
       favor(
         "send",
         "sending",
         "us a short note by the end of the week",
         "will help us correct our records",
       ),
-      which(
-        clause("the absence form", "must be signed by a parent"),
-        "is stapled to this letter",
-        Readings {
-          extra: "There is only one absence form. You mention the staple in passing.",
-          essential: "The family has two absence forms, and only the stapled one needs signing.",
-        },
-      ),
+      stapled_form,
       joined(
         clause("we", "have not received a note from home"),
         "so",
@@ -114,33 +115,23 @@ fn request() -> Point {
       ),
     ],
     longer_lines: [
-      list(clause("we", "need a note with"), ["the date", "the reason", "your signature"])
+      list(need_note, ["the date", "the reason", "your signature"])
         .after_clause("before", clause("we", "can excuse the absence")),
-      which(
-        clause("the absence form", "must be signed by a parent"),
-        "is stapled to this letter",
-        Readings {
-          extra: "There is only one absence form. You mention the staple in passing.",
-          essential: "The family has two absence forms, and only the stapled one needs signing.",
-        },
-      ).joined_to("and", clause("it", "is due back by the end of the week")),
+      stapled_form.joined_to("and", clause("it", "is due back by the end of the week")),
     ],
   }
 }
 
 fn missed_work(child: Str, teacher: Person, tutor: Employee) -> Point {
   help = "can help {child} catch up"
+  work_includes = clause("the missed work", "includes")
   Point {
     lines: [
       two_actions(
         clause(teacher.name, "has put the missed work in a folder"),
         clause(teacher.pronoun, "will send it home this week"),
       ),
-      list(clause("the missed work", "includes"), [
-        "a spelling quiz",
-        "a map",
-        "a page of fractions",
-      ]),
+      list(work_includes, ["a spelling quiz", "a map", "a page of fractions"]),
       introduce(tutor, help),
       scene("next week", clause(child, "can make up the missed spelling quiz")),
       who(clause("our tutors", help), "stay after school", Readings {
@@ -167,7 +158,7 @@ fn missed_work(child: Str, teacher: Person, tutor: Employee) -> Point {
     longer_lines: [
       introduce(tutor, "can help after school")
         .after_clause("if", clause(child, "has trouble catching up")),
-      list(clause("the missed work", "includes"), ["a spelling quiz", "a map", "a book report"])
+      list(work_includes, ["a spelling quiz", "a map", "a book report"])
         .joined_to("but", clause(child, "can have another week to finish it")),
     ],
   }
@@ -175,6 +166,7 @@ fn missed_work(child: Str, teacher: Person, tutor: Employee) -> Point {
 
 fn illness() -> Point {
   stay_home = clause("a child with a fever", "should stay at home")
+  symptoms: [Text; 3] = ["a fever", "a rash", "a bad cough"]
   Point {
     lines: [
       condition(
@@ -183,7 +175,7 @@ fn illness() -> Point {
         clause("any fever", "has been gone for a full day"),
       ),
       report(clause("the handbook", "explains"), stay_home),
-      list(clause("good reasons to stay home", "include"), ["a fever", "a rash", "a bad cough"]),
+      list(clause("good reasons to stay home", "include"), symptoms),
       because(
         clause("", "please keep a sick child at home"),
         clause("germs", "spread quickly in a classroom"),
@@ -197,13 +189,15 @@ fn illness() -> Point {
       joined(clause("a mild cold", "is no reason to miss school"), "but", stay_home),
     ],
     longer_lines: [
-      list(clause("", "please watch for"), ["a fever", "a rash", "a bad cough"])
+      list(clause("", "please watch for"), symptoms)
         .after_clause("when", clause("a child", "seems unusually tired")),
     ],
   }
 }
 
 fn next_time(child: Str, officer: Employee) -> Point {
+  reporting = clause("you", "report an absence")
+  details: [Text; 3] = ["a name", "a grade", "a reason"]
   Point {
     lines: [
       however(clause("every absence", "must be reported to the office")),
@@ -224,8 +218,8 @@ fn next_time(child: Str, officer: Employee) -> Point {
           essential: "The school has two phone lines, and you mean the overnight one.",
         },
       ),
-      list(clause("we", "will ask for"), ["a name", "a grade", "a reason"])
-        .opened_by(clause("you", "report an absence").tagged(:opening_clause, link: "when")),
+      list(clause("we", "will ask for"), details)
+        .opened_by(reporting.tagged(:opening_clause, link: "when")),
       briefly(clause("our phones", "open at seven"), clause("class", "starts at eight")),
       favor(
         "call",
@@ -236,9 +230,7 @@ fn next_time(child: Str, officer: Employee) -> Point {
       introduce(officer, "can be reached every morning"),
     ],
     longer_lines: [
-      introduce(officer, "will ask for")
-        .ending_with(["a name", "a grade", "a reason"])
-        .after_clause("when", clause("you", "report an absence")),
+      introduce(officer, "will ask for").ending_with(details).after_clause("when", reporting),
     ],
   }
 }
@@ -246,10 +238,11 @@ fn next_time(child: Str, officer: Employee) -> Point {
 fn farewell(family: Family, nurse: Employee) -> Point {
   child = family.child
   glad = "glad to have {child} back"
+  we_are_glad = clause("we", "are {glad}")
   Point {
     lines: [
       thanks(family.parent, "for helping us keep our records straight"),
-      two_actions(clause("we", "are {glad}"), clause("we", "look forward to a healthy year")),
+      two_actions(we_are_glad, clause("we", "look forward to a healthy year")),
       report(clause("you", "can imagine"), clause("the whole class", "is {glad}")),
       introduce(nurse, "will be happy to answer any questions"),
       too(clause("you", "are welcome to call with questions")),
@@ -257,8 +250,7 @@ fn farewell(family: Family, nurse: Employee) -> Point {
     longer_lines: [
       introduce(nurse, "will be happy to talk with you")
         .after_clause("if", clause("you", "have any concerns about {child}’s health")),
-      thanks(family.parent, "for your help")
-        .joined_to("and", clause("we", "are glad to have {child} back")),
+      thanks(family.parent, "for your help").joined_to("and", we_are_glad),
     ],
   }
 }

@@ -44,30 +44,51 @@ pub fn meeting_plan(edit rng: Rng, today: Date) -> Plan {
 }
 
 fn invitation(meeting: Str, host: Employee, day: Day) -> Point {
-  held = clause(meeting, "will be held on {day.date}")
+  held = clause(meeting, "will be held on")
+  held_that_day = clause(meeting, "{held.predicate} {day.date}")
+  hosts = "will host {meeting} on"
+  reserve = clause("", "please reserve the evening of")
+  purpose = "for {meeting}"
+  newsletter = clause("you", "may have read in the newsletter")
   Point {
     lines: [
-      on_weekday(clause(meeting, "will be held on"), day),
-      in_year(clause("", "please reserve the evening of"), day, "for {meeting}"),
-      on_full_date(clause(meeting, "will be held on"), day),
-      around_full_date(clause("", "please reserve the evening of"), day, "for {meeting}"),
-      report(clause("you", "may have read in the newsletter"), held),
-      two_actions(held, clause("it", "is open to every family")),
-      introduce(host, "will host {meeting} on {day.date}"),
+      on_weekday(held, day),
+      in_year(reserve, day, purpose),
+      on_full_date(held, day),
+      around_full_date(reserve, day, purpose),
+      report(newsletter, held_that_day),
+      two_actions(held_that_day, clause("it", "is open to every family")),
+      introduce(host, "{hosts} {day.date}"),
     ],
     longer_lines: [
-      introduce(host, "will host {meeting} on").ending_on(day),
-      in_year(clause("we", "have reserved the evening of"), day, "for {meeting}")
+      introduce(host, hosts).ending_on(day),
+      in_year(clause("we", "have reserved the evening of"), day, purpose)
         .joined_to("and", clause("every family", "is warmly invited")),
-      on_full_date(clause(meeting, "will be held on"), day)
-        .after_clause("as", clause("you", "may have read in the newsletter")),
-      around_full_date(clause("we", "have set aside"), day, "for {meeting}")
+      on_full_date(held, day).after_clause("as", newsletter),
+      around_full_date(clause("we", "have set aside"), day, purpose)
         .joined_to("and", clause("we", "hope your family can join us")),
     ],
   }
 }
 
 fn arrival(room: Str) -> Point {
+  side_door = which(
+    clause("the side door", "will be unlocked at six"),
+    "faces the parking lot",
+    Readings {
+      extra: "The school has only one side door. You mention where it is in passing.",
+      essential: "The school has two side doors, and only this one will be unlocked.",
+    },
+  )
+  guides = who(
+    clause("our student guides", "will show you the way to {room}"),
+    "will be wearing green badges",
+    Readings {
+      extra: "All of the guides have green badges, and any of them can help.",
+      essential: "Only some of the guides have green badges, and they are the ones to ask.",
+    },
+  )
+  arriving = clause("you", "arrive at the school")
   Point {
     lines: [
       two_actions(
@@ -75,10 +96,7 @@ fn arrival(room: Str) -> Point {
         clause("it", "will be over by eight"),
       ),
       briefly(clause("doors", "open at six"), clause("talks", "begin at 6:30")),
-      which(clause("the side door", "will be unlocked at six"), "faces the parking lot", Readings {
-        extra: "The school has only one side door. You mention where it is in passing.",
-        essential: "The school has two side doors, and only this one will be unlocked.",
-      }),
+      side_door,
       because(clause("", "please come a little before six"), clause("parking", "is limited")),
       favor(
         "park",
@@ -86,33 +104,12 @@ fn arrival(room: Str) -> Point {
         "in the large lot behind the gym",
         "will leave the street clear for our neighbors",
       ),
-      condition(
-        clause("", "please sign in outside {room}"),
-        "when",
-        clause("you", "arrive at the school"),
-      ),
-      who(
-        clause("our student guides", "will show you the way to {room}"),
-        "will be wearing green badges",
-        Readings {
-          extra: "All of the guides have green badges, and any of them can help.",
-          essential: "Only some of the guides have green badges, and they are the ones to ask.",
-        },
-      ),
+      condition(clause("", "please sign in outside {room}"), "when", arriving),
+      guides,
     ],
     longer_lines: [
-      who(
-        clause("our student guides", "will show you the way to {room}"),
-        "will be wearing green badges",
-        Readings {
-          extra: "All of the guides have green badges, and any of them can help.",
-          essential: "Only some of the guides have green badges, and they are the ones to ask.",
-        },
-      ).after_clause("when", clause("you", "arrive at the school")),
-      which(clause("the side door", "will be unlocked at six"), "faces the parking lot", Readings {
-        extra: "The school has only one side door. You mention where it is in passing.",
-        essential: "The school has two side doors, and only this one will be unlocked.",
-      }).joined_to("and", clause("the meeting", "will begin at 6:30")),
+      guides.after_clause("when", arriving),
+      side_door.joined_to("and", clause("the meeting", "will begin at 6:30")),
     ],
   }
 }
@@ -149,14 +146,12 @@ fn agenda(topics: [Text; 3], musician: Employee, speaker: Employee) -> Point {
 }
 
 fn child_care(librarian: Employee) -> Point {
+  stories = introduce(librarian, "will read to any younger children")
+  giving_notice = clause("you", "let us know a week ahead")
   Point {
     lines: [
-      introduce(librarian, "will read to any younger children"),
-      condition(
-        clause("we", "can provide child care"),
-        "if",
-        clause("you", "let us know a week ahead"),
-      ),
+      stories,
+      condition(clause("we", "can provide child care"), "if", giving_notice),
       who(
         clause("our volunteers", "will look after younger children"),
         "have first aid training",
@@ -172,8 +167,7 @@ fn child_care(librarian: Employee) -> Point {
       too(clause("younger children", "are welcome")),
     ],
     longer_lines: [
-      introduce(librarian, "will read to any younger children")
-        .after_clause("if", clause("you", "let us know a week ahead")),
+      stories.after_clause("if", giving_notice),
       list(clause("younger children", "can enjoy"), ["puzzles", "crafts", "board games"])
         .after_clause("while", clause("the adults", "are talking")),
     ],
@@ -181,60 +175,48 @@ fn child_care(librarian: Employee) -> Point {
 }
 
 fn reply() -> Point {
+  slip_asks = clause("the reply slip", "asks for")
+  details: [Text; 3] = ["your name", "your phone number", "the size of your group"]
+  on_blue_paper = "is printed on blue paper"
+  only_one_slip = "There is only one reply slip. Its color is just a reminder."
   Point {
     lines: [
       however(clause("places", "must be reserved in advance")),
-      which(
-        clause("the reply slip", "should be returned next week"),
-        "is printed on blue paper",
-        Readings {
-          extra: "There is only one reply slip. Its color is just a reminder.",
-          essential: "Families have two reply slips, and only the blue one should come back.",
-        },
-      ),
+      which(clause("the reply slip", "should be returned next week"), on_blue_paper, Readings {
+        extra: only_one_slip,
+        essential: "Families have two reply slips, and only the blue one should come back.",
+      }),
       favor(
         "return",
         "returning",
         "the reply slip by the end of next week",
         "will help us set out enough chairs",
       ),
-      list(clause("the reply slip", "asks for"), [
-        "your name",
-        "your phone number",
-        "the size of your group",
-      ]),
+      list(slip_asks, details),
       report(
         clause("the reply slip", "explains"),
         clause("interpreters", "are available on request"),
       ),
     ],
     longer_lines: [
-      which(clause("the reply slip", "asks for"), "is printed on blue paper", Readings {
-        extra: "There is only one reply slip. Its color is just a reminder.",
+      which(slip_asks, on_blue_paper, Readings {
+        extra: only_one_slip,
         essential: "Families have two reply slips, and you mean the blue one.",
-      }).ending_with(["your name", "your phone number", "the size of your group"]),
+      }).ending_with(details),
     ],
   }
 }
 
 fn farewell() -> Point {
+  thank_you = thanks("families", "for making time for us")
+  see_you = clause("we", "hope to see you there")
+  cannot_attend = clause("you", "are unable to attend")
   Point {
     lines: [
-      thanks("families", "for making time for us"),
-      joined(
-        clause("evenings", "are a busy time for everyone"),
-        "but",
-        clause("we", "hope to see you there"),
-      ),
-      condition(
-        clause("we", "will send the notes home"),
-        "if",
-        clause("you", "are unable to attend"),
-      ),
-      two_actions(
-        clause("we", "value your ideas about the school"),
-        clause("we", "hope to see you there"),
-      ),
+      thank_you,
+      joined(clause("evenings", "are a busy time for everyone"), "but", see_you),
+      condition(clause("we", "will send the notes home"), "if", cannot_attend),
+      two_actions(clause("we", "value your ideas about the school"), see_you),
       report(clause("you", "know"), clause("your ideas", "make a real difference to our plans")),
       favor(
         "share",
@@ -244,10 +226,9 @@ fn farewell() -> Point {
       ),
     ],
     longer_lines: [
-      thanks("families", "for making time for us")
-        .joined_to("and", clause("we", "hope to see you there")),
+      thank_you.joined_to("and", see_you),
       list(clause("we", "will send home"), ["the slides", "the handouts", "our notes"])
-        .after_clause("if", clause("you", "are unable to attend")),
+        .after_clause("if", cannot_attend),
     ],
   }
 }

@@ -66,24 +66,28 @@ pub fn trip_plan(edit rng: Rng, today: Date) -> Plan {
 }
 
 fn announcement(outing: Outing, pupils: Str, leader: Employee, day: Day) -> Point {
-  visit = "will visit {outing.place} on {day.date}"
+  visit = clause(pupils, "will visit {outing.place} on")
+  dated_visit = "{visit.predicate} {day.date}"
+  leads = "will lead a trip to {outing.place} on"
+  set_aside = clause("we", "have set aside")
+  purpose = "for a trip to {outing.place}"
+  heard = clause("you", "may have heard")
+  studying = clause(pupils, "have been studying {outing.unit}")
   Point {
     lines: [
-      on_weekday(clause(pupils, "will visit {outing.place} on"), day),
-      in_year(clause("we", "have set aside"), day, "for a trip to {outing.place}"),
-      on_full_date(clause(pupils, "will visit {outing.place} on"), day),
-      around_full_date(clause("we", "have set aside"), day, "for a trip to {outing.place}"),
-      report(clause("you", "may have heard"), clause(pupils, visit)),
-      two_actions(clause(pupils, "have been studying {outing.unit}"), clause("they", visit)),
-      introduce(leader, "will lead a trip to {outing.place} on {day.date}"),
+      on_weekday(visit, day),
+      in_year(set_aside, day, purpose),
+      on_full_date(visit, day),
+      around_full_date(set_aside, day, purpose),
+      report(heard, clause(pupils, dated_visit)),
+      two_actions(studying, clause("they", dated_visit)),
+      introduce(leader, "{leads} {day.date}"),
     ],
     longer_lines: [
-      introduce(leader, "will lead a trip to {outing.place} on").ending_on(day),
-      in_year(clause("we", "have set aside"), day, "for a trip to {outing.place}")
-        .after_clause("since", clause(pupils, "have been studying {outing.unit}")),
-      on_full_date(clause(pupils, "will visit {outing.place} on"), day)
-        .after_clause("as", clause("you", "may have heard")),
-      around_full_date(clause("we", "have set aside"), day, "for a trip to {outing.place}")
+      introduce(leader, leads).ending_on(day),
+      in_year(set_aside, day, purpose).after_clause("since", studying),
+      on_full_date(visit, day).after_clause("as", heard),
+      around_full_date(set_aside, day, purpose)
         .joined_to("and", clause(pupils, "are already counting the days")),
     ],
   }
@@ -92,43 +96,54 @@ fn announcement(outing: Outing, pupils: Str, leader: Employee, day: Day) -> Poin
 fn program(outing: Outing, artist: Employee) -> Point {
   morning = clause("the children", "will {outing.morning}")
   afternoon = clause("the children", "will {outing.afternoon}")
+  helps_sketch = "will help the children sketch"
+  sights = list(clause("the children", "can expect to see"), outing.sights)
   Point {
     lines: [
       two_actions(morning, clause("they", afternoon.predicate)),
-      list(clause("the children", "can expect to see"), outing.sights),
+      sights,
       condition(morning, "as soon as", clause("everyone", "has checked in")),
       scene("after lunch", afternoon),
       who(afternoon, "have signed up for the workshop", Readings {
         extra: "Every child has signed up, so all of them will take part.",
         essential: "Only some of the children have signed up, and only they will take part.",
       }),
-      introduce(artist, "will help the children sketch their discoveries"),
+      introduce(artist, "{helps_sketch} their discoveries"),
       report(clause("the schedule", "shows"), afternoon),
     ],
     longer_lines: [
-      list(clause("the children", "can expect to see"), outing.sights)
-        .joined_to("so", clause("they", "may want to bring a camera")),
-      introduce(artist, "will help the children sketch").ending_with(outing.sights),
+      sights.joined_to("so", clause("they", "may want to bring a camera")),
+      introduce(artist, helps_sketch).ending_with(outing.sights),
     ],
   }
 }
 
 fn travel(time: Str) -> Point {
+  bus_with_lift = which(
+    clause("the bus", "will leave at {time}"),
+    "has a wheelchair lift",
+    Readings {
+      extra: "There is only one bus. You mention the lift in passing.",
+      essential: "There are two buses, and you mean the one with the lift.",
+    },
+  )
+  drivers = who(
+    clause("our drivers", "will take the scenic route"),
+    "know the area well",
+    Readings {
+      extra: "All of the drivers know the area, and all of them will go that way.",
+      essential: "Some of the drivers know the area, and only they will go that way.",
+    },
+  )
+  be_on_time = clause("your child", "must be at school on time")
   Point {
     lines: [
       two_actions(
         clause("the bus", "will leave the school at {time}"),
         clause("it", "will return before the final bell"),
       ),
-      which(clause("the bus", "will leave at {time}"), "has a wheelchair lift", Readings {
-        extra: "There is only one bus. You mention the lift in passing.",
-        essential: "There are two buses, and you mean the one with the lift.",
-      }),
-      joined(
-        clause("the bus", "will leave at exactly {time}"),
-        "so",
-        clause("your child", "must be at school on time"),
-      ),
+      bus_with_lift,
+      joined(clause("the bus", "will leave at exactly {time}"), "so", be_on_time),
       briefly(clause("we", "leave at {time}"), clause("we", "return at 2:30")),
       favor(
         "arrive",
@@ -141,31 +156,22 @@ fn travel(time: Str) -> Point {
         "when",
         clause("the teachers", "have taken attendance"),
       ),
-      who(clause("our drivers", "will take the scenic route"), "know the area well", Readings {
-        extra: "All of the drivers know the area, and all of them will go that way.",
-        essential: "Some of the drivers know the area, and only they will go that way.",
-      }),
+      drivers,
     ],
     longer_lines: [
-      which(clause("the bus", "will leave at {time}"), "has a wheelchair lift", Readings {
-        extra: "There is only one bus. You mention the lift in passing.",
-        essential: "There are two buses, and you mean the one with the lift.",
-      }).joined_to("so", clause("your child", "must be at school on time")),
-      who(clause("our drivers", "will take the scenic route"), "know the area well", Readings {
-        extra: "All of the drivers know the area, and all of them will go that way.",
-        essential: "Some of the drivers know the area, and only they will go that way.",
-      }).after_clause("if", clause("the weather", "is good")),
+      bus_with_lift.joined_to("so", be_on_time),
+      drivers.after_clause("if", clause("the weather", "is good")),
     ],
   }
 }
 
 fn packing(clothing: Str) -> Point {
   kit: [Text; 3] = ["a lunch", "a water bottle", clothing]
+  needs = list(clause("your child", "will need"), kit)
   Point {
     lines: [
       list(clause("", "please pack"), kit).opened_by(phrase(:opening_phrase, "for the trip")),
-      list(clause("your child", "will need"), kit)
-        .opened_by(clause("we", "will be out all day").tagged(:opening_clause, link: "since")),
+      needs.opened_by(clause("we", "will be out all day").tagged(:opening_clause, link: "since")),
       favor(
         "pack",
         "packing",
@@ -186,25 +192,20 @@ fn packing(clothing: Str) -> Point {
         },
       ),
     ],
-    longer_lines: [
-      list(clause("your child", "will need"), ["a lunch", "a water bottle", clothing])
-        .joined_to("but", clause("there", "is no need to send money")),
-    ],
+    longer_lines: [needs.joined_to("but", clause("there", "is no need to send money"))],
   }
 }
 
 fn conditions() -> Point {
+  on_yellow_paper = "came home on yellow paper"
+  only_one_slip = "There is only one permission slip. Its color is just a reminder."
   Point {
     lines: [
       however(clause("electronic games", "must stay at home")),
-      which(
-        clause("the permission slip", "is due next week"),
-        "came home on yellow paper",
-        Readings {
-          extra: "There is only one permission slip. Its color is just a reminder.",
-          essential: "Families have two permission slips, and only the yellow one is due.",
-        },
-      ),
+      which(clause("the permission slip", "is due next week"), on_yellow_paper, Readings {
+        extra: only_one_slip,
+        essential: "Families have two permission slips, and only the yellow one is due.",
+      }),
       report(
         clause("the handbook", "explains"),
         clause("every child", "needs a signed permission slip"),
@@ -227,8 +228,8 @@ fn conditions() -> Point {
       ),
     ],
     longer_lines: [
-      which(clause("the permission slip", "must be signed"), "came home on yellow paper", Readings {
-        extra: "There is only one permission slip. Its color is just a reminder.",
+      which(clause("the permission slip", "must be signed"), on_yellow_paper, Readings {
+        extra: only_one_slip,
         essential: "Families have two permission slips, and you mean the yellow one.",
       }).after_clause("before", clause("your child", "can board the bus")),
       list(clause("the permission slip", "needs"), ["a signature", "a date", "a phone number"])
@@ -238,6 +239,9 @@ fn conditions() -> Point {
 }
 
 fn farewell(contact: Employee) -> Point {
+  would_chaperone = clause("you", "would like to be a chaperone")
+  thank_you = thanks("families", "for making these trips possible")
+  look_forward = clause("we", "look forward to a wonderful day")
   Point {
     lines: [
       who(
@@ -248,24 +252,15 @@ fn farewell(contact: Employee) -> Point {
           essential: "Some of the chaperones are new, and only they should come to the library.",
         },
       ),
-      condition(
-        clause("", "please call the office"),
-        "if",
-        clause("you", "would like to be a chaperone"),
-      ),
+      condition(clause("", "please call the office"), "if", would_chaperone),
       too(clause("grandparents", "are welcome to come along")),
-      thanks("families", "for making these trips possible"),
-      two_actions(
-        clause("we", "are grateful for your support"),
-        clause("we", "look forward to a wonderful day"),
-      ),
+      thank_you,
+      two_actions(clause("we", "are grateful for your support"), look_forward),
       introduce(contact, "can answer any questions"),
     ],
     longer_lines: [
-      introduce(contact, "would be glad to hear from you")
-        .after_clause("if", clause("you", "would like to be a chaperone")),
-      thanks("families", "for making these trips possible")
-        .joined_to("and", clause("we", "look forward to a wonderful day")),
+      introduce(contact, "would be glad to hear from you").after_clause("if", would_chaperone),
+      thank_you.joined_to("and", look_forward),
     ],
   }
 }
