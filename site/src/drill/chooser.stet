@@ -8,6 +8,21 @@ import ../habits/habit { Habit }
 import ../habits/notebook { Notebook }
 import ../phrasebook/patterns { Line }
 
+// Why a sentence might be set, with the most pressing reason first. Its chance goes by the weight
+// of its best reason.
+table Reason         | weight: Int {
+  // It would show whether a hunch is real.
+  tests_hunch        | 80
+  // It would try a rule that's still untested in a long record, which her habits could otherwise
+  // crowd out for good.
+  tries_overdue_rule | 40
+  // It could clear one of a habit's marks. Some kinds of place have no pairs to do that.
+  practices_habit    | 12
+  // It would try a rule that's still untested.
+  tries_new_rule     | 6
+  nothing_special    | 1
+}
+
 // This is about five letters.
 const decisions_in_long_record = 40
 
@@ -26,24 +41,24 @@ pub fn choose_sentence(
 
 fn interest(sentence: Sentence, notebook: Notebook, style: ListStyle) -> F64 {
   tested = Habit.all.filter(habit => habit.has_trap_in(sentence, style))
-  F64(tested.map(habit => curiosity(habit, notebook, sentence, style)).max() else 1)
+  weights = tested.map(habit => reason_to_set(sentence, habit, notebook, style).weight)
+  F64(weights.max() else Reason.nothing_special.weight)
 }
 
-// Only a kind of place where she has slipped can clear a mark, and it may be the only kind where
-// she ever does. Some kinds have no pairs, so even a habit that's found comes before a new one.
-fn curiosity(habit: Habit, notebook: Notebook, sentence: Sentence, style: ListStyle) -> Int {
+// A hunch or a habit counts only at a kind of place where it has a mark. No other kind can clear
+// one, and she may never slip anywhere else.
+fn reason_to_set(sentence: Sentence, habit: Habit, notebook: Notebook, style: ListStyle) -> Reason {
   trail = notebook.trail(habit)
   match trail.standing() {
-    :suspected if habit.has_trap_at(trail.marks, sentence, style) => 80
-    :found if habit.has_trap_at(trail.marks, sentence, style) => 12
-    :untested if is_overdue(habit, notebook, sentence, style) => 40
-    :untested => 6
-    else => 1
+    :suspected if habit.has_trap_at(trail.marks, sentence, style) => :tests_hunch
+    :untested if is_overdue(habit, notebook, sentence, style) => :tries_overdue_rule
+    :found if habit.has_trap_at(trail.marks, sentence, style) => :practices_habit
+    :untested => :tries_new_rule
+    else => :nothing_special
   }
 }
 
-// Her known habits could crowd a rule out for good. So in a long record, a place that would try the
-// rule comes ahead of them, until she has met such a place once.
+// Whether her record is long, and the sentence tries this rule at a role that she has never met.
 fn is_overdue(habit: Habit, notebook: Notebook, sentence: Sentence, style: ListStyle) -> Bool {
   Role.all.sum(role => notebook.score(role).total) >= decisions_in_long_record
     and sentence.decisions().any(
