@@ -90,3 +90,33 @@ test "a round waits while the writer goes back to her letter" {
   tab.click("Other pairs")
   expect tab.is_visible("Spot the difference")
 }
+
+test "README.md's example works as shown, whichever pairs come up" {
+  tab = open_round("Before “and”")
+
+  // Each visit to the menu brings other pairs.
+  for _ in 0..each(0..5) {
+    tab.click("Other pairs")
+    tab.click("Before “and”")
+  }
+
+  for button in ["Next pair", "Next pair", "Finish the round"] {
+    for at, text in tab.texts(css(".sentence")) {
+      write(tab, ["top", "bottom"][at], text.replace(" and ", ", and "))
+    }
+
+    tab.click("Check")
+    expect tab.texts(css("#result")) == ["1 thing to fix"]
+    expect tab.texts(css(".notes b")).sorted() == ["Right: a comma", "This takes no comma"]
+    expect tab.texts(css(".notes .is-wrong p")) == [
+      "What follows “and” has no subject of its own. One subject is doing two things, and a comma would cut it off from the second.",
+    ]
+    tab.click(button)
+  }
+
+  expect tab.texts(css(".habit .eyebrow, .habit h3, .marks li")) == [
+    "Your private rule",
+    "I put a comma before every “and.”",
+    "One subject with two actions: 3 marks",
+  ]
+}
