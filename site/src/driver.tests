@@ -9,12 +9,12 @@ import ./grammar/marking { Attempt }
 import ./grammar/phrase { clause }
 import ./grammar/revision { Revision }
 import ./grammar/role { ListStyle }
-import ./phrasebook/patterns { list }
-import ./samples { today, written_as }
 import ./grammar/sentence { Sentence }
 import ./habits/habit { Habit }
 import ./habits/notebook { Notebook }
+import ./phrasebook/patterns { list }
 import ./phrasebook/topic { Topic }
+import ./samples { today, written_as }
 
 pub const storage_key = "commas-in-letters-home"
 
@@ -87,7 +87,7 @@ pub fn open_at_list(style: ListStyle = :serial_comma) -> BrowserTab {
   open_at(list(clause("", "bring"), ["pens", "glue", "tape"]).wordings[0], style: style)
 }
 
-// The tab's label ends with the number of habits found, if any are, so this matches just its start.
+// The tab's label ends with the number of habits found, if any are, so this matches just the name.
 pub fn show_habits(tab: BrowserTab) { tab.click(css("[role=tab]", showing: "My habits")) }
 
 pub fn gap(before: Str, after: Str) -> Text { "Comma between “{before}” and “{after}”" }

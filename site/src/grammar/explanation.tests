@@ -1,9 +1,9 @@
 import ../phrasebook/examples { example_of }
 import ../phrasebook/patterns { around_full_date, in_year, named, on_full_date, two_actions }
 import ../phrasebook/topic { Topic }
+import ../samples { day, readings, today, written_as }
 import ./phrase { clause }
 import ./role { Role }
-import ../samples { day, readings, today, written_as }
 
 fn notes(sentence: Sentence, text: Str) -> List<Text> {
   written_as(sentence, text)

@@ -1,5 +1,5 @@
-import ./phrase { clause, phrase }
 import ../samples { written_as }
+import ./phrase { clause, phrase }
 
 fn sample() -> Sentence {
   Sentence(

@@ -1,8 +1,8 @@
 import ../habits/entry { Entry }
 import ../phrasebook/patterns { because, list, named }
+import ../samples { readings, revised }
 import ./phrase { clause }
 import ./role { Role }
-import ../samples { readings, revised }
 import ./sentence { Sentence }
 
 fn nurse(wording: Int) -> Sentence {

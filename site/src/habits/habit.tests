@@ -1,8 +1,8 @@
 import ../grammar/phrase { clause }
-import ../samples { day, readings, written_as }
 import ../phrasebook/patterns {
   Line, briefly, condition, favor, list, named, on_weekday, report, two_actions, who,
 }
+import ../samples { day, readings, written_as }
 
 // The habits that someone slipped into, if she wrote one of the line's wordings in this way.
 fn slips(line: Line, wording: Int, text: Str, style: ListStyle = :serial_comma) -> List<Habit> {

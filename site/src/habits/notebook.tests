@@ -2,12 +2,12 @@ import ../grammar/kind { Kind }
 import ../grammar/marking { Answer }
 import ../grammar/pair { Contrast }
 import ../grammar/phrase { clause }
-import ../samples { day, readings, revised, written_as }
 import ../grammar/sentence { Sentence }
 import ../phrasebook/patterns {
   around_full_date, however, in_year, list, named, on_full_date, on_weekday, thanks, two_actions,
   which, who,
 }
+import ../samples { day, readings, revised, written_as }
 
 // s follows "a comma before every and" into a mistake, r resists it, and x makes the opposite
 // mistake.

@@ -3,11 +3,11 @@ import ../drill/desk { Desk }
 import ../grammar/marking { Attempt }
 import ../navigation
 import ../state
+import ./controls { CheckBar, ResultBar }
 import ./habit_card { HabitCard }
 import ./notes { Anatomy, Notes }
 import ./paper { Paper }
 import ./sentences { MarkedSentence, OpenSentence }
-import ./controls { CheckBar, ResultBar }
 import ./topic_choice { TopicChoice }
 
 pub view LetterScreen(desk: Desk) {

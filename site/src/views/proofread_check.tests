@@ -8,12 +8,12 @@ import ../driver {
 import ../grammar/marking { Attempt }
 import ../grammar/phrase { clause }
 import ../grammar/revision { Revision }
-import ../samples { day, readings, today, written_as }
 import ../grammar/sentence { Gap }
 import ../habits/habit { Habit }
 import ../habits/notebook { Notebook }
 import ../phrasebook/patterns { Line, in_year, named, report, which, who }
 import ../phrasebook/topic { Topic }
+import ../samples { day, readings, today, written_as }
 
 with test_tabs
 
